@@ -1,0 +1,37 @@
+// receiver --listen HOST:PORT [--data DIR]
+//
+// Receives running machines' memory, and takes them over. README.md describes the protocol.
+import cli
+import net
+import system
+import tasks
+import server/listener
+import server/saved_state
+import ./records { database }
+import ./talk
+
+data Options is cli.Cli {
+  listen: net.Address,  // where sources connect
+  data: cli.File?,      // the folder for the machines and their records (data by default)
+}
+
+fn serve(address: net.Address) {
+  has_listened = listener.serve(
+    address.host,
+    address.port,
+    talk.options,
+    port => Console.line("listening on {address.line_with_port(port)}"),
+    connection => talk.handle_connection(edit connection),
+    talk.send_goodbye,
+  )
+  if not has_listened { tasks.quit(1) }
+}
+
+fn main() {
+  system.private_file_modes()  // A machine's memory holds its secrets.
+  options = cli.read<Options>("receiver")
+  data: Path = options.data?.path() else "data"
+  with saved_state.Store = database.open_in(data) {
+    database.upkeep().run(() => serve(options.listen))
+  }
+}

@@ -1,0 +1,18 @@
+// The protocol's messages, which README.md describes.
+import ./machine { Downtime, Machine, Name, PageCount }
+
+pub const max_line_size = 256
+
+// What a client may send outside a move.
+pub type Request = move(Machine)
+
+pub fn parse_request(line: [u8]) -> Request? {
+  match (try line.utf8()).words().list() {
+    ["MOVE", name, pages, downtime_ms] => :move(Machine {
+      name: try Name.of(name),
+      page_count: try PageCount.of(try pages.parse_digits(10)),
+      downtime: try Downtime.of(Duration.from_ms(try downtime_ms.parse_digits(10))),
+    })
+    else => none
+  }
+}

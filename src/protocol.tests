@@ -1,0 +1,22 @@
+test "a MOVE may reach each limit" {
+  name = "a".repeat(64)
+  expect parse_request("MOVE {name} 16777216 600000")
+    == :move(Machine { name, page_count: 16_777_216, downtime: 10m })
+  expect parse_request("MOVE db_2-a 1 1") is some(:move(_))
+}
+
+test "a MOVE that passes a limit, or has a name that's unsafe for a file, isn't a request" {
+  line = each(
+    "MOVE web 0 300",
+    "MOVE web 16777217 300",
+    "MOVE web 8 0",
+    "MOVE web 8 600001",
+    "MOVE web 8 99999999999999999999",
+    "MOVE web -8 300",
+    "MOVE web 8",
+    "MOVE ../web 8 300",
+    "MOVE Web 8 300",
+    "MOVE {"a".repeat(65)} 8 300",
+  )
+  expect parse_request(line) is none
+}
