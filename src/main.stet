@@ -7,6 +7,7 @@ import system
 import tasks
 import server/listener
 import server/saved_state
+import ./moves
 import ./records { database }
 import ./talk
 
@@ -32,6 +33,7 @@ fn main() {
   options = cli.read<Options>("receiver")
   data: Path = options.data?.path() else "data"
   with saved_state.Store = database.open_in(data) {
+    moves.recover()
     database.upkeep().run(() => serve(options.listen))
   }
 }

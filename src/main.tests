@@ -1,6 +1,6 @@
 // These tests run the real main on a simulated network, disk and clock.
 import tasks
-import server/scenarios { write_bytes }
+import server/scenarios { close, power_loss, start, write_bytes }
 
 with scenarios
 
@@ -11,6 +11,13 @@ fn with_server(scenario: fn()) {
 // Sends bytes on the named connection, which stays open, and returns the reply.
 fn send(connection: Str, bytes: [u8]) -> Text {
   write_bytes(connection, bytes, 10s).bytes().utf8_lossy()
+}
+
+// Makes one request on a connection of its own.
+fn ask(request: Str) -> Text {
+  reply = send("asker", "{request}\n")
+  close("asker")
+  reply
 }
 
 test "of several sources that move the same machine at once, only one is accepted" {
@@ -24,5 +31,28 @@ test "a line that isn't a request closes the connection" {
   with_server(() => {
     reply = write_bytes("stranger", "{each("HELLO", "x".repeat(300))}\nMOVE web 4 300\n", 1s)
     expect reply.bytes() == "ERROR bad_request\n" and reply.is_closed()
+  })
+}
+
+test "settling a move abandons it, and the machine can then try again" {
+  with_server(() => {
+    expect ask("STATUS web") == "ERROR unknown\n"
+    expect send("first", "MOVE web 4 300\n") == "ACCEPTED 1\n"
+    expect ask("STATUS web") == "MOVING 1\n"
+    expect ask("SETTLE web 2") == "ERROR unknown\n"
+    expect ask("SETTLE web 1").starts_with("ABANDONED 1 canceled ")
+
+    expect send("second", "MOVE web 4 300\n") == "ACCEPTED 2\n"
+    expect ask("SETTLE web 1").starts_with("ABANDONED 1 superseded ")
+    expect ask("STATUS web") == "MOVING 2\n"
+  })
+}
+
+test "a restart abandons the moves that were under way" {
+  with_server(() => {
+    expect send("source", "MOVE web 4 300\n") == "ACCEPTED 1\n"
+    power_loss()
+    start([])
+    expect ask("STATUS web") == "ABANDONED 1 restarted The server restarted during the move.\n"
   })
 }

@@ -1,10 +1,11 @@
 // The protocol's messages, which README.md describes.
 import ./machine { Downtime, Machine, Name, PageCount }
+import ./records { MoveId, Outcome }
 
 pub const max_line_size = 256
 
 // What a client may send outside a move.
-pub type Request = move(Machine)
+pub type Request = move(Machine) | status(Name) | settle(MoveId)
 
 pub fn parse_request(line: [u8]) -> Request? {
   match (try line.utf8()).words().list() {
@@ -13,6 +14,17 @@ pub fn parse_request(line: [u8]) -> Request? {
       page_count: try PageCount.of(try pages.parse_digits(10)),
       downtime: try Downtime.of(Duration.from_ms(try downtime_ms.parse_digits(10))),
     })
+    ["STATUS", name] => :status(try Name.of(name))
+    ["SETTLE", name, attempt] =>
+      :settle(MoveId { name: try Name.of(name), attempt: try attempt.parse_digits(10) })
     else => none
+  }
+}
+
+pub fn outcome_line(attempt: Int, outcome: Outcome) -> Text {
+  match outcome {
+    :moving => "MOVING {attempt}\n"
+    :taken_over => "TAKEN_OVER {attempt}\n"
+    :abandoned(explanation) => "ABANDONED {attempt} {explanation}\n"
   }
 }

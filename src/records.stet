@@ -2,6 +2,7 @@
 import server/saved_state
 import server/store
 import ./machine { Name }
+import ./reasons { Reason }
 
 const max_machines = 1_000_000
 
@@ -18,7 +19,23 @@ pub State is store.Tables
 pub const database = saved_state.Database<State>.new()
 
 pub State is saved_state.Stored {
-  fn rules(_before: State, _after: State, edit _tx: saved_state.Tx) {}
+  fn rules(before: State, after: State, edit tx: saved_state.Tx) {
+    endings_are_final =
+      after.latest.all_changes(before.latest, (_, was, now) => may_follow(was, now))
+    kept_endings = tx.keeps_rule("how a move ended never changes", endings_are_final)
+    proved require kept_endings
+  }
+}
+
+// An attempt ends once, and only an abandoned one is followed by another.
+fn may_follow(earlier: Record?, later: Record?) -> Bool {
+  now = later else return false
+  was = earlier else return now.outcome is :moving
+  match was.outcome {
+    :moving => now.attempt == was.attempt
+    :taken_over => false
+    :abandoned(_) => now.attempt > was.attempt and now.outcome is :moving
+  }
 }
 
 pub type Conflict = already_moving | already_here
@@ -36,4 +53,34 @@ pub fn State.begin(edit self, name: Name) -> MoveId fails Conflict {
 
   @latest.put(name, Record { attempt, outcome: :moving })
   MoveId { name, attempt }
+}
+
+// Gives a move this outcome, unless it already has one. Returns the one that stands, or none if the
+// move never began.
+pub fn State.end(edit self, id: MoveId, outcome: Outcome) -> Outcome? {
+  if @latest.get(id.name) == (Record { attempt: id.attempt, outcome: :moving }) {
+    @latest.put(id.name, Record { attempt: id.attempt, outcome })
+  }
+
+  @outcome(id)
+}
+
+pub fn State.outcome(self, id: MoveId) -> Outcome? {
+  record = try @latest.get(id.name)
+  if id.attempt == record.attempt { return record.outcome }
+  if 1 <= id.attempt < record.attempt { :abandoned(Reason.superseded.explanation()) } else { none }
+}
+
+pub fn State.latest_record(self, name: Name) -> Record? { @latest.get(name) }
+
+pub fn State.unfinished(self) -> List<MoveId> {
+  var found = List<MoveId>()
+  for row in @latest.all() {
+    record = row.value()
+    if record.outcome is :moving {
+      found.push(MoveId { name: row.key(), attempt: record.attempt })
+    }
+  }
+
+  found
 }

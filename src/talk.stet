@@ -2,36 +2,43 @@
 import error
 import net
 import server/listener
-import server/rules
-import ./machine { Machine }
-import ./protocol { max_line_size }
+import ./moves
+import ./protocol { max_line_size, outcome_line, Request }
 import ./records { Conflict, database }
 
 pub const options: listener.Options = listener.Options { shutdown_timeout: 4s }
 
+// A connection carries one request.
 pub fn handle_connection(edit connection: listener.Connection) {
   connection.mark_idle()
-  match protocol.parse_request(connection.read_line(max_line_size)) {
-    some(:move(machine)) => move(edit connection, machine)
-    none => connection.send("ERROR bad_request\n")
-  }
-}
+  request = protocol.parse_request(connection.read_line(max_line_size))
+    else return connection.send("ERROR bad_request\n")
 
-fn move(edit connection: listener.Connection, machine: Machine) {
-  id = database.change(rules.no_caller(), (state, _) => state.begin(machine.name)) catch e {
-    return match e {
+  respond(edit connection, request) catch e {
+    match e {
+      listener.EndReason(reason) => fail reason
       Conflict(conflict) => connection.send("ERROR {conflict.name}\n")
-      error.Error(failure) => report_unsaved(edit connection, failure)
+      error.Error(failure) => {
+        // The change may or may not have been saved, so the client has to ask again.
+        Log.line("can't save a record: {failure}")
+        connection.send("ERROR try_later\n")
+      }
     }
   }
-
-  connection.send("ACCEPTED {id.attempt}\n")
 }
 
-// The change may or may not have been saved, so the client has to ask again.
-fn report_unsaved(edit connection: listener.Connection, failure: error.Error) {
-  Log.line("can't save a record: {failure}")
-  connection.send("ERROR try_later\n")
+fn respond(edit connection: listener.Connection, request: Request) {
+  match request {
+    :move(machine) => connection.send("ACCEPTED {moves.begin(machine.name).attempt}\n")
+    :status(name) => {
+      record = database.state().latest_record(name) else return connection.send("ERROR unknown\n")
+      connection.send(outcome_line(record.attempt, record.outcome))
+    }
+    :settle(id) => {
+      outcome = moves.settle(id, :canceled) else return connection.send("ERROR unknown\n")
+      connection.send(outcome_line(id.attempt, outcome))
+    }
+  }
 }
 
 pub fn send_goodbye(socket: net.Conn, reason: listener.EndReason) {
