@@ -1,10 +1,11 @@
-// receiver --listen HOST:PORT [--data DIR]
+// TOKENS=NAME:TOKEN,… receiver --listen HOST:PORT [--data DIR]
 //
 // Receives running machines' memory, and takes them over. README.md describes the protocol.
 import cli
 import net
 import system
 import tasks
+import server/config
 import server/listener
 import server/saved_state
 import ./moves
@@ -16,13 +17,13 @@ data Options is cli.Cli {
   data: cli.File?,      // the folder for the machines and their records (data by default)
 }
 
-fn serve(address: net.Address) {
+fn serve(address: net.Address, tokens: config.Tokens) {
   has_listened = listener.serve(
     address.host,
     address.port,
     talk.options,
     port => Console.line("listening on {address.line_with_port(port)}"),
-    connection => talk.handle_connection(edit connection),
+    connection => talk.handle_connection(edit connection, tokens),
     talk.send_goodbye,
   )
   if not has_listened { tasks.quit(1) }
@@ -31,9 +32,10 @@ fn serve(address: net.Address) {
 fn main() {
   system.private_file_modes()  // A machine's memory holds its secrets.
   options = cli.read<Options>("receiver")
+  tokens = config.tokens_from_env("TOKENS")
   data: Path = options.data?.path() else "data"
   with saved_state.Store = database.open_in(data) {
     moves.recover()
-    database.upkeep().run(() => serve(options.listen))
+    database.upkeep().run(() => serve(options.listen, tokens))
   }
 }

@@ -4,6 +4,9 @@ import ./records { MoveId, Outcome }
 
 pub const max_line_size = 256
 
+// Returns the token from a connection's first line.
+pub fn parse_auth(line: [u8]) -> Str? { (try line.utf8()).strip_prefix("AUTH ") }
+
 // What a client may send outside a move.
 pub type Request = move(Machine) | status(Name) | settle(MoveId)
 

@@ -1,6 +1,8 @@
-// Handles one connection's requests.
+// Handles one connection's request.
 import error
 import net
+import server/auth_throttle
+import server/config
 import server/listener
 import ./moves
 import ./protocol { max_line_size, outcome_line, Request }
@@ -8,8 +10,19 @@ import ./records { Conflict, database }
 
 pub const options: listener.Options = listener.Options { shutdown_timeout: 4s }
 
-// A connection carries one request.
-pub fn handle_connection(edit connection: listener.Connection) {
+// A connection carries a token, and then one request.
+pub fn handle_connection(edit connection: listener.Connection, tokens: config.Tokens) {
+  claim before respond(_, _) { auth_throttle.verify_token_text returned :valid(_) }
+
+  connection.mark_idle()
+  first_line = connection.read_line(max_line_size)
+  token = protocol.parse_auth(first_line) else return connection.send("ERROR bad_request\n")
+  match auth_throttle.verify_token_text(connection.socket, token, tokens) {
+    :valid(_) => {}
+    :invalid => return connection.send("ERROR denied\n")
+    :try_later => return connection.send("ERROR try_later\n")
+  }
+
   connection.mark_idle()
   request = protocol.parse_request(connection.read_line(max_line_size))
     else return connection.send("ERROR bad_request\n")
