@@ -1,0 +1,74 @@
+// A machine's memory on disk. Page n is at byte n * 4096 of the file NAME.ATTEMPT.img.
+import io
+import sha256
+import ./machine { page_size, PageCount }
+import ./pages { all_match, Mismatch, Pages, Stamp }
+import ./records { MoveId }
+
+// Syncing this often (32 MiB) keeps the measured speed to what the disk can really sustain.
+const max_unsynced_pages = 8_192
+
+// After an io.Error the file may not hold what `pages` says, so the move has to be abandoned.
+pub type Image { id: MoveId, file: io.File, pub readonly pages: Pages, unsynced_pages: Int = 0 }
+
+pub fn file_name(id: MoveId) -> Text { "{id.name}.{id.attempt}.img" }
+
+pub fn create(folder: Path, id: MoveId, page_count: PageCount) -> Image {
+  file = io.open_to_write("{folder}/{file_name(id)}")
+  size = page_count * page_size
+
+  // This reserves nothing, but it spares a long copy that's sure to fail.
+  if Disk.free_space(file.handle) is :ok(free) and free < size { fail file.error(:full) }
+  file.resize(size)
+  Image { id, file, pages: Pages(page_count) }
+}
+
+// Stores a page, unless a newer version of it is already stored.
+pub fn Image.put(edit self, number: Int, version: u64, contents: [u8]) {
+  require 0 <= number < @pages.held.size, contents.size == page_size
+
+  // **Versions.** The file is only written with a copy that `pages` accepted, at that page's place.
+  claim before io.File.write_at(_, at, written) {
+    at == number * page_size
+      and written == contents
+      and any Pages.accept(_, accepted, stamp) returned true {
+        accepted == number and stamp.version == version and stamp.digest == sha256.sha256(contents)
+      }
+  }
+
+  claim if succeeds {
+    after Pages.accept(_, _, _) returned true { io.File.write_at returned _ }
+  }
+
+  if not @pages.accept(number, Stamp { version, digest: sha256.sha256(contents) }) { return }
+  @file.write_at(number * page_size, contents)
+  @unsynced_pages += 1
+  if @unsynced_pages >= max_unsynced_pages { @sync() }
+}
+
+pub fn Image.sync(edit self) {
+  @file.sync()
+  @unsynced_pages = 0
+}
+
+pub fn Image.add_final_entry(edit self, stamp: Stamp) { @pages.add_final_entry(stamp) }
+
+// Shows that a move's image matches its final list, and is safely on disk.
+pub check Sealed { pub id: MoveId }
+
+// Call this once the whole final list has been added.
+pub fn Image.seal(take self) -> Sealed {
+  // **Takeover.**
+  claim if succeeds {
+    all_match(old @pages) and result.id == old @id and io.File.sync returned _
+  }
+
+  claim if all_match(old @pages) { succeeds or fails io.Error }
+
+  if not @pages.matches_final_list() {
+    fail Mismatch { number: @pages.differing().first() else panic("the final list is whole") }
+  }
+
+  @file.sync()
+  Sealed { id: @id }
+}

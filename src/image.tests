@@ -1,0 +1,50 @@
+import system { FakeDisk }
+
+with Fs, Disk, FileInfo, FileControl = FakeDisk.new()
+
+fn new_image(page_count: PageCount) -> Image {
+  io.make_folders("images")
+  create("images", MoveId { name: "web", attempt: 1 }, page_count)
+}
+
+fn page_of(byte: u8) -> List<u8> { List.filled(page_size, byte) }
+
+fn stamp_of(version: u64, byte: u8) -> Stamp {
+  Stamp { version, digest: sha256.sha256(page_of(byte)) }
+}
+
+type Small = Int where 0 <= it <= 2
+type Arrival { number: Small, version: Small, byte: u8 }
+
+test "in whatever order pages arrive, the file holds the newest of each" (arrivals: List<Arrival>) {
+  var image = new_image(3)
+  for arrival in arrivals {
+    image.put(arrival.number, u64(arrival.version), page_of(arrival.byte))
+  }
+
+  expected = [0, 1, 2].flat_map(number => {
+    copies = arrivals.filter(it => it.number == number).sorted_by(it => it.version)
+    page_of(copies.last()?.byte else 0)
+  })
+
+  expect io.read("images/web.1.img") == expected
+}
+
+test "an image is sealed only if its contents match the final list" {
+  var image = new_image(2)
+  image.put(0, 1, page_of('a'))
+  image.put(1, 1, page_of('b'))
+  image.add_final_entry(stamp_of(1, 'a'))
+  last_byte: u8 = each('b', 'c')
+  image.add_final_entry(stamp_of(1, last_byte))
+  if last_byte == 'b' {
+    expect image.seal().id.name == "web"
+  } else {
+    expect image.seal() fails Mismatch { number: 1 }
+  }
+}
+
+test "a machine that won't fit on the disk is refused at once" {
+  Fs.free_bytes = 10 * page_size
+  expect new_image(11) fails io.Error { reason: :full, .. }
+}
