@@ -1,0 +1,108 @@
+// Predicts how long a pause would take, from what the rounds have measured.
+import ./machine { final_entry_size, max_pages, page_size, PageCount }
+
+pub type Elapsed = Duration where it >= 0s
+pub type PageTally = Int where 0 <= it <= max_pages
+
+// What was measured in one round.
+pub data Round {
+  pages: Size,          // how many arrived
+  copy_time: Elapsed,   // from asking for them until they were on disk
+  sync_time: Elapsed,   // the last part of that, which was spent waiting for the disk
+  round_trip: Elapsed,  // from asking what changed until the answer began
+  changed: PageTally,   // how many pages the source then reported
+  interval: Elapsed,    // the time that its report covers
+}
+
+// An interval of under a microsecond counts as one.
+pub fn Round.changes_per_second(self) -> Int { @changed * 1_000_000 / max(@interval.micros(), 1) }
+
+pub type Forecast {
+  pub readonly page_count: PageCount,
+  pub readonly latest: Round,
+
+  // The latest round that was at least as large as the final list, and so gives the speed. A
+  // smaller one is mostly waiting, and would make the link look far slower than it is.
+  pub readonly pace: Round,
+
+  // What a sync costs even when there's little to write.
+  pub readonly quickest_sync: Elapsed,
+} where pace.pages >= 1
+
+// The first round copies every page. `empty_sync` is how long it took to sync the empty image.
+pub fn Forecast.new(page_count: PageCount, empty_sync: Elapsed, first: Round) -> Forecast {
+  require first.pages >= page_count
+
+  Forecast {
+    page_count,
+    latest: first,
+    pace: first,
+    quickest_sync: min(empty_sync, first.sync_time),
+  }
+}
+
+pub fn Forecast.observe(edit self, round: Round) {
+  spec is_large = round.pages * 4_096 >= (old @page_count) * 40
+
+  claim @latest == round and @pace == if is_large { round } else { old @pace }
+
+  @latest = round
+  if round.pages >= @list_pages() { @pace = round }
+
+  // A sync with nothing to write may not reach the disk at all.
+  if round.pages > 0 { @quickest_sync = min(@quickest_sync, round.sync_time) }
+}
+
+// The final list's size, in pages.
+fn Forecast.list_pages(self) -> Int { (@page_count * final_entry_size).ceil_div(page_size) }
+
+// How many pages a pause would have to copy: those that remain, and those that change before the
+// source hears that it should pause.
+pub fn Forecast.pages_at_pause(self, remaining: PageTally) -> PageTally {
+  claim min(remaining, @page_count) <= result <= @page_count
+
+  late = divide_up(
+    i128(@latest.changed) * @latest.round_trip.micros(),
+    max(@latest.interval.micros(), 1),
+  )
+  Int(min(late + remaining, i128(@page_count)))
+}
+
+// The predicted length, in microseconds, of a pause that copies this many pages.
+pub fn Forecast.pause_micros(self, pages: PageTally) -> i128 {
+  // **No wishful thinking.** It allows for the pages and the final list at the measured speed, and
+  // for both of the pause's round trips.
+  claim (result - 2 * @latest.round_trip.micros()) * @pace.pages * 4_096
+    >= (pages * 4_096 + @page_count * 40) * @pace.copy_time.micros()
+
+  // A small round can't give the speed, but if it was slow, the pause will be too.
+  small_round = if @latest.pages < @list_pages() { @latest.copy_time.micros() } else { 0 }
+  with_margin(@copy_micros(pages) + small_round)
+}
+
+// The shortest that a pause could be, even if the machine stopped changing pages.
+pub fn Forecast.least_pause_micros(self) -> i128 { with_margin(@copy_micros(0)) }
+
+fn Forecast.copy_micros(self, pages: PageTally) -> i128 {
+  sending = divide_up(i128(pages + @list_pages()) * @pace.copy_time.micros(), @pace.pages)
+
+  // One round trip fetches the list and one the pages. The image is synced, and then its record.
+  sending + 2 * (i128(@latest.round_trip.micros()) + @quickest_sync.micros())
+}
+
+// A move gets only one pause, so add a quarter for safety.
+fn with_margin(micros: i128) -> i128 { micros + micros / 4 }
+
+// How many pages could be copied in half of the time that an empty pause leaves to spare.
+pub fn Forecast.pages_to_spare(self, downtime: Duration) -> PageTally {
+  spare_micros = downtime.micros() - @least_pause_micros()
+  if spare_micros <= 0 { return 0 }
+  Int(min(spare_micros * @pace.pages / (2 * max(@pace.copy_time.micros(), 1)), i128(@page_count)))
+}
+
+fn divide_up(amount: i128, by: Int) -> i128 {
+  require amount >= 0, by >= 1
+  claim result >= 0 and result * by >= amount
+
+  (amount + by - 1) / by
+}

@@ -1,0 +1,51 @@
+// A round on a link that has no delay, from a machine that's idle.
+fn round_of(pages: Size, copy_time: Elapsed) -> Round {
+  Round { pages, copy_time, sync_time: 0s, round_trip: 0s, changed: 0, interval: copy_time }
+}
+
+// The machine has 10,240 pages, so its final list is as large as 100. A page takes 100 us.
+fn after_first_round() -> Forecast { Forecast(10_240, 0s, round_of(10_240, 1024ms)) }
+
+test "a pause copies the pages and the final list, with a quarter added" {
+  expect after_first_round().pause_micros(0) == 12_500
+  expect after_first_round().pause_micros(300) == 50_000
+}
+
+test "a pause waits for two round trips and two syncs" {
+  first = Round { ..round_of(10_240, 1024ms), round_trip: 20ms, sync_time: 500ms }
+  expect Forecast(10_240, 5ms, first).pause_micros(0) == 75_000
+}
+
+test "a large round replaces the speed" {
+  var forecast = after_first_round()
+  forecast.observe(round_of(100, 100ms))
+  expect forecast.pause_micros(300) == 500_000
+}
+
+test "a small round doesn't set the speed, but its delay counts until the next round" {
+  var forecast = after_first_round()
+  forecast.observe(round_of(1, 30ms))
+  expect forecast.pause_micros(0) == 50_000 and forecast.least_pause_micros() == 12_500
+  forecast.observe(round_of(0, 0s))
+  expect forecast.pause_micros(0) == 12_500
+}
+
+test "pages go on changing until the source hears of the pause" {
+  var forecast = after_first_round()
+  round = Round { ..round_of(500, 50ms), changed: 1_000, interval: 100ms, round_trip: 10ms }
+  forecast.observe(round)
+  expect round.changes_per_second() == 10_000
+  expect forecast.pages_at_pause(1_000) == 1_100
+  expect forecast.pages_at_pause(10_200) == 10_240
+}
+
+test "half of the spare downtime can go to postponed pages" {
+  expect after_first_round().pages_to_spare(112_500us) == 500
+  expect after_first_round().pages_to_spare(10ms) == 0
+  expect after_first_round().pages_to_spare(10m) == 10_240
+}
+
+test "more pages never make a pause look shorter" (forecast: Forecast, a: PageTally, b: PageTally) {
+  expect forecast.pause_micros(min(a, b)) <= forecast.pause_micros(max(a, b))
+  expect forecast.pages_at_pause(min(a, b)) <= forecast.pages_at_pause(max(a, b))
+}
