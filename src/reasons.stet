@@ -1,10 +1,31 @@
 // Why a move is abandoned.
 
-pub type Reason = canceled | restarted | superseded
+pub type Reason =
+  | too_busy(rounds: Int, slowdown: Int, changes_per_second: Int, shortfall: Shortfall)
+  | downtime_too_short(Shortfall)
+  | canceled
+  | restarted
+  | superseded
+
+// A pause that wouldn't fit.
+pub type Shortfall { predicted_ms: i128, allowed: Duration }
+
+pub fn Shortfall.new(predicted_micros: i128, allowed: Duration) -> Shortfall {
+  Shortfall { predicted_ms: (predicted_micros + 999) / 1_000, allowed }
+}
+
+fn Shortfall.words(self) -> Text {
+  "would take {@predicted_ms} ms, and {@allowed.ms()} ms are allowed"
+}
 
 // One word for a program, followed by a sentence for a person.
 pub fn Reason.explanation(self) -> Text {
   match self {
+    :too_busy(rounds, slowdown, changes_per_second, shortfall) =>
+      "too_busy After {rounds} rounds, and slowed by {slowdown}%, the machine changes "
+        + "{changes_per_second} pages a second. A pause {shortfall.words()}."
+    :downtime_too_short(shortfall) =>
+      "downtime_too_short Even with no pages left to copy, a pause {shortfall.words()}."
     :canceled => "canceled A client settled the move before it was taken over."
     :restarted => "restarted The server restarted during the move."
     :superseded => "superseded This attempt was abandoned, and a later one has begun."

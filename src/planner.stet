@@ -1,0 +1,95 @@
+// Decides after each round whether to pause, go on or give up.
+import ./forecast { Forecast, PageTally }
+import ./machine { Downtime, Machine }
+import ./reasons { Reason, Shortfall }
+
+const max_rounds = 50
+
+// One bad measurement shouldn't end a move, so it takes this many hopeless rounds in a row.
+const max_hopeless_rounds = 3
+
+// How much of its time the machine is asked to stand still.
+pub type Percent = Int where 0 <= it <= 99
+
+table next_slowdown(current: Percent) -> Percent? {
+  0..=60  => current + 20
+  61..=89 => 90
+  90..=94 => 95
+  95..=98 => 99
+  else    => none
+}
+
+pub type Decision = pause(predicted: Duration) | another_round | abandon(Reason)
+
+pub type Planner {
+  pub readonly downtime: Downtime,
+  pub readonly round: Int = 1,  // the one that's under way
+  pub readonly slowdown: Percent = 0,
+  pub readonly remaining: PageTally,  // what was left to copy when that round began
+  hopeless_rounds: Int = 0,
+}
+  // **No endless moves.**
+  claim 1 <= @round <= 50
+
+pub fn Planner.new(machine: Machine) -> Planner {
+  Planner { downtime: machine.downtime, remaining: machine.page_count }
+}
+
+// `remaining` counts every page that's out of date, including those that were postponed.
+pub fn Planner.decide(edit self, forecast: Forecast, remaining: PageTally) -> Decision {
+  // **Pausing.** A pause is requested exactly when the predicted copy fits the allowed downtime.
+  claim (result is :pause(_))
+    == (forecast.pause_micros(forecast.pages_at_pause(remaining)) <= @downtime.micros())
+
+  // The harm to avoid is a pause that the measured speed shows to be too long.
+  claim if result is :pause(_) {
+    min(remaining, forecast.page_count) * forecast.pace.copy_time.micros()
+      <= @downtime.micros() * forecast.pace.pages
+  }
+
+  claim if result is :another_round { @round == old @round + 1 }
+  claim @downtime == old @downtime
+
+  // A machine isn't slowed further, or given up on early, while its rounds are shrinking.
+  claim if 2 * remaining < old @remaining {
+    @slowdown == old @slowdown and (result is not :abandon(_) or @round == 50)
+  }
+
+  predicted = forecast.pause_micros(forecast.pages_at_pause(remaining))
+  if predicted <= @downtime.micros() { return :pause(Int(predicted) * 1us) }
+
+  least = forecast.least_pause_micros()
+  could_fit = least <= @downtime.micros()
+  if is_shrinking(@remaining, remaining) {
+    @hopeless_rounds = 0
+  } else if could_fit and next_slowdown(@slowdown) is some(slower) {
+    @slowdown = slower
+    @hopeless_rounds = 0
+  } else {
+    @hopeless_rounds += 1
+  }
+
+  if @hopeless_rounds >= max_hopeless_rounds or @round == max_rounds {
+    if not could_fit {
+      return :abandon(:downtime_too_short(Shortfall(least, @downtime)))
+    }
+
+    return :abandon(
+      :too_busy(
+        rounds: @round,
+        slowdown: @slowdown,
+        changes_per_second: forecast.latest.changes_per_second(),
+        shortfall: Shortfall(predicted, @downtime),
+      )
+    )
+  }
+
+  @round += 1
+  @remaining = remaining
+  :another_round
+}
+
+// A round has to remove a fifth of what's left. At that rate, 50 leave 1 page in 70,000.
+fn is_shrinking(before: PageTally, after: PageTally) -> Bool {
+  after < before and 5 * after <= 4 * before
+}
