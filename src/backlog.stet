@@ -1,0 +1,47 @@
+// Follows the source's reports of changed pages, and chooses the pages for the next round.
+import ./machine { PageCount }
+import ./pages { Stamp }
+
+// `history` has a bit for each of the last eight reports, which is set if the page was in it. The
+// latest is the highest, so a busier page has a larger number.
+type Activity { newest_version: u64 = 0, history: u8 = 0 }
+
+const in_latest_report: u8 = 0b1000_0000
+const in_last_two_reports: u8 = 0b1100_0000
+
+pub type Backlog { activity: List<Activity> }
+
+pub fn Backlog.new(count: PageCount) -> Backlog {
+  Backlog { activity: List.filled(count, Activity {}) }
+}
+
+pub fn Backlog.begin_report(edit self) {
+  for edit page in @activity { page.history >>= 1 }
+}
+
+pub fn Backlog.note_change(edit self, number: Int, version: u64) {
+  edit page = @activity[number]
+  page.newest_version = max(page.newest_version, version)
+  page.history |= in_latest_report
+}
+
+// The pages that are missing, or older than the source has reported, in order. A page that changed
+// before its turn in the round is reported too, but it isn't stale.
+pub fn Backlog.stale_pages(self, held: [Stamp?]) -> List<Int> {
+  var stale = List<Int>()
+  for number, page in @activity {
+    is_current = held[number] is some(stamp) and stamp.version >= page.newest_version
+    if not is_current { stale.push(number) }
+  }
+
+  stale
+}
+
+// Leaves out up to `max_postponed` of the busiest pages, which would only change again. They stay
+// stale, so they're copied once they calm down, or else in the pause.
+pub fn Backlog.without_busiest(self, stale: [Int], max_postponed: Size) -> List<Int> {
+  var busy = stale.filter(number => @activity[number].history >= in_last_two_reports)
+  busy.sort_by_int(number => -Int(@activity[number].history))
+  postponed = Set.of(busy.first_items(max_postponed))
+  stale.filter(number => not postponed.has(number))
+}
