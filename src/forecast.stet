@@ -6,12 +6,13 @@ pub type PageTally = Int where 0 <= it <= max_pages
 
 // What was measured in one round.
 pub data Round {
-  pages: Size,          // how many arrived
-  copy_time: Elapsed,   // from asking for them until they were on disk
-  sync_time: Elapsed,   // the last part of that, which was spent waiting for the disk
-  round_trip: Elapsed,  // from asking what changed until the answer began
-  changed: PageTally,   // how many pages the source then reported
-  interval: Elapsed,    // the time that its report covers
+  pages: Size,           // how many arrived
+  copy_time: Elapsed,    // from asking for them until they were on disk
+  sync_time: Elapsed,    // the last part of that, which was spent waiting for the disk
+  round_trip: Elapsed,   // from asking what changed until the answer began
+  report_time: Elapsed,  // from asking until the whole answer had been dealt with
+  changed: PageTally,    // how many pages the source then reported
+  interval: Elapsed,     // the time that its report covers
 }
 
 // An interval of under a microsecond counts as one.
@@ -62,7 +63,7 @@ pub fn Forecast.pages_at_pause(self, remaining: PageTally) -> PageTally {
   claim min(remaining, @page_count) <= result <= @page_count
 
   late = divide_up(
-    i128(@latest.changed) * @latest.round_trip.micros(),
+    i128(@latest.changed) * @latest.report_time.micros(),
     max(@latest.interval.micros(), 1),
   )
   Int(min(late + remaining, i128(@page_count)))

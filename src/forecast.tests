@@ -1,6 +1,14 @@
 // A round on a link that has no delay, from a machine that's idle.
 fn round_of(pages: Size, copy_time: Elapsed) -> Round {
-  Round { pages, copy_time, sync_time: 0s, round_trip: 0s, changed: 0, interval: copy_time }
+  Round {
+    pages,
+    copy_time,
+    sync_time: 0s,
+    round_trip: 0s,
+    report_time: 0s,
+    changed: 0,
+    interval: copy_time,
+  }
 }
 
 // The machine has 10,240 pages, so its final list is as large as 100. A page takes 100 us.
@@ -32,7 +40,7 @@ test "a small round doesn't set the speed, but its delay counts until the next r
 
 test "pages go on changing until the source hears of the pause" {
   var forecast = after_first_round()
-  round = Round { ..round_of(500, 50ms), changed: 1_000, interval: 100ms, round_trip: 10ms }
+  round = Round { ..round_of(500, 50ms), changed: 1_000, interval: 100ms, report_time: 10ms }
   forecast.observe(round)
   expect round.changes_per_second() == 10_000
   expect forecast.pages_at_pause(1_000) == 1_100

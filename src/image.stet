@@ -1,7 +1,7 @@
 // A machine's memory on disk. Page n is at byte n * 4096 of the file NAME.ATTEMPT.img.
 import io
 import sha256
-import ./machine { page_size, PageCount }
+import ./machine { Name, page_size, PageCount }
 import ./pages { all_match, Mismatch, Pages, Stamp }
 import ./records { MoveId }
 
@@ -11,10 +11,16 @@ const max_unsynced_pages = 8_192
 // After an io.Error the file may not hold what `pages` says, so the move has to be abandoned.
 pub type Image { id: MoveId, file: io.File, pub readonly pages: Pages, unsynced_pages: Int = 0 }
 
-pub fn file_name(id: MoveId) -> Text { "{id.name}.{id.attempt}.img" }
+pub fn path_in(folder: Path, id: MoveId) -> Path { "{folder}/{id.name}.{id.attempt}.img" }
+
+// Returns none for a file that isn't an image.
+pub fn owner_of(file_name: Str) -> MoveId? {
+  [name, attempt, "img"] = file_name.split('.').list() else return none
+  MoveId { name: try Name.of(name), attempt: try attempt.parse_digits(10) }
+}
 
 pub fn create(folder: Path, id: MoveId, page_count: PageCount) -> Image {
-  file = io.open_to_write("{folder}/{file_name(id)}")
+  file = io.open_to_write(path_in(folder, id))
   size = page_count * page_size
 
   // This reserves nothing, but it spares a long copy that's sure to fail.

@@ -1,7 +1,7 @@
 // What a source says about the machine that it wants to move. The limits are this server's choices.
 
 pub const page_size = 4_096
-pub const max_pages = 1 << 24  // 64 GiB
+pub const max_pages = 1 << 24    // 64 GiB
 pub const final_entry_size = 40  // a version and a digest
 
 // A name goes into a file's name, so it has no capitals, which some disks ignore.

@@ -2,6 +2,7 @@
 //
 // Receives running machines' memory, and takes them over. README.md describes the protocol.
 import cli
+import io
 import net
 import system
 import tasks
@@ -17,13 +18,13 @@ data Options is cli.Cli {
   data: cli.File?,      // the folder for the machines and their records (data by default)
 }
 
-fn serve(address: net.Address, tokens: config.Tokens) {
+fn serve(address: net.Address, images: Path, tokens: config.Tokens) {
   has_listened = listener.serve(
     address.host,
     address.port,
     talk.options,
     port => Console.line("listening on {address.line_with_port(port)}"),
-    connection => talk.handle_connection(edit connection, tokens),
+    connection => talk.handle_connection(edit connection, images, tokens),
     talk.send_goodbye,
   )
   if not has_listened { tasks.quit(1) }
@@ -35,7 +36,9 @@ fn main() {
   tokens = config.tokens_from_env("TOKENS")
   data: Path = options.data?.path() else "data"
   with saved_state.Store = database.open_in(data) {
-    moves.recover()
-    database.upkeep().run(() => serve(options.listen, tokens))
+    images: Path = "{data}/images"
+    io.make_folders(images)
+    moves.recover(images)
+    database.upkeep().run(() => serve(options.listen, images, tokens))
   }
 }

@@ -1,10 +1,12 @@
 // These tests run the real main on a simulated network, disk and clock.
 import tasks
-import server/scenarios { close, power_loss, start, write_bytes }
+import server/scenarios {
+  checkpoint, close, power_loss, read_file_bytes, send_sigterm, set_disk_fault, start, wait,
+  write_bytes,
+}
+import ./fake_source { ask, FakeSource, open, page_message, requested_pages, send, token }
 
 with scenarios
-
-const token = "0123456789abcdef0123456789abcdef"
 
 fn with_server(scenario: fn()) {
   scenarios.run(
@@ -14,25 +16,17 @@ fn with_server(scenario: fn()) {
   )
 }
 
-// Sends bytes on the named connection, which stays open, and returns the reply.
-fn send(connection: Str, bytes: [u8]) -> Text {
-  write_bytes(connection, bytes, 10s).bytes().utf8_lossy()
-}
+fn image_of(name: Str) -> List<u8>? { read_file_bytes("data/images/{name}.1.img") }
 
-// Opens the named connection, and makes its request.
-fn open(connection: Str, request: Str) -> Text { send(connection, "AUTH {token}\n{request}\n") }
+fn first_pages(count: Size) -> List<Int> { List.filled_by(count, number => number) }
 
-// Makes one request on a connection of its own.
-fn ask(request: Str) -> Text {
-  reply = open("asker", request)
-  close("asker")
-  reply
-}
+// ## Requests
 
 test "of several sources that move the same machine at once, only one is accepted" {
   with_server(() => {
     replies = simulate(only: [], () => tasks.map_index(3, i => open("{i}", "MOVE web 4 300")))
-    expect replies.sorted() == ["ACCEPTED 1\n", "ERROR already_moving\n", "ERROR already_moving\n"]
+    refusal = "ERROR already_moving\n"
+    expect replies.sorted() == ["ACCEPTED 1\nSEND 1 0 1\n0 4\n", refusal, refusal]
   })
 }
 
@@ -47,32 +41,138 @@ test "a line that isn't a request closes the connection" {
 test "settling a move abandons it, and the machine can then try again" {
   with_server(() => {
     expect ask("STATUS web") == "ERROR unknown\n"
-    expect open("first", "MOVE web 4 300") == "ACCEPTED 1\n"
+    expect open("first", "MOVE web 4 300") == "ACCEPTED 1\nSEND 1 0 1\n0 4\n"
     expect ask("STATUS web") == "MOVING 1\n"
     expect ask("SETTLE web 2") == "ERROR unknown\n"
     expect ask("SETTLE web 1").starts_with("ABANDONED 1 canceled ")
 
-    expect open("second", "MOVE web 4 300") == "ACCEPTED 2\n"
+    expect open("second", "MOVE web 4 300") == "ACCEPTED 2\nSEND 1 0 1\n0 4\n"
     expect ask("SETTLE web 1").starts_with("ABANDONED 1 superseded ")
+    close("first")
+    wait(1s)
     expect ask("STATUS web") == "MOVING 2\n"
   })
 }
 
 test "a restart abandons the moves that were under way" {
   with_server(() => {
-    expect open("source", "MOVE web 4 300") == "ACCEPTED 1\n"
+    expect open("source", "MOVE web 4 300") == "ACCEPTED 1\nSEND 1 0 1\n0 4\n"
     power_loss()
     start([])
     expect ask("STATUS web") == "ABANDONED 1 restarted The server restarted during the move.\n"
+    expect image_of("web") is none
   })
 }
 
 test "a client without a token can't do anything" {
   with_server(() => {
-    expect open("source", "MOVE web 4 300") == "ACCEPTED 1\n"
+    expect open("source", "MOVE web 4 300") == "ACCEPTED 1\nSEND 1 0 1\n0 4\n"
     request = each("MOVE db 4 300", "STATUS web", "SETTLE web 1")
     expect send("guesser", "AUTH wrong\n{request}\n") == "ERROR denied\n"
     expect send("skipper", "{request}\n") == "ERROR bad_request\n"
     expect ask("STATUS web") == "MOVING 1\n" and ask("STATUS db") == "ERROR unknown\n"
+  })
+}
+
+// ## Rounds
+
+// Takes a second for each page, as a slow link would.
+fn slow_round(edit source: FakeSource, request: Str, writes: [Int]) -> Text {
+  wait(1s * requested_pages(request).size)
+  source.run_round(request, writes)
+}
+
+test "rounds go on until the pause fits, and the busiest pages wait for it" {
+  with_server(() => {
+    var source = FakeSource("web", 20)
+    var reply = slow_round(edit source, source.begin(8s), first_pages(12))
+    expect reply == "SEND 2 0 1\n0 12\n"
+
+    reply = slow_round(edit source, reply, [3, 4, 13, 14, 15, 16, 18])
+    expect reply == "SEND 3 0 2\n13 4\n18 1\n"
+    expect slow_round(edit source, reply, [3, 4]).starts_with("PAUSE ")
+  })
+}
+
+test "a source whose rounds don't shrink is slowed, until they do" {
+  with_server(() => {
+    var source = FakeSource("web", 10)
+    var reply = slow_round(edit source, source.begin(4s), first_pages(10))
+    expect reply.starts_with("SEND 2 20 ")
+    reply = slow_round(edit source, reply, first_pages(10))
+    expect reply.starts_with("SEND 3 40 ")
+    reply = slow_round(edit source, reply, first_pages(5))
+    expect reply.starts_with("SEND 4 40 ")
+    expect slow_round(edit source, reply, []).starts_with("PAUSE ")
+  })
+}
+
+test "a machine that never settles down is abandoned without a pause, and the reason is kept" {
+  with_server(() => {
+    var source = FakeSource("web", 4), reply = source.begin(3s)
+    while reply.contains("SEND") { reply = slow_round(edit source, reply, first_pages(4)) }
+    expect reply.starts_with("ABANDONED 1 too_busy After 10 rounds, and slowed by 99%")
+    expect ask("STATUS web") == reply and image_of("web") is none
+  })
+}
+
+test "a downtime that's shorter than the round trips is abandoned" {
+  with_server(() => {
+    var source = FakeSource("web", 4), reply = source.begin(150ms)
+    while reply.contains("SEND") { reply = source.run_round(reply, []) }
+    expect reply.starts_with("ABANDONED 1 downtime_too_short ")
+  })
+}
+
+test "a source that breaks the protocol is told how" {
+  with_server(() => {
+    source = FakeSource("web", 1)
+    _ = source.begin(1s)
+    sent = "{page_message(0, 0).utf8_lossy()}SENT\n"
+    (message, problem) = each(
+      ("PAGE 1 0\n", "There is no page 1."),
+      ("PAGE 0 18446744073709551616\n", "Expected PAGE or SENT."),
+      ("SENT\n", "Expected 1 pages, and got 0."),
+      ("x".repeat(300), "A line is too long."),
+      ("{sent}SENT\n", "Expected CHANGED."),
+      ("{sent}CHANGED 2\n", "The machine doesn't have 2 pages."),
+      ("{sent}CHANGED 1\n1 1\n", "There is no page 1."),
+      ("{sent}CHANGED 1\n0\n", "Expected a page's number and version."),
+    )
+    expect source.send(message).ends_with("ABANDONED 1 protocol {problem}\n")
+  })
+}
+
+test "a move that's cut off is abandoned, and leaves no image" {
+  with_server(() => {
+    var source = FakeSource("web", 2)
+    request = source.begin(1s)
+    reason = each("interrupted", "silent", "canceled", "disk", "shutdown")
+    expected = "ABANDONED 1 {reason} "
+    match reason {
+      "interrupted" => close("web")
+      "silent" => {
+        wait(61s)
+        expect source.send("").starts_with(expected)
+      }
+      "canceled" => {
+        _ = ask("SETTLE web 1")
+        expect source.run_round(request, []).starts_with(expected)
+      }
+      "disk" => {
+        set_disk_fault(:full)
+        expect source.run_round(request, []).starts_with(expected)
+      }
+      else => {
+        since = checkpoint()
+        send_sigterm()
+        expect since.exit_codes() == [0] and source.send("").starts_with(expected)
+        start([])
+      }
+    }
+
+    set_disk_fault(:ok)
+    wait(2s)
+    expect ask("STATUS web").starts_with(expected) and image_of("web") is none
   })
 }

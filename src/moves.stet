@@ -1,25 +1,70 @@
-// Begins and ends moves. Each call returns once its change is on disk. If it fails, the change may
-// still have been saved.
+// Begins and ends moves, and removes the images of those that were abandoned. Each call returns
+// once its change is on disk. If it fails, the change may still have been saved.
+import io
+import tasks
+import server/listener
 import server/rules
+import ./image
 import ./machine { Name }
 import ./reasons { Reason }
 import ./records { database, MoveId, Outcome }
 
-pub fn begin(name: Name) -> MoveId {
-  database.change(rules.no_caller(), (state, _) => state.begin(name))
+// However its connection ends, even by a panic, a move doesn't stay under way.
+pub unique type Attempt { folder: Path, pub readonly id: MoveId } cleanup release(folder, id)
+
+pub fn begin(folder: Path, name: Name) -> Attempt {
+  id = database.change(rules.no_caller(), (state, _) => state.begin(name))
+  Attempt { folder, id }
 }
 
 // Abandons a move, unless it has already ended. Returns how it ended, or none if it never began.
+// This leaves the image, which the move's own connection may still be writing.
 pub fn settle(id: MoveId, reason: Reason) -> Outcome? { end(id, :abandoned(reason.explanation())) }
 
+// Ends a move that never got as far as its takeover. The image goes first, since it may be what
+// filled the disk.
+pub fn abandon(folder: Path, id: MoveId, reason: Reason) {
+  remove_image(folder, id)
+  _ = settle_until_saved(id, reason)
+}
+
+// A takeover that seemed to fail may have been saved, so here only the record can say whether the
+// image may go.
+fn release(folder: Path, id: MoveId) {
+  if settle_until_saved(id, :interrupted) is some(:abandoned(_)) { remove_image(folder, id) }
+}
+
+// Returns none if the server stops first, which leaves the move to `recover`.
+fn settle_until_saved(id: MoveId, reason: Reason) -> Outcome? {
+  loop {
+    return settle(id, reason) catch e {
+      Log.line("can't settle {id}: {e}")
+      if listener.is_stopping() or tasks.sleep(1s) is not :woke { return none }
+      continue
+    }
+  }
+}
+
 // A move lives in its connection, so none survives a restart.
-pub fn recover() {
+pub fn recover(folder: Path) {
   for id in database.state().unfinished() { _ = settle(id, :restarted) }
+
+  for file_name in io.list_names(folder) {
+    id = image.owner_of(file_name) else continue
+    if database.state().outcome(id) is some(:abandoned(_)) { remove_image(folder, id) }
+  }
 }
 
 fn end(id: MoveId, outcome: Outcome) -> Outcome? {
   database.change(rules.no_caller(), (state, tx) => {
     tx.allow_when_full()  // A paused machine may be waiting for the answer.
+    was_moving = state.outcome(id) is some(:moving)
+    if was_moving { tx.log_after_commit("{id} ended: {outcome}") }
     state.end(id, outcome)
   })
+}
+
+// An image that can't be removed now is removed at the next start.
+fn remove_image(folder: Path, id: MoveId) {
+  io.remove(image.path_in(folder, id)) catch e { Log.line("can't remove an image: {e}") }
 }

@@ -8,6 +8,7 @@ fn steady_forecast() -> Forecast {
     copy_time: 1024ms,
     sync_time: 0s,
     round_trip: 0s,
+    report_time: 0s,
     changed: 5_000,
     interval: 1s,
   }

@@ -24,6 +24,42 @@ pub fn parse_request(line: [u8]) -> Request? {
   }
 }
 
+// What a source may send during a move. A page's contents follow its line.
+pub type Message = page(number: Size, version: u64) | sent | changed(count: Size)
+
+pub fn parse_message(line: [u8]) -> Message? {
+  match (try line.utf8()).words().list() {
+    ["PAGE", number, version] => :page(try parse_size(number), try version.to_u64())
+    ["SENT"] => :sent
+    ["CHANGED", count] => :changed(try parse_size(count))
+    else => none
+  }
+}
+
+// Reads a line of a report, which has a page's number and its version.
+pub fn parse_change(line: [u8]) -> (Size, u64)? {
+  (number, version) = line.cut(' ')
+  (try parse_size(number), try (try version).to_u64())
+}
+
+fn parse_size(digits: [u8]) -> Size? { Size.of(try digits.parse_digits(10)) }
+
+// Pages with consecutive numbers.
+pub data Run { first: Int, size: Int }
+
+pub fn runs_of(numbers: [Int]) -> List<Run> {
+  var runs = List<Run>()
+  for number in numbers {
+    if runs.last() is some(run) and run.first + run.size == number {
+      runs[runs.size - 1].size += 1
+    } else {
+      runs.push(Run { first: number, size: 1 })
+    }
+  }
+
+  runs
+}
+
 pub fn outcome_line(attempt: Int, outcome: Outcome) -> Text {
   match outcome {
     :moving => "MOVING {attempt}\n"

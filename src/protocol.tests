@@ -20,3 +20,10 @@ test "a MOVE that passes a limit, or has a name that's unsafe for a file, isn't 
   )
   expect parse_request(line) is none
 }
+
+test "runs cover exactly the pages that were asked for" (numbers: List<u8>) {
+  pages = numbers.map(number => Int(number))
+  expect runs_of(pages).flat_map(run => List.filled_by(run.size, i => run.first + i)) == pages
+}
+
+expect runs_of([0, 1, 2, 5]) == [Run { first: 0, size: 3 }, Run { first: 5, size: 1 }]

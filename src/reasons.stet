@@ -3,6 +3,13 @@
 pub type Reason =
   | too_busy(rounds: Int, slowdown: Int, changes_per_second: Int, shortfall: Shortfall)
   | downtime_too_short(Shortfall)
+  | mismatch(page: Int)
+  | protocol(problem: Text)
+  | disk(problem: Text)
+  | no_memory
+  | silent
+  | interrupted
+  | shutdown
   | canceled
   | restarted
   | superseded
@@ -26,6 +33,13 @@ pub fn Reason.explanation(self) -> Text {
         + "{changes_per_second} pages a second. A pause {shortfall.words()}."
     :downtime_too_short(shortfall) =>
       "downtime_too_short Even with no pages left to copy, a pause {shortfall.words()}."
+    :mismatch(page) => "mismatch Page {page} doesn't match the final list."
+    :protocol(problem) => "protocol {problem}"
+    :disk(problem) => "disk The image can't be saved ({problem})."
+    :no_memory => "no_memory The server doesn't have the memory to follow this machine's pages."
+    :silent => "silent The source stopped sending."
+    :interrupted => "interrupted The connection ended before the takeover."
+    :shutdown => "shutdown The server is shutting down."
     :canceled => "canceled A client settled the move before it was taken over."
     :restarted => "restarted The server restarted during the move."
     :superseded => "superseded This attempt was abandoned, and a later one has begun."

@@ -9,6 +9,10 @@ const max_machines = 1_000_000
 // A machine's attempts are numbered from 1.
 pub data MoveId { name: Name, attempt: Int }
 
+pub MoveId is Shown {
+  fn text(self) -> LogLine { "{@name} (attempt {@attempt})" }
+}
+
 pub type Outcome = moving | taken_over | abandoned(explanation: Text)
 pub data Record { attempt: Int, outcome: Outcome }
 

@@ -7,12 +7,17 @@ import server/listener
 import ./moves
 import ./protocol { max_line_size, outcome_line, Request }
 import ./records { Conflict, database }
+import ./transfer
 
 pub const options: listener.Options = listener.Options { shutdown_timeout: 4s }
 
 // A connection carries a token, and then one request.
-pub fn handle_connection(edit connection: listener.Connection, tokens: config.Tokens) {
-  claim before respond(_, _) { auth_throttle.verify_token_text returned :valid(_) }
+pub fn handle_connection(
+  edit connection: listener.Connection,
+  folder: Path,
+  tokens: config.Tokens,
+) {
+  claim before respond(_, _, _) { auth_throttle.verify_token_text returned :valid(_) }
 
   connection.mark_idle()
   first_line = connection.read_line(max_line_size)
@@ -27,7 +32,7 @@ pub fn handle_connection(edit connection: listener.Connection, tokens: config.To
   request = protocol.parse_request(connection.read_line(max_line_size))
     else return connection.send("ERROR bad_request\n")
 
-  respond(edit connection, request) catch e {
+  respond(edit connection, folder, request) catch e {
     match e {
       listener.EndReason(reason) => fail reason
       Conflict(conflict) => connection.send("ERROR {conflict.name}\n")
@@ -40,9 +45,9 @@ pub fn handle_connection(edit connection: listener.Connection, tokens: config.To
   }
 }
 
-fn respond(edit connection: listener.Connection, request: Request) {
+fn respond(edit connection: listener.Connection, folder: Path, request: Request) {
   match request {
-    :move(machine) => connection.send("ACCEPTED {moves.begin(machine.name).attempt}\n")
+    :move(machine) => transfer.run(edit connection, folder, machine)
     :status(name) => {
       record = database.state().latest_record(name) else return connection.send("ERROR unknown\n")
       connection.send(outcome_line(record.attempt, record.outcome))

@@ -1,0 +1,75 @@
+// A source for the tests in main.tests, written from README.md's description of the protocol. Each
+// exchange takes 100 ms of simulated time.
+import server/scenarios { close, write_bytes }
+
+pub const token = "0123456789abcdef0123456789abcdef"
+
+// Sends bytes on the named connection, which stays open, and returns the reply.
+pub fn send(connection: Str, bytes: [u8]) -> Text {
+  write_bytes(connection, bytes, 30s).bytes().utf8_lossy()
+}
+
+// Opens the named connection, and makes its request.
+pub fn open(connection: Str, request: Str) -> Text { send(connection, "AUTH {token}\n{request}\n") }
+
+// Makes one request on a connection of its own.
+pub fn ask(request: Str) -> Text {
+  reply = open("asker", request)
+  close("asker")
+  reply
+}
+
+pub fn page_message(number: Int, version: Int) -> List<u8> {
+  concat(["PAGE {number} {version}\n", contents(number, version)])
+}
+
+fn contents(number: Int, version: Int) -> List<u8> {
+  "page {number} at version {version}".pad_end(4_096, '.').into_bytes()
+}
+
+// Returns the pages that a SEND or a FINISH asks for.
+pub fn requested_pages(reply: Str) -> List<Int> {
+  reply.lines().flat_map(line => match line.words().filter_map(word => word.to_int()) {
+    [first, size] if line.bytes[0].is_digit() => List.filled_by(size, i => first + i)
+    else => []
+  })
+}
+
+// Its connection has the same name as its machine.
+pub type FakeSource { name: Text, versions: List<Int>, changed: Set<Int> = Set() }
+
+pub fn FakeSource.new(name: Str, page_count: Size) -> FakeSource {
+  FakeSource { name, versions: List.filled(page_count, 0) }
+}
+
+pub fn FakeSource.send(self, bytes: [u8]) -> Text { send(@name, bytes) }
+
+pub fn FakeSource.begin(self, downtime: Duration) -> Text {
+  open(@name, "MOVE {@name} {@versions.size} {downtime.ms()}")
+}
+
+// The running machine writes to these pages.
+pub fn FakeSource.write(edit self, numbers: [Int]) {
+  for number in numbers {
+    @versions[number] += 1
+    _ = @changed.add(number)
+  }
+}
+
+pub fn FakeSource.pages(self, numbers: [Int]) -> List<u8> {
+  numbers.flat_map(number => page_message(number, @versions[number]))
+}
+
+pub fn FakeSource.report(edit self) -> Text {
+  changed = replace(edit @changed, Set())
+  lines = changed.map(number => "{number} {@versions[number]}\n")
+  @send("CHANGED {lines.size}\n{lines.join("")}")
+}
+
+// Answers a SEND, changes some pages and reports them. Returns the server's last reply.
+pub fn FakeSource.run_round(edit self, request: Str, writes: [Int]) -> Text {
+  reply = @send(concat([@pages(requested_pages(request)), "SENT\n"]))
+  if reply != "REPORT\n" { return reply }
+  @write(writes)
+  @report()
+}

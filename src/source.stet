@@ -1,0 +1,80 @@
+// Reads what a source sends during a move, and sends it the lists of pages to copy.
+import server/listener { Connection }
+import ./backlog { Backlog }
+import ./forecast { PageTally }
+import ./image { Image }
+import ./machine { page_size, PageCount }
+import ./protocol { max_line_size, Message }
+import ./reasons { Reason }
+
+const max_send_size = 64 << 10
+
+// Sends `heading` with the number of runs, and then each run's first page and length.
+pub fn ask_for_pages(edit connection: Connection, heading: Str, numbers: [Int]) {
+  runs = protocol.runs_of(numbers)
+  var text = "{heading} {runs.size}\n"
+  for run in runs {
+    text.add("{run.first} {run.size}\n")
+    if text.size >= max_send_size {
+      connection.send(text)
+      text.clear()
+    }
+  }
+
+  connection.send(text)
+}
+
+// Stores the pages that arrive until SENT, and returns how many there were.
+pub fn receive_pages(edit connection: Connection, edit image: Image) -> Size {
+  var count = 0
+  loop {
+    connection.mark_idle()  // A shutdown doesn't wait for a round.
+    match read_message(edit connection) {
+      some(:page(number, version)) => receive_page(edit connection, edit image, number, version)
+      some(:sent) => return count
+      else => fail Reason.protocol("Expected PAGE or SENT.")
+    }
+
+    count += 1
+  }
+}
+
+fn receive_page(edit connection: Connection, edit image: Image, number: Size, version: u64) {
+  if number >= image.pages.held.size { fail Reason.protocol("There is no page {number}.") }
+  while connection.buffered_size() < page_size { connection.fill_buffer() }
+  image.put(number, version, connection.buffered()[..page_size])
+  connection.skip(page_size)
+}
+
+// Asks which pages have changed, and returns how many the source is about to list.
+pub fn ask_for_report(edit connection: Connection, page_count: PageCount) -> PageTally {
+  connection.send("REPORT\n")
+  connection.mark_idle()
+  some(:changed(count)) =
+    read_message(edit connection) else fail Reason.protocol("Expected CHANGED.")
+  if count > page_count {
+    fail Reason.protocol("The machine doesn't have {count} pages.")
+  }
+
+  count
+}
+
+pub fn receive_report(
+  edit connection: Connection,
+  edit backlog: Backlog,
+  count: PageTally,
+  page_count: PageCount,
+) {
+  backlog.begin_report()
+  for _ in 0..count {
+    (number, version) = protocol.parse_change(connection.read_line(max_line_size))
+      else fail Reason.protocol("Expected a page's number and version.")
+
+    if number >= page_count { fail Reason.protocol("There is no page {number}.") }
+    backlog.note_change(number, version)
+  }
+}
+
+fn read_message(edit connection: Connection) -> Message? {
+  protocol.parse_message(connection.read_line(max_line_size))
+}

@@ -1,0 +1,142 @@
+// Conducts one move, from its first round to its end.
+import io
+import server/config
+import server/listener { Connection, EndReason }
+import ./backlog { Backlog }
+import ./forecast { Forecast, Round }
+import ./image { Image }
+import ./machine { Machine }
+import ./moves
+import ./pages { Mismatch }
+import ./planner { Planner }
+import ./protocol { outcome_line }
+import ./reasons { Reason }
+import ./records { database, MoveId }
+import ./source
+
+// What a move keeps in memory for each page: its stamp, its activity and its place in a few lists.
+const memory_per_page = 96
+
+type Transfer {
+  id: MoveId,
+  machine: Machine,
+  image: Image,
+  backlog: Backlog,
+  planner: Planner,
+  last_report: MonotonicTime,
+  stale: List<Int>,
+}
+
+pub fn run(edit connection: Connection, folder: Path, machine: Machine) {
+  attempt = moves.begin(folder, machine.name)
+  id = attempt.id
+  connection.send("ACCEPTED {id.attempt}\n")
+  copy_memory(edit connection, folder, id, machine) catch e {
+    reason = match e {
+      Reason(given) => given
+      Mismatch(mismatch) => Reason.mismatch(mismatch.number)
+      io.Error(failure) => Reason.disk("{failure.reason}")
+      EndReason(ending) => reason_for(ending)
+    }
+
+    as_cleanup(() => abandon(edit connection, folder, id, reason))  // A shutdown cancels this task.
+  }
+}
+
+fn abandon(edit connection: Connection, folder: Path, id: MoveId, reason: Reason) {
+  // Only this connection could take the machine over, so the source needn't wait for the record.
+  {
+    connection.send(outcome_line(id.attempt, :abandoned(reason.explanation())))
+    connection.flush()
+    connection.mark_idle()
+  } catch _ {}  // The source may be gone, and the reason still has to be saved.
+
+  moves.abandon(folder, id, reason)
+}
+
+fn reason_for(ending: EndReason) -> Reason {
+  match ending {
+    :idle => :silent
+    :draining => :shutdown
+    :full => :no_memory
+    :too_long => :protocol("A line is too long.")
+    :closed | :aborted | :stopped(_) => :interrupted
+  }
+}
+
+fn copy_memory(edit connection: Connection, folder: Path, id: MoveId, machine: Machine) {
+  if not config.has_memory_for_growth(machine.page_count * memory_per_page) {
+    fail Reason.no_memory
+  }
+
+  var transfer = Transfer {
+    id,
+    machine,
+    image: image.create(folder, id, machine.page_count),
+    backlog: Backlog(machine.page_count),
+    planner: Planner(machine),
+    last_report: Clock.monotonic(),
+    stale: List.filled_by(machine.page_count, number => number),
+  }
+
+  predicted = transfer.copy_until_pause_fits(edit connection)
+  connection.send("PAUSE {predicted.micros().ceil_div(1_000)}\n")
+}
+
+// Runs rounds while the machine keeps working. Returns the predicted length of the pause.
+fn Transfer.copy_until_pause_fits(edit self, edit connection: Connection) -> Duration {
+  empty_sync = @sync()
+  var forecast = Forecast(@machine.page_count, empty_sync, @run_round(edit connection, 0))
+  loop {
+    if database.state().outcome(@id) is not some(:moving) { fail Reason.canceled }
+    match @planner.decide(forecast, @stale.size) {
+      :pause(predicted) => return predicted
+      :abandon(reason) => fail reason
+      :another_round => {
+        forecast.observe(@run_round(edit connection, forecast.pages_to_spare(@machine.downtime)))
+      }
+    }
+  }
+}
+
+// Copies the stale pages but the busiest, and then finds out which are stale now.
+fn Transfer.run_round(edit self, edit connection: Connection, max_postponed: Size) -> Round {
+  wanted = @backlog.without_busiest(@stale, max_postponed)
+  postponed = @stale.size - wanted.size
+  began = Clock.monotonic()
+  source.ask_for_pages(edit connection, "SEND {@planner.round} {@planner.slowdown}", wanted)
+  pages = source.receive_pages(edit connection, edit @image)
+  if pages < wanted.size {
+    fail Reason.protocol("Expected {wanted.size} pages, and got {pages}.")
+  }
+
+  // The sync comes before the report, so that the report is fresh when the decision is made.
+  sync_time = @sync()
+  asked = Clock.monotonic()
+  changed = source.ask_for_report(edit connection, @machine.page_count)
+  round_trip = Clock.monotonic() - asked
+  source.receive_report(edit connection, edit @backlog, changed, @machine.page_count)
+  @stale = @backlog.stale_pages(@image.pages.held)
+
+  round = Round {
+    pages,
+    copy_time: asked - began,
+    sync_time,
+    round_trip,
+    report_time: Clock.monotonic() - asked,
+    changed,
+    interval: asked - replace(edit @last_report, asked),
+  }
+
+  Log.line(
+    "{@id} round {@planner.round}: copied {pages} pages in {round.copy_time}, postponed {postponed}, slowdown {@planner.slowdown}%, {round.changes_per_second()} changes a second, {@stale.size} remain"
+  )
+  round
+}
+
+// Returns how long it took.
+fn Transfer.sync(edit self) -> Duration {
+  began = Clock.monotonic()
+  @image.sync()
+  Clock.monotonic() - began
+}
