@@ -1,5 +1,6 @@
 // A source for the tests in main.tests, written from README.md's description of the protocol. Each
 // exchange takes 100 ms of simulated time.
+import sha256
 import server/scenarios { close, write_bytes }
 
 pub const token = "0123456789abcdef0123456789abcdef"
@@ -72,4 +73,29 @@ pub fn FakeSource.run_round(edit self, request: Str, writes: [Int]) -> Text {
   if reply != "REPORT\n" { return reply }
   @write(writes)
   @report()
+}
+
+pub fn FakeSource.final_list(self) -> List<u8> {
+  var message = copy "FINAL\n".bytes
+  for number, version in @versions {
+    message.put_be64(u64(version))
+    message.extend(sha256.sha256(contents(number, version)))
+  }
+
+  message
+}
+
+// Answers a FINISH.
+pub fn FakeSource.commit(self, request: Str) -> Text {
+  @send(concat([@pages(requested_pages(request)), "COMMIT\n"]))
+}
+
+// Answers a PAUSE, and all that follows. Returns the server's last reply.
+pub fn FakeSource.finish(self) -> Text {
+  reply = @send(@final_list())
+  if reply.starts_with("FINISH ") { @commit(reply) } else { reply }
+}
+
+pub fn FakeSource.memory(self) -> List<u8> {
+  List.filled_by(@versions.size, number => contents(number, @versions[number])).join([])
 }

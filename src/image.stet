@@ -63,13 +63,13 @@ pub fn Image.add_final_entry(edit self, stamp: Stamp) { @pages.add_final_entry(s
 pub check Sealed { pub id: MoveId }
 
 // Call this once the whole final list has been added.
-pub fn Image.seal(take self) -> Sealed {
+pub fn Image.seal(self) -> Sealed {
   // **Takeover.**
   claim if succeeds {
-    all_match(old @pages) and result.id == old @id and io.File.sync returned _
+    all_match(@pages) and result.id == @id and io.File.sync returned _
   }
 
-  claim if all_match(old @pages) { succeeds or fails io.Error }
+  claim if all_match(@pages) { succeeds or fails io.Error }
 
   if not @pages.matches_final_list() {
     fail Mismatch { number: @pages.differing().first() else panic("the final list is whole") }

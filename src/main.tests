@@ -91,6 +91,13 @@ test "rounds go on until the pause fits, and the busiest pages wait for it" {
     reply = slow_round(edit source, reply, [3, 4, 13, 14, 15, 16, 18])
     expect reply == "SEND 3 0 2\n13 4\n18 1\n"
     expect slow_round(edit source, reply, [3, 4]).starts_with("PAUSE ")
+
+    // This page changes after the last report, so only the final list shows it.
+    source.write([9])
+    reply = source.send(source.final_list())
+    expect reply == "FINISH 2\n3 2\n9 1\n"
+    expect source.commit(reply) == "TAKEN_OVER 1\n"
+    expect image_of("web") == source.memory()
   })
 }
 
@@ -174,5 +181,99 @@ test "a move that's cut off is abandoned, and leaves no image" {
     set_disk_fault(:ok)
     wait(2s)
     expect ask("STATUS web").starts_with(expected) and image_of("web") is none
+  })
+}
+
+// ## The pause
+
+// A source that has been asked to pause, and whose page 1 has yet to be copied.
+fn paused_source(name: Str) -> FakeSource {
+  var source = FakeSource(name, 3)
+  expect source.run_round(source.begin(5s), [1]).starts_with("PAUSE ")
+  source
+}
+
+test "a machine that was taken over stays here, even after a power failure" {
+  with_server(() => {
+    source = paused_source("web")
+    expect source.finish() == "TAKEN_OVER 1\n"
+    power_loss()
+    start([])
+    expect ask("SETTLE web 1") == "TAKEN_OVER 1\n"
+    expect ask("MOVE web 3 5000") == "ERROR already_here\n"
+    expect image_of("web") == source.memory()
+  })
+}
+
+test "an older copy that arrives late doesn't replace a newer one" {
+  with_server(() => {
+    var source = FakeSource("web", 1)
+    source.write([0, 0])
+    _ = source.begin(5s)
+    expect source.send(concat([page_message(0, 2), page_message(0, 1), "SENT\n"])) == "REPORT\n"
+    expect source.report().starts_with("PAUSE ")
+    expect source.send(source.final_list()) == "FINISH 0\n"
+    expect source.send(concat([page_message(0, 0), "COMMIT\n"])) == "TAKEN_OVER 1\n"
+    expect image_of("web") == source.memory()
+  })
+}
+
+fn damaged(take message: List<u8>) -> List<u8> {
+  message[100] ^= 1
+  message
+}
+
+test "a page that was damaged in a round is copied again in the pause" {
+  with_server(() => {
+    var source = FakeSource("web", 1)
+    _ = source.begin(5s)
+    expect source.send(concat([damaged(page_message(0, 0)), "SENT\n"])) == "REPORT\n"
+    expect source.report().starts_with("PAUSE ")
+    expect source.finish() == "TAKEN_OVER 1\n"
+    expect image_of("web") == source.memory()
+  })
+}
+
+test "there's no takeover if a last page is missing, stale, damaged or newer than the list" {
+  with_server(() => {
+    source = paused_source("web")
+    expect source.send(source.final_list()) == "FINISH 1\n1 1\n"
+    page = each(List<u8>(), page_message(1, 0), damaged(page_message(1, 1)), page_message(1, 2))
+    expect source.send(concat([page, "COMMIT\n"]))
+      == "ABANDONED 1 mismatch Page 1 doesn't match the final list.\n"
+    expect image_of("web") is none
+  })
+}
+
+test "wherever a pause stalls, it's abandoned when the downtime is up" {
+  with_server(() => {
+    source = paused_source("web")
+    began = Clock.monotonic()
+    stall = each("no list", "half a list", "half a page", "no commit", "slow disk")
+    if not stall.ends_with("list") { _ = source.send(source.final_list()) }
+    if stall == "slow disk" { set_disk_fault(:slow(6s)) }
+    reply = source.send(match stall {
+      "no list" => []
+      "half a list" => copy source.final_list()[..70]
+      "half a page" => copy page_message(1, 1)[..2_000]
+      "no commit" => page_message(1, 1)
+      else => concat([page_message(1, 1), "COMMIT\n"])
+    })
+
+    expect reply
+      == "ABANDONED 1 overran The final copy wasn't done in the 5000 ms that are allowed.\n"
+    expect 4900ms <= Clock.monotonic() - began <= 5100ms
+  })
+}
+
+test "a shutdown lets a pause finish" {
+  with_server(() => {
+    source = paused_source("web")
+    (_, reply) = tasks.all(send_sigterm, () => {
+      wait(1s)
+      source.finish()
+    })
+
+    expect reply == "TAKEN_OVER 1\n"
   })
 }

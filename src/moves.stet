@@ -4,7 +4,7 @@ import io
 import tasks
 import server/listener
 import server/rules
-import ./image
+import ./image { Sealed }
 import ./machine { Name }
 import ./reasons { Reason }
 import ./records { database, MoveId, Outcome }
@@ -15,6 +15,11 @@ pub unique type Attempt { folder: Path, pub readonly id: MoveId } cleanup releas
 pub fn begin(folder: Path, name: Name) -> Attempt {
   id = database.change(rules.no_caller(), (state, _) => state.begin(name))
   Attempt { folder, id }
+}
+
+// Returns how the move ended, since a client may have settled it first.
+pub fn take_over(sealed: Sealed) -> Outcome {
+  end(sealed.id, :taken_over) else panic("a move that has an image has a record")
 }
 
 // Abandons a move, unless it has already ended. Returns how it ended, or none if it never began.

@@ -1,5 +1,6 @@
 // The protocol's messages, which README.md describes.
-import ./machine { Downtime, Machine, Name, PageCount }
+import ./machine { Downtime, final_entry_size, Machine, Name, PageCount }
+import ./pages { Stamp }
 import ./records { MoveId, Outcome }
 
 pub const max_line_size = 256
@@ -24,14 +25,17 @@ pub fn parse_request(line: [u8]) -> Request? {
   }
 }
 
-// What a source may send during a move. A page's contents follow its line.
-pub type Message = page(number: Size, version: u64) | sent | changed(count: Size)
+// What a source may send during a move. A page's contents follow its line, and so does the final
+// list.
+pub type Message = page(number: Size, version: u64) | sent | changed(count: Size) | final | commit
 
 pub fn parse_message(line: [u8]) -> Message? {
   match (try line.utf8()).words().list() {
     ["PAGE", number, version] => :page(try parse_size(number), try version.to_u64())
     ["SENT"] => :sent
     ["CHANGED", count] => :changed(try parse_size(count))
+    ["FINAL"] => :final
+    ["COMMIT"] => :commit
     else => none
   }
 }
@@ -40,6 +44,15 @@ pub fn parse_message(line: [u8]) -> Message? {
 pub fn parse_change(line: [u8]) -> (Size, u64)? {
   (number, version) = line.cut(' ')
   (try parse_size(number), try (try version).to_u64())
+}
+
+// Reads an entry of the final list, which has a version and then a digest.
+pub fn parse_final_entry(entry: [u8]) -> Stamp {
+  require entry.size == final_entry_size
+
+  var digest: [u8; 32] = [0; 32]
+  digest.copy_from(entry[8..])
+  Stamp { version: entry.load_be64(0), digest }
 }
 
 fn parse_size(digits: [u8]) -> Size? { Size.of(try digits.parse_digits(10)) }

@@ -3,6 +3,7 @@
 pub type Reason =
   | too_busy(rounds: Int, slowdown: Int, changes_per_second: Int, shortfall: Shortfall)
   | downtime_too_short(Shortfall)
+  | overran(allowed: Duration)
   | mismatch(page: Int)
   | protocol(problem: Text)
   | disk(problem: Text)
@@ -33,6 +34,8 @@ pub fn Reason.explanation(self) -> Text {
         + "{changes_per_second} pages a second. A pause {shortfall.words()}."
     :downtime_too_short(shortfall) =>
       "downtime_too_short Even with no pages left to copy, a pause {shortfall.words()}."
+    :overran(allowed) =>
+      "overran The final copy wasn't done in the {allowed.ms()} ms that are allowed."
     :mismatch(page) => "mismatch Page {page} doesn't match the final list."
     :protocol(problem) => "protocol {problem}"
     :disk(problem) => "disk The image can't be saved ({problem})."

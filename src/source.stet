@@ -3,7 +3,7 @@ import server/listener { Connection }
 import ./backlog { Backlog }
 import ./forecast { PageTally }
 import ./image { Image }
-import ./machine { page_size, PageCount }
+import ./machine { final_entry_size, page_size, PageCount }
 import ./protocol { max_line_size, Message }
 import ./reasons { Reason }
 
@@ -72,6 +72,26 @@ pub fn receive_report(
 
     if number >= page_count { fail Reason.protocol("There is no page {number}.") }
     backlog.note_change(number, version)
+  }
+}
+
+pub fn receive_final_list(edit connection: Connection, edit image: Image) {
+  if read_message(edit connection) is not some(:final) { fail Reason.protocol("Expected FINAL.") }
+  for _ in 0..image.pages.held.size {
+    while connection.buffered_size() < final_entry_size { connection.fill_buffer() }
+    image.add_final_entry(protocol.parse_final_entry(connection.buffered()[..final_entry_size]))
+    connection.skip(final_entry_size)
+  }
+}
+
+// Stores the pages that arrive until COMMIT, which is the source's promise to stay paused.
+pub fn receive_last_pages(edit connection: Connection, edit image: Image) {
+  loop {
+    match read_message(edit connection) {
+      some(:page(number, version)) => receive_page(edit connection, edit image, number, version)
+      some(:commit) => return
+      else => fail Reason.protocol("Expected PAGE or COMMIT.")
+    }
   }
 }
 

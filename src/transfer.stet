@@ -1,10 +1,11 @@
 // Conducts one move, from its first round to its end.
 import io
+import tasks
 import server/config
 import server/listener { Connection, EndReason }
 import ./backlog { Backlog }
 import ./forecast { Forecast, Round }
-import ./image { Image }
+import ./image { Image, Sealed }
 import ./machine { Machine }
 import ./moves
 import ./pages { Mismatch }
@@ -31,7 +32,7 @@ pub fn run(edit connection: Connection, folder: Path, machine: Machine) {
   attempt = moves.begin(folder, machine.name)
   id = attempt.id
   connection.send("ACCEPTED {id.attempt}\n")
-  copy_memory(edit connection, folder, id, machine) catch e {
+  sealed = copy_memory(edit connection, folder, id, machine) catch e {
     reason = match e {
       Reason(given) => given
       Mismatch(mismatch) => Reason.mismatch(mismatch.number)
@@ -39,8 +40,13 @@ pub fn run(edit connection: Connection, folder: Path, machine: Machine) {
       EndReason(ending) => reason_for(ending)
     }
 
-    as_cleanup(() => abandon(edit connection, folder, id, reason))  // A shutdown cancels this task.
+    // A shutdown cancels this task.
+    return as_cleanup(() => abandon(edit connection, folder, id, reason))
   }
+
+  connection.send(outcome_line(id.attempt, moves.take_over(sealed)))
+  connection.flush()  // The machine is paused until this arrives.
+  connection.mark_idle()
 }
 
 fn abandon(edit connection: Connection, folder: Path, id: MoveId, reason: Reason) {
@@ -64,7 +70,7 @@ fn reason_for(ending: EndReason) -> Reason {
   }
 }
 
-fn copy_memory(edit connection: Connection, folder: Path, id: MoveId, machine: Machine) {
+fn copy_memory(edit connection: Connection, folder: Path, id: MoveId, machine: Machine) -> Sealed {
   if not config.has_memory_for_growth(machine.page_count * memory_per_page) {
     fail Reason.no_memory
   }
@@ -80,7 +86,22 @@ fn copy_memory(edit connection: Connection, folder: Path, id: MoveId, machine: M
   }
 
   predicted = transfer.copy_until_pause_fits(edit connection)
+  deadline = Clock.monotonic() + machine.downtime
+  tasks.limit_waits(
+    machine.downtime,
+    () => copy_in_pause(edit connection, edit transfer.image, predicted),
+  ) catch e {
+    if Clock.monotonic() >= deadline { fail Reason.overran(machine.downtime) }
+    fail e
+  }
+}
+
+fn copy_in_pause(edit connection: Connection, edit image: Image, predicted: Duration) -> Sealed {
   connection.send("PAUSE {predicted.micros().ceil_div(1_000)}\n")
+  source.receive_final_list(edit connection, edit image)
+  source.ask_for_pages(edit connection, "FINISH", image.pages.differing())
+  source.receive_last_pages(edit connection, edit image)
+  image.seal()
 }
 
 // Runs rounds while the machine keeps working. Returns the predicted length of the pause.
