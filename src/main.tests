@@ -1,4 +1,5 @@
 // These tests run the real main on a simulated network, disk and clock.
+import sim
 import tasks
 import server/scenarios {
   checkpoint, close, power_loss, read_file_bytes, send_sigterm, set_disk_fault, start, wait,
@@ -275,5 +276,100 @@ test "a shutdown lets a pause finish" {
     })
 
     expect reply == "TAKEN_OVER 1\n"
+  })
+}
+
+// ## Races and failures
+
+test "when a SETTLE races a COMMIT, both are told the same ending" {
+  with_server(() => {
+    source = paused_source("web")
+    request = source.send(source.final_list())
+    set_disk_fault(:slow(100ms))
+    (committed, settled) = simulate(
+      only: [],
+      () => tasks.all(
+        () => source.commit(request),
+        () => {
+          wait(sim.one_of([0ms, 50ms, 150ms, 500ms]))
+          ask("SETTLE web 1")
+        },
+      ),
+    )
+    expect committed == settled
+    wait(1s)
+    if settled == "TAKEN_OVER 1\n" {
+      expect image_of("web") == source.memory()
+    } else {
+      expect settled.starts_with("ABANDONED 1 canceled ") and image_of("web") is none
+    }
+  })
+}
+
+test "machines that move at the same time each get their own memory" {
+  with_server(() => {
+    simulate(only: [], () => {
+      _ = tasks.map_index(3, i => {
+        var source = FakeSource("web-{i}", 3)
+        source.write([i])
+        expect source.run_round(source.begin(5s), [i, 0]).starts_with("PAUSE ")
+        expect source.finish() == "TAKEN_OVER 1\n"
+        expect image_of("web-{i}") == source.memory()
+      })
+    })
+  })
+}
+
+// Checks what a source finds when it asks how its move ended, having last heard `reply`.
+fn expect_one_ending(source: FakeSource, reply: Str) {
+  wait(2s)
+  ending = ask("SETTLE web 1")
+  was_taken = ending == "TAKEN_OVER 1\n"
+  expect was_taken or ending.starts_with("ABANDONED 1 ")
+  if reply.starts_with("TAKEN_OVER") { expect was_taken }
+  if reply.starts_with("ABANDONED") { expect not was_taken }
+
+  power_loss()
+  start([])
+  expect ask("SETTLE web 1") == ending
+  expect image_of("web") == if was_taken { some(source.memory()) } else { none }
+}
+
+// These run many times, with a crash, a power loss or a disk failure at each write and sync.
+test "whatever fails in a takeover, the machine ends up whole in exactly one place" {
+  with_server(() => {
+    source = paused_source("web")
+    expect_one_ending(source, simulate(() => source.finish()))
+  })
+}
+
+test "whatever fails in a round, no damaged machine is taken over" {
+  with_server(() => {
+    var source = FakeSource("web", 3)
+    request = source.begin(5s)
+    var reply = simulate(() => source.run_round(request, [1]))
+    if reply.starts_with("PAUSE ") { reply = source.finish() }
+    expect_one_ending(source, reply)
+  })
+}
+
+type Write = Int where 0 <= it < 8
+
+test "whatever a machine writes, it's taken over whole once it calms down" (
+  rounds: [List<Write>; 5],
+  last: List<Write>,
+) {
+  with_server(() => {
+    var source = FakeSource("web", 8), reply = source.begin(4s)
+    for writes in rounds {
+      if reply.contains("SEND") { reply = slow_round(edit source, reply, writes.map(it => it)) }
+    }
+
+    while reply.contains("SEND") { reply = slow_round(edit source, reply, []) }
+    expect reply.trim().strip_prefix("PAUSE ")?.to_int() is some(predicted_ms)
+      and predicted_ms <= 4_000
+    source.write(last.map(it => it))
+    expect source.finish() == "TAKEN_OVER 1\n"
+    expect image_of("web") == source.memory()
   })
 }
