@@ -1,0 +1,156 @@
+// Moves busy machines to the built server, over real sockets and onto a real disk, and checks every
+// byte of their images. PROGRAM is the server's path, and PORT is a free port.
+//
+// To try other loads, set MACHINES, PAGES, WRITES (a second) and DOWNTIME_MS. The default downtime
+// is long, so that a slow test machine passes too.
+import exec
+import io
+import net
+import random
+import settings
+import sha256
+import tasks
+import server/listener { Connection }
+
+const token = "0123456789abcdef0123456789abcdef"
+const page_size = 4_096
+
+data Load { pages: Int, writes_per_second: Int, downtime_ms: Int }
+
+type Machine {
+  versions: List<u64>,
+  final_list: List<u8>,  // Each entry is brought up to date when its page is read.
+  unreported: Set<Int> = Set(),
+  ran_until: MonotonicTime,
+  rng: random.Rng,
+}
+
+fn contents(number: Int, version: u64) -> [u8; page_size] {
+  var page = [u8.wrap(number); page_size]
+  page.store_be64(0, u64(number))
+  page.store_be64(page_size - 8, version)
+  page
+}
+
+// Makes the writes of the time that has passed. Nine in ten go to the busiest 2% of the pages.
+fn Machine.catch_up(edit self, writes_per_second: Int, slowdown: Int) {
+  now = Clock.monotonic()
+  elapsed = now - replace(edit @ran_until, now)
+  for _ in 0..writes_per_second * elapsed.micros() / 1_000_000 * (100 - slowdown) / 100 {
+    number = @rng.below(if @rng.chance(0.9) { @versions.size.ceil_div(50) } else { @versions.size })
+    @versions[number] += 1
+    _ = @unreported.add(number)
+  }
+}
+
+fn Machine.read_page(edit self, number: Int) -> [u8; page_size] {
+  page = contents(number, @versions[number])
+  @final_list.store_be64(40 * number, @versions[number])
+  @final_list[40 * number + 8..40 * number + 40].copy_from(sha256.sha256(page))
+  page
+}
+
+// Only the pages that changed since they were last read have to be hashed again.
+fn Machine.refresh_list(edit self) {
+  for number in 0..@versions.size {
+    if @final_list.load_be64(40 * number) != @versions[number] { _ = @read_page(number) }
+  }
+}
+
+fn Machine.send_pages(edit self, edit server: Connection, run_count: Int, ending: Str) {
+  var runs = List<List<Int>>(), batch = List<u8>()
+  for _ in 0..run_count { runs.push(read_line(edit server).words().map(number_in)) }
+  for run in runs {
+    for number in run[0]..run[0] + run[1] {
+      batch.extend("PAGE {number} {@versions[number]}\n")
+      batch.extend(@read_page(number))
+      if batch.size >= 1 << 20 {
+        server.send(batch)
+        batch.clear()
+      }
+    }
+  }
+
+  server.send(concat([batch, ending]))
+}
+
+fn number_in(word: Str) -> Int { word.to_int() else panic("{word} isn't a number") }
+
+fn read_line(edit server: Connection) -> Text { server.read_line(1_000).utf8_lossy() }
+
+fn move(port: net.Port, name: Str, load: Load) {
+  var machine = Machine {
+    versions: List.filled(load.pages, 0),
+    final_list: List.filled(40 * load.pages, 0),
+    ran_until: Clock.monotonic(),
+    rng: random.new(1),
+  }
+
+  socket = net.connect("127.0.0.1", port)
+  var server = listener.wrap_outgoing(socket.id(), 2m), slowdown = 0, paused_at = Clock.monotonic()
+  server.send("AUTH {token}\nMOVE {name} {load.pages} {load.downtime_ms}\n")
+  loop {
+    line = read_line(edit server)
+    match line.words().list() {
+      ["ACCEPTED", "1"] => {}
+      ["SEND", _, percent, runs] => {
+        slowdown = number_in(percent)
+        machine.send_pages(edit server, number_in(runs), "SENT\n")
+      }
+      ["REPORT"] => {
+        machine.catch_up(load.writes_per_second, slowdown)
+        lines = machine.unreported.map(number => "{number} {machine.versions[number]}\n")
+        server.send("CHANGED {lines.size}\n{lines.join("")}")
+        machine.unreported.clear()
+      }
+      ["PAUSE", predicted_ms] => {
+        if number_in(predicted_ms) > load.downtime_ms { panic("{name}: {line} doesn't fit") }
+        machine.catch_up(load.writes_per_second, slowdown)
+        paused_at = Clock.monotonic()
+        Console.print("{name}: the predicted pause is {predicted_ms} ms")
+        machine.refresh_list()
+        server.send("FINAL\n")
+        server.send(machine.final_list)
+      }
+      ["FINISH", runs] => machine.send_pages(edit server, number_in(runs), "COMMIT\n")
+      ["TAKEN_OVER", "1"] => break
+      else => panic("{name}: {line}")
+    }
+  }
+
+  Console.print("{name}: the pause took {(Clock.monotonic() - paused_at).ms()} ms")
+  check_image(name, machine.versions)
+}
+
+fn check_image(name: Str, versions: [u64]) {
+  image = io.open("data/images/{name}.1.img")
+  if image.size() != versions.size * page_size { panic("{name}: the image has the wrong size") }
+  for number, version in versions {
+    page = image.read_exact(number * page_size, page_size) else panic("the size was checked")
+    if page != contents(number, version) { panic("{name}: page {number} is wrong") }
+    _ = tasks.yield_now()
+  }
+}
+
+fn main() {
+  program = Env.get("PROGRAM") else panic("PROGRAM isn't set")
+  port = settings.port("PORT") else panic("PORT isn't set")
+  load = Load {
+    pages: settings.int("PAGES", 1) else 32_768,
+    writes_per_second: settings.int("WRITES", 0) else 20_000,
+    downtime_ms: settings.int("DOWNTIME_MS", 1) else 60_000,
+  }
+
+  :started(server) = exec.start(
+    exec.any_program(program, ["--listen", "127.0.0.1:{port}"]),
+    exec.Start {
+      output: :pipe,
+      error: :inherit,
+      settings: [exec.EnvVar { name: "TOKENS", value: "test:0123456789abcdef0123456789abcdef" }],
+    },
+  ) else panic("the server didn't start")
+  if Exec.stream(server, :output)?.next() is none { panic("the server didn't start") }
+
+  _ = tasks.map_index(settings.int("MACHINES", 1) else 4, i => move(port, "web-{i}", load))
+  if exec.stop(server, :term, 10s) is not :exited(0) { panic("the server didn't stop cleanly") }
+}
