@@ -25,6 +25,7 @@ pub type Forecast {
   // The latest round that was at least as large as the final list, and so gives the speed. A
   // smaller one is mostly waiting, and would make the link look far slower than it is.
   pub readonly pace: Round,
+  is_pace_from_first_round: Bool = true,
 
   // What a sync costs even when there's little to write.
   pub readonly quickest_sync: Elapsed,
@@ -48,7 +49,10 @@ pub fn Forecast.observe(edit self, round: Round) {
   claim @latest == round and @pace == if is_large { round } else { old @pace }
 
   @latest = round
-  if round.pages >= @list_pages() { @pace = round }
+  if round.pages >= @list_pages() {
+    @pace = round
+    @is_pace_from_first_round = false
+  }
 
   // A sync with nothing to write may not reach the disk at all.
   if round.pages > 0 { @quickest_sync = min(@quickest_sync, round.sync_time) }
@@ -85,7 +89,10 @@ pub fn Forecast.pause_micros(self, pages: PageTally) -> i128 {
 pub fn Forecast.least_pause_micros(self) -> i128 { with_margin(@copy_micros(0)) }
 
 fn Forecast.copy_micros(self, pages: PageTally) -> i128 {
-  sending = divide_up(i128(pages + @list_pages()) * @pace.copy_time.micros(), @pace.pages)
+  // The first round writes the image in order. Scattered pages were measured to take half as long
+  // again, and a move shouldn't be lost for want of one more round.
+  weight = if @is_pace_from_first_round { 2 * pages } else { pages }
+  sending = divide_up(i128(weight + @list_pages()) * @pace.copy_time.micros(), @pace.pages)
 
   // One round trip fetches the list and one the pages. The image is synced, and then its record.
   sending + 2 * (i128(@latest.round_trip.micros()) + @quickest_sync.micros())

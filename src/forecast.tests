@@ -15,8 +15,15 @@ fn round_of(pages: Size, copy_time: Elapsed) -> Round {
 fn after_first_round() -> Forecast { Forecast(10_240, 0s, round_of(10_240, 1024ms)) }
 
 test "a pause copies the pages and the final list, with a quarter added" {
+  var forecast = after_first_round()
+  forecast.observe(round_of(1_000, 100ms))
+  expect forecast.pause_micros(0) == 12_500
+  expect forecast.pause_micros(300) == 50_000
+}
+
+test "pages count double while only the first round has given a speed" {
   expect after_first_round().pause_micros(0) == 12_500
-  expect after_first_round().pause_micros(300) == 50_000
+  expect after_first_round().pause_micros(150) == 50_000
 }
 
 test "a pause waits for two round trips and two syncs" {

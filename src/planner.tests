@@ -3,7 +3,7 @@ import ./forecast { Round }
 // The machine has 10,240 pages, and a page takes 100 us. With the final list and the margin, a
 // pause takes 12.5 ms, and 125 us more for each page.
 fn steady_forecast() -> Forecast {
-  first = Round {
+  round = Round {
     pages: 10_240,
     copy_time: 1024ms,
     sync_time: 0s,
@@ -13,7 +13,9 @@ fn steady_forecast() -> Forecast {
     interval: 1s,
   }
 
-  Forecast(10_240, 0s, first)
+  var forecast = Forecast(10_240, 0s, round)
+  forecast.observe(round)
+  forecast
 }
 
 fn planner_for(downtime: Downtime) -> Planner {
