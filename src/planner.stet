@@ -5,7 +5,8 @@ import ./reasons { Reason, Shortfall }
 
 const max_rounds = 50
 
-// One bad measurement shouldn't end a move, so it takes this many hopeless rounds in a row.
+// One bad measurement shouldn't end a move, so it takes this many rounds in a row that don't shrink
+// at the greatest slowdown.
 const max_hopeless_rounds = 3
 
 // How much of its time the machine is asked to stand still.
@@ -50,6 +51,13 @@ pub fn Planner.decide(edit self, forecast: Forecast, remaining: PageTally) -> De
   claim if result is :another_round { @round == old @round + 1 }
   claim @downtime == old @downtime
 
+  // **Slowing.** If a round left as much as before, the source is slowed further, up to 99%.
+  claim if result is :another_round and remaining >= old @remaining {
+    @slowdown > old @slowdown or @slowdown == 99
+  }
+
+  claim if result is :another_round { @remaining == remaining }
+
   // A machine isn't slowed further, or given up on early, while its rounds are shrinking.
   claim if 2 * remaining < old @remaining {
     @slowdown == old @slowdown and (result is not :abandon(_) or @round == 50)
@@ -58,11 +66,9 @@ pub fn Planner.decide(edit self, forecast: Forecast, remaining: PageTally) -> De
   predicted = forecast.pause_micros(forecast.pages_at_pause(remaining))
   if predicted <= @downtime.micros() { return :pause(Int(predicted) * 1us) }
 
-  least = forecast.least_pause_micros()
-  could_fit = least <= @downtime.micros()
   if is_shrinking(@remaining, remaining) {
     @hopeless_rounds = 0
-  } else if could_fit and next_slowdown(@slowdown) is some(slower) {
+  } else if next_slowdown(@slowdown) is some(slower) {
     @slowdown = slower
     @hopeless_rounds = 0
   } else {
@@ -70,7 +76,8 @@ pub fn Planner.decide(edit self, forecast: Forecast, remaining: PageTally) -> De
   }
 
   if @hopeless_rounds >= max_hopeless_rounds or @round == max_rounds {
-    if not could_fit {
+    least = forecast.least_pause_micros()
+    if least > @downtime.micros() {
       return :abandon(:downtime_too_short(Shortfall(least, @downtime)))
     }
 

@@ -53,9 +53,9 @@ test "a machine that outruns the copy at every slowdown is abandoned" {
       + "A pause would take 1293 ms, and 50 ms are allowed."
 }
 
-test "a machine isn't slowed if even an empty pause wouldn't fit" {
+test "if even an empty pause wouldn't fit, the explanation blames the downtime" {
   (slowdowns, decision) = run_rounds(12ms, List.filled(50, 10_240))
-  expect slowdowns == [0, 0]
+  expect slowdowns == [20, 40, 60, 80, 90, 95, 99, 99, 99]
   :abandon(reason) = decision else panic("it wasn't abandoned")
   expect reason.explanation()
     == "downtime_too_short Even with no pages left to copy, a pause would take 13 ms, "

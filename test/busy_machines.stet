@@ -15,6 +15,7 @@ import server/listener { Connection }
 const token = "0123456789abcdef0123456789abcdef"
 const page_size = 4_096
 
+data Unexpected { name: Text, line: Text }
 data Load { pages: Int, writes_per_second: Int, downtime_ms: Int }
 
 type Machine {
@@ -114,7 +115,7 @@ fn move(port: net.Port, name: Str, load: Load) {
       }
       ["FINISH", runs] => machine.send_pages(edit server, number_in(runs), "COMMIT\n")
       ["TAKEN_OVER", "1"] => break
-      else => panic("{name}: {line}")
+      else => fail Unexpected { name, line }
     }
   }
 
