@@ -79,7 +79,8 @@ fn number_in(word: Str) -> Int { word.to_int() else panic("{word} isn't a number
 
 fn read_line(edit server: Connection) -> Text { server.read_line(1_000).utf8_lossy() }
 
-fn move(port: net.Port, name: Str, load: Load) {
+// Returns the version of each page at the pause.
+fn move(port: net.Port, name: Str, load: Load) -> List<u64> {
   var machine = Machine {
     versions: List.filled(load.pages, 0),
     final_list: List.filled(40 * load.pages, 0),
@@ -120,7 +121,7 @@ fn move(port: net.Port, name: Str, load: Load) {
   }
 
   Console.print("{name}: the pause took {(Clock.monotonic() - paused_at).ms()} ms")
-  check_image(name, machine.versions)
+  machine.versions
 }
 
 fn check_image(name: Str, versions: [u64]) {
@@ -129,7 +130,6 @@ fn check_image(name: Str, versions: [u64]) {
   for number, version in versions {
     page = image.read_exact(number * page_size, page_size) else panic("the size was checked")
     if page != contents(number, version) { panic("{name}: page {number} is wrong") }
-    _ = tasks.yield_now()
   }
 }
 
@@ -152,6 +152,7 @@ fn main() {
   ) else panic("the server didn't start")
   if Exec.stream(server, :output)?.next() is none { panic("the server didn't start") }
 
-  _ = tasks.map_index(settings.int("MACHINES", 1) else 4, i => move(port, "web-{i}", load))
+  moved = tasks.map_index(settings.int("MACHINES", 1) else 4, i => move(port, "web-{i}", load))
+  for i, versions in moved { check_image("web-{i}", versions) }
   if exec.stop(server, :term, 10s) is not :exited(0) { panic("the server didn't stop cleanly") }
 }
