@@ -10,6 +10,7 @@ import server/config
 import server/listener
 import server/saved_state
 import ./moves
+import ./priority
 import ./records { database }
 import ./talk
 
@@ -35,7 +36,7 @@ fn main() {
   options = cli.read<Options>("receiver")
   tokens = config.tokens_from_env("TOKENS")
   data: Path = options.data?.path() else "data"
-  with saved_state.Store = database.open_in(data) {
+  with saved_state.Store = database.open_in(data), priority.Priority = priority.new() {
     images: Path = "{data}/images"
     io.make_folders(images)
     moves.recover(images)

@@ -279,6 +279,22 @@ test "a shutdown lets a pause finish" {
   })
 }
 
+test "another machine's round gives way to a pause, but only for its predicted length" {
+  with_server(() => {
+    var stalled = FakeSource("web", 3), other = FakeSource("db", 3)
+    request = other.begin(1m)
+    first_round = stalled.begin(1m)
+    wait(3s)
+    pause = stalled.run_round(first_round, [1]).trim().strip_prefix("PAUSE ")
+    predicted = Duration.from_ms(pause?.to_int() else panic("there was no pause"))
+    expect predicted > 3s
+
+    began = Clock.monotonic()
+    expect other.run_round(request, []).starts_with("PAUSE ")
+    expect predicted - 200ms <= Clock.monotonic() - began <= predicted + 200ms
+  })
+}
+
 // ## Races and failures
 
 test "when a SETTLE races a COMMIT, both are told the same ending" {

@@ -4,6 +4,7 @@ import ./backlog { Backlog }
 import ./forecast { PageTally }
 import ./image { Image }
 import ./machine { final_entry_size, page_size, PageCount }
+import ./priority
 import ./protocol { max_line_size, Message }
 import ./reasons { Reason }
 
@@ -24,18 +25,20 @@ pub fn ask_for_pages(edit connection: Connection, heading: Str, numbers: [Int]) 
   connection.send(text)
 }
 
-// Stores the pages that arrive until SENT, and returns how many there were.
-pub fn receive_pages(edit connection: Connection, edit image: Image) -> Size {
-  var count = 0
+// Stores the pages that arrive until SENT, and returns how many there were, and how long it gave
+// way to other machines' pauses.
+pub fn receive_pages(edit connection: Connection, edit image: Image) -> (Size, Duration) {
+  var count = 0, gave_way = 0s
   loop {
     connection.mark_idle()  // A shutdown doesn't wait for a round.
     match read_message(edit connection) {
       some(:page(number, version)) => receive_page(edit connection, edit image, number, version)
-      some(:sent) => return count
+      some(:sent) => return (count, gave_way)
       else => fail Reason.protocol("Expected PAGE or SENT.")
     }
 
     count += 1
+    gave_way += priority.wait_for_pauses()
   }
 }
 

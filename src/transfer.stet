@@ -10,6 +10,7 @@ import ./machine { Machine }
 import ./moves
 import ./pages { Mismatch }
 import ./planner { Planner }
+import ./priority
 import ./protocol { outcome_line }
 import ./reasons { Reason }
 import ./records { database, MoveId }
@@ -97,6 +98,7 @@ fn copy_memory(edit connection: Connection, folder: Path, id: MoveId, machine: M
 }
 
 fn copy_in_pause(edit connection: Connection, edit image: Image, predicted: Duration) -> Sealed {
+  priority.reserve(predicted)
   connection.send("PAUSE {predicted.micros().ceil_div(1_000)}\n")
   source.receive_final_list(edit connection, edit image)
   source.ask_for_pages(edit connection, "FINISH", image.pages.differing())
@@ -126,7 +128,7 @@ fn Transfer.run_round(edit self, edit connection: Connection, max_postponed: Siz
   postponed = @stale.size - wanted.size
   began = Clock.monotonic()
   source.ask_for_pages(edit connection, "SEND {@planner.round} {@planner.slowdown}", wanted)
-  pages = source.receive_pages(edit connection, edit @image)
+  (pages, gave_way) = source.receive_pages(edit connection, edit @image)
   if pages < wanted.size {
     fail Reason.protocol("Expected {wanted.size} pages, and got {pages}.")
   }
@@ -141,7 +143,7 @@ fn Transfer.run_round(edit self, edit connection: Connection, max_postponed: Siz
 
   round = Round {
     pages,
-    copy_time: asked - began,
+    copy_time: asked - began - gave_way,
     sync_time,
     round_trip,
     report_time: Clock.monotonic() - asked,
