@@ -7,7 +7,7 @@ import server/rules
 import ./image { Sealed }
 import ./machine { Name }
 import ./reasons { Reason }
-import ./records { database, MoveId, Outcome }
+import ./records { database, MoveId, Outcome, State }
 
 // However its connection ends, even by a panic, a move doesn't stay under way.
 pub unique type Attempt { folder: Path, pub readonly id: MoveId } cleanup release(folder, id)
@@ -19,12 +19,15 @@ pub fn begin(folder: Path, name: Name) -> Attempt {
 
 // Returns how the move ended, since a client may have settled it first.
 pub fn take_over(sealed: Sealed) -> Outcome {
-  end(sealed.id, :taken_over) else panic("a move that has an image has a record")
+  end(sealed.id, state => state.take_over(sealed))
+    else panic("a move that has an image has a record")
 }
 
 // Abandons a move, unless it has already ended. Returns how it ended, or none if it never began.
 // This leaves the image, which the move's own connection may still be writing.
-pub fn settle(id: MoveId, reason: Reason) -> Outcome? { end(id, :abandoned(reason.explanation())) }
+pub fn settle(id: MoveId, reason: Reason) -> Outcome? {
+  end(id, state => state.abandon(id, reason))
+}
 
 // Ends a move that never got as far as its takeover. The image goes first, since it may be what
 // filled the disk.
@@ -60,12 +63,13 @@ pub fn recover(folder: Path) {
   }
 }
 
-fn end(id: MoveId, outcome: Outcome) -> Outcome? {
+fn end(id: MoveId, change: pure fn(edit State) -> Outcome? uses nothing) -> Outcome? {
   database.change(rules.no_caller(), (state, tx) => {
     tx.allow_when_full()  // A paused machine may be waiting for the answer.
     was_moving = state.outcome(id) is some(:moving)
-    if was_moving { tx.log_after_commit("{id} ended: {outcome}") }
-    state.end(id, outcome)
+    outcome = change(edit state)
+    if was_moving and outcome is some(ending) { tx.log_after_commit("{id} ended: {ending}") }
+    outcome
   })
 }
 

@@ -1,6 +1,7 @@
 // The saved record of each machine's latest move. It alone decides where a machine runs.
 import server/saved_state
 import server/store
+import ./image { Sealed }
 import ./machine { Name }
 import ./reasons { Reason }
 
@@ -59,9 +60,16 @@ pub fn State.begin(edit self, name: Name) -> MoveId fails Conflict {
   MoveId { name, attempt }
 }
 
+// This is the only way to record a takeover, and only an image that matches can be sealed.
+pub fn State.take_over(edit self, sealed: Sealed) -> Outcome? { @end(sealed.id, :taken_over) }
+
+pub fn State.abandon(edit self, id: MoveId, reason: Reason) -> Outcome? {
+  @end(id, :abandoned(reason.explanation()))
+}
+
 // Gives a move this outcome, unless it already has one. Returns the one that stands, or none if the
 // move never began.
-pub fn State.end(edit self, id: MoveId, outcome: Outcome) -> Outcome? {
+fn State.end(edit self, id: MoveId, outcome: Outcome) -> Outcome? {
   if @latest.get(id.name) == (Record { attempt: id.attempt, outcome: :moving }) {
     @latest.put(id.name, Record { attempt: id.attempt, outcome })
   }

@@ -28,6 +28,8 @@ pub fn ask_for_pages(edit connection: Connection, heading: Str, numbers: [Int]) 
 // Stores the pages that arrive until SENT, and returns how many there were, and how long it gave
 // way to other machines' pauses.
 pub fn receive_pages(edit connection: Connection, edit image: Image) -> (Size, Duration) {
+  claim if succeeds { Image.put never failed and Image.sync never failed }
+
   var count = 0, gave_way = 0s
   loop {
     connection.mark_idle()  // A shutdown doesn't wait for a round.
@@ -89,6 +91,8 @@ pub fn receive_final_list(edit connection: Connection, edit image: Image) {
 
 // Stores the pages that arrive until COMMIT, which is the source's promise to stay paused.
 pub fn receive_last_pages(edit connection: Connection, edit image: Image) {
+  claim if succeeds { Image.put never failed and Image.sync never failed }
+
   loop {
     match read_message(edit connection) {
       some(:page(number, version)) => receive_page(edit connection, edit image, number, version)

@@ -30,6 +30,19 @@ type Transfer {
 }
 
 pub fn run(edit connection: Connection, folder: Path, machine: Machine) {
+  // **Pausing.** The source is asked to pause at most once, and only if the planner said so.
+  claim copy_in_pause.calls.size <= 1
+  claim before copy_in_pause(_, _, predicted) {
+    any Planner.decide(planner, _, _) returned decision {
+      decision == :pause(predicted) and planner.downtime == machine.downtime
+    }
+  }
+
+  // **Takeover.** It follows the sealing of an image, none of whose writes or syncs failed.
+  claim before moves.take_over(_) {
+    Image.seal returned _ and Image.put never failed and Image.sync never failed
+  }
+
   attempt = moves.begin(folder, machine.name)
   id = attempt.id
   connection.send("ACCEPTED {id.attempt}\n")
@@ -108,6 +121,8 @@ fn copy_in_pause(edit connection: Connection, edit image: Image, predicted: Dura
 
 // Runs rounds while the machine keeps working. Returns the predicted length of the pause.
 fn Transfer.copy_until_pause_fits(edit self, edit connection: Connection) -> Duration {
+  claim if succeeds { Image.put never failed and Image.sync never failed }
+
   empty_sync = @sync()
   var forecast = Forecast(@machine.page_count, empty_sync, @run_round(edit connection, 0))
   loop {
