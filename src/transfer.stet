@@ -85,6 +85,7 @@ fn reason_for(ending: EndReason) -> Reason {
 }
 
 fn copy_memory(edit connection: Connection, folder: Path, id: MoveId, machine: Machine) -> Sealed {
+  _ = priority.wait_for_pauses()  // Making a large machine's tables holds up the core.
   if not config.has_memory_for_growth(machine.page_count * memory_per_page) {
     fail Reason.no_memory
   }
@@ -154,6 +155,7 @@ fn Transfer.run_round(edit self, edit connection: Connection, max_postponed: Siz
   changed = source.ask_for_report(edit connection, @machine.page_count)
   round_trip = Clock.monotonic() - asked
   source.receive_report(edit connection, edit @backlog, changed, @machine.page_count)
+  _ = priority.wait_for_pauses()  // This scan holds up the core, if the machine is large.
   @stale = @backlog.stale_pages(@image.pages.held)
 
   round = Round {
