@@ -42,6 +42,13 @@ pub fn Image.put(edit self, number: Int, version: u64, contents: [u8]) {
       }
   }
 
+  // Every copy is offered, and one that's accepted is written.
+  claim if succeeds {
+    any Pages.accept(_, offered, stamp) returned _ {
+      offered == number and stamp.version == version
+    }
+  }
+
   claim if succeeds {
     after Pages.accept(_, _, _) returned true { io.File.write_at returned _ }
   }
