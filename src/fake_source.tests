@@ -61,10 +61,15 @@ pub fn FakeSource.pages(self, numbers: [Int]) -> List<u8> {
   numbers.flat_map(number => page_message(number, @versions[number]))
 }
 
-pub fn FakeSource.report(edit self) -> Text {
+pub fn FakeSource.take_changes(edit self) -> Text {
   changed = replace(edit @changed, Set())
   lines = changed.map(number => "{number} {@versions[number]}\n")
-  @send("CHANGED {lines.size}\n{lines.join("")}")
+  "CHANGED {lines.size}\n{lines.join("")}"
+}
+
+pub fn FakeSource.report(edit self) -> Text {
+  changes = @take_changes()
+  @send(changes)
 }
 
 // Answers a SEND, changes some pages and reports them. Returns the server's last reply.

@@ -6,6 +6,7 @@ import server/scenarios {
   write_bytes,
 }
 import ./fake_source { ask, FakeSource, open, page_message, requested_pages, send, token }
+import ./steady_source { Neighbors, predicted_pause, SteadySource }
 
 with scenarios
 
@@ -292,6 +293,47 @@ test "another machine's round gives way to a pause, but only for its predicted l
     began = Clock.monotonic()
     expect other.run_round(request, []).starts_with("PAUSE ")
     expect predicted - 200ms <= Clock.monotonic() - began <= predicted + 200ms
+  })
+}
+
+// ## Waiting for other machines' pauses
+
+// Its 24 pages take 960 ms to send, and it allows 300 ms.
+fn slow_source() -> SteadySource { SteadySource("slow", 24, 300ms, page_time: 40ms) }
+
+test "a slow machine that moves alone gets another round, and then a pause" {
+  with_server(() => {
+    var source = slow_source()
+    expect source.run_round(first_pages(24)) == "SEND 2 20 1\n0 24\n"
+    expect predicted_pause(source.run_round([])) is some(predicted) and predicted <= 300ms
+    expect source.run_to_end() == "TAKEN_OVER 1\n"
+  })
+}
+
+test "waiting in its first round doesn't make a source seem faster" {
+  with_server(() => {
+    var neighbors = Neighbors(800ms, answer_pauses: each(true, false)), source = slow_source()
+    neighbors.pause_one()
+    expect source.run_round(first_pages(24)) == "SEND 2 20 1\n0 24\n"
+    expect source.run_to_end() == "TAKEN_OVER 1\n"
+  })
+}
+
+test "waiting in a later round doesn't make a source seem faster" {
+  with_server(() => {
+    var neighbors = Neighbors(0s), source = slow_source()
+    expect source.run_round(first_pages(24)) == "SEND 2 20 1\n0 24\n"
+    neighbors.pause_one()
+    expect source.run_round(first_pages(24)).starts_with("SEND 3 ")
+    expect source.run_to_end() == "TAKEN_OVER 1\n"
+  })
+}
+
+test "a quick machine that waited in its first round is taken over" {
+  with_server(() => {
+    var neighbors = Neighbors(800ms), source = SteadySource("quick", 1, 300ms)
+    neighbors.pause_one()
+    expect source.run_to_end() == "TAKEN_OVER 1\n"
   })
 }
 

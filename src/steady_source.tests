@@ -1,0 +1,127 @@
+// Sources for the tests in main.tests that depend on timing. Unlike a FakeSource's exchanges,
+// theirs take only the time that the test asks for.
+import net
+import tasks
+import server/listener { Connection }
+import ./fake_source { FakeSource, requested_pages, token }
+
+pub type SteadySource {
+  pub machine: FakeSource,
+  pub readonly heard: Text = "",  // the server's latest message
+  socket: net.Conn,
+  server: Connection,
+  page_time: Duration,  // how long it takes to send each page
+}
+
+// Begins a move, and waits for its first SEND.
+pub fn SteadySource.new(
+  name: Str,
+  page_count: Size,
+  downtime: Duration,
+  page_time: Duration = 0s,
+) -> SteadySource {
+  socket = net.connect("127.0.0.1", 8090)
+  server = listener.wrap_outgoing(socket.id(), 2m)
+  var source = SteadySource { machine: FakeSource(name, page_count), socket, server, page_time }
+  source.send("AUTH {token}\nMOVE {name} {page_count} {downtime.ms()}\n")
+  source.listen()
+  expect source.heard == "ACCEPTED 1\n"
+  source.listen()
+  source
+}
+
+fn SteadySource.send(edit self, bytes: [u8]) {
+  @server.send(bytes)
+  @server.flush()
+}
+
+fn SteadySource.read_line(edit self) -> Text { "{@server.read_line(1_000).utf8_lossy()}\n" }
+
+fn SteadySource.listen(edit self) {
+  @heard = @read_line()
+  if not @heard.starts_with("SEND ") and not @heard.starts_with("FINISH ") { return }
+  runs = @heard.words().last()?.to_int() else panic("the number of runs is missing")
+  for _ in 0..runs {
+    line = @read_line()
+    @heard += line
+  }
+}
+
+// Real sockets go on taking megabytes while the server isn't reading, and simulated ones only 64
+// KB. So pages keep to their schedule, and those that were held up arrive together.
+fn SteadySource.send_pages(edit self, numbers: [Int], ending: Str) {
+  var due = Clock.monotonic()
+  for number in numbers {
+    due += @page_time
+    _ = tasks.sleep(due - Clock.monotonic())
+    @send(@machine.pages([number]))
+  }
+
+  @send(ending)
+}
+
+// Answers the server's latest message, and waits for its next.
+pub fn SteadySource.answer(edit self) {
+  match @heard.trim().cut(' ').0 {
+    "SEND" => @send_pages(requested_pages(@heard), "SENT\n")
+    "REPORT" => {
+      changes = @machine.take_changes()
+      @send(changes)
+    }
+    "PAUSE" => @send(@machine.final_list())
+    "FINISH" => @send_pages(requested_pages(@heard), "COMMIT\n")
+    else => panic("there's no answer to {@heard}")
+  }
+
+  @listen()
+}
+
+// Answers a SEND, changes some pages and reports them. Returns the server's reply.
+pub fn SteadySource.run_round(edit self, writes: [Int]) -> Text {
+  @answer()
+  @machine.write(writes)
+  @answer()
+  @heard
+}
+
+pub fn SteadySource.has_ended(self) -> Bool {
+  @heard.starts_with("TAKEN_OVER ") or @heard.starts_with("ABANDONED ")
+}
+
+// Carries on with no more changes, and returns how the move ended.
+pub fn SteadySource.run_to_end(edit self) -> Text {
+  while not @has_ended() { @answer() }
+  @heard
+}
+
+// Returns none if the message isn't a PAUSE.
+pub fn predicted_pause(message: Str) -> Duration? {
+  Duration.from_ms(try message.trim().strip_prefix("PAUSE ")?.to_int())
+}
+
+// Other machines, of one page each. The next is always in its first round, and its pause will be
+// predicted to take a quarter longer than that round has.
+pub type Neighbors {
+  next: SteadySource,
+  answer_pauses: Bool,
+  stalled: List<SteadySource> = [],
+  count: Int = 1,
+}
+
+pub fn Neighbors.new(head_start: Duration, answer_pauses: Bool = true) -> Neighbors {
+  next = SteadySource("other", 1, 10m)
+  _ = tasks.sleep(head_start)
+  Neighbors { next, answer_pauses }
+}
+
+// Has the server pause one of them. This takes no time.
+pub fn Neighbors.pause_one(edit self) {
+  @count += 1
+  var source = replace(edit @next, SteadySource("other-{@count}", 1, 10m))
+  expect source.run_round([]).starts_with("PAUSE ")
+  if @answer_pauses {
+    expect source.run_to_end() == "TAKEN_OVER 1\n"
+  } else {
+    @stalled.push(source)
+  }
+}
