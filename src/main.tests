@@ -329,6 +329,37 @@ test "waiting in a later round doesn't make a source seem faster" {
   })
 }
 
+test "a source that sends ahead while its round waits to begin doesn't seem faster" {
+  with_server(() => {
+    is_first_round = each(true, false)
+    var neighbors = Neighbors(800ms)
+    if is_first_round { neighbors.pause_one() }
+    var source = SteadySource("slow", 24, 300ms, page_time: 40ms, sends_ahead: true)
+    if not is_first_round {
+      source.machine.write(first_pages(24))
+      neighbors.pause_one()
+      source.report_and_send_ahead(24)
+    }
+
+    source.machine.write(first_pages(24))
+    source.answer()
+    expect source.heard.starts_with("SEND ")
+    expect source.run_to_end() == "TAKEN_OVER 1\n"
+  })
+}
+
+test "a machine isn't paused on a report that went out of date while it waited" {
+  with_server(() => {
+    var neighbors = Neighbors(0s), source = slow_source()
+    source.answer()
+    neighbors.pause_one()
+    source.answer()
+    source.machine.write(first_pages(24))  // It kept working until the reply came.
+    expect source.heard.starts_with("SEND 2 ")
+    expect source.run_to_end() == "TAKEN_OVER 1\n"
+  })
+}
+
 test "a quick machine that waited in its first round is taken over" {
   with_server(() => {
     var neighbors = Neighbors(800ms), source = SteadySource("quick", 1, 300ms)

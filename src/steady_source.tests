@@ -13,12 +13,13 @@ pub type SteadySource {
   page_time: Duration,  // how long it takes to send each page
 }
 
-// Begins a move, and waits for its first SEND.
+// Begins a move, and waits for its first SEND, or with `sends_ahead` for its first REPORT.
 pub fn SteadySource.new(
   name: Str,
   page_count: Size,
   downtime: Duration,
   page_time: Duration = 0s,
+  sends_ahead: Bool = false,
 ) -> SteadySource {
   socket = net.connect("127.0.0.1", 8090)
   server = listener.wrap_outgoing(socket.id(), 2m)
@@ -26,7 +27,7 @@ pub fn SteadySource.new(
   source.send("AUTH {token}\nMOVE {name} {page_count} {downtime.ms()}\n")
   source.listen()
   expect source.heard == "ACCEPTED 1\n"
-  source.listen()
+  if sends_ahead { source.send_ahead(page_count) } else { source.listen() }
   source
 }
 
@@ -58,6 +59,20 @@ fn SteadySource.send_pages(edit self, numbers: [Int], ending: Str) {
   }
 
   @send(ending)
+}
+
+// Sends a round of pages before it's asked to, as README.md's example does.
+fn SteadySource.send_ahead(edit self, count: Size) {
+  @send_pages(List.filled_by(count, number => number), "SENT\n")
+  @listen()
+  expect @heard.starts_with("SEND ")
+  @listen()
+}
+
+pub fn SteadySource.report_and_send_ahead(edit self, count: Size) {
+  changes = @machine.take_changes()
+  @send(changes)
+  @send_ahead(count)
 }
 
 // Answers the server's latest message, and waits for its next.
