@@ -368,6 +368,78 @@ test "a quick machine that waited in its first round is taken over" {
   })
 }
 
+type FewPages = Int where 1 <= it <= 24
+type PageMs = Int where 0 <= it <= 50
+type DelayMs = Int where 0 <= it <= 200
+type SpareMs = Int where 100 <= it <= 600
+type Quarters = Int where 0 <= it <= 4
+
+data Workload {
+  page_count: FewPages,
+  page_ms: PageMs,
+  delay_ms: DelayMs,
+  spare_ms: SpareMs,       // the downtime that's left after a pause's round trips
+  changes: [Quarters; 4],  // how much of the machine changes in each of the first rounds
+  is_restless: Bool,       // whether all of it changes whenever a report is kept waiting
+}
+
+// Moves a machine, and returns how that ended. `before_answer` is told how many answers it has
+// given.
+fn run_workload(edit source: SteadySource, load: Workload, before_answer: fn(Int)) -> Text {
+  source.delay = load.delay_ms * 1ms
+  var round = 0
+  while source.heard.starts_with("SEND ") {
+    before_answer(2 * round)
+    source.answer()
+    if load.changes.get(round) is some(quarters) {
+      source.machine.write(first_pages(load.page_count * quarters / 4))
+    }
+
+    before_answer(2 * round + 1)
+    reported = Clock.monotonic() + source.delay
+    source.answer()
+    if load.is_restless and Clock.monotonic() - reported > 100ms {
+      source.machine.write(first_pages(load.page_count))
+    }
+
+    round += 1
+  }
+
+  if predicted_pause(source.heard) is some(predicted) {
+    source.answer()
+    expect requested_pages(source.heard).size * load.page_ms * 1ms <= predicted
+  }
+
+  source.run_to_end()
+}
+
+test "whenever others pause, a pause allows for the source's speed, and no move is lost" (
+  load: Workload,
+  pauses: [Bool; 8],
+) {
+  sim.set_max_delay(0s)
+  with_server(() => {
+    page_time = load.page_ms * 1ms
+    downtime = load.delay_ms * 2500us + load.spare_ms * 1ms
+
+    // The network's jitter differs between the two moves, so this one has to fit with some room.
+    var alone = SteadySource("alone", load.page_count, downtime - 40ms, page_time)
+    ending_alone = run_workload(edit alone, load, _ => {})
+    wait(downtime)
+
+    var neighbors = Neighbors(800ms)
+    var source = SteadySource("web", load.page_count, downtime, page_time)
+    ending = run_workload(edit source, load, answers => {
+      if pauses[answers % pauses.size] { neighbors.pause_one() }
+    })
+
+    expect not ending.contains("overran")
+    if ending_alone == "TAKEN_OVER 1\n" {
+      expect ending == ending_alone and image_of("web") == source.machine.memory()
+    }
+  })
+}
+
 // ## Races and failures
 
 test "when a SETTLE races a COMMIT, both are told the same ending" {

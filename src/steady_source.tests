@@ -8,6 +8,7 @@ import ./fake_source { FakeSource, requested_pages, token }
 pub type SteadySource {
   pub machine: FakeSource,
   pub readonly heard: Text = "",  // the server's latest message
+  pub delay: Duration = 0s,       // how long it takes to begin each answer
   socket: net.Conn,
   server: Connection,
   page_time: Duration,  // how long it takes to send each page
@@ -77,6 +78,7 @@ pub fn SteadySource.report_and_send_ahead(edit self, count: Size) {
 
 // Answers the server's latest message, and waits for its next.
 pub fn SteadySource.answer(edit self) {
+  _ = tasks.sleep(@delay)
   match @heard.trim().cut(' ').0 {
     "SEND" => @send_pages(requested_pages(@heard), "SENT\n")
     "REPORT" => {
@@ -121,6 +123,7 @@ pub type Neighbors {
   answer_pauses: Bool,
   stalled: List<SteadySource> = [],
   count: Int = 1,
+  paused_until: MonotonicTime = MonotonicTime.distant_past(),
 }
 
 pub fn Neighbors.new(head_start: Duration, answer_pauses: Bool = true) -> Neighbors {
@@ -129,11 +132,13 @@ pub fn Neighbors.new(head_start: Duration, answer_pauses: Bool = true) -> Neighb
   Neighbors { next, answer_pauses }
 }
 
-// Has the server pause one of them. This takes no time.
+// Has the server pause one of them, unless the last one's predicted pause isn't over.
 pub fn Neighbors.pause_one(edit self) {
+  if Clock.monotonic() < @paused_until { return }
   @count += 1
   var source = replace(edit @next, SteadySource("other-{@count}", 1, 10m))
-  expect source.run_round([]).starts_with("PAUSE ")
+  predicted = predicted_pause(source.run_round([])) else panic("a neighbor wasn't paused")
+  @paused_until = Clock.monotonic() + min(predicted, 10s)
   if @answer_pauses {
     expect source.run_to_end() == "TAKEN_OVER 1\n"
   } else {
