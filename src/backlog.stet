@@ -45,3 +45,15 @@ pub fn Backlog.without_busiest(self, stale: [Int], max_postponed: Size) -> List<
   postponed = Set.of(busy.first_items(max_postponed))
   stale.filter(number => not postponed.has(number))
 }
+
+// Adds pages to a round that has fewer than `count`. They're spread over the machine, since a
+// pause's pages are scattered, and pages in order would be copied faster.
+pub fn Backlog.padded_to(self, take wanted: List<Int>, count: Size) -> List<Int> {
+  require count <= @activity.size
+
+  if wanted.size >= count { return wanted }
+  for i in 0..count { wanted.push(i * @activity.size / count) }
+  wanted.sort()
+  wanted.dedup()
+  wanted
+}

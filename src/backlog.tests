@@ -37,3 +37,11 @@ test "when only some can be postponed, those are the busiest" {
   expect backlog.without_busiest([0, 1, 2, 3], 1) == [0, 1, 3]
   expect backlog.without_busiest([0, 1, 2, 3], 2) == [0, 1]
 }
+
+test "a round that's too small is padded with pages from all over the machine" {
+  backlog = Backlog(9)
+  expect backlog.padded_to([], 3) == [0, 3, 6]
+  expect backlog.padded_to([3, 4], 3) == [0, 3, 4, 6]
+  expect backlog.padded_to([1, 2, 8], 3) == [1, 2, 8]
+  expect backlog.padded_to([], 0) == []
+}

@@ -13,6 +13,11 @@ pub data Round {
   report_time: Elapsed,  // from asking until the whole answer had been dealt with
   changed: PageTally,    // how many pages the source then reported
   interval: Elapsed,     // the time that its report covers
+
+  // Whether `copy_time` and `report_time` include a wait for another machine's pause. A wait can't
+  // be taken off them, since the source goes on sending and working while the server waits.
+  copy_waited: Bool = false,
+  report_waited: Bool = false,
 }
 
 // An interval of under a microsecond counts as one.
@@ -61,10 +66,23 @@ pub fn Forecast.observe(edit self, round: Round) {
 // The final list's size, in pages.
 fn Forecast.list_pages(self) -> Int { (@page_count * final_entry_size).ceil_div(page_size) }
 
+// The fewest pages that the next round should copy. A round that waited may have made the source
+// look slower than it is, and only a round that's large enough to give the speed can correct that.
+pub fn Forecast.pages_to_measure(self) -> PageTally {
+  claim result <= @page_count
+  claim if @pace.copy_waited { result * 4_096 >= @page_count * 40 } else { result == 0 }
+
+  if @pace.copy_waited { @list_pages() } else { 0 }
+}
+
 // How many pages a pause would have to copy: those that remain, and those that change before the
 // source hears that it should pause.
 pub fn Forecast.pages_at_pause(self, remaining: PageTally) -> PageTally {
   claim min(remaining, @page_count) <= result <= @page_count
+  claim if @latest.report_waited { result == @page_count }
+
+  // A wait can be far longer than the time that the report covers, so anything may have changed.
+  if @latest.report_waited { return @page_count }
 
   late = divide_up(
     i128(@latest.changed) * @latest.report_time.micros(),

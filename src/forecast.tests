@@ -54,6 +54,16 @@ test "pages go on changing until the source hears of the pause" {
   expect forecast.pages_at_pause(10_200) == 10_240
 }
 
+test "the speed is measured again until a large round hasn't waited" {
+  var forecast = after_first_round()
+  expect forecast.pages_to_measure() == 0
+  forecast.observe(Round { ..round_of(100, 1s), copy_waited: true })
+  forecast.observe(round_of(99, 10ms))
+  expect forecast.pages_to_measure() == 100 and forecast.least_pause_micros() == 1_250_000
+  forecast.observe(round_of(100, 10ms))
+  expect forecast.pages_to_measure() == 0 and forecast.least_pause_micros() == 12_500
+}
+
 test "half of the spare downtime can go to postponed pages" {
   expect after_first_round().pages_to_spare(112_500us) == 500
   expect after_first_round().pages_to_spare(10ms) == 0

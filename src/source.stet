@@ -1,4 +1,5 @@
 // Reads what a source sends during a move, and sends it the lists of pages to copy.
+import tasks
 import server/listener { Connection }
 import ./backlog { Backlog }
 import ./forecast { PageTally }
@@ -25,22 +26,27 @@ pub fn ask_for_pages(edit connection: Connection, heading: Str, numbers: [Int]) 
   connection.send(text)
 }
 
-// Stores the pages that arrive until SENT, and returns how many there were, and how long it gave
-// way to other machines' pauses.
-pub fn receive_pages(edit connection: Connection, edit image: Image) -> (Size, Duration) {
+// Whether the source has sent something that it hasn't been asked for yet.
+pub fn has_sent_ahead(edit connection: Connection) -> Bool {
+  connection.wait_for_input_or(tasks.Notify.new(), 1ms, () => false) is :input
+}
+
+// Stores the pages that arrive until SENT, and returns how many there were, and whether it waited
+// for another machine's pause.
+pub fn receive_pages(edit connection: Connection, edit image: Image) -> (Size, Bool) {
   claim if succeeds { Image.put never failed and Image.sync never failed }
 
-  var count = 0, gave_way = 0s
+  var count = 0, has_waited = false
   loop {
     connection.mark_idle()  // A shutdown doesn't wait for a round.
     match read_message(edit connection) {
       some(:page(number, version)) => receive_page(edit connection, edit image, number, version)
-      some(:sent) => return (count, gave_way)
+      some(:sent) => return (count, has_waited)
       else => fail Reason.protocol("Expected PAGE or SENT.")
     }
 
     count += 1
-    gave_way += priority.wait_for_pauses()
+    if priority.wait_for_pauses() > 0s { has_waited = true }
   }
 }
 

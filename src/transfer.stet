@@ -26,6 +26,7 @@ type Transfer {
   backlog: Backlog,
   planner: Planner,
   last_report: MonotonicTime,
+  last_wait: Duration,  // how long it waited for others' pauses just before the next round
   stale: List<Int>,
 }
 
@@ -85,7 +86,7 @@ fn reason_for(ending: EndReason) -> Reason {
 }
 
 fn copy_memory(edit connection: Connection, folder: Path, id: MoveId, machine: Machine) -> Sealed {
-  _ = priority.wait_for_pauses()  // Making a large machine's tables holds up the core.
+  last_wait = priority.wait_for_pauses()  // Making a large machine's tables holds up the core.
   if not config.has_memory_for_growth(machine.page_count * memory_per_page) {
     fail Reason.no_memory
   }
@@ -97,6 +98,7 @@ fn copy_memory(edit connection: Connection, folder: Path, id: MoveId, machine: M
     backlog: Backlog(machine.page_count),
     planner: Planner(machine),
     last_report: Clock.monotonic(),
+    last_wait,
     stale: List.filled_by(machine.page_count, number => number),
   }
 
@@ -125,26 +127,36 @@ fn Transfer.copy_until_pause_fits(edit self, edit connection: Connection) -> Dur
   claim if succeeds { Image.put never failed and Image.sync never failed }
 
   empty_sync = @sync()
-  var forecast = Forecast(@machine.page_count, empty_sync, @run_round(edit connection, 0))
+  var forecast = Forecast(@machine.page_count, empty_sync, @run_round(edit connection))
   loop {
     if database.state().outcome(@id) is not some(:moving) { fail Reason.canceled }
     match @planner.decide(forecast, @stale.size) {
       :pause(predicted) => return predicted
       :abandon(reason) => fail reason
       :another_round => {
-        forecast.observe(@run_round(edit connection, forecast.pages_to_spare(@machine.downtime)))
+        max_postponed = forecast.pages_to_spare(@machine.downtime)
+        forecast.observe(@run_round(edit connection, max_postponed, forecast.pages_to_measure()))
       }
     }
   }
 }
 
 // Copies the stale pages but the busiest, and then finds out which are stale now.
-fn Transfer.run_round(edit self, edit connection: Connection, max_postponed: Size) -> Round {
-  wanted = @backlog.without_busiest(@stale, max_postponed)
-  postponed = @stale.size - wanted.size
-  began = Clock.monotonic()
+fn Transfer.run_round(
+  edit self,
+  edit connection: Connection,
+  max_postponed: Size = 0,
+  min_pages: Size = 0,
+) -> Round {
+  due = @backlog.without_busiest(@stale, max_postponed)
+  postponed = @stale.size - due.size
+  wanted = @backlog.padded_to(due, min_pages)
+
+  // A source that doesn't wait to be asked has had the last wait to send in.
+  has_head_start = @last_wait > 0s and source.has_sent_ahead(edit connection)
+  began = if has_head_start { Clock.monotonic() - @last_wait } else { Clock.monotonic() }
   source.ask_for_pages(edit connection, "SEND {@planner.round} {@planner.slowdown}", wanted)
-  (pages, gave_way) = source.receive_pages(edit connection, edit @image)
+  (pages, has_waited) = source.receive_pages(edit connection, edit @image)
   if pages < wanted.size {
     fail Reason.protocol("Expected {wanted.size} pages, and got {pages}.")
   }
@@ -155,17 +167,19 @@ fn Transfer.run_round(edit self, edit connection: Connection, max_postponed: Siz
   changed = source.ask_for_report(edit connection, @machine.page_count)
   round_trip = Clock.monotonic() - asked
   source.receive_report(edit connection, edit @backlog, changed, @machine.page_count)
-  _ = priority.wait_for_pauses()  // This scan holds up the core, if the machine is large.
+  @last_wait = priority.wait_for_pauses()  // This scan holds up the core, if the machine is large.
   @stale = @backlog.stale_pages(@image.pages.held)
 
   round = Round {
     pages,
-    copy_time: asked - began - gave_way,
+    copy_time: asked - began,
     sync_time,
     round_trip,
     report_time: Clock.monotonic() - asked,
     changed,
     interval: asked - replace(edit @last_report, asked),
+    copy_waited: has_head_start or has_waited,
+    report_waited: @last_wait > 0s,
   }
 
   Log.line(
