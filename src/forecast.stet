@@ -23,6 +23,8 @@ pub data Round {
 // An interval of under a microsecond counts as one.
 pub fn Round.changes_per_second(self) -> Int { @changed * 1_000_000 / max(@interval.micros(), 1) }
 
+fn Round.has_waited(self) -> Bool { @copy_waited or @report_waited }
+
 pub type Forecast {
   pub readonly page_count: PageCount,
   pub readonly latest: Round,
@@ -34,17 +36,22 @@ pub type Forecast {
 
   // What a sync costs even when there's little to write.
   pub readonly quickest_sync: Elapsed,
+
+  // Whether any of these rounds waited for another machine's pause.
+  pub readonly has_waited: Bool,
 } where pace.pages >= 1
 
 // The first round copies every page. `empty_sync` is how long it took to sync the empty image.
 pub fn Forecast.new(page_count: PageCount, empty_sync: Elapsed, first: Round) -> Forecast {
   require first.pages >= page_count
+  claim result.has_waited == (first.copy_waited or first.report_waited)
 
   Forecast {
     page_count,
     latest: first,
     pace: first,
     quickest_sync: min(empty_sync, first.sync_time),
+    has_waited: first.has_waited(),
   }
 }
 
@@ -52,8 +59,10 @@ pub fn Forecast.observe(edit self, round: Round) {
   spec is_large = round.pages * 4_096 >= (old @page_count) * 40
 
   claim @latest == round and @pace == if is_large { round } else { old @pace }
+  claim @has_waited == (old @has_waited or round.copy_waited or round.report_waited)
 
   @latest = round
+  if round.has_waited() { @has_waited = true }
   if round.pages >= @list_pages() {
     @pace = round
     @is_pace_from_first_round = false

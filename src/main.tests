@@ -364,7 +364,52 @@ test "a quick machine that waited in its first round is taken over" {
   with_server(() => {
     var neighbors = Neighbors(800ms), source = SteadySource("quick", 1, 300ms)
     neighbors.pause_one()
+    expect source.run_round([]) == "SEND 2 0 1\n0 1\n"
+    expect source.run_round([]).starts_with("PAUSE ")
     expect source.run_to_end() == "TAKEN_OVER 1\n"
+  })
+}
+
+test "a distant machine that waited copies everything again before it's given up on" {
+  sim.set_max_delay(0s)
+  with_server(() => {
+    // A small round is mostly delay, so only a whole copy shows that this pause fits.
+    (page_count, downtime) = each((1, 850ms), (24, 650ms))
+    var neighbors = Neighbors(800ms), source = SteadySource("far", page_count, downtime)
+    source.delay = 200ms
+    source.answer()
+    neighbors.pause_one()
+    source.answer()
+    while source.heard.starts_with("SEND ") and source.heard.ends_with(" 0\n") {
+      _ = source.run_round([])
+    }
+
+    expect source.heard.starts_with("SEND 12 99 1\n0 ")
+    expect source.run_to_end() == "TAKEN_OVER 1\n"
+    expect image_of("far") == source.machine.memory()
+  })
+}
+
+test "among endless pauses, a move still ends as it would alone" {
+  with_server(() => {
+    (page_time, ending) =
+      each((0s, "TAKEN_OVER 1\n"), (40ms, "ABANDONED 1 too_busy After 16 rounds"))
+    var neighbors = Neighbors(800ms), source = SteadySource("web", 24, 300ms, page_time)
+    while source.heard.starts_with("SEND ") {
+      neighbors.pause_one()
+      _ = source.run_round(first_pages(24))
+    }
+
+    expect source.run_to_end().starts_with(ending)
+  })
+}
+
+test "a machine that's too busy is abandoned after one pass that didn't wait" {
+  with_server(() => {
+    var neighbors = Neighbors(800ms), source = slow_source()
+    neighbors.pause_one()
+    while source.heard.starts_with("SEND ") { _ = source.run_round(first_pages(24)) }
+    expect source.heard.starts_with("ABANDONED 1 too_busy After 13 rounds")
   })
 }
 

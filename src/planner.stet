@@ -3,7 +3,10 @@ import ./forecast { Forecast, PageTally }
 import ./machine { Downtime, Machine }
 import ./reasons { Reason, Shortfall }
 
-const max_rounds = 50
+// A pass is a series of rounds whose first copies every page. A move gets another only if it would
+// otherwise be given up on after waiting for other machines' pauses.
+const max_passes = 3
+const max_rounds_in_pass = 50
 
 // One bad measurement shouldn't end a move, so it takes this many rounds in a row that don't shrink
 // at the greatest slowdown.
@@ -20,21 +23,27 @@ table next_slowdown(current: Percent) -> Percent? {
   else    => none
 }
 
-pub type Decision = pause(predicted: Duration) | another_round | abandon(Reason)
+pub type Decision = pause(predicted: Duration) | another_round | another_pass | abandon(Reason)
 
 pub type Planner {
   pub readonly downtime: Downtime,
   pub readonly round: Int = 1,  // the one that's under way
+  pub readonly pass: Int = 1,
+  pub readonly round_in_pass: Int = 1,
   pub readonly slowdown: Percent = 0,
   pub readonly remaining: PageTally,  // what was left to copy when that round began
   hopeless_rounds: Int = 0,
 }
   // **No endless moves.**
-  claim 1 <= @round <= 50
+  claim 1 <= @pass <= 3 and 1 <= @round_in_pass <= 50
+  claim @round_in_pass <= @round <= 50 * (@pass - 1) + @round_in_pass
 
 pub fn Planner.new(machine: Machine) -> Planner {
   Planner { downtime: machine.downtime, remaining: machine.page_count }
 }
+
+// The last pass waits for nobody, or a stream of pauses could keep a move from ever ending.
+pub fn Planner.gives_way(self) -> Bool { @pass < max_passes }
 
 // `remaining` counts every page that's out of date, including those that were postponed.
 pub fn Planner.decide(edit self, forecast: Forecast, remaining: PageTally) -> Decision {
@@ -48,11 +57,20 @@ pub fn Planner.decide(edit self, forecast: Forecast, remaining: PageTally) -> De
       <= @downtime.micros() * forecast.pace.pages
   }
 
-  claim if result is :another_round { @round == old @round + 1 }
+  // **Waiting.** Before the last pass, a machine that waited isn't given up on. One that didn't
+  // wait gets no further pass.
+  claim if result is :abandon(_) { not forecast.has_waited or @pass == 3 }
+  claim if result is :another_pass {
+    forecast.has_waited and @pass == old @pass + 1
+  } else {
+    @pass == old @pass
+  }
+
+  claim if result is :another_round | :another_pass { @round == old @round + 1 }
   claim @downtime == old @downtime
 
   // **Slowing.** If a round left as much as before, the source is slowed further, up to 99%.
-  claim if result is :another_round and remaining >= old @remaining {
+  claim if result is :another_round | :another_pass and remaining >= old @remaining {
     @slowdown > old @slowdown or @slowdown == 99
   }
 
@@ -60,7 +78,8 @@ pub fn Planner.decide(edit self, forecast: Forecast, remaining: PageTally) -> De
 
   // A machine isn't slowed further, or given up on early, while its rounds are shrinking.
   claim if 2 * remaining < old @remaining {
-    @slowdown == old @slowdown and (result is not :abandon(_) or @round == 50)
+    @slowdown == old @slowdown
+      and (result is :pause(_) | :another_round or old @round_in_pass == 50)
   }
 
   predicted = forecast.pause_micros(forecast.pages_at_pause(remaining))
@@ -75,7 +94,19 @@ pub fn Planner.decide(edit self, forecast: Forecast, remaining: PageTally) -> De
     @hopeless_rounds += 1
   }
 
-  if @hopeless_rounds >= max_hopeless_rounds or @round == max_rounds {
+  if @hopeless_rounds >= max_hopeless_rounds or @round_in_pass == max_rounds_in_pass {
+    if forecast.has_waited and @gives_way() {
+      self = Planner {
+        downtime: @downtime,
+        round: @round + 1,
+        pass: @pass + 1,
+        slowdown: @slowdown,
+        remaining: forecast.page_count,
+      }
+
+      return :another_pass
+    }
+
     least = forecast.least_pause_micros()
     if least > @downtime.micros() {
       return :abandon(:downtime_too_short(Shortfall(least, @downtime)))
@@ -92,6 +123,7 @@ pub fn Planner.decide(edit self, forecast: Forecast, remaining: PageTally) -> De
   }
 
   @round += 1
+  @round_in_pass += 1
   @remaining = remaining
   :another_round
 }

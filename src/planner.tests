@@ -62,6 +62,21 @@ test "if even an empty pause wouldn't fit, the explanation blames the downtime" 
       + "and 12 ms are allowed."
 }
 
+test "after a wait, a move gets all of its rounds again, and at most twice" {
+  var forecast = steady_forecast(), planner = planner_for(50ms), passes_began = List<Int>()
+  forecast.observe(Round { ..forecast.latest, copy_waited: true })
+  loop {
+    match planner.decide(forecast, if planner.round % 2 == 1 { 500 } else { 900 }) {
+      :another_round => {}
+      :another_pass => passes_began.push(planner.round)
+      :abandon(_) => break
+      :pause(_) => panic("no pause fits")
+    }
+  }
+
+  expect passes_began == [51, 101] and planner.round == 150
+}
+
 test "rounds that shrink and grow by turns still end" {
   (slowdowns, decision) =
     run_rounds(50ms, List.filled_by(60, i => if i % 2 == 0 { 500 } else { 900 }))

@@ -33,7 +33,11 @@ pub fn has_sent_ahead(edit connection: Connection) -> Bool {
 
 // Stores the pages that arrive until SENT, and returns how many there were, and whether it waited
 // for another machine's pause.
-pub fn receive_pages(edit connection: Connection, edit image: Image) -> (Size, Bool) {
+pub fn receive_pages(
+  edit connection: Connection,
+  edit image: Image,
+  gives_way: Bool,
+) -> (Size, Bool) {
   claim if succeeds { Image.put never failed and Image.sync never failed }
 
   var count = 0, has_waited = false
@@ -46,7 +50,7 @@ pub fn receive_pages(edit connection: Connection, edit image: Image) -> (Size, B
     }
 
     count += 1
-    if priority.wait_for_pauses() > 0s { has_waited = true }
+    if gives_way and priority.wait_for_pauses() > 0s { has_waited = true }
   }
 }
 

@@ -99,7 +99,7 @@ fn copy_memory(edit connection: Connection, folder: Path, id: MoveId, machine: M
     planner: Planner(machine),
     last_report: Clock.monotonic(),
     last_wait,
-    stale: List.filled_by(machine.page_count, number => number),
+    stale: every_page(machine),
   }
 
   predicted = transfer.copy_until_pause_fits(edit connection)
@@ -111,6 +111,10 @@ fn copy_memory(edit connection: Connection, folder: Path, id: MoveId, machine: M
     if Clock.monotonic() >= deadline { fail Reason.overran(machine.downtime) }
     fail e
   }
+}
+
+fn every_page(machine: Machine) -> List<Int> {
+  List.filled_by(machine.page_count, number => number)
 }
 
 fn copy_in_pause(edit connection: Connection, edit image: Image, predicted: Duration) -> Sealed {
@@ -133,6 +137,10 @@ fn Transfer.copy_until_pause_fits(edit self, edit connection: Connection) -> Dur
     match @planner.decide(forecast, @stale.size) {
       :pause(predicted) => return predicted
       :abandon(reason) => fail reason
+      :another_pass => {
+        @stale = every_page(@machine)
+        forecast = Forecast(@machine.page_count, empty_sync, @run_round(edit connection))
+      }
       :another_round => {
         max_postponed = forecast.pages_to_spare(@machine.downtime)
         forecast.observe(@run_round(edit connection, max_postponed, forecast.pages_to_measure()))
@@ -156,7 +164,7 @@ fn Transfer.run_round(
   has_head_start = @last_wait > 0s and source.has_sent_ahead(edit connection)
   began = if has_head_start { Clock.monotonic() - @last_wait } else { Clock.monotonic() }
   source.ask_for_pages(edit connection, "SEND {@planner.round} {@planner.slowdown}", wanted)
-  (pages, has_waited) = source.receive_pages(edit connection, edit @image)
+  (pages, has_waited) = source.receive_pages(edit connection, edit @image, @planner.gives_way())
   if pages < wanted.size {
     fail Reason.protocol("Expected {wanted.size} pages, and got {pages}.")
   }
@@ -167,7 +175,9 @@ fn Transfer.run_round(
   changed = source.ask_for_report(edit connection, @machine.page_count)
   round_trip = Clock.monotonic() - asked
   source.receive_report(edit connection, edit @backlog, changed, @machine.page_count)
-  @last_wait = priority.wait_for_pauses()  // This scan holds up the core, if the machine is large.
+
+  // This scan holds up the core, if the machine is large.
+  @last_wait = if @planner.gives_way() { priority.wait_for_pauses() } else { 0s }
   @stale = @backlog.stale_pages(@image.pages.held)
 
   round = Round {
