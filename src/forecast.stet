@@ -18,12 +18,15 @@ pub data Round {
   // be taken off them, since the source goes on sending and working while the server waits.
   copy_waited: Bool = false,
   report_waited: Bool = false,
+
+  // Whether it waited just before it began, so that `changed` includes that time's changes.
+  start_waited: Bool = false,
 }
 
 // An interval of under a microsecond counts as one.
 pub fn Round.changes_per_second(self) -> Int { @changed * 1_000_000 / max(@interval.micros(), 1) }
 
-fn Round.has_waited(self) -> Bool { @copy_waited or @report_waited }
+fn Round.has_waited(self) -> Bool { @start_waited or @copy_waited or @report_waited }
 
 pub type Forecast {
   pub readonly page_count: PageCount,
@@ -44,7 +47,7 @@ pub type Forecast {
 // The first round copies every page. `empty_sync` is how long it took to sync the empty image.
 pub fn Forecast.new(page_count: PageCount, empty_sync: Elapsed, first: Round) -> Forecast {
   require first.pages >= page_count
-  claim result.has_waited == (first.copy_waited or first.report_waited)
+  claim result.has_waited == (first.start_waited or first.copy_waited or first.report_waited)
 
   Forecast {
     page_count,
@@ -59,7 +62,8 @@ pub fn Forecast.observe(edit self, round: Round) {
   spec is_large = round.pages * 4_096 >= (old @page_count) * 40
 
   claim @latest == round and @pace == if is_large { round } else { old @pace }
-  claim @has_waited == (old @has_waited or round.copy_waited or round.report_waited)
+  claim @has_waited
+    == (old @has_waited or round.start_waited or round.copy_waited or round.report_waited)
 
   @latest = round
   if round.has_waited() { @has_waited = true }

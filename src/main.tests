@@ -458,10 +458,8 @@ fn run_workload(edit source: SteadySource, load: Workload, before_answer: fn(Int
   source.run_to_end()
 }
 
-test "whenever others pause, a pause allows for the source's speed, and no move is lost" (
-  load: Workload,
-  pauses: [Bool; 8],
-) {
+// Moves a machine alone, and again with another's pause before each answer that `pauses` marks.
+fn expect_unharmed_by_pauses(load: Workload, pauses: [Bool; 8]) {
   sim.set_max_delay(0s)
   with_server(() => {
     page_time = load.page_ms * 1ms
@@ -482,6 +480,41 @@ test "whenever others pause, a pause allows for the source's speed, and no move 
     if ending_alone == "TAKEN_OVER 1\n" {
       expect ending == ending_alone and image_of("web") == source.machine.memory()
     }
+  })
+}
+
+test "whenever others pause, a pause allows for the source's speed, and no move is lost" (
+  load: Workload,
+  pauses: [Bool; 8],
+) {
+  expect_unharmed_by_pauses(load, pauses)
+}
+
+// Its pause fits only just after a whole copy whose report is empty.
+const barely_movable = Workload {
+  page_count: 2,
+  page_ms: 0,
+  delay_ms: 71,
+  spare_ms: 100,
+  changes: [0, 0, 0, 0],
+  is_restless: true,
+}
+
+test "a move isn't lost for what it changed while it waited between passes" {
+  expect_unharmed_by_pauses(
+    barely_movable,
+    each([true, false, false, false, false, false, true, false], [true; 8]),
+  )
+}
+
+test "a move isn't lost for what it changed while it waited to begin" {
+  sim.set_max_delay(0s)
+  with_server(() => {
+    var neighbors = Neighbors(800ms)
+    neighbors.pause_one()
+    var source = SteadySource("web", 2, 277ms)
+    source.machine.write([0, 1])
+    expect run_workload(edit source, barely_movable, _ => {}) == "TAKEN_OVER 1\n"
   })
 }
 

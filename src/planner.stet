@@ -45,6 +45,14 @@ pub fn Planner.new(machine: Machine) -> Planner {
 // The last pass waits for nobody, or a stream of pauses could keep a move from ever ending.
 pub fn Planner.gives_way(self) -> Bool { @pass < max_passes }
 
+// Nor does a round that may end its pass wait after its report, or the next pass would be judged by
+// what changed in that wait.
+pub fn Planner.gives_way_after_report(self) -> Bool {
+  @gives_way()
+    and @hopeless_rounds < max_hopeless_rounds - 1
+    and @round_in_pass < max_rounds_in_pass
+}
+
 // `remaining` counts every page that's out of date, including those that were postponed.
 pub fn Planner.decide(edit self, forecast: Forecast, remaining: PageTally) -> Decision {
   // **Pausing.** A pause is requested exactly when the predicted copy fits the allowed downtime.
@@ -61,7 +69,7 @@ pub fn Planner.decide(edit self, forecast: Forecast, remaining: PageTally) -> De
   // wait gets no further pass.
   claim if result is :abandon(_) { not forecast.has_waited or @pass == 3 }
   claim if result is :another_pass {
-    forecast.has_waited and @pass == old @pass + 1
+    forecast.has_waited and @pass == old @pass + 1 and not (old self).gives_way_after_report()
   } else {
     @pass == old @pass
   }

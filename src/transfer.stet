@@ -159,9 +159,10 @@ fn Transfer.run_round(
   due = @backlog.without_busiest(@stale, max_postponed)
   postponed = @stale.size - due.size
   wanted = @backlog.padded_to(due, min_pages)
+  start_waited = @last_wait > 0s
 
   // A source that doesn't wait to be asked has had the last wait to send in.
-  has_head_start = @last_wait > 0s and source.has_sent_ahead(edit connection)
+  has_head_start = start_waited and source.has_sent_ahead(edit connection)
   began = if has_head_start { Clock.monotonic() - @last_wait } else { Clock.monotonic() }
   source.ask_for_pages(edit connection, "SEND {@planner.round} {@planner.slowdown}", wanted)
   (pages, has_waited) = source.receive_pages(edit connection, edit @image, @planner.gives_way())
@@ -177,7 +178,7 @@ fn Transfer.run_round(
   source.receive_report(edit connection, edit @backlog, changed, @machine.page_count)
 
   // This scan holds up the core, if the machine is large.
-  @last_wait = if @planner.gives_way() { priority.wait_for_pauses() } else { 0s }
+  @last_wait = if @planner.gives_way_after_report() { priority.wait_for_pauses() } else { 0s }
   @stale = @backlog.stale_pages(@image.pages.held)
 
   round = Round {
@@ -190,6 +191,7 @@ fn Transfer.run_round(
     interval: asked - replace(edit @last_report, asked),
     copy_waited: has_head_start or has_waited,
     report_waited: @last_wait > 0s,
+    start_waited,
   }
 
   Log.line(
