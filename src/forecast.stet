@@ -6,7 +6,7 @@ pub type PageTally = Int where 0 <= it <= max_pages
 
 // What was measured in one round.
 pub data Round {
-  pages: Size,           // how many arrived
+  pages: Size,           // how many were asked for, all of which arrived
   copy_time: Elapsed,    // from asking for them until they were on disk
   sync_time: Elapsed,    // the last part of that, which was spent waiting for the disk
   round_trip: Elapsed,   // from asking what changed until the answer began

@@ -152,6 +152,35 @@ test "a source that breaks the protocol is told how" {
   })
 }
 
+test "no other page makes up for one that a round asked for" {
+  with_server(() => {
+    var source = FakeSource("web", 4)
+    request = source.begin(3s)
+    (is_first_round, sent, problem) = each(
+      (true, [0, 0, 0, 0], "Expected 4 pages, and got 1."),
+      (true, [3, 2, 1, 1], "Expected 4 pages, and got 3."),
+      (false, [0, 1, 2, 2], "Expected 3 pages, and got 2."),
+    )
+    if not is_first_round {
+      expect slow_round(edit source, request, [1, 2, 3]) == "SEND 2 0 1\n1 3\n"
+    }
+
+    expect source.send(concat([source.pages(sent), "SENT\n"])) == "ABANDONED 1 protocol {problem}\n"
+  })
+}
+
+test "a round's pages may come in any order, and extra copies don't make a source seem faster" {
+  with_server(() => {
+    var source = FakeSource("web", 4)
+    _ = source.begin(3s)
+    wait(4s)
+    extras = List.filled(each(0, 40), 2)
+    expect source.send(concat([source.pages(extras + [3, 1, 0, 2]), "SENT\n"])) == "REPORT\n"
+    source.write([0, 1, 2])
+    expect source.report() == "SEND 2 0 1\n0 3\n"
+  })
+}
+
 test "a move that's cut off is abandoned, and leaves no image" {
   with_server(() => {
     var source = FakeSource("web", 2)

@@ -2,6 +2,7 @@
 import tasks
 import server/listener { Connection }
 import ./backlog { Backlog }
+import ./checklist { Checklist }
 import ./forecast { PageTally }
 import ./image { Image }
 import ./machine { final_entry_size, page_size, PageCount }
@@ -31,27 +32,49 @@ pub fn has_sent_ahead(edit connection: Connection) -> Bool {
   connection.wait_for_input_or(tasks.Notify.new(), 1ms, () => false) is :input
 }
 
-// Stores the pages that arrive until SENT, and returns how many there were, and whether it waited
-// for another machine's pause.
+// Stores the pages that arrive until SENT, which have to include all that are `wanted`. Returns
+// whether it waited for another machine's pause.
 pub fn receive_pages(
   edit connection: Connection,
   edit image: Image,
+  wanted: [Int],
   gives_way: Bool,
-) -> (Size, Bool) {
+) -> Bool {
   claim if succeeds { Image.put never failed and Image.sync never failed }
 
-  var count = 0, has_waited = false
+  // **Whole rounds.** No other page can make up for one that was asked for.
+  claim if succeeds {
+    every number in wanted { has_arrived(number) }
+  }
+
+  var checklist = Checklist(image.pages.held.size, wanted), has_waited = false
   loop {
+    invariant every number in wanted {
+      checklist.is_owed.get(number) == true or has_arrived(number)
+    }
+
     connection.mark_idle()  // A shutdown doesn't wait for a round.
     match read_message(edit connection) {
-      some(:page(number, version)) => receive_page(edit connection, edit image, number, version)
-      some(:sent) => return (count, has_waited)
+      some(:page(number, version)) => {
+        receive_page(edit connection, edit image, number, version)
+        _ = checklist.tick(number)
+      }
+      some(:sent) => break
       else => fail Reason.protocol("Expected PAGE or SENT.")
     }
 
-    count += 1
     if gives_way and priority.wait_for_pauses() > 0s { has_waited = true }
   }
+
+  if checklist.owed > 0 {
+    fail Reason.protocol("Expected {wanted.size} pages, and got {wanted.size - checklist.owed}.")
+  }
+
+  has_waited
+}
+
+pub spec fn has_arrived(number: Int) -> Bool {
+  any Image.put(_, offered, _, _) returned _ { offered == number }
 }
 
 fn receive_page(edit connection: Connection, edit image: Image, number: Size, version: u64) {

@@ -165,10 +165,7 @@ fn Transfer.run_round(
   has_head_start = start_waited and source.has_sent_ahead(edit connection)
   began = if has_head_start { Clock.monotonic() - @last_wait } else { Clock.monotonic() }
   source.ask_for_pages(edit connection, "SEND {@planner.round} {@planner.slowdown}", wanted)
-  (pages, has_waited) = source.receive_pages(edit connection, edit @image, @planner.gives_way())
-  if pages < wanted.size {
-    fail Reason.protocol("Expected {wanted.size} pages, and got {pages}.")
-  }
+  has_waited = source.receive_pages(edit connection, edit @image, wanted, @planner.gives_way())
 
   // The sync comes before the report, so that the report is fresh when the decision is made.
   sync_time = @sync()
@@ -182,7 +179,7 @@ fn Transfer.run_round(
   @stale = @backlog.stale_pages(@image.pages.held)
 
   round = Round {
-    pages,
+    pages: wanted.size,
     copy_time: asked - began,
     sync_time,
     round_trip,
@@ -195,7 +192,7 @@ fn Transfer.run_round(
   }
 
   Log.line(
-    "{@id} round {@planner.round}: copied {pages} pages in {round.copy_time}, postponed {postponed}, slowdown {@planner.slowdown}%, {round.changes_per_second()} changes a second, {@stale.size} remain"
+    "{@id} round {@planner.round}: copied {round.pages} pages in {round.copy_time}, postponed {postponed}, slowdown {@planner.slowdown}%, {round.changes_per_second()} changes a second, {@stale.size} remain"
   )
   round
 }
