@@ -21,8 +21,8 @@
 - A round is shrinking if it leaves at most four fifths of what remained before it. After each that isn't, the slowdown takes a step through 20, 40, 60, 80, 90, 95 and 99%. It never comes down during a move.
 - A pass is a series of rounds whose first copies every page. It ends after three rounds in a row that don't shrink at 99%, or after 50 rounds. If the move waited for another's pause in that pass, it gets another, up to three in all, and its round numbers and slowdown carry on. Otherwise it's abandoned. The reason is `downtime_too_short` if even an empty pause wouldn't fit, and otherwise `too_busy`.
 - An older copy of a page is ignored without a reply. A copy with the same version replaces the stored one, so that a damaged page can be repaired.
-- A round's pages may come in any order, and the move ends if any is left out. A repeat, or a page that wasn't asked for, is stored like any other. Its time counts, but it doesn't add to the speed.
-- A source that's silent for 60 s ends the move.
+- A round's pages may come in any order, and the move ends if any is left out. A repeat, or a page that wasn't asked for, is stored like any other. Its time counts, but it doesn't add to the speed. A round may have as many such extras as the machine has pages, and 100 more. The next ends the move with `protocol`.
+- In a round, a source has 60 s for the next page that it owes, however much else it sends, and then for `SENT` and for `CHANGED`. It has 60 s for its report's lines, and 60 s more for each 256 of them. Otherwise, or if it sends nothing for 60 s, the move ends with `silent`. Waits for the disk, or for another's pause, don't count.
 - While a machine is paused, other moves' rounds wait for the pause's predicted length, up to 10 s. A third pass doesn't wait, and a round that may be the last of its pass doesn't wait after its report.
 - A wait counts as part of its round's time. So does a wait just before the round, if the source sent something ahead. If a move waits after its report, every page counts as remaining in that round's prediction.
 - While the speed comes from a round that waited, each round is made at least as large as the final list, with unchanged pages from all over the machine if need be.

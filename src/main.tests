@@ -215,6 +215,75 @@ test "a move that's cut off is abandoned, and leaves no image" {
   })
 }
 
+// Sends `bytes` again and again until there's a reply. Returns that, and how long it took.
+fn keep_sending(bytes: [u8], gap: Duration) -> (Text, Duration) {
+  began = Clock.monotonic()
+  for _ in 0..200 {
+    reply = write_bytes("web", bytes, gap).bytes().utf8_lossy()
+    if not reply.is_empty() { return (reply, Clock.monotonic() - began) }
+  }
+
+  panic("the move is still going")
+}
+
+test "a round can't be kept going by sending the same page again and again" {
+  with_server(() => {
+    _ = FakeSource("web", 2).begin(1s)
+    (reply, _) = keep_sending(page_message(0, 0), 50ms)
+    expect reply == "ABANDONED 1 protocol The round has more than 102 extra pages.\n"
+    expect ask("STATUS web") == reply and image_of("web") is none
+  })
+}
+
+test "a round may have as many extra pages as the machine has pages, and 100 more" {
+  with_server(() => {
+    source = FakeSource("web", 2)
+    _ = source.begin(1s)
+    (extras, reply) = each((102, "REPORT\n"), (103, "ABANDONED 1 protocol "))
+    pages = source.pages([0, 1] + List.filled(extras, 1))
+    expect source.send(concat([pages, "SENT\n"])).starts_with(reply)
+  })
+}
+
+test "wherever a source drags a round out, the move is abandoned after a minute" {
+  with_server(() => {
+    _ = FakeSource("web", 1).begin(1s)
+    page = page_message(0, 0).utf8_lossy()
+    (opening, repeated) = each(
+      ("PAGE", " "),
+      ("PAGE 0 0\n", "x"),
+      (page, page),
+      ("{page}SENT", " "),
+      ("{page}SENT\nCHANGED", " "),
+      ("{page}SENT\nCHANGED 1\n0 ", "0"),
+    )
+    _ = write_bytes("web", opening, 100ms)
+    (reply, took) = keep_sending(repeated, 7s)
+    expect reply == "ABANDONED 1 silent The source stopped sending what it was asked for.\n"
+    expect 59s <= took <= 61s
+    expect ask("STATUS web") == reply and image_of("web") is none
+  })
+}
+
+test "a round may take many minutes, if what it asked for keeps arriving" {
+  with_server(() => {
+    source = FakeSource("web", 300)
+    _ = source.begin(10m)
+    for number in 0..3 {
+      expect write_bytes("web", source.pages([number]), 59s).bytes() == ""
+    }
+
+    expect source.send(concat([source.pages(first_pages(300)[3..]), "SENT\n"])) == "REPORT\n"
+
+    lines = first_pages(300).map(number => "{number} 0\n")
+    for part in ["CHANGED 300\n", lines[..150].join("")] {
+      expect write_bytes("web", part, 59s).bytes() == ""
+    }
+
+    expect source.send(lines[150..].join("")).starts_with("PAUSE ")
+  })
+}
+
 // ## The pause
 
 // A source that has been asked to pause, and whose page 1 has yet to be copied.
@@ -416,6 +485,22 @@ test "a distant machine that waited copies everything again before it's given up
     expect source.heard.starts_with("SEND 12 99 1\n0 ")
     expect source.run_to_end() == "TAKEN_OVER 1\n"
     expect image_of("far") == source.machine.memory()
+  })
+}
+
+test "minutes of waiting aren't taken for a source that has stalled" {
+  with_server(() => {
+    var neighbors = Neighbors(10s)
+    source = FakeSource("web", 1)
+    _ = source.begin(10m)
+
+    // Each copy is followed by a wait of 10 s, and only the first was asked for.
+    for _ in 0..9 {
+      neighbors.pause_one()
+      expect write_bytes("web", source.pages([0]), 10100ms).bytes() == ""
+    }
+
+    expect source.send("SENT\n") == "REPORT\n"
   })
 }
 

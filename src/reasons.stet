@@ -40,7 +40,7 @@ pub fn Reason.explanation(self) -> Text {
     :protocol(problem) => "protocol {problem}"
     :disk(problem) => "disk The image can't be saved ({problem})."
     :no_memory => "no_memory The server doesn't have the memory to follow this machine's pages."
-    :silent => "silent The source stopped sending."
+    :silent => "silent The source stopped sending what it was asked for."
     :interrupted => "interrupted The connection ended before the takeover."
     :shutdown => "shutdown The server is shutting down."
     :canceled => "canceled A client settled the move before it was taken over."

@@ -12,6 +12,20 @@ import ./reasons { Reason }
 
 const max_send_size = 64 << 10
 
+// How long a source has for each step of a round: the next page that it owes, SENT, CHANGED, or a
+// part of its report. A limit on silence wouldn't do, since any byte starts that again.
+const step_limit = 60s
+const report_lines_in_step = 256
+
+// Fails with `reason` if `work` fails because its time ran out.
+pub inline fn within_limit<R, E>(limit: Duration, reason: Reason, work: fn() -> R fails E) -> R {
+  deadline = Clock.monotonic() + limit
+  tasks.limit_waits(limit, work) catch e {
+    if Clock.monotonic() >= deadline { fail reason }
+    fail e
+  }
+}
+
 // Sends `heading` with the number of runs, and then each run's first page and length.
 pub fn ask_for_pages(edit connection: Connection, heading: Str, numbers: [Int]) {
   runs = protocol.runs_of(numbers)
@@ -47,17 +61,30 @@ pub fn receive_pages(
     every number in wanted { has_arrived(number) }
   }
 
-  var checklist = Checklist(image.pages.held.size, wanted), has_waited = false
+  // **No endless rounds.**
+  claim if succeeds {
+    Image.put.calls.size <= wanted.size + (old image).pages.held.size + 100
+  }
+
+  page_count = image.pages.held.size
+  var checklist = Checklist(page_count, wanted), has_waited = false, time_left = step_limit
   loop {
+    invariant Image.put.calls.size <= wanted.size - checklist.owed + checklist.extras
     invariant every number in wanted {
       checklist.is_owed.get(number) == true or has_arrived(number)
     }
 
     connection.mark_idle()  // A shutdown doesn't wait for a round.
-    match read_message(edit connection) {
+
+    // Only reading is timed, so that a slow disk or a wait isn't blamed on the source.
+    began = Clock.monotonic()
+    message =
+      within_limit(time_left, :silent, () => read_with_contents(edit connection, page_count))
+    time_left -= Clock.monotonic() - began
+    match message {
       some(:page(number, version)) => {
-        receive_page(edit connection, edit image, number, version)
-        _ = checklist.tick(number)
+        if checklist.tick(number) { time_left = step_limit }
+        store_page(edit connection, edit image, number, version)
       }
       some(:sent) => break
       else => fail Reason.protocol("Expected PAGE or SENT.")
@@ -77,9 +104,18 @@ pub spec fn has_arrived(number: Int) -> Bool {
   any Image.put(_, offered, _, _) returned _ { offered == number }
 }
 
-fn receive_page(edit connection: Connection, edit image: Image, number: Size, version: u64) {
-  if number >= image.pages.held.size { fail Reason.protocol("There is no page {number}.") }
-  while connection.buffered_size() < page_size { connection.fill_buffer() }
+// Reads a message. If it's a PAGE, this also waits until its contents are in the buffer.
+fn read_with_contents(edit connection: Connection, page_count: Size) -> Message? {
+  message = read_message(edit connection)
+  if message is some(:page(number, _)) {
+    if number >= page_count { fail Reason.protocol("There is no page {number}.") }
+    while connection.buffered_size() < page_size { connection.fill_buffer() }
+  }
+
+  message
+}
+
+fn store_page(edit connection: Connection, edit image: Image, number: Size, version: u64) {
   image.put(number, version, connection.buffered()[..page_size])
   connection.skip(page_size)
 }
@@ -88,8 +124,8 @@ fn receive_page(edit connection: Connection, edit image: Image, number: Size, ve
 pub fn ask_for_report(edit connection: Connection, page_count: PageCount) -> PageTally {
   connection.send("REPORT\n")
   connection.mark_idle()
-  some(:changed(count)) =
-    read_message(edit connection) else fail Reason.protocol("Expected CHANGED.")
+  some(:changed(count)) = within_limit(step_limit, :silent, () => read_message(edit connection))
+    else fail Reason.protocol("Expected CHANGED.")
   if count > page_count {
     fail Reason.protocol("The machine doesn't have {count} pages.")
   }
@@ -104,6 +140,16 @@ pub fn receive_report(
   page_count: PageCount,
 ) {
   backlog.begin_report()
+  limit = step_limit * (1 + count / report_lines_in_step)
+  within_limit(limit, :silent, () => read_changes(edit connection, edit backlog, count, page_count))
+}
+
+fn read_changes(
+  edit connection: Connection,
+  edit backlog: Backlog,
+  count: PageTally,
+  page_count: PageCount,
+) {
   for _ in 0..count {
     (number, version) = protocol.parse_change(connection.read_line(max_line_size))
       else fail Reason.protocol("Expected a page's number and version.")
@@ -127,8 +173,8 @@ pub fn receive_last_pages(edit connection: Connection, edit image: Image) {
   claim if succeeds { Image.put never failed and Image.sync never failed }
 
   loop {
-    match read_message(edit connection) {
-      some(:page(number, version)) => receive_page(edit connection, edit image, number, version)
+    match read_with_contents(edit connection, image.pages.held.size) {
+      some(:page(number, version)) => store_page(edit connection, edit image, number, version)
       some(:commit) => return
       else => fail Reason.protocol("Expected PAGE or COMMIT.")
     }

@@ -103,14 +103,11 @@ fn copy_memory(edit connection: Connection, folder: Path, id: MoveId, machine: M
   }
 
   predicted = transfer.copy_until_pause_fits(edit connection)
-  deadline = Clock.monotonic() + machine.downtime
-  tasks.limit_waits(
+  source.within_limit(
     machine.downtime,
+    :overran(machine.downtime),
     () => copy_in_pause(edit connection, edit transfer.image, predicted),
-  ) catch e {
-    if Clock.monotonic() >= deadline { fail Reason.overran(machine.downtime) }
-    fail e
-  }
+  )
 }
 
 fn every_page(machine: Machine) -> List<Int> {
