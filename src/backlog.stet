@@ -10,8 +10,32 @@ const in_latest_report: u8 = 0b1000_0000
 const in_last_two_reports: u8 = 0b1100_0000
 
 pub type Backlog { activity: List<Activity> }
+  // No report is forgotten.
+  claim every method { @remembers(old self) }
+
+pub spec fn Backlog.page_count(self) -> Int { @activity.size }
+
+// The newest version of a page that the source has reported.
+pub spec fn Backlog.reported(self, number: Int) -> u64 {
+  if 0 <= number < @activity.size { @activity[number].newest_version } else { 0 }
+}
+
+pub spec fn Backlog.remembers(self, earlier: Backlog) -> Bool {
+  @page_count() == earlier.page_count()
+    and every number in 0..@page_count() { @reported(number) >= earlier.reported(number) }
+}
+
+// The pages that a pause would have to copy, whether or not they've been postponed.
+pub spec fn Backlog.out_of_date(self, held: [Stamp?]) -> [Int] {
+  range_list(0, held.size).filter(number => match held[number] {
+    none => true
+    some(stamp) => stamp.version < @reported(number)
+  })
+}
 
 pub fn Backlog.new(count: PageCount) -> Backlog {
+  claim result.page_count() == count
+
   Backlog { activity: List.filled(count, Activity {}) }
 }
 
@@ -20,6 +44,8 @@ pub fn Backlog.begin_report(edit self) {
 }
 
 pub fn Backlog.note_change(edit self, number: Int, version: u64) {
+  claim @reported(number) == max((old self).reported(number), version)
+
   edit page = @activity[number]
   page.newest_version = max(page.newest_version, version)
   page.history |= in_latest_report
@@ -28,6 +54,9 @@ pub fn Backlog.note_change(edit self, number: Int, version: u64) {
 // The pages that are missing, or older than the source has reported, in order. A page that changed
 // before its turn in the round is reported too, but it isn't stale.
 pub fn Backlog.stale_pages(self, held: [Stamp?]) -> List<Int> {
+  require held.size == @activity.size
+  claim result == @out_of_date(held)
+
   var stale = List<Int>()
   for number, page in @activity {
     is_current = held[number] is some(stamp) and stamp.version >= page.newest_version

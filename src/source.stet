@@ -139,9 +139,22 @@ pub fn receive_report(
   count: PageTally,
   page_count: PageCount,
 ) {
+  // Every line of the report is read, and noted.
+  claim if succeeds {
+    protocol.parse_change.calls.size == count and has_every_change(backlog)
+  }
+
+  claim if succeeds { backlog.remembers(old backlog) }
+
   backlog.begin_report()
   limit = step_limit * (1 + count / report_lines_in_step)
   within_limit(limit, :silent, () => read_changes(edit connection, edit backlog, count, page_count))
+}
+
+pub spec fn has_every_change(backlog: Backlog) -> Bool {
+  every protocol.parse_change(_) returned change {
+    change is some((number, version)) and backlog.reported(number) >= version
+  }
 }
 
 fn read_changes(
@@ -150,7 +163,16 @@ fn read_changes(
   count: PageTally,
   page_count: PageCount,
 ) {
-  for _ in 0..count {
+  claim if succeeds {
+    protocol.parse_change.calls.size == count and has_every_change(backlog)
+  }
+
+  claim if succeeds { backlog.remembers(old backlog) }
+
+  for lines in 0..count {
+    invariant protocol.parse_change.calls.size == lines and has_every_change(backlog)
+    invariant backlog.remembers(old backlog)
+
     (number, version) = protocol.parse_change(connection.read_line(max_line_size))
       else fail Reason.protocol("Expected a page's number and version.")
 

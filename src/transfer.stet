@@ -127,9 +127,23 @@ fn copy_in_pause(edit connection: Connection, edit image: Image, predicted: Dura
 fn Transfer.copy_until_pause_fits(edit self, edit connection: Connection) -> Duration {
   claim if succeeds { Image.put never failed and Image.sync never failed }
 
+  // **Remaining pages.** The planner is told how many pages the latest round left missing, or older
+  // than any report said.
+  claim before Planner.decide(_, _, remaining) {
+    last Transfer.run_round(now, _, _, _) returned _
+      and remaining == now.backlog.out_of_date(now.image.pages.held).size
+      and source.has_every_change(now.backlog)
+  }
+
   empty_sync = @sync()
   var forecast = Forecast(@machine.page_count, empty_sync, @run_round(edit connection))
   loop {
+    invariant last Transfer.run_round(now, _, _, _) returned _
+      and identical(now.backlog, @backlog)
+      and now.image.pages.held == @image.pages.held
+    invariant @stale == @backlog.out_of_date(@image.pages.held)
+      and source.has_every_change(@backlog)
+
     if database.state().outcome(@id) is not some(:moving) { fail Reason.canceled }
     match @planner.decide(forecast, @stale.size) {
       :pause(predicted) => return predicted
@@ -153,6 +167,17 @@ fn Transfer.run_round(
   max_postponed: Size = 0,
   min_pages: Size = 0,
 ) -> Round {
+  claim if succeeds { @stale == @backlog.out_of_date(@image.pages.held) }
+  claim if succeeds {
+    source.has_every_change(@backlog) and @backlog.remembers(old @backlog)
+  }
+
+  // The whole report is read.
+  claim if succeeds {
+    source.ask_for_report returned result.changed
+      and protocol.parse_change.calls.size == result.changed
+  }
+
   due = @backlog.without_busiest(@stale, max_postponed)
   postponed = @stale.size - due.size
   wanted = @backlog.padded_to(due, min_pages)
