@@ -33,6 +33,13 @@ pub spec fn Backlog.out_of_date(self, held: [Stamp?]) -> [Int] {
   })
 }
 
+// Such a list has no page twice.
+pub spec fn is_increasing(numbers: [Int]) -> Bool {
+  every later in 0..numbers.size {
+    every earlier in 0..later { numbers[earlier] < numbers[later] }
+  }
+}
+
 pub fn Backlog.new(count: PageCount) -> Backlog {
   claim result.page_count() == count
 
@@ -55,7 +62,7 @@ pub fn Backlog.note_change(edit self, number: Int, version: u64) {
 // before its turn in the round is reported too, but it isn't stale.
 pub fn Backlog.stale_pages(self, held: [Stamp?]) -> List<Int> {
   require held.size == @activity.size
-  claim result == @out_of_date(held)
+  claim result == @out_of_date(held) and is_increasing(result)
 
   var stale = List<Int>()
   for number, page in @activity {
@@ -69,6 +76,8 @@ pub fn Backlog.stale_pages(self, held: [Stamp?]) -> List<Int> {
 // Leaves out up to `max_postponed` of the busiest pages, which would only change again. They stay
 // stale, so they're copied once they calm down, or else in the pause.
 pub fn Backlog.without_busiest(self, stale: [Int], max_postponed: Size) -> List<Int> {
+  claim if is_increasing(stale) { is_increasing(result) }
+
   var busy = stale.filter(number => @activity[number].history >= in_last_two_reports)
   busy.sort_by_int(number => -Int(@activity[number].history))
   postponed = Set.of(busy.first_items(max_postponed))
@@ -79,6 +88,7 @@ pub fn Backlog.without_busiest(self, stale: [Int], max_postponed: Size) -> List<
 // pause's pages are scattered, and pages in order would be copied faster.
 pub fn Backlog.padded_to(self, take wanted: List<Int>, count: Size) -> List<Int> {
   require count <= @activity.size
+  claim if is_increasing(wanted) { is_increasing(result) }
 
   if wanted.size >= count { return wanted }
   for i in 0..count { wanted.push(i * @activity.size / count) }

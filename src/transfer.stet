@@ -3,8 +3,8 @@ import io
 import tasks
 import server/config
 import server/listener { Connection, EndReason }
-import ./backlog { Backlog }
-import ./forecast { Forecast, Round }
+import ./backlog { Backlog, is_increasing }
+import ./forecast { Forecast, PageTally, Round }
 import ./image { Image, Sealed }
 import ./machine { Machine }
 import ./moves
@@ -125,6 +125,7 @@ fn copy_in_pause(edit connection: Connection, edit image: Image, predicted: Dura
 
 // Runs rounds while the machine keeps working. Returns the predicted length of the pause.
 fn Transfer.copy_until_pause_fits(edit self, edit connection: Connection) -> Duration {
+  proved require is_increasing(@stale)
   claim if succeeds { Image.put never failed and Image.sync never failed }
 
   // **Remaining pages.** The planner is told how many pages the latest round left missing, or older
@@ -135,9 +136,20 @@ fn Transfer.copy_until_pause_fits(edit self, edit connection: Connection) -> Dur
       and source.has_every_change(now.backlog)
   }
 
+  // **Measuring.** The forecast has what the latest round measured, and the speed of a real round.
+  claim before Planner.decide(_, forecast, _) {
+    last Transfer.run_round returned latest
+      and forecast.latest == latest
+      and Transfer.run_round returned forecast.pace
+      and forecast.page_count == old @machine.page_count
+  }
+
   empty_sync = @sync()
   var forecast = Forecast(@machine.page_count, empty_sync, @run_round(edit connection))
   loop {
+    invariant last Transfer.run_round returned latest and forecast.latest == latest
+    invariant Transfer.run_round returned forecast.pace and is_increasing(@stale)
+    invariant forecast.page_count == @machine.page_count and @machine == old @machine
     invariant last Transfer.run_round(now, _, _, _) returned _
       and identical(now.backlog, @backlog)
       and now.image.pages.held == @image.pages.held
@@ -167,6 +179,98 @@ fn Transfer.run_round(
   max_postponed: Size = 0,
   min_pages: Size = 0,
 ) -> Round {
+  proved require is_increasing(@stale)
+  claim if succeeds { Image.put never failed and Image.sync never failed }
+  claim if succeeds {
+    @stale == @backlog.out_of_date(@image.pages.held) and is_increasing(@stale)
+  }
+
+  claim if succeeds {
+    source.has_every_change(@backlog) and @backlog.remembers(old @backlog)
+  }
+
+  // **Measuring.** The speed comes from the pages that were asked for, each counted once, and from
+  // all the time that the source had to send them in.
+  claim before Transfer.copy_pages(_, _, wanted) { is_increasing(wanted) }
+  claim if succeeds {
+    any Transfer.copy_pages(_, _, wanted) returned copied {
+      result.pages == wanted.size
+        and result.sync_time == copied.sync_time
+        and result.copy_time
+          == copied.time + if had_head_start(old @last_wait) { old @last_wait } else { 0s }
+    }
+  }
+
+  claim if succeeds {
+    any Transfer.take_report(_, _) returned report {
+      result.round_trip == report.round_trip
+        and result.report_time == report.time
+        and result.changed == report.changed
+        and result.interval == report.interval
+    }
+  }
+
+  due = @backlog.without_busiest(@stale, max_postponed)
+  postponed = @stale.size - due.size
+  wanted = @backlog.padded_to(due, min_pages)
+  start_waited = @last_wait > 0s
+
+  // A source that doesn't wait to be asked has had the last wait to send in.
+  head_start = if start_waited and source.has_sent_ahead(edit connection) { @last_wait } else { 0s }
+  copied = @copy_pages(edit connection, wanted)
+  report = @take_report(edit connection)
+  round = Round {
+    pages: wanted.size,
+    copy_time: head_start + copied.time,
+    sync_time: copied.sync_time,
+    round_trip: report.round_trip,
+    report_time: report.time,
+    changed: report.changed,
+    interval: report.interval,
+    copy_waited: head_start > 0s or copied.has_waited,
+    report_waited: @last_wait > 0s,
+    start_waited,
+  }
+
+  Log.line(
+    "{@id} round {@planner.round}: copied {round.pages} pages in {round.copy_time}, postponed {postponed}, slowdown {@planner.slowdown}%, {round.changes_per_second()} changes a second, {@stale.size} remain"
+  )
+  round
+}
+
+// Whether the source may have used this wait to send pages in.
+spec fn had_head_start(wait: Duration) -> Bool {
+  wait > 0s and source.has_sent_ahead never returned false
+}
+
+// The measurements of a round's two halves, which `Round` describes.
+data Copied { time: Duration, sync_time: Duration, has_waited: Bool }
+data Report { changed: PageTally, round_trip: Duration, time: Duration, interval: Duration }
+
+fn Transfer.copy_pages(edit self, edit connection: Connection, wanted: [Int]) -> Copied {
+  claim before source.ask_for_pages(_, _, asked) { asked == wanted and Clock.monotonic called }
+  claim if succeeds {
+    every number in wanted { source.has_arrived(number) }
+  }
+
+  // Its time runs from before the pages are asked for until they're on disk, with nothing taken
+  // off.
+  claim if succeeds {
+    first_reading() is some(began) and after source.receive_pages(_, _, _, _) returned _ {
+      Image.sync returned _ and after Image.sync(_) returned _ { has_timed(began, result.time) }
+    }
+  }
+
+  began = Clock.monotonic()
+  source.ask_for_pages(edit connection, "SEND {@planner.round} {@planner.slowdown}", wanted)
+  has_waited = source.receive_pages(edit connection, edit @image, wanted, @planner.gives_way())
+
+  // The sync comes before the report, so that the report is fresh when the decision is made.
+  sync_time = @sync()
+  Copied { time: Clock.monotonic() - began, sync_time, has_waited }
+}
+
+fn Transfer.take_report(edit self, edit connection: Connection) -> Report {
   claim if succeeds { @stale == @backlog.out_of_date(@image.pages.held) }
   claim if succeeds {
     source.has_every_change(@backlog) and @backlog.remembers(old @backlog)
@@ -178,19 +282,16 @@ fn Transfer.run_round(
       and protocol.parse_change.calls.size == result.changed
   }
 
-  due = @backlog.without_busiest(@stale, max_postponed)
-  postponed = @stale.size - due.size
-  wanted = @backlog.padded_to(due, min_pages)
-  start_waited = @last_wait > 0s
+  // Its times run from before the report is asked for.
+  claim before source.ask_for_report(_, _) { Clock.monotonic called }
+  claim if succeeds {
+    first_reading() is some(asked)
+      and result.interval == asked - old @last_report
+      and @last_report == asked
+      and after source.ask_for_report(_, _) returned _ { has_timed(asked, result.round_trip) }
+      and after Backlog.stale_pages(_, _) returned _ { has_timed(asked, result.time) }
+  }
 
-  // A source that doesn't wait to be asked has had the last wait to send in.
-  has_head_start = start_waited and source.has_sent_ahead(edit connection)
-  began = if has_head_start { Clock.monotonic() - @last_wait } else { Clock.monotonic() }
-  source.ask_for_pages(edit connection, "SEND {@planner.round} {@planner.slowdown}", wanted)
-  has_waited = source.receive_pages(edit connection, edit @image, wanted, @planner.gives_way())
-
-  // The sync comes before the report, so that the report is fresh when the decision is made.
-  sync_time = @sync()
   asked = Clock.monotonic()
   changed = source.ask_for_report(edit connection, @machine.page_count)
   round_trip = Clock.monotonic() - asked
@@ -200,23 +301,17 @@ fn Transfer.run_round(
   @last_wait = if @planner.gives_way_after_report() { priority.wait_for_pauses() } else { 0s }
   @stale = @backlog.stale_pages(@image.pages.held)
 
-  round = Round {
-    pages: wanted.size,
-    copy_time: asked - began,
-    sync_time,
-    round_trip,
-    report_time: Clock.monotonic() - asked,
-    changed,
-    interval: asked - replace(edit @last_report, asked),
-    copy_waited: has_head_start or has_waited,
-    report_waited: @last_wait > 0s,
-    start_waited,
-  }
+  interval = asked - replace(edit @last_report, asked)
+  Report { changed, round_trip, time: Clock.monotonic() - asked, interval }
+}
 
-  Log.line(
-    "{@id} round {@planner.round}: copied {round.pages} pages in {round.copy_time}, postponed {postponed}, slowdown {@planner.slowdown}%, {round.changes_per_second()} changes a second, {@stale.size} remain"
-  )
-  round
+spec fn first_reading() -> MonotonicTime? {
+  if Clock.monotonic.calls.size > 0 { Clock.monotonic.calls[0].result } else { none }
+}
+
+// Whether `time` runs from `began` to a reading of the clock.
+spec fn has_timed(began: MonotonicTime, time: Duration) -> Bool {
+  any Clock.monotonic() returned now { time == now - began }
 }
 
 // Returns how long it took.
