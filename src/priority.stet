@@ -1,6 +1,7 @@
 // Moves share the link, the core and the disk. So while one machine is paused, the others' rounds
 // wait, or they could take the speed that its prediction counted on.
 import tasks
+import ./timing { first_reading, has_timed }
 
 // Other sources might give up if they had to wait much longer.
 const max_reservation = 10s
@@ -22,8 +23,20 @@ pub fn reserve(predicted: Duration) {
 
 // Returns how long it waited.
 pub fn wait_for_pauses() -> Duration {
+  claim first_reading() is some(began)
+    and after sleep_for(_) returned _ { has_timed(began, result) }
+
+  claim sleep_for called or result == 0s
+
   began = Clock.monotonic()
   if Priority.end() <= began { return 0s }
-  _ = tasks.sleep(Priority.end() - began)  // If this is canceled, the next read fails.
+  sleep_for(Priority.end() - began)
   Clock.monotonic() - began
+}
+
+// A claim can't name `tasks.sleep` itself. If this is canceled, the next read fails.
+fn sleep_for(time: Duration) { _ = tasks.sleep(time) }
+
+pub spec fn has_waited() -> Bool {
+  any wait_for_pauses() returned wait { wait > 0s }
 }

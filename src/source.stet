@@ -66,9 +66,16 @@ pub fn receive_pages(
     Image.put.calls.size <= wanted.size + (old image).pages.held.size + 100
   }
 
+  // **Waiting.** It gives way after every page or after none, and says whether it had to wait.
+  claim if succeeds { result == priority.has_waited() }
+  claim if not gives_way { priority.wait_for_pauses never called }
+  claim if succeeds and gives_way { priority.wait_for_pauses.calls.size == Image.put.calls.size }
+
   page_count = image.pages.held.size
   var checklist = Checklist(page_count, wanted), has_waited = false, time_left = step_limit
   loop {
+    invariant has_waited == priority.has_waited()
+    invariant if gives_way { priority.wait_for_pauses.calls.size == Image.put.calls.size }
     invariant Image.put.calls.size <= wanted.size - checklist.owed + checklist.extras
     invariant every number in wanted {
       checklist.is_owed.get(number) == true or has_arrived(number)

@@ -15,6 +15,7 @@ import ./protocol { outcome_line }
 import ./reasons { Reason }
 import ./records { database, MoveId }
 import ./source
+import ./timing { first_reading, has_timed }
 
 // What a move keeps in memory for each page: its stamp, its activity and its place in a few lists.
 const memory_per_page = 96
@@ -86,6 +87,21 @@ fn reason_for(ending: EndReason) -> Reason {
 }
 
 fn copy_memory(edit connection: Connection, folder: Path, id: MoveId, machine: Machine) -> Sealed {
+  claim copy_in_pause.calls.size <= 1
+
+  // **Waiting.** A move that waited, even before its first round, isn't given up on in its first
+  // pass.
+  claim before Planner.decide(planner, forecast, _) {
+    if planner.pass == 1 and priority.has_waited() { forecast.has_waited }
+  }
+
+  // Each round knows the length of the wait that came just before it.
+  claim before Transfer.copy_until_pause_fits(transfer, _) {
+    last priority.wait_for_pauses returned transfer.last_wait
+  }
+
+  claim never uses priority.Priority except [priority.wait_for_pauses, priority.reserve]
+
   last_wait = priority.wait_for_pauses()  // Making a large machine's tables holds up the core.
   if not config.has_memory_for_growth(machine.page_count * memory_per_page) {
     fail Reason.no_memory
@@ -144,14 +160,43 @@ fn Transfer.copy_until_pause_fits(edit self, edit connection: Connection) -> Dur
       and forecast.page_count == old @machine.page_count
   }
 
+  // **Waiting.** The planner hears of a wait if any round of this pass had one.
+  claim before Planner.decide(planner, forecast, _) {
+    if has_waited_in_pass(planner.pass) { forecast.has_waited }
+  }
+
+  claim before Transfer.run_round(transfer, _, _, _) {
+    if last Transfer.run_round(earlier, _, _, _) returned _ {
+      transfer.last_wait == earlier.last_wait
+    } else {
+      transfer.last_wait == old @last_wait
+    }
+  }
+
+  // The third pass waits for nobody.
+  claim before priority.wait_for_pauses() {
+    every Planner.decide(planner, _, _) returned _ { planner.pass < 3 }
+  }
+
+  // **No endless moves.**
+  claim before Transfer.run_round(_, _, _, _) { Transfer.run_round.calls.size < 150 }
+
   empty_sync = @sync()
   var forecast = Forecast(@machine.page_count, empty_sync, @run_round(edit connection))
   loop {
+    invariant if has_waited_in_pass(@planner.pass) { forecast.has_waited }
+    invariant every Transfer.run_round(then, _, _, _) returned _ {
+      then.planner.pass <= @planner.pass
+    }
+
+    invariant every Planner.decide(planner, _, _) returned _ { planner.pass <= @planner.pass }
+    invariant Transfer.run_round.calls.size <= @planner.round
     invariant last Transfer.run_round returned latest and forecast.latest == latest
     invariant Transfer.run_round returned forecast.pace and is_increasing(@stale)
     invariant forecast.page_count == @machine.page_count and @machine == old @machine
     invariant last Transfer.run_round(now, _, _, _) returned _
       and identical(now.backlog, @backlog)
+      and now.last_wait == @last_wait
       and now.image.pages.held == @image.pages.held
     invariant @stale == @backlog.out_of_date(@image.pages.held)
       and source.has_every_change(@backlog)
@@ -169,6 +214,13 @@ fn Transfer.copy_until_pause_fits(edit self, edit connection: Connection) -> Dur
         forecast.observe(@run_round(edit connection, max_postponed, forecast.pages_to_measure()))
       }
     }
+  }
+}
+
+spec fn has_waited_in_pass(pass: Int) -> Bool {
+  any Transfer.run_round(transfer, _, _, _) returned round {
+    transfer.planner.pass == pass
+      and (round.start_waited or round.copy_waited or round.report_waited)
   }
 }
 
@@ -209,6 +261,26 @@ fn Transfer.run_round(
         and result.interval == report.interval
     }
   }
+
+  // **Waiting.** Every wait in the round, or just before it, is marked as one.
+  claim if succeeds {
+    result.start_waited == (old @last_wait > 0s)
+      and result.report_waited == (@last_wait > 0s)
+      and (result.copy_waited or result.report_waited)
+        == (priority.has_waited() or had_head_start(old @last_wait))
+  }
+
+  claim if succeeds {
+    every Transfer.copy_pages(_, _, _) returned copied {
+      result.copy_waited == (copied.has_waited or had_head_start(old @last_wait))
+    }
+  }
+
+  claim if succeeds {
+    any Transfer.take_report(now, _) returned _ { @last_wait == now.last_wait }
+  }
+
+  claim if old @planner.pass == 3 { priority.wait_for_pauses never called }
 
   due = @backlog.without_busiest(@stale, max_postponed)
   postponed = @stale.size - due.size
@@ -261,6 +333,9 @@ fn Transfer.copy_pages(edit self, edit connection: Connection, wanted: [Int]) ->
     }
   }
 
+  claim if succeeds { result.has_waited == priority.has_waited() }
+  claim before source.receive_pages(_, _, _, gives_way) { gives_way == (old @planner.pass < 3) }
+
   began = Clock.monotonic()
   source.ask_for_pages(edit connection, "SEND {@planner.round} {@planner.slowdown}", wanted)
   has_waited = source.receive_pages(edit connection, edit @image, wanted, @planner.gives_way())
@@ -292,6 +367,11 @@ fn Transfer.take_report(edit self, edit connection: Connection) -> Report {
       and after Backlog.stale_pages(_, _) returned _ { has_timed(asked, result.time) }
   }
 
+  claim if succeeds {
+    (@last_wait > 0s) == priority.has_waited()
+      and every priority.wait_for_pauses() returned wait { wait == @last_wait }
+  }
+
   asked = Clock.monotonic()
   changed = source.ask_for_report(edit connection, @machine.page_count)
   round_trip = Clock.monotonic() - asked
@@ -303,15 +383,6 @@ fn Transfer.take_report(edit self, edit connection: Connection) -> Report {
 
   interval = asked - replace(edit @last_report, asked)
   Report { changed, round_trip, time: Clock.monotonic() - asked, interval }
-}
-
-spec fn first_reading() -> MonotonicTime? {
-  if Clock.monotonic.calls.size > 0 { Clock.monotonic.calls[0].result } else { none }
-}
-
-// Whether `time` runs from `began` to a reading of the clock.
-spec fn has_timed(began: MonotonicTime, time: Duration) -> Bool {
-  any Clock.monotonic() returned now { time == now - began }
 }
 
 // Returns how long it took.
