@@ -9,7 +9,19 @@ import ./records { MoveId }
 const max_unsynced_pages = 8_192
 
 // After an io.Error the file may not hold what `pages` says, so the move has to be abandoned.
-pub type Image { id: MoveId, file: io.File, pub readonly pages: Pages, unsynced_pages: Int = 0 }
+pub type Image {
+  pub readonly id: MoveId,
+  file: io.File,
+  pub readonly pages: Pages,
+  unsynced_pages: Int = 0,
+}
+
+// Whether this is the same image, with at most its pages changed.
+pub spec fn Image.is_later(self, earlier: Image) -> Bool {
+  @id == earlier.id
+    and @pages.held.size == earlier.pages.held.size
+    and @pages.listed == earlier.pages.listed
+}
 
 pub fn path_in(folder: Path, id: MoveId) -> Path { "{folder}/{id.name}.{id.attempt}.img" }
 

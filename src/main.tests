@@ -345,6 +345,28 @@ test "there's no takeover if a last page is missing, stale, damaged or newer tha
   })
 }
 
+test "there's no takeover without a COMMIT, even if every page matches" {
+  with_server(() => {
+    source = paused_source("web")
+    _ = source.send(source.final_list())
+    ending = each("SENT\n", "FINAL\n", "COMMIT 1\n", "\n")
+    expect source.send(concat([page_message(1, 1), ending]))
+      == "ABANDONED 1 protocol Expected PAGE or COMMIT.\n"
+    expect image_of("web") is none
+  })
+}
+
+test "a source that hangs up before its COMMIT is whole may run its machine" {
+  with_server(() => {
+    source = paused_source("web")
+    _ = source.send(source.final_list())
+    _ = write_bytes("web", concat([page_message(1, 1), each("", "COMMIT")]), 100ms)
+    close("web")
+    wait(1s)
+    expect ask("STATUS web").starts_with("ABANDONED 1 interrupted ") and image_of("web") is none
+  })
+}
+
 test "wherever a pause stalls, it's abandoned when the downtime is up" {
   with_server(() => {
     source = paused_source("web")

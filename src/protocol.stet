@@ -29,7 +29,11 @@ pub fn parse_request(line: [u8]) -> Request? {
 // list.
 pub type Message = page(number: Size, version: u64) | sent | changed(count: Size) | final | commit
 
+pub spec fn is_commit(line: [u8]) -> Bool { line.word_list() == ["COMMIT".bytes] }
+
 pub fn parse_message(line: [u8]) -> Message? {
+  claim if result is some(:commit) { is_commit(line) }
+
   match (try line.utf8()).words().list() {
     ["PAGE", number, version] => :page(try parse_size(number), try version.to_u64())
     ["SENT"] => :sent
@@ -46,9 +50,21 @@ pub fn parse_change(line: [u8]) -> (Size, u64)? {
   (try parse_size(number), try (try version).to_u64())
 }
 
-// Reads an entry of the final list, which has a version and then a digest.
+// An entry of the final list has a version and then a digest.
+pub spec fn is_entry_for(bytes: [u8], stamp: Stamp) -> Bool {
+  bytes.size == 40 and big_endian(bytes[..8]) == stamp.version and bytes[8..] == stamp.digest
+}
+
+// Whether the bytes from `start` on are exactly these entries.
+pub spec fn is_final_list(bytes: [u8], start: Int, list: [Stamp]) -> Bool {
+  start >= 0 and bytes.size == start + 40 * list.size and every n in 0..list.size {
+    is_entry_for(bytes[start + 40 * n..start + 40 * n + 40], list[n])
+  }
+}
+
 pub fn parse_final_entry(entry: [u8]) -> Stamp {
   require entry.size == final_entry_size
+  claim is_entry_for(entry, result)
 
   var digest: [u8; 32] = [0; 32]
   digest.copy_from(entry[8..])

@@ -6,6 +6,7 @@ import ./checklist { Checklist }
 import ./forecast { PageTally }
 import ./image { Image }
 import ./machine { final_entry_size, page_size, PageCount }
+import ./pages { Stamp }
 import ./priority
 import ./protocol { max_line_size, Message }
 import ./reasons { Reason }
@@ -123,6 +124,13 @@ fn read_with_contents(edit connection: Connection, page_count: Size) -> Message?
 }
 
 fn store_page(edit connection: Connection, edit image: Image, number: Size, version: u64) {
+  // The contents are the next bytes on the connection, and none of them is read again as a message.
+  claim if succeeds {
+    any Image.put(_, _, _, contents) returned _ {
+      contents.size == 4_096 and connection.consumed == old connection.consumed + contents
+    }
+  }
+
   image.put(number, version, connection.buffered()[..page_size])
   connection.skip(page_size)
 }
@@ -189,17 +197,41 @@ fn read_changes(
 }
 
 pub fn receive_final_list(edit connection: Connection, edit image: Image) {
+  proved require image.pages.listed == 0
+
+  // **The final list.** It's exactly the bytes that followed FINAL, with an entry for every page.
+  claim if succeeds { is_sent_list(connection, image.pages.final_list) }
+  claim if succeeds { image.pages.listed == image.pages.held.size }
+
   if read_message(edit connection) is not some(:final) { fail Reason.protocol("Expected FINAL.") }
-  for _ in 0..image.pages.held.size {
+  spec start = connection.consumed.size
+  for number in 0..image.pages.held.size {
+    invariant image.pages.listed == number
+    invariant protocol.is_final_list(connection.consumed, start, image.pages.final_list)
+
     while connection.buffered_size() < final_entry_size { connection.fill_buffer() }
     image.add_final_entry(protocol.parse_final_entry(connection.buffered()[..final_entry_size]))
     connection.skip(final_entry_size)
   }
 }
 
+// Whether `list` is all that has been read from the connection since a FINAL.
+pub spec fn is_sent_list(connection: Connection, list: [Stamp]) -> Bool {
+  any read_message(then) returned some(:final) {
+    protocol.is_final_list(connection.consumed, then.consumed.size, list)
+  }
+}
+
+pub spec fn has_committed() -> Bool {
+  last Connection.read_line returned line and protocol.is_commit(line)
+}
+
 // Stores the pages that arrive until COMMIT, which is the source's promise to stay paused.
 pub fn receive_last_pages(edit connection: Connection, edit image: Image) {
   claim if succeeds { Image.put never failed and Image.sync never failed }
+  claim if succeeds {
+    has_committed() and image.pages.final_list == old image.pages.final_list
+  }
 
   loop {
     match read_with_contents(edit connection, image.pages.held.size) {

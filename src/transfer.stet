@@ -8,7 +8,7 @@ import ./forecast { Forecast, PageTally, Round }
 import ./image { Image, Sealed }
 import ./machine { Machine }
 import ./moves
-import ./pages { Mismatch }
+import ./pages { all_match, Mismatch }
 import ./planner { Planner }
 import ./priority
 import ./protocol { outcome_line }
@@ -45,6 +45,13 @@ pub fn run(edit connection: Connection, folder: Path, machine: Machine) {
     Image.seal returned _ and Image.put never failed and Image.sync never failed
   }
 
+  // That image is this move's, and all of the machine's pages match the list that the source sent.
+  // The source's last word was COMMIT.
+  claim before moves.take_over(sealed) {
+    any moves.begin(_, name) returned attempt { name == machine.name and attempt.id == sealed.id }
+      and is_ready(sealed, machine.page_count)
+  }
+
   attempt = moves.begin(folder, machine.name)
   id = attempt.id
   connection.send("ACCEPTED {id.attempt}\n")
@@ -63,6 +70,18 @@ pub fn run(edit connection: Connection, folder: Path, machine: Machine) {
   connection.send(outcome_line(id.attempt, moves.take_over(sealed)))
   connection.flush()  // The machine is paused until this arrives.
   connection.mark_idle()
+}
+
+spec fn is_ready(sealed: Sealed, page_count: Int) -> Bool {
+  source.has_committed()
+    and any Image.seal(image) returned seal {
+      seal.id == sealed.id
+        and image.pages.held.size == page_count
+        and all_match(image.pages)
+        and any source.receive_final_list(connection, _) returned _ {
+          source.is_sent_list(connection, image.pages.final_list)
+        }
+    }
 }
 
 fn abandon(edit connection: Connection, folder: Path, id: MoveId, reason: Reason) {
@@ -88,6 +107,8 @@ fn reason_for(ending: EndReason) -> Reason {
 
 fn copy_memory(edit connection: Connection, folder: Path, id: MoveId, machine: Machine) -> Sealed {
   claim copy_in_pause.calls.size <= 1
+  claim if succeeds { Image.put never failed and Image.sync never failed }
+  claim if succeeds { result.id == id and is_ready(result, machine.page_count) }
 
   // **Waiting.** A move that waited, even before its first round, isn't given up on in its first
   // pass.
@@ -131,6 +152,15 @@ fn every_page(machine: Machine) -> List<Int> {
 }
 
 fn copy_in_pause(edit connection: Connection, edit image: Image, predicted: Duration) -> Sealed {
+  proved require image.pages.listed == 0
+  claim if succeeds { Image.put never failed and Image.sync never failed }
+  claim if succeeds {
+    result.id == (old image).id and is_ready(result, (old image).pages.held.size)
+  }
+
+  // Nothing is written after the seal's sync.
+  claim before Image.put(_, _, _, _) { Image.seal never called }
+
   priority.reserve(predicted)
   connection.send("PAUSE {predicted.micros().ceil_div(1_000)}\n")
   source.receive_final_list(edit connection, edit image)
@@ -143,6 +173,7 @@ fn copy_in_pause(edit connection: Connection, edit image: Image, predicted: Dura
 fn Transfer.copy_until_pause_fits(edit self, edit connection: Connection) -> Duration {
   proved require is_increasing(@stale)
   claim if succeeds { Image.put never failed and Image.sync never failed }
+  claim if succeeds { @image.is_later(old @image) }
 
   // **Remaining pages.** The planner is told how many pages the latest round left missing, or older
   // than any report said.
