@@ -9,10 +9,26 @@ import tasks
 import server/config
 import server/listener
 import server/saved_state
+import ./image { Image }
 import ./moves
 import ./priority
-import ./records { database }
+import ./records { database, State }
+import ./source
 import ./talk
+import ./transfer
+
+// No new caller of these can go around the claims that their present callers make.
+claim never uses io.File.write_at except [
+  Image.put,
+  saved_state.Store,
+  saved_state.Database.open_in,
+]
+
+claim never uses Image.put except [source.receive_pages, source.receive_last_pages]
+claim never uses moves.take_over except [transfer.run]
+claim never uses State.take_over except [moves.take_over]
+claim never uses moves.abandon except [transfer.run]
+claim never uses moves.remove_image except [moves.abandon, moves.release, moves.recover]
 
 data Options is cli.Cli {
   listen: net.Address,  // where sources connect

@@ -32,6 +32,8 @@ pub fn settle(id: MoveId, reason: Reason) -> Outcome? {
 // Ends a move that never got as far as its takeover. The image goes first, since it may be what
 // filled the disk.
 pub fn abandon(folder: Path, id: MoveId, reason: Reason) {
+  claim before remove_image(_, removed) { removed == id }
+
   remove_image(folder, id)
   _ = settle_until_saved(id, reason)
 }
@@ -39,6 +41,8 @@ pub fn abandon(folder: Path, id: MoveId, reason: Reason) {
 // A takeover that seemed to fail may have been saved, so here only the record can say whether the
 // image may go.
 fn release(folder: Path, id: MoveId) {
+  claim before remove_image(_, removed) { is_recorded_as_abandoned(removed) }
+
   if settle_until_saved(id, :interrupted) is some(:abandoned(_)) { remove_image(folder, id) }
 }
 
@@ -55,6 +59,8 @@ fn settle_until_saved(id: MoveId, reason: Reason) -> Outcome? {
 
 // A move lives in its connection, so none survives a restart.
 pub fn recover(folder: Path) {
+  claim before remove_image(_, removed) { is_recorded_as_abandoned(removed) }
+
   for id in database.state().unfinished() { _ = settle(id, :restarted) }
 
   for file_name in io.list_names(folder) {
@@ -71,6 +77,11 @@ fn end(id: MoveId, change: pure fn(edit State) -> Outcome? uses nothing) -> Outc
     if was_moving and outcome is some(ending) { tx.log_after_commit("{id} ended: {ending}") }
     outcome
   })
+}
+
+spec fn is_recorded_as_abandoned(id: MoveId) -> Bool {
+  settle(id) returned some(:abandoned(_))
+    or any State.outcome(_, asked) returned some(:abandoned(_)) { asked == id }
 }
 
 // An image that can't be removed now is removed at the next start.

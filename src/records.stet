@@ -64,6 +64,9 @@ pub fn State.begin(edit self, name: Name) -> MoveId fails Conflict {
 pub fn State.take_over(edit self, sealed: Sealed) -> Outcome? { @end(sealed.id, :taken_over) }
 
 pub fn State.abandon(edit self, id: MoveId, reason: Reason) -> Outcome? {
+  claim result == @outcome(id)
+  claim if (old self).outcome(id) is some(:moving) { result is some(:abandoned(_)) }
+
   @end(id, :abandoned(reason.explanation()))
 }
 

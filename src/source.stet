@@ -56,6 +56,7 @@ pub fn receive_pages(
   gives_way: Bool,
 ) -> Bool {
   claim if succeeds { Image.put never failed and Image.sync never failed }
+  claim before Image.put(_, number, version, _) { was_announced(number, version) }
 
   // **Whole rounds.** No other page can make up for one that was asked for.
   claim if succeeds {
@@ -110,6 +111,13 @@ pub fn receive_pages(
 
 pub spec fn has_arrived(number: Int) -> Bool {
   any Image.put(_, offered, _, _) returned _ { offered == number }
+}
+
+// **Versions.** A page is stored under the number and the version that it came with.
+spec fn was_announced(number: Int, version: u64) -> Bool {
+  last protocol.parse_message returned some(:page(sent, sent_version))
+    and number == sent
+    and version == sent_version
 }
 
 // Reads a message. If it's a PAGE, this also waits until its contents are in the buffer.
@@ -229,6 +237,7 @@ pub spec fn has_committed() -> Bool {
 // Stores the pages that arrive until COMMIT, which is the source's promise to stay paused.
 pub fn receive_last_pages(edit connection: Connection, edit image: Image) {
   claim if succeeds { Image.put never failed and Image.sync never failed }
+  claim before Image.put(_, number, version, _) { was_announced(number, version) }
   claim if succeeds {
     has_committed() and image.pages.final_list == old image.pages.final_list
   }

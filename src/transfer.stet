@@ -52,6 +52,14 @@ pub fn run(edit connection: Connection, folder: Path, machine: Machine) {
       and is_ready(sealed, machine.page_count)
   }
 
+  // **One ending.** A move is given up on or taken over, and never both. The source hears of a
+  // takeover only once that's on record.
+  claim abandon never called or moves.take_over never called
+  claim if succeeds { moves.abandon called or moves.take_over returned _ }
+  claim before outcome_line(_, told) {
+    if moves.take_over called { moves.take_over returned told } else { told is :abandoned(_) }
+  }
+
   attempt = moves.begin(folder, machine.name)
   id = attempt.id
   connection.send("ACCEPTED {id.attempt}\n")
