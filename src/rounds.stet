@@ -1,0 +1,256 @@
+// Runs and measures the rounds of a move, while its machine keeps working.
+part of transfer
+
+// Runs rounds while the machine keeps working. Returns the predicted length of the pause.
+fn Transfer.copy_until_pause_fits(edit self, edit connection: Connection) -> Duration {
+  proved require is_increasing(@stale)
+  claim if succeeds { Image.put never failed and Image.sync never failed }
+  claim if succeeds { @image.is_later(old @image) }
+
+  // **Remaining pages.** The planner is told how many pages the latest round left missing, or older
+  // than any report said.
+  claim before Planner.decide(_, _, remaining) {
+    last Transfer.run_round(now, _, _, _) returned _
+      and remaining == now.backlog.out_of_date(now.image.pages.held).size
+      and source.has_every_change(now.backlog)
+  }
+
+  // **Measuring.** The forecast has what the latest round measured, and the speed of a real round.
+  claim before Planner.decide(_, forecast, _) {
+    last Transfer.run_round returned latest
+      and forecast.latest == latest
+      and Transfer.run_round returned forecast.pace
+      and forecast.page_count == old @machine.page_count
+  }
+
+  // **Waiting.** The planner hears of a wait if any round of this pass had one.
+  claim before Planner.decide(planner, forecast, _) {
+    if has_waited_in_pass(planner.pass) { forecast.has_waited }
+  }
+
+  claim before Transfer.run_round(transfer, _, _, _) {
+    if last Transfer.run_round(earlier, _, _, _) returned _ {
+      transfer.last_wait == earlier.last_wait
+    } else {
+      transfer.last_wait == old @last_wait
+    }
+  }
+
+  // The third pass waits for nobody.
+  claim before priority.wait_for_pauses() {
+    every Planner.decide(planner, _, _) returned _ { planner.pass < 3 }
+  }
+
+  // **No endless moves.**
+  claim before Transfer.run_round(_, _, _, _) { Transfer.run_round.calls.size < 150 }
+
+  empty_sync = @sync()
+  var forecast = Forecast(@machine.page_count, empty_sync, @run_round(edit connection))
+  loop {
+    invariant if has_waited_in_pass(@planner.pass) { forecast.has_waited }
+    invariant every Transfer.run_round(then, _, _, _) returned _ {
+      then.planner.pass <= @planner.pass
+    }
+
+    invariant every Planner.decide(planner, _, _) returned _ { planner.pass <= @planner.pass }
+    invariant Transfer.run_round.calls.size <= @planner.round
+    invariant last Transfer.run_round returned latest and forecast.latest == latest
+    invariant Transfer.run_round returned forecast.pace and is_increasing(@stale)
+    invariant forecast.page_count == @machine.page_count and @machine == old @machine
+    invariant last Transfer.run_round(now, _, _, _) returned _
+      and identical(now.backlog, @backlog)
+      and now.last_wait == @last_wait
+      and now.image.pages.held == @image.pages.held
+    invariant @stale == @backlog.out_of_date(@image.pages.held)
+      and source.has_every_change(@backlog)
+
+    if database.state().outcome(@id) is not some(:moving) { fail Reason.canceled }
+    match @planner.decide(forecast, @stale.size) {
+      :pause(predicted) => return predicted
+      :abandon(reason) => fail reason
+      :another_pass => {
+        @stale = every_page(@machine)
+        forecast = Forecast(@machine.page_count, empty_sync, @run_round(edit connection))
+      }
+      :another_round => {
+        max_postponed = forecast.pages_to_spare(@machine.downtime)
+        forecast.observe(@run_round(edit connection, max_postponed, forecast.pages_to_measure()))
+      }
+    }
+  }
+}
+
+spec fn has_waited_in_pass(pass: Int) -> Bool {
+  any Transfer.run_round(transfer, _, _, _) returned round {
+    transfer.planner.pass == pass
+      and (round.start_waited or round.copy_waited or round.report_waited)
+  }
+}
+
+// Copies the stale pages but the busiest, and then finds out which are stale now.
+fn Transfer.run_round(
+  edit self,
+  edit connection: Connection,
+  max_postponed: Size = 0,
+  min_pages: Size = 0,
+) -> Round {
+  proved require is_increasing(@stale)
+  claim if succeeds { Image.put never failed and Image.sync never failed }
+  claim if succeeds {
+    @stale == @backlog.out_of_date(@image.pages.held) and is_increasing(@stale)
+  }
+
+  claim if succeeds {
+    source.has_every_change(@backlog) and @backlog.remembers(old @backlog)
+  }
+
+  // **Measuring.** The speed comes from the pages that were asked for, each counted once, and from
+  // all the time that the source had to send them in.
+  claim before Transfer.copy_pages(_, _, wanted) { is_increasing(wanted) }
+  claim if succeeds {
+    any Transfer.copy_pages(_, _, wanted) returned copied {
+      result.pages == wanted.size
+        and result.sync_time == copied.sync_time
+        and result.copy_time
+          == copied.time + if had_head_start(old @last_wait) { old @last_wait } else { 0s }
+    }
+  }
+
+  claim if succeeds {
+    any Transfer.take_report(_, _) returned report {
+      result.round_trip == report.round_trip
+        and result.report_time == report.time
+        and result.changed == report.changed
+        and result.interval == report.interval
+    }
+  }
+
+  // **Waiting.** Every wait in the round, or just before it, is marked as one.
+  claim if succeeds {
+    result.start_waited == (old @last_wait > 0s)
+      and result.report_waited == (@last_wait > 0s)
+      and (result.copy_waited or result.report_waited)
+        == (priority.has_waited() or had_head_start(old @last_wait))
+  }
+
+  claim if succeeds {
+    every Transfer.copy_pages(_, _, _) returned copied {
+      result.copy_waited == (copied.has_waited or had_head_start(old @last_wait))
+    }
+  }
+
+  claim if succeeds {
+    any Transfer.take_report(now, _) returned _ { @last_wait == now.last_wait }
+  }
+
+  claim if old @planner.pass == 3 { priority.wait_for_pauses never called }
+
+  due = @backlog.without_busiest(@stale, max_postponed)
+  postponed = @stale.size - due.size
+  wanted = @backlog.padded_to(due, min_pages)
+  start_waited = @last_wait > 0s
+
+  // A source that doesn't wait to be asked has had the last wait to send in.
+  head_start = if start_waited and source.has_sent_ahead(edit connection) { @last_wait } else { 0s }
+  copied = @copy_pages(edit connection, wanted)
+  report = @take_report(edit connection)
+  round = Round {
+    pages: wanted.size,
+    copy_time: head_start + copied.time,
+    sync_time: copied.sync_time,
+    round_trip: report.round_trip,
+    report_time: report.time,
+    changed: report.changed,
+    interval: report.interval,
+    copy_waited: head_start > 0s or copied.has_waited,
+    report_waited: @last_wait > 0s,
+    start_waited,
+  }
+
+  Log.line(
+    "{@id} round {@planner.round}: copied {round.pages} pages in {round.copy_time}, postponed {postponed}, slowdown {@planner.slowdown}%, {round.changes_per_second()} changes a second, {@stale.size} remain"
+  )
+  round
+}
+
+// Whether the source may have used this wait to send pages in.
+spec fn had_head_start(wait: Duration) -> Bool {
+  wait > 0s and source.has_sent_ahead never returned false
+}
+
+// The measurements of a round's two halves, which `Round` describes.
+data Copied { time: Duration, sync_time: Duration, has_waited: Bool }
+data Report { changed: PageTally, round_trip: Duration, time: Duration, interval: Duration }
+
+fn Transfer.copy_pages(edit self, edit connection: Connection, wanted: [Int]) -> Copied {
+  claim before source.ask_for_pages(_, _, asked) { asked == wanted and Clock.monotonic called }
+  claim if succeeds {
+    every number in wanted { source.has_arrived(number) }
+  }
+
+  // Its time runs from before the pages are asked for until they're on disk, with nothing taken
+  // off.
+  claim if succeeds {
+    first_reading() is some(began) and after source.receive_pages(_, _, _, _) returned _ {
+      Image.sync returned _ and after Image.sync(_) returned _ { has_timed(began, result.time) }
+    }
+  }
+
+  claim if succeeds { result.has_waited == priority.has_waited() }
+  claim before source.receive_pages(_, _, _, gives_way) { gives_way == (old @planner.pass < 3) }
+
+  began = Clock.monotonic()
+  source.ask_for_pages(edit connection, "SEND {@planner.round} {@planner.slowdown}", wanted)
+  has_waited = source.receive_pages(edit connection, edit @image, wanted, @planner.gives_way())
+
+  // The sync comes before the report, so that the report is fresh when the decision is made.
+  sync_time = @sync()
+  Copied { time: Clock.monotonic() - began, sync_time, has_waited }
+}
+
+fn Transfer.take_report(edit self, edit connection: Connection) -> Report {
+  claim if succeeds { @stale == @backlog.out_of_date(@image.pages.held) }
+  claim if succeeds {
+    source.has_every_change(@backlog) and @backlog.remembers(old @backlog)
+  }
+
+  // The whole report is read.
+  claim if succeeds {
+    source.ask_for_report returned result.changed
+      and protocol.parse_change.calls.size == result.changed
+  }
+
+  // Its times run from before the report is asked for.
+  claim before source.ask_for_report(_, _) { Clock.monotonic called }
+  claim if succeeds {
+    first_reading() is some(asked)
+      and result.interval == asked - old @last_report
+      and @last_report == asked
+      and after source.ask_for_report(_, _) returned _ { has_timed(asked, result.round_trip) }
+      and after Backlog.stale_pages(_, _) returned _ { has_timed(asked, result.time) }
+  }
+
+  claim if succeeds {
+    (@last_wait > 0s) == priority.has_waited()
+      and every priority.wait_for_pauses() returned wait { wait == @last_wait }
+  }
+
+  asked = Clock.monotonic()
+  changed = source.ask_for_report(edit connection, @machine.page_count)
+  round_trip = Clock.monotonic() - asked
+  source.receive_report(edit connection, edit @backlog, changed, @machine.page_count)
+
+  // This scan holds up the core, if the machine is large.
+  @last_wait = if @planner.gives_way_after_report() { priority.wait_for_pauses() } else { 0s }
+  @stale = @backlog.stale_pages(@image.pages.held)
+
+  interval = asked - replace(edit @last_report, asked)
+  Report { changed, round_trip, time: Clock.monotonic() - asked, interval }
+}
+
+// Returns how long it took.
+fn Transfer.sync(edit self) -> Duration {
+  began = Clock.monotonic()
+  @image.sync()
+  Clock.monotonic() - began
+}
