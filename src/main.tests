@@ -245,6 +245,31 @@ test "a round may have as many extra pages as the machine has pages, and 100 mor
   })
 }
 
+type Write = Int where 0 <= it < 8
+
+test "a round ends in a report exactly when every page that it asked for has come" (
+  stale: List<Write>,
+  sent: List<Write>,
+) {
+  with_server(() => {
+    var source = FakeSource("web", 8)
+    request = slow_round(edit source, source.begin(1s), stale.map(it => it))
+    wanted = Set.of(stale.map(it => Int(it)))
+    expect request.starts_with("SEND 2 ") and requested_pages(request) == wanted.keys().sorted()
+
+    numbers = sent.map(it => Int(it))
+    got = wanted.count(number => numbers.has(number))
+    expected = if got == wanted.size {
+      "REPORT\n"
+    } else {
+      "ABANDONED 1 protocol Expected {wanted.size} pages, and got {got}.\n"
+    }
+
+    reply = source.send(concat([source.pages(numbers), "SENT\n"]))
+    expect if numbers.size - got > 108 { reply.contains("extra pages") } else { reply == expected }
+  })
+}
+
 test "wherever a source drags a round out, the move is abandoned after a minute" {
   with_server(() => {
     _ = FakeSource("web", 1).begin(1s)
@@ -356,6 +381,15 @@ test "there's no takeover without a COMMIT, even if every page matches" {
   })
 }
 
+test "a COMMIT can't stand in for the final list" {
+  with_server(() => {
+    source = paused_source("web")
+    expect source.send(concat([each(List<u8>(), page_message(1, 1)), "COMMIT\n"]))
+      == "ABANDONED 1 protocol Expected FINAL.\n"
+    expect image_of("web") is none
+  })
+}
+
 test "a source that hangs up before its COMMIT is whole may run its machine" {
   with_server(() => {
     source = paused_source("web")
@@ -384,6 +418,17 @@ test "wherever a pause stalls, it's abandoned when the downtime is up" {
 
     expect reply
       == "ABANDONED 1 overran The final copy wasn't done in the 5000 ms that are allowed.\n"
+    expect 4900ms <= Clock.monotonic() - began <= 5100ms
+  })
+}
+
+test "a pause can't be kept going by sending the same page again and again" {
+  with_server(() => {
+    source = paused_source("web")
+    began = Clock.monotonic()
+    _ = source.send(source.final_list())
+    (reply, _) = keep_sending(page_message(1, 1), 50ms)
+    expect reply.starts_with("ABANDONED 1 overran ")
     expect 4900ms <= Clock.monotonic() - began <= 5100ms
   })
 }
@@ -727,8 +772,6 @@ test "whatever fails in a round, no damaged machine is taken over" {
     expect_one_ending(source, reply)
   })
 }
-
-type Write = Int where 0 <= it < 8
 
 test "whatever a machine writes, it's taken over whole once it calms down" (
   rounds: [List<Write>; 5],
