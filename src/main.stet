@@ -28,6 +28,13 @@ claim never uses Image.put except [source.receive_pages, source.receive_last_pag
 claim never uses moves.take_over except [transfer.run]
 claim never uses State.take_over except [moves.take_over]
 claim never uses moves.abandon except [transfer.run]
+
+claim never uses io.remove except [
+  moves.remove_image,
+  saved_state.Store,
+  saved_state.Database.open_in,
+]
+
 claim never uses moves.remove_image except [moves.abandon, moves.release, moves.recover]
 
 data Options is cli.Cli {

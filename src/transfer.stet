@@ -57,6 +57,10 @@ pub fn run(edit connection: Connection, folder: Path, machine: Machine) {
   // **One ending.** A move is given up on or taken over, and never both. The source hears of a
   // takeover only once that's on record.
   claim abandon never called or moves.take_over never called
+  claim before moves.abandon(_, ended, _) {
+    any moves.begin(_, _) returned attempt { attempt.id == ended }
+  }
+
   claim if succeeds { moves.abandon called or moves.take_over returned _ }
   claim before outcome_line(_, told) {
     if moves.take_over called { moves.take_over returned told } else { told is :abandoned(_) }
