@@ -2,6 +2,7 @@
 
 ## Open questions about the spec
 - **Who comes first when pauses keep holding a move up?** A move can't both wait without limit and keep rules 5 and 6. Here its third pass waits for nobody, so it may take speed that another machine's pause counted on.
+- **How slow may a source be?** The spec sets no least speed, and no longest move. Here a round goes on while it gets one page a minute, so it always ends, but a large machine's could take years.
 
 ## Rules that must always hold
 1. My machine is paused only when the predicted remaining copy fits the downtime that I allowed, at the speed that my source really showed, whatever other machines are doing.
