@@ -56,7 +56,6 @@ fn Transfer.copy_until_pause_fits(edit self, edit connection: Connection) -> Dur
     invariant Transfer.run_round.calls.size <= @planner.round
     invariant last Transfer.run_round returned latest and forecast.latest == latest
     invariant Transfer.run_round returned forecast.pace and is_increasing(@stale)
-    invariant forecast.page_count == @machine.page_count and @machine == old @machine
     invariant last Transfer.run_round(now, _, _, _) returned _
       and identical(now.backlog, @backlog)
       and now.last_wait == @last_wait

@@ -215,6 +215,8 @@ pub fn receive_final_list(edit connection: Connection, edit image: Image) {
   spec start = connection.consumed.size
   for number in 0..image.pages.held.size {
     invariant image.pages.listed == number
+
+    // What has been read since FINAL is exactly the entries so far.
     invariant protocol.is_final_list(connection.consumed, start, image.pages.final_list)
 
     while connection.buffered_size() < final_entry_size { connection.fill_buffer() }
