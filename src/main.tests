@@ -2,7 +2,7 @@
 import sim
 import tasks
 import server/scenarios {
-  checkpoint, close, power_loss, read_file_bytes, send_sigterm, set_disk_fault, start, wait,
+  checkpoint, close, kill, power_loss, read_file_bytes, send_sigterm, set_disk_fault, start, wait,
   write_bytes,
 }
 import ./fake_source { ask, FakeSource, open, page_message, requested_pages, send, token }
@@ -770,6 +770,17 @@ test "whatever fails in a round, no damaged machine is taken over" {
     var reply = simulate(() => source.run_round(request, [1]))
     if reply.starts_with("PAUSE ") { reply = source.finish() }
     expect_one_ending(source, reply)
+  })
+}
+
+test "a server that restarts on a full disk frees what it can, and says how moves ended" {
+  with_server(() => {
+    _ = FakeSource("web", 3).begin(5s)
+    expect paused_source("db").finish() == "TAKEN_OVER 1\n"
+    set_disk_fault(:full)
+    kill()
+    start([])
+    expect ask("SETTLE db 1") == "TAKEN_OVER 1\n" and image_of("web") is none
   })
 }
 
