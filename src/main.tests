@@ -784,6 +784,62 @@ test "a server that restarts on a full disk frees what it can, and says how move
   })
 }
 
+type Progress = copying | paused | settled | committing | taken_over
+
+// One that's `committing` has sent everything but its COMMIT.
+fn source_at(name: Str, progress: Progress) -> FakeSource {
+  if progress is :copying | :settled {
+    source = FakeSource(name, 3)
+    _ = source.begin(5s)
+    if progress is :settled { _ = ask("SETTLE {name} 1") }
+    return source
+  }
+
+  var source = FakeSource(name, 3)
+  expect source.run_round(source.begin(1m), []).starts_with("PAUSE ")
+  if progress is :committing { expect source.send(source.final_list()) == "FINISH 0\n" }
+  if progress is :taken_over { expect source.finish() == "TAKEN_OVER 1\n" }
+  wait(1s)  // The next would have to wait for this pause.
+  source
+}
+
+type Stop = kill | power_loss | sigterm
+
+test "however the server stops, and even on a full disk, it keeps just the machines it took over" (
+  progress: [Progress; 3],
+  stop: Stop,
+  is_disk_full: Bool,
+) {
+  with_server(() => {
+    sources = List.filled_by(3, i => source_at("web-{i}", progress[i]))
+    if is_disk_full { set_disk_fault(:full) }
+    for i in 0..3 {
+      if progress[i] is :committing { _ = write_bytes("web-{i}", "COMMIT\n", 100ms) }
+    }
+
+    match stop {
+      :kill => kill()
+      :power_loss => power_loss()
+      :sigterm => send_sigterm()
+    }
+
+    start([])
+    was_taken = progress.map(it => it is :taken_over or (it is :committing and not is_disk_full))
+    for i, source in sources {
+      expect image_of("web-{i}") == if was_taken[i] { some(source.memory()) } else { none }
+      expect (ask("STATUS web-{i}") == "TAKEN_OVER 1\n") == was_taken[i]
+    }
+
+    // Once there's room, the rest are on record as abandoned, without anyone having to ask.
+    set_disk_fault(:ok)
+    wait(5s)
+    for i in 0..3 {
+      ending = if was_taken[i] { "TAKEN_OVER 1\n" } else { "ABANDONED 1 " }
+      expect ask("STATUS web-{i}").starts_with(ending)
+    }
+  })
+}
+
 test "whatever a machine writes, it's taken over whole once it calms down" (
   rounds: [List<Write>; 5],
   last: List<Write>,
