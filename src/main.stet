@@ -12,7 +12,7 @@ import server/saved_state
 import ./image { Image }
 import ./moves
 import ./priority
-import ./records { database, State }
+import ./records { database, MoveId, State }
 import ./source
 import ./talk
 import ./transfer
@@ -42,7 +42,7 @@ data Options is cli.Cli {
   data: cli.File?,      // the folder for the machines and their records (data by default)
 }
 
-fn serve(address: net.Address, images: Path, tokens: config.Tokens) {
+fn serve(address: net.Address, images: Path, tokens: config.Tokens, unsaved: [MoveId]) {
   has_listened = listener.serve(
     address.host,
     address.port,
@@ -50,6 +50,7 @@ fn serve(address: net.Address, images: Path, tokens: config.Tokens) {
     port => Console.line("listening on {address.line_with_port(port)}"),
     connection => talk.handle_connection(edit connection, images, tokens),
     talk.send_goodbye,
+    background: () => moves.finish_recovery(unsaved),
   )
   if not has_listened { tasks.quit(1) }
 }
@@ -62,7 +63,7 @@ fn main() {
   with saved_state.Store = database.open_in(data), priority.Priority = priority.new() {
     images: Path = "{data}/images"
     io.make_folders(images)
-    moves.recover(images)
-    database.upkeep().run(() => serve(options.listen, images, tokens))
+    unsaved = moves.recover(images)
+    database.upkeep().run(() => serve(options.listen, images, tokens, unsaved))
   }
 }

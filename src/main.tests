@@ -832,7 +832,7 @@ test "however the server stops, and even on a full disk, it keeps just the machi
 
     // Once there's room, the rest are on record as abandoned, without anyone having to ask.
     set_disk_fault(:ok)
-    wait(5s)
+    wait(15s)
     for i in 0..3 {
       ending = if was_taken[i] { "TAKEN_OVER 1\n" } else { "ABANDONED 1 " }
       expect ask("STATUS web-{i}").starts_with(ending)

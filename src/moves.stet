@@ -26,6 +26,8 @@ pub fn take_over(sealed: Sealed) -> Outcome {
 // Abandons a move, unless it has already ended. Returns how it ended, or none if it never began.
 // This leaves the image, which the move's own connection may still be writing.
 pub fn settle(id: MoveId, reason: Reason) -> Outcome? {
+  // An ending that's saved never changes, so it can be given even while the store refuses changes.
+  if database.state().outcome(id) is some(ending) and ending is not :moving { return ending }
   end(id, state => state.abandon(id, reason))
 }
 
@@ -41,7 +43,7 @@ pub fn abandon(folder: Path, id: MoveId, reason: Reason) {
 // A takeover that seemed to fail may have been saved, so here only the record can say whether the
 // image may go.
 fn release(folder: Path, id: MoveId) {
-  claim before remove_image(_, removed) { is_recorded_as_abandoned(removed) }
+  claim before remove_image(_, removed) { settle(removed) returned some(:abandoned(_)) }
 
   if settle_until_saved(id, :interrupted) is some(:abandoned(_)) { remove_image(folder, id) }
 }
@@ -57,16 +59,29 @@ fn settle_until_saved(id: MoveId, reason: Reason) -> Outcome? {
   }
 }
 
-// A move lives in its connection, so none survives a restart.
-pub fn recover(folder: Path) {
-  claim before remove_image(_, removed) { is_recorded_as_abandoned(removed) }
-
-  for id in database.state().unfinished() { _ = settle(id, :restarted) }
+// A move lives in its connection, so none survives a restart. The images go first, since they may
+// be what filled the disk. Returns the moves whose endings can't be saved yet.
+pub fn recover(folder: Path) -> List<MoveId> {
+  claim before remove_image(_, removed) {
+    any State.outcome(_, asked) returned some(:moving | :abandoned(_)) { asked == removed }
+  }
 
   for file_name in io.list_names(folder) {
     id = image.owner_of(file_name) else continue
-    if database.state().outcome(id) is some(:abandoned(_)) { remove_image(folder, id) }
+    if database.state().outcome(id) is some(:moving | :abandoned(_)) { remove_image(folder, id) }
   }
+
+  var unsaved = List<MoveId>()
+  for id in database.state().unfinished() {
+    _ = settle(id, :restarted) catch _ { unsaved.push(id) }
+  }
+
+  unsaved
+}
+
+// This runs while the server serves, since a paused machine may be waiting for an earlier ending.
+pub fn finish_recovery(unsaved: [MoveId]) {
+  for id in unsaved { _ = settle_until_saved(id, :restarted) }
 }
 
 fn end(id: MoveId, change: pure fn(edit State) -> Outcome? uses nothing) -> Outcome? {
@@ -77,11 +92,6 @@ fn end(id: MoveId, change: pure fn(edit State) -> Outcome? uses nothing) -> Outc
     if was_moving and outcome is some(ending) { tx.log_after_commit("{id} ended: {ending}") }
     outcome
   })
-}
-
-spec fn is_recorded_as_abandoned(id: MoveId) -> Bool {
-  settle(id) returned some(:abandoned(_))
-    or any State.outcome(_, asked) returned some(:abandoned(_)) { asked == id }
 }
 
 // An image that can't be removed now is removed at the next start.
