@@ -3,7 +3,6 @@
 //
 // To try other loads, set MACHINES, PAGES, WRITES (a second) and DOWNTIME_MS. The default downtime
 // is long, so that a slow test machine passes too.
-import exec
 import io
 import net
 import random
@@ -11,8 +10,8 @@ import settings
 import sha256
 import tasks
 import server/listener { Connection }
+import ./built_server { read_line, token, with_server }
 
-const token = "0123456789abcdef0123456789abcdef"
 const page_size = 4_096
 
 data Unexpected { name: Text, line: Text }
@@ -77,8 +76,6 @@ fn Machine.send_pages(edit self, edit server: Connection, run_count: Int, ending
 
 fn number_in(word: Str) -> Int { word.to_int() else panic("{word} isn't a number") }
 
-fn read_line(edit server: Connection) -> Text { server.read_line(1_000).utf8_lossy() }
-
 // Returns the version of each page at the pause.
 fn move(port: net.Port, name: Str, load: Load) -> List<u64> {
   var machine = Machine {
@@ -134,25 +131,14 @@ fn check_image(name: Str, versions: [u64]) {
 }
 
 fn main() {
-  program = Env.get("PROGRAM") else panic("PROGRAM isn't set")
-  port = settings.port("PORT") else panic("PORT isn't set")
   load = Load {
     pages: settings.int("PAGES", 1) else 32_768,
     writes_per_second: settings.int("WRITES", 0) else 20_000,
     downtime_ms: settings.int("DOWNTIME_MS", 1) else 60_000,
   }
 
-  :started(server) = exec.start(
-    exec.any_program(program, ["--listen", "127.0.0.1:{port}"]),
-    exec.Start {
-      output: :pipe,
-      error: :inherit,
-      settings: [exec.EnvVar { name: "TOKENS", value: "test:0123456789abcdef0123456789abcdef" }],
-    },
-  ) else panic("the server didn't start")
-  if Exec.stream(server, :output)?.next() is none { panic("the server didn't start") }
-
-  moved = tasks.map_index(settings.int("MACHINES", 1) else 4, i => move(port, "web-{i}", load))
-  for i, versions in moved { check_image("web-{i}", versions) }
-  if exec.stop(server, :term, 10s) is not :exited(0) { panic("the server didn't stop cleanly") }
+  with_server([], port => {
+    moved = tasks.map_index(settings.int("MACHINES", 1) else 4, i => move(port, "web-{i}", load))
+    for i, versions in moved { check_image("web-{i}", versions) }
+  })
 }

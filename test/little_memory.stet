@@ -1,0 +1,66 @@
+// Gives the built server 32 MiB. A move has to be refused at once, or else fit to its end.
+import exec
+import net
+import server/listener { Connection }
+import ./built_server { read_line, token, with_server }
+
+type Move { page_count: Int, socket: net.Conn, server: Connection }
+
+fn Move.expect_line(edit self, start: Str) {
+  line = read_line(edit @server)
+  if not line.starts_with(start) { panic("expected {start}, and got {line}") }
+}
+
+// Returns none if the server says that it doesn't have the memory.
+fn begin(port: net.Port, name: Str, page_count: Int) -> Move? {
+  socket = net.connect("127.0.0.1", port)
+  server = listener.wrap_outgoing(socket.id(), 2m)
+  var move = Move { page_count, socket, server }
+  move.server.send("AUTH {token}\nMOVE {name} {page_count} 600000\n")
+  move.expect_line("ACCEPTED 1")
+  if read_line(edit move.server).starts_with("ABANDONED 1 no_memory ") { return none }
+  move.expect_line("0 {page_count}")
+  move
+}
+
+fn Move.copy_pages(edit self) {
+  for number in 0..@page_count { @server.send(concat(["PAGE {number} 0\n", [u8(0); 4_096]])) }
+  @server.send("SENT\n")
+  @expect_line("REPORT")
+}
+
+// A move takes the most memory when every page is stale, and differs from the final list.
+fn Move.change_every_page(edit self) {
+  @server.send("CHANGED {@page_count}\n")
+  @server.send(List.filled_by(@page_count, number => "{number} 1\n").join(""))
+  @expect_line("PAUSE ")
+  @server.send(concat(["FINAL\n", List.filled(40 * @page_count, u8(1))]))
+  @expect_line("FINISH 1")
+}
+
+fn Move.end(edit self) {
+  @expect_line("0 {@page_count}")
+  @server.send("COMMIT\n")
+  @expect_line("ABANDONED 1 mismatch ")
+}
+
+// Asks for machines of these sizes, and takes those that are accepted to their largest, together.
+// Returns how many pages they have in all.
+fn move_together(port: net.Port, group: Str, page_counts: [Int]) -> Int {
+  var moves = List<Move>()
+  for i, page_count in page_counts {
+    if take begin(port, "{group}-{i}", page_count) is some(move) { moves.push(move) }
+  }
+
+  for edit move in moves { move.copy_pages() }
+  for edit move in moves { move.change_every_page() }
+  for edit move in moves { move.end() }
+  moves.sum(move => move.page_count)
+}
+
+fn main() {
+  with_server([exec.EnvVar { name: "STET_MEMORY", value: "33554432" }], port => {
+    if move_together(port, "several", List.filled(8, 70_000)) == 0 { panic("none was accepted") }
+    _ = move_together(port, "large", [230_000])
+  })
+}
