@@ -58,9 +58,23 @@ fn move_together(port: net.Port, group: Str, page_counts: [Int]) -> Int {
   moves.sum(move => move.page_count)
 }
 
+// Enough machines to use up whatever room the server says that it has.
+fn shrinking_sizes(largest: Int) -> List<Int> {
+  var sizes = List.filled(8, largest)
+  while sizes[sizes.size - 1] > 1_000 { sizes.push(sizes[sizes.size - 1] * 9 / 10) }
+  sizes
+}
+
 fn main() {
   with_server([exec.EnvVar { name: "STET_MEMORY", value: "33554432" }], port => {
     if move_together(port, "several", List.filled(8, 70_000)) == 0 { panic("none was accepted") }
     _ = move_together(port, "large", [230_000])
+
+    // The largest of these finds the limit for one machine. The others are just past a size at
+    // which a table doubles.
+    for largest in [300_000, 65_537, 16_385] {
+      accepted = move_together(port, "full-{largest}", shrinking_sizes(largest))
+      if accepted < 50_000 { panic("only {accepted} pages were accepted") }
+    }
   })
 }
