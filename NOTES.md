@@ -27,7 +27,7 @@
 - While a machine is paused, other moves' rounds wait for the pause's predicted length, up to 10 s. A third pass doesn't wait, and a round that may be the last of its pass doesn't wait after its report.
 - A wait counts as part of its round's time. So does a wait just before the round, if the source sent something ahead. If a move waits after its report, every page counts as remaining in that round's prediction.
 - While the speed comes from a round that waited, each round is made at least as large as the final list, with unchanged pages from all over the machine if need be.
-- A move is abandoned at once if its image is larger than the disk's free space, or its tables wouldn't fit in memory. No space is set aside, so the disk can still fill later.
+- A move is abandoned at once if its image is larger than the disk's free space, or its tables wouldn't fit in memory beside the other moves'. Each move sets aside 1 MiB and 192 bytes a page, out of 70% of the server's memory. No disk space is set aside, so the disk can still fill later.
 - An abandoned move's image is deleted, and the next attempt starts from nothing. A move doesn't survive a broken connection or a restart. The server starts even on a full disk, and an unfinished move then shows as `MOVING` until its ending can be saved.
 - A shutdown abandons the moves that are in their rounds, and gives a pause about 3 s to finish.
 - A name that has been taken over can never be moved again. The server keeps records for a million names, and only the latest attempt's explanation.

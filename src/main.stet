@@ -10,6 +10,7 @@ import server/config
 import server/listener
 import server/saved_state
 import ./image { Image }
+import ./memory
 import ./moves
 import ./priority
 import ./records { database, MoveId, State }
@@ -60,7 +61,9 @@ fn main() {
   options = cli.read<Options>("receiver")
   tokens = config.tokens_from_env("TOKENS")
   data: Path = options.data?.path() else "data"
-  with saved_state.Store = database.open_in(data), priority.Priority = priority.new() {
+  with saved_state.Store = database.open_in(data),
+      priority.Priority = priority.new(),
+      memory.Budget = memory.new() {
     images: Path = "{data}/images"
     io.make_folders(images)
     unsaved = moves.recover(images)

@@ -3,12 +3,12 @@ part rounds
 
 import io
 import tasks
-import server/config
 import server/listener { Connection, EndReason }
 import ./backlog { Backlog, is_increasing }
 import ./forecast { Forecast, PageTally, Round }
 import ./image { Image, Sealed }
 import ./machine { Machine }
+import ./memory
 import ./moves
 import ./pages { all_match, Mismatch }
 import ./planner { Planner }
@@ -18,9 +18,6 @@ import ./reasons { Reason }
 import ./records { database, MoveId }
 import ./source
 import ./timing { first_reading, has_timed }
-
-// What a move keeps in memory for each page: its stamp, its activity and its place in a few lists.
-const memory_per_page = 96
 
 type Transfer {
   id: MoveId,
@@ -137,11 +134,8 @@ fn copy_memory(edit connection: Connection, folder: Path, id: MoveId, machine: M
 
   claim never uses priority.Priority except [priority.wait_for_pauses, priority.reserve]
 
+  _room = memory.reserve(machine.page_count)
   last_wait = priority.wait_for_pauses()  // Making a large machine's tables holds up the core.
-  if not config.has_memory_for_growth(machine.page_count * memory_per_page) {
-    fail Reason.no_memory
-  }
-
   var transfer = Transfer {
     id,
     machine,

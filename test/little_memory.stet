@@ -1,6 +1,7 @@
 // Gives the built server 32 MiB. A move has to be refused at once, or else fit to its end.
 import exec
 import net
+import tasks
 import server/listener { Connection }
 import ./built_server { read_line, token, with_server }
 
@@ -24,13 +25,19 @@ fn begin(port: net.Port, name: Str, page_count: Int) -> Move? {
 }
 
 fn Move.copy_pages(edit self) {
-  for number in 0..@page_count { @server.send(concat(["PAGE {number} 0\n", [u8(0); 4_096]])) }
-  @server.send("SENT\n")
-  @expect_line("REPORT")
+  contents = ".".repeat(4_096)
+  for first in 0..@page_count by 256 {
+    count = min(256, @page_count - first)
+    @server.send(List.filled_by(count, i => "PAGE {first + i} 0\n{contents}").join(""))
+  }
+
+  @server.send("SENT")  // A line that isn't whole keeps the server's buffer in use.
 }
 
 // A move takes the most memory when every page is stale, and differs from the final list.
 fn Move.change_every_page(edit self) {
+  @server.send("\n")
+  @expect_line("REPORT")
   @server.send("CHANGED {@page_count}\n")
   @server.send(List.filled_by(@page_count, number => "{number} 1\n").join(""))
   @expect_line("PAUSE ")
@@ -53,7 +60,7 @@ fn move_together(port: net.Port, group: Str, page_counts: [Int]) -> Int {
   }
 
   for edit move in moves { move.copy_pages() }
-  for edit move in moves { move.change_every_page() }
+  tasks.each(edit moves, (_, move) => move.change_every_page())
   for edit move in moves { move.end() }
   moves.sum(move => move.page_count)
 }
@@ -69,10 +76,11 @@ fn main() {
   with_server([exec.EnvVar { name: "STET_MEMORY", value: "33554432" }], port => {
     if move_together(port, "several", List.filled(8, 70_000)) == 0 { panic("none was accepted") }
     _ = move_together(port, "large", [230_000])
+    _ = move_together(port, "tiny", List.filled(300, 256))
 
-    // The largest of these finds the limit for one machine. The others are just past a size at
-    // which a table doubles.
-    for largest in [300_000, 65_537, 16_385] {
+    // The first finds the limit for one machine. The second is just past a size at which a table
+    // doubles.
+    for largest in [300_000, 32_769] {
       accepted = move_together(port, "full-{largest}", shrinking_sizes(largest))
       if accepted < 50_000 { panic("only {accepted} pages were accepted") }
     }
