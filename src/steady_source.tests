@@ -9,9 +9,9 @@ pub type SteadySource {
   pub machine: FakeSource,
   pub readonly heard: Text = "",  // the server's latest message
   pub delay: Duration = 0s,       // how long it takes to begin each answer
+  pub page_time: Duration,        // how long it takes to send each page
   socket: net.Conn,
   server: Connection,
-  page_time: Duration,  // how long it takes to send each page
 }
 
 // Begins a move, and waits for its first SEND, or with `sends_ahead` for its first REPORT.
