@@ -61,6 +61,13 @@ pub fn Forecast.new(page_count: PageCount, empty_sync: Elapsed, first: Round) ->
 pub fn Forecast.observe(edit self, round: Round) {
   spec is_large = round.pages * 4_096 >= (old @page_count) * 40
 
+  // **No stale speeds.** However small a round is, the speed is left at no more than twice what it
+  // showed. Its round trip, its sync and 100 ms of noise aren't held against it.
+  claim if round.pages > 0 {
+    (round.copy_time - round.round_trip - round.sync_time - 100ms).micros() * @pace.pages
+      <= 2 * round.pages * @pace.copy_time.micros()
+  }
+
   claim @latest == round and @pace == if is_large { round } else { old @pace }
   claim @has_waited
     == (old @has_waited or round.start_waited or round.copy_waited or round.report_waited)
