@@ -17,7 +17,7 @@
 - The final list has every page's version and SHA-256 digest. That's 1% of the machine's size, and it's sent during the pause, so it sets the shortest downtime that a large machine can have.
 - A move gets one pause. If the source hasn't finished when the allowed downtime is up, the move is abandoned, so that the machine can run again where it was.
 - Anyone with a token may move, or ask about, any machine.
-- The prediction uses the speed of the latest round that was at least as large as the final list, and adds a quarter for safety. While only the first round has given a speed, the remaining pages count double.
+- The prediction uses the speed of the latest round that was at least as large as the final list, and adds a quarter for safety. A smaller round gives the speed if its pages took over twice as long as expected, after its round trip, its sync and 100 ms are taken off. If the latest round was small, all of its time is added too. While only the first round has given a speed, the remaining pages count double.
 - A page is busy if it was in both of the last two reports. The busiest are postponed first, and only as many as would take half of the downtime that an empty pause leaves. They still count as remaining.
 - A round is shrinking if it leaves at most four fifths of what remained before it. After each that isn't, the slowdown takes a step through 20, 40, 60, 80, 90, 95 and 99%. It never comes down during a move.
 - A pass is a series of rounds whose first copies every page. It ends after three rounds in a row that don't shrink at 99%, or after 50 rounds. If the move waited for another's pause in that pass, it gets another, up to three in all, and its round numbers and slowdown carry on. Otherwise it's abandoned. The reason is `downtime_too_short` if even an empty pause wouldn't fit, and otherwise `too_busy`.
@@ -26,7 +26,7 @@
 - In a round, a source has 60 s for the next page that it owes, however much else it sends, and then for `SENT` and for `CHANGED`. It has 60 s for its report's lines, and 60 s more for each 256 of them. Otherwise, or if it sends nothing for 60 s, the move ends with `silent`. Waits for the disk, or for another's pause, don't count.
 - While a machine is paused, other moves' rounds wait for the pause's predicted length, up to 10 s. A third pass doesn't wait, and a round that may be the last of its pass doesn't wait after its report.
 - A wait counts as part of its round's time. So does a wait just before the round, if the source sent something ahead. If a move waits after its report, every page counts as remaining in that round's prediction.
-- While the speed comes from a round that waited, each round is made at least as large as the final list, with unchanged pages from all over the machine if need be.
+- While the speed comes from a round that waited or was small, each round is made at least as large as the final list, with unchanged pages from all over the machine if need be.
 - A move is abandoned at once if its image is larger than the disk's free space, or its tables wouldn't fit in memory beside the other moves'. Each move sets aside 1 MiB and 192 bytes a page, out of 70% of the server's memory. No disk space is set aside, so the disk can still fill later.
 - An abandoned move's image is deleted, and the next attempt starts from nothing. A move doesn't survive a broken connection or a restart. The server starts even on a full disk, and an unfinished move then shows as `MOVING` until its ending can be saved.
 - A shutdown abandons the moves that are in their rounds, and gives a pause about 3 s to finish.

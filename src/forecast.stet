@@ -4,6 +4,9 @@ import ./machine { final_entry_size, max_pages, page_size, PageCount }
 pub type Elapsed = Duration where it >= 0s
 pub type PageTally = Int where 0 <= it <= max_pages
 
+// A delay of this much in a small round says nothing about the link.
+const timing_noise = 100ms
+
 // What was measured in one round.
 pub data Round {
   pages: Size,           // how many were asked for, all of which arrived
@@ -32,8 +35,8 @@ pub type Forecast {
   pub readonly page_count: PageCount,
   pub readonly latest: Round,
 
-  // The latest round that was at least as large as the final list, and so gives the speed. A
-  // smaller one is mostly waiting, and would make the link look far slower than it is.
+  // The round that gives the speed, which is normally the latest that was at least as large as the
+  // final list. A smaller one is mostly waiting, so it only counts if it was clearly slower.
   pub readonly pace: Round,
   is_pace_from_first_round: Bool = true,
 
@@ -68,13 +71,18 @@ pub fn Forecast.observe(edit self, round: Round) {
       <= 2 * round.pages * @pace.copy_time.micros()
   }
 
-  claim @latest == round and @pace == if is_large { round } else { old @pace }
+  // A small round can only lower the speed.
+  claim @latest == round and (@pace == round or (not is_large and @pace == old @pace))
+  claim if not is_large {
+    @pace.copy_time.micros() * (old @pace).pages >= (old @pace).copy_time.micros() * @pace.pages
+  }
+
   claim @has_waited
     == (old @has_waited or round.start_waited or round.copy_waited or round.report_waited)
 
   @latest = round
   if round.has_waited() { @has_waited = true }
-  if round.pages >= @list_pages() {
+  if round.pages >= @list_pages() or @is_clearly_slower(round) {
     @pace = round
     @is_pace_from_first_round = false
   }
@@ -83,16 +91,25 @@ pub fn Forecast.observe(edit self, round: Round) {
   if round.pages > 0 { @quickest_sync = min(@quickest_sync, round.sync_time) }
 }
 
+// Whether a round's pages took more than twice as long as the speed says that they should.
+fn Forecast.is_clearly_slower(self, round: Round) -> Bool {
+  sending = round.copy_time - round.round_trip - round.sync_time - timing_noise
+  round.pages > 0
+    and i128(sending.micros()) * @pace.pages > 2 * i128(round.pages) * @pace.copy_time.micros()
+}
+
 // The final list's size, in pages.
 fn Forecast.list_pages(self) -> Int { (@page_count * final_entry_size).ceil_div(page_size) }
 
-// The fewest pages that the next round should copy. A round that waited may have made the source
-// look slower than it is, and only a round that's large enough to give the speed can correct that.
+// The fewest pages that the next round should copy. A round that waited, or was small, may have
+// made the source look slower than it is, and only one that's large enough can correct that.
 pub fn Forecast.pages_to_measure(self) -> PageTally {
-  claim result <= @page_count
-  claim if @pace.copy_waited { result * 4_096 >= @page_count * 40 } else { result == 0 }
+  spec is_in_doubt = @pace.copy_waited or @pace.pages * 4_096 < @page_count * 40
 
-  if @pace.copy_waited { @list_pages() } else { 0 }
+  claim result <= @page_count
+  claim if is_in_doubt { result * 4_096 >= @page_count * 40 } else { result == 0 }
+
+  if @pace.copy_waited or @pace.pages < @list_pages() { @list_pages() } else { 0 }
 }
 
 // How many pages a pause would have to copy: those that remain, and those that change before the
@@ -118,7 +135,7 @@ pub fn Forecast.pause_micros(self, pages: PageTally) -> i128 {
   claim (result - 2 * @latest.round_trip.micros()) * @pace.pages * 4_096
     >= (pages * 4_096 + @page_count * 40) * @pace.copy_time.micros()
 
-  // A small round can't give the speed, but if it was slow, the pause will be too.
+  // Even if a small round didn't give the speed, a delay in it may come again in the pause.
   small_round = if @latest.pages < @list_pages() { @latest.copy_time.micros() } else { 0 }
   with_margin(@copy_micros(pages) + small_round)
 }

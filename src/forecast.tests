@@ -45,6 +45,19 @@ test "a small round doesn't set the speed, but its delay counts until the next r
   expect forecast.pause_micros(0) == 12_500
 }
 
+test "a small round that's clearly slower gives the speed, until that's measured again" {
+  var forecast = after_first_round()
+  forecast.observe(Round { ..round_of(50, 410ms), round_trip: 200ms, sync_time: 100ms })
+  expect forecast.pace.pages == 10_240 and forecast.pages_to_measure() == 0
+
+  forecast.observe(round_of(50, 111ms))
+  forecast.observe(round_of(0, 0s))
+  expect forecast.pause_micros(0) == 277_500 and forecast.pages_to_measure() == 100
+
+  forecast.observe(round_of(100, 10ms))
+  expect forecast.pause_micros(0) == 12_500 and forecast.pages_to_measure() == 0
+}
+
 test "pages go on changing until the source hears of the pause" {
   var forecast = after_first_round()
   round = Round { ..round_of(500, 50ms), changed: 1_000, interval: 100ms, report_time: 10ms }
