@@ -532,7 +532,7 @@ test "a source that sends ahead while its round waits to begin doesn't seem fast
     if not is_first_round {
       source.machine.write(first_pages(24))
       neighbors.pause_one()
-      source.report_and_send_ahead(24)
+      source.report_and_send_ahead()
     }
 
     source.machine.write(first_pages(24))
@@ -540,6 +540,26 @@ test "a source that sends ahead while its round waits to begin doesn't seem fast
     expect source.heard.starts_with("SEND ")
     expect source.run_to_end() == "TAKEN_OVER 1\n"
   })
+}
+
+// Does `work`, while each sync that begins between `after` and 100 ms later takes `length`.
+fn with_disk_stall(after: Duration, length: Duration, work: concurrent fn()) {
+  _ = tasks.all(work, () => {
+    _ = tasks.sleep(after)
+    set_disk_fault(:slow(length), optional: true)
+    _ = tasks.sleep(100ms)
+    set_disk_fault(:ok)
+  })
+}
+
+test "a source that sends ahead while the disk holds up its move doesn't seem faster" {
+  with_server(() => with_disk_stall(0s, 1s, () => {
+    var source = SteadySource("slow", 24, 300ms, page_time: 40ms, sends_ahead: true)
+    source.machine.write(first_pages(24))
+    source.answer()
+    expect source.heard == "SEND 2 20 1\n0 24\n"
+    expect source.run_to_end() == "TAKEN_OVER 1\n"
+  }))
 }
 
 test "a machine isn't paused on a report that went out of date while it waited" {

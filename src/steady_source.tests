@@ -26,9 +26,10 @@ pub fn SteadySource.new(
   server = listener.wrap_outgoing(socket.id(), 2m)
   var source = SteadySource { machine: FakeSource(name, page_count), socket, server, page_time }
   source.send("AUTH {token}\nMOVE {name} {page_count} {downtime.ms()}\n")
+  if sends_ahead { source.send_every_page() }
   source.listen()
   expect source.heard == "ACCEPTED 1\n"
-  if sends_ahead { source.send_ahead(page_count) } else { source.listen() }
+  if sends_ahead { source.skip_request() } else { source.listen() }
   source
 }
 
@@ -62,18 +63,22 @@ fn SteadySource.send_pages(edit self, numbers: [Int], ending: Str) {
   @send(ending)
 }
 
-// Sends a round of pages before it's asked to, as README.md's example does.
-fn SteadySource.send_ahead(edit self, count: Size) {
-  @send_pages(List.filled_by(count, number => number), "SENT\n")
+fn SteadySource.send_every_page(edit self) {
+  @send_pages(List.filled_by(@machine.versions.size, number => number), "SENT\n")
+}
+
+// Reads past a SEND whose pages went before it came, as they do in README.md's example.
+fn SteadySource.skip_request(edit self) {
   @listen()
   expect @heard.starts_with("SEND ")
   @listen()
 }
 
-pub fn SteadySource.report_and_send_ahead(edit self, count: Size) {
+pub fn SteadySource.report_and_send_ahead(edit self) {
   changes = @machine.take_changes()
   @send(changes)
-  @send_ahead(count)
+  @send_every_page()
+  @skip_request()
 }
 
 // Answers the server's latest message, and waits for its next.
