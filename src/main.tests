@@ -720,6 +720,30 @@ test "whenever others pause, a pause allows for the source's speed, and no move 
   expect_unharmed_by_pauses(load, pauses)
 }
 
+type StallMs = Int where 0 <= it <= 1_500
+
+test "whenever the disk stalls, a pause allows for the source's speed" (
+  load: Workload,
+  sends_ahead: Bool,
+  after_ms: StallMs,
+  length_ms: StallMs,
+) {
+  sim.set_max_delay(0s)
+
+  // The stall comes at the start too, since few drawn times would fall there.
+  after = each(0, after_ms) * 1ms
+  with_server(() => with_disk_stall(after, length_ms * 1ms, () => {
+    downtime = load.delay_ms * 2500us + load.spare_ms * 1ms
+    var source = SteadySource("web", load.page_count, downtime, load.page_ms * 1ms, sends_ahead)
+    if sends_ahead {
+      source.machine.write(first_pages(load.page_count))
+      source.answer()
+    }
+
+    _ = run_workload(edit source, load, _ => {})
+  }))
+}
+
 // Its pause fits only just after a whole copy whose report is empty.
 const barely_movable = Workload {
   page_count: 2,
