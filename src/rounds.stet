@@ -30,9 +30,9 @@ fn Transfer.copy_until_pause_fits(edit self, edit connection: Connection) -> Dur
 
   claim before Transfer.run_round(transfer, _, _, _) {
     if last Transfer.run_round(earlier, _, _, _) returned _ {
-      transfer.last_wait == earlier.last_wait
+      transfer.last_wait == earlier.last_wait and transfer.last_report == earlier.last_report
     } else {
-      transfer.last_wait == old @last_wait
+      transfer.last_wait == old @last_wait and transfer.last_report == old @last_report
     }
   }
 
@@ -59,6 +59,7 @@ fn Transfer.copy_until_pause_fits(edit self, edit connection: Connection) -> Dur
     invariant last Transfer.run_round(now, _, _, _) returned _
       and identical(now.backlog, @backlog)
       and now.last_wait == @last_wait
+      and now.last_report == @last_report
       and now.image.pages.held == @image.pages.held
     invariant @stale == @backlog.out_of_date(@image.pages.held)
       and source.has_every_change(@backlog)
@@ -110,8 +111,9 @@ fn Transfer.run_round(
     any Transfer.copy_pages(_, _, wanted) returned copied {
       result.pages == wanted.size
         and result.sync_time == copied.sync_time
-        and result.copy_time
-          == copied.time + if had_head_start(old @last_wait) { old @last_wait } else { 0s }
+        and any head_start_of(_, since) returned lead {
+          since == old @last_report and result.copy_time == copied.time + (lead else 0s)
+        }
     }
   }
 
@@ -139,7 +141,9 @@ fn Transfer.run_round(
   }
 
   claim if succeeds {
-    any Transfer.take_report(now, _) returned _ { @last_wait == now.last_wait }
+    any Transfer.take_report(now, _) returned _ {
+      @last_wait == now.last_wait and @last_report == now.last_report
+    }
   }
 
   claim if old @planner.pass == 3 { priority.wait_for_pauses never called }
@@ -149,19 +153,18 @@ fn Transfer.run_round(
   wanted = @backlog.padded_to(due, min_pages)
   start_waited = @last_wait > 0s
 
-  // A source that doesn't wait to be asked has had the last wait to send in.
-  head_start = if start_waited and source.has_sent_ahead(edit connection) { @last_wait } else { 0s }
+  head_start = head_start_of(edit connection, @last_report)
   copied = @copy_pages(edit connection, wanted)
   report = @take_report(edit connection)
   round = Round {
     pages: wanted.size,
-    copy_time: head_start + copied.time,
+    copy_time: (head_start else 0s) + copied.time,
     sync_time: copied.sync_time,
     round_trip: report.round_trip,
     report_time: report.time,
     changed: report.changed,
     interval: report.interval,
-    copy_waited: head_start > 0s or copied.has_waited,
+    copy_waited: (head_start is not none and start_waited) or copied.has_waited,
     report_waited: @last_wait > 0s,
     start_waited,
   }
@@ -172,10 +175,21 @@ fn Transfer.run_round(
   round
 }
 
-// Whether the source may have used this wait to send pages in.
-spec fn had_head_start(wait: Duration) -> Bool {
-  wait > 0s and source.has_sent_ahead never returned false
+// A source that doesn't wait to be asked may have been sending ever since it last reported,
+// whatever held the server up. Returns none for one that has sent nothing yet.
+fn head_start_of(edit connection: Connection, since: MonotonicTime) -> Duration? {
+  claim if succeeds {
+    match result {
+      none => source.has_sent_ahead returned false
+      some(time) => has_timed(since, time)
+    }
+  }
+
+  if source.has_sent_ahead(edit connection) { Clock.monotonic() - since } else { none }
 }
+
+// Whether the source may have used this wait to send pages in.
+spec fn had_head_start(wait: Duration) -> Bool { wait > 0s and head_start_of never returned none }
 
 // The measurements of a round's two halves, which `Round` describes.
 data Copied { time: Duration, sync_time: Duration, has_waited: Bool }

@@ -25,8 +25,8 @@ type Transfer {
   image: Image,
   backlog: Backlog,
   planner: Planner,
-  last_report: MonotonicTime,
-  last_wait: Duration,  // how long it waited for others' pauses just before the next round
+  last_report: MonotonicTime,  // when it was asked for, or at first when the move began
+  last_wait: Duration,         // how long it waited for others' pauses just before the next round
   stale: List<Int>,
 }
 
@@ -63,10 +63,11 @@ pub fn run(edit connection: Connection, folder: Path, machine: Machine) {
     if moves.take_over called { moves.take_over returned told } else { told is :abandoned(_) }
   }
 
+  began = Clock.monotonic()  // The source may already be sending.
   attempt = moves.begin(folder, machine.name)
   id = attempt.id
   connection.send("ACCEPTED {id.attempt}\n")
-  sealed = copy_memory(edit connection, folder, id, machine) catch e {
+  sealed = copy_memory(edit connection, folder, id, machine, began) catch e {
     reason = match e {
       Reason(given) => given
       Mismatch(mismatch) => Reason.mismatch(mismatch.number)
@@ -116,7 +117,13 @@ fn reason_for(ending: EndReason) -> Reason {
   }
 }
 
-fn copy_memory(edit connection: Connection, folder: Path, id: MoveId, machine: Machine) -> Sealed {
+fn copy_memory(
+  edit connection: Connection,
+  folder: Path,
+  id: MoveId,
+  machine: Machine,
+  began: MonotonicTime,
+) -> Sealed {
   claim copy_in_pause.calls.size <= 1
   claim if succeeds { Image.put never failed and Image.sync never failed }
   claim if succeeds { result.id == id and is_ready(result, machine.page_count) }
@@ -127,9 +134,9 @@ fn copy_memory(edit connection: Connection, folder: Path, id: MoveId, machine: M
     if planner.pass == 1 and priority.has_waited() { forecast.has_waited }
   }
 
-  // Each round knows the length of the wait that came just before it.
+  // The first round knows when the move began, and the length of the wait that came just before it.
   claim before Transfer.copy_until_pause_fits(transfer, _) {
-    last priority.wait_for_pauses returned transfer.last_wait
+    last priority.wait_for_pauses returned transfer.last_wait and transfer.last_report == began
   }
 
   claim never uses priority.Priority except [priority.wait_for_pauses, priority.reserve]
@@ -142,7 +149,7 @@ fn copy_memory(edit connection: Connection, folder: Path, id: MoveId, machine: M
     image: image.create(folder, id, machine.page_count),
     backlog: Backlog(machine.page_count),
     planner: Planner(machine),
-    last_report: Clock.monotonic(),
+    last_report: began,
     last_wait,
     stale: every_page(machine),
   }
