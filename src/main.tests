@@ -244,6 +244,16 @@ test "a move that's cut off is abandoned, and leaves no image" {
   })
 }
 
+test "settling a move stops its copy, and frees its image" {
+  with_server(() => {
+    source = FakeSource("web", 3)
+    _ = source.begin(1s)
+    _ = write_bytes("web", source.pages([0]), 100ms)
+    ending = ask("SETTLE web 1")
+    expect write_bytes("web", source.pages([1]), 1s).bytes() == ending and image_of("web") is none
+  })
+}
+
 // Sends `bytes` again and again until there's a reply. Returns that, and how long it took.
 fn keep_sending(bytes: [u8], gap: Duration) -> (Text, Duration) {
   began = Clock.monotonic()
