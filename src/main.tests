@@ -784,6 +784,71 @@ test "a move isn't lost for what it changed while it waited to begin" {
 
 // ## Races and failures
 
+// Each place where a move waits, for its source, the disk or another's pause.
+type Stage =
+  | asked_for_pages
+  | half_a_page
+  | giving_way
+  | syncing
+  | asked_for_report
+  | half_a_report
+  | giving_way_after_report
+  | asked_to_pause
+  | half_a_list
+  | asked_to_finish
+  | sealing
+
+fn send_unanswered(bytes: [u8]) { expect write_bytes("web", bytes, 100ms).bytes() == "" }
+
+// The sync that follows these bytes takes 10 s.
+fn send_and_stall(bytes: [u8]) {
+  set_disk_fault(:slow(10s))
+  send_unanswered(bytes)
+  set_disk_fault(:ok)
+}
+
+// Leaves a move of "web" waiting at this stage. It allows 10 minutes of downtime.
+fn bring_to(stage: Stage) {
+  var neighbors = Neighbors(10s)
+  source = FakeSource("web", 1)
+  _ = source.begin(10m)
+  round = concat([source.pages([0]), "SENT\n"])
+  if stage is :giving_way { neighbors.pause_one() }
+  match stage {
+    :asked_for_pages => return
+    :half_a_page => return send_unanswered(round[..2_000])
+    :giving_way => return send_unanswered(round)
+    :syncing => return send_and_stall(round)
+    else => expect source.send(round) == "REPORT\n"
+  }
+
+  if stage is :giving_way_after_report { neighbors.pause_one() }
+  match stage {
+    :asked_for_report => return
+    :half_a_report => return send_unanswered("CHANGED 1\n")
+    :giving_way_after_report => return send_unanswered("CHANGED 0\n")
+    else => expect source.send("CHANGED 0\n").starts_with("PAUSE ")
+  }
+
+  match stage {
+    :asked_to_pause => return
+    :half_a_list => return send_unanswered(source.final_list()[..20])
+    else => expect source.send(source.final_list()) == "FINISH 0\n"
+  }
+
+  if stage is :sealing { send_and_stall("COMMIT\n") }
+}
+
+test "wherever a move is settled, its source is told at once, and its image is freed" {
+  with_server(() => {
+    bring_to(each(Stage.all))
+    ending = ask("SETTLE web 1")
+    expect ending.starts_with("ABANDONED 1 canceled ")
+    reply = write_bytes("web", "", 1s)
+    expect reply.bytes() == ending and reply.is_closed() and image_of("web") is none
+  })
+}
+
 test "when a SETTLE races a COMMIT, both are told the same ending" {
   with_server(() => {
     source = paused_source("web")
