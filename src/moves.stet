@@ -31,6 +31,19 @@ pub fn settle(id: MoveId, reason: Reason) -> Outcome? {
   end(id, state => state.abandon(id, reason))
 }
 
+pub fn has_ended(id: MoveId) -> Bool { database.state().outcome(id) is not some(:moving) }
+
+// Returns once the move's ending is saved, or this task is canceled.
+pub fn wait_for_ending(id: MoveId) {
+  while not has_ended(id) and not tasks.is_canceled() {
+    news = database.watch(state => state.outcome(id) is not some(:moving)) catch _ {
+      panic("the records are in memory, so reading one can't fail")
+    }
+
+    _ = news.key.wait_until(forever, () => news.is_due())
+  }
+}
+
 // Ends a move that never got as far as its takeover. The image goes first, since it may be what
 // filled the disk.
 pub fn abandon(folder: Path, id: MoveId, reason: Reason) {

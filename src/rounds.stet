@@ -64,7 +64,7 @@ fn Transfer.copy_until_pause_fits(edit self, edit connection: Connection) -> Dur
     invariant @stale == @backlog.out_of_date(@image.pages.held)
       and source.has_every_change(@backlog)
 
-    if database.state().outcome(@id) is not some(:moving) { fail Reason.canceled }
+    if moves.has_ended(@id) { fail Reason.canceled }
     match @planner.decide(forecast, @stale.size) {
       :pause(predicted) => return predicted
       :abandon(reason) => fail reason

@@ -15,7 +15,7 @@ import ./planner { Planner }
 import ./priority
 import ./protocol { outcome_line }
 import ./reasons { Reason }
-import ./records { database, MoveId }
+import ./records { MoveId }
 import ./source
 import ./timing { first_reading, has_timed }
 
@@ -67,8 +67,12 @@ pub fn run(edit connection: Connection, folder: Path, machine: Machine) {
   attempt = moves.begin(folder, machine.name)
   id = attempt.id
   connection.send("ACCEPTED {id.attempt}\n")
-  sealed = copy_memory(edit connection, folder, id, machine, began) catch e {
+  sealed = tasks.cancel_when(
+    () => copy_memory(edit connection, folder, id, machine, began),
+    () => moves.wait_for_ending(id),
+  ) catch e {
     reason = match e {
+      _ if moves.has_ended(id) => Reason.canceled  // Only a SETTLE can have ended it.
       Reason(given) => given
       Mismatch(mismatch) => Reason.mismatch(mismatch.number)
       io.Error(failure) => Reason.disk("{failure.reason}")
