@@ -484,6 +484,29 @@ test "a shutdown lets a pause finish" {
   })
 }
 
+test "a server that's shutting down doesn't begin a pause" {
+  with_server(() => {
+    source = FakeSource("web", 1)
+    _ = source.begin(1m)
+    expect source.send(concat([source.pages([0]), "SENT\n"])) == "REPORT\n"
+    _ = write_bytes("web", "CHANGED 1\n", 100ms)
+    (_, reply) = tasks.all(send_sigterm, () => {
+      wait(1s)
+      source.send("0 1\n")
+    })
+
+    expect reply == "ABANDONED 1 shutdown The server is shutting down.\n"
+  })
+}
+
+test "a shutdown that cuts a sync short isn't blamed on the disk" {
+  with_server(() => {
+    bring_to(:syncing)
+    send_sigterm()
+    expect send("web", "") == "ABANDONED 1 shutdown The server is shutting down.\n"
+  })
+}
+
 test "another machine's round gives way to a pause, but only for its predicted length" {
   with_server(() => {
     var stalled = FakeSource("web", 3), other = FakeSource("db", 3)
