@@ -872,6 +872,15 @@ test "wherever a move is settled, its source is told at once, and its image is f
   })
 }
 
+test "wherever a shutdown finds a move stuck, its source hears of that and nothing else" {
+  with_server(() => {
+    bring_to(each(Stage.all))
+    send_sigterm()
+    expect send("web", "") == "ABANDONED 1 shutdown The server is shutting down.\n"
+    expect image_of("web") is none
+  })
+}
+
 test "when a SETTLE races a COMMIT, both are told the same ending" {
   with_server(() => {
     source = paused_source("web")
