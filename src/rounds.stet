@@ -65,6 +65,7 @@ fn Transfer.copy_until_pause_fits(edit self, edit connection: Connection) -> Dur
       and source.has_every_change(@backlog)
 
     if moves.has_ended(@id) { fail Reason.canceled }
+    if listener.is_stopping() { fail Reason.shutdown }
     match @planner.decide(forecast, @stale.size) {
       :pause(predicted) => return predicted
       :abandon(reason) => fail reason

@@ -72,14 +72,15 @@ pub fn run(edit connection: Connection, folder: Path, machine: Machine) {
     () => moves.wait_for_ending(id),
   ) catch e {
     reason = match e {
-      _ if moves.has_ended(id) => Reason.canceled  // Only a SETTLE can have ended it.
+      // A SETTLE or a shutdown cancels the copy, which then fails at whatever it was waiting for.
+      _ if moves.has_ended(id) => Reason.canceled
+      _ if listener.is_stopping() and tasks.is_canceled() => Reason.shutdown
       Reason(given) => given
       Mismatch(mismatch) => Reason.mismatch(mismatch.number)
       io.Error(failure) => Reason.disk("{failure.reason}")
       EndReason(ending) => reason_for(ending)
     }
 
-    // A shutdown cancels this task.
     return as_cleanup(() => abandon(edit connection, folder, id, reason))
   }
 
