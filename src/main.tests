@@ -461,6 +461,15 @@ test "wherever a pause stalls, it's abandoned when the downtime is up" {
   })
 }
 
+test "a source may take minutes over its final list, if its downtime allows that" {
+  with_server(() => {
+    var source = FakeSource("web", 1)
+    expect source.run_round(source.begin(5m), []).starts_with("PAUSE ")
+    wait(2m)
+    expect source.finish() == "TAKEN_OVER 1\n"
+  })
+}
+
 test "a pause can't be kept going by sending the same page again and again" {
   with_server(() => {
     source = paused_source("web")
