@@ -470,6 +470,14 @@ test "a source may take minutes over its final list, if its downtime allows that
   })
 }
 
+test "wherever a source falls silent in a pause, only its downtime ends the move" {
+  with_server(() => {
+    bring_to(each(Stage.asked_to_pause, :half_a_list, :asked_to_finish))
+    expect write_bytes("web", "", 599s).bytes() == ""
+    expect write_bytes("web", "", 2s).bytes().starts_with("ABANDONED 1 overran ")
+  })
+}
+
 test "a pause can't be kept going by sending the same page again and again" {
   with_server(() => {
     source = paused_source("web")
