@@ -15,7 +15,7 @@
 ## Other rules
 - Taking over means that the machine's memory is safely on disk as an image, and that this is on record. Only memory is moved, and starting the machine is someone else's job.
 - The final list has every page's version and SHA-256 digest. That's 1% of the machine's size, and it's sent during the pause, so it sets the shortest downtime that a large machine can have.
-- A move gets one pause. If the source hasn't finished when the allowed downtime is up, the move is abandoned, so that the machine can run again where it was.
+- A move gets one pause. If the source hasn't finished when the allowed downtime is up, the move is abandoned, so that the machine can run again where it was. Until then it may be silent.
 - Anyone with a token may move, or ask about, any machine.
 - The prediction uses the speed of the latest round that was at least as large as the final list, and adds a quarter for safety. A smaller round gives the speed if its pages took over twice as long as expected, after its round trip, its sync and 100 ms are taken off. If the latest round was small, all of its time is added too. While only the first round has given a speed, the remaining pages count double.
 - A page is busy if it was in both of the last two reports. The busiest are postponed first, and only as many as would take half of the downtime that an empty pause leaves. They still count as remaining.

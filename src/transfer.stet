@@ -160,6 +160,7 @@ fn copy_memory(
   }
 
   predicted = transfer.copy_until_pause_fits(edit connection)
+  connection.read_timeout = forever  // A source may be silent for as long as its downtime allows.
   source.within_limit(
     machine.downtime,
     :overran(machine.downtime),
