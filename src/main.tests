@@ -133,10 +133,20 @@ test "a downtime that's shorter than the round trips is abandoned" {
   })
 }
 
+test "an idle machine isn't told that it's too busy" {
+  sim.set_max_delay(0s)
+  with_server(() => {
+    var source = SteadySource("web", 2_048, 310ms, page_time: 1ms)
+    source.delay = 100ms
+    _ = source.run_round(first_pages(19))
+    while source.heard.starts_with("SEND ") { _ = source.run_round([]) }
+    expect source.heard.starts_with("ABANDONED 1 downtime_too_short ")
+  })
+}
+
 // Its final list is as large as 20 pages, and its second round has 19.
-fn source_in_small_round(downtime: Duration, delay: Duration = 0s) -> SteadySource {
-  var source = SteadySource("web", 2_048, downtime, page_time: 1ms)
-  source.delay = delay
+fn source_in_small_round() -> SteadySource {
+  var source = SteadySource("web", 2_048, 60ms, page_time: 1ms)
   expect source.run_round(first_pages(19)) == "SEND 2 0 1\n0 19\n"
   source
 }
@@ -144,7 +154,7 @@ fn source_in_small_round(downtime: Duration, delay: Duration = 0s) -> SteadySour
 test "a source that has shown that its link got slower isn't paused at its old speed" {
   sim.set_max_delay(0s)
   with_server(() => {
-    var source = source_in_small_round(60ms)
+    var source = source_in_small_round()
     source.page_time = 40ms  // Its final list would now take 800 ms.
     while source.heard.starts_with("SEND ") { _ = source.run_round([]) }
     expect source.heard.starts_with("ABANDONED 1 downtime_too_short ")
@@ -154,7 +164,7 @@ test "a source that has shown that its link got slower isn't paused at its old s
 test "one slow round doesn't cost a machine its move" {
   sim.set_max_delay(0s)
   with_server(() => {
-    var source = source_in_small_round(60ms)
+    var source = source_in_small_round()
     source.page_time = 40ms
     _ = source.run_round([])
     source.page_time = 1ms
