@@ -77,6 +77,9 @@ pub fn Planner.decide(edit self, forecast: Forecast, remaining: PageTally) -> De
   claim if result is :another_round | :another_pass { @round == old @round + 1 }
   claim @downtime == old @downtime
 
+  // **Explaining.** A machine that has nothing left to copy is never told that it's too busy.
+  claim if result is :abandon(:too_busy(_, _, _, _)) { forecast.pages_at_pause(remaining) > 0 }
+
   // **Slowing.** If a round left as much as before, the source is slowed further, up to 99%.
   claim if result is :another_round | :another_pass and remaining >= old @remaining {
     @slowdown > old @slowdown or @slowdown == 99
