@@ -93,7 +93,8 @@ pub fn Planner.decide(edit self, forecast: Forecast, remaining: PageTally) -> De
       and (result is :pause(_) | :another_round or old @round_in_pass == 50)
   }
 
-  predicted = forecast.pause_micros(forecast.pages_at_pause(remaining))
+  pages = forecast.pages_at_pause(remaining)
+  predicted = forecast.pause_micros(pages)
   if predicted <= @downtime.micros() { return :pause(Int(predicted) * 1us) }
 
   if is_shrinking(@remaining, remaining) {
@@ -118,7 +119,7 @@ pub fn Planner.decide(edit self, forecast: Forecast, remaining: PageTally) -> De
       return :another_pass
     }
 
-    least = forecast.least_pause_micros()
+    least = if pages == 0 { predicted } else { forecast.least_pause_micros() }
     if least > @downtime.micros() {
       return :abandon(:downtime_too_short(Shortfall(least, @downtime)))
     }
