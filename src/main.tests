@@ -980,6 +980,17 @@ test "whatever fails in a round, no damaged machine is taken over" {
   })
 }
 
+test "a takeover whose record can't be saved is blamed on the disk" {
+  with_server(() => {
+    bring_to(:asked_to_finish)
+    set_disk_fault(:full)
+    _ = write_bytes("web", "COMMIT\n", 3s)
+    set_disk_fault(:ok)
+    wait(15s)
+    expect ask("STATUS web").starts_with("ABANDONED 1 disk ") and image_of("web") is none
+  })
+}
+
 test "a server that restarts on a full disk frees what it can, and says how moves ended" {
   with_server(() => {
     _ = FakeSource("web", 3).begin(5s)
