@@ -991,6 +991,32 @@ test "a takeover whose record can't be saved is blamed on the disk" {
   })
 }
 
+test "wherever the disk fails for a while, the source is told that it was the disk" {
+  with_server(() => {
+    var source = FakeSource("web", 1)
+    _ = source.begin(1m)
+    source.write([0])
+    messages = [
+      page_message(0, 0),
+      concat(["SENT\nCHANGED 1\n0 1\n"]),
+      source.final_list(),
+      page_message(0, 1),
+      concat(["COMMIT\n"]),
+    ]
+
+    sent = each(0..messages.size)
+    _ = write_bytes("web", messages[..sent].join([]), 1s)
+    set_disk_fault(each(scenarios.DiskFault.full, :error))
+    var heard = write_bytes("web", messages[sent..].join([]), 3s).bytes().utf8_lossy()
+    wait(3s)
+    set_disk_fault(:ok)
+    wait(15s)
+    if not heard.contains("ABANDONED") { heard += source.send("") }
+    ending = ask("STATUS web")
+    expect ending.starts_with("ABANDONED 1 disk ") and heard.ends_with(ending)
+  })
+}
+
 test "a server that restarts on a full disk frees what it can, and says how moves ended" {
   with_server(() => {
     _ = FakeSource("web", 3).begin(5s)
