@@ -17,10 +17,15 @@ pub fn begin(folder: Path, name: Name) -> Attempt {
   Attempt { folder, id }
 }
 
-// Returns how the move ended, since a client may have settled it first.
+// Returns how the move ended, since a client may have settled it first, or the disk may fail.
 pub fn take_over(sealed: Sealed) -> Outcome {
-  end(sealed.id, state => state.take_over(sealed))
-    else panic("a move that has an image has a record")
+  outcome = end(sealed.id, state => state.take_over(sealed)) catch e {
+    // If the takeover was saved after all, that's the ending that this finds.
+    Log.line("can't take over {sealed.id}: {e}")
+    return settle_until_saved(sealed.id, :disk("its record can't be written")) else fail e
+  }
+
+  outcome else panic("a move that has an image has a record")
 }
 
 // Abandons a move, unless it has already ended. Returns how it ended, or none if it never began.
