@@ -81,6 +81,13 @@ fn State.end(edit self, id: MoveId, outcome: Outcome) -> Outcome? {
 }
 
 pub fn State.outcome(self, id: MoveId) -> Outcome? {
+  // Images are deleted by this answer, so only an earlier attempt's may differ from the record.
+  claim match @latest.get(id.name) {
+    some(row) if id.attempt == row.attempt => result == row.outcome
+    some(row) if id.attempt < row.attempt => result is none | some(:abandoned(_))
+    else => result is none
+  }
+
   record = try @latest.get(id.name)
   if id.attempt == record.attempt { return record.outcome }
   if 1 <= id.attempt < record.attempt { :abandoned(Reason.superseded.explanation()) } else { none }
