@@ -1,8 +1,15 @@
 # Notes
 
 ## Open questions about the spec
-- **Who comes first when pauses keep holding a move up?** A move can't both wait without limit and keep rules 5 and 6. Here its third pass waits for nobody, so it may take speed that another machine's pause counted on.
-- **How slow may a source be?** The spec sets no least speed, and no longest move. Here a round goes on while it gets one page a minute, so it always ends, but a large machine's could take years.
+- **What if the records are lost, or restored from a backup?** The server trusts them over the images. If they don't show that a machine was taken over, a restart or a new move under its name can delete or overwrite its image. It could instead refuse to start beside an image that has no record, though that wouldn't catch every old backup.
+- **How far must other moves give way to a pause?** They share one core, and two things can still make a pause overrun, which costs that machine its move. Keeping either out of a pause would hold up another machine.
+  - A third pass waits for nobody, since a move can't both wait without limit and keep rules 5 and 6. Beside two of them, a pause that took 200 ms alone overran 400 ms.
+  - Freeing a 64 GiB move that was abandoned stops the core for 70 ms or more, and setting one up for about 600 ms. Only the setting up waits for pauses.
+- **Should the server try harder before it says `downtime_too_short`?** It errs toward giving up. It doesn't measure again after a round that was slow for a passing reason, so one stall of 15 s lost an idle machine its move. It also prices the final list like scattered pages that go to disk, and adds a third round trip after a small round. Predicting less would move more machines, and freeze more for nothing.
+- **May a source send pages before it has read the whole list?** Here it may not, if the list is long. With 750,000 runs each side waited for the other, and after a minute the move ended as `interrupted`. Allowing it would take a second task that writes while the first reads.
+- **Should disk space be set aside?** Two machines that each fit are both accepted, even if they don't fit together, and either may then fail late. Setting it aside would refuse the second at once, even if the first is later abandoned.
+- **How long may a machine stay paused after its `COMMIT`?** If no record can be saved, it stays paused until the disk works again, however short its downtime. Letting it run sooner could have it run in two places.
+- **How slow may a source be?** The spec sets no least speed, and no longest move. Here a round goes on while it gets one page a minute, so it always ends, but a large machine's could take years. `SETTLE` stops it at once.
 
 ## Rules that must always hold
 1. My machine is paused only when the predicted remaining copy fits the downtime that I allowed, at the speed that my source really showed, whatever other machines are doing.
@@ -16,7 +23,7 @@
 - Taking over means that the machine's memory is safely on disk as an image, and that this is on record. Only memory is moved, and starting the machine is someone else's job.
 - The final list has every page's version and SHA-256 digest. That's 1% of the machine's size, and it's sent during the pause, so it sets the shortest downtime that a large machine can have.
 - A move gets one pause. If the source hasn't finished when the allowed downtime is up, the move is abandoned, so that the machine can run again where it was. Until then it may be silent.
-- Anyone with a token may move, or ask about, any machine.
+- Anyone with a token may move, ask about or settle any machine.
 - The prediction uses the speed of the latest round that was at least as large as the final list, and adds a quarter for safety. A smaller round gives the speed if its pages took over twice as long as expected, after its round trip, its sync and 100 ms are taken off. If the latest round was small, all of its time is added too. While only the first round has given a speed, the remaining pages count double.
 - A page is busy if it was in both of the last two reports. The busiest are postponed first, and only as many as would take half of the downtime that an empty pause leaves. They still count as remaining.
 - A round is shrinking if it leaves at most four fifths of what remained before it. After each that isn't, the slowdown takes a step through 20, 40, 60, 80, 90, 95 and 99%. It never comes down during a move.
@@ -29,5 +36,5 @@
 - While the speed comes from a round that waited or was small, each round is made at least as large as the final list, with unchanged pages from all over the machine if need be.
 - A move is abandoned at once if its image is larger than the disk's free space, or its tables wouldn't fit in memory beside the other moves'. Each move sets aside 1 MiB and 192 bytes a page, out of 70% of the server's memory. No disk space is set aside, so the disk can still fill later.
 - An abandoned move's image is deleted, and the next attempt starts from nothing. A move doesn't survive a broken connection or a restart. The server starts even on a full disk, and an unfinished move then shows as `MOVING` until its ending can be saved.
-- A shutdown abandons the moves that are in their rounds, and gives a pause about 3 s to finish.
+- A shutdown abandons the moves that are in their rounds, and gives a pause that has already begun about 3 s to finish.
 - A name that has been taken over can never be moved again. The server keeps records for a million names, and only the latest attempt's explanation.
