@@ -2,8 +2,8 @@
 import sim
 import tasks
 import server/scenarios {
-  checkpoint, close, kill, power_loss, read_file_bytes, send_sigterm, set_disk_fault, start, wait,
-  write_bytes,
+  checkpoint, close, kill, main_host, power_loss, read_file_bytes, remove_file, send_sigterm,
+  set_disk_fault, start, start_command, stored_rows, wait, write_bytes, write_file,
 }
 import ./fake_source { ask, FakeSource, open, page_message, requested_pages, send, token }
 import ./steady_source { Neighbors, predicted_pause, SteadySource }
@@ -1100,5 +1100,69 @@ test "whatever a machine writes, it's taken over whole once it calms down" (
     source.write(last.map(it => it))
     expect source.finish() == "TAKEN_OVER 1\n"
     expect image_of("web") == source.memory()
+  })
+}
+
+// ## Images that the records don't know
+
+type Backup { files: List<(Text, List<u8>)> = [] }
+
+fn is_record(path: Str) -> Bool { path.starts_with("data/") and not path.contains("/images/") }
+
+fn back_up_records() -> Backup {
+  files = main_host().edit_disk(disk => disk.files.keys()).filter(path => is_record(path))
+  Backup { files: files.map(path => (path, read_file_bytes(path) else panic("it was listed"))) }
+}
+
+// Stops the server, and replaces its records.
+fn restore(backup: Backup) {
+  send_sigterm()
+  for (path, _) in back_up_records().files { remove_file(path) }
+  for (path, contents) in backup.files { write_file(path, contents) }
+}
+
+fn expect_refusal_to_start(unknown: [Text]) {
+  server = start_command("--listen 127.0.0.1:8090")
+  expect server.wait_for_exit(5s) == 1 and server.stdout() == ""
+  for file_name in unknown { expect server.stderr().contains(file_name) }
+}
+
+test "the server doesn't start beside a machine that its records have lost" {
+  with_server(() => {
+    backup = if each(true, false) { back_up_records() } else { Backup {} }
+    source = source_at("web", :taken_over)
+    restore(backup)
+    expect_refusal_to_start(["web.1.img"])
+    expect image_of("web") == source.memory()
+  })
+}
+
+test "a server that refuses its records hasn't cleaned up after a move that looks unfinished" {
+  with_server(() => {
+    var db = FakeSource("db", 3)
+    request = db.begin(1m)
+    backup = back_up_records()
+    expect db.run_round(request, []).starts_with("PAUSE ") and db.finish() == "TAKEN_OVER 1\n"
+    wait(1s)  // The next would have to wait for this pause.
+    web = source_at("web", :taken_over)
+    restore(backup)
+    records = stored_rows("latest")
+    expect_refusal_to_start(["web.1.img"])
+    expect image_of("db") == db.memory() and image_of("web") == web.memory()
+    expect records.size == 1 and stored_rows("latest") == records
+  })
+}
+
+test "a name can't be moved while an image that the records don't know has it" {
+  with_server(() => {
+    backup = back_up_records()
+    source = source_at("web", :taken_over)
+    restore(backup)
+    remove_file("data/images/web.1.img")
+    start([])
+    write_file("data/images/web.1.img", source.memory())
+    expect ask("MOVE web 4 1000") == "ERROR already_here\n"
+    expect ask("STATUS web") == "ERROR unknown\n" and image_of("web") == source.memory()
+    expect ask("MOVE other 4 1000").starts_with("ACCEPTED 1\n")
   })
 }
