@@ -2,8 +2,8 @@
 import sim
 import tasks
 import server/scenarios {
-  checkpoint, close, kill, main_host, power_loss, read_file_bytes, remove_file, send_sigterm,
-  set_disk_fault, start, start_command, stored_rows, wait, write_bytes, write_file,
+  checkpoint, close, kill, main_host, power_loss, read_file, read_file_bytes, remove_file,
+  send_sigterm, set_disk_fault, start, start_command, stored_rows, wait, write_bytes, write_file,
 }
 import ./fake_source { ask, FakeSource, open, page_message, requested_pages, send, token }
 import ./steady_source { Neighbors, predicted_pause, SteadySource }
@@ -1164,5 +1164,53 @@ test "a name can't be moved while an image that the records don't know has it" {
     expect ask("MOVE web 4 1000") == "ERROR already_here\n"
     expect ask("STATUS web") == "ERROR unknown\n" and image_of("web") == source.memory()
     expect ask("MOVE other 4 1000").starts_with("ACCEPTED 1\n")
+  })
+}
+
+// Two names, one of which begins with the other.
+type Twin = web | web_2
+type AttemptNumber = Int where 0 <= it <= 3
+
+data Stray { name: Twin, attempt: AttemptNumber }
+
+fn Stray.file_name(self) -> Text { "{@name.name}.{@attempt}.img" }
+
+fn Stray.is_intact(self) -> Bool { read_file("data/images/{@file_name()}") == "a machine" }
+
+// Begins a move and hangs up. Returns the server's first line.
+fn try_to_move(name: Str) -> Text {
+  reply = ask("MOVE {name} 1 1000")
+  wait(1s)
+  reply.cut('\n').0
+}
+
+test "whatever images turn up, those that the records don't know are never touched" (
+  abandoned: [Twin; 3],
+  strays: List<Stray>,
+) {
+  with_server(() => {
+    for name in abandoned { _ = try_to_move(name.name) }
+    attempts = Twin.all.map(name => abandoned.count(it => it == name))
+    unknown = strays.filter(it => not (1 <= it.attempt <= attempts[Int(it.name)]))
+    for stray in strays { write_file("data/images/{stray.file_name()}", "a machine") }
+
+    for name in Twin.all {
+      status = ask("STATUS {name.name}")
+      if unknown.any(it => it.name == name) {
+        expect try_to_move(name.name) == "ERROR already_here"
+        expect ask("STATUS {name.name}") == status
+      } else {
+        expect try_to_move(name.name) == "ACCEPTED {attempts[Int(name)] + 1}"
+      }
+    }
+
+    if unknown.is_empty() {
+      start([])
+      expect not strays.any(it => it.is_intact())
+    } else {
+      send_sigterm()
+      expect_refusal_to_start(unknown.map(it => it.file_name()))
+      expect strays.all(it => it.is_intact())
+    }
   })
 }

@@ -13,8 +13,24 @@ import ./records { database, MoveId, Outcome, State }
 pub unique type Attempt { folder: Path, pub readonly id: MoveId } cleanup release(folder, id)
 
 pub fn begin(folder: Path, name: Name) -> Attempt {
+  // **Unknown images.** No attempt can take the number of an image that's already there.
+  claim if succeeds {
+    io.list_names failed io.Error { reason: :missing | :not_folder, .. }
+      or any io.list_names(listed) returned file_names {
+        listed == folder and are_on_record(file_names, name)
+      }
+  }
+
   id = database.change(rules.no_caller(), (state, _) => state.begin(name))
   Attempt { folder, id }
+}
+
+spec fn are_on_record(file_names: [Text], name: Name?) -> Bool {
+  every file_name in file_names {
+    if image.owner_of(file_name) is some(id) and (name is none or name == id.name) {
+      any State.outcome(_, asked) returned some(_) { asked == id }
+    }
+  }
 }
 
 // Returns how the move ended, since a client may have settled it first, or the disk may fail.
@@ -84,6 +100,10 @@ pub fn recover(folder: Path) -> List<MoveId> {
     any State.outcome(_, asked) returned some(:moving | :abandoned(_)) { asked == removed }
   }
 
+  // **Unknown images.** Records that have lost one image's attempt may be wrong about the others.
+  claim before remove_image(_, _) { knows_every_image(folder) }
+  claim before settle(_, _) { knows_every_image(folder) }
+
   for file_name in io.list_names(folder) {
     id = image.owner_of(file_name) else continue
     if database.state().outcome(id) is some(:moving | :abandoned(_)) { remove_image(folder, id) }
@@ -95,6 +115,12 @@ pub fn recover(folder: Path) -> List<MoveId> {
   }
 
   unsaved
+}
+
+spec fn knows_every_image(folder: Path) -> Bool {
+  any io.list_names(listed) returned file_names {
+    listed == folder and are_on_record(file_names, none)
+  }
 }
 
 // This runs while the server serves, since a paused machine may be waiting for an earlier ending.
