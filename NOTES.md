@@ -1,7 +1,6 @@
 # Notes
 
 ## Open questions about the spec
-- **What if the records are lost, or restored from a backup?** The server trusts them over the images. If they don't show that a machine was taken over, a restart or a new move under its name can delete or overwrite its image. It could instead refuse to start beside an image that has no record, though that wouldn't catch every old backup.
 - **How far must other moves give way to a pause?** They share one core, and two things can still make a pause overrun, which costs that machine its move. Keeping either out of a pause would hold up another machine.
   - A third pass waits for nobody, since a move can't both wait without limit and keep rules 5 and 6. Beside two of them, a pause that took 200 ms alone overran 400 ms.
   - Freeing a 64 GiB move that was abandoned stops the core for 70 ms or more, and setting one up for about 600 ms. Only the setting up waits for pauses.
@@ -18,6 +17,7 @@
 4. My machine is never lost, and never runs in two places. Once I'm told that a move was taken over or abandoned, that stays true, even after a crash or a power failure.
 5. A move doesn't go on forever. It ends in a takeover, or I'm told why it was abandoned.
 6. A machine that could be moved alone isn't given up on just because it waited for another's pause.
+7. The server never deletes or overwrites an image whose attempt it has no record of.
 
 ## Other rules
 - Taking over means that the machine's memory is safely on disk as an image, and that this is on record. Only memory is moved, and starting the machine is someone else's job.
@@ -36,5 +36,6 @@
 - While the speed comes from a round that waited or was small, each round is made at least as large as the final list, with unchanged pages from all over the machine if need be.
 - A move is abandoned at once if its image is larger than the disk's free space, or its tables wouldn't fit in memory beside the other moves'. Each move sets aside 1 MiB and 192 bytes a page, out of 70% of the server's memory. No disk space is set aside, so the disk can still fill later.
 - An abandoned move's image is deleted, and the next attempt starts from nothing. A move doesn't survive a broken connection or a restart. The server starts even on a full disk, and an unfinished move then shows as `MOVING` until its ending can be saved.
+- A `MOVE` gets `ERROR try_later` if the images can't be listed, unless their folder is gone, which fails the move with `disk`. A file there that isn't named like an image is ignored.
 - A shutdown abandons the moves that are in their rounds, and gives a pause that has already begun about 3 s to finish.
 - A name that has been taken over can never be moved again. The server keeps records for a million names, and only the latest attempt's explanation.

@@ -1214,3 +1214,10 @@ test "whatever images turn up, those that the records don't know are never touch
     }
   })
 }
+
+test "no attempt begins while the images can't be listed" {
+  with_server(() => {
+    main_host().edit_disk(disk => disk.denied.push("data/images"))
+    expect ask("MOVE web 4 1000") == "ERROR try_later\n" and ask("STATUS web") == "ERROR unknown\n"
+  })
+}

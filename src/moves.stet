@@ -7,7 +7,7 @@ import server/rules
 import ./image { Sealed }
 import ./machine { Name }
 import ./reasons { Reason }
-import ./records { database, MoveId, Outcome, State }
+import ./records { Conflict, database, MoveId, Outcome, State }
 
 // However its connection ends, even by a panic, a move doesn't stay under way.
 pub unique type Attempt { folder: Path, pub readonly id: MoveId } cleanup release(folder, id)
@@ -21,8 +21,29 @@ pub fn begin(folder: Path, name: Name) -> Attempt {
       }
   }
 
+  file_names = io.list_names(folder) catch io.Error { reason: :missing | :not_folder, .. } { [] }
+  if has_unknown_image(folder, file_names, name) { fail Conflict.already_here }
   id = database.change(rules.no_caller(), (state, _) => state.begin(name))
   Attempt { folder, id }
+}
+
+// Whether the records lack the attempt of any of these images, or of any that has this name. It may
+// be a machine's only copy, if they were lost or put back from a backup. Each one is logged.
+fn has_unknown_image(folder: Path, file_names: [Text], name: Name? = none) -> Bool {
+  claim result or are_on_record(file_names, name)
+
+  var has_any = false
+  for at, file_name in file_names {
+    invariant has_any or are_on_record(file_names[..at], name)
+
+    id = image.owner_of(file_name) else continue
+    if (name is none or name == id.name) and database.state().outcome(id) is none {
+      Log.line("the records don't know the image {file_name} in {folder}")
+      has_any = true
+    }
+  }
+
+  has_any
 }
 
 spec fn are_on_record(file_names: [Text], name: Name?) -> Bool {
@@ -93,6 +114,14 @@ fn settle_until_saved(id: MoveId, reason: Reason) -> Outcome? {
   }
 }
 
+pub data UnknownImages {}
+
+pub UnknownImages is Shown {
+  fn text(self) -> LogLine {
+    "can't start beside unknown images: put the latest records back, or move those images away"
+  }
+}
+
 // A move lives in its connection, so none survives a restart. The images go first, since they may
 // be what filled the disk. Returns the moves whose endings can't be saved yet.
 pub fn recover(folder: Path) -> List<MoveId> {
@@ -104,7 +133,9 @@ pub fn recover(folder: Path) -> List<MoveId> {
   claim before remove_image(_, _) { knows_every_image(folder) }
   claim before settle(_, _) { knows_every_image(folder) }
 
-  for file_name in io.list_names(folder) {
+  file_names = io.list_names(folder)
+  if has_unknown_image(folder, file_names) { fail UnknownImages {} }
+  for file_name in file_names {
     id = image.owner_of(file_name) else continue
     if database.state().outcome(id) is some(:moving | :abandoned(_)) { remove_image(folder, id) }
   }

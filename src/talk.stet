@@ -1,5 +1,6 @@
 // Handles one connection's request.
 import error
+import io
 import net
 import server/auth_throttle
 import server/config
@@ -36,6 +37,10 @@ pub fn handle_connection(
     match e {
       listener.EndReason(reason) => fail reason
       Conflict(conflict) => connection.send("ERROR {conflict.name}\n")
+      io.Error(failure) => {
+        Log.line("can't list the images: {failure}")
+        connection.send("ERROR try_later\n")
+      }
       error.Error(failure) => {
         // The change may or may not have been saved, so the client has to ask again.
         Log.line("can't save a record: {failure}")
