@@ -172,6 +172,70 @@ test "one slow round doesn't cost a machine its move" {
   })
 }
 
+// Stalls for this long before it sends a round's pages, and then reports no changes.
+fn stalled_round(edit source: SteadySource, stall: Duration) -> Text {
+  _ = tasks.sleep(stall)
+  source.run_round([])
+}
+
+test "an idle machine that stalls in its first round is measured again, and taken over" {
+  sim.set_max_delay(0s)
+  with_server(() => {
+    var source = SteadySource("web", 4_096, 50ms)
+    request = stalled_round(edit source, 5s)
+    expect request.starts_with("SEND 2 0 ") and requested_pages(request).size >= 40
+    expect predicted_pause(source.run_round([])) is some(predicted) and predicted <= 50ms
+    expect source.run_to_end() == "TAKEN_OVER 1\n"
+  })
+}
+
+test "a machine that stalls in a later round is measured again, and taken over" {
+  sim.set_max_delay(0s)
+  with_server(() => {
+    var source = SteadySource("web", 1_024, 100ms, page_time: 1ms)
+    expect source.run_round(first_pages(200)) == "SEND 2 0 1\n0 200\n"
+    request = stalled_round(edit source, 3s)
+    expect request.starts_with("SEND 3 0 ") and requested_pages(request).size >= 10
+    expect source.run_to_end() == "TAKEN_OVER 1\n"
+  })
+}
+
+test "a distant machine that stalls isn't judged only by rounds that are mostly delay" {
+  sim.set_max_delay(0s)
+  with_server(() => {
+    var source = SteadySource("web", 2_048, 310ms, page_time: 1ms)
+    source.delay = 100ms
+    _ = stalled_round(edit source, each(0s, 5s))
+    expect source.run_to_end() == "TAKEN_OVER 1\n"
+  })
+}
+
+test "a stall in a machine's fiftieth round isn't blamed on its downtime" {
+  sim.set_max_delay(0s)
+  with_server(() => {
+    var source = SteadySource("web", 24, 100ms, page_time: 10ms)
+    for round in 1..50 {
+      _ = source.run_round(first_pages(if round % 2 == 1 { 12 } else { 24 }))
+    }
+
+    expect source.heard.starts_with("SEND 50 ")
+    expect stalled_round(edit source, 5s).starts_with("ABANDONED 1 too_busy ")
+  })
+}
+
+test "a source that's always too slow is measured ten more times, and is never slowed" {
+  sim.set_max_delay(0s)
+  with_server(() => {
+    var source = SteadySource("web", 1_024, 10ms, page_time: 2ms)
+    for round in 2..=11 {
+      request = source.run_round([])
+      expect request.starts_with("SEND {round} 0 ") and requested_pages(request).size >= 10
+    }
+
+    expect source.run_round([]).starts_with("ABANDONED 1 downtime_too_short ")
+  })
+}
+
 test "a source that breaks the protocol is told how" {
   with_server(() => {
     source = FakeSource("web", 1)
