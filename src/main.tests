@@ -844,6 +844,34 @@ test "whenever others pause, a pause allows for the source's speed, and no move 
   expect_unharmed_by_pauses(load, pauses)
 }
 
+type AnswerCount = Int where 0 <= it <= 9
+type StallSeconds = Int where 1 <= it <= 50
+
+test "wherever a source stalls once, a machine that could be moved still is" (
+  load: Workload,
+  after_answers: AnswerCount,
+  stall: StallSeconds,
+) {
+  sim.set_max_delay(0s)
+
+  // The first round's two answers stall too, since most drawn moves have no others.
+  stalled_answer = each(after_answers % 2, after_answers)
+  with_server(() => {
+    page_time = load.page_ms * 1ms
+    downtime = load.delay_ms * 2500us + load.spare_ms * 1ms
+    var steady = SteadySource("steady", load.page_count, downtime - 40ms, page_time)
+    if run_workload(edit steady, load, _ => {}) != "TAKEN_OVER 1\n" { return }
+    wait(downtime)
+
+    var source = SteadySource("web", load.page_count, downtime, page_time)
+    ending = run_workload(edit source, load, answers => {
+      if answers == stalled_answer { _ = tasks.sleep(stall * 1s) }
+    })
+
+    expect ending == "TAKEN_OVER 1\n" and image_of("web") == source.machine.memory()
+  })
+}
+
 type StallMs = Int where 0 <= it <= 1_500
 
 test "whenever the disk stalls, a pause allows for the source's speed" (

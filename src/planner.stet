@@ -85,6 +85,9 @@ pub fn Planner.decide(edit self, forecast: Forecast, remaining: PageTally) -> De
     @slowdown > old @slowdown or @slowdown == 99
   }
 
+  // Holding a machine still can't help while even an empty pause wouldn't fit.
+  claim if forecast.pause_micros(0) > @downtime.micros() { @slowdown == old @slowdown }
+
   claim if result is :another_round { @remaining == remaining }
 
   // A machine isn't slowed further, or given up on early, while its rounds are shrinking.
