@@ -4,7 +4,6 @@
 - **How far must other moves give way to a pause?** They share one core, and two things can still make a pause overrun, which costs that machine its move. Keeping either out of a pause would hold up another machine.
   - A third pass waits for nobody, since a move can't both wait without limit and keep rules 5 and 6. Beside two of them, a pause that took 200 ms alone overran 400 ms.
   - Freeing a 64 GiB move that was abandoned stops the core for 70 ms or more, and setting one up for about 600 ms. Only the setting up waits for pauses.
-- **Should the server try harder before it says `downtime_too_short`?** It errs toward giving up. It doesn't measure again after a round that was slow for a passing reason, so one stall of 15 s lost an idle machine its move. It also prices the final list like scattered pages that go to disk, and adds a third round trip after a small round. Predicting less would move more machines, and freeze more for nothing.
 - **May a source send pages before it has read the whole list?** Here it may not, if the list is long. With 750,000 runs each side waited for the other, and after a minute the move ended as `interrupted`. Allowing it would take a second task that writes while the first reads.
 - **Should disk space be set aside?** Two machines that each fit are both accepted, even if they don't fit together, and either may then fail late. Setting it aside would refuse the second at once, even if the first is later abandoned.
 - **How long may a machine stay paused after its `COMMIT`?** If no record can be saved, it stays paused until the disk works again, however short its downtime. Letting it run sooner could have it run in two places.
@@ -18,6 +17,7 @@
 5. A move doesn't go on forever. It ends in a takeover, or I'm told why it was abandoned.
 6. A machine that could be moved alone isn't given up on just because it waited for another's pause.
 7. The server never deletes or overwrites an image whose attempt it has no record of.
+8. My machine isn't given up on with `downtime_too_short` because of one slow round.
 
 ## Other rules
 - Taking over means that the machine's memory is safely on disk as an image, and that this is on record. Only memory is moved, and starting the machine is someone else's job.
@@ -26,14 +26,17 @@
 - Anyone with a token may move, ask about or settle any machine.
 - The prediction uses the speed of the latest round that was at least as large as the final list, and adds a quarter for safety. A smaller round gives the speed if its pages took over twice as long as expected, after its round trip, its sync and 100 ms are taken off. If the latest round was small, all of its time is added too. While only the first round has given a speed, the remaining pages count double.
 - A page is busy if it was in both of the last two reports. The busiest are postponed first, and only as many as would take half of the downtime that an empty pause leaves. They still count as remaining.
-- A round is shrinking if it leaves at most four fifths of what remained before it. After each that isn't, the slowdown takes a step through 20, 40, 60, 80, 90, 95 and 99%. It never comes down during a move.
-- A pass is a series of rounds whose first copies every page. It ends after three rounds in a row that don't shrink at 99%, or after 50 rounds. If the move waited for another's pause in that pass, it gets another, up to three in all, and its round numbers and slowdown carry on. Otherwise it's abandoned. The reason is `downtime_too_short` if even an empty pause wouldn't fit, and otherwise `too_busy`.
+- A round is slow if it leaves even an empty pause predicted not to fit, with all of those allowances.
+- A round is shrinking if it leaves at most four fifths of what remained before it. After each that's neither shrinking nor slow, the slowdown takes a step through 20, 40, 60, 80, 90, 95 and 99%. It never comes down during a move.
+- A pass is a series of rounds whose first copies every page. It ends after ten slow rounds in a row that don't shrink, after three rounds in a row that don't shrink at 99% unless the latest was slow, or after 50 rounds. If the move waited for another's pause in that pass, it gets another, up to three in all, and its round numbers and slowdown carry on.
+- Otherwise the move is abandoned, with `downtime_too_short` if its last two rounds were both slow, and with `too_busy` if not. If only the fiftieth was slow, the explanation gives the figures of the round before.
 - An older copy of a page is ignored without a reply. A copy with the same version replaces the stored one, so that a damaged page can be repaired.
 - A round's pages may come in any order, and the move ends if any is left out. A repeat, or a page that wasn't asked for, is stored like any other. Its time counts, but it doesn't add to the speed. A round may have as many such extras as the machine has pages, and 100 more. The next ends the move with `protocol`.
 - In a round, a source has 60 s for the next page that it owes, however much else it sends, and then for `SENT` and for `CHANGED`. It has 60 s for its report's lines, and 60 s more for each 256 of them. Otherwise, or if it sends nothing for 60 s, the move ends with `silent`. Waits for the disk, or for another's pause, don't count.
 - While a machine is paused, other moves' rounds wait for the pause's predicted length, up to 10 s. A third pass doesn't wait, and a round that may be the last of its pass doesn't wait after its report.
 - A wait counts as part of its round's time. If the source sent something ahead, so does all the time since the last report was asked for, or since the move began. If a move waits after its report, every page counts as remaining in that round's prediction.
-- While the speed comes from a round that waited or was small, each round is made at least as large as the final list, with unchanged pages from all over the machine if need be.
+- After a slow round, and while the speed comes from a round that waited or was small, each round is made at least as large as the final list, with unchanged pages from all over the machine if need be.
+- After nine slow rounds in a row that don't shrink, the next copies every page, but only if an empty pause would fit at the latest speed with its round's round trip and sync left out, since a distant source's small rounds are mostly delay.
 - A move is abandoned at once if its image is larger than the disk's free space, or its tables wouldn't fit in memory beside the other moves'. Each move sets aside 1 MiB and 192 bytes a page, out of 70% of the server's memory. No disk space is set aside, so the disk can still fill later.
 - An abandoned move's image is deleted, and the next attempt starts from nothing. A move doesn't survive a broken connection or a restart. The server starts even on a full disk, and an unfinished move then shows as `MOVING` until its ending can be saved.
 - A `MOVE` gets `ERROR try_later` if the images can't be listed, unless their folder is gone, which fails the move with `disk`. A file there that isn't named like an image is ignored.

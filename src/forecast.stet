@@ -101,15 +101,29 @@ fn Forecast.is_clearly_slower(self, round: Round) -> Bool {
 // The final list's size, in pages.
 fn Forecast.list_pages(self) -> Int { (@page_count * final_entry_size).ceil_div(page_size) }
 
-// The fewest pages that the next round should copy. A round that waited, or was small, may have
-// made the source look slower than it is, and only one that's large enough can correct that.
-pub fn Forecast.pages_to_measure(self) -> PageTally {
-  spec is_in_doubt = @pace.copy_waited or @pace.pages * 4_096 < @page_count * 40
+// The fewest pages that the next round should copy. A round that waited, was small or stalled may
+// have made the source look slower than it is, and only one that's large enough can correct that.
+pub fn Forecast.pages_to_measure(self, downtime: Duration) -> PageTally {
+  spec is_in_doubt = @pace.copy_waited
+    or @pace.pages * 4_096 < @page_count * 40
+    or @pause_micros(0) > downtime.micros()
 
   claim result <= @page_count
   claim if is_in_doubt { result * 4_096 >= @page_count * 40 } else { result == 0 }
 
-  if @pace.copy_waited or @pace.pages < @list_pages() { @list_pages() } else { 0 }
+  is_sure = not @pace.copy_waited and @pace.pages >= @list_pages() and not @is_slow(downtime)
+  if is_sure { 0 } else { @list_pages() }
+}
+
+// Whether even an empty pause is predicted not to fit.
+pub fn Forecast.is_slow(self, downtime: Duration) -> Bool { @pause_micros(0) > downtime.micros() }
+
+// Whether an empty pause would fit if the speed left out its round's round trip and sync, as a much
+// larger round's nearly does.
+pub fn Forecast.may_fit_after_larger_round(self, downtime: Duration) -> Bool {
+  sending = max(@pace.copy_time - @pace.round_trip - @pace.sync_time, 0s)
+  hoped = Forecast { ..self, pace: Round { ..@pace, copy_time: sending } }
+  hoped.least_pause_micros() <= downtime.micros()
 }
 
 // How many pages a pause would have to copy: those that remain, and those that change before the

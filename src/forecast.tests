@@ -48,14 +48,14 @@ test "a small round doesn't set the speed, but its delay counts until the next r
 test "a small round that's clearly slower gives the speed, until that's measured again" {
   var forecast = after_first_round()
   forecast.observe(Round { ..round_of(50, 410ms), round_trip: 200ms, sync_time: 100ms })
-  expect forecast.pace.pages == 10_240 and forecast.pages_to_measure() == 0
+  expect forecast.pace.pages == 10_240 and forecast.pages_to_measure(10m) == 0
 
   forecast.observe(round_of(50, 111ms))
   forecast.observe(round_of(0, 0s))
-  expect forecast.pause_micros(0) == 277_500 and forecast.pages_to_measure() == 100
+  expect forecast.pause_micros(0) == 277_500 and forecast.pages_to_measure(10m) == 100
 
   forecast.observe(round_of(100, 10ms))
-  expect forecast.pause_micros(0) == 12_500 and forecast.pages_to_measure() == 0
+  expect forecast.pause_micros(0) == 12_500 and forecast.pages_to_measure(10m) == 0
 }
 
 test "pages go on changing until the source hears of the pause" {
@@ -69,12 +69,19 @@ test "pages go on changing until the source hears of the pause" {
 
 test "the speed is measured again until a large round hasn't waited" {
   var forecast = after_first_round()
-  expect forecast.pages_to_measure() == 0
+  expect forecast.pages_to_measure(10m) == 0
   forecast.observe(Round { ..round_of(100, 1s), copy_waited: true })
   forecast.observe(round_of(99, 10ms))
-  expect forecast.pages_to_measure() == 100 and forecast.least_pause_micros() == 1_250_000
+  expect forecast.pages_to_measure(10m) == 100 and forecast.least_pause_micros() == 1_250_000
   forecast.observe(round_of(100, 10ms))
-  expect forecast.pages_to_measure() == 0 and forecast.least_pause_micros() == 12_500
+  expect forecast.pages_to_measure(10m) == 0 and forecast.least_pause_micros() == 12_500
+}
+
+test "the speed is measured again after any round that leaves an empty pause too long" {
+  var forecast = after_first_round()
+  expect forecast.pages_to_measure(12_500us) == 0 and forecast.pages_to_measure(12_499us) == 100
+  forecast.observe(round_of(0, 30ms))
+  expect forecast.pages_to_measure(50ms) == 0 and forecast.pages_to_measure(49ms) == 100
 }
 
 test "half of the spare downtime can go to postponed pages" {

@@ -136,11 +136,12 @@ test "a downtime that's shorter than the round trips is abandoned" {
 test "an idle machine isn't told that it's too busy" {
   sim.set_max_delay(0s)
   with_server(() => {
-    var source = SteadySource("web", 2_048, 310ms, page_time: 1ms)
+    // A pause of 310 ms only fits after a round that's large enough to make up for the delay.
+    (downtime, ending) = each((270ms, "ABANDONED 1 downtime_too_short "), (310ms, "TAKEN_OVER 1\n"))
+    var source = SteadySource("web", 2_048, downtime, page_time: 1ms)
     source.delay = 100ms
     _ = source.run_round(first_pages(19))
-    while source.heard.starts_with("SEND ") { _ = source.run_round([]) }
-    expect source.heard.starts_with("ABANDONED 1 downtime_too_short ")
+    expect source.run_to_end().starts_with(ending)
   })
 }
 
@@ -367,7 +368,9 @@ test "a round ends in a report exactly when every page that it asked for has com
   with_server(() => {
     var source = FakeSource("web", 8)
     request = slow_round(edit source, source.begin(1s), stale.map(it => it))
-    wanted = Set.of(stale.map(it => Int(it)))
+
+    // Its first round was slow, so the next has at least one page.
+    wanted = Set.of(if stale.is_empty() { [0] } else { stale.map(it => Int(it)) })
     expect request.starts_with("SEND 2 ") and requested_pages(request) == wanted.keys().sorted()
 
     numbers = sent.map(it => Int(it))
@@ -712,17 +715,17 @@ test "a distant machine that waited copies everything again before it's given up
   sim.set_max_delay(0s)
   with_server(() => {
     // A small round is mostly delay, so only a whole copy shows that this pause fits.
-    (page_count, downtime) = each((1, 850ms), (24, 650ms))
+    (page_count, downtime, last_round) = each((1, 850ms, 3), (24, 650ms, 11))
     var neighbors = Neighbors(800ms), source = SteadySource("far", page_count, downtime)
     source.delay = 200ms
     source.answer()
     neighbors.pause_one()
     source.answer()
-    while source.heard.starts_with("SEND ") and source.heard.ends_with(" 0\n") {
+    while source.heard.starts_with("SEND ") and requested_pages(source.heard).size < page_count {
       _ = source.run_round([])
     }
 
-    expect source.heard.starts_with("SEND 12 99 1\n0 ")
+    expect source.heard == "SEND {last_round} 0 1\n0 {page_count}\n"
     expect source.run_to_end() == "TAKEN_OVER 1\n"
     expect image_of("far") == source.machine.memory()
   })
@@ -747,7 +750,7 @@ test "minutes of waiting aren't taken for a source that has stalled" {
 test "among endless pauses, a move still ends as it would alone" {
   with_server(() => {
     (page_time, ending) =
-      each((0s, "TAKEN_OVER 1\n"), (40ms, "ABANDONED 1 too_busy After 16 rounds"))
+      each((0s, "TAKEN_OVER 1\n"), (40ms, "ABANDONED 1 too_busy After 30 rounds"))
     var neighbors = Neighbors(800ms), source = SteadySource("web", 24, 300ms, page_time)
     while source.heard.starts_with("SEND ") {
       neighbors.pause_one()
@@ -844,18 +847,9 @@ test "whenever others pause, a pause allows for the source's speed, and no move 
   expect_unharmed_by_pauses(load, pauses)
 }
 
-type AnswerCount = Int where 0 <= it <= 9
-type StallSeconds = Int where 1 <= it <= 50
-
-test "wherever a source stalls once, a machine that could be moved still is" (
-  load: Workload,
-  after_answers: AnswerCount,
-  stall: StallSeconds,
-) {
+// Moves a machine, and again with one stall after this many answers.
+fn expect_unharmed_by_stall(load: Workload, after_answers: Int, stall: Duration) {
   sim.set_max_delay(0s)
-
-  // The first round's two answers stall too, since most drawn moves have no others.
-  stalled_answer = each(after_answers % 2, after_answers)
   with_server(() => {
     page_time = load.page_ms * 1ms
     downtime = load.delay_ms * 2500us + load.spare_ms * 1ms
@@ -865,11 +859,40 @@ test "wherever a source stalls once, a machine that could be moved still is" (
 
     var source = SteadySource("web", load.page_count, downtime, page_time)
     ending = run_workload(edit source, load, answers => {
-      if answers == stalled_answer { _ = tasks.sleep(stall * 1s) }
+      if answers == after_answers { _ = tasks.sleep(stall) }
     })
 
     expect ending == "TAKEN_OVER 1\n" and image_of("web") == source.machine.memory()
   })
+}
+
+type AnswerCount = Int where 0 <= it <= 9
+type StallSeconds = Int where 1 <= it <= 50
+
+test "wherever a source stalls once, a machine that could be moved still is" (
+  load: Workload,
+  after_answers: AnswerCount,
+  stall: StallSeconds,
+) {
+  // The first round's two answers stall too, since most drawn moves have no others.
+  expect_unharmed_by_stall(load, each(after_answers % 2, after_answers), stall * 1s)
+}
+
+test "a distant machine isn't lost for a stall, however small its later rounds are" {
+  (load, after_answers) = each(
+    (Workload { ..barely_movable, page_count: 4, delay_ms: 75, changes: [0, 0, 2, 1] }, 0),
+    (
+      Workload {
+        ..barely_movable,
+        page_count: 11,
+        page_ms: 30,
+        delay_ms: 91,
+        changes: [2, 1, 3, 1],
+      },
+      4,
+    ),
+  )
+  expect_unharmed_by_stall(load, after_answers, 1s)
 }
 
 type StallMs = Int where 0 <= it <= 1_500

@@ -12,6 +12,10 @@ const max_rounds_in_pass = 50
 // at the greatest slowdown.
 const max_hopeless_rounds = 3
 
+// A round is slow if it leaves even an empty pause predicted not to fit. That may be a passing
+// stall, so it takes this many in a row that don't shrink to end a pass.
+const max_slow_rounds = 10
+
 // How much of its time the machine is asked to stand still.
 pub type Percent = Int where 0 <= it <= 99
 
@@ -25,6 +29,9 @@ table next_slowdown(current: Percent) -> Percent? {
 
 pub type Decision = pause(predicted: Duration) | another_round | another_pass | abandon(Reason)
 
+// What a round that wasn't slow showed of a machine whose pause still didn't fit.
+data Busy { changes_per_second: Int, shortfall: Shortfall }
+
 pub type Planner {
   pub readonly downtime: Downtime,
   pub readonly round: Int = 1,  // the one that's under way
@@ -33,10 +40,15 @@ pub type Planner {
   pub readonly slowdown: Percent = 0,
   pub readonly remaining: PageTally,  // what was left to copy when that round began
   hopeless_rounds: Int = 0,
+  slow_rounds: Int = 0,     // how many in a row were slow, and didn't shrink
+  last_busy: Busy? = none,  // from the round before this one, unless that was slow
 }
   // **No endless moves.**
   claim 1 <= @pass <= 3 and 1 <= @round_in_pass <= 50
   claim @round_in_pass <= @round <= 50 * (@pass - 1) + @round_in_pass
+
+  // Slow rounds are counted within a pass, and since the last round that wasn't slow.
+  claim 0 <= @slow_rounds < @round_in_pass and (@last_busy is none or @slow_rounds == 0)
 
 pub fn Planner.new(machine: Machine) -> Planner {
   Planner { downtime: machine.downtime, remaining: machine.page_count }
@@ -50,11 +62,31 @@ pub fn Planner.gives_way(self) -> Bool { @pass < max_passes }
 pub fn Planner.gives_way_after_report(self) -> Bool {
   @gives_way()
     and @hopeless_rounds < max_hopeless_rounds - 1
+    and @slow_rounds < max_slow_rounds - 1
     and @round_in_pass < max_rounds_in_pass
+}
+
+// The fewest pages that the next round should copy. A distant source's rounds are mostly delay if
+// they're only as large as the final list, so they can't make up for a large round that stalled.
+// Where that may be all that's wrong, the last try copies every page.
+pub fn Planner.pages_to_measure(self, forecast: Forecast) -> PageTally {
+  claim result <= forecast.page_count
+  claim if forecast.pause_micros(0) > @downtime.micros() {
+    result * 4_096 >= forecast.page_count * 40
+  }
+
+  if @slow_rounds == max_slow_rounds - 1 and forecast.may_fit_after_larger_round(@downtime) {
+    return forecast.page_count
+  }
+
+  forecast.pages_to_measure(@downtime)
 }
 
 // `remaining` counts every page that's out of date, including those that were postponed.
 pub fn Planner.decide(edit self, forecast: Forecast, remaining: PageTally) -> Decision {
+  spec was_slow = forecast.pause_micros(0) > (old @downtime).micros()
+  spec is_stuck = remaining >= old @remaining or 5 * remaining > 4 * old @remaining
+
   // **Pausing.** A pause is requested exactly when the predicted copy fits the allowed downtime.
   claim (result is :pause(_))
     == (forecast.pause_micros(forecast.pages_at_pause(remaining)) <= @downtime.micros())
@@ -77,16 +109,42 @@ pub fn Planner.decide(edit self, forecast: Forecast, remaining: PageTally) -> De
   claim if result is :another_round | :another_pass { @round == old @round + 1 }
   claim @downtime == old @downtime
 
-  // **Explaining.** A machine that has nothing left to copy is never told that it's too busy.
-  claim if result is :abandon(:too_busy(_, _, _, _)) { forecast.pages_at_pause(remaining) > 0 }
+  // **Explaining.** A machine is only called too busy for a round that left it pages to copy.
+  claim if result is :abandon(:too_busy(_, _, _, _)) {
+    if was_slow { old @last_busy is not none } else { forecast.pages_at_pause(remaining) > 0 }
+  }
+
+  claim if result is :another_round {
+    if was_slow {
+      @last_busy is none
+    } else {
+      @last_busy is not none and forecast.pages_at_pause(remaining) > 0
+    }
+  }
+
+  // **One slow round** never gets the downtime blamed. Short of the fiftieth, it takes ten in a row
+  // that don't shrink to end a pass.
+  claim if result is :abandon(:downtime_too_short(_)) {
+    was_slow and old @last_busy is none and old @round_in_pass > 1
+  }
+
+  claim if was_slow and old @round_in_pass < 50 {
+    (result is :another_round) == (not is_stuck or old @slow_rounds < 9)
+  }
+
+  claim if result is :another_round {
+    @slow_rounds == if was_slow and is_stuck { old @slow_rounds + 1 } else { 0 }
+  }
 
   // **Slowing.** If a round left as much as before, the source is slowed further, up to 99%.
-  claim if result is :another_round | :another_pass and remaining >= old @remaining {
+  claim if result is :another_round | :another_pass
+      and remaining >= old @remaining
+      and not was_slow {
     @slowdown > old @slowdown or @slowdown == 99
   }
 
   // Holding a machine still can't help while even an empty pause wouldn't fit.
-  claim if forecast.pause_micros(0) > @downtime.micros() { @slowdown == old @slowdown }
+  claim if was_slow { @slowdown == old @slowdown }
 
   claim if result is :another_round { @remaining == remaining }
 
@@ -100,16 +158,27 @@ pub fn Planner.decide(edit self, forecast: Forecast, remaining: PageTally) -> De
   predicted = forecast.pause_micros(pages)
   if predicted <= @downtime.micros() { return :pause(Int(predicted) * 1us) }
 
-  if is_shrinking(@remaining, remaining) {
+  is_slow = forecast.is_slow(@downtime)
+  has_shrunk = is_shrinking(@remaining, remaining)
+  slow_rounds = if is_slow and not has_shrunk { @slow_rounds + 1 } else { 0 }
+  if has_shrunk {
     @hopeless_rounds = 0
   } else if next_slowdown(@slowdown) is some(slower) {
-    @slowdown = slower
+    if not is_slow { @slowdown = slower }
     @hopeless_rounds = 0
   } else {
     @hopeless_rounds += 1
   }
 
-  if @hopeless_rounds >= max_hopeless_rounds or @round_in_pass == max_rounds_in_pass {
+  busy = Busy {
+    changes_per_second: forecast.latest.changes_per_second(),
+    shortfall: Shortfall(predicted, @downtime),
+  }
+
+  // A slow round is no evidence that the machine is too busy, so the next one has to show that.
+  is_hopeless =
+    slow_rounds >= max_slow_rounds or (not is_slow and @hopeless_rounds >= max_hopeless_rounds)
+  if is_hopeless or @round_in_pass == max_rounds_in_pass {
     if forecast.has_waited and @gives_way() {
       self = Planner {
         downtime: @downtime,
@@ -122,21 +191,15 @@ pub fn Planner.decide(edit self, forecast: Forecast, remaining: PageTally) -> De
       return :another_pass
     }
 
-    least = if pages == 0 { predicted } else { forecast.least_pause_micros() }
-    if least > @downtime.micros() {
-      return :abandon(:downtime_too_short(Shortfall(least, @downtime)))
-    }
+    // If only this round was slow, the one before it shows why the rounds ran out.
+    shown = (if is_slow { @last_busy } else { some(busy) })
+      else return :abandon(:downtime_too_short(Shortfall(forecast.pause_micros(0), @downtime)))
 
-    return :abandon(
-      :too_busy(
-        rounds: @round,
-        slowdown: @slowdown,
-        changes_per_second: forecast.latest.changes_per_second(),
-        shortfall: Shortfall(predicted, @downtime),
-      )
-    )
+    return :abandon(:too_busy(@round, @slowdown, shown.changes_per_second, shown.shortfall))
   }
 
+  @slow_rounds = slow_rounds
+  @last_busy = if is_slow { none } else { busy }
   @round += 1
   @round_in_pass += 1
   @remaining = remaining

@@ -55,7 +55,7 @@ test "a machine that outruns the copy at every slowdown is abandoned" {
 
 test "if even an empty pause wouldn't fit, the explanation blames the downtime" {
   (slowdowns, decision) = run_rounds(12ms, List.filled(50, 10_240))
-  expect slowdowns == [20, 40, 60, 80, 90, 95, 99, 99, 99]
+  expect slowdowns == List.filled(9, 0)
   :abandon(reason) = decision else panic("it wasn't abandoned")
   expect reason.explanation()
     == "downtime_too_short Even with no pages left to copy, a pause would take 13 ms, "
@@ -82,4 +82,66 @@ test "rounds that shrink and grow by turns still end" {
     run_rounds(50ms, List.filled_by(60, i => if i % 2 == 0 { 500 } else { 900 }))
   expect slowdowns.size == 49
   expect decision is :abandon(:too_busy(50, 99, _, _))
+}
+
+// Its latest round took a hundred times as long, so an empty pause is predicted to take 1.25 s.
+fn stalled_forecast() -> Forecast {
+  var forecast = steady_forecast()
+  forecast.observe(Round { ..forecast.latest, copy_time: 102_400ms })
+  forecast
+}
+
+test "a round that shrinks, or isn't slow, starts the count of slow rounds again" {
+  var planner = planner_for(50ms)
+  for _ in 0..9 {
+    expect planner.decide(stalled_forecast(), 10_240) is :another_round
+  }
+
+  (forecast, remaining, slowdown) =
+    each((stalled_forecast(), 5_000, 0), (steady_forecast(), 10_240, 20))
+  expect planner.decide(forecast, remaining) is :another_round
+  for _ in 0..9 {
+    expect planner.decide(stalled_forecast(), 10_240) is :another_round
+  }
+
+  expect planner.slowdown == slowdown
+  expect planner.decide(stalled_forecast(), 10_240) is :abandon(:downtime_too_short(_))
+}
+
+test "a slow round at the greatest slowdown is measured again before the move is given up on" {
+  var planner = planner_for(50ms)
+  for _ in 0..9 { _ = planner.decide(steady_forecast(), 10_240) }
+  expect planner.decide(stalled_forecast(), 10_240) is :another_round
+  expect planner.decide(steady_forecast(), 10_240) is :abandon(:too_busy(11, 99, _, _))
+}
+
+test "when the fiftieth round is slow, the downtime is blamed only if the one before was too" {
+  var planner = planner_for(50ms)
+  for round in 1..49 {
+    _ = planner.decide(steady_forecast(), if round % 2 == 1 { 500 } else { 900 })
+  }
+
+  (earlier, expected) = each(
+    (
+      steady_forecast(),
+      "too_busy After 50 rounds, and slowed by 99%, the machine changes 5000 pages a second. A pause would take 75 ms",
+    ),
+    (stalled_forecast(), "downtime_too_short "),
+  )
+  expect planner.decide(earlier, 500) is :another_round
+  :abandon(reason) = planner.decide(stalled_forecast(), 0) else panic("it wasn't abandoned")
+  expect reason.explanation().starts_with(expected)
+}
+
+test "only the last try copies every page, and only if a delay may be all that's wrong" {
+  (round_trip, last_try) = each((100ms, 10_240), (0s, 100))
+  var planner = planner_for(300ms), forecast = stalled_forecast(), sizes = List<Int>()
+  while planner.decide(forecast, 0) is :another_round {
+    pages = planner.pages_to_measure(forecast)
+    sizes.push(pages)
+    copy_time = if round_trip > 0s { round_trip + pages * 100us } else { pages * 10ms }
+    forecast.observe(Round { ..forecast.latest, pages, copy_time, round_trip, changed: 0 })
+  }
+
+  expect sizes == List.filled(9, 100) + [last_try]
 }

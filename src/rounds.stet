@@ -75,7 +75,8 @@ fn Transfer.copy_until_pause_fits(edit self, edit connection: Connection) -> Dur
       }
       :another_round => {
         max_postponed = forecast.pages_to_spare(@machine.downtime)
-        forecast.observe(@run_round(edit connection, max_postponed, forecast.pages_to_measure()))
+        min_pages = @planner.pages_to_measure(forecast)
+        forecast.observe(@run_round(edit connection, max_postponed, min_pages))
       }
     }
   }
