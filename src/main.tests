@@ -1336,3 +1336,43 @@ test "no attempt begins while the images can't be listed" {
     expect ask("MOVE web 4 1000") == "ERROR try_later\n" and ask("STATUS web") == "ERROR unknown\n"
   })
 }
+
+// ## Sharing the disk
+
+// The records take some of the disk too, so they get just under a page more.
+fn leave_room_for(page_count: Int) {
+  main_host().edit_disk(disk => { disk.free_bytes = page_count * 4_096 + 4_095 })
+}
+
+// Begins a move, and returns the server's first two lines.
+fn first_lines(connection: Str, request: Str) -> Text {
+  var heard = open(connection, request)
+  if heard.lines().size < 2 { heard += send(connection, "") }
+  heard.lines()[..2].join("\n")
+}
+
+const no_room = "disk The image can't be saved (the disk is full)."
+
+test "a move that doesn't fit beside another is abandoned at once, until that one has ended" {
+  with_server(() => {
+    leave_room_for(100_000)
+    expect first_lines("a", "MOVE a 60000 1000") == "ACCEPTED 1\nSEND 1 0 1"
+    expect first_lines("b", "MOVE b 60000 1000") == "ACCEPTED 1\nABANDONED 1 {no_room}"
+    _ = ask("SETTLE a 1")
+    expect write_bytes("a", "", 1s).is_closed()
+    expect first_lines("b again", "MOVE b 60000 1000") == "ACCEPTED 2\nSEND 1 0 1"
+  })
+}
+
+test "the pages that a move has written aren't counted twice" {
+  set_time_limit(120s)
+  with_server(() => {
+    leave_room_for(100_000)
+    var a = SteadySource("a", 60_000, 1m)
+    a.answer()
+    expect a.heard == "REPORT\n"
+    var b = SteadySource("b", 30_000, 1m)
+    expect b.heard == "SEND 1 0 1\n0 30000\n"
+    expect b.run_to_end() == "TAKEN_OVER 1\n" and a.run_to_end() == "TAKEN_OVER 1\n"
+  })
+}
