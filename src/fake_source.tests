@@ -37,7 +37,11 @@ pub fn requested_pages(reply: Str) -> List<Int> {
 }
 
 // Its connection has the same name as its machine.
-pub type FakeSource { name: Text, versions: List<Int>, changed: Set<Int> = Set() }
+pub type FakeSource {
+  pub readonly name: Text,
+  pub readonly versions: List<Int>,
+  changed: Set<Int> = Set(),
+}
 
 pub fn FakeSource.new(name: Str, page_count: Size) -> FakeSource {
   FakeSource { name, versions: List.filled(page_count, 0) }

@@ -1376,3 +1376,74 @@ test "the pages that a move has written aren't counted twice" {
     expect b.run_to_end() == "TAKEN_OVER 1\n" and a.run_to_end() == "TAKEN_OVER 1\n"
   })
 }
+
+test "of several moves that ask at once, just as many are let in as the disk has room for" {
+  with_server(() => {
+    leave_room_for(10)
+    replies =
+      simulate(only: [], () => tasks.map_index(4, i => first_lines("{i}", "MOVE web-{i} 4 300")))
+    expect replies.count(it => it.contains("SEND 1 ")) == 2
+    expect replies.count(it => it.ends_with(no_room)) == 2
+  })
+}
+
+test "a move that doesn't fit isn't kept waiting for another's pause" {
+  with_server(() => {
+    var neighbors = Neighbors(10s)
+    neighbors.pause_one()
+    leave_room_for(10)
+    expect open("web", "MOVE web 11 300") == "ACCEPTED 1\nABANDONED 1 {no_room}\n"
+  })
+}
+
+type Slot = Int where 0 <= it <= 2
+type ImagePages = Int where 1 <= it <= 8
+type Exit = settled | hung_up | bad_line | taken_over
+type DiskStep = begin(ImagePages) | send(Slot, Write) | end(Slot, Exit)
+
+fn send_every_page(source: FakeSource) {
+  pages = source.pages(first_pages(source.versions.size))
+  expect source.send(concat([pages, "SENT\n"])) == "REPORT\n"
+}
+
+test "a move is let in exactly when its whole image fits beside the others', and then it does" (
+  steps: [DiskStep; 10],
+) {
+  with_server(() => {
+    var room = 16, moving = List<FakeSource>()
+    leave_room_for(room)
+    for i, step in steps {
+      match step {
+        :begin(page_count) => {
+          reply = first_lines("web-{i}", "MOVE web-{i} {page_count} 600000")
+          expect reply.ends_with(if page_count <= room { "SEND 1 0 1" } else { no_room })
+          if page_count > room { continue }
+          room -= page_count
+          moving.push(FakeSource("web-{i}", page_count))
+        }
+        :send(slot, number) => {
+          source = moving.get(slot) else continue
+          _ = write_bytes(source.name, source.pages([number % source.versions.size]), 100ms)
+        }
+        :end(slot, exit) => {
+          if slot >= moving.size { continue }
+          var source = moving.remove(slot)
+          match exit {
+            :settled => _ = ask("SETTLE {source.name} 1")
+            :hung_up => close(source.name)
+            :bad_line => _ = source.send("HELLO\n")
+            :taken_over => {
+              send_every_page(source)
+              expect source.report().starts_with("PAUSE ") and source.finish() == "TAKEN_OVER 1\n"
+            }
+          }
+
+          if exit is not :taken_over { room += source.versions.size }
+          wait(11s)  // A pause holds up the others for at most 10 s.
+        }
+      }
+    }
+
+    for source in moving { send_every_page(source) }
+  })
+}
