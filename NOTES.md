@@ -5,7 +5,7 @@
   - A third pass waits for nobody, since a move can't both wait without limit and keep rules 5 and 6. Beside two of them, a pause that took 200 ms alone overran 400 ms.
   - Freeing a 64 GiB move that was abandoned stops the core for 70 ms or more, and setting one up for about 600 ms. Only the setting up waits for pauses.
 - **May a source send pages before it has read the whole list?** Here it may not, if the list is long. With 750,000 runs each side waited for the other, and after a minute the move ended as `interrupted`. Allowing it would take a second task that writes while the first reads.
-- **Should disk space be set aside?** Two machines that each fit are both accepted, even if they don't fit together, and either may then fail late. Setting it aside would refuse the second at once, even if the first is later abandoned.
+- **Should some disk space be kept back for the records?** None is, since the ticket lets in whatever fits. But the records grow by about 150 bytes a move, in larger steps, so on a disk that's promised almost to the last byte they can take a move's last pages.
 - **How long may a machine stay paused after its `COMMIT`?** If no record can be saved, it stays paused until the disk works again, however short its downtime. Letting it run sooner could have it run in two places.
 - **How slow may a source be?** The spec sets no least speed, and no longest move. Here a round goes on while it gets one page a minute, so it always ends, but a large machine's could take years. `SETTLE` stops it at once.
 
@@ -18,6 +18,7 @@
 6. A machine that could be moved alone isn't given up on just because it waited for another's pause.
 7. The server never deletes or overwrites an image whose attempt it has no record of.
 8. My machine isn't given up on with `downtime_too_short` because of one slow round.
+9. Moves that were let in together never run each other out of disk space.
 
 ## Other rules
 - Taking over means that the machine's memory is safely on disk as an image, and that this is on record. Only memory is moved, and starting the machine is someone else's job.
@@ -37,7 +38,7 @@
 - A wait counts as part of its round's time. If the source sent something ahead, so does all the time since the last report was asked for, or since the move began. If a move waits after its report, every page counts as remaining in that round's prediction.
 - After a slow round, and while the speed comes from a round that waited or was small, each round is made at least as large as the final list, with unchanged pages from all over the machine if need be.
 - After nine slow rounds in a row that don't shrink, the next copies every page, but only if an empty pause would fit at the latest speed with its round's round trip and sync left out, since a distant source's small rounds are mostly delay.
-- A move is abandoned at once if its image is larger than the disk's free space, or its tables wouldn't fit in memory beside the other moves'. Each move sets aside 1 MiB and 192 bytes a page, out of 70% of the server's memory. No disk space is set aside, so the disk can still fill later.
+- A move is abandoned at once if its image doesn't fit in the disk's free space beside the pages that the moves under way have yet to write for the first time, or its tables wouldn't fit in memory beside the other moves'. Each move sets aside 1 MiB and 192 bytes a page, out of 70% of the server's memory. A disk that doesn't report its free space lets every move in.
 - An abandoned move's image is deleted, and the next attempt starts from nothing. A move doesn't survive a broken connection or a restart. The server starts even on a full disk, and an unfinished move then shows as `MOVING` until its ending can be saved.
 - A `MOVE` gets `ERROR try_later` if the images can't be listed, unless their folder is gone, which fails the move with `disk`. A file there that isn't named like an image is ignored.
 - A shutdown abandons the moves that are in their rounds, and gives a pause that has already begun about 3 s to finish.

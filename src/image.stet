@@ -1,9 +1,10 @@
 // A machine's memory on disk. Page n is at byte n * 4096 of the file NAME.ATTEMPT.img.
 import io
 import sha256
-import ./machine { Name, page_size, PageCount }
+import ./machine { Name, page_size }
 import ./pages { all_match, Mismatch, Pages, Stamp }
 import ./records { MoveId }
+import ./space { Share }
 
 // Syncing this often (32 MiB) keeps the measured speed to what the disk can really sustain.
 const max_unsynced_pages = 8_192
@@ -12,6 +13,7 @@ const max_unsynced_pages = 8_192
 pub type Image {
   pub readonly id: MoveId,
   file: io.File,
+  share: Share,
   pub readonly pages: Pages,
   unsynced_pages: Int = 0,
 }
@@ -31,14 +33,10 @@ pub fn owner_of(file_name: Str) -> MoveId? {
   MoveId { name: try Name.of(name), attempt: try attempt.parse_digits(10) }
 }
 
-pub fn create(folder: Path, id: MoveId, page_count: PageCount) -> Image {
-  file = io.open_to_write(path_in(folder, id))
-  size = page_count * page_size
-
-  // This reserves nothing, but it spares a long copy that's sure to fail.
-  if Disk.free_space(file.handle) is :ok(free) and free < size { fail file.error(:full) }
-  file.resize(size)
-  Image { id, file, pages: Pages(page_count) }
+pub fn create(folder: Path, take share: Share) -> Image {
+  file = io.open_to_write(path_in(folder, share.id))
+  file.resize(share.page_count * page_size)
+  Image { id: share.id, file, pages: Pages(share.page_count), share }
 }
 
 // Stores a page, unless a newer version of it is already stored.
@@ -65,7 +63,14 @@ pub fn Image.put(edit self, number: Int, version: u64, contents: [u8]) {
     after Pages.accept(_, _, _) returned true { io.File.write_at returned _ }
   }
 
+  // **Disk space.** A page comes off the move's share once, when it's first written.
+  claim if succeeds {
+    Share.use_page.calls.size == if (old @pages.held)[number] is none { 1 } else { 0 }
+  }
+
+  is_new = @pages.held[number] is none
   if not @pages.accept(number, Stamp { version, digest: sha256.sha256(contents) }) { return }
+  if is_new { @share.use_page() }
   @file.write_at(number * page_size, contents)
   @unsynced_pages += 1
   if @unsynced_pages >= max_unsynced_pages { @sync() }

@@ -1,10 +1,11 @@
 import system { FakeDisk }
+import ./machine { PageCount }
 
-with Fs, Disk, FileInfo, FileControl = FakeDisk.new()
+with Fs, Disk, FileInfo, FileControl = FakeDisk.new(), space.Promises = space.new()
 
 fn new_image(page_count: PageCount) -> Image {
   io.make_folders("images")
-  create("images", MoveId { name: "web", attempt: 1 }, page_count)
+  create("images", space.reserve("images", MoveId { name: "web", attempt: 1 }, page_count))
 }
 
 fn page_of(byte: u8) -> List<u8> { List.filled(page_size, byte) }

@@ -15,6 +15,7 @@ import ./moves
 import ./priority
 import ./records { database, MoveId, State }
 import ./source
+import ./space
 import ./talk
 import ./transfer
 
@@ -63,7 +64,8 @@ fn main() {
   data: Path = options.data?.path() else "data"
   with saved_state.Store = database.open_in(data),
       priority.Priority = priority.new(),
-      memory.Budget = memory.new() {
+      memory.Budget = memory.new(),
+      space.Promises = space.new() {
     images: Path = "{data}/images"
     io.make_folders(images)
     unsaved = moves.recover(images)

@@ -17,6 +17,7 @@ import ./protocol { outcome_line }
 import ./reasons { Reason }
 import ./records { MoveId }
 import ./source
+import ./space
 import ./timing { first_reading, has_timed }
 
 type Transfer {
@@ -147,11 +148,12 @@ fn copy_memory(
   claim never uses priority.Priority except [priority.wait_for_pauses, priority.reserve]
 
   _room = memory.reserve(machine.page_count)
+  share = space.reserve(folder, id, machine.page_count)
   last_wait = priority.wait_for_pauses()  // Making a large machine's tables holds up the core.
   var transfer = Transfer {
     id,
     machine,
-    image: image.create(folder, id, machine.page_count),
+    image: image.create(folder, share),
     backlog: Backlog(machine.page_count),
     planner: Planner(machine),
     last_report: began,
