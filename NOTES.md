@@ -1,13 +1,8 @@
 # Notes
 
 ## Open questions about the spec
-- **How far must other moves give way to a pause?** They share one core, and two things can still make a pause overrun, which costs that machine its move. Keeping either out of a pause would hold up another machine.
-  - A third pass waits for nobody, since a move can't both wait without limit and keep rules 5 and 6. Beside two of them, a pause that took 200 ms alone overran 400 ms.
-  - Freeing a 64 GiB move that was abandoned stops the core for 70 ms or more, and setting one up for about 600 ms. Only the setting up waits for pauses.
-- **May a source send pages before it has read the whole list?** Here it may not, if the list is long. With 750,000 runs each side waited for the other, and after a minute the move ended as `interrupted`. Allowing it would take a second task that writes while the first reads.
 - **Should some disk space be kept back for the records?** None is, since the ticket lets in whatever fits. But the records grow by about 150 bytes a move, in larger steps, so on a disk that's promised almost to the last byte they can take a move's last pages.
-- **How long may a machine stay paused after its `COMMIT`?** If no record can be saved, it stays paused until the disk works again, however short its downtime. Letting it run sooner could have it run in two places.
-- **How slow may a source be?** The spec sets no least speed, and no longest move. Here a round goes on while it gets one page a minute, so it always ends, but a large machine's could take years. `SETTLE` stops it at once.
+- **What should a machine be told if only its fiftieth round is slow?** There's no round left to measure it again, and rule 8 forbids `downtime_too_short`. So it's told `too_busy`, for the 49 rounds before, even if it has just gone idle.
 
 ## Rules that must always hold
 1. My machine is paused only when the predicted remaining copy fits the downtime that I allowed, at the speed that my source really showed, whatever other machines are doing.
@@ -33,8 +28,8 @@
 - Otherwise the move is abandoned, with `downtime_too_short` if its last two rounds were both slow, and with `too_busy` if not. If only the fiftieth was slow, the explanation gives the figures of the round before.
 - An older copy of a page is ignored without a reply. A copy with the same version replaces the stored one, so that a damaged page can be repaired.
 - A round's pages may come in any order, and the move ends if any is left out. A repeat, or a page that wasn't asked for, is stored like any other. Its time counts, but it doesn't add to the speed. A round may have as many such extras as the machine has pages, and 100 more. The next ends the move with `protocol`.
-- In a round, a source has 60 s for the next page that it owes, however much else it sends, and then for `SENT` and for `CHANGED`. It has 60 s for its report's lines, and 60 s more for each 256 of them. Otherwise, or if it sends nothing for 60 s, the move ends with `silent`. Waits for the disk, or for another's pause, don't count.
-- While a machine is paused, other moves' rounds wait for the pause's predicted length, up to 10 s. A third pass doesn't wait, and a round that may be the last of its pass doesn't wait after its report.
+- In a round, a source has 60 s for the next page that it owes, however much else it sends, and then for `SENT` and for `CHANGED`. It has 60 s for its report's lines, and 60 s more for each 256 of them. Otherwise, or if it sends nothing for 60 s, the move ends with `silent`. Waits for the disk, or for another's pause, don't count. A page a minute is fast enough, so a large machine's round could take years.
+- While a machine is paused, other moves' rounds wait for the pause's predicted length, up to 10 s. A third pass doesn't wait, and a round that may be the last of its pass doesn't wait after its report. Setting a move up waits too, but freeing one doesn't.
 - A wait counts as part of its round's time. If the source sent something ahead, so does all the time since the last report was asked for, or since the move began. If a move waits after its report, every page counts as remaining in that round's prediction.
 - After a slow round, and while the speed comes from a round that waited or was small, each round is made at least as large as the final list, with unchanged pages from all over the machine if need be.
 - After nine slow rounds in a row that don't shrink, the next copies every page, but only if an empty pause would fit at the latest speed with its round's round trip and sync left out, since a distant source's small rounds are mostly delay.
