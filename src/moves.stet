@@ -33,9 +33,7 @@ fn has_unknown_image(folder: Path, file_names: [Text], name: Name? = none) -> Bo
   claim result or are_on_record(file_names, name)
 
   var has_any = false
-  for at, file_name in file_names {
-    invariant has_any or are_on_record(file_names[..at], name)
-
+  for file_name in file_names {
     id = image.owner_of(file_name) else continue
     if (name is none or name == id.name) and database.state().outcome(id) is none {
       Log.line("the records don't know the image {file_name} in {folder}")
