@@ -18,6 +18,7 @@ import ./source
 import ./space
 import ./talk
 import ./transfer
+import ./turns
 
 // No new caller of these can go around the claims that their present callers make.
 claim never uses io.File.write_at except [
@@ -65,7 +66,8 @@ fn main() {
   with saved_state.Store = database.open_in(data),
       priority.Priority = priority.new(),
       memory.Budget = memory.new(),
-      space.Promises = space.new() {
+      space.Promises = space.new(),
+      turns.Turns = turns.new() {
     images: Path = "{data}/images"
     io.make_folders(images)
     unsaved = moves.recover(images)

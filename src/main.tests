@@ -1447,3 +1447,27 @@ test "a move is let in exactly when its whole image fits beside the others', and
     for source in moving { send_every_page(source) }
   })
 }
+
+// ## Trying again at once
+
+// Leaves the server in the middle of a long list of runs, which its source isn't reading.
+fn stuck_source() -> SteadySource {
+  var source = SteadySource("web", 40_000, 10ms, page_time: 10us)
+  source.answer()
+  source.machine.write(List.filled_by(20_000, i => 2 * i))
+  source.report_without_listening()
+  wait(1s)
+  source
+}
+
+test "a settled move whose source isn't reading has freed its disk before the next attempt begins" {
+  set_time_limit(120s)
+  with_server(() => {
+    leave_room_for(50_000)
+    _stuck = stuck_source()
+    began = Clock.monotonic()
+    expect ask("SETTLE web 1").starts_with("ABANDONED 1 canceled ")
+    expect first_lines("again", "MOVE web 40000 1000") == "ACCEPTED 2\nSEND 1 0 1"
+    expect Clock.monotonic() - began < 1s
+  })
+}

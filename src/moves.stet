@@ -8,9 +8,11 @@ import ./image { Sealed }
 import ./machine { Name }
 import ./reasons { Reason }
 import ./records { Conflict, database, MoveId, Outcome, State }
+import ./turns { Turn }
 
 // However its connection ends, even by a panic, a move doesn't stay under way.
-pub unique type Attempt { folder: Path, pub readonly id: MoveId } cleanup release(folder, id)
+pub unique type Attempt { folder: Path, pub readonly id: MoveId, turn: Turn }
+  cleanup release(folder, id)
 
 pub fn begin(folder: Path, name: Name) -> Attempt {
   // **Unknown images.** No attempt can take the number of an image that's already there.
@@ -21,10 +23,28 @@ pub fn begin(folder: Path, name: Name) -> Attempt {
       }
   }
 
+  turn = wait_for_turn(folder, name)
+  check_images(folder, name)
+  id = database.change(rules.no_caller(), (state, _) => state.begin(name))
+  Attempt { folder, id, turn }
+}
+
+// An attempt that has been settled keeps its turn until its connection has dealt with its image.
+fn wait_for_turn(folder: Path, name: Name) -> Turn {
+  loop {
+    database.state().check_is_away(name) catch conflict {
+      check_images(folder, name)  // An unknown image is reported whatever the records say.
+      fail conflict
+    }
+
+    if take turns.try_to_begin(name) is some(turn) { return turn }
+    if tasks.sleep(5ms) is not :woke { fail Conflict.try_later }
+  }
+}
+
+fn check_images(folder: Path, name: Name) {
   file_names = io.list_names(folder) catch io.Error { reason: :missing | :not_folder, .. } { [] }
   if has_unknown_image(folder, file_names, name) { fail Conflict.already_here }
-  id = database.change(rules.no_caller(), (state, _) => state.begin(name))
-  Attempt { folder, id }
 }
 
 // Whether the records lack the attempt of any of these images, or of any that has this name. It may
@@ -86,11 +106,12 @@ pub fn wait_for_ending(id: MoveId) {
 
 // Ends a move that never got as far as its takeover. The image goes first, since it may be what
 // filled the disk.
-pub fn abandon(folder: Path, id: MoveId, reason: Reason) {
-  claim before remove_image(_, removed) { removed == id }
+pub fn abandon(attempt: Attempt, reason: Reason) {
+  claim before remove_image(_, removed) { removed == attempt.id }
 
-  remove_image(folder, id)
-  _ = settle_until_saved(id, reason)
+  remove_image(attempt.folder, attempt.id)
+  attempt.turn.end()
+  _ = settle_until_saved(attempt.id, reason)
 }
 
 // A takeover that seemed to fail may have been saved, so here only the record can say whether the

@@ -43,19 +43,23 @@ fn may_follow(earlier: Record?, later: Record?) -> Bool {
   }
 }
 
-pub type Conflict = already_moving | already_here
+// Why a request is refused.
+pub type Conflict = already_moving | already_here | try_later
+
+// Fails unless the machine has no record, or its latest attempt was abandoned.
+pub fn State.check_is_away(self, name: Name) fails Conflict {
+  record = @latest.get(name) else return
+  match record.outcome {
+    :moving => fail Conflict.already_moving
+    :taken_over => fail Conflict.already_here
+    :abandoned(_) => {}
+  }
+}
 
 // Starts a machine's next attempt.
 pub fn State.begin(edit self, name: Name) -> MoveId fails Conflict {
-  attempt = match @latest.get(name) {
-    none => 1
-    some(record) => match record.outcome {
-      :moving => fail Conflict.already_moving
-      :taken_over => fail Conflict.already_here
-      :abandoned(_) => record.attempt + 1
-    }
-  }
-
+  @check_is_away(name)
+  attempt = (@latest.get(name)?.attempt else 0) + 1
   @latest.put(name, Record { attempt, outcome: :moving })
   MoveId { name, attempt }
 }

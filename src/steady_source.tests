@@ -74,9 +74,13 @@ fn SteadySource.skip_request(edit self) {
   @listen()
 }
 
-pub fn SteadySource.report_and_send_ahead(edit self) {
+pub fn SteadySource.report_without_listening(edit self) {
   changes = @machine.take_changes()
   @send(changes)
+}
+
+pub fn SteadySource.report_and_send_ahead(edit self) {
+  @report_without_listening()
   @send_every_page()
   @skip_request()
 }
@@ -86,10 +90,7 @@ pub fn SteadySource.answer(edit self) {
   _ = tasks.sleep(@delay)
   match @heard.trim().cut(' ').0 {
     "SEND" => @send_pages(requested_pages(@heard), "SENT\n")
-    "REPORT" => {
-      changes = @machine.take_changes()
-      @send(changes)
-    }
+    "REPORT" => @report_without_listening()
     "PAUSE" => @send(@machine.final_list())
     "FINISH" => @send_pages(requested_pages(@heard), "COMMIT\n")
     else => panic("there's no answer to {@heard}")

@@ -9,7 +9,7 @@ import ./forecast { Forecast, PageTally, Round }
 import ./image { Image, Sealed }
 import ./machine { Machine }
 import ./memory
-import ./moves
+import ./moves { Attempt }
 import ./pages { all_match, Mismatch }
 import ./planner { Planner }
 import ./priority
@@ -55,8 +55,8 @@ pub fn run(edit connection: Connection, folder: Path, machine: Machine) {
   // **One ending.** A move is given up on or taken over, and never both. The source hears of a
   // takeover only once that's on record.
   claim abandon never called or moves.take_over never called
-  claim before moves.abandon(_, ended, _) {
-    any moves.begin(_, _) returned attempt { attempt.id == ended }
+  claim before moves.abandon(ended, _) {
+    any moves.begin(_, _) returned attempt { attempt.id == ended.id }
   }
 
   claim if succeeds { moves.abandon called or moves.take_over returned _ }
@@ -82,7 +82,7 @@ pub fn run(edit connection: Connection, folder: Path, machine: Machine) {
       EndReason(ending) => reason_for(ending)
     }
 
-    return as_cleanup(() => abandon(edit connection, folder, id, reason))
+    return as_cleanup(() => abandon(edit connection, attempt, reason))
   }
 
   connection.send(outcome_line(id.attempt, moves.take_over(sealed)))
@@ -102,15 +102,22 @@ spec fn is_ready(sealed: Sealed, page_count: Int) -> Bool {
     }
 }
 
-fn abandon(edit connection: Connection, folder: Path, id: MoveId, reason: Reason) {
-  // Only this connection could take the machine over, so the source needn't wait for the record.
-  {
-    connection.send(outcome_line(id.attempt, :abandoned(reason.explanation())))
-    connection.flush()
-    connection.mark_idle()
-  } catch _ {}  // The source may be gone, and the reason still has to be saved.
-
-  moves.abandon(folder, id, reason)
+// Only this connection could take the machine over, so the source needn't wait for the record. Nor
+// does the next attempt wait for a source that isn't reading.
+fn abandon(edit connection: Connection, attempt: Attempt, reason: Reason) {
+  _ = tasks.all(
+    () => {
+      {
+        connection.send(outcome_line(attempt.id.attempt, :abandoned(reason.explanation())))
+        connection.flush()
+        connection.mark_idle()
+      } catch _ {}  // The source may be gone, and the reason still has to be saved.
+    },
+    () => {
+      _ = tasks.sleep(0s)  // The source is told first, since its machine may be paused.
+      moves.abandon(attempt, reason)
+    },
+  )
 }
 
 fn reason_for(ending: EndReason) -> Reason {
