@@ -49,8 +49,8 @@ pub fn FakeSource.new(name: Str, page_count: Size) -> FakeSource {
 
 pub fn FakeSource.send(self, bytes: [u8]) -> Text { send(@name, bytes) }
 
-pub fn FakeSource.begin(self, downtime: Duration) -> Text {
-  open(@name, "MOVE {@name} {@versions.size} {downtime.ms()}")
+pub fn FakeSource.begin(self, downtime: Duration, verb: Str = "MOVE") -> Text {
+  open(@name, "{verb} {@name} {@versions.size} {downtime.ms()}")
 }
 
 // The running machine writes to these pages.

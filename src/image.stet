@@ -1,6 +1,8 @@
-// A machine's memory on disk. Page n is at byte n * 4096 of the file NAME.ATTEMPT.img.
+// A machine's memory on disk. Page n is at byte n * 4096 of the file NAME.ATTEMPT.img,
+// which becomes NAME.ATTEMPT.kept if the attempt is abandoned and keeps its pages.
 import io
 import sha256
+import tasks
 import ./machine { Name, page_size }
 import ./pages { all_match, Mismatch, Pages, Stamp }
 import ./records { MoveId }
@@ -16,6 +18,7 @@ pub type Image {
   share: Share,
   pub readonly pages: Pages,
   unsynced_pages: Int = 0,
+  has_failed_write: Bool = false,
 }
 
 // Whether this is the same image, with at most its pages changed.
@@ -25,16 +28,26 @@ pub spec fn Image.is_later(self, earlier: Image) -> Bool {
     and @pages.listed == earlier.pages.listed
 }
 
-pub fn path_in(folder: Path, id: MoveId) -> Path { "{folder}/{id.name}.{id.attempt}.img" }
+pub type Extension = img | kept
+
+// Names one of an attempt's files.
+pub data ImageFile { id: MoveId, extension: Extension = :img }
+
+pub fn ImageFile.path_in(self, folder: Path) -> Path {
+  "{folder}/{@id.name}.{@id.attempt}.{@extension.name}"
+}
 
 // Returns none for a file that isn't an image.
-pub fn owner_of(file_name: Str) -> MoveId? {
-  [name, attempt, "img"] = file_name.split('.').list() else return none
-  MoveId { name: try Name.of(name), attempt: try attempt.parse_digits(10) }
+pub fn parse_file_name(file_name: Str) -> ImageFile? {
+  [name, attempt, extension] = file_name.split('.').list() else return none
+  ImageFile {
+    id: MoveId { name: try Name.of(name), attempt: try attempt.parse_digits(10) },
+    extension: try Extension.from_name(extension),
+  }
 }
 
 pub fn create(folder: Path, take share: Share) -> Image {
-  file = io.open_to_write(path_in(folder, share.id))
+  file = io.open_to_write(ImageFile { id: share.id }.path_in(folder))
   file.resize(share.page_count * page_size)
   Image { id: share.id, file, pages: Pages(share.page_count), share }
 }
@@ -71,7 +84,11 @@ pub fn Image.put(edit self, number: Int, version: u64, contents: [u8]) {
   is_new = @pages.held[number] is none
   if not @pages.accept(number, Stamp { version, digest: sha256.sha256(contents) }) { return }
   if is_new { @share.use_page() }
-  @file.write_at(number * page_size, contents)
+  @file.write_at(number * page_size, contents) catch e {
+    @has_failed_write = true
+    fail e
+  }
+
   @unsynced_pages += 1
   if @unsynced_pages >= max_unsynced_pages { @sync() }
 }
@@ -101,4 +118,28 @@ pub fn Image.seal(self) -> Sealed {
 
   @file.sync()
   Sealed { id: @id }
+}
+
+// What's left of an abandoned attempt's image, without its tables or its share of the disk. The
+// file stays open, since no other handle would hear that one of its syncs had failed.
+pub type Remains { file: io.File, has_failed_write: Bool, pub readonly has_pages: Bool }
+
+pub fn Image.into_remains(take self) -> Remains {
+  has_pages = @pages.held.any(stamp => stamp is not none)
+  Remains { file: take @file, has_failed_write: @has_failed_write, has_pages }
+}
+
+// Syncs and closes the file. Returns false if writing or syncing it ever failed. Its pages may then
+// read back from memory without being on disk, so no later check could be trusted.
+pub fn Remains.save(self) -> Bool {
+  var is_sound = not @has_failed_write
+  if is_sound {
+    @file.sync() catch e {
+      // A shutdown that can't wait any longer leaves the pages as a crash would.
+      is_sound = e.reason is :busy | :canceled and tasks.is_canceled()
+    }
+  }
+
+  _ = Disk.close(@file.handle)  // An open file would still take up space once it's deleted.
+  is_sound
 }

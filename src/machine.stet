@@ -12,4 +12,7 @@ fn is_name_byte(byte: u8) -> Bool { byte is 'a'..='z' | '0'..='9' | '-' | '_' }
 pub type PageCount = Int where 1 <= it <= max_pages
 pub type Downtime = Duration where 1ms <= it <= 10m
 
+// Which request begins an attempt. Only one that RESUME began keeps its pages if it's abandoned.
+pub type Verb = move | resume
+
 pub data Machine { name: Name, page_count: PageCount, downtime: Downtime }

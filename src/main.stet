@@ -38,7 +38,12 @@ claim never uses io.remove except [
   saved_state.Database.open_in,
 ]
 
-claim never uses moves.remove_image except [moves.abandon, moves.release, moves.recover]
+claim never uses moves.remove_image except [
+  moves.begin,
+  moves.abandon,
+  moves.release,
+  moves.recover,
+]
 
 data Options is cli.Cli {
   listen: net.Address,  // where sources connect

@@ -973,10 +973,10 @@ fn send_and_stall(bytes: [u8]) {
 }
 
 // Leaves a move of "web" waiting at this stage. It allows 10 minutes of downtime.
-fn bring_to(stage: Stage) {
+fn bring_to(stage: Stage, verb: Str = "MOVE") {
   var neighbors = Neighbors(10s)
   source = FakeSource("web", 1)
-  _ = source.begin(10m)
+  _ = source.begin(10m, verb)
   round = concat([source.pages([0]), "SENT\n"])
   if stage is :giving_way { neighbors.pause_one() }
   match stage {
@@ -1469,5 +1469,108 @@ test "a settled move whose source isn't reading has freed its disk before the ne
     expect ask("SETTLE web 1").starts_with("ABANDONED 1 canceled ")
     expect first_lines("again", "MOVE web 40000 1000") == "ACCEPTED 2\nSEND 1 0 1"
     expect Clock.monotonic() - began < 1s
+  })
+}
+
+// ## Keeping pages
+
+// The files that have any of "web"'s pages.
+fn image_files() -> List<Text> {
+  paths = main_host().edit_disk(disk => disk.files.keys())
+  paths.filter_map(path => path.strip_prefix("data/images/web.").map(it => "web.{it}")).sorted()
+}
+
+// Returns the first attempt's source, which has sent this many of its pages.
+fn partly_sent(page_count: Size, sent: Size) -> FakeSource {
+  source = FakeSource("web", page_count)
+  expect source.begin(1s, "RESUME") == "ACCEPTED 1\nSEND 1 0 1\n0 {page_count}\n"
+  send_unanswered(source.pages(first_pages(sent)))
+  source
+}
+
+fn hang_up(connection: Str) {
+  close(connection)
+  wait(1s)
+}
+
+const interrupted = "ABANDONED 1 interrupted The connection ended before the takeover.\n"
+
+test "with nothing kept, a RESUME goes as a MOVE does" {
+  with_server(() => {
+    var source = FakeSource("web", 3)
+    request = source.begin(5s, "RESUME")
+    expect request == "ACCEPTED 1\nSEND 1 0 1\n0 3\n"
+    expect ask("{each("MOVE", "RESUME")} web 4 1000") == "ERROR already_moving\n"
+    expect source.run_round(request, [1]).starts_with("PAUSE ")
+    expect source.finish() == "TAKEN_OVER 1\n"
+    expect ask("RESUME web 4 1000") == "ERROR already_here\n"
+    power_loss()
+    start([])
+    expect image_of("web") == source.memory() and image_files() == ["web.1.img"]
+  })
+}
+
+test "wherever and however a RESUME is abandoned, the page that it got is kept" {
+  with_server(() => {
+    stage = each(Stage.all[2..])
+    ending = each("settle", "hang up", "silence", "shutdown", "crash")
+    if stage is :sealing and ending is "hang up" | "silence" { return }  // It has sent its COMMIT.
+    bring_to(stage, "RESUME")
+    match ending {
+      "settle" => _ = ask("SETTLE web 1")
+      "hang up" => close("web")
+      "silence" => wait(11m, jumps: 20)
+      "shutdown" => send_sigterm()
+      else => kill()
+    }
+
+    wait(15s)
+    if not scenarios.program_is_running() { start([]) }
+    expect ask("STATUS web").starts_with("ABANDONED 1 ") and image_files() == ["web.1.kept"]
+    expect read_file_bytes("data/images/web.1.kept") == FakeSource("web", 1).memory()
+  })
+}
+
+test "kept pages outlast a power failure, and never expire" {
+  with_server(() => {
+    source = partly_sent(3, 3)
+    hang_up("web")
+    power_loss()
+    start([])
+    scenarios.move_clock(scenarios.day * 4_000)
+    start([])
+    expect read_file_bytes("data/images/web.1.kept") == source.memory()
+    expect ask("STATUS web") == interrupted
+  })
+}
+
+test "a RESUME that got no page keeps nothing" {
+  with_server(() => {
+    _ = partly_sent(3, 0)
+    hang_up("web")
+    expect image_files() == []
+    expect open("web", "RESUME web 4 1000") == "ACCEPTED 2\nSEND 1 0 1\n0 4\n"
+  })
+}
+
+test "a MOVE deletes the kept pages, and keeps none of its own" {
+  with_server(() => {
+    source = partly_sent(1_024, 900)
+    hang_up("web")
+    expect source.begin(1s) == "ACCEPTED 2\nSEND 1 0 1\n0 1024\n"
+    expect image_files() == ["web.2.img"]
+    send_every_page(source)
+    hang_up("web")
+    expect image_files() == []
+    expect source.begin(1s, "RESUME") == "ACCEPTED 3\nSEND 1 0 1\n0 1024\n"
+  })
+}
+
+test "kept pages whose attempt the records have lost are protected like an image" {
+  with_server(() => {
+    _ = partly_sent(3, 3)
+    restore(Backup {})
+    expect_refusal_to_start(["web.1.kept"])
+    expect image_files() == ["web.1.kept"]
   })
 }

@@ -1,11 +1,11 @@
-// Begins and ends moves, and removes the images of those that were abandoned. Each call returns
-// once its change is on disk. If it fails, the change may still have been saved.
+// Begins and ends moves, and keeps or removes the images of those that were abandoned. Each call
+// returns once its change is on disk. If it fails, the change may still have been saved.
 import io
 import tasks
 import server/listener
 import server/rules
-import ./image { Sealed }
-import ./machine { Name }
+import ./image { ImageFile, Remains, Sealed }
+import ./machine { Machine, Name, Verb }
 import ./reasons { Reason }
 import ./records { Conflict, database, MoveId, Outcome, State }
 import ./turns { Turn }
@@ -14,26 +14,30 @@ import ./turns { Turn }
 pub unique type Attempt { folder: Path, pub readonly id: MoveId, turn: Turn }
   cleanup release(folder, id)
 
-pub fn begin(folder: Path, name: Name) -> Attempt {
+pub fn begin(folder: Path, machine: Machine, verb: Verb) -> Attempt {
   // **Unknown images.** No attempt can take the number of an image that's already there.
   claim if succeeds {
     io.list_names failed io.Error { reason: :missing | :not_folder, .. }
       or any io.list_names(listed) returned file_names {
-        listed == folder and are_on_record(file_names, name)
+        listed == folder and are_on_record(file_names, machine.name)
       }
   }
 
+  name = machine.name
   turn = wait_for_turn(folder, name)
-  check_images(folder, name)
-  id = database.change(rules.no_caller(), (state, _) => state.begin(name))
-  Attempt { folder, id, turn }
+  kept = kept_files(list_images(folder, name), name)
+  resumed_size = if verb is :resume { some(machine.page_count) } else { none }
+  id = database.change(rules.no_caller(), (state, _) => state.begin(name, resumed_size))
+  attempt = Attempt { folder, id, turn }
+  for file in kept { remove_image(folder, file) }
+  attempt
 }
 
 // An attempt that has been settled keeps its turn until its connection has dealt with its image.
 fn wait_for_turn(folder: Path, name: Name) -> Turn {
   loop {
     database.state().check_is_away(name) catch conflict {
-      check_images(folder, name)  // An unknown image is reported whatever the records say.
+      _ = list_images(folder, name)  // An unknown image is reported whatever the records say.
       fail conflict
     }
 
@@ -42,9 +46,20 @@ fn wait_for_turn(folder: Path, name: Name) -> Turn {
   }
 }
 
-fn check_images(folder: Path, name: Name) {
+// Fails if the records don't know all of this name's.
+fn list_images(folder: Path, name: Name) -> List<Text> {
   file_names = io.list_names(folder) catch io.Error { reason: :missing | :not_folder, .. } { [] }
   if has_unknown_image(folder, file_names, name) { fail Conflict.already_here }
+  file_names
+}
+
+// Kept pages still have their image's name, if that couldn't be changed.
+fn kept_files(file_names: [Text], name: Name) -> List<ImageFile> {
+  file_names.filter_map(file_name => {
+    file = try image.parse_file_name(file_name)
+    is_kept = file.id.name == name and (file.extension is :kept or database.state().keeps(file.id))
+    if is_kept { file } else { none }
+  })
 }
 
 // Whether the records lack the attempt of any of these images, or of any that has this name. It may
@@ -54,7 +69,7 @@ fn has_unknown_image(folder: Path, file_names: [Text], name: Name? = none) -> Bo
 
   var has_any = false
   for file_name in file_names {
-    id = image.owner_of(file_name) else continue
+    id = image.parse_file_name(file_name)?.id else continue
     if (name is none or name == id.name) and database.state().outcome(id) is none {
       Log.line("the records don't know the image {file_name} in {folder}")
       has_any = true
@@ -66,8 +81,8 @@ fn has_unknown_image(folder: Path, file_names: [Text], name: Name? = none) -> Bo
 
 spec fn are_on_record(file_names: [Text], name: Name?) -> Bool {
   every file_name in file_names {
-    if image.owner_of(file_name) is some(id) and (name is none or name == id.name) {
-      any State.outcome(_, asked) returned some(_) { asked == id }
+    if image.parse_file_name(file_name) is some(file) and (name is none or name == file.id.name) {
+      any State.outcome(_, asked) returned some(_) { asked == file.id }
     }
   }
 }
@@ -106,10 +121,16 @@ pub fn wait_for_ending(id: MoveId) {
 
 // Ends a move that never got as far as its takeover. The image goes first, since it may be what
 // filled the disk.
-pub fn abandon(attempt: Attempt, reason: Reason) {
-  claim before remove_image(_, removed) { removed == attempt.id }
+pub fn abandon(attempt: Attempt, reason: Reason, remains: Remains?) {
+  claim before remove_image(_, removed) { removed.id == attempt.id }
 
-  remove_image(attempt.folder, attempt.id)
+  file = ImageFile { id: attempt.id }
+  if remains is some(left) and not (left.save() and left.has_pages) {
+    remove_image(attempt.folder, file)
+  } else {
+    put_away(attempt.folder, file)
+  }
+
   attempt.turn.end()
   _ = settle_until_saved(attempt.id, reason)
 }
@@ -117,9 +138,11 @@ pub fn abandon(attempt: Attempt, reason: Reason) {
 // A takeover that seemed to fail may have been saved, so here only the record can say whether the
 // image may go.
 fn release(folder: Path, id: MoveId) {
-  claim before remove_image(_, removed) { settle(removed) returned some(:abandoned(_)) }
+  claim before remove_image(_, removed) { settle(removed.id) returned some(:abandoned(_)) }
 
-  if settle_until_saved(id, :interrupted) is some(:abandoned(_)) { remove_image(folder, id) }
+  if settle_until_saved(id, :interrupted) is some(:abandoned(_)) {
+    put_away(folder, ImageFile { id })
+  }
 }
 
 // Returns none if the server stops first, which leaves the move to `recover`.
@@ -145,7 +168,7 @@ pub UnknownImages is Shown {
 // be what filled the disk. Returns the moves whose endings can't be saved yet.
 pub fn recover(folder: Path) -> List<MoveId> {
   claim before remove_image(_, removed) {
-    any State.outcome(_, asked) returned some(:moving | :abandoned(_)) { asked == removed }
+    any State.outcome(_, asked) returned some(:moving | :abandoned(_)) { asked == removed.id }
   }
 
   // **Unknown images.** Records that have lost one image's attempt may be wrong about the others.
@@ -155,8 +178,8 @@ pub fn recover(folder: Path) -> List<MoveId> {
   file_names = io.list_names(folder)
   if has_unknown_image(folder, file_names) { fail UnknownImages {} }
   for file_name in file_names {
-    id = image.owner_of(file_name) else continue
-    if database.state().outcome(id) is some(:moving | :abandoned(_)) { remove_image(folder, id) }
+    file = image.parse_file_name(file_name) else continue
+    if database.state().outcome(file.id) is some(:moving | :abandoned(_)) { put_away(folder, file) }
   }
 
   var unsaved = List<MoveId>()
@@ -188,7 +211,19 @@ fn end(id: MoveId, change: pure fn(edit State) -> Outcome? uses nothing) -> Outc
   })
 }
 
+// Keeps or removes the file of an attempt that won't be taken over.
+fn put_away(folder: Path, file: ImageFile) {
+  if not database.state().keeps(file.id) { return remove_image(folder, file) }
+  if file.extension is :kept { return }
+
+  // The record says that the pages are kept. The name is only for people, so it needn't be synced.
+  kept = ImageFile { ..file, extension: :kept }
+  io.rename(file.path_in(folder), kept.path_in(folder), durable: false) catch e {
+    if e.reason is not :missing { Log.line("can't rename an image: {e}") }
+  }
+}
+
 // An image that can't be removed now is removed at the next start.
-fn remove_image(folder: Path, id: MoveId) {
-  io.remove(image.path_in(folder, id)) catch e { Log.line("can't remove an image: {e}") }
+fn remove_image(folder: Path, file: ImageFile) {
+  io.remove(file.path_in(folder)) catch e { Log.line("can't remove an image: {e}") }
 }

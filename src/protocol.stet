@@ -9,19 +9,24 @@ pub const max_line_size = 256
 pub fn parse_auth(line: [u8]) -> Str? { (try line.utf8()).strip_prefix("AUTH ") }
 
 // What a client may send outside a move.
-pub type Request = move(Machine) | status(Name) | settle(MoveId)
+pub type Request = move(Machine) | resume(Machine) | status(Name) | settle(MoveId)
 
 pub fn parse_request(line: [u8]) -> Request? {
   match (try line.utf8()).words().list() {
-    ["MOVE", name, pages, downtime_ms] => :move(Machine {
-      name: try Name.of(name),
-      page_count: try PageCount.of(try pages.parse_digits(10)),
-      downtime: try Downtime.of(Duration.from_ms(try downtime_ms.parse_digits(10))),
-    })
+    ["MOVE", name, pages, downtime_ms] => :move(try parse_machine(name, pages, downtime_ms))
+    ["RESUME", name, pages, downtime_ms] => :resume(try parse_machine(name, pages, downtime_ms))
     ["STATUS", name] => :status(try Name.of(name))
     ["SETTLE", name, attempt] =>
       :settle(MoveId { name: try Name.of(name), attempt: try attempt.parse_digits(10) })
     else => none
+  }
+}
+
+fn parse_machine(name: Str, pages: Str, downtime_ms: Str) -> Machine? {
+  Machine {
+    name: try Name.of(name),
+    page_count: try PageCount.of(try pages.parse_digits(10)),
+    downtime: try Downtime.of(Duration.from_ms(try downtime_ms.parse_digits(10))),
   }
 }
 

@@ -21,6 +21,15 @@ test "a MOVE that passes a limit, or has a name that's unsafe for a file, isn't 
   expect parse_request(line) is none
 }
 
+test "a RESUME has the limits of a MOVE" {
+  rest =
+    each("web 16777216 600000", "a 1 1", "web 0 300", "web 16777217 1", "web 8 0", "../web 8 1")
+  expect parse_request("RESUME {rest}") == match parse_request("MOVE {rest}") {
+    some(:move(machine)) => some(Request.resume(machine))
+    else => none
+  }
+}
+
 test "runs cover exactly the pages that were asked for" (numbers: List<u8>) {
   pages = numbers.map(number => Int(number))
   expect runs_of(pages).flat_map(run => List.filled_by(run.size, i => run.first + i)) == pages

@@ -2,7 +2,7 @@
 import server/saved_state
 import server/store
 import ./image { Sealed }
-import ./machine { Name }
+import ./machine { Name, PageCount }
 import ./reasons { Reason }
 
 const max_machines = 1_000_000
@@ -15,7 +15,11 @@ pub MoveId is Shown {
 }
 
 pub type Outcome = moving | taken_over | abandoned(explanation: Text)
-pub data Record { attempt: Int, outcome: Outcome }
+
+// An attempt that RESUME began keeps its own pages, and those of the attempts from `since` on.
+pub data Keeping { since: Int, page_count: PageCount }
+
+pub data Record { attempt: Int, outcome: Outcome, keeping: Keeping? = none }
 
 pub type State { latest: store.Table<Name, Record> = store.Table(max_rows: max_machines) }
 
@@ -56,11 +60,13 @@ pub fn State.check_is_away(self, name: Name) fails Conflict {
   }
 }
 
-// Starts a machine's next attempt.
-pub fn State.begin(edit self, name: Name) -> MoveId fails Conflict {
+// Starts a machine's next attempt. For a RESUME, pass the machine's size.
+pub fn State.begin(edit self, name: Name, resumed_size: PageCount? = none) -> MoveId
+    fails Conflict {
   @check_is_away(name)
   attempt = (@latest.get(name)?.attempt else 0) + 1
-  @latest.put(name, Record { attempt, outcome: :moving })
+  keeping = resumed_size.map(page_count => Keeping { since: attempt, page_count })
+  @latest.put(name, Record { attempt, outcome: :moving, keeping })
   MoveId { name, attempt }
 }
 
@@ -77,8 +83,10 @@ pub fn State.abandon(edit self, id: MoveId, reason: Reason) -> Outcome? {
 // Gives a move this outcome, unless it already has one. Returns the one that stands, or none if the
 // move never began.
 fn State.end(edit self, id: MoveId, outcome: Outcome) -> Outcome? {
-  if @latest.get(id.name) == (Record { attempt: id.attempt, outcome: :moving }) {
-    @latest.put(id.name, Record { attempt: id.attempt, outcome })
+  if @latest.get(id.name) is some(record)
+      and record.attempt == id.attempt
+      and record.outcome is :moving {
+    @latest.put(id.name, Record { ..record, outcome })
   }
 
   @outcome(id)
@@ -95,6 +103,14 @@ pub fn State.outcome(self, id: MoveId) -> Outcome? {
   record = try @latest.get(id.name)
   if id.attempt == record.attempt { return record.outcome }
   if 1 <= id.attempt < record.attempt { :abandoned(Reason.superseded.explanation()) } else { none }
+}
+
+// Whether this attempt's pages are to be kept, if they're still on disk.
+pub fn State.keeps(self, id: MoveId) -> Bool {
+  @latest.get(id.name) is some(record)
+    and record.outcome is not :taken_over
+    and record.keeping is some(keeping)
+    and keeping.since <= id.attempt <= record.attempt
 }
 
 pub fn State.latest_record(self, name: Name) -> Record? { @latest.get(name) }

@@ -19,7 +19,11 @@ const step_limit = 60s
 const report_lines_in_step = 256
 
 // Fails with `reason` if `work` fails because its time ran out.
-pub inline fn within_limit<R, E>(limit: Duration, reason: Reason, work: fn() -> R fails E) -> R {
+pub inline fn within_limit<R, E>(
+  limit: Duration,
+  reason: Reason,
+  work: fn() -> R fails E | Reason,
+) -> R {
   deadline = Clock.monotonic() + limit
   tasks.limit_waits(limit, work) catch e {
     if Clock.monotonic() >= deadline { fail reason }

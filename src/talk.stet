@@ -52,7 +52,8 @@ pub fn handle_connection(
 
 fn respond(edit connection: listener.Connection, folder: Path, request: Request) {
   match request {
-    :move(machine) => transfer.run(edit connection, folder, machine)
+    :move(machine) => transfer.run(edit connection, folder, machine, :move)
+    :resume(machine) => transfer.run(edit connection, folder, machine, :resume)
     :status(name) => {
       record = database.state().latest_record(name) else return connection.send("ERROR unknown\n")
       connection.send(outcome_line(record.attempt, record.outcome))

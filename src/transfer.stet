@@ -6,8 +6,8 @@ import tasks
 import server/listener { Connection, EndReason }
 import ./backlog { Backlog, is_increasing }
 import ./forecast { Forecast, PageTally, Round }
-import ./image { Image, Sealed }
-import ./machine { Machine }
+import ./image { Image, Remains, Sealed }
+import ./machine { Machine, Verb }
 import ./memory
 import ./moves { Attempt }
 import ./pages { all_match, Mismatch }
@@ -31,7 +31,7 @@ type Transfer {
   stale: List<Int>,
 }
 
-pub fn run(edit connection: Connection, folder: Path, machine: Machine) {
+pub fn run(edit connection: Connection, folder: Path, machine: Machine, verb: Verb) {
   // **Pausing.** The source is asked to pause at most once, and only if the planner said so.
   claim copy_in_pause.calls.size <= 1
   claim before copy_in_pause(_, _, predicted) {
@@ -48,15 +48,15 @@ pub fn run(edit connection: Connection, folder: Path, machine: Machine) {
   // That image is this move's, and all of the machine's pages match the list that the source sent.
   // The source's last word was COMMIT.
   claim before moves.take_over(sealed) {
-    any moves.begin(_, name) returned attempt { name == machine.name and attempt.id == sealed.id }
+    any moves.begin(_, begun, _) returned attempt { begun == machine and attempt.id == sealed.id }
       and is_ready(sealed, machine.page_count)
   }
 
   // **One ending.** A move is given up on or taken over, and never both. The source hears of a
   // takeover only once that's on record.
   claim abandon never called or moves.take_over never called
-  claim before moves.abandon(ended, _) {
-    any moves.begin(_, _) returned attempt { attempt.id == ended.id }
+  claim before moves.abandon(ended, _, _) {
+    any moves.begin(_, _, _) returned attempt { attempt.id == ended.id }
   }
 
   claim if succeeds { moves.abandon called or moves.take_over returned _ }
@@ -65,11 +65,12 @@ pub fn run(edit connection: Connection, folder: Path, machine: Machine) {
   }
 
   began = Clock.monotonic()  // The source may already be sending.
-  attempt = moves.begin(folder, machine.name)
+  attempt = moves.begin(folder, machine, verb)
   id = attempt.id
   connection.send("ACCEPTED {id.attempt}\n")
+  var remains: Remains? = none
   sealed = tasks.cancel_when(
-    () => copy_memory(edit connection, folder, id, machine, began),
+    () => copy_memory(edit connection, folder, id, machine, began, edit remains),
     () => moves.wait_for_ending(id),
   ) catch e {
     reason = match e {
@@ -82,7 +83,8 @@ pub fn run(edit connection: Connection, folder: Path, machine: Machine) {
       EndReason(ending) => reason_for(ending)
     }
 
-    return as_cleanup(() => abandon(edit connection, attempt, reason))
+    if verb is :move { remains = none }  // Its pages won't be kept, so they needn't be synced.
+    return as_cleanup(() => abandon(edit connection, attempt, reason, remains))
   }
 
   connection.send(outcome_line(id.attempt, moves.take_over(sealed)))
@@ -104,7 +106,7 @@ spec fn is_ready(sealed: Sealed, page_count: Int) -> Bool {
 
 // Only this connection could take the machine over, so the source needn't wait for the record. Nor
 // does the next attempt wait for a source that isn't reading.
-fn abandon(edit connection: Connection, attempt: Attempt, reason: Reason) {
+fn abandon(edit connection: Connection, attempt: Attempt, reason: Reason, remains: Remains?) {
   _ = tasks.all(
     () => {
       {
@@ -115,7 +117,7 @@ fn abandon(edit connection: Connection, attempt: Attempt, reason: Reason) {
     },
     () => {
       _ = tasks.sleep(0s)  // The source is told first, since its machine may be paused.
-      moves.abandon(attempt, reason)
+      moves.abandon(attempt, reason, remains)
     },
   )
 }
@@ -130,12 +132,14 @@ fn reason_for(ending: EndReason) -> Reason {
   }
 }
 
+// If it fails once there's an image, it leaves what remains of that in `remains`.
 fn copy_memory(
   edit connection: Connection,
   folder: Path,
   id: MoveId,
   machine: Machine,
   began: MonotonicTime,
+  edit remains: Remains?,
 ) -> Sealed {
   claim copy_in_pause.calls.size <= 1
   claim if succeeds { Image.put never failed and Image.sync never failed }
@@ -168,13 +172,18 @@ fn copy_memory(
     stale: every_page(machine),
   }
 
-  predicted = transfer.copy_until_pause_fits(edit connection)
-  connection.read_timeout = forever  // A source may be silent for as long as its downtime allows.
-  source.within_limit(
-    machine.downtime,
-    :overran(machine.downtime),
-    () => copy_in_pause(edit connection, edit transfer.image, predicted),
-  )
+  {
+    predicted = transfer.copy_until_pause_fits(edit connection)
+    connection.read_timeout = forever  // A source may be silent for as long as its downtime allows.
+    source.within_limit(
+      machine.downtime,
+      :overran(machine.downtime),
+      () => copy_in_pause(edit connection, edit transfer.image, predicted),
+    )
+  } catch e {
+    remains = (take transfer.image).into_remains()
+    fail e
+  }
 }
 
 fn every_page(machine: Machine) -> List<Int> {
