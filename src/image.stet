@@ -3,6 +3,7 @@
 import io
 import sha256
 import tasks
+import ./kept { Checked }
 import ./machine { Name, page_size }
 import ./pages { all_match, Mismatch, Pages, Stamp }
 import ./records { MoveId }
@@ -17,6 +18,7 @@ pub type Image {
   file: io.File,
   share: Share,
   pub readonly pages: Pages,
+  is_written: List<Bool>,  // which pages take up space, and so aren't part of the share
   unsynced_pages: Int = 0,
   has_failed_write: Bool = false,
 }
@@ -47,9 +49,25 @@ pub fn parse_file_name(file_name: Str) -> ImageFile? {
 }
 
 pub fn create(folder: Path, take share: Share) -> Image {
+  file = open_file(folder, share)
+  is_written = List.filled(share.page_count, false)
+  Image { id: share.id, file, pages: Pages(share.page_count), is_written, share }
+}
+
+// Makes an image of an earlier attempt's file, with the pages that passed the check.
+pub fn inherit(folder: Path, take share: Share, kept: ImageFile, take checked: Checked) -> Image {
+  // Opening it syncs the new name. The contents are left to the image's own handle, which has to be
+  // the one that hears of a failure.
+  io.rename(kept.path_in(folder), ImageFile { id: share.id }.path_in(folder), durable: false)
+  file = open_file(folder, share)
+  (pages, is_written) = checked.into_tables()
+  Image { id: share.id, file, pages, is_written, share }
+}
+
+fn open_file(folder: Path, share: Share) -> io.File {
   file = io.open_to_write(ImageFile { id: share.id }.path_in(folder))
   file.resize(share.page_count * page_size)
-  Image { id: share.id, file, pages: Pages(share.page_count), share }
+  file
 }
 
 // Stores a page, unless a newer version of it is already stored.
@@ -78,12 +96,16 @@ pub fn Image.put(edit self, number: Int, version: u64, contents: [u8]) {
 
   // **Disk space.** A page comes off the move's share once, when it's first written.
   claim if succeeds {
-    Share.use_page.calls.size == if (old @pages.held)[number] is none { 1 } else { 0 }
+    if Pages.accept returned true {
+      Share.use_page.calls.size == (if (old @is_written)[number] { 0 } else { 1 })
+        and @is_written == (old @is_written).with_item_at(number, true)
+    } else {
+      Share.use_page never called and @is_written == old @is_written
+    }
   }
 
-  is_new = @pages.held[number] is none
   if not @pages.accept(number, Stamp { version, digest: sha256.sha256(contents) }) { return }
-  if is_new { @share.use_page() }
+  if not replace(edit @is_written[number], true) { @share.use_page() }
   @file.write_at(number * page_size, contents) catch e {
     @has_failed_write = true
     fail e
@@ -125,7 +147,7 @@ pub fn Image.seal(self) -> Sealed {
 pub type Remains { file: io.File, has_failed_write: Bool, pub readonly has_pages: Bool }
 
 pub fn Image.into_remains(take self) -> Remains {
-  has_pages = @pages.held.any(stamp => stamp is not none)
+  has_pages = @is_written.has(true)
   Remains { file: take @file, has_failed_write: @has_failed_write, has_pages }
 }
 

@@ -1,7 +1,11 @@
 import system { FakeDisk }
+import ./kept
 import ./machine { PageCount }
+import ./priority
 
-with Fs, Disk, FileInfo, FileControl = FakeDisk.new(), space.Promises = space.new()
+with Fs, Disk, FileInfo, FileControl = FakeDisk.new(),
+  space.Promises = space.new(),
+  priority.Priority = priority.new()
 
 fn new_image(page_count: PageCount) -> Image {
   io.make_folders("images")
@@ -48,4 +52,22 @@ test "an image is sealed only if its contents match the final list" {
 test "a machine that won't fit on the disk is refused at once" {
   Fs.free_bytes = 10 * page_size
   expect new_image(11) fails io.Error { reason: :full, .. }
+}
+
+test "an inherited image has the pages that matched, and its share has only those of zeros" {
+  io.make_folders("images")
+  file = ImageFile { id: MoveId { name: "web", attempt: 1 }, extension: :kept }
+  io.save(file.path_in("images"), concat([page_of('a'), page_of('b'), page_of(0)]))
+  checked = kept.check(file.path_in("images"), [stamp_of(5, 'a'), stamp_of(0, 'c'), stamp_of(0, 0)])
+  share = space.reserve("images", MoveId { name: "web", attempt: 2 }, 3, written: 2)
+  var image = inherit("images", share, file, checked)
+
+  image.put(0, 4, page_of('x'))
+  image.put(1, 0, page_of('c'))
+  expect space.Promises.promise(1, page_size) is none
+  for version in 1..3 { image.put(2, u64(version), page_of('d')) }
+  expect space.Promises.promise(1, page_size) is not none
+
+  expect io.list_names("images") == ["web.2.img"]
+  expect io.read("images/web.2.img") == concat([page_of('a'), page_of('c'), page_of('d')])
 }

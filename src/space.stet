@@ -19,7 +19,7 @@ pub unique type Share { pub readonly id: MoveId, pub readonly page_count: PageCo
   cleanup Promises.release(number)
 
 // Returns the promise's number, if the move fits. `free_bytes` is none if the disk doesn't say.
-pub fn Ledger.promise(edit self, page_count: PageCount, free_bytes: Int?) -> Int? {
+pub fn Ledger.promise(edit self, page_count: PageTally, free_bytes: Int?) -> Int? {
   spec promised = (old @unwritten).values().sum()
 
   // **Disk space.** A move is let in exactly when it fits beside what the others have yet to write.
@@ -49,11 +49,13 @@ pub fn Ledger.note_write(edit self, number: Int) {
 
 pub fn Ledger.release(edit self, number: Int) { _ = @unwritten.swap_remove(number) }
 
-pub fn reserve(folder: Path, id: MoveId, page_count: PageCount) -> Share {
+// `written` is how many of the pages already take up space.
+pub fn reserve(folder: Path, id: MoveId, page_count: PageCount, written: Size = 0) -> Share {
+  require written <= page_count
   claim if succeeds {
     any Promises.promise(pages, free_bytes) returned some(number) {
       number == result.number
-        and pages == page_count
+        and pages == page_count - written
         and any Disk.free_space(_) returned answer {
           if answer is :ok(free) { free_bytes == free }
         }
@@ -64,7 +66,7 @@ pub fn reserve(folder: Path, id: MoveId, page_count: PageCount) -> Share {
 
   // Nothing may wait between these two, or another move could write meanwhile.
   free_bytes = if Disk.free_space(opened.handle) is :ok(free) { some(free) } else { none }
-  number = Promises.promise(page_count, free_bytes) else fail io.error(folder, :full)
+  number = Promises.promise(page_count - written, free_bytes) else fail io.error(folder, :full)
   Share { id, page_count, number }
 }
 
