@@ -41,13 +41,23 @@ pub type FakeSource {
   pub readonly name: Text,
   pub readonly versions: List<Int>,
   changed: Set<Int> = Set(),
+  counted_from: List<Int>,  // each page's version when the source last restarted
 }
 
 pub fn FakeSource.new(name: Str, page_count: Size) -> FakeSource {
-  FakeSource { name, versions: List.filled(page_count, 0) }
+  versions = List.filled(page_count, 0)
+  FakeSource { name, versions, counted_from: versions }
 }
 
 pub fn FakeSource.send(self, bytes: [u8]) -> Text { send(@name, bytes) }
+
+// The source restarts, and calls what each page now holds its version 0.
+pub fn FakeSource.restart(edit self) {
+  @counted_from = @versions
+  @changed.clear()
+}
+
+fn FakeSource.version_of(self, number: Int) -> Int { @versions[number] - @counted_from[number] }
 
 pub fn FakeSource.begin(self, downtime: Duration, verb: Str = "MOVE") -> Text {
   open(@name, "{verb} {@name} {@versions.size} {downtime.ms()}")
@@ -62,12 +72,14 @@ pub fn FakeSource.write(edit self, numbers: [Int]) {
 }
 
 pub fn FakeSource.pages(self, numbers: [Int]) -> List<u8> {
-  numbers.flat_map(number => page_message(number, @versions[number]))
+  numbers.flat_map(number => {
+    concat(["PAGE {number} {@version_of(number)}\n", contents(number, @versions[number])])
+  })
 }
 
 pub fn FakeSource.take_changes(edit self) -> Text {
   changed = replace(edit @changed, Set())
-  lines = changed.map(number => "{number} {@versions[number]}\n")
+  lines = changed.map(number => "{number} {@version_of(number)}\n")
   "CHANGED {lines.size}\n{lines.join("")}"
 }
 
@@ -84,10 +96,15 @@ pub fn FakeSource.run_round(edit self, request: Str, writes: [Int]) -> Text {
   @report()
 }
 
-pub fn FakeSource.final_list(self) -> List<u8> {
-  var message = copy "FINAL\n".bytes
+pub fn FakeSource.final_list(self) -> List<u8> { @list_after("FINAL\n") }
+
+// Answers a LIST.
+pub fn FakeSource.list(self) -> List<u8> { @list_after("LISTED\n") }
+
+fn FakeSource.list_after(self, line: Str) -> List<u8> {
+  var message = copy line.bytes
   for number, version in @versions {
-    message.put_be64(u64(version))
+    message.put_be64(u64(@version_of(number)))
     message.extend(sha256.sha256(contents(number, version)))
   }
 

@@ -47,9 +47,15 @@ pub type Forecast {
   pub readonly has_waited: Bool,
 } where pace.pages >= 1
 
-// The first round copies every page. `empty_sync` is how long it took to sync the empty image.
+// The final list's size, in pages.
+pub fn list_pages_of(page_count: PageCount) -> PageTally {
+  (page_count * final_entry_size).ceil_div(page_size)
+}
+
+// The first round gives the speed, so it has to be as large as the final list. `empty_sync` is how
+// long it took to sync the image before that.
 pub fn Forecast.new(page_count: PageCount, empty_sync: Elapsed, first: Round) -> Forecast {
-  require first.pages >= page_count
+  require first.pages >= list_pages_of(page_count)
   claim result.has_waited == (first.start_waited or first.copy_waited or first.report_waited)
 
   Forecast {
@@ -98,8 +104,7 @@ fn Forecast.is_clearly_slower(self, round: Round) -> Bool {
     and i128(sending.micros()) * @pace.pages > 2 * i128(round.pages) * @pace.copy_time.micros()
 }
 
-// The final list's size, in pages.
-fn Forecast.list_pages(self) -> Int { (@page_count * final_entry_size).ceil_div(page_size) }
+fn Forecast.list_pages(self) -> Int { list_pages_of(@page_count) }
 
 // The fewest pages that the next round should copy. A round that waited, was small or stalled may
 // have made the source look slower than it is, and only one that's large enough can correct that.

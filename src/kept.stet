@@ -8,6 +8,7 @@ import ./pages { Pages, Stamp }
 import ./priority
 import ./reasons { Reason }
 
+const pages_in_read = 64
 const zeros: [u8; page_size] = [0; page_size]
 
 pub type Checked {
@@ -21,14 +22,17 @@ pub type Checked {
 }
 
 pub fn check(path: Path, list: [Stamp]) -> Checked {
+  var wait = priority.wait_for_pauses()  // Making a large machine's tables holds up the core.
   file = io.open(path)
   var pages = Pages(PageCount(list.size)), is_written = List.filled(list.size, false)
-  var wait = 0s, contents = zeros
-  for number, stamp in list {
+  var buffer = List.filled(pages_in_read * page_size, u8(0))
+  for first in 0..list.size by pages_in_read {
     // A crash may have cut the file short.
-    if file.read_at(number * page_size, edit contents) == page_size {
+    whole_pages = file.read_at(first * page_size, edit buffer) / page_size
+    for number in first..min(first + whole_pages, list.size) {
+      contents = buffer[(number - first) * page_size..][..page_size]
       is_written[number] = contents != zeros
-      if sha256.sha256(contents) == stamp.digest { _ = pages.accept(number, stamp) }
+      if sha256.sha256(contents) == list[number].digest { _ = pages.accept(number, list[number]) }
     }
 
     wait = max(wait, priority.wait_for_pauses())

@@ -6,7 +6,7 @@ import server/scenarios {
   send_sigterm, set_disk_fault, start, start_command, stored_rows, wait, write_bytes, write_file,
 }
 import ./fake_source { ask, FakeSource, open, page_message, requested_pages, send, token }
-import ./steady_source { Neighbors, predicted_pause, SteadySource }
+import ./steady_source { Neighbors, predicted_pause, resume, SteadySource }
 
 with scenarios
 
@@ -1572,5 +1572,161 @@ test "kept pages whose attempt the records have lost are protected like an image
     restore(Backup {})
     expect_refusal_to_start(["web.1.kept"])
     expect image_files() == ["web.1.kept"]
+  })
+}
+
+// ## Resuming
+
+// Begins this attempt, which has to get LIST. Returns the server's reply to the list.
+fn relist(source: FakeSource, attempt: Int, downtime: Duration = 1s) -> Text {
+  expect source.begin(downtime, "RESUME") == "ACCEPTED {attempt}\nLIST\n"
+  source.send(source.list())
+}
+
+// Answers a SEND and all that follows, with no more changes.
+fn expect_takeover(edit source: FakeSource, request: Str, attempt: Int) {
+  var reply = copy request
+  while reply.starts_with("SEND ") { reply = source.run_round(reply, []) }
+  expect reply.starts_with("PAUSE ") and source.finish() == "TAKEN_OVER {attempt}\n"
+  expect_only_image(source, attempt)
+}
+
+fn expect_only_image(source: FakeSource, attempt: Int) {
+  expect image_files() == ["web.{attempt}.img"]
+  expect read_file_bytes("data/images/web.{attempt}.img") == source.memory()
+}
+
+test "a resumed move sends only the pages that are missing or have changed" {
+  with_server(() => {
+    var source = partly_sent(1_024, 900)
+    hang_up("web")
+    expect ask("STATUS web") == interrupted
+    source.write(first_pages(20))
+    request = relist(source, 2)
+    expect request == "SEND 1 0 2\n0 20\n900 124\n"
+    expect_takeover(edit source, request, 2)
+  })
+}
+
+fn is_list_sized_first_round(request: Str) -> Bool {
+  request.starts_with("SEND 1 0 ") and 10 <= requested_pages(request).size <= 20
+}
+
+test "each attempt is measured afresh, on a round as large as the final list" {
+  sim.set_max_delay(0s)
+  with_server(() => {
+    machine = FakeSource("web", 1_024)
+    var first = resume(machine, 1, 300ms)
+    expect first.run_round([]).starts_with("PAUSE ")
+    wait(1s)
+    expect ask("STATUS web").starts_with("ABANDONED 1 overran ")
+
+    var second = resume(machine, 2, 300ms)
+    second.page_time = 40ms
+    second.answer()
+    expect is_list_sized_first_round(second.heard)
+    while second.heard.starts_with("SEND ") { _ = second.run_round([]) }
+    expect second.heard.starts_with("ABANDONED 2 downtime_too_short ")
+    wait(1s)
+
+    var third = resume(machine, 3, 300ms)
+    third.answer()
+    expect is_list_sized_first_round(third.heard)
+    expect third.run_to_end() == "TAKEN_OVER 3\n"
+    expect_only_image(machine, 3)
+  })
+}
+
+test "after a crash, a kept page that was damaged on disk is sent again" {
+  with_server(() => {
+    var source = partly_sent(1_024, 1_024)
+    expect source.send("SENT\n") == "REPORT\n"
+    kill()
+    close("web")
+    var bytes = image_of("web") else panic("the crash left the image")
+    bytes[7 * 4_096 + 100] ^= 1
+    write_file("data/images/web.1.img", bytes)
+    source.write(first_pages(120)[100..])
+    start([])
+    expect ask("STATUS web").starts_with("ABANDONED 1 restarted ")
+    request = relist(source, 2)
+    expect request == "SEND 1 0 2\n7 1\n100 20\n"
+    expect_takeover(edit source, request, 2)
+  })
+}
+
+test "a source that restarts may count its versions afresh" {
+  with_server(() => {
+    var source = FakeSource("web", 1_024)
+    for _ in 0..9 { source.write(first_pages(1_024)) }
+    _ = source.begin(1s, "RESUME")
+    send_every_page(source)
+    hang_up("web")
+    source.write(first_pages(20))
+    source.restart()
+    request = relist(source, 2)
+    expect request == "SEND 1 0 1\n0 20\n"
+    expect source.run_round(request, []).starts_with("PAUSE ")
+    expect source.send(source.final_list()) == "FINISH 0\n"
+    expect source.send("COMMIT\n") == "TAKEN_OVER 2\n"
+    expect_only_image(source, 2)
+  })
+}
+
+test "a move can be resumed straight after a SETTLE, while its old connection is still sending" {
+  with_server(() => {
+    var source = FakeSource("web", 1_024)
+    _ = open("old", "RESUME web 1024 1000")
+    _ = write_bytes("old", source.pages(first_pages(1_024)), 100ms)
+    source.write(first_pages(20))
+    _ = tasks.all(
+      () => {
+        wait(250ms)
+        expect ask("SETTLE web 1").starts_with("ABANDONED 1 canceled ")
+        expect source.begin(1s, "RESUME") == "ACCEPTED 2\nLIST\n"
+        send_unanswered(source.list()[..20_000])
+        hang_up("web")
+        request = relist(source, 3)
+        expect request == "SEND 1 0 1\n0 20\n"
+        expect_takeover(edit source, request, 3)
+      },
+      () => {
+        while not write_bytes("old", page_message(0, 0), 100ms).is_closed() {}
+      },
+    )
+  })
+}
+
+test "kept pages for a machine of another size refuse a RESUME, and nothing changes" {
+  with_server(() => {
+    source = partly_sent(1_024, 900)
+    hang_up("web")
+    expect ask("RESUME web {each(1_023, 2_048)} 1000") == "ERROR wrong_size\n"
+    expect ask("STATUS web") == interrupted
+    expect relist(source, 2) == "SEND 1 0 1\n900 124\n"
+  })
+}
+
+test "kept pages take no promise of disk, aren't counted twice, and outlast a refusal" {
+  set_time_limit(240s)
+  with_server(() => {
+    leave_room_for(100_000)
+    machine = FakeSource("web", 60_000)
+    var first = resume(machine, 1, 5s)
+    for numbers in first_pages(50_000).chunks(100) { first.send(machine.pages(numbers)) }
+    _ = take first
+    wait(1s)
+
+    expect first_lines("b", "MOVE b 45000 5000") == "ACCEPTED 1\nSEND 1 0 1"
+    var second = resume(machine, 2, 5s)
+    second.answer()
+    expect second.heard == "ABANDONED 2 {no_room}\n"
+    _ = ask("SETTLE b 1")
+    expect write_bytes("b", "", 1s).is_closed()
+
+    var third = resume(machine, 3, 5s)
+    third.answer()
+    expect third.heard == "SEND 1 0 1\n50000 10000\n"
+    expect third.run_to_end() == "TAKEN_OVER 3\n"
   })
 }

@@ -11,8 +11,12 @@ import ./records { Conflict, database, MoveId, Outcome, State }
 import ./turns { Turn }
 
 // However its connection ends, even by a panic, a move doesn't stay under way.
-pub unique type Attempt { folder: Path, pub readonly id: MoveId, turn: Turn }
-  cleanup release(folder, id)
+pub unique type Attempt {
+  pub readonly folder: Path,
+  pub readonly id: MoveId,
+  pub readonly inherited: ImageFile?,  // the kept pages that it resumes from
+  turn: Turn,
+} cleanup release(folder, id)
 
 pub fn begin(folder: Path, machine: Machine, verb: Verb) -> Attempt {
   // **Unknown images.** No attempt can take the number of an image that's already there.
@@ -27,9 +31,15 @@ pub fn begin(folder: Path, machine: Machine, verb: Verb) -> Attempt {
   turn = wait_for_turn(folder, name)
   kept = kept_files(list_images(folder, name), name)
   resumed_size = if verb is :resume { some(machine.page_count) } else { none }
-  id = database.change(rules.no_caller(), (state, _) => state.begin(name, resumed_size))
-  attempt = Attempt { folder, id, turn }
-  for file in kept { remove_image(folder, file) }
+  usable = kept.filter(file => verb is :resume and database.state().keeps(file.id))
+  inherited = usable.max_by(file => file.id.attempt)
+  since = inherited?.id.attempt
+  id = database.change(rules.no_caller(), (state, _) => state.begin(name, resumed_size, since))
+  attempt = Attempt { folder, id, inherited, turn }
+  for file in kept {
+    if file != inherited { remove_image(folder, file) }
+  }
+
   attempt
 }
 
@@ -125,7 +135,8 @@ pub fn abandon(attempt: Attempt, reason: Reason, remains: Remains?) {
   claim before remove_image(_, removed) { removed.id == attempt.id }
 
   file = ImageFile { id: attempt.id }
-  if remains is some(left) and not (left.save() and left.has_pages) {
+  is_empty = remains?.has_pages == false and attempt.inherited is none
+  if remains?.save() == false or is_empty {
     remove_image(attempt.folder, file)
   } else {
     put_away(attempt.folder, file)

@@ -1,10 +1,10 @@
 // Decides after each round whether to pause, go on or give up.
-import ./forecast { Forecast, PageTally }
+import ./forecast { Forecast, PageTally, Round }
 import ./machine { Downtime, Machine }
 import ./reasons { Reason, Shortfall }
 
-// A pass is a series of rounds whose first copies every page. A move gets another only if it would
-// otherwise be given up on after waiting for other machines' pauses.
+// A pass is a series of rounds whose first copies every page, or those that a resumed move lacks. A
+// move gets another only if it would otherwise be given up on after waiting for others' pauses.
 const max_passes = 3
 const max_rounds_in_pass = 50
 
@@ -52,6 +52,12 @@ pub type Planner {
 
 pub fn Planner.new(machine: Machine) -> Planner {
   Planner { downtime: machine.downtime, remaining: machine.page_count }
+}
+
+// Has the first round judged by the pages that were missing before it, and not by the whole
+// machine, unless its report is mostly of what changed while the kept pages were checked.
+pub fn Planner.note_first_round(edit self, round: Round, missing: PageTally) {
+  if round.copy_time * 2 >= round.interval { @remaining = missing }
 }
 
 // The last pass waits for nobody, or a stream of pauses could keep a move from ever ending.

@@ -30,9 +30,15 @@ fn parse_machine(name: Str, pages: Str, downtime_ms: Str) -> Machine? {
   }
 }
 
-// What a source may send during a move. A page's contents follow its line, and so does the final
-// list.
-pub type Message = page(number: Size, version: u64) | sent | changed(count: Size) | final | commit
+// What a source may send during a move. A page's contents follow its line, and so do the
+// lists.
+pub type Message =
+  | listed
+  | page(number: Size, version: u64)
+  | sent
+  | changed(count: Size)
+  | final
+  | commit
 
 pub spec fn is_commit(line: [u8]) -> Bool { line.word_list() == ["COMMIT".bytes] }
 
@@ -40,6 +46,7 @@ pub fn parse_message(line: [u8]) -> Message? {
   claim if result is some(:commit) { is_commit(line) }
 
   match (try line.utf8()).words().list() {
+    ["LISTED"] => :listed
     ["PAGE", number, version] => :page(try parse_size(number), try version.to_u64())
     ["SENT"] => :sent
     ["CHANGED", count] => :changed(try parse_size(count))

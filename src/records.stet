@@ -48,7 +48,7 @@ fn may_follow(earlier: Record?, later: Record?) -> Bool {
 }
 
 // Why a request is refused.
-pub type Conflict = already_moving | already_here | try_later
+pub type Conflict = already_moving | already_here | wrong_size | try_later
 
 // Fails unless the machine has no record, or its latest attempt was abandoned.
 pub fn State.check_is_away(self, name: Name) fails Conflict {
@@ -60,12 +60,21 @@ pub fn State.check_is_away(self, name: Name) fails Conflict {
   }
 }
 
-// Starts a machine's next attempt. For a RESUME, pass the machine's size.
-pub fn State.begin(edit self, name: Name, resumed_size: PageCount? = none) -> MoveId
-    fails Conflict {
+// Starts a machine's next attempt. For a RESUME, pass the machine's size, and the attempt whose
+// pages it inherits if there is one.
+pub fn State.begin(
+  edit self,
+  name: Name,
+  resumed_size: PageCount? = none,
+  inherited: Int? = none,
+) -> MoveId fails Conflict {
   @check_is_away(name)
+  if inherited is not none and @latest.get(name)?.keeping?.page_count != resumed_size {
+    fail Conflict.wrong_size
+  }
+
   attempt = (@latest.get(name)?.attempt else 0) + 1
-  keeping = resumed_size.map(page_count => Keeping { since: attempt, page_count })
+  keeping = resumed_size.map(page_count => Keeping { since: inherited else attempt, page_count })
   @latest.put(name, Record { attempt, outcome: :moving, keeping })
   MoveId { name, attempt }
 }

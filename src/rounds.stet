@@ -45,7 +45,10 @@ fn Transfer.copy_until_pause_fits(edit self, edit connection: Connection) -> Dur
   claim before Transfer.run_round(_, _, _, _) { Transfer.run_round.calls.size < 150 }
 
   empty_sync = @sync()
-  var forecast = Forecast(@machine.page_count, empty_sync, @run_round(edit connection))
+  missing = @stale.size
+  first = @run_round(edit connection, min_pages: list_pages_of(@machine.page_count))
+  @planner.note_first_round(first, missing)
+  var forecast = Forecast(@machine.page_count, empty_sync, first)
   loop {
     invariant if has_waited_in_pass(@planner.pass) { forecast.has_waited }
     invariant every Transfer.run_round(then, _, _, _) returned _ {

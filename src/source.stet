@@ -174,9 +174,11 @@ pub fn receive_report(
   claim if succeeds { backlog.remembers(old backlog) }
 
   backlog.begin_report()
-  limit = step_limit * (1 + count / report_lines_in_step)
+  limit = report_limit(count)
   within_limit(limit, :silent, () => read_changes(edit connection, edit backlog, count, page_count))
 }
+
+fn report_limit(lines: PageTally) -> Duration { step_limit * (1 + lines / report_lines_in_step) }
 
 pub spec fn has_every_change(backlog: Backlog) -> Bool {
   every protocol.parse_change(_) returned change {
@@ -206,6 +208,37 @@ fn read_changes(
     if number >= page_count { fail Reason.protocol("There is no page {number}.") }
     backlog.note_change(number, version)
   }
+}
+
+// `wait` is the longest that reading it waited for another machine's pause.
+pub data Listed { list: List<Stamp>, wait: Duration }
+
+// Asks for every page's version and digest. The whole list is read before any page is checked, so
+// that the source isn't kept waiting with half of it sent.
+pub fn ask_for_list(edit connection: Connection, page_count: PageCount) -> Listed {
+  connection.send("LIST\n")
+  connection.mark_idle()
+  some(:listed) = within_limit(step_limit, :silent, () => read_message(edit connection))
+    else fail Reason.protocol("Expected LISTED.")
+
+  var list = List<Stamp>(), wait = 0s, time_left = report_limit(page_count)
+  list.reserve(page_count)
+  while list.size < page_count {
+    if connection.buffered_size() >= final_entry_size {
+      list.push(protocol.parse_final_entry(connection.buffered()[..final_entry_size]))
+      connection.skip(final_entry_size)
+      continue
+    }
+
+    // It's as large as a final list, so it could take the link from a paused machine.
+    wait = max(wait, priority.wait_for_pauses())
+    began = Clock.monotonic()
+    within_limit(time_left, :silent, () => connection.fill_buffer())
+    time_left -= Clock.monotonic() - began
+  }
+
+  connection.mark_idle()  // A shutdown doesn't wait for the check.
+  Listed { list, wait }
 }
 
 pub fn receive_final_list(edit connection: Connection, edit image: Image) {

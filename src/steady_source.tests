@@ -33,7 +33,20 @@ pub fn SteadySource.new(
   source
 }
 
-fn SteadySource.send(edit self, bytes: [u8]) {
+// Begins this attempt with RESUME, and waits for what follows its ACCEPTED.
+pub fn resume(take machine: FakeSource, attempt: Int, downtime: Duration) -> SteadySource {
+  socket = net.connect("127.0.0.1", 8090)
+  server = listener.wrap_outgoing(socket.id(), 2m)
+  request = "RESUME {machine.name} {machine.versions.size} {downtime.ms()}"
+  var source = SteadySource { machine, socket, server, page_time: 0s }
+  source.send("AUTH {token}\n{request}\n")
+  source.listen()
+  expect source.heard == "ACCEPTED {attempt}\n"
+  source.listen()
+  source
+}
+
+pub fn SteadySource.send(edit self, bytes: [u8]) {
   @server.send(bytes)
   @server.flush()
 }
@@ -89,6 +102,7 @@ pub fn SteadySource.report_and_send_ahead(edit self) {
 pub fn SteadySource.answer(edit self) {
   _ = tasks.sleep(@delay)
   match @heard.trim().cut(' ').0 {
+    "LIST" => @send(@machine.list())
     "SEND" => @send_pages(requested_pages(@heard), "SENT\n")
     "REPORT" => @report_without_listening()
     "PAUSE" => @send(@machine.final_list())

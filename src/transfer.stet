@@ -5,9 +5,10 @@ import io
 import tasks
 import server/listener { Connection, EndReason }
 import ./backlog { Backlog, is_increasing }
-import ./forecast { Forecast, PageTally, Round }
-import ./image { Image, Remains, Sealed }
-import ./machine { Machine, Verb }
+import ./forecast { Forecast, list_pages_of, PageTally, Round }
+import ./image { Image, ImageFile, Remains, Sealed }
+import ./kept
+import ./machine { Machine, PageCount, Verb }
 import ./memory
 import ./moves { Attempt }
 import ./pages { all_match, Mismatch }
@@ -70,7 +71,7 @@ pub fn run(edit connection: Connection, folder: Path, machine: Machine, verb: Ve
   connection.send("ACCEPTED {id.attempt}\n")
   var remains: Remains? = none
   sealed = tasks.cancel_when(
-    () => copy_memory(edit connection, folder, id, machine, began, edit remains),
+    () => copy_memory(edit connection, attempt, machine, began, edit remains),
     () => moves.wait_for_ending(id),
   ) catch e {
     reason = match e {
@@ -135,15 +136,16 @@ fn reason_for(ending: EndReason) -> Reason {
 // If it fails once there's an image, it leaves what remains of that in `remains`.
 fn copy_memory(
   edit connection: Connection,
-  folder: Path,
-  id: MoveId,
+  attempt: Attempt,
   machine: Machine,
   began: MonotonicTime,
   edit remains: Remains?,
 ) -> Sealed {
   claim copy_in_pause.calls.size <= 1
   claim if succeeds { Image.put never failed and Image.sync never failed }
-  claim if succeeds { result.id == id and is_ready(result, machine.page_count) }
+  claim if succeeds {
+    result.id == attempt.id and is_ready(result, machine.page_count)
+  }
 
   // **Waiting.** A move that waited, even before its first round, isn't given up on in its first
   // pass.
@@ -159,17 +161,22 @@ fn copy_memory(
   claim never uses priority.Priority except [priority.wait_for_pauses, priority.reserve]
 
   _room = memory.reserve(machine.page_count)
-  share = space.reserve(folder, id, machine.page_count)
-  last_wait = priority.wait_for_pauses()  // Making a large machine's tables holds up the core.
+  (first_image, last_wait) = match attempt.inherited {
+    none => new_image(attempt, machine.page_count)
+    some(file) => resumed_image(edit connection, attempt, file, machine.page_count)
+  }
+
+  backlog = Backlog(machine.page_count)
+  stale = backlog.stale_pages(first_image.pages.held)
   var transfer = Transfer {
-    id,
+    id: attempt.id,
     machine,
-    image: image.create(folder, share),
-    backlog: Backlog(machine.page_count),
+    image: first_image,
+    backlog,
     planner: Planner(machine),
     last_report: began,
     last_wait,
-    stale: every_page(machine),
+    stale,
   }
 
   {
@@ -184,6 +191,29 @@ fn copy_memory(
     remains = (take transfer.image).into_remains()
     fail e
   }
+}
+
+// Also returns how long it waited for others' pauses.
+fn new_image(attempt: Attempt, page_count: PageCount) -> (Image, Duration) {
+  share = space.reserve(attempt.folder, attempt.id, page_count)
+  wait = priority.wait_for_pauses()  // Making a large machine's tables holds up the core.
+  (image.create(attempt.folder, share), wait)
+}
+
+// Also returns its longest wait for another's pause. The kept pages are only read until the move
+// has its share of the disk.
+fn resumed_image(
+  edit connection: Connection,
+  attempt: Attempt,
+  file: ImageFile,
+  page_count: PageCount,
+) -> (Image, Duration) {
+  listed = source.ask_for_list(edit connection, page_count)
+  checked = kept.check(file.path_in(attempt.folder), listed.list)
+  written = checked.is_written.count(it => it)
+  share = space.reserve(attempt.folder, attempt.id, page_count, written)
+  wait = max(listed.wait, checked.wait)
+  (image.inherit(attempt.folder, share, file, checked), wait)
 }
 
 fn every_page(machine: Machine) -> List<Int> {
