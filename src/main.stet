@@ -40,6 +40,7 @@ claim never uses io.remove except [
 
 claim never uses moves.remove_image except [
   moves.begin,
+  moves.discard,
   moves.abandon,
   moves.release,
   moves.recover,

@@ -69,7 +69,7 @@ test "a restart abandons the moves that were under way" {
 test "a client without a token can't do anything" {
   with_server(() => {
     expect open("source", "MOVE web 4 300") == "ACCEPTED 1\nSEND 1 0 1\n0 4\n"
-    request = each("MOVE db 4 300", "STATUS web", "SETTLE web 1")
+    request = each("MOVE db 4 300", "RESUME db 4 300", "STATUS web", "SETTLE web 1", "DISCARD db")
     expect send("guesser", "AUTH wrong\n{request}\n") == "ERROR denied\n"
     expect send("skipper", "{request}\n") == "ERROR bad_request\n"
     expect ask("STATUS web") == "MOVING 1\n" and ask("STATUS db") == "ERROR unknown\n"
@@ -1586,7 +1586,7 @@ fn relist(source: FakeSource, attempt: Int, downtime: Duration = 1s) -> Text {
 // Answers a SEND and all that follows, with no more changes.
 fn expect_takeover(edit source: FakeSource, request: Str, attempt: Int) {
   var reply = copy request
-  while reply.starts_with("SEND ") { reply = source.run_round(reply, []) }
+  while reply.contains("SEND ") { reply = source.run_round(reply, []) }
   expect reply.starts_with("PAUSE ") and source.finish() == "TAKEN_OVER {attempt}\n"
   expect_only_image(source, attempt)
 }
@@ -1728,5 +1728,95 @@ test "kept pages take no promise of disk, aren't counted twice, and outlast a re
     third.answer()
     expect third.heard == "SEND 1 0 1\n50000 10000\n"
     expect third.run_to_end() == "TAKEN_OVER 3\n"
+  })
+}
+
+// ## Discarding
+
+test "a DISCARD deletes the kept pages, and nothing else" {
+  with_server(() => {
+    _ = partly_sent(1_024, 900)
+    hang_up("web")
+    expect ask("RESUME web 2048 1000") == "ERROR wrong_size\n"
+    for _ in 0..2 {
+      expect ask("DISCARD web") == "DISCARDED\n" and image_files() == []
+    }
+
+    expect ask("STATUS web") == interrupted and ask("SETTLE web 1") == interrupted
+
+    var source = FakeSource("web", 2_048)
+    request = source.begin(1s, "RESUME")
+    expect request == "ACCEPTED 2\nSEND 1 0 1\n0 2048\n"
+    expect ask("DISCARD web") == "ERROR already_moving\n"
+    expect_takeover(edit source, request, 2)
+    expect ask("DISCARD web") == "ERROR already_here\n"
+    expect_only_image(source, 2)
+    expect ask("DISCARD nobody") == "ERROR unknown\n"
+  })
+}
+
+test "a DISCARD works on a full disk, lasts, and spares a name that begins with its own" {
+  with_server(() => {
+    _ = partly_sent(3, 3)
+    twin = FakeSource("web_2", 3)
+    _ = twin.begin(1s, "RESUME")
+    send_every_page(twin)
+    for connection in ["web", "web_2"] { hang_up(connection) }
+    set_disk_fault(:full, optional: true)
+    expect ask("DISCARD web") == "DISCARDED\n"
+    power_loss()
+    set_disk_fault(:ok)
+    start([])
+    expect image_files() == [] and read_file_bytes("data/images/web_2.1.kept") == twin.memory()
+  })
+}
+
+test "a DISCARD or a MOVE straight after a SETTLE deletes the pages that were still being kept" {
+  with_server(() => {
+    bring_to(:syncing, "RESUME")
+    expect ask("SETTLE web 1").starts_with("ABANDONED 1 canceled ")
+    (request, reply) = each(("DISCARD web", "DISCARDED\n"), ("MOVE web 1 1000", "ACCEPTED 2\n"))
+    expect ask(request).starts_with(reply)
+    wait(15s)
+    expect image_files() == []
+  })
+}
+
+test "beside an unknown image, kept pages are neither resumed nor deleted" {
+  with_server(() => {
+    _ = partly_sent(3, 3)
+    hang_up("web")
+    for name in ["web.2.img", "db.1.img"] { write_file("data/images/{name}", "a machine") }
+    request = each("DISCARD web", "DISCARD db", "RESUME web 3 1000", "MOVE web 3 1000")
+    expect ask(request) == "ERROR already_here\n"
+    expect image_files() == ["web.1.kept", "web.2.img"] and ask("STATUS web") == interrupted
+  })
+}
+
+test "a DISCARD that races two RESUMEs never takes pages from the one that's accepted" {
+  with_server(() => {
+    var source = partly_sent(3, 2)
+    close("web")
+    _ = ask("SETTLE web 1")
+    requests = ["DISCARD web", "RESUME web 3 5000", "RESUME web 3 5000"]
+    replies = simulate(only: [], () => tasks.map_index(3, i => {
+      wait(sim.one_of([0ms, 4ms, 20ms]))
+      open("{i}", requests[i])
+    }))
+
+    winner = if replies[1].starts_with("ACCEPTED") { 1 } else { 2 }
+    expect replies[3 - winner] == "ERROR already_moving\n"
+    if replies[0] == "DISCARDED\n" {
+      expect replies[winner] == "ACCEPTED 2\nSEND 1 0 1\n0 3\n"
+    } else {
+      expect replies[0] == "ERROR already_moving\n" and replies[winner] == "ACCEPTED 2\nLIST\n"
+      expect send("{winner}", source.list()) == "SEND 1 0 1\n2 1\n"
+    }
+
+    pages = source.pages(if replies[0] == "DISCARDED\n" { first_pages(3) } else { [2] })
+    expect send("{winner}", concat([pages, "SENT\n"])) == "REPORT\n"
+    expect send("{winner}", source.take_changes()).starts_with("PAUSE ")
+    expect send("{winner}", concat([source.final_list(), "COMMIT\n"])).ends_with("TAKEN_OVER 2\n")
+    expect_only_image(source, 2)
   })
 }

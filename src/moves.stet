@@ -37,10 +37,22 @@ pub fn begin(folder: Path, machine: Machine, verb: Verb) -> Attempt {
   id = database.change(rules.no_caller(), (state, _) => state.begin(name, resumed_size, since))
   attempt = Attempt { folder, id, inherited, turn }
   for file in kept {
-    if file != inherited { remove_image(folder, file) }
+    if file != inherited { _ = remove_image(folder, file) }
   }
 
   attempt
+}
+
+// Deletes a machine's kept pages. It changes no record, so it works on a full disk.
+pub fn discard(folder: Path, name: Name) {
+  _turn = wait_for_turn(folder, name)
+  kept = kept_files(list_images(folder, name), name)
+  if database.state().latest_record(name) is none { fail Conflict.unknown }
+  for file in kept {
+    if not remove_image(folder, file) { fail Conflict.try_later }
+  }
+
+  if kept.is_empty() { io.sync(folder) }  // An earlier try may have failed just before its sync.
 }
 
 // An attempt that has been settled keeps its turn until its connection has dealt with its image.
@@ -137,7 +149,7 @@ pub fn abandon(attempt: Attempt, reason: Reason, remains: Remains?) {
   file = ImageFile { id: attempt.id }
   is_empty = remains?.has_pages == false and attempt.inherited is none
   if remains?.save() == false or is_empty {
-    remove_image(attempt.folder, file)
+    _ = remove_image(attempt.folder, file)
   } else {
     put_away(attempt.folder, file)
   }
@@ -224,17 +236,23 @@ fn end(id: MoveId, change: pure fn(edit State) -> Outcome? uses nothing) -> Outc
 
 // Keeps or removes the file of an attempt that won't be taken over.
 fn put_away(folder: Path, file: ImageFile) {
-  if not database.state().keeps(file.id) { return remove_image(folder, file) }
-  if file.extension is :kept { return }
-
-  // The record says that the pages are kept. The name is only for people, so it needn't be synced.
-  kept = ImageFile { ..file, extension: :kept }
-  io.rename(file.path_in(folder), kept.path_in(folder), durable: false) catch e {
-    if e.reason is not :missing { Log.line("can't rename an image: {e}") }
+  if not database.state().keeps(file.id) {
+    _ = remove_image(folder, file)
+  } else if file.extension is :img {
+    // The record says that they're kept. The name is only for people, so it needn't be synced.
+    kept = ImageFile { ..file, extension: :kept }
+    io.rename(file.path_in(folder), kept.path_in(folder), durable: false) catch e {
+      if e.reason is not :missing { Log.line("can't rename an image: {e}") }
+    }
   }
 }
 
-// An image that can't be removed now is removed at the next start.
-fn remove_image(folder: Path, file: ImageFile) {
-  io.remove(file.path_in(folder)) catch e { Log.line("can't remove an image: {e}") }
+// Returns false if it can't. An image that isn't to be kept is then removed at the next start.
+fn remove_image(folder: Path, file: ImageFile) -> Bool {
+  io.remove(file.path_in(folder)) catch e {
+    Log.line("can't remove an image: {e}")
+    return false
+  }
+
+  true
 }

@@ -9,7 +9,7 @@ pub const max_line_size = 256
 pub fn parse_auth(line: [u8]) -> Str? { (try line.utf8()).strip_prefix("AUTH ") }
 
 // What a client may send outside a move.
-pub type Request = move(Machine) | resume(Machine) | status(Name) | settle(MoveId)
+pub type Request = move(Machine) | resume(Machine) | status(Name) | settle(MoveId) | discard(Name)
 
 pub fn parse_request(line: [u8]) -> Request? {
   match (try line.utf8()).words().list() {
@@ -18,6 +18,7 @@ pub fn parse_request(line: [u8]) -> Request? {
     ["STATUS", name] => :status(try Name.of(name))
     ["SETTLE", name, attempt] =>
       :settle(MoveId { name: try Name.of(name), attempt: try attempt.parse_digits(10) })
+    ["DISCARD", name] => :discard(try Name.of(name))
     else => none
   }
 }

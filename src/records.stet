@@ -48,7 +48,7 @@ fn may_follow(earlier: Record?, later: Record?) -> Bool {
 }
 
 // Why a request is refused.
-pub type Conflict = already_moving | already_here | wrong_size | try_later
+pub type Conflict = unknown | already_moving | already_here | wrong_size | try_later
 
 // Fails unless the machine has no record, or its latest attempt was abandoned.
 pub fn State.check_is_away(self, name: Name) fails Conflict {

@@ -38,7 +38,7 @@ pub fn handle_connection(
       listener.EndReason(reason) => fail reason
       Conflict(conflict) => connection.send("ERROR {conflict.name}\n")
       io.Error(failure) => {
-        Log.line("can't list the images: {failure}")
+        Log.line("can't use the images' folder: {failure}")
         connection.send("ERROR try_later\n")
       }
       error.Error(failure) => {
@@ -61,6 +61,10 @@ fn respond(edit connection: listener.Connection, folder: Path, request: Request)
     :settle(id) => {
       outcome = moves.settle(id, :canceled) else return connection.send("ERROR unknown\n")
       connection.send(outcome_line(id.attempt, outcome))
+    }
+    :discard(name) => {
+      moves.discard(folder, name)
+      connection.send("DISCARDED\n")
     }
   }
 }
