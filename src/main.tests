@@ -1771,14 +1771,21 @@ test "a DISCARD works on a full disk, lasts, and spares a name that begins with 
   })
 }
 
-test "a DISCARD or a MOVE straight after a SETTLE deletes the pages that were still being kept" {
+test "a request straight after a SETTLE waits for the pages that are still being synced" {
   with_server(() => {
-    bring_to(:syncing, "RESUME")
+    _ = partly_sent(1, 1)
+    set_disk_fault(:slow(2s))
     expect ask("SETTLE web 1").starts_with("ABANDONED 1 canceled ")
-    (request, reply) = each(("DISCARD web", "DISCARDED\n"), ("MOVE web 1 1000", "ACCEPTED 2\n"))
+    set_disk_fault(:ok)
+    expect image_files() == ["web.1.img"]
+    (request, reply, left) = each(
+      ("DISCARD web", "DISCARDED\n", 0),
+      ("MOVE web 1 1000", "ACCEPTED 2\n", 0),
+      ("RESUME web 1 1000", "ACCEPTED 2\nLIST\n", 1),
+    )
     expect ask(request).starts_with(reply)
     wait(15s)
-    expect image_files() == []
+    expect image_files() == List.filled(left, "web.1.kept")
   })
 }
 
@@ -1818,5 +1825,138 @@ test "a DISCARD that races two RESUMEs never takes pages from the one that's acc
     expect send("{winner}", source.take_changes()).starts_with("PAUSE ")
     expect send("{winner}", concat([source.final_list(), "COMMIT\n"])).ends_with("TAKEN_OVER 2\n")
     expect_only_image(source, 2)
+  })
+}
+
+// ## Kept pages on a failing disk
+
+// Returns a source whose first attempt has left two of its three pages.
+fn source_with_kept_pages() -> FakeSource {
+  source = partly_sent(3, 2)
+  hang_up("web")
+  source
+}
+
+test "if writing or syncing its pages fails, an attempt keeps none, even of those it inherited" {
+  with_server(() => {
+    var source = source_with_kept_pages()
+    request = relist(source, 2)
+    (fault, ending) = each((scenarios.DiskFault.full, "SENT\n"), (:error, "SENT\n"), (:error, ""))
+    set_disk_fault(fault)
+    _ = write_bytes("web", concat([source.pages(requested_pages(request)), ending]), 1s)
+    hang_up("web")
+    set_disk_fault(:ok)
+    wait(15s)
+    expect image_files() == []
+    expect source.begin(1s, "RESUME") == "ACCEPTED 3\nSEND 1 0 1\n0 3\n"
+  })
+}
+
+test "pages aren't kept if a sync fails after a SETTLE has cut it short" {
+  with_server(() => {
+    _ = partly_sent(1, 1)
+    send_and_stall("SENT\n")
+    set_disk_fault(:error_after(1))  // The SETTLE's own record is saved.
+    expect ask("SETTLE web 1").starts_with("ABANDONED 1 canceled ")
+    set_disk_fault(:ok)
+    expect first_lines("again", "RESUME web 1 1000") == "ACCEPTED 2\nSEND 1 0 1"
+  })
+}
+
+test "pages whose sync failed aren't resumed from, even if they can't be deleted at first" {
+  with_server(() => {
+    source = partly_sent(3, 3)
+    main_host().edit_disk(disk => {
+      disk.failing_syncs = 1
+      disk.denied.push("data/images/web.1.img")
+    })
+
+    expect source.send("SENT\n").starts_with("ABANDONED 1 disk ")
+    _ = ask("SETTLE web 1")
+    expect write_bytes("again", "AUTH {token}\nRESUME web 3 1000\n", 5s).bytes() == ""
+    main_host().edit_disk(disk => disk.denied.clear())
+    expect first_lines("again", "") == "ACCEPTED 2\nSEND 1 0 1"
+  })
+}
+
+test "kept pages that can't be read, or whose takeover can't be recorded, are still kept" {
+  with_server(() => {
+    var source = source_with_kept_pages()
+    is_unreadable = each(true, false)
+    if is_unreadable {
+      main_host().edit_disk(disk => disk.denied.push("data/images/web.1.kept"))
+      expect relist(source, 2).starts_with("ABANDONED 2 disk ")
+      main_host().edit_disk(disk => disk.denied.clear())
+    } else {
+      expect source.run_round(relist(source, 2, 1m), []).starts_with("PAUSE ")
+      expect source.send(source.final_list()) == "FINISH 0\n"
+      set_disk_fault(:full)
+      _ = write_bytes("web", "COMMIT\n", 3s)
+      set_disk_fault(:ok)
+    }
+
+    wait(15s)
+    hang_up("web")
+    expect ask("STATUS web").starts_with("ABANDONED 2 disk ")
+    expect relist(source, 3)
+      == if is_unreadable { "SEND 1 0 1\n2 1\n" } else { "SEND 1 0 1\n0 1\n" }
+  })
+}
+
+test "a DISCARD that can't delete the pages says so, and they can still be resumed from" {
+  with_server(() => {
+    source = source_with_kept_pages()
+    main_host().edit_disk(disk => disk.denied.push("data/images/web.1.kept"))
+    expect ask("DISCARD web") == "ERROR try_later\n"
+    main_host().edit_disk(disk => disk.denied.clear())
+    expect relist(source, 2) == "SEND 1 0 1\n2 1\n"
+  })
+}
+
+// Returns the last reply.
+fn try_to_resume(edit source: FakeSource) -> Text {
+  var reply = source.begin(5s, "RESUME")
+  if reply.ends_with("LIST\n") { reply = source.send(source.list()) }
+  if reply.contains("SEND ") { reply = source.run_round(reply, [1]) }
+  if reply.starts_with("PAUSE ") { source.finish() } else { reply }
+}
+
+// Ends whatever attempt a failure has left, and returns the latest's number and ending.
+fn settle_latest() -> (Int, Text) {
+  close("web")
+  wait(15s)
+  attempt = ask("STATUS web").words().get(1)?.to_int() else panic("web has no record")
+  (attempt, ask("SETTLE web {attempt}"))
+}
+
+// These run many times, with a crash, a power loss or a disk failure at each write and sync.
+test "whatever fails in a resumed move, the image that's taken over outlasts a power failure" {
+  with_server(() => {
+    var source = source_with_kept_pages()
+    source.write([0])
+    reply = simulate(() => try_to_resume(edit source))
+    var (attempt, ending) = settle_latest()
+    if reply.starts_with("TAKEN_OVER ") { expect ending == reply }
+    if ending.starts_with("ABANDONED ") {
+      attempt += 1
+      expect try_to_resume(edit source) == "TAKEN_OVER {attempt}\n"
+    }
+
+    power_loss()
+    start([])
+    expect_only_image(source, attempt)
+  })
+}
+
+test "wherever the server crashes or loses power, the inherited pages are still kept" {
+  with_server(() => {
+    source = source_with_kept_pages()
+    simulate(only: [:crash, :power_loss], () => {
+      if source.begin(5s, "RESUME").ends_with("LIST\n") { _ = source.send(source.list()) }
+      _ = write_bytes("web", "HELLO\n", 1s)
+    })
+
+    (attempt, _) = settle_latest()
+    expect relist(source, attempt + 1) == "SEND 1 0 1\n2 1\n"
   })
 }

@@ -149,13 +149,20 @@ pub fn abandon(attempt: Attempt, reason: Reason, remains: Remains?) {
   file = ImageFile { id: attempt.id }
   is_empty = remains?.has_pages == false and attempt.inherited is none
   if remains?.save() == false or is_empty {
-    _ = remove_image(attempt.folder, file)
+    remove_until_gone(attempt.folder, file)
   } else {
     put_away(attempt.folder, file)
   }
 
   attempt.turn.end()
   _ = settle_until_saved(attempt.id, reason)
+}
+
+// The record would have these pages kept, so the attempt can't end its turn while they're there.
+fn remove_until_gone(folder: Path, file: ImageFile) {
+  while not remove_image(folder, file) and (io.exists(file.path_in(folder)) catch _ { true }) {
+    if listener.is_stopping() or tasks.sleep(1s) is not :woke { return }
+  }
 }
 
 // A takeover that seemed to fail may have been saved, so here only the record can say whether the
