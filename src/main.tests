@@ -1451,8 +1451,8 @@ test "a move is let in exactly when its whole image fits beside the others', and
 // ## Trying again at once
 
 // Leaves the server in the middle of a long list of runs, which its source isn't reading.
-fn stuck_source() -> SteadySource {
-  var source = SteadySource("web", 40_000, 10ms, page_time: 10us)
+fn stuck_source(take source: SteadySource) -> SteadySource {
+  source.page_time = 10us
   source.answer()
   source.machine.write(List.filled_by(20_000, i => 2 * i))
   source.report_without_listening()
@@ -1464,7 +1464,7 @@ test "a settled move whose source isn't reading has freed its disk before the ne
   set_time_limit(120s)
   with_server(() => {
     leave_room_for(50_000)
-    _stuck = stuck_source()
+    _stuck = stuck_source(SteadySource("web", 40_000, 10ms))
     began = Clock.monotonic()
     expect ask("SETTLE web 1").starts_with("ABANDONED 1 canceled ")
     expect first_lines("again", "MOVE web 40000 1000") == "ACCEPTED 2\nSEND 1 0 1"
@@ -1697,6 +1697,17 @@ test "a move can be resumed straight after a SETTLE, while its old connection is
   })
 }
 
+test "a RESUME isn't kept waiting by an old connection whose source has stopped reading" {
+  set_time_limit(120s)
+  with_server(() => {
+    _stuck = stuck_source(resume(FakeSource("web", 40_000), 1, 10ms))
+    began = Clock.monotonic()
+    expect ask("SETTLE web 1").starts_with("ABANDONED 1 canceled ")
+    expect open("again", "RESUME web 40000 1000") == "ACCEPTED 2\nLIST\n"
+    expect Clock.monotonic() - began < 1s
+  })
+}
+
 test "kept pages for a machine of another size refuse a RESUME, and nothing changes" {
   with_server(() => {
     source = partly_sent(1_024, 900)
@@ -1731,6 +1742,203 @@ test "kept pages take no promise of disk, aren't counted twice, and outlast a re
   })
 }
 
+// A source whose first attempt sent every page, and whose second has been asked for its list.
+fn source_asked_for_list(page_count: Size, downtime: Duration) -> SteadySource {
+  machine = partly_sent(page_count, page_count)
+  hang_up("web")
+  source = resume(machine, 2, downtime)
+  expect source.heard == "LIST\n"
+  source
+}
+
+test "a source has as long for its list as for a report of that many lines" {
+  with_server(() => {
+    source = partly_sent(300, 299)
+    hang_up("web")
+    _ = source.begin(1s, "RESUME")
+    list = source.list()
+    (opening, repeated, limit) = each(
+      (List<u8>(), "", 60s),
+      (copy list[..6], " ", 60s),
+      (copy list[..100], "", 60s),
+      (copy list[..100], "x", 120s),
+    )
+    send_unanswered(opening)
+    (reply, took) = keep_sending(repeated, 7s)
+    expect reply.starts_with("ABANDONED 2 silent ") and limit - 1s <= took <= limit + 1s
+    hang_up("web")
+
+    _ = source.begin(1s, "RESUME")
+    for part in [list[..0], list[..7], list[7..6_000]] {
+      expect write_bytes("web", part, 59s).bytes() == ""
+    }
+
+    expect source.send(list[6_000..]) == "SEND 1 0 4\n0 1\n100 1\n200 1\n299 1\n"
+  })
+}
+
+test "nothing can stand in for the list" {
+  with_server(() => {
+    source = source_with_kept_pages()
+    _ = source.begin(1s, "RESUME")
+    answer = each(source.final_list(), source.pages([2]), concat(["LISTED 3\n"]))
+    expect source.send(answer) == "ABANDONED 2 protocol Expected LISTED.\n"
+  })
+}
+
+test "waits for others' pauses don't use up a source's time for its list" {
+  with_server(() => {
+    var neighbors = Neighbors(10s)
+    source = source_with_kept_pages()
+    _ = source.begin(1s, "RESUME")
+    list = source.list()
+    send_unanswered(list[..7])
+
+    // Each of these bytes is followed by a wait of 10 s.
+    for at in 7..16 {
+      neighbors.pause_one()
+      expect write_bytes("web", list[at..at + 1], 10100ms).bytes() == ""
+    }
+
+    expect source.send(list[16..]) == "SEND 1 0 1\n2 1\n"
+  })
+}
+
+// Leaves a second attempt in its check, which has begun to wait for a pause of 10 s. Each read of
+// the simulated disk takes 2 ms.
+fn source_in_check() -> SteadySource {
+  var neighbors = Neighbors(10s), source = source_asked_for_list(4_096, 100ms)
+  source.send(source.machine.list())
+  _ = tasks.sleep(20ms)
+  neighbors.pause_one()
+  source
+}
+
+test "the check gives way to a pause, and what changes meanwhile doesn't slow the machine" {
+  with_server(() => {
+    var source = source_in_check()
+    began = Clock.monotonic()
+    expect ask("STATUS web") == "MOVING 2\n" and Clock.monotonic() - began < 1s
+    source.machine.write(first_pages(1_000))
+    source.listen()
+    expect source.heard.starts_with("SEND 1 0 ") and 9s < Clock.monotonic() - began < 11s
+    source.page_time = 500us
+    sent = requested_pages(source.heard)
+    expect source.run_round([]).starts_with("SEND 2 0 ")
+    expect requested_pages(source.heard) == first_pages(1_000).filter(it => not sent.has(it))
+    expect source.run_to_end() == "TAKEN_OVER 2\n"
+    expect_only_image(source.machine, 2)
+  })
+}
+
+test "a SETTLE or a shutdown ends a check at once, and loses no page" {
+  with_server(() => {
+    var source = source_in_check()
+    reason = each("canceled", "shutdown")
+    began = Clock.monotonic()
+    if reason == "canceled" { _ = ask("SETTLE web 2") } else { send_sigterm() }
+    source.listen()
+    expect source.heard.starts_with("ABANDONED 2 {reason} ") and Clock.monotonic() - began < 5s
+    expect read_file_bytes("data/images/web.1.kept") == source.machine.memory()
+  })
+}
+
+test "a resumed machine is slowed if its first round leaves as much as was missing" {
+  with_server(() => {
+    var source = source_asked_for_list(24, 300ms)
+    source.page_time = 40ms
+    source.machine.write(first_pages(12))
+    source.answer()
+    (changed, slowdown) = each((12, 20), (9, 0))
+    expect source.run_round(first_pages(changed)) == "SEND 2 {slowdown} 1\n0 {changed}\n"
+  })
+}
+
+test "a resumed source that sends ahead while its check waits doesn't seem faster" {
+  with_server(() => {
+    var neighbors = Neighbors(800ms), source = source_asked_for_list(24, 300ms)
+    source.page_time = 40ms
+    source.machine.write(first_pages(24))
+    neighbors.pause_one()
+    source.send(source.machine.list())
+    source.send_every_page()
+    source.skip_request()
+    source.machine.write(first_pages(24))
+    source.answer()
+    expect source.heard.starts_with("SEND 2 ")
+    expect source.run_to_end() == "TAKEN_OVER 2\n"
+  })
+}
+
+type Cut = hang_up | settle | bad_line | shutdown | crash
+
+// One attempt, and what happens before it.
+data Try {
+  changed: List<Write>,
+  damaged: Write?,
+  is_source_restarted: Bool,
+  is_discarded: Bool,
+  is_move: Bool,
+  sent: List<Write>,
+  cut: Cut,
+}
+
+test "whatever came before, a RESUME asks for exactly the pages that aren't on disk as they are" (
+  tries: [Try; 4],
+) {
+  with_server(() => {
+    // `kept` has how often each kept page had been written, and is none if nothing is kept.
+    var source = FakeSource("web", 8), kept: Map<Int, Int>? = none
+    for i, step in tries {
+      source.write(step.changed.map(it => it))
+      if step.is_source_restarted { source.restart() }
+      if step.damaged is some(number) and edit kept is some(pages) {
+        path = "data/images/{image_files()[0]}"
+        var bytes = read_file_bytes(path) else panic("it was listed")
+        bytes[4_096 * number + 4_095 - i] ^= 1
+        write_file(path, bytes)
+        _ = pages.swap_remove(number)
+      }
+
+      if step.is_discarded and i > 0 { expect ask("DISCARD web") == "DISCARDED\n" }
+      if step.is_discarded or step.is_move { kept = none }
+      if kept is some(pages) {
+        missing = first_pages(8).filter(number => pages.get(number) != source.versions[number])
+        expect requested_pages(relist(source, i + 1))
+          == if missing.is_empty() { [0] } else { missing }
+      } else {
+        expect source.begin(1s, if step.is_move { "MOVE" } else { "RESUME" })
+          == "ACCEPTED {i + 1}\nSEND 1 0 1\n0 8\n"
+      }
+
+      sent = Set.of(step.sent.map(it => Int(it))).keys()
+      send_unanswered(source.pages(sent))
+      if not step.is_move and (not sent.is_empty() or step.cut is :crash) {
+        var pages = take kept else Map()
+        for number in sent { pages[number] = source.versions[number] }
+        kept = pages
+      }
+
+      match step.cut {
+        :hang_up => {}
+        :settle => _ = ask("SETTLE web {i + 1}")
+        :bad_line => _ = source.send("HELLO\n")
+        :shutdown => send_sigterm()
+        :crash => kill()
+      }
+
+      hang_up("web")
+      if step.cut is :shutdown | :crash { start([]) }
+      expect image_files().map(it => it.ends_with(".kept"))
+        == if kept is none { [] } else { [true] }
+    }
+
+    expect try_to_resume(edit source) == "TAKEN_OVER 5\n"
+    expect_only_image(source, 5)
+  })
+}
+
+// ## Discarding
 // ## Discarding
 
 test "a DISCARD deletes the kept pages, and nothing else" {

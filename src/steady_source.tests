@@ -53,7 +53,7 @@ pub fn SteadySource.send(edit self, bytes: [u8]) {
 
 fn SteadySource.read_line(edit self) -> Text { "{@server.read_line(1_000).utf8_lossy()}\n" }
 
-fn SteadySource.listen(edit self) {
+pub fn SteadySource.listen(edit self) {
   @heard = @read_line()
   if not @heard.starts_with("SEND ") and not @heard.starts_with("FINISH ") { return }
   runs = @heard.words().last()?.to_int() else panic("the number of runs is missing")
@@ -76,12 +76,12 @@ fn SteadySource.send_pages(edit self, numbers: [Int], ending: Str) {
   @send(ending)
 }
 
-fn SteadySource.send_every_page(edit self) {
+pub fn SteadySource.send_every_page(edit self) {
   @send_pages(List.filled_by(@machine.versions.size, number => number), "SENT\n")
 }
 
 // Reads past a SEND whose pages went before it came, as they do in README.md's example.
-fn SteadySource.skip_request(edit self) {
+pub fn SteadySource.skip_request(edit self) {
   @listen()
   expect @heard.starts_with("SEND ")
   @listen()
