@@ -246,12 +246,15 @@ fn put_away(folder: Path, file: ImageFile) {
   if not database.state().keeps(file.id) {
     _ = remove_image(folder, file)
   } else if file.extension is :img {
-    // The record says that they're kept. The name is only for people, so it needn't be synced.
-    kept = ImageFile { ..file, extension: :kept }
-    io.rename(file.path_in(folder), kept.path_in(folder), durable: false) catch e {
-      if e.reason is not :missing { Log.line("can't rename an image: {e}") }
-    }
+    mark_as_kept(folder, file.id) catch e { Log.line("can't rename an image: {e}") }
   }
+}
+
+// The record says which pages are kept. This name is only for people, so it needn't be synced.
+fn mark_as_kept(folder: Path, id: MoveId) {
+  path = ImageFile { id }.path_in(folder)
+  if not io.exists(path) { return }
+  io.rename(path, ImageFile { id, extension: :kept }.path_in(folder), durable: false)
 }
 
 // Returns false if it can't. An image that isn't to be kept is then removed at the next start.

@@ -1,5 +1,6 @@
 // Moves busy machines to the built server, over real sockets and onto a real disk, and checks every
-// byte of their images. PROGRAM is the server's path, and PORT is a free port.
+// byte of their images. Every other one loses its link at 95%, and resumes. PROGRAM is the server's
+// path, and PORT is a free port.
 //
 // To try other loads, set MACHINES, PAGES, WRITES (a second) and DOWNTIME_MS. The default downtime
 // is long, so that a slow test machine passes too.
@@ -58,8 +59,13 @@ fn Machine.refresh_list(edit self) {
 }
 
 fn Machine.send_pages(edit self, edit server: Connection, run_count: Int, ending: Str) {
-  var runs = List<List<Int>>(), batch = List<u8>()
+  var runs = List<List<Int>>()
   for _ in 0..run_count { runs.push(read_line(edit server).words().map(number_in)) }
+  @send_runs(edit server, runs, ending)
+}
+
+fn Machine.send_runs(edit self, edit server: Connection, runs: [List<Int>], ending: Str) {
+  var batch = List<u8>()
   for run in runs {
     for number in run[0]..run[0] + run[1] {
       batch.extend("PAGE {number} {@versions[number]}\n")
@@ -76,8 +82,31 @@ fn Machine.send_pages(edit self, edit server: Connection, run_count: Int, ending
 
 fn number_in(word: Str) -> Int { word.to_int() else panic("{word} isn't a number") }
 
+// Sends 95% of a first attempt's pages, and settles it. Returns its connection, which is still
+// open.
+fn Machine.lose_link(edit self, port: net.Port, name: Str, load: Load) -> net.Conn {
+  socket = net.connect("127.0.0.1", port)
+  var server = listener.wrap_outgoing(socket.id(), 2m)
+  server.send("AUTH {token}\nRESUME {name} {load.pages} {load.downtime_ms}\n")
+  for expected in ["ACCEPTED 1", "SEND 1 0 1", "0 {load.pages}"] {
+    line = read_line(edit server)
+    if line != expected { fail Unexpected { name, line } }
+  }
+
+  sent = load.pages * 95 / 100
+  @send_runs(edit server, [[0, sent]], "")
+  for number in sent..load.pages { _ = @read_page(number) }
+
+  asker = net.connect("127.0.0.1", port)
+  var settler = listener.wrap_outgoing(asker.id(), 2m)
+  settler.send("AUTH {token}\nSETTLE {name} 1\n")
+  line = read_line(edit settler)
+  if not line.starts_with("ABANDONED 1 canceled ") { fail Unexpected { name, line } }
+  socket
+}
+
 // Returns the version of each page at the pause.
-fn move(port: net.Port, name: Str, load: Load) -> List<u64> {
+fn move(port: net.Port, name: Str, load: Load, attempt: Int) -> List<u64> {
   var machine = Machine {
     versions: List.filled(load.pages, 0),
     final_list: List.filled(40 * load.pages, 0),
@@ -85,13 +114,23 @@ fn move(port: net.Port, name: Str, load: Load) -> List<u64> {
     rng: random.new(1),
   }
 
+  _lost_link = if attempt == 2 { some(machine.lose_link(port, name, load)) } else { none }
   socket = net.connect("127.0.0.1", port)
-  var server = listener.wrap_outgoing(socket.id(), 2m), slowdown = 0, paused_at = Clock.monotonic()
-  server.send("AUTH {token}\nMOVE {name} {load.pages} {load.downtime_ms}\n")
+
+  // The server is silent while it checks the kept pages.
+  var server = listener.wrap_outgoing(socket.id(), 20m), slowdown = 0, paused_at = Clock.monotonic()
+  verb = if attempt == 2 { "RESUME" } else { "MOVE" }
+  server.send("AUTH {token}\n{verb} {name} {load.pages} {load.downtime_ms}\n")
   loop {
     line = read_line(edit server)
     match line.words().list() {
-      ["ACCEPTED", "1"] => {}
+      ["ACCEPTED", number] if number_in(number) == attempt => {}
+      ["LIST"] if attempt == 2 => {
+        machine.catch_up(load.writes_per_second, 0)
+        machine.refresh_list()
+        server.send("LISTED\n")
+        server.send(machine.final_list)
+      }
       ["SEND", _, percent, runs] => {
         slowdown = number_in(percent)
         machine.send_pages(edit server, number_in(runs), "SENT\n")
@@ -112,7 +151,7 @@ fn move(port: net.Port, name: Str, load: Load) -> List<u64> {
         server.send(machine.final_list)
       }
       ["FINISH", runs] => machine.send_pages(edit server, number_in(runs), "COMMIT\n")
-      ["TAKEN_OVER", "1"] => break
+      ["TAKEN_OVER", number] if number_in(number) == attempt => break
       else => fail Unexpected { name, line }
     }
   }
@@ -121,8 +160,8 @@ fn move(port: net.Port, name: Str, load: Load) -> List<u64> {
   machine.versions
 }
 
-fn check_image(name: Str, versions: [u64]) {
-  image = io.open("data/images/{name}.1.img")
+fn check_image(name: Str, attempt: Int, versions: [u64]) {
+  image = io.open("data/images/{name}.{attempt}.img")
   if image.size() != versions.size * page_size { panic("{name}: the image has the wrong size") }
   for number, version in versions {
     page = image.read_exact(number * page_size, page_size) else panic("the size was checked")
@@ -138,7 +177,11 @@ fn main() {
   }
 
   with_server([], port => {
-    moved = tasks.map_index(settings.int("MACHINES", 1) else 4, i => move(port, "web-{i}", load))
-    for i, versions in moved { check_image("web-{i}", versions) }
+    moved = tasks.map_index(
+      settings.int("MACHINES", 1) else 4,
+      i => move(port, "web-{i}", load, 2 - i % 2),
+    )
+    for i, versions in moved { check_image("web-{i}", 2 - i % 2, versions) }
+    if io.list_names("data/images").size != moved.size { panic("a copy was left behind") }
   })
 }
