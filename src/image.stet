@@ -56,6 +56,15 @@ pub fn create(folder: Path, take share: Share) -> Image {
 
 // Makes an image of an earlier attempt's file, with the pages that passed the check.
 pub fn inherit(folder: Path, take share: Share, kept: ImageFile, take checked: Checked) -> Image {
+  claim if succeeds {
+    result.id == (old share).id and identical(result.pages, (old checked).pages)
+  }
+
+  // Only the kept file is renamed, and it takes the new attempt's name.
+  claim before io.rename(from, to, _) {
+    from == kept.path_in(folder) and to == ImageFile { id: (old share).id }.path_in(folder)
+  }
+
   // Opening it syncs the new name. The contents are left to the image's own handle, which has to be
   // the one that hears of a failure.
   io.rename(kept.path_in(folder), ImageFile { id: share.id }.path_in(folder), durable: false)

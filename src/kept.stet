@@ -21,20 +21,66 @@ pub type Checked {
   pub readonly wait: Duration,
 }
 
+// Whether the file has all of this page, with this digest.
+spec fn has_digest(on_disk: [u8], number: Int, stamp: Stamp) -> Bool {
+  0 <= number
+    and 4_096 * number + 4_096 <= on_disk.size
+    and sha256.sha256(on_disk[4_096 * number..4_096 * number + 4_096]) == stamp.digest
+}
+
+spec fn is_judged(held: [Stamp?], on_disk: [u8], list: [Stamp], count: Int) -> Bool {
+  held.size == list.size and every number in 0..list.size {
+    held[number]
+      == if number < count and has_digest(on_disk, number, list[number]) {
+        some(list[number])
+      } else {
+        none
+      }
+  }
+}
+
 pub fn check(path: Path, list: [Stamp]) -> Checked {
+  // **Kept pages.** One is used exactly when its bytes have the listed digest, and it then has the
+  // listed version.
+  claim never uses files except [files.read]
+  claim every on_disk: List<u8> {
+    if succeeds and io.holds(path.display(), on_disk) {
+      is_judged(result.pages.held, on_disk, list, list.size)
+    }
+  }
+
+  claim if succeeds {
+    result.pages.held.size == list.size
+      and result.is_written.size == list.size
+      and result.pages.listed == 0
+  }
+
+  claim if succeeds { (result.wait > 0s) == priority.has_waited() }
+
   var wait = priority.wait_for_pauses()  // Making a large machine's tables holds up the core.
   file = io.open(path)
   var pages = Pages(PageCount(list.size)), is_written = List.filled(list.size, false)
   var buffer = List.filled(pages_in_read * page_size, u8(0))
-  for first in 0..list.size by pages_in_read {
+  var first = 0
+  while first < list.size {
+    invariant (wait > 0s) == priority.has_waited()
+    invariant every on_disk: List<u8> {
+      if io.holds(path.display(), on_disk) { is_judged(pages.held, on_disk, list, first) }
+    }
+
     // A crash may have cut the file short.
     whole_pages = file.read_at(first * page_size, edit buffer) / page_size
     for number in first..min(first + whole_pages, list.size) {
+      invariant every on_disk: List<u8> {
+        if io.holds(path.display(), on_disk) { is_judged(pages.held, on_disk, list, number) }
+      }
+
       contents = buffer[(number - first) * page_size..][..page_size]
       is_written[number] = contents != zeros
       if sha256.sha256(contents) == list[number].digest { _ = pages.accept(number, list[number]) }
     }
 
+    first += pages_in_read
     wait = max(wait, priority.wait_for_pauses())
     if not tasks.yield_now() { fail Reason.canceled }
   }

@@ -42,9 +42,20 @@ claim never uses moves.remove_image except [
   moves.begin,
   moves.discard,
   moves.abandon,
-  moves.release,
-  moves.recover,
+  moves.put_away,
 ]
+
+claim never uses moves.put_away except [moves.abandon, moves.release, moves.recover]
+
+claim never uses io.rename except [
+  image.inherit,
+  moves.mark_as_kept,
+  saved_state.Store,
+  saved_state.Database.open_in,
+]
+
+claim never uses moves.mark_as_kept except [moves.put_away]
+claim never uses image.inherit except [transfer.resumed_image]
 
 data Options is cli.Cli {
   listen: net.Address,  // where sources connect

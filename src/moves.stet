@@ -4,6 +4,7 @@ import io
 import tasks
 import server/listener
 import server/rules
+import server/saved_state
 import ./image { ImageFile, Remains, Sealed }
 import ./machine { Machine, Name, Verb }
 import ./reasons { Reason }
@@ -27,12 +28,24 @@ pub fn begin(folder: Path, machine: Machine, verb: Verb) -> Attempt {
       }
   }
 
+  // **Keeping.** A refusal loses no kept page, and an attempt doesn't delete what it inherits.
+  claim if fails { remove_image never called }
+  claim if succeeds {
+    has_turn(machine.name) and every remove_image(_, removed) returned _ {
+      removed.id.name == machine.name and removed != result.inherited
+    }
+  }
+
+  claim if succeeds and result.inherited is some(file) {
+    verb is :resume and file.id.name == machine.name
+  }
+
   name = machine.name
   turn = wait_for_turn(folder, name)
   kept = kept_files(list_images(folder, name), name)
   resumed_size = if verb is :resume { some(machine.page_count) } else { none }
-  usable = kept.filter(file => verb is :resume and database.state().keeps(file.id))
-  inherited = usable.max_by(file => file.id.attempt)
+  usable = kept.filter(file => database.state().keeps(file.id))
+  inherited = if verb is :resume { usable.max_by(file => file.id.attempt) } else { none }
   since = inherited?.id.attempt
   id = database.change(rules.no_caller(), (state, _) => state.begin(name, resumed_size, since))
   attempt = Attempt { folder, id, inherited, turn }
@@ -45,6 +58,9 @@ pub fn begin(folder: Path, machine: Machine, verb: Verb) -> Attempt {
 
 // Deletes a machine's kept pages. It changes no record, so it works on a full disk.
 pub fn discard(folder: Path, name: Name) {
+  claim before remove_image(_, removed) { removed.id.name == name and has_turn(name) }
+  claim never uses saved_state.Database.change
+
   _turn = wait_for_turn(folder, name)
   kept = kept_files(list_images(folder, name), name)
   if database.state().latest_record(name) is none { fail Conflict.unknown }
@@ -55,8 +71,20 @@ pub fn discard(folder: Path, name: Name) {
   if kept.is_empty() { io.sync(folder) }  // An earlier try may have failed just before its sync.
 }
 
+// **Others' pages.** Whether this connection got the name's turn, while the name was neither moving
+// nor taken over.
+spec fn has_turn(name: Name) -> Bool {
+  any wait_for_turn(_, asked) returned _ { asked == name }
+}
+
 // An attempt that has been settled keeps its turn until its connection has dealt with its image.
 fn wait_for_turn(folder: Path, name: Name) -> Turn {
+  claim if succeeds {
+    any turns.try_to_begin(asked) returned some(_) { asked == name }
+      and last State.check_is_away(_, checked) returned _
+      and checked == name
+  }
+
   loop {
     database.state().check_is_away(name) catch conflict {
       _ = list_images(folder, name)  // An unknown image is reported whatever the records say.
@@ -77,6 +105,8 @@ fn list_images(folder: Path, name: Name) -> List<Text> {
 
 // Kept pages still have their image's name, if that couldn't be changed.
 fn kept_files(file_names: [Text], name: Name) -> List<ImageFile> {
+  claim every file in result { file.id.name == name }
+
   file_names.filter_map(file_name => {
     file = try image.parse_file_name(file_name)
     is_kept = file.id.name == name and (file.extension is :kept or database.state().keeps(file.id))
@@ -145,6 +175,17 @@ pub fn wait_for_ending(id: MoveId) {
 // filled the disk.
 pub fn abandon(attempt: Attempt, reason: Reason, remains: Remains?) {
   claim before remove_image(_, removed) { removed.id == attempt.id }
+  claim before mark_as_kept(_, id) { id == attempt.id }
+
+  // **Keeping.** Pages that the record keeps are deleted only if they couldn't be saved, or if
+  // there are none.
+  claim before remove_image(_, _) {
+    State.keeps returned false
+      or Remains.save returned false
+      or (remains is some(left) and not left.has_pages and attempt.inherited is none)
+  }
+
+  claim before mark_as_kept(_, _) { Remains.save never returned false }
 
   file = ImageFile { id: attempt.id }
   is_empty = remains?.has_pages == false and attempt.inherited is none
@@ -168,7 +209,7 @@ fn remove_until_gone(folder: Path, file: ImageFile) {
 // A takeover that seemed to fail may have been saved, so here only the record can say whether the
 // image may go.
 fn release(folder: Path, id: MoveId) {
-  claim before remove_image(_, removed) { settle(removed.id) returned some(:abandoned(_)) }
+  claim before put_away(_, file) { settle(file.id) returned some(:abandoned(_)) }
 
   if settle_until_saved(id, :interrupted) is some(:abandoned(_)) {
     put_away(folder, ImageFile { id })
@@ -197,12 +238,12 @@ pub UnknownImages is Shown {
 // A move lives in its connection, so none survives a restart. The images go first, since they may
 // be what filled the disk. Returns the moves whose endings can't be saved yet.
 pub fn recover(folder: Path) -> List<MoveId> {
-  claim before remove_image(_, removed) {
-    any State.outcome(_, asked) returned some(:moving | :abandoned(_)) { asked == removed.id }
+  claim before put_away(_, file) {
+    any State.outcome(_, asked) returned some(:moving | :abandoned(_)) { asked == file.id }
   }
 
   // **Unknown images.** Records that have lost one image's attempt may be wrong about the others.
-  claim before remove_image(_, _) { knows_every_image(folder) }
+  claim before put_away(_, _) { knows_every_image(folder) }
   claim before settle(_, _) { knows_every_image(folder) }
 
   file_names = io.list_names(folder)
@@ -243,6 +284,12 @@ fn end(id: MoveId, change: pure fn(edit State) -> Outcome? uses nothing) -> Outc
 
 // Keeps or removes the file of an attempt that won't be taken over.
 fn put_away(folder: Path, file: ImageFile) {
+  claim before remove_image(_, removed) {
+    removed == file and any State.keeps(_, asked) returned false { asked == file.id }
+  }
+
+  claim before mark_as_kept(_, id) { id == file.id }
+
   if not database.state().keeps(file.id) {
     _ = remove_image(folder, file)
   } else if file.extension is :img {

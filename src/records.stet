@@ -52,6 +52,8 @@ pub type Conflict = unknown | already_moving | already_here | wrong_size | try_l
 
 // Fails unless the machine has no record, or its latest attempt was abandoned.
 pub fn State.check_is_away(self, name: Name) fails Conflict {
+  claim fails == (@latest.get(name) is some(row) and row.outcome is not :abandoned(_))
+
   record = @latest.get(name) else return
   match record.outcome {
     :moving => fail Conflict.already_moving
@@ -68,6 +70,16 @@ pub fn State.begin(
   resumed_size: PageCount? = none,
   inherited: Int? = none,
 ) -> MoveId fails Conflict {
+  // **Keeping.** A RESUME keeps its own pages and those that it inherits, and a MOVE keeps none.
+  claim if succeeds and resumed_size is none {
+    every attempt: Int { not @keeps(MoveId { name, attempt }) }
+  }
+
+  claim if succeeds and resumed_size is not none and inherited is none { @keeps(result) }
+  claim if succeeds and inherited is some(attempt) and (old self).keeps(MoveId { name, attempt }) {
+    @keeps(MoveId { name, attempt }) and @keeps(result)
+  }
+
   @check_is_away(name)
   if inherited is not none and @latest.get(name)?.keeping?.page_count != resumed_size {
     fail Conflict.wrong_size
@@ -85,6 +97,7 @@ pub fn State.take_over(edit self, sealed: Sealed) -> Outcome? { @end(sealed.id, 
 pub fn State.abandon(edit self, id: MoveId, reason: Reason) -> Outcome? {
   claim result == @outcome(id)
   claim if (old self).outcome(id) is some(:moving) { result is some(:abandoned(_)) }
+  claim every other: MoveId { @keeps(other) == (old self).keeps(other) }
 
   @end(id, :abandoned(reason.explanation()))
 }
@@ -116,6 +129,8 @@ pub fn State.outcome(self, id: MoveId) -> Outcome? {
 
 // Whether this attempt's pages are to be kept, if they're still on disk.
 pub fn State.keeps(self, id: MoveId) -> Bool {
+  claim if result { @outcome(id) is not some(:taken_over) }
+
   @latest.get(id.name) is some(record)
     and record.outcome is not :taken_over
     and record.keeping is some(keeping)

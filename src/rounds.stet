@@ -23,6 +23,9 @@ fn Transfer.copy_until_pause_fits(edit self, edit connection: Connection) -> Dur
       and forecast.page_count == old @machine.page_count
   }
 
+  // However few pages were missing, the first speed comes from a round as large as the final list.
+  claim before Forecast.new(page_count, _, first) { first.pages * 4_096 >= page_count * 40 }
+
   // **Waiting.** The planner hears of a wait if any round of this pass had one.
   claim before Planner.decide(planner, forecast, _) {
     if has_waited_in_pass(planner.pass) { forecast.has_waited }

@@ -216,6 +216,16 @@ pub data Listed { list: List<Stamp>, wait: Duration }
 // Asks for every page's version and digest. The whole list is read before any page is checked, so
 // that the source isn't kept waiting with half of it sent.
 pub fn ask_for_list(edit connection: Connection, page_count: PageCount) -> Listed {
+  // **Kept pages.** The list is exactly the bytes that followed LISTED, with an entry for every
+  // page.
+  claim if succeeds {
+    result.list.size == page_count and any read_message(then) returned some(:listed) {
+      protocol.is_final_list(connection.consumed, then.consumed.size, result.list)
+    }
+  }
+
+  claim if succeeds { (result.wait > 0s) == priority.has_waited() }
+
   connection.send("LIST\n")
   connection.mark_idle()
   some(:listed) = within_limit(step_limit, :silent, () => read_message(edit connection))
@@ -223,7 +233,11 @@ pub fn ask_for_list(edit connection: Connection, page_count: PageCount) -> Liste
 
   var list = List<Stamp>(), wait = 0s, time_left = report_limit(page_count)
   list.reserve(page_count)
+  spec start = connection.consumed.size
   while list.size < page_count {
+    invariant list.size <= page_count and protocol.is_final_list(connection.consumed, start, list)
+    invariant (wait > 0s) == priority.has_waited()
+
     if connection.buffered_size() >= final_entry_size {
       list.push(protocol.parse_final_entry(connection.buffered()[..final_entry_size]))
       connection.skip(final_entry_size)

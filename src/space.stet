@@ -52,6 +52,7 @@ pub fn Ledger.release(edit self, number: Int) { _ = @unwritten.swap_remove(numbe
 // `written` is how many of the pages already take up space.
 pub fn reserve(folder: Path, id: MoveId, page_count: PageCount, written: Size = 0) -> Share {
   require written <= page_count
+  claim if succeeds { result.id == id and result.page_count == page_count }
   claim if succeeds {
     any Promises.promise(pages, free_bytes) returned some(number) {
       number == result.number

@@ -153,9 +153,17 @@ fn copy_memory(
     if planner.pass == 1 and priority.has_waited() { forecast.has_waited }
   }
 
-  // The first round knows when the move began, and the length of the wait that came just before it.
+  // The first round knows when the move began, and whether it has waited since.
   claim before Transfer.copy_until_pause_fits(transfer, _) {
-    last priority.wait_for_pauses returned transfer.last_wait and transfer.last_report == began
+    (transfer.last_wait > 0s) == priority.has_waited() and transfer.last_report == began
+  }
+
+  // **A fresh start.** It begins with round 1, no slowdown, and the pages that its image lacks.
+  claim before Transfer.copy_until_pause_fits(transfer, _) {
+    transfer.planner.round == 1
+      and transfer.planner.slowdown == 0
+      and transfer.stale == range_list(0, machine.page_count)
+        .filter(number => transfer.image.pages.held[number] is none)
   }
 
   claim never uses priority.Priority except [priority.wait_for_pauses, priority.reserve]
@@ -195,6 +203,9 @@ fn copy_memory(
 
 // Also returns how long it waited for others' pauses.
 fn new_image(attempt: Attempt, page_count: PageCount) -> (Image, Duration) {
+  claim if succeeds { is_set_up(result.0, result.1, attempt.id, page_count) }
+  claim if succeeds { result.0.pages.held.all(stamp => stamp is none) }
+
   share = space.reserve(attempt.folder, attempt.id, page_count)
   wait = priority.wait_for_pauses()  // Making a large machine's tables holds up the core.
   (image.create(attempt.folder, share), wait)
@@ -208,12 +219,36 @@ fn resumed_image(
   file: ImageFile,
   page_count: PageCount,
 ) -> (Image, Duration) {
+  claim if succeeds { is_set_up(result.0, result.1, attempt.id, page_count) }
+
+  // **Kept pages.** The image has just the pages that a check of this file found in the new list.
+  claim if succeeds {
+    any kept.check(path, list) returned checked {
+      path == file.path_in(attempt.folder)
+        and result.0.pages.held == checked.pages.held
+        and any source.ask_for_list(_, _) returned listed { listed.list == list }
+    }
+  }
+
+  // A move that's refused for want of disk has only read the file.
+  claim never uses files except [files.read, space.reserve, image.inherit]
+  claim before image.inherit(folder, _, inherited, _) {
+    folder == attempt.folder and inherited == file and space.reserve returned _
+  }
+
   listed = source.ask_for_list(edit connection, page_count)
   checked = kept.check(file.path_in(attempt.folder), listed.list)
   written = checked.is_written.count(it => it)
   share = space.reserve(attempt.folder, attempt.id, page_count, written)
   wait = max(listed.wait, checked.wait)
   (image.inherit(attempt.folder, share, file, checked), wait)
+}
+
+spec fn is_set_up(image: Image, wait: Duration, id: MoveId, page_count: Int) -> Bool {
+  image.id == id
+    and image.pages.held.size == page_count
+    and image.pages.listed == 0
+    and (wait > 0s) == priority.has_waited()
 }
 
 fn every_page(machine: Machine) -> List<Int> {
