@@ -2111,6 +2111,29 @@ test "kept pages that can't be read, or whose takeover can't be recorded, are st
   })
 }
 
+test "a RESUME whose image can't be made keeps nothing" {
+  with_server(() => {
+    main_host().edit_disk(disk => { disk.max_file_size = 1 << 20 })
+    expect first_lines("web", "RESUME web 1024 1000").starts_with("ACCEPTED 1\nABANDONED 1 disk ")
+    hang_up("web")
+    expect image_files() == []
+  })
+}
+
+test "kept pages that couldn't be renamed can still be resumed from or discarded" {
+  with_server(() => {
+    source = partly_sent(3, 2)
+    main_host().edit_disk(disk => disk.denied.push("data/images/web.1.kept"))
+    hang_up("web")
+    expect image_files() == ["web.1.img"]
+    if each(true, false) {
+      expect relist(source, 2) == "SEND 1 0 1\n2 1\n"
+    } else {
+      expect ask("DISCARD web") == "DISCARDED\n" and image_files() == []
+    }
+  })
+}
+
 test "a DISCARD that can't delete the pages says so, and they can still be resumed from" {
   with_server(() => {
     source = source_with_kept_pages()

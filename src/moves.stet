@@ -182,15 +182,16 @@ pub fn abandon(attempt: Attempt, reason: Reason, remains: Remains?) {
   claim before remove_image(_, _) {
     State.keeps returned false
       or Remains.save returned false
-      or (remains is some(left) and not left.has_pages and attempt.inherited is none)
+      or (remains?.has_pages != true and attempt.inherited is none)
   }
 
   claim before mark_as_kept(_, _) { Remains.save never returned false }
 
   file = ImageFile { id: attempt.id }
-  is_empty = remains?.has_pages == false and attempt.inherited is none
-  if remains?.save() == false or is_empty {
+  if remains?.save() == false {
     remove_until_gone(attempt.folder, file)
+  } else if remains?.has_pages != true and attempt.inherited is none {
+    _ = remove_image(attempt.folder, file)
   } else {
     put_away(attempt.folder, file)
   }
