@@ -175,7 +175,11 @@ fn copy_memory(
   }
 
   backlog = Backlog(machine.page_count)
-  stale = backlog.stale_pages(first_image.pages.held)
+  stale = match attempt.inherited {
+    none => every_page(machine)  // A scan would hold up the core for longer.
+    some(_) => backlog.stale_pages(first_image.pages.held)
+  }
+
   var transfer = Transfer {
     id: attempt.id,
     machine,
