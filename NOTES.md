@@ -7,7 +7,7 @@
 
 ## Rules that must always hold
 1. My machine is paused only when the predicted remaining copy fits the downtime that I allowed, at the speed that my source really showed, whatever other machines are doing.
-2. An older version of a page never replaces a newer one.
+2. An older version of a page never replaces a newer one, within one attempt.
 3. My machine is taken over only after every page matches my final list.
 4. My machine is never lost, and never runs in two places. Once I'm told that a move was taken over or abandoned, that stays true, even after a crash or a power failure.
 5. A move doesn't go on forever. It ends in a takeover, or I'm told why it was abandoned.
@@ -41,11 +41,11 @@
 - An attempt doesn't survive a broken connection or a restart. The server starts even on a full disk, and an unfinished move then shows as `MOVING` until its ending can be saved.
 - If `MOVE` began an abandoned attempt, its image is deleted. If `RESUME` did, its pages are kept with those that it inherited, unless writing or syncing them failed. They never expire, and hold no memory or promise of disk. `DISCARD` deletes them, and so does a `MOVE` that's accepted.
 - An attempt that neither stored nor inherited a page keeps nothing, except that after a crash its pages count as zeros.
-- A `MOVE`, `RESUME` or `DISCARD` that follows a `SETTLE` waits until the old connection has kept or deleted its pages.
+- A `MOVE`, `RESUME` or `DISCARD` that follows a `SETTLE` waits until the old connection has kept or deleted its pages. If pages whose write or sync failed can't be deleted, that attempt shows as `MOVING` until they are or it's settled, and such requests go on waiting.
 - A resumed source has 60 s for `LISTED`, and then as long for its list as for a report of that many lines. Reading the list and checking the kept pages give way to pauses, and such a wait counts as one in the first pass.
 - A kept page is used exactly when its bytes on disk have the listed digest, and then has the listed version. Versions are compared within one attempt. If the kept pages can't be read, the move ends with `disk`, and they stay.
 - A resumed move's first round asks for the missing pages, and is made at least as large as the final list. It starts from no slowdown and no measurements.
 - A resumed move's disk space is promised after the check, for the pages that are all zeros on disk or aren't there. A refusal for disk or memory loses no kept page.
-- A `MOVE`, `RESUME` or `DISCARD` gets `ERROR try_later` if the images can't be listed, unless their folder is gone, which fails a move with `disk`. A file there that isn't named like an image is ignored.
+- A `MOVE`, `RESUME` or `DISCARD` gets `ERROR try_later` if the images can't be listed, unless their folder is gone, which fails a move with `disk`. A `DISCARD` that can't delete the pages gets it too. A file in that folder is ignored unless it's named like an image or like kept pages.
 - A shutdown abandons the moves that are in their rounds, and gives a pause that has already begun about 3 s to finish.
 - A name that has been taken over can never be moved again. The server keeps records for a million names, and only the latest attempt's explanation.
