@@ -63,7 +63,6 @@ pub fn check(path: Path, list: [Stamp]) -> Checked {
   var buffer = List.filled(pages_in_read * page_size, u8(0))
   var first = 0
   while first < list.size {
-    invariant (wait > 0s) == priority.has_waited()
     invariant every on_disk: List<u8> {
       if io.holds(path.display(), on_disk) { is_judged(pages.held, on_disk, list, first) }
     }

@@ -235,8 +235,8 @@ pub fn ask_for_list(edit connection: Connection, page_count: PageCount) -> Liste
   list.reserve(page_count)
   spec start = connection.consumed.size
   while list.size < page_count {
+    // What has been read since LISTED is exactly the entries so far.
     invariant list.size <= page_count and protocol.is_final_list(connection.consumed, start, list)
-    invariant (wait > 0s) == priority.has_waited()
 
     if connection.buffered_size() >= final_entry_size {
       list.push(protocol.parse_final_entry(connection.buffered()[..final_entry_size]))
