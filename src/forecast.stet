@@ -10,6 +10,7 @@ const timing_noise = 100ms
 // What was measured in one round.
 pub data Round {
   pages: Size,           // how many were asked for, all of which arrived
+  bytes: Size,           // how much of the link they took
   copy_time: Elapsed,    // from asking for them until they were on disk
   sync_time: Elapsed,    // the last part of that, which was spent waiting for the disk
   round_trip: Elapsed,   // from asking what changed until the answer began
@@ -45,17 +46,22 @@ pub type Forecast {
 
   // Whether any of these rounds waited for another machine's pause.
   pub readonly has_waited: Bool,
-} where pace.pages >= 1
+} where pace.bytes >= 1
 
 // The final list's size, in pages.
 pub fn list_pages_of(page_count: PageCount) -> PageTally {
   (page_count * final_entry_size).ceil_div(page_size)
 }
 
+// Whether a round carried less than the final list will.
+pub fn Round.is_small(self, page_count: PageCount) -> Bool {
+  @bytes < page_count * final_entry_size
+}
+
 // The first round gives the speed, so it has to be as large as the final list. `empty_sync` is how
 // long it took to sync the image before that.
 pub fn Forecast.new(page_count: PageCount, empty_sync: Elapsed, first: Round) -> Forecast {
-  require first.pages >= list_pages_of(page_count)
+  require first.pages >= list_pages_of(page_count), first.bytes >= 1
   claim result.has_waited == (first.start_waited or first.copy_waited or first.report_waited)
 
   Forecast {
@@ -68,19 +74,19 @@ pub fn Forecast.new(page_count: PageCount, empty_sync: Elapsed, first: Round) ->
 }
 
 pub fn Forecast.observe(edit self, round: Round) {
-  spec is_large = round.pages * 4_096 >= (old @page_count) * 40
+  spec is_large = round.bytes >= (old @page_count) * 40
 
   // **No stale speeds.** However small a round is, the speed is left at no more than twice what it
   // showed. Its round trip, its sync and 100 ms of noise aren't held against it.
-  claim if round.pages > 0 {
-    (round.copy_time - round.round_trip - round.sync_time - 100ms).micros() * @pace.pages
-      <= 2 * round.pages * @pace.copy_time.micros()
+  claim if round.bytes > 0 {
+    (round.copy_time - round.round_trip - round.sync_time - 100ms).micros() * @pace.bytes
+      <= 2 * round.bytes * @pace.copy_time.micros()
   }
 
   // A small round can only lower the speed.
   claim @latest == round and (@pace == round or (not is_large and @pace == old @pace))
   claim if not is_large {
-    @pace.copy_time.micros() * (old @pace).pages >= (old @pace).copy_time.micros() * @pace.pages
+    @pace.copy_time.micros() * (old @pace).bytes >= (old @pace).copy_time.micros() * @pace.bytes
   }
 
   claim @has_waited
@@ -88,7 +94,7 @@ pub fn Forecast.observe(edit self, round: Round) {
 
   @latest = round
   if round.has_waited() { @has_waited = true }
-  if round.pages >= @list_pages() or @is_clearly_slower(round) {
+  if not round.is_small(@page_count) or @is_clearly_slower(round) {
     @pace = round
     @is_pace_from_first_round = false
   }
@@ -100,8 +106,8 @@ pub fn Forecast.observe(edit self, round: Round) {
 // Whether a round's pages took more than twice as long as the speed says that they should.
 fn Forecast.is_clearly_slower(self, round: Round) -> Bool {
   sending = round.copy_time - round.round_trip - round.sync_time - timing_noise
-  round.pages > 0
-    and i128(sending.micros()) * @pace.pages > 2 * i128(round.pages) * @pace.copy_time.micros()
+  round.bytes > 0
+    and i128(sending.micros()) * @pace.bytes > 2 * i128(round.bytes) * @pace.copy_time.micros()
 }
 
 fn Forecast.list_pages(self) -> Int { list_pages_of(@page_count) }
@@ -109,14 +115,13 @@ fn Forecast.list_pages(self) -> Int { list_pages_of(@page_count) }
 // The fewest pages that the next round should copy. A round that waited, was small or stalled may
 // have made the source look slower than it is, and only one that's large enough can correct that.
 pub fn Forecast.pages_to_measure(self, downtime: Duration) -> PageTally {
-  spec is_in_doubt = @pace.copy_waited
-    or @pace.pages * 4_096 < @page_count * 40
-    or @pause_micros(0) > downtime.micros()
+  spec is_in_doubt =
+    @pace.copy_waited or @pace.bytes < @page_count * 40 or @pause_micros(0) > downtime.micros()
 
   claim result <= @page_count
   claim if is_in_doubt { result * 4_096 >= @page_count * 40 } else { result == 0 }
 
-  is_sure = not @pace.copy_waited and @pace.pages >= @list_pages() and not @is_slow(downtime)
+  is_sure = not @pace.copy_waited and not @pace.is_small(@page_count) and not @is_slow(downtime)
   if is_sure { 0 } else { @list_pages() }
 }
 
@@ -151,11 +156,11 @@ pub fn Forecast.pages_at_pause(self, remaining: PageTally) -> PageTally {
 pub fn Forecast.pause_micros(self, pages: PageTally) -> i128 {
   // **No wishful thinking.** It allows for the pages and the final list at the measured speed, and
   // for both of the pause's round trips.
-  claim (result - 2 * @latest.round_trip.micros()) * @pace.pages * 4_096
+  claim (result - 2 * @latest.round_trip.micros()) * @pace.bytes
     >= (pages * 4_096 + @page_count * 40) * @pace.copy_time.micros()
 
   // Even if a small round didn't give the speed, a delay in it may come again in the pause.
-  small_round = if @latest.pages < @list_pages() { @latest.copy_time.micros() } else { 0 }
+  small_round = if @latest.is_small(@page_count) { @latest.copy_time.micros() } else { 0 }
   with_margin(@copy_micros(pages) + small_round)
 }
 
@@ -166,7 +171,8 @@ fn Forecast.copy_micros(self, pages: PageTally) -> i128 {
   // The first round writes the image in order. Scattered pages were measured to take half as long
   // again, and a move shouldn't be lost for want of one more round.
   weight = if @is_pace_from_first_round { 2 * pages } else { pages }
-  sending = divide_up(i128(weight + @list_pages()) * @pace.copy_time.micros(), @pace.pages)
+  bytes = (weight + @list_pages()) * page_size
+  sending = divide_up(i128(bytes) * @pace.copy_time.micros(), @pace.bytes)
 
   // One round trip fetches the list and one the pages. The image is synced, and then its record.
   sending + 2 * (i128(@latest.round_trip.micros()) + @quickest_sync.micros())
@@ -179,7 +185,8 @@ fn with_margin(micros: i128) -> i128 { micros + micros / 4 }
 pub fn Forecast.pages_to_spare(self, downtime: Duration) -> PageTally {
   spare_micros = downtime.micros() - @least_pause_micros()
   if spare_micros <= 0 { return 0 }
-  Int(min(spare_micros * @pace.pages / (2 * max(@pace.copy_time.micros(), 1)), i128(@page_count)))
+  bytes = spare_micros * @pace.bytes / (2 * max(@pace.copy_time.micros(), 1))
+  Int(min(bytes / page_size, i128(@page_count)))
 }
 
 fn divide_up(amount: i128, by: Int) -> i128 {

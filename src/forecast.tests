@@ -2,6 +2,7 @@
 fn round_of(pages: Size, copy_time: Elapsed) -> Round {
   Round {
     pages,
+    bytes: pages * page_size,
     copy_time,
     sync_time: 0s,
     round_trip: 0s,

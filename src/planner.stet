@@ -99,8 +99,8 @@ pub fn Planner.decide(edit self, forecast: Forecast, remaining: PageTally) -> De
 
   // The harm to avoid is a pause that the measured speed shows to be too long.
   claim if result is :pause(_) {
-    min(remaining, forecast.page_count) * forecast.pace.copy_time.micros()
-      <= @downtime.micros() * forecast.pace.pages
+    min(remaining, forecast.page_count) * 4_096 * forecast.pace.copy_time.micros()
+      <= @downtime.micros() * forecast.pace.bytes
   }
 
   // **Waiting.** Before the last pass, a machine that waited isn't given up on. One that didn't

@@ -5,6 +5,7 @@ import ./forecast { Round }
 fn steady_forecast() -> Forecast {
   round = Round {
     pages: 10_240,
+    bytes: 10_240 * 4_096,
     copy_time: 1024ms,
     sync_time: 0s,
     round_trip: 0s,
@@ -140,7 +141,8 @@ test "only the last try copies every page, and only if a delay may be all that's
     pages = planner.pages_to_measure(forecast)
     sizes.push(pages)
     copy_time = if round_trip > 0s { round_trip + pages * 100us } else { pages * 10ms }
-    forecast.observe(Round { ..forecast.latest, pages, copy_time, round_trip, changed: 0 })
+    bytes = pages * 4_096
+    forecast.observe(Round { ..forecast.latest, pages, bytes, copy_time, round_trip, changed: 0 })
   }
 
   expect sizes == List.filled(9, 100) + [last_try]

@@ -166,6 +166,7 @@ fn Transfer.run_round(
   report = @take_report(edit connection)
   round = Round {
     pages: wanted.size,
+    bytes: wanted.size * page_size,
     copy_time: (head_start else 0s) + copied.time,
     sync_time: copied.sync_time,
     round_trip: report.round_trip,
