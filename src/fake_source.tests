@@ -41,7 +41,9 @@ pub type FakeSource {
   pub readonly name: Text,
   pub readonly versions: List<Int>,
   changed: Set<Int> = Set(),
-  counted_from: List<Int>,  // each page's version when the source last restarted
+  counted_from: List<Int>,      // each page's version when the source last restarted
+  cleared: Set<Int> = Set(),    // the pages that are all zeros
+  pub sends_zero: Bool = true,  // whether it sends those as ZERO
 }
 
 pub fn FakeSource.new(name: Str, page_count: Size) -> FakeSource {
@@ -68,12 +70,37 @@ pub fn FakeSource.write(edit self, numbers: [Int]) {
   for number in numbers {
     @versions[number] += 1
     _ = @changed.add(number)
+    _ = @cleared.swap_remove(number)
   }
+}
+
+// The running machine fills these pages with zeros.
+pub fn FakeSource.clear(edit self, numbers: [Int]) {
+  @write(numbers)
+  @cleared.extend(numbers)
+}
+
+// A machine whose pages all have version 1, and none of which has changed.
+pub fn with_zeros(name: Str, page_count: Size, zeros: [Int]) -> FakeSource {
+  FakeSource {
+    name,
+    versions: List.filled(page_count, 1),
+    counted_from: List.filled(page_count, 0),
+    cleared: Set.of(zeros),
+  }
+}
+
+fn FakeSource.contents_of(self, number: Int) -> List<u8> {
+  if @cleared.has(number) { List.filled(4_096, 0) } else { contents(number, @versions[number]) }
 }
 
 pub fn FakeSource.pages(self, numbers: [Int]) -> List<u8> {
   numbers.flat_map(number => {
-    concat(["PAGE {number} {@version_of(number)}\n", contents(number, @versions[number])])
+    if @sends_zero and @cleared.has(number) {
+      concat(["ZERO {number} {@version_of(number)}\n"])
+    } else {
+      concat(["PAGE {number} {@version_of(number)}\n", @contents_of(number)])
+    }
   })
 }
 
@@ -103,9 +130,9 @@ pub fn FakeSource.list(self) -> List<u8> { @list_after("LISTED\n") }
 
 fn FakeSource.list_after(self, line: Str) -> List<u8> {
   var message = copy line.bytes
-  for number, version in @versions {
+  for number in 0..@versions.size {
     message.put_be64(u64(@version_of(number)))
-    message.extend(sha256.sha256(contents(number, version)))
+    message.extend(sha256.sha256(@contents_of(number)))
   }
 
   message
@@ -123,5 +150,5 @@ pub fn FakeSource.finish(self) -> Text {
 }
 
 pub fn FakeSource.memory(self) -> List<u8> {
-  List.filled_by(@versions.size, number => contents(number, @versions[number])).join([])
+  List.filled_by(@versions.size, number => @contents_of(number)).join([])
 }

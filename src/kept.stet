@@ -3,13 +3,12 @@
 import io
 import sha256
 import tasks
-import ./machine { page_size, PageCount }
+import ./machine { page_size, PageCount, zero_page }
 import ./pages { Pages, Stamp }
 import ./priority
 import ./reasons { Reason }
 
 const pages_in_read = 64
-const zeros: [u8; page_size] = [0; page_size]
 
 pub type Checked {
   pub readonly pages: Pages,
@@ -75,7 +74,7 @@ pub fn check(path: Path, list: [Stamp]) -> Checked {
       }
 
       contents = buffer[(number - first) * page_size..][..page_size]
-      is_written[number] = contents != zeros
+      is_written[number] = contents != zero_page
       if sha256.sha256(contents) == list[number].digest { _ = pages.accept(number, list[number]) }
     }
 

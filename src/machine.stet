@@ -4,6 +4,8 @@ pub const page_size = 4_096
 pub const max_pages = 1 << 24    // 64 GiB
 pub const final_entry_size = 40  // a version and a digest
 
+pub const zero_page: [u8; page_size] = [0; page_size]
+
 // A name goes into a file's name, so it has no capitals, which some disks ignore.
 pub type Name = Text where 1 <= it.size <= 64 and it.bytes.all(is_name_byte)
 

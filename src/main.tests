@@ -5,7 +5,9 @@ import server/scenarios {
   checkpoint, close, kill, main_host, power_loss, read_file, read_file_bytes, remove_file,
   send_sigterm, set_disk_fault, start, start_command, stored_rows, wait, write_bytes, write_file,
 }
-import ./fake_source { ask, FakeSource, open, page_message, requested_pages, send, token }
+import ./fake_source {
+  ask, FakeSource, open, page_message, requested_pages, send, token, with_zeros,
+}
 import ./steady_source { Neighbors, predicted_pause, resume, SteadySource }
 
 with scenarios
@@ -1585,9 +1587,8 @@ fn relist(source: FakeSource, attempt: Int, downtime: Duration = 1s) -> Text {
 
 // Answers a SEND and all that follows, with no more changes.
 fn expect_takeover(edit source: FakeSource, request: Str, attempt: Int) {
-  var reply = copy request
-  while reply.contains("SEND ") { reply = source.run_round(reply, []) }
-  expect reply.starts_with("PAUSE ") and source.finish() == "TAKEN_OVER {attempt}\n"
+  run_until_pause(edit source, request)
+  expect source.finish() == "TAKEN_OVER {attempt}\n"
   expect_only_image(source, attempt)
 }
 
@@ -1781,7 +1782,8 @@ test "nothing can stand in for the list" {
   with_server(() => {
     source = source_with_kept_pages()
     _ = source.begin(1s, "RESUME")
-    answer = each(source.final_list(), source.pages([2]), concat(["LISTED 3\n"]))
+    answer =
+      each(source.final_list(), source.pages([2]), concat(["ZERO 2 0\n"]), concat(["LISTED 3\n"]))
     expect source.send(answer) == "ABANDONED 2 protocol Expected LISTED.\n"
   })
 }
@@ -1938,7 +1940,6 @@ test "whatever came before, a RESUME asks for exactly the pages that aren't on d
   })
 }
 
-// ## Discarding
 // ## Discarding
 
 test "a DISCARD deletes the kept pages, and nothing else" {
@@ -2189,5 +2190,158 @@ test "wherever the server crashes or loses power, the inherited pages are still 
 
     (attempt, _) = settle_latest()
     expect relist(source, attempt + 1) == "SEND 1 0 1\n2 1\n"
+  })
+}
+
+// ## Pages of zeros
+
+// Answers a PAUSE, when the image already has every page.
+fn expect_nothing_to_finish(source: FakeSource, attempt: Int = 1) {
+  expect source.send(source.final_list()) == "FINISH 0\n"
+  expect source.send("COMMIT\n") == "TAKEN_OVER {attempt}\n"
+  expect_only_image(source, attempt)
+}
+
+// Sends all eight pages in the first round, and then `extras`. Returns the server's reply.
+fn first_round_with(source: FakeSource, extras: [u8]) -> Text {
+  expect source.begin(5s) == "ACCEPTED 1\nSEND 1 0 1\n0 8\n"
+  source.send(concat([source.pages(first_pages(8)), extras, "SENT\n"]))
+}
+
+test "a machine that's half zeros is taken over whole" {
+  with_server(() => {
+    var source = with_zeros("web", 1_024, first_pages(512))
+    expect source.run_round(source.begin(5s), []).starts_with("PAUSE ")
+    expect_nothing_to_finish(source)
+    expect image_of("web")?.size == 4_194_304
+  })
+}
+
+test "a ZERO replaces the page that was stored" {
+  with_server(() => {
+    var source = with_zeros("web", 8, [])
+    expect first_round_with(source, "ZERO 3 2\n") == "REPORT\n"
+    source.clear([3])
+    expect source.send("CHANGED 1\n3 2\n").starts_with("PAUSE ")
+    expect_nothing_to_finish(source)
+  })
+}
+
+test "an older ZERO doesn't replace a PAGE, nor an older PAGE a ZERO" {
+  with_server(() => {
+    var source = with_zeros("web", 8, [])
+    for _ in 0..4 {
+      source.write([3])
+      source.clear([6])
+    }
+
+    expect first_round_with(source, concat(["ZERO 3 4\n", page_message(6, 4)])) == "REPORT\n"
+    expect source.send("CHANGED 0\n").starts_with("PAUSE ")
+    expect_nothing_to_finish(source)
+  })
+}
+
+test "a ZERO in the pause has to agree with the final list" {
+  with_server(() => {
+    var source = with_zeros("web", 8, [])
+    expect source.run_round(source.begin(5s), []).starts_with("PAUSE ")
+    is_cleared = each(true, false)
+    if is_cleared { source.clear([3]) } else { source.write([3]) }
+    expect source.send(source.final_list()) == "FINISH 1\n3 1\n"
+    reply = source.send("ZERO 3 2\nCOMMIT\n")
+    if is_cleared {
+      expect reply == "TAKEN_OVER 1\n" and image_of("web") == source.memory()
+    } else {
+      expect reply == "ABANDONED 1 mismatch Page 3 doesn't match the final list.\n"
+    }
+  })
+}
+
+test "a ZERO that's malformed, or is for no page, ends the move" {
+  with_server(() => {
+    var source = with_zeros("web", 8, [])
+    request = source.begin(5s)
+    if each(false, true) {
+      expect source.run_round(request, []).starts_with("PAUSE ")
+      expect source.send(source.final_list()) == "FINISH 0\n"
+    }
+
+    line = each("ZERO 8 1", "ZERO 3", "ZERO 3 1 1", "ZERO -1 1", "ZERO 3 18446744073709551616")
+    expect source.send("{line}\n").starts_with("ABANDONED 1 protocol ")
+  })
+}
+
+test "a ZERO can't stand in for a report or a list" {
+  with_server(() => {
+    source = with_zeros("web", 8, [])
+    expect first_round_with(source, "") == "REPORT\n"
+    opening = each("", "CHANGED 1\n", "CHANGED 0\n")
+    expect source.send("{opening}ZERO 3 1\n").contains("ABANDONED 1 protocol ")
+  })
+}
+
+test "a repeated ZERO is one of the round's extras" {
+  with_server(() => {
+    var source = with_zeros("web", 8, [0])
+    repeats = each(108, 109)
+    reply = first_round_with(source, "ZERO 0 1\n".repeat(repeats))
+    if repeats == 108 {
+      expect reply == "REPORT\n" and source.report().starts_with("PAUSE ")
+      expect_nothing_to_finish(source)
+    } else {
+      expect reply == "ABANDONED 1 protocol The round has more than 108 extra pages.\n"
+    }
+  })
+}
+
+test "a ZERO has the time limits of a PAGE" {
+  with_server(() => {
+    _ = with_zeros("web", 3, [0, 1, 2]).begin(1s)
+    for number in 0..2 {
+      expect write_bytes("web", "ZERO {number} 1\n", 59s).bytes() == ""
+    }
+
+    (reply, took) = keep_sending("ZERO 2 1\n", 7s)
+    expect reply.starts_with("ABANDONED 1 silent ") and 59s <= took <= 61s
+  })
+}
+
+// Answers a SEND, and hangs up at its REPORT.
+fn send_and_hang_up(source: FakeSource, request: Str) {
+  expect source.send(concat([source.pages(requested_pages(request)), "SENT\n"])) == "REPORT\n"
+  hang_up("web")
+}
+
+// Answers SENDs with no more changes, until the server asks for a pause.
+fn run_until_pause(edit source: FakeSource, request: Str) {
+  var reply = copy request
+  while reply.contains("SEND ") { reply = source.run_round(reply, []) }
+  expect reply.starts_with("PAUSE ")
+}
+
+test "a ZERO replaces a kept page, and is kept in its turn" {
+  with_server(() => {
+    var source = with_zeros("web", 1_024, [])
+    send_and_hang_up(source, source.begin(5s, "RESUME"))
+    source.clear(first_pages(20))
+    source.write(first_pages(40)[20..])
+    request = relist(source, 2, 5s)
+    expect request == "SEND 1 0 1\n0 40\n"
+    send_and_hang_up(source, request)
+    expect read_file_bytes("data/images/web.2.kept") == source.memory()
+    run_until_pause(edit source, relist(source, 3, 5s))
+    expect_nothing_to_finish(source, 3)
+  })
+}
+
+test "ZEROs don't make a source seem faster" {
+  sim.set_max_delay(0s)
+  with_server(() => {
+    // Its 124 other pages take 5 s, so the 100 that change would take 4 s.
+    var source = resume(with_zeros("web", 1_024, first_pages(900)), 1, 2s)
+    source.page_time = 40ms
+    expect source.run_round(first_pages(100)).starts_with("SEND 2 0 ")
+    expect source.run_to_end() == "TAKEN_OVER 1\n"
+    expect_only_image(source.machine, 1)
   })
 }

@@ -1,5 +1,5 @@
 // The protocol's messages, which README.md describes.
-import ./machine { Downtime, final_entry_size, Machine, Name, PageCount }
+import ./machine { Downtime, final_entry_size, Machine, Name, page_size, PageCount }
 import ./pages { Stamp }
 import ./records { MoveId, Outcome }
 
@@ -31,11 +31,21 @@ fn parse_machine(name: Str, pages: Str, downtime_ms: Str) -> Machine? {
   }
 }
 
-// What a source may send during a move. A page's contents follow its line, and so do the
-// lists.
+// A PAGE's contents follow its line, and a ZERO is only a line. Its size includes the newline.
+pub type Body = follows | zeros(line_size: Size)
+
+// How many bytes a copy of a page counts for, when the link's speed is measured.
+pub fn Body.size_on_link(self) -> Size {
+  match self {
+    :follows => page_size
+    :zeros(line_size) => line_size
+  }
+}
+
+// What a source may send during a move. A list follows its line.
 pub type Message =
   | listed
-  | page(number: Size, version: u64)
+  | page(number: Size, version: u64, body: Body)
   | sent
   | changed(count: Size)
   | final
@@ -48,7 +58,9 @@ pub fn parse_message(line: [u8]) -> Message? {
 
   match (try line.utf8()).words().list() {
     ["LISTED"] => :listed
-    ["PAGE", number, version] => :page(try parse_size(number), try version.to_u64())
+    ["PAGE", number, version] => :page(try parse_size(number), try version.to_u64(), :follows)
+    ["ZERO", number, version] =>
+      :page(try parse_size(number), try version.to_u64(), :zeros(line.size + 1))
     ["SENT"] => :sent
     ["CHANGED", count] => :changed(try parse_size(count))
     ["FINAL"] => :final

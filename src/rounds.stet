@@ -166,7 +166,7 @@ fn Transfer.run_round(
   report = @take_report(edit connection)
   round = Round {
     pages: wanted.size,
-    bytes: wanted.size * page_size,
+    bytes: copied.bytes,
     copy_time: (head_start else 0s) + copied.time,
     sync_time: copied.sync_time,
     round_trip: report.round_trip,
@@ -201,7 +201,7 @@ fn head_start_of(edit connection: Connection, since: MonotonicTime) -> Duration?
 spec fn had_head_start(wait: Duration) -> Bool { wait > 0s and head_start_of never returned none }
 
 // The measurements of a round's two halves, which `Round` describes.
-data Copied { time: Duration, sync_time: Duration, has_waited: Bool }
+data Copied { bytes: Size, time: Duration, sync_time: Duration, has_waited: Bool }
 data Report { changed: PageTally, round_trip: Duration, time: Duration, interval: Duration }
 
 fn Transfer.copy_pages(edit self, edit connection: Connection, wanted: [Int]) -> Copied {
@@ -223,11 +223,16 @@ fn Transfer.copy_pages(edit self, edit connection: Connection, wanted: [Int]) ->
 
   began = Clock.monotonic()
   source.ask_for_pages(edit connection, "SEND {@planner.round} {@planner.slowdown}", wanted)
-  has_waited = source.receive_pages(edit connection, edit @image, wanted, @planner.gives_way())
+  received = source.receive_pages(edit connection, edit @image, wanted, @planner.gives_way())
 
   // The sync comes before the report, so that the report is fresh when the decision is made.
   sync_time = @sync()
-  Copied { time: Clock.monotonic() - began, sync_time, has_waited }
+  Copied {
+    bytes: received.bytes,
+    time: Clock.monotonic() - began,
+    sync_time,
+    has_waited: received.has_waited,
+  }
 }
 
 fn Transfer.take_report(edit self, edit connection: Connection) -> Report {

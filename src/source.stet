@@ -5,10 +5,10 @@ import ./backlog { Backlog }
 import ./checklist { Checklist }
 import ./forecast { PageTally }
 import ./image { Image }
-import ./machine { final_entry_size, page_size, PageCount }
+import ./machine { final_entry_size, page_size, PageCount, zero_page }
 import ./pages { Stamp }
 import ./priority
-import ./protocol { max_line_size, Message }
+import ./protocol { Body, max_line_size, Message }
 import ./reasons { Reason }
 
 const max_send_size = 64 << 10
@@ -51,14 +51,18 @@ pub fn has_sent_ahead(edit connection: Connection) -> Bool {
   connection.wait_for_input_or(tasks.Notify.new(), 1ms, () => false) is :input
 }
 
-// Stores the pages that arrive until SENT, which have to include all that are `wanted`. Returns
-// whether it waited for another machine's pause.
+pub data Received {
+  bytes: Size,       // what the first copy of each wanted page took on the link
+  has_waited: Bool,  // for another machine's pause
+}
+
+// Stores the pages that arrive until SENT, which have to include all that are `wanted`.
 pub fn receive_pages(
   edit connection: Connection,
   edit image: Image,
   wanted: [Int],
   gives_way: Bool,
-) -> Bool {
+) -> Received {
   claim if succeeds { Image.put never failed and Image.sync never failed }
   claim before Image.put(_, number, version, _) { was_announced(number, version) }
 
@@ -73,12 +77,13 @@ pub fn receive_pages(
   }
 
   // **Waiting.** It gives way after every page or after none, and says whether it had to wait.
-  claim if succeeds { result == priority.has_waited() }
+  claim if succeeds { result.has_waited == priority.has_waited() }
   claim if not gives_way { priority.wait_for_pauses never called }
   claim if succeeds and gives_way { priority.wait_for_pauses.calls.size == Image.put.calls.size }
 
   page_count = image.pages.held.size
   var checklist = Checklist(page_count, wanted), has_waited = false, time_left = step_limit
+  var bytes = 0
   loop {
     invariant has_waited == priority.has_waited()
     invariant if gives_way { priority.wait_for_pauses.calls.size == Image.put.calls.size }
@@ -95,9 +100,13 @@ pub fn receive_pages(
       within_limit(time_left, :silent, () => read_with_contents(edit connection, page_count))
     time_left -= Clock.monotonic() - began
     match message {
-      some(:page(number, version)) => {
-        if checklist.tick(number) { time_left = step_limit }
-        store_page(edit connection, edit image, number, version)
+      some(:page(number, version, body)) => {
+        if checklist.tick(number) {
+          time_left = step_limit
+          bytes += body.size_on_link()
+        }
+
+        store_page(edit connection, edit image, number, version, body)
       }
       some(:sent) => break
       else => fail Reason.protocol("Expected PAGE or SENT.")
@@ -110,7 +119,7 @@ pub fn receive_pages(
     fail Reason.protocol("Expected {wanted.size} pages, and got {wanted.size - checklist.owed}.")
   }
 
-  has_waited
+  Received { bytes, has_waited }
 }
 
 pub spec fn has_arrived(number: Int) -> Bool {
@@ -119,7 +128,7 @@ pub spec fn has_arrived(number: Int) -> Bool {
 
 // **Versions.** A page is stored under the number and the version that it came with.
 spec fn was_announced(number: Int, version: u64) -> Bool {
-  last protocol.parse_message returned some(:page(sent, sent_version))
+  last protocol.parse_message returned some(:page(sent, sent_version, _))
     and number == sent
     and version == sent_version
 }
@@ -127,22 +136,30 @@ spec fn was_announced(number: Int, version: u64) -> Bool {
 // Reads a message. If it's a PAGE, this also waits until its contents are in the buffer.
 fn read_with_contents(edit connection: Connection, page_count: Size) -> Message? {
   message = read_message(edit connection)
-  if message is some(:page(number, _)) {
+  if message is some(:page(number, _, body)) {
     if number >= page_count { fail Reason.protocol("There is no page {number}.") }
-    while connection.buffered_size() < page_size { connection.fill_buffer() }
+    while body is :follows and connection.buffered_size() < page_size { connection.fill_buffer() }
   }
 
   message
 }
 
-fn store_page(edit connection: Connection, edit image: Image, number: Size, version: u64) {
-  // The contents are the next bytes on the connection, and none of them is read again as a message.
-  claim if succeeds {
+fn store_page(
+  edit connection: Connection,
+  edit image: Image,
+  number: Size,
+  version: u64,
+  body: Body,
+) {
+  // A PAGE's contents are the next bytes on the connection, and none of them is read again as a
+  // message.
+  claim if succeeds and body is :follows {
     any Image.put(_, _, _, contents) returned _ {
       contents.size == 4_096 and connection.consumed == old connection.consumed + contents
     }
   }
 
+  if body is :zeros(_) { return image.put(number, version, zero_page) }
   image.put(number, version, connection.buffered()[..page_size])
   connection.skip(page_size)
 }
@@ -297,7 +314,8 @@ pub fn receive_last_pages(edit connection: Connection, edit image: Image) {
 
   loop {
     match read_with_contents(edit connection, image.pages.held.size) {
-      some(:page(number, version)) => store_page(edit connection, edit image, number, version)
+      some(:page(number, version, body)) =>
+        store_page(edit connection, edit image, number, version, body)
       some(:commit) => return
       else => fail Reason.protocol("Expected PAGE or COMMIT.")
     }

@@ -9,7 +9,7 @@ pub type SteadySource {
   pub machine: FakeSource,
   pub readonly heard: Text = "",  // the server's latest message
   pub delay: Duration = 0s,       // how long it takes to begin each answer
-  pub page_time: Duration,        // how long it takes to send each page
+  pub page_time: Duration,        // how long it takes to send each PAGE, and a ZERO in proportion
   socket: net.Conn,
   server: Connection,
 }
@@ -68,9 +68,10 @@ pub fn SteadySource.listen(edit self) {
 fn SteadySource.send_pages(edit self, numbers: [Int], ending: Str) {
   var due = Clock.monotonic()
   for number in numbers {
-    due += @page_time
+    message = @machine.pages([number])
+    due += @page_time * min(message.size, 4_096) / 4_096
     _ = tasks.sleep(due - Clock.monotonic())
-    @send(@machine.pages([number]))
+    @send(message)
   }
 
   @send(ending)

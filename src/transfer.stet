@@ -8,7 +8,7 @@ import ./backlog { Backlog, is_increasing }
 import ./forecast { Forecast, list_pages_of, PageTally, Round }
 import ./image { Image, ImageFile, Remains, Sealed }
 import ./kept
-import ./machine { Machine, page_size, PageCount, Verb }
+import ./machine { Machine, PageCount, Verb }
 import ./memory
 import ./moves { Attempt }
 import ./pages { all_match, Mismatch }
