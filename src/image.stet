@@ -4,8 +4,8 @@ import io
 import sha256
 import tasks
 import ./kept { Checked }
-import ./machine { Name, page_size }
-import ./pages { all_match, Mismatch, Pages, Stamp }
+import ./machine { Name, page_size, zero_page }
+import ./pages { all_match, Mismatch, Pages, Stamp, zero_digest }
 import ./records { MoveId }
 import ./space { Share }
 
@@ -19,6 +19,8 @@ pub type Image {
   share: Share,
   pub readonly pages: Pages,
   is_written: List<Bool>,  // which pages take up space, and so aren't part of the share
+  is_inherited: Bool = false,
+  has_stored_page: Bool = false,
   unsynced_pages: Int = 0,
   has_failed_write: Bool = false,
 }
@@ -70,7 +72,7 @@ pub fn inherit(folder: Path, take share: Share, kept: ImageFile, take checked: C
   io.rename(kept.path_in(folder), ImageFile { id: share.id }.path_in(folder), durable: false)
   file = open_file(folder, share)
   (pages, is_written) = checked.into_tables()
-  Image { id: share.id, file, pages, is_written, share }
+  Image { id: share.id, file, pages, is_written, share, is_inherited: true }
 }
 
 fn open_file(folder: Path, share: Share) -> io.File {
@@ -79,33 +81,50 @@ fn open_file(folder: Path, share: Share) -> io.File {
   file
 }
 
-// Stores a page, unless a newer version of it is already stored.
-pub fn Image.put(edit self, number: Int, version: u64, contents: [u8]) {
-  require 0 <= number < @pages.held.size, contents.size == page_size
+// Whether the file is known to have zeros for this page. `is_written` can't tell, since it leaves
+// out a kept page that a crash cut short.
+fn Image.has_zeros_at(self, number: Int) -> Bool {
+  if @pages.held[number] is some(stamp) { stamp.is_zeros() } else { not @is_inherited }
+}
+
+// Stores a page, unless a newer version of it is already stored. `contents` is none for a ZERO.
+//
+// A ZERO isn't hashed, and is only written over other bytes. Its time counts against the few bytes
+// of its line, so that work would make the link seem far slower than it is.
+pub fn Image.put(edit self, number: Int, version: u64, contents: [u8]?) {
+  require 0 <= number < @pages.held.size, if contents is some(bytes) { bytes.size == page_size }
+
+  spec is_there = contents is none and match (old @pages).held[number] {
+    some(was) => was.digest == sha256.sha256(zero_page)
+    none => not old @is_inherited
+  }
 
   // **Versions.** The file is only written with a copy that `pages` accepted, at that page's place.
   claim before io.File.write_at(_, at, written) {
     at == number * page_size
-      and written == contents
+      and written == (contents else zero_page)
       and any Pages.accept(_, accepted, stamp) returned true {
-        accepted == number and stamp.version == version and stamp.digest == sha256.sha256(contents)
+        accepted == number and stamp.version == version and stamp.digest == sha256.sha256(written)
       }
   }
 
-  // Every copy is offered, and one that's accepted is written.
+  // Every copy is offered, and one that's accepted is written, unless it's a ZERO where the
+  // image already had zeros.
   claim if succeeds {
     any Pages.accept(_, offered, stamp) returned _ {
-      offered == number and stamp.version == version
+      offered == number
+        and stamp.version == version
+        and stamp.digest == sha256.sha256(contents else zero_page)
     }
   }
 
-  claim if succeeds {
+  claim if succeeds and not is_there {
     after Pages.accept(_, _, _) returned true { io.File.write_at returned _ }
   }
 
   // **Disk space.** A page comes off the move's share once, when it's first written.
   claim if succeeds {
-    if Pages.accept returned true {
+    if Pages.accept returned true and not is_there {
       Share.use_page.calls.size == (if (old @is_written)[number] { 0 } else { 1 })
         and @is_written == (old @is_written).with_item_at(number, true)
     } else {
@@ -113,9 +132,13 @@ pub fn Image.put(edit self, number: Int, version: u64, contents: [u8]) {
     }
   }
 
-  if not @pages.accept(number, Stamp { version, digest: sha256.sha256(contents) }) { return }
+  needs_write = contents is not none or not @has_zeros_at(number)
+  digest = if contents is some(bytes) { sha256.sha256(bytes) } else { zero_digest }
+  if not @pages.accept(number, Stamp { version, digest }) { return }
+  @has_stored_page = true
+  if not needs_write { return }
   if not replace(edit @is_written[number], true) { @share.use_page() }
-  @file.write_at(number * page_size, contents) catch e {
+  @file.write_at(number * page_size, contents else zero_page) catch e {
     @has_failed_write = true
     fail e
   }
@@ -156,7 +179,7 @@ pub fn Image.seal(self) -> Sealed {
 pub type Remains { file: io.File, has_failed_write: Bool, pub readonly has_pages: Bool }
 
 pub fn Image.into_remains(take self) -> Remains {
-  has_pages = @is_written.has(true)
+  has_pages = @has_stored_page or @is_written.has(true)
   Remains { file: take @file, has_failed_write: @has_failed_write, has_pages }
 }
 

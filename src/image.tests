@@ -19,12 +19,16 @@ fn stamp_of(version: u64, byte: u8) -> Stamp {
 }
 
 type Small = Int where 0 <= it <= 2
-type Arrival { number: Small, version: Small, byte: u8 }
+type Arrival { number: Small, version: Small, byte: u8? }  // A ZERO has no byte.
 
 test "in whatever order pages arrive, the file holds the newest of each" (arrivals: List<Arrival>) {
   var image = new_image(3)
   for arrival in arrivals {
-    image.put(arrival.number, u64(arrival.version), page_of(arrival.byte))
+    if arrival.byte is some(byte) {
+      image.put(arrival.number, u64(arrival.version), page_of(byte))
+    } else {
+      image.put(arrival.number, u64(arrival.version), none)
+    }
   }
 
   expected = [0, 1, 2].flat_map(number => {
@@ -70,4 +74,25 @@ test "an inherited image has the pages that matched, and its share has only thos
 
   expect io.list_names("images") == ["web.2.img"]
   expect io.read("images/web.2.img") == concat([page_of('a'), page_of('c'), page_of('d')])
+}
+
+test "a ZERO that needs no write leaves its space promised, for a PAGE that may follow" {
+  var image = new_image(1)
+  free_bytes = Fs.free_bytes
+  image.put(0, 1, none)
+  expect Fs.free_bytes == free_bytes and space.Promises.promise(1, page_size) is none
+  image.put(0, 2, page_of(0))
+  expect Fs.free_bytes == free_bytes - page_size
+    and space.Promises.promise(1, page_size) is not none
+}
+
+test "a ZERO clears whatever a kept file had, even in a page that a crash cut short" {
+  io.make_folders("images")
+  file = ImageFile { id: MoveId { name: "web", attempt: 1 }, extension: :kept }
+  io.save(file.path_in("images"), concat([page_of('a'), page_of('b'), page_of(0), "half a page"]))
+  checked = kept.check(file.path_in("images"), List.filled(5, stamp_of(1, 'a')))
+  share = space.reserve("images", MoveId { name: "web", attempt: 2 }, 5, written: 2)
+  var image = inherit("images", share, file, checked)
+  for number in 0..5 { image.put(number, 2, none) }
+  expect io.read("images/web.2.img") == List.filled(5 * page_size, u8(0))
 }

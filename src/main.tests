@@ -2146,10 +2146,13 @@ test "a DISCARD that can't delete the pages says so, and they can still be resum
 }
 
 // Returns the last reply.
-fn try_to_resume(edit source: FakeSource) -> Text {
+fn try_to_resume(edit source: FakeSource, max_rounds: Int = 1) -> Text {
   var reply = source.begin(5s, "RESUME")
   if reply.ends_with("LIST\n") { reply = source.send(source.list()) }
-  if reply.contains("SEND ") { reply = source.run_round(reply, [1]) }
+  for _ in 0..max_rounds {
+    if reply.contains("SEND ") { reply = source.run_round(reply, [1]) }
+  }
+
   if reply.starts_with("PAUSE ") { source.finish() } else { reply }
 }
 
@@ -2161,22 +2164,26 @@ fn settle_latest() -> (Int, Text) {
   (attempt, ask("SETTLE web {attempt}"))
 }
 
+fn expect_resumed_despite_failures(edit source: FakeSource, max_rounds: Int = 1) {
+  reply = simulate(() => try_to_resume(edit source, max_rounds))
+  var (attempt, ending) = settle_latest()
+  if reply.starts_with("TAKEN_OVER ") { expect ending == reply }
+  if ending.starts_with("ABANDONED ") {
+    attempt += 1
+    expect try_to_resume(edit source, max_rounds) == "TAKEN_OVER {attempt}\n"
+  }
+
+  power_loss()
+  start([])
+  expect_only_image(source, attempt)
+}
+
 // These run many times, with a crash, a power loss or a disk failure at each write and sync.
 test "whatever fails in a resumed move, the image that's taken over outlasts a power failure" {
   with_server(() => {
     var source = source_with_kept_pages()
     source.write([0])
-    reply = simulate(() => try_to_resume(edit source))
-    var (attempt, ending) = settle_latest()
-    if reply.starts_with("TAKEN_OVER ") { expect ending == reply }
-    if ending.starts_with("ABANDONED ") {
-      attempt += 1
-      expect try_to_resume(edit source) == "TAKEN_OVER {attempt}\n"
-    }
-
-    power_loss()
-    start([])
-    expect_only_image(source, attempt)
+    expect_resumed_despite_failures(edit source)
   })
 }
 
@@ -2343,5 +2350,38 @@ test "ZEROs don't make a source seem faster" {
     expect source.run_round(first_pages(100)).starts_with("SEND 2 0 ")
     expect source.run_to_end() == "TAKEN_OVER 1\n"
     expect_only_image(source.machine, 1)
+  })
+}
+
+test "a RESUME that got only ZEROs keeps them" {
+  with_server(() => {
+    source = with_zeros("web", 8, first_pages(8))
+    send_and_hang_up(source, source.begin(5s, "RESUME"))
+    expect read_file_bytes("data/images/web.1.kept") == source.memory()
+    expect relist(source, 2) == "SEND 1 0 1\n0 1\n"
+  })
+}
+
+test "a machine of zeros keeps its share of the disk, since it may yet fill its pages" {
+  with_server(() => {
+    leave_room_for(10)
+    var source = with_zeros("web", 8, first_pages(8))
+    _ = source.begin(10m)
+    send_every_page(source)
+    expect first_lines("db", "MOVE db 3 1000").ends_with(no_room)
+    expect first_lines("mail", "MOVE mail 2 1000").ends_with("SEND 1 0 1")
+    source.write(first_pages(8))
+    run_until_pause(edit source, source.report())
+    expect source.finish() == "TAKEN_OVER 1\n" and image_of("web") == source.memory()
+  })
+}
+
+test "whatever fails as ZEROs replace kept pages, the image that's taken over is right" {
+  with_server(() => {
+    var source = source_with_kept_pages()
+    source.clear([0, 2])
+
+    // A first round of nothing but ZEROs doesn't show that a PAGE would fit in the pause.
+    expect_resumed_despite_failures(edit source, max_rounds: 2)
   })
 }

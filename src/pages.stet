@@ -1,8 +1,13 @@
 // Which copy of each page the server holds, and how that compares with the source's final list.
-import ./machine { PageCount }
+import sha256
+import ./machine { PageCount, zero_page }
 
 // Identifies one copy of a page. A higher version is newer, and the digest is its SHA-256.
 pub data Stamp { version: u64, digest: [u8; 32] }
+
+pub const zero_digest: [u8; 32] = sha256.sha256(zero_page)
+
+pub fn Stamp.is_zeros(self) -> Bool { @digest == zero_digest }
 
 // The final list is compared as it arrives, and only the entries that differ are kept, so the last
 // check in a pause takes no time.

@@ -5,7 +5,7 @@ import ./backlog { Backlog }
 import ./checklist { Checklist }
 import ./forecast { PageTally }
 import ./image { Image }
-import ./machine { final_entry_size, page_size, PageCount, zero_page }
+import ./machine { final_entry_size, page_size, PageCount }
 import ./pages { Stamp }
 import ./priority
 import ./protocol { Body, max_line_size, Message }
@@ -154,12 +154,14 @@ fn store_page(
   // A PAGE's contents are the next bytes on the connection, and none of them is read again as a
   // message.
   claim if succeeds and body is :follows {
-    any Image.put(_, _, _, contents) returned _ {
-      contents.size == 4_096 and connection.consumed == old connection.consumed + contents
+    any Image.put(_, _, _, given) returned _ {
+      given is some(contents)
+        and contents.size == 4_096
+        and connection.consumed == old connection.consumed + contents
     }
   }
 
-  if body is :zeros(_) { return image.put(number, version, zero_page) }
+  if body is :zeros(_) { return image.put(number, version, none) }
   image.put(number, version, connection.buffered()[..page_size])
   connection.skip(page_size)
 }
