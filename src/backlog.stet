@@ -1,4 +1,5 @@
 // Follows the source's reports of changed pages, and chooses the pages for the next round.
+import ./forecast { max_measuring_shortfall }
 import ./machine { PageCount }
 import ./pages { Stamp }
 
@@ -96,3 +97,35 @@ pub fn Backlog.padded_to(self, take wanted: List<Int>, count: Size) -> List<Int>
   wanted.dedup()
   wanted
 }
+
+// The same, for a source that sends ZERO. A page of zeros would add next to nothing to the round,
+// so this adds `count` others, or as many as there are. It does so however many are `wanted`, since
+// those may have been cleared.
+pub fn padded_with_data(take wanted: List<Int>, count: Size, held: [Stamp?]) -> List<Int> {
+  require count <= held.size
+  claim if is_increasing(wanted) { is_increasing(result) }
+
+  if count == 0 { return wanted }
+
+  // With so few, the ZEROs' own lines are the best measure that there is.
+  available = held.count(has_data)
+  if count == held.size or max_measuring_shortfall * available < count {
+    return List.filled_by(held.size, number => number)
+  }
+
+  var passed = 0, added = 0
+  for number, stamp in held {
+    if not has_data(stamp) { continue }
+    passed += 1
+    if added * available < passed * count {
+      wanted.push(number)
+      added += 1
+    }
+  }
+
+  wanted.sort()
+  wanted.dedup()
+  wanted
+}
+
+fn has_data(held: Stamp?) -> Bool { held is some(stamp) and not stamp.is_zeros() }

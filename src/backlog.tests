@@ -1,3 +1,5 @@
+import ./pages { zero_digest }
+
 fn held_at(versions: [u64]) -> List<Stamp?> {
   versions.map(version => some(Stamp { version, digest: [0; 32] }))
 }
@@ -44,4 +46,25 @@ test "a round that's too small is padded with pages from all over the machine" {
   expect backlog.padded_to([3, 4], 3) == [0, 3, 4, 6]
   expect backlog.padded_to([1, 2, 8], 3) == [1, 2, 8]
   expect backlog.padded_to([], 0) == []
+}
+
+// Only these pages aren't zeros.
+fn held_with_data(page_count: Size, data: [Int]) -> List<Stamp?> {
+  List.filled_by(page_count, number => {
+    some(Stamp { version: 0, digest: if data.has(number) { [0; 32] } else { zero_digest } })
+  })
+}
+
+test "a round for a source that sends ZERO is padded with pages that aren't zeros" {
+  held = held_with_data(30, [10, 11, 12, 13, 14, 29])
+  expect padded_with_data([], 3, held) == [10, 12, 14]
+  expect padded_with_data([0, 1, 12, 20], 2, held) == [0, 1, 10, 12, 13, 20]
+  expect padded_with_data([0], 20, held) == [0, 10, 11, 12, 13, 14, 29]
+  expect padded_with_data([0], 0, held) == [0]
+}
+
+test "that round has every page if all were asked for, or next to none has data" {
+  expect padded_with_data([], 30, held_with_data(30, [1, 2, 3, 4])).size == 30
+  expect padded_with_data([], 11, held_with_data(30, [7])).size == 30
+  expect padded_with_data([], 10, held_with_data(30, [7])) == [7]
 }

@@ -7,6 +7,10 @@ pub type PageTally = Int where 0 <= it <= max_pages
 // A delay of this much in a small round says nothing about the link.
 const timing_noise = 100ms
 
+// A machine of zeros may not have enough for a round as large as the final list, so one that was
+// made to measure the speed may be this many times smaller.
+pub const max_measuring_shortfall = 10
+
 // What was measured in one round.
 pub data Round {
   pages: Size,           // how many were asked for, all of which arrived
@@ -29,6 +33,11 @@ pub data Round {
 
 // An interval of under a microsecond counts as one.
 pub fn Round.changes_per_second(self) -> Int { @changed * 1_000_000 / max(@interval.micros(), 1) }
+
+pub fn Round.has_zeros(self) -> Bool { @bytes / page_size < @pages }
+
+// The work of sending and storing so many ZEROs may have hidden how fast the link is.
+fn Round.is_mostly_zeros(self) -> Bool { 2 * @bytes / page_size < @pages }
 
 fn Round.has_waited(self) -> Bool { @start_waited or @copy_waited or @report_waited }
 
@@ -73,8 +82,10 @@ pub fn Forecast.new(page_count: PageCount, empty_sync: Elapsed, first: Round) ->
   }
 }
 
-pub fn Forecast.observe(edit self, round: Round) {
+// `was_to_measure` says that the round had the pages that `pages_to_measure` asked for.
+pub fn Forecast.observe(edit self, round: Round, was_to_measure: Bool = false) {
   spec is_large = round.bytes >= (old @page_count) * 40
+  spec may_raise_speed = is_large or (was_to_measure and 10 * round.bytes >= (old @page_count) * 40)
 
   // **No stale speeds.** However small a round is, the speed is left at no more than twice what it
   // showed. Its round trip, its sync and 100 ms of noise aren't held against it.
@@ -83,9 +94,10 @@ pub fn Forecast.observe(edit self, round: Round) {
       <= 2 * round.bytes * @pace.copy_time.micros()
   }
 
-  // A small round can only lower the speed.
+  // A small round can only lower the speed, unless it was made to measure that, and is at least a
+  // tenth as large as the final list.
   claim @latest == round and (@pace == round or (not is_large and @pace == old @pace))
-  claim if not is_large {
+  claim if not may_raise_speed {
     @pace.copy_time.micros() * (old @pace).bytes >= (old @pace).copy_time.micros() * @pace.bytes
   }
 
@@ -94,7 +106,9 @@ pub fn Forecast.observe(edit self, round: Round) {
 
   @latest = round
   if round.has_waited() { @has_waited = true }
-  if not round.is_small(@page_count) or @is_clearly_slower(round) {
+  if not round.is_small(@page_count)
+      or @is_clearly_slower(round)
+      or (was_to_measure and @shows_higher_speed(round)) {
     @pace = round
     @is_pace_from_first_round = false
   }
@@ -110,18 +124,35 @@ fn Forecast.is_clearly_slower(self, round: Round) -> Bool {
     and i128(sending.micros()) * @pace.bytes > 2 * i128(round.bytes) * @pace.copy_time.micros()
 }
 
+fn Forecast.shows_higher_speed(self, round: Round) -> Bool {
+  max_measuring_shortfall * round.bytes >= @page_count * final_entry_size
+    and i128(round.bytes) * @pace.copy_time.micros() > i128(@pace.bytes) * round.copy_time.micros()
+}
+
 fn Forecast.list_pages(self) -> Int { list_pages_of(@page_count) }
 
-// The fewest pages that the next round should copy. A round that waited, was small or stalled may
-// have made the source look slower than it is, and only one that's large enough can correct that.
+// This is rounded up to whole pages, unless the speed comes from a round with ZEROs. A small
+// machine's may be a few dozen bytes, and a page would then count for dozens of round trips.
+fn Forecast.list_bytes(self) -> Int {
+  if @pace.has_zeros() { @page_count * final_entry_size } else { @list_pages() * page_size }
+}
+
+// The fewest pages that the next round should copy. A round that waited, was small, was mostly
+// ZEROs or stalled may have made the source look slower than it is, and only one that's large
+// enough can correct that.
 pub fn Forecast.pages_to_measure(self, downtime: Duration) -> PageTally {
-  spec is_in_doubt =
-    @pace.copy_waited or @pace.bytes < @page_count * 40 or @pause_micros(0) > downtime.micros()
+  spec is_in_doubt = @pace.copy_waited
+    or @pace.bytes < @page_count * 40
+    or 2 * @pace.bytes < @pace.pages * 4_096
+    or @pause_micros(0) > downtime.micros()
 
   claim result <= @page_count
   claim if is_in_doubt { result * 4_096 >= @page_count * 40 } else { result == 0 }
 
-  is_sure = not @pace.copy_waited and not @pace.is_small(@page_count) and not @is_slow(downtime)
+  is_sure = not @pace.copy_waited
+    and not @pace.is_small(@page_count)
+    and not @pace.is_mostly_zeros()
+    and not @is_slow(downtime)
   if is_sure { 0 } else { @list_pages() }
 }
 
@@ -171,7 +202,7 @@ fn Forecast.copy_micros(self, pages: PageTally) -> i128 {
   // The first round writes the image in order. Scattered pages were measured to take half as long
   // again, and a move shouldn't be lost for want of one more round.
   weight = if @is_pace_from_first_round { 2 * pages } else { pages }
-  bytes = (weight + @list_pages()) * page_size
+  bytes = weight * page_size + @list_bytes()
   sending = divide_up(i128(bytes) * @pace.copy_time.micros(), @pace.bytes)
 
   // One round trip fetches the list and one the pages. The image is synced, and then its record.

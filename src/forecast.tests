@@ -95,3 +95,30 @@ test "more pages never make a pause look shorter" (forecast: Forecast, a: PageTa
   expect forecast.pause_micros(min(a, b)) <= forecast.pause_micros(max(a, b))
   expect forecast.pages_at_pause(min(a, b)) <= forecast.pages_at_pause(max(a, b))
 }
+
+// Each of the ZEROs has 16 bytes.
+fn round_with_zeros(whole: Size, zeros: Size, copy_time: Elapsed) -> Round {
+  Round { ..round_of(whole + zeros, copy_time), bytes: whole * page_size + zeros * 16 }
+}
+
+test "a round of many ZEROs is still a small one" {
+  var forecast = after_first_round()
+  forecast.observe(round_with_zeros(0, 5_000, 2ms))
+  expect forecast.least_pause_micros() == 12_500 and forecast.pause_micros(0) == 15_000
+}
+
+test "the speed is measured again if it comes from a round that was mostly ZEROs" {
+  (zeros, pages) = each((5_120, 0), (5_200, 100))
+  expect Forecast(10_240, 0s, round_with_zeros(10_240 - zeros, zeros, 1s)).pages_to_measure(10m)
+    == pages
+}
+
+test "a small round raises the speed only if it was to measure it, and is a tenth of the list" {
+  var forecast = Forecast(10_240, 0s, round_with_zeros(0, 10_240, 1s))
+  forecast.observe(round_of(99, 1ms))
+  forecast.observe(round_of(9, 1ms), was_to_measure: true)
+  forecast.observe(round_of(10, 251ms), was_to_measure: true)
+  expect forecast.least_pause_micros() == 3_125_000
+  forecast.observe(round_of(10, 1ms), was_to_measure: true)
+  expect forecast.least_pause_micros() == 12_500
+}

@@ -2385,3 +2385,51 @@ test "whatever fails as ZEROs replace kept pages, the image that's taken over is
     expect_resumed_despite_failures(edit source, max_rounds: 2)
   })
 }
+
+test "an idle machine of nothing but zeros is taken over, even from a distance" {
+  with_server(() => {
+    page_count = each(1, 8, 1_024)
+    var source = with_zeros("web", page_count, first_pages(page_count))
+    expect source.run_round(source.begin(1500ms), []).starts_with("PAUSE ")
+    expect_nothing_to_finish(source)
+  })
+}
+
+test "a machine of zeros isn't paused if its link is too slow for its final list" {
+  sim.set_max_delay(0s)
+  with_server(() => {
+    // Its ZEROs take 120 ms, and its final list would take 400.
+    var source = resume(with_zeros("web", 1_024, first_pages(1_024)), 1, 350ms)
+    source.page_time = 40ms
+    while source.heard.starts_with("SEND ") { _ = source.run_round([]) }
+    expect source.heard.starts_with("ABANDONED 1 downtime_too_short ")
+  })
+}
+
+test "a machine that's mostly zeros, and stalls, is measured again by its other pages" {
+  sim.set_max_delay(0s)
+  with_server(() => {
+    // Its final list is as large as 40 pages.
+    (data_pages, measured) = each((1_000, 40), (40, 40), (4, 4), (3, 4_096), (0, 4_096))
+    var source = resume(with_zeros("web", 4_096, first_pages(4_096)[data_pages..]), 1, 150ms)
+    source.page_time = 1ms
+    request = stalled_round(edit source, 30s)
+    expect request.starts_with("SEND 2 0 ") and requested_pages(request).size == measured
+    expect source.run_round([]).starts_with("PAUSE ")
+    expect source.run_to_end() == "TAKEN_OVER 1\n"
+    expect_only_image(source.machine, 1)
+  })
+}
+
+test "a source that sends its zeros as PAGEs is measured on pages from all over its machine" {
+  sim.set_max_delay(0s)
+  with_server(() => {
+    var source = resume(with_zeros("web", 1_024, first_pages(1_000)), 1, 100ms)
+    source.machine.sends_zero = false
+    source.page_time = 1ms
+    expect requested_pages(stalled_round(edit source, 30s))
+      == List.filled_by(10, i => i * 1_024 / 10)
+    expect source.run_to_end() == "TAKEN_OVER 1\n"
+    expect_only_image(source.machine, 1)
+  })
+}

@@ -82,7 +82,8 @@ fn Transfer.copy_until_pause_fits(edit self, edit connection: Connection) -> Dur
       :another_round => {
         max_postponed = forecast.pages_to_spare(@machine.downtime)
         min_pages = @planner.pages_to_measure(forecast)
-        forecast.observe(@run_round(edit connection, max_postponed, min_pages))
+        round = @run_round(edit connection, max_postponed, min_pages)
+        forecast.observe(round, was_to_measure: min_pages > 0)
       }
     }
   }
@@ -158,7 +159,12 @@ fn Transfer.run_round(
 
   due = @backlog.without_busiest(@stale, max_postponed)
   postponed = @stale.size - due.size
-  wanted = @backlog.padded_to(due, min_pages)
+  wanted = if @sends_zero {
+    padded_with_data(due, min_pages, @image.pages.held)
+  } else {
+    @backlog.padded_to(due, min_pages)
+  }
+
   start_waited = @last_wait > 0s
 
   head_start = head_start_of(edit connection, @last_report)
@@ -178,6 +184,7 @@ fn Transfer.run_round(
     start_waited,
   }
 
+  if round.has_zeros() { @sends_zero = true }
   Log.line(
     "{@id} round {@planner.round}: copied {round.pages} pages in {round.copy_time}, postponed {postponed}, slowdown {@planner.slowdown}%, {round.changes_per_second()} changes a second, {@stale.size} remain"
   )

@@ -4,7 +4,7 @@ part rounds
 import io
 import tasks
 import server/listener { Connection, EndReason }
-import ./backlog { Backlog, is_increasing }
+import ./backlog { Backlog, is_increasing, padded_with_data }
 import ./forecast { Forecast, list_pages_of, PageTally, Round }
 import ./image { Image, ImageFile, Remains, Sealed }
 import ./kept
@@ -30,6 +30,7 @@ type Transfer {
   last_report: MonotonicTime,  // when it was asked for, or at first when the move began
   last_wait: Duration,         // how long it waited for others' pauses just before the next round
   stale: List<Int>,
+  sends_zero: Bool = false,  // whether any round has had a ZERO that it asked for
 }
 
 pub fn run(edit connection: Connection, folder: Path, machine: Machine, verb: Verb) {
