@@ -49,6 +49,7 @@ pub type Forecast {
   // final list. A smaller one is mostly waiting, so it only counts if it was clearly slower.
   pub readonly pace: Round,
   is_pace_from_first_round: Bool = true,
+  pub readonly has_one_round: Bool = true,
 
   // What a sync costs even when there's little to write.
   pub readonly quickest_sync: Elapsed,
@@ -67,8 +68,8 @@ pub fn Round.is_small(self, page_count: PageCount) -> Bool {
   @bytes < page_count * final_entry_size
 }
 
-// The first round gives the speed, so it has to be as large as the final list. `empty_sync` is how
-// long it took to sync the image before that.
+// The first round gives the speed, so it has to ask for as much as the final list. `empty_sync` is
+// how long it took to sync the image before that.
 pub fn Forecast.new(page_count: PageCount, empty_sync: Elapsed, first: Round) -> Forecast {
   require first.pages >= list_pages_of(page_count), first.bytes >= 1
   claim result.has_waited == (first.start_waited or first.copy_waited or first.report_waited)
@@ -105,6 +106,7 @@ pub fn Forecast.observe(edit self, round: Round, was_to_measure: Bool = false) {
     == (old @has_waited or round.start_waited or round.copy_waited or round.report_waited)
 
   @latest = round
+  @has_one_round = false
   if round.has_waited() { @has_waited = true }
   if not round.is_small(@page_count)
       or @is_clearly_slower(round)
@@ -172,9 +174,20 @@ pub fn Forecast.may_fit_after_larger_round(self, downtime: Duration) -> Bool {
 pub fn Forecast.pages_at_pause(self, remaining: PageTally) -> PageTally {
   claim min(remaining, @page_count) <= result <= @page_count
   claim if @latest.report_waited { result == @page_count }
+  claim if @has_one_round and @latest.bytes < @page_count * 40 {
+    result == @page_count or (remaining == 0 and @latest.pages == @page_count)
+  }
 
   // A wait can be far longer than the time that the report covers, so anything may have changed.
   if @latest.report_waited { return @page_count }
+
+  // A few ZEROs can pass in a burst, at a speed that the link can't keep up. So they're only relied
+  // on if another round would have nothing more to send.
+  if @has_one_round
+      and @latest.is_small(@page_count)
+      and (remaining > 0 or @latest.pages != @page_count) {
+    return @page_count
+  }
 
   late = divide_up(
     i128(@latest.changed) * @latest.report_time.micros(),

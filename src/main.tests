@@ -2433,3 +2433,80 @@ test "a source that sends its zeros as PAGEs is measured on pages from all over 
     expect_only_image(source.machine, 1)
   })
 }
+
+test "pages aren't left for the pause on the word of a burst of ZEROs" {
+  sim.set_max_delay(0s)
+  with_server(() => {
+    var source = resume(with_zeros("web", 1_024, first_pages(1_024)), 1, 1s)
+    source.answer()
+    source.page_time = 40ms  // These pages would take 2 s.
+    source.machine.write(first_pages(50))
+    source.answer()
+    expect source.heard.starts_with("SEND 2 0 ")
+    expect source.run_to_end() == "TAKEN_OVER 1\n"
+    expect_only_image(source.machine, 1)
+  })
+}
+
+test "a resumed machine whose first round is all ZEROs is measured again, and isn't slowed" {
+  sim.set_max_delay(0s)
+  with_server(() => {
+    machine = with_zeros("web", 1_024, first_pages(1_000))
+    send_and_hang_up(machine, machine.begin(5s, "RESUME"))
+    var source = resume(machine, 2, 3s)
+    source.answer()
+    expect requested_pages(source.heard).all(number => number < 1_000)
+
+    // Its final list would take 4 s on the slower link, which lets the first ZEROs through at once.
+    (delay, page_time, ending) =
+      each((0s, 400ms, "ABANDONED 2 downtime_too_short "), (1s, 1ms, "TAKEN_OVER 2\n"))
+    request = stalled_round(edit source, delay)
+    expect request.starts_with("SEND 2 0 ")
+      and requested_pages(request).all(number => number >= 1_000)
+    source.page_time = page_time
+    expect source.run_to_end().starts_with(ending)
+  })
+}
+
+type Eighths = Int where 0 <= it <= 8
+
+// What a machine of 256 pages does before one report. Each pair is a range, in eighths of it.
+data Activity { written: (Eighths, Eighths), cleared: (Eighths, Eighths), sends_zero: Bool }
+
+fn pages_between(range: (Eighths, Eighths)) -> List<Int> {
+  first_pages(32 * max(range.0, range.1)).filter(number => number >= 32 * min(range.0, range.1))
+}
+
+test "whatever is cleared or filled, a pause allows for the link, and the machine is moved whole" (
+  data_pages: u8,
+  page_ms: PageMs,
+  delay_ms: DelayMs,
+  spare_ms: SpareMs,
+  rounds: [Activity; 4],
+) {
+  sim.set_max_delay(0s)
+  with_server(() => {
+    // A small round of ZEROs is mostly delay, so that counts several times.
+    downtime = (10 * delay_ms + 6 * page_ms + spare_ms) * 1ms
+    zeros = first_pages(256)[each(0, 1, Int(data_pages))..]
+    var source = resume(with_zeros("web", 256, zeros), 1, downtime)
+    source.page_time = page_ms * 1ms
+    source.delay = delay_ms * 1ms
+    for activity in rounds {
+      if not source.heard.starts_with("SEND ") { break }
+      source.answer()
+      source.machine.write(pages_between(activity.written))
+      source.machine.clear(pages_between(activity.cleared))
+      source.machine.sends_zero = activity.sends_zero
+      source.answer()
+    }
+
+    while source.heard.starts_with("SEND ") { _ = source.run_round([]) }
+    predicted = predicted_pause(source.heard) else panic("it got {source.heard}")
+    source.answer()
+    bytes = 256 * 40 + requested_pages(source.heard).size * 4_096
+    expect source.page_time * bytes / 4_096 <= predicted
+    expect source.run_to_end() == "TAKEN_OVER 1\n"
+    expect_only_image(source.machine, 1)
+  })
+}

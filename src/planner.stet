@@ -1,5 +1,5 @@
 // Decides after each round whether to pause, go on or give up.
-import ./forecast { Forecast, PageTally, Round }
+import ./forecast { Forecast, PageTally }
 import ./machine { Downtime, Machine }
 import ./reasons { Reason, Shortfall }
 
@@ -55,9 +55,13 @@ pub fn Planner.new(machine: Machine) -> Planner {
 }
 
 // Has the first round judged by the pages that were missing before it, and not by the whole
-// machine, unless its report is mostly of what changed while the kept pages were checked.
-pub fn Planner.note_first_round(edit self, round: Round, missing: PageTally) {
-  if round.copy_time * 2 >= round.interval { @remaining = missing }
+// machine, unless its report is mostly of what changed while the kept pages were checked. Nor is a
+// machine slowed just because ZEROs left that round too small to pause on.
+pub fn Planner.note_first_round(edit self, forecast: Forecast, missing: PageTally) {
+  round = forecast.latest
+  if round.copy_time * 2 >= round.interval and not round.is_small(forecast.page_count) {
+    @remaining = missing
+  }
 }
 
 // The last pass waits for nobody, or a stream of pauses could keep a move from ever ending.

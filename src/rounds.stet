@@ -23,7 +23,8 @@ fn Transfer.copy_until_pause_fits(edit self, edit connection: Connection) -> Dur
       and forecast.page_count == old @machine.page_count
   }
 
-  // However few pages were missing, the first speed comes from a round as large as the final list.
+  // However few pages were missing, the first speed comes from a round that asked for as much as
+  // the final list.
   claim before Forecast.new(page_count, _, first) { first.pages * 4_096 >= page_count * 40 }
 
   // **Waiting.** The planner hears of a wait if any round of this pass had one.
@@ -50,8 +51,8 @@ fn Transfer.copy_until_pause_fits(edit self, edit connection: Connection) -> Dur
   empty_sync = @sync()
   missing = @stale.size
   first = @run_round(edit connection, min_pages: list_pages_of(@machine.page_count))
-  @planner.note_first_round(first, missing)
   var forecast = Forecast(@machine.page_count, empty_sync, first)
+  @planner.note_first_round(forecast, missing)
   loop {
     invariant if has_waited_in_pass(@planner.pass) { forecast.has_waited }
     invariant every Transfer.run_round(then, _, _, _) returned _ {
