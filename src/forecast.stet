@@ -29,12 +29,13 @@ pub data Round {
 
   // Whether it waited just before it began, so that `changed` includes that time's changes.
   start_waited: Bool = false,
+
+  // Whether this round or an earlier one got a page that it asked for as a ZERO.
+  has_seen_zero: Bool = false,
 }
 
 // An interval of under a microsecond counts as one.
 pub fn Round.changes_per_second(self) -> Int { @changed * 1_000_000 / max(@interval.micros(), 1) }
-
-pub fn Round.has_zeros(self) -> Bool { @bytes / page_size < @pages }
 
 // The work of sending and storing so many ZEROs may have hidden how fast the link is.
 fn Round.is_mostly_zeros(self) -> Bool { 2 * @bytes / page_size < @pages }
@@ -133,10 +134,10 @@ fn Forecast.shows_higher_speed(self, round: Round) -> Bool {
 
 fn Forecast.list_pages(self) -> Int { list_pages_of(@page_count) }
 
-// This is rounded up to whole pages, unless the speed comes from a round with ZEROs. A small
-// machine's may be a few dozen bytes, and a page would then count for dozens of round trips.
+// This is rounded up to whole pages, unless the source sends ZERO. A small machine's round may then
+// be a few dozen bytes, and a page would count for dozens of round trips.
 fn Forecast.list_bytes(self) -> Int {
-  if @pace.has_zeros() { @page_count * final_entry_size } else { @list_pages() * page_size }
+  if @latest.has_seen_zero { @page_count * final_entry_size } else { @list_pages() * page_size }
 }
 
 // The fewest pages that the next round should copy. A round that waited, was small, was mostly

@@ -98,7 +98,11 @@ test "more pages never make a pause look shorter" (forecast: Forecast, a: PageTa
 
 // Each of the ZEROs has 16 bytes.
 fn round_with_zeros(whole: Size, zeros: Size, copy_time: Elapsed) -> Round {
-  Round { ..round_of(whole + zeros, copy_time), bytes: whole * page_size + zeros * 16 }
+  Round {
+    ..round_of(whole + zeros, copy_time),
+    bytes: whole * page_size + zeros * 16,
+    has_seen_zero: true,
+  }
 }
 
 test "a round of many ZEROs is still a small one" {

@@ -817,20 +817,30 @@ fn run_workload(edit source: SteadySource, load: Workload, before_answer: fn(Int
   source.run_to_end()
 }
 
+// Begins the move of a machine whose last pages, this many quarters of it, are zeros.
+fn source_for(name: Str, load: Workload, downtime: Duration, zeros: Quarters) -> SteadySource {
+  var source = SteadySource(name, load.page_count, downtime, load.page_ms * 1ms)
+  if zeros > 0 {
+    numbers = first_pages(load.page_count).last_items(load.page_count * zeros / 4)
+    source.machine = with_zeros(name, load.page_count, numbers)
+  }
+
+  source
+}
+
 // Moves a machine alone, and again with another's pause before each answer that `pauses` marks.
-fn expect_unharmed_by_pauses(load: Workload, pauses: [Bool; 8]) {
+fn expect_unharmed_by_pauses(load: Workload, pauses: [Bool; 8], zeros: Quarters = 0) {
   sim.set_max_delay(0s)
   with_server(() => {
-    page_time = load.page_ms * 1ms
     downtime = load.delay_ms * 2500us + load.spare_ms * 1ms
 
     // The network's jitter differs between the two moves, so this one has to fit with some room.
-    var alone = SteadySource("alone", load.page_count, downtime - 40ms, page_time)
+    var alone = source_for("alone", load, downtime - 40ms, zeros)
     ending_alone = run_workload(edit alone, load, _ => {})
     wait(downtime)
 
     var neighbors = Neighbors(800ms)
-    var source = SteadySource("web", load.page_count, downtime, page_time)
+    var source = source_for("web", load, downtime, zeros)
     ending = run_workload(edit source, load, answers => {
       if pauses[answers % pauses.size] { neighbors.pause_one() }
     })
@@ -850,16 +860,20 @@ test "whenever others pause, a pause allows for the source's speed, and no move 
 }
 
 // Moves a machine, and again with one stall after this many answers.
-fn expect_unharmed_by_stall(load: Workload, after_answers: Int, stall: Duration) {
+fn expect_unharmed_by_stall(
+  load: Workload,
+  after_answers: Int,
+  stall: Duration,
+  zeros: Quarters = 0,
+) {
   sim.set_max_delay(0s)
   with_server(() => {
-    page_time = load.page_ms * 1ms
     downtime = load.delay_ms * 2500us + load.spare_ms * 1ms
-    var steady = SteadySource("steady", load.page_count, downtime - 40ms, page_time)
+    var steady = source_for("steady", load, downtime - 40ms, zeros)
     if run_workload(edit steady, load, _ => {}) != "TAKEN_OVER 1\n" { return }
     wait(downtime)
 
-    var source = SteadySource("web", load.page_count, downtime, page_time)
+    var source = source_for("web", load, downtime, zeros)
     ending = run_workload(edit source, load, answers => {
       if answers == after_answers { _ = tasks.sleep(stall) }
     })
@@ -2509,4 +2523,29 @@ test "whatever is cleared or filled, a pause allows for the link, and the machin
     expect source.run_to_end() == "TAKEN_OVER 1\n"
     expect_only_image(source.machine, 1)
   })
+}
+
+test "whenever others pause, a machine that sends ZERO doesn't lose its move" (
+  load: Workload,
+  pauses: [Bool; 8],
+) {
+  expect_unharmed_by_pauses(load, pauses, zeros: each(3, 4))
+}
+
+test "wherever a machine that sends ZERO stalls once, it doesn't lose its move" (
+  load: Workload,
+  after_answers: AnswerCount,
+  stall: StallSeconds,
+) {
+  expect_unharmed_by_stall(
+    load,
+    each(after_answers % 2, after_answers),
+    stall * 1s,
+    zeros: each(3, 4),
+  )
+}
+
+test "a small machine isn't lost for having filled its zeros while it waited" {
+  load = Workload { ..barely_movable, page_ms: 20, delay_ms: 109, changes: [0, 2, 0, 0] }
+  expect_unharmed_by_pauses(load, [false, false, false, false, true, true, false, false], zeros: 4)
 }

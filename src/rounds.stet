@@ -160,7 +160,7 @@ fn Transfer.run_round(
 
   due = @backlog.without_busiest(@stale, max_postponed)
   postponed = @stale.size - due.size
-  wanted = if @sends_zero {
+  wanted = if @has_seen_zero {
     padded_with_data(due, min_pages, @image.pages.held)
   } else {
     @backlog.padded_to(due, min_pages)
@@ -170,6 +170,7 @@ fn Transfer.run_round(
 
   head_start = head_start_of(edit connection, @last_report)
   copied = @copy_pages(edit connection, wanted)
+  if copied.bytes < wanted.size * page_size { @has_seen_zero = true }
   report = @take_report(edit connection)
   round = Round {
     pages: wanted.size,
@@ -183,9 +184,9 @@ fn Transfer.run_round(
     copy_waited: (head_start is not none and start_waited) or copied.has_waited,
     report_waited: @last_wait > 0s,
     start_waited,
+    has_seen_zero: @has_seen_zero,
   }
 
-  if round.has_zeros() { @sends_zero = true }
   Log.line(
     "{@id} round {@planner.round}: copied {round.pages} pages in {round.copy_time}, postponed {postponed}, slowdown {@planner.slowdown}%, {round.changes_per_second()} changes a second, {@stale.size} remain"
   )

@@ -8,7 +8,7 @@ import ./backlog { Backlog, is_increasing, padded_with_data }
 import ./forecast { Forecast, list_pages_of, PageTally, Round }
 import ./image { Image, ImageFile, Remains, Sealed }
 import ./kept
-import ./machine { Machine, PageCount, Verb }
+import ./machine { Machine, page_size, PageCount, Verb }
 import ./memory
 import ./moves { Attempt }
 import ./pages { all_match, Mismatch }
@@ -30,7 +30,7 @@ type Transfer {
   last_report: MonotonicTime,  // when it was asked for, or at first when the move began
   last_wait: Duration,         // how long it waited for others' pauses just before the next round
   stale: List<Int>,
-  sends_zero: Bool = false,  // whether any round has had a ZERO that it asked for
+  has_seen_zero: Bool = false,  // for a page that a round asked for
 }
 
 pub fn run(edit connection: Connection, folder: Path, machine: Machine, verb: Verb) {
