@@ -1,9 +1,9 @@
 // Moves busy machines to the built server, over real sockets and onto a real disk, and checks every
-// byte of their images. Every other one loses its link at 95%, and resumes. PROGRAM is the server's
-// path, and PORT is a free port.
+// byte of their images. Every other one loses its link at 95%, and resumes. It's all done again for
+// machines that are 70% zeros. PROGRAM is the server's path, and PORT is a free port.
 //
-// To try other loads, set MACHINES, PAGES, WRITES (a second) and DOWNTIME_MS. The default downtime
-// is long, so that a slow test machine passes too.
+// To try other loads, set MACHINES, PAGES, WRITES (a second), ZEROS (percent) and DOWNTIME_MS. The
+// default downtime is long, so that a slow test machine passes too.
 import io
 import net
 import random
@@ -14,9 +14,10 @@ import server/listener { Connection }
 import ./built_server { read_line, token, with_server }
 
 const page_size = 4_096
+const zero_digest: [u8; 32] = sha256.sha256([u8(0); page_size])
 
 data Unexpected { name: Text, line: Text }
-data Load { pages: Int, writes_per_second: Int, downtime_ms: Int }
+data Load { pages: Int, writes_per_second: Int, downtime_ms: Int, zero_percent: Int }
 
 type Machine {
   versions: List<u64>,
@@ -24,9 +25,16 @@ type Machine {
   unreported: Set<Int> = Set(),
   ran_until: MonotonicTime,
   rng: random.Rng,
+  zero_percent: Int,
 }
 
-fn contents(number: Int, version: u64) -> [u8; page_size] {
+// A write may clear a page, or fill one that was zeros.
+fn is_zeros(number: Int, version: u64, zero_percent: Int) -> Bool {
+  (number + 37 * Int(version)) % 100 < zero_percent
+}
+
+fn contents(number: Int, version: u64, zero_percent: Int) -> [u8; page_size] {
+  if is_zeros(number, version, zero_percent) { return [0; page_size] }
   var page = [u8.wrap(number); page_size]
   page.store_be64(0, u64(number))
   page.store_be64(page_size - 8, version)
@@ -44,10 +52,15 @@ fn Machine.catch_up(edit self, writes_per_second: Int, slowdown: Int) {
   }
 }
 
+fn Machine.has_zeros_at(self, number: Int) -> Bool {
+  is_zeros(number, @versions[number], @zero_percent)
+}
+
 fn Machine.read_page(edit self, number: Int) -> [u8; page_size] {
-  page = contents(number, @versions[number])
+  page = contents(number, @versions[number], @zero_percent)
+  digest = if @has_zeros_at(number) { zero_digest } else { sha256.sha256(page) }
   @final_list.store_be64(40 * number, @versions[number])
-  @final_list[40 * number + 8..40 * number + 40].copy_from(sha256.sha256(page))
+  @final_list[40 * number + 8..40 * number + 40].copy_from(digest)
   page
 }
 
@@ -68,8 +81,14 @@ fn Machine.send_runs(edit self, edit server: Connection, runs: [List<Int>], endi
   var batch = List<u8>()
   for run in runs {
     for number in run[0]..run[0] + run[1] {
-      batch.extend("PAGE {number} {@versions[number]}\n")
-      batch.extend(@read_page(number))
+      page = @read_page(number)
+      if @has_zeros_at(number) {
+        batch.extend("ZERO {number} {@versions[number]}\n")
+      } else {
+        batch.extend("PAGE {number} {@versions[number]}\n")
+        batch.extend(page)
+      }
+
       if batch.size >= 1 << 20 {
         server.send(batch)
         batch.clear()
@@ -112,6 +131,7 @@ fn move(port: net.Port, name: Str, load: Load, attempt: Int) -> List<u64> {
     final_list: List.filled(40 * load.pages, 0),
     ran_until: Clock.monotonic(),
     rng: random.new(1),
+    zero_percent: load.zero_percent,
   }
 
   _lost_link = if attempt == 2 { some(machine.lose_link(port, name, load)) } else { none }
@@ -160,28 +180,45 @@ fn move(port: net.Port, name: Str, load: Load, attempt: Int) -> List<u64> {
   machine.versions
 }
 
-fn check_image(name: Str, attempt: Int, versions: [u64]) {
+fn check_image(name: Str, attempt: Int, versions: [u64], zero_percent: Int) {
   image = io.open("data/images/{name}.{attempt}.img")
   if image.size() != versions.size * page_size { panic("{name}: the image has the wrong size") }
   for number, version in versions {
     page = image.read_exact(number * page_size, page_size) else panic("the size was checked")
-    if page != contents(number, version) { panic("{name}: page {number} is wrong") }
+    if page != contents(number, version, zero_percent) { panic("{name}: page {number} is wrong") }
   }
 }
 
-fn main() {
+fn move_together(port: net.Port, zero_percent: Int) {
   load = Load {
     pages: settings.int("PAGES", 1) else 32_768,
     writes_per_second: settings.int("WRITES", 0) else 20_000,
     downtime_ms: settings.int("DOWNTIME_MS", 1) else 60_000,
+    zero_percent,
+  }
+
+  earlier_images = io.list_names("data/images").size
+  moved = tasks.map_index(
+    settings.int("MACHINES", 1) else 4,
+    i => move(port, "web-{zero_percent}-{i}", load, 2 - i % 2),
+  )
+  for i, versions in moved {
+    check_image("web-{zero_percent}-{i}", 2 - i % 2, versions, zero_percent)
+  }
+
+  if io.list_names("data/images").size != earlier_images + moved.size {
+    panic("a copy was left behind")
+  }
+}
+
+fn main() {
+  zero_percents: List<Int> = if settings.int("ZEROS", 0) is some(percent) {
+    [percent]
+  } else {
+    [0, 70]
   }
 
   with_server([], port => {
-    moved = tasks.map_index(
-      settings.int("MACHINES", 1) else 4,
-      i => move(port, "web-{i}", load, 2 - i % 2),
-    )
-    for i, versions in moved { check_image("web-{i}", 2 - i % 2, versions) }
-    if io.list_names("data/images").size != moved.size { panic("a copy was left behind") }
+    for zero_percent in zero_percents { move_together(port, zero_percent) }
   })
 }
