@@ -5,7 +5,10 @@ import ./machine { PageCount, zero_page }
 // Identifies one copy of a page. A higher version is newer, and the digest is its SHA-256.
 pub data Stamp { version: u64, digest: [u8; 32] }
 
-pub const zero_digest: [u8; 32] = sha256.sha256(zero_page)
+// Proofs only know what a constant's type says of it.
+pub type ZeroDigest = [u8; 32] where it == sha256.sha256(zero_page)
+
+pub const zero_digest: ZeroDigest = sha256.sha256(zero_page)
 
 pub fn Stamp.is_zeros(self) -> Bool { @digest == zero_digest }
 

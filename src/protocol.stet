@@ -55,6 +55,12 @@ pub spec fn is_commit(line: [u8]) -> Bool { line.word_list() == ["COMMIT".bytes]
 
 pub fn parse_message(line: [u8]) -> Message? {
   claim if result is some(:commit) { is_commit(line) }
+  claim if result is some(:page(_, _, body)) {
+    match body {
+      :follows => line.word_list()[0] == "PAGE".bytes
+      :zeros(line_size) => line.word_list()[0] == "ZERO".bytes and line_size == line.size + 1
+    }
+  }
 
   match (try line.utf8()).words().list() {
     ["LISTED"] => :listed

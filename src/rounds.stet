@@ -120,6 +120,7 @@ fn Transfer.run_round(
   claim if succeeds {
     any Transfer.copy_pages(_, _, wanted) returned copied {
       result.pages == wanted.size
+        and result.bytes == copied.bytes
         and result.sync_time == copied.sync_time
         and any head_start_of(_, since) returned lead {
           since == old @last_report and result.copy_time == copied.time + (lead else 0s)
@@ -219,6 +220,12 @@ fn Transfer.copy_pages(edit self, edit connection: Connection, wanted: [Int]) ->
     every number in wanted { source.has_arrived(number) }
   }
 
+  claim if succeeds {
+    any source.receive_pages(_, _, owed, _) returned received {
+      owed == wanted and result.bytes == received.bytes
+    }
+  }
+
   // Its time runs from before the pages are asked for until they're on disk, with nothing taken
   // off.
   claim if succeeds {
@@ -231,17 +238,17 @@ fn Transfer.copy_pages(edit self, edit connection: Connection, wanted: [Int]) ->
   claim before source.receive_pages(_, _, _, gives_way) { gives_way == (old @planner.pass < 3) }
 
   began = Clock.monotonic()
+  prove first_reading() == began
   source.ask_for_pages(edit connection, "SEND {@planner.round} {@planner.slowdown}", wanted)
+  prove first_reading() == began
   received = source.receive_pages(edit connection, edit @image, wanted, @planner.gives_way())
+  prove first_reading() == began
 
   // The sync comes before the report, so that the report is fresh when the decision is made.
   sync_time = @sync()
-  Copied {
-    bytes: received.bytes,
-    time: Clock.monotonic() - began,
-    sync_time,
-    has_waited: received.has_waited,
-  }
+  time = Clock.monotonic() - began
+  prove after Image.sync(_) returned _ { has_timed(began, time) }
+  Copied { bytes: received.bytes, time, sync_time, has_waited: received.has_waited }
 }
 
 fn Transfer.take_report(edit self, edit connection: Connection) -> Report {

@@ -64,11 +64,18 @@ pub fn receive_pages(
   gives_way: Bool,
 ) -> Received {
   claim if succeeds { Image.put never failed and Image.sync never failed }
-  claim before Image.put(_, number, version, _) { was_announced(number, version) }
+  claim before Image.put(_, number, version, contents) { was_announced(number, version, contents) }
 
   // **Whole rounds.** No other page can make up for one that was asked for.
   claim if succeeds {
     every number in wanted { has_arrived(number) }
+  }
+
+  // **Measuring.** It never counts more bytes than were really read, or than one PAGE for each page
+  // that was asked for.
+  claim if succeeds {
+    result.bytes <= connection.consumed.size - old connection.consumed.size
+      and result.bytes <= 4_096 * wanted.size
   }
 
   // **No endless rounds.**
@@ -86,6 +93,8 @@ pub fn receive_pages(
   var bytes = 0
   loop {
     invariant has_waited == priority.has_waited()
+    invariant bytes <= connection.consumed.size - old connection.consumed.size
+    invariant bytes <= 4_096 * (wanted.size - checklist.owed)
     invariant if gives_way { priority.wait_for_pauses.calls.size == Image.put.calls.size }
     invariant Image.put.calls.size <= wanted.size - checklist.owed + checklist.extras
     invariant every number in wanted {
@@ -126,9 +135,11 @@ pub spec fn has_arrived(number: Int) -> Bool {
   any Image.put(_, offered, _, _) returned _ { offered == number }
 }
 
-// **Versions.** A page is stored under the number and the version that it came with.
-spec fn was_announced(number: Int, version: u64) -> Bool {
-  last protocol.parse_message returned some(:page(sent, sent_version, _))
+// **Versions.** A page is stored under the number and the version that it came with, and has no
+// contents exactly if it came as a ZERO.
+spec fn was_announced(number: Int, version: u64, contents: [u8]?) -> Bool {
+  last protocol.parse_message returned some(:page(sent, sent_version, body))
+    and (contents is none) == (body is :zeros(_))
     and number == sent
     and version == sent_version
 }
@@ -160,6 +171,8 @@ fn store_page(
         and connection.consumed == old connection.consumed + contents
     }
   }
+
+  claim if body is :zeros(_) { connection.consumed == old connection.consumed }
 
   if body is :zeros(_) { return image.put(number, version, none) }
   image.put(number, version, connection.buffered()[..page_size])
@@ -309,7 +322,7 @@ pub spec fn has_committed() -> Bool {
 // Stores the pages that arrive until COMMIT, which is the source's promise to stay paused.
 pub fn receive_last_pages(edit connection: Connection, edit image: Image) {
   claim if succeeds { Image.put never failed and Image.sync never failed }
-  claim before Image.put(_, number, version, _) { was_announced(number, version) }
+  claim before Image.put(_, number, version, contents) { was_announced(number, version, contents) }
   claim if succeeds {
     has_committed() and image.pages.final_list == old image.pages.final_list
   }
