@@ -1,4 +1,5 @@
 // Which of the pages that a round asked for have yet to arrive.
+import ./backlog { is_increasing }
 import ./machine { PageCount }
 import ./reasons { Reason }
 
@@ -15,6 +16,7 @@ pub type Checklist {
 
 pub fn Checklist.new(page_count: PageCount, wanted: [Int]) -> Checklist {
   claim result.is_owed.size == page_count and result.owed <= wanted.size and result.extras == 0
+  claim if is_increasing(wanted) { result.owed == wanted.size }
   claim every number in wanted { 0 <= number < page_count }
   claim every number in 0..page_count { result.is_owed[number] == wanted.has(number) }
 

@@ -59,7 +59,9 @@ pub fn create(folder: Path, take share: Share) -> Image {
 // Makes an image of an earlier attempt's file, with the pages that passed the check.
 pub fn inherit(folder: Path, take share: Share, kept: ImageFile, take checked: Checked) -> Image {
   claim if succeeds {
-    result.id == (old share).id and identical(result.pages, (old checked).pages)
+    result.id == (old share).id
+      and identical(result.pages, (old checked).pages)
+      and result.is_inherited
   }
 
   // Only the kept file is renamed, and it takes the new attempt's name.

@@ -2549,3 +2549,14 @@ test "a small machine isn't lost for having filled its zeros while it waited" {
   load = Workload { ..barely_movable, page_ms: 20, delay_ms: 109, changes: [0, 2, 0, 0] }
   expect_unharmed_by_pauses(load, [false, false, false, false, true, true, false, false], zeros: 4)
 }
+
+test "a machine of zeros can show its link's speed by sending them as PAGEs after all" {
+  sim.set_max_delay(0s)
+  with_server(() => {
+    var source = resume(with_zeros("web", 1_024, first_pages(1_024)), 1, 100ms)
+    expect stalled_round(edit source, 50ms).starts_with("SEND 2 0 ")
+    source.machine.sends_zero = false
+    expect stalled_round(edit source, 50ms).starts_with("PAUSE ")
+    expect source.run_to_end() == "TAKEN_OVER 1\n"
+  })
+}

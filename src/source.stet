@@ -1,7 +1,7 @@
 // Reads what a source sends during a move, and sends it the lists of pages to copy.
 import tasks
 import server/listener { Connection }
-import ./backlog { Backlog }
+import ./backlog { Backlog, is_increasing }
 import ./checklist { Checklist }
 import ./forecast { PageTally }
 import ./image { Image }
@@ -78,6 +78,11 @@ pub fn receive_pages(
       and result.bytes <= 4_096 * wanted.size
   }
 
+  // A round with no ZERO counts for all of its pages.
+  claim if succeeds and is_increasing(wanted) and has_had_no_zero() {
+    result.bytes == 4_096 * wanted.size
+  }
+
   // **No endless rounds.**
   claim if succeeds {
     Image.put.calls.size <= wanted.size + (old image).pages.held.size + 100
@@ -95,6 +100,10 @@ pub fn receive_pages(
     invariant has_waited == priority.has_waited()
     invariant bytes <= connection.consumed.size - old connection.consumed.size
     invariant bytes <= 4_096 * (wanted.size - checklist.owed)
+    invariant if is_increasing(wanted) and has_had_no_zero() {
+      bytes == 4_096 * (wanted.size - checklist.owed)
+    }
+
     invariant if gives_way { priority.wait_for_pauses.calls.size == Image.put.calls.size }
     invariant Image.put.calls.size <= wanted.size - checklist.owed + checklist.extras
     invariant every number in wanted {
@@ -129,6 +138,10 @@ pub fn receive_pages(
   }
 
   Received { bytes, has_waited }
+}
+
+spec fn has_had_no_zero() -> Bool {
+  every Image.put(_, _, _, contents) returned _ { contents is not none }
 }
 
 pub spec fn has_arrived(number: Int) -> Bool {
