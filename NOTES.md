@@ -1,7 +1,7 @@
 # Notes
 
 ## Open questions about the spec
-- **What speed does a `ZERO` show?** The ticket doesn't say. By rule 1 it only counts for the bytes of its line. So a machine with next to nothing but zeros shows little of its link, and may get `downtime_too_short` where `PAGE` would have moved it. Its source can then send some zeros as `PAGE`.
+- **What speed does a `ZERO` show?** The ticket doesn't say. By rule 1 it only counts for the bytes of its line. So a machine with next to nothing but zeros shows little of its link, and may get `downtime_too_short` where `PAGE` would have moved it. Its source can then send its zeros as `PAGE`.
 
 ## Rules that must always hold
 1. My machine is paused only when the predicted remaining copy fits the downtime that I allowed, at the speed that my source really showed, whatever other machines are doing.
@@ -25,7 +25,7 @@
 - A move gets one pause. If the source hasn't finished when the allowed downtime is up, the move is abandoned, so that the machine can run again where it was. Until then it may be silent.
 - Anyone with a token may move, ask about or settle any machine.
 - The prediction uses the speed of the latest round that was at least as large as the final list, and adds a quarter for safety. A smaller round gives the speed if its pages took over twice as long as expected, after its round trip, its sync and 100 ms are taken off. If the latest round was small, all of its time is added too. While only the first round has given a speed, the remaining pages count double.
-- A round's speed and size are in bytes. The first copy of each page that it asked for counts: 4,096 for a `PAGE`, and the length of its line for a `ZERO`. Every remaining page is predicted to come as a `PAGE`.
+- A round's speed and size are in bytes. The first copy of each page that it asked for counts: 4,096 for a `PAGE`, and the length of its line for a `ZERO`. Every remaining page is predicted to come as a `PAGE`. The final list is rounded up to whole pages, until the attempt has counted a `ZERO`.
 - If `ZERO`s leave a pass's first round smaller than the final list, every page counts as remaining in that round's prediction, unless the round had every page and left none to copy.
 - A page is busy if it was in both of the last two reports. The busiest are postponed first, and only as many as would take half of the downtime that an empty pause leaves. They still count as remaining.
 - A round is slow if it leaves even an empty pause predicted not to fit, with all of those allowances.
