@@ -1,4 +1,5 @@
 // These tests run the real main on a simulated network, disk and clock.
+import io
 import sim
 import tasks
 import server/scenarios {
@@ -2558,5 +2559,61 @@ test "a machine of zeros can show its link's speed by sending them as PAGEs afte
     source.machine.sends_zero = false
     expect stalled_round(edit source, 50ms).starts_with("PAUSE ")
     expect source.run_to_end() == "TAKEN_OVER 1\n"
+  })
+}
+
+// ## Files that another program changes
+
+const changed_file = "disk The image can't be saved (another program changed it)."
+
+// Keeps the file itself, as `truncate` does.
+fn resize_file(name: Str, size: Int) {
+  main_host().run_function(() => io.open_to_write("data/images/{name}").resize(size))
+}
+
+// Puts another file in its place, as `mv` does.
+fn replace_file(name: Str, contents: [u8]) {
+  write_file("data/copy", contents)
+  main_host().run_function(() => io.rename("data/copy", "data/images/{name}", durable: false))
+}
+
+test "an image that's cut short isn't taken over, even if a page brings it back to its size" {
+  with_server(() => {
+    (moment, writes) = each(("REPORT", List<Int>()), ("PAUSE", []), ("FINISH", []), ("REPORT", [7]))
+    var source = SteadySource("web", 8, 5s)
+    while not source.heard.starts_with(moment) { source.answer() }
+    resize_file("web.1.img", 4_096)
+    source.machine.write(writes)
+    expect source.run_to_end() == "ABANDONED 1 {changed_file}\n"
+    wait(1s)
+    expect ask("STATUS web") == source.heard and image_files() == []
+
+    var again = FakeSource("web", 8)
+    request = again.begin(5s)
+    expect_takeover(edit again, request, 2)
+  })
+}
+
+test "a kept file that's replaced by an older copy during its check isn't taken over" {
+  with_server(() => {
+    var machine = with_zeros("web", 4_096, first_pages(4_096).filter(number => number % 10 >= 3))
+    send_and_hang_up(machine, machine.begin(5s, "RESUME"))
+    older = read_file_bytes("data/images/web.1.kept") else panic("the pages were kept")
+    machine.write(first_pages(20))
+    send_and_hang_up(machine, relist(machine, 2, 5s))
+
+    // Each of the check's 64 reads takes 2 ms.
+    var source = resume(machine, 3, 5s)
+    source.send(machine.list())
+    _ = tasks.sleep(50ms)
+    replace_file("web.2.kept", older)
+    source.listen()
+    expect source.run_to_end() == "ABANDONED 3 {changed_file}\n"
+
+    // The next attempt checks the copy afresh.
+    wait(1s)
+    request = relist(machine, 4, 5s)
+    expect first_pages(20).all(number => requested_pages(request).has(number))
+    expect_takeover(edit machine, request, 4)
   })
 }
