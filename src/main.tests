@@ -2617,3 +2617,72 @@ test "a kept file that's replaced by an older copy during its check isn't taken 
     expect_takeover(edit machine, request, 4)
   })
 }
+
+type Damage = cut | cut_and_regrown | copied_over | replaced | moved_away | deleted
+type ShortSize = Int where 0 <= it < 8 * 4_096
+
+// Does this to the one file that "web" has. One that's cut keeps `size` bytes.
+fn damage_file(damage: Damage, size: ShortSize) {
+  [name] = image_files() else panic("it has {image_files()}")
+  path = "data/images/{name}"
+  other = List.filled(read_file_bytes(path)?.size else 0, u8('x'))
+  match damage {
+    :cut => resize_file(name, size)
+    :cut_and_regrown => {
+      resize_file(name, size)
+      resize_file(name, other.size)
+    }
+    :copied_over => main_host().run_function(() => {
+      file = io.open_to_write("data/images/{name}")
+      file.resize(0)
+      file.write_at(0, other)
+    })
+    :replaced => replace_file(name, other)
+    :moved_away => main_host().run_function(() => io.rename("data/images/{name}", "data/elsewhere"))
+    :deleted => remove_file(path)
+  }
+}
+
+type MessageCount = Int where 0 <= it <= 13
+
+test "whenever and however its file is cut short or replaced, a move ends with disk" (
+  size: ShortSize,
+  after_messages: MessageCount,
+  first_page: Write,
+  changed: Write,
+  is_resumed: Bool,
+  zeros: [Write; 2],
+) {
+  with_server(() => {
+    var source = with_zeros("web", 8, zeros[..].map(it => it))
+    if is_resumed {
+      send_and_hang_up(source, source.begin(10m, "RESUME"))
+      expect relist(source, 2, 10m).starts_with("SEND 1 ")
+    } else {
+      _ = source.begin(10m)
+    }
+
+    var messages = first_pages(8).map(i => source.pages([(first_page + i) % 8]))
+    source.write([changed])
+    messages += [concat(["SENT\n"]), concat([source.take_changes()]), source.final_list()]
+    messages += [source.pages([changed]), source.pages([first_page]), concat(["COMMIT\n"])]
+
+    var heard = write_bytes("web", messages[..after_messages].join([]), 1s).bytes().utf8_lossy()
+    wait(1s)
+    damage_file(each(Damage.all), size)
+    heard += write_bytes("web", messages[after_messages..].join([]), 1s).bytes().utf8_lossy()
+    wait(1s)
+    ending = ask("STATUS web")
+    expect ending.starts_with("ABANDONED {if is_resumed { 2 } else { 1 }} disk ")
+    expect heard.ends_with(ending)
+  })
+}
+
+test "however a kept file is cut short or replaced during its check, the move ends with disk" {
+  with_server(() => {
+    var source = source_in_check()
+    damage_file(each(Damage.all), 4_096)
+    source.listen()
+    expect source.run_to_end().starts_with("ABANDONED 2 disk ")
+  })
+}
