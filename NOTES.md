@@ -18,6 +18,7 @@
 12. A resumed machine is paused only on a speed that this attempt showed.
 13. The image that's taken over is exactly my paused machine, whichever way each page was sent.
 14. A source that never sends `ZERO` is treated just as it was before there was such a message.
+15. My machine isn't taken over from a file that was cut short or replaced during its move.
 
 ## Other rules
 - Taking over means that the machine's memory is safely on disk as an image, and that this is on record. Only memory is moved, and starting the machine is someone else's job.
@@ -48,6 +49,7 @@
 - A `MOVE`, `RESUME` or `DISCARD` that follows a `SETTLE` waits until the old connection has kept or deleted its pages. If pages whose write or sync failed can't be deleted, that attempt shows as `MOVING` until they are or it's settled, and such requests go on waiting.
 - A resumed source has 60 s for `LISTED`, and then as long for its list as for a report of that many lines. Reading the list and checking the kept pages give way to pauses, and such a wait counts as one in the first pass.
 - A kept page is used exactly when its bytes on disk have the listed digest, and then has the listed version. Versions are compared within one attempt. If the kept pages can't be read, the move ends with `disk`, and they stay.
+- A move ends with `disk` if its file isn't the same one, with the same size and time of change, as the server last left it or as the check of kept pages first found it. So even a `touch` ends it. A `RESUME` then keeps whatever file has its image's name, for the next attempt to check afresh.
 - A resumed move's first round asks for the missing pages, and is made at least as large as the final list. It starts from no slowdown and no measurements. Whether it shrank is judged by the missing pages only if it took at least half of the time that its report covers, and `ZERO`s didn't leave it smaller than the list. Otherwise it's judged by the whole machine, as a `MOVE`'s is.
 - A `DISCARD` beside an unknown image gets `already_here`, even if the name has no record.
 - Kept pages whose attempt the records have lost are protected like an image, so the server won't start beside them until they're moved away or deleted by hand.

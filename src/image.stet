@@ -4,7 +4,7 @@ import io
 import sha256
 import tasks
 import ./kept { Checked }
-import ./machine { Name, page_size, zero_page }
+import ./machine { Name, page_size, PageCount, zero_page }
 import ./pages { all_match, Mismatch, Pages, Stamp, zero_digest }
 import ./records { MoveId }
 import ./space { Share }
@@ -15,7 +15,13 @@ const max_unsynced_pages = 8_192
 // After an io.Error the file may not hold what `pages` says, so the move has to be abandoned.
 pub type Image {
   pub readonly id: MoveId,
+  path: Path,
   file: io.File,
+
+  // Which file it is, its size and when it was changed, as the server last left it. If any of those
+  // differs, another program has cut it short, replaced it or written to it.
+  as_left: io.Stat,
+
   share: Share,
   pub readonly pages: Pages,
   is_written: List<Bool>,  // which pages take up space, and so aren't part of the share
@@ -51,9 +57,12 @@ pub fn parse_file_name(file_name: Str) -> ImageFile? {
 }
 
 pub fn create(folder: Path, take share: Share) -> Image {
-  file = open_file(folder, share)
+  path = ImageFile { id: share.id }.path_in(folder)
+  file = io.open_to_write(path)
+  if file.size() > 0 { fail file.error(:changed) }
+  as_left = grow(file, share.page_count)
   is_written = List.filled(share.page_count, false)
-  Image { id: share.id, file, pages: Pages(share.page_count), is_written, share }
+  Image { id: share.id, path, file, as_left, pages: Pages(share.page_count), is_written, share }
 }
 
 // Makes an image of an earlier attempt's file, with the pages that passed the check.
@@ -69,18 +78,33 @@ pub fn inherit(folder: Path, take share: Share, kept: ImageFile, take checked: C
     from == kept.path_in(folder) and to == ImageFile { id: (old share).id }.path_in(folder)
   }
 
+  // **Changed files.** It's the file that was checked, and hasn't changed since the check began.
+  claim if succeeds {
+    any io.File.stat(_) returned found { found == (old checked).as_found }
+  }
+
   // Opening it syncs the new name. The contents are left to the image's own handle, which has to be
   // the one that hears of a failure.
-  io.rename(kept.path_in(folder), ImageFile { id: share.id }.path_in(folder), durable: false)
-  file = open_file(folder, share)
+  path = ImageFile { id: share.id }.path_in(folder)
+  io.rename(kept.path_in(folder), path, durable: false)
+  file = io.open_to_write(path)
+  if file.stat() != checked.as_found { fail file.error(:changed) }
+  as_left = grow(file, share.page_count)
   (pages, is_written) = checked.into_tables()
-  Image { id: share.id, file, pages, is_written, share, is_inherited: true }
+  Image { id: share.id, path, file, as_left, pages, is_written, share, is_inherited: true }
 }
 
-fn open_file(folder: Path, share: Share) -> io.File {
-  file = io.open_to_write(ImageFile { id: share.id }.path_in(folder))
-  file.resize(share.page_count * page_size)
-  file
+// Gives a file the machine's size.
+fn grow(file: io.File, page_count: PageCount) -> io.Stat {
+  file.resize(page_count * page_size)
+  stat_if_whole(file, page_count)
+}
+
+// Call this straight after each change that the server makes to the file.
+fn stat_if_whole(file: io.File, page_count: Int) -> io.Stat {
+  stat = file.stat()
+  if stat.size != page_count * page_size { fail file.error(:changed) }
+  stat
 }
 
 // Whether the file is known to have zeros for this page. `is_written` can't tell, since it leaves
@@ -134,24 +158,40 @@ pub fn Image.put(edit self, number: Int, version: u64, contents: [u8]?) {
     }
   }
 
+  // **Changed files.** A write would hide what another program did, by giving the file a new time
+  // and perhaps its full size. So it comes only after the file is seen to be as it was left.
+  claim before io.File.write_at(_, _, _) {
+    last io.File.stat returned found and found == old @as_left
+  }
+
+  claim if io.File.write_at never called { @as_left == old @as_left }
+
   needs_write = contents is not none or not @has_zeros_at(number)
   digest = if contents is some(bytes) { sha256.sha256(bytes) } else { zero_digest }
   if not @pages.accept(number, Stamp { version, digest }) { return }
   @has_stored_page = true
   if not needs_write { return }
+  if @file.stat() != @as_left { fail @file.error(:changed) }
   if not replace(edit @is_written[number], true) { @share.use_page() }
   @file.write_at(number * page_size, contents else zero_page) catch e {
     @has_failed_write = true
     fail e
   }
 
+  @as_left = stat_if_whole(@file, @pages.held.size)
   @unsynced_pages += 1
   if @unsynced_pages >= max_unsynced_pages { @sync() }
 }
 
 pub fn Image.sync(edit self) {
-  @file.sync()
+  @sync_and_check()
   @unsynced_pages = 0
+}
+
+// This goes by the name, since the handle follows a file that has been moved away.
+fn Image.sync_and_check(self) {
+  @file.sync()
+  if io.stat(@path) != @as_left { fail @file.error(:changed) }
 }
 
 pub fn Image.add_final_entry(edit self, stamp: Stamp) { @pages.add_final_entry(stamp) }
@@ -166,13 +206,20 @@ pub fn Image.seal(self) -> Sealed {
     all_match(@pages) and result.id == @id and io.File.sync returned _
   }
 
+  // **Changed files.** Once it's synced, its name still leads to the file as the server left it.
+  claim if succeeds {
+    after io.File.sync(_) returned _ {
+      any io.stat(path) returned some(found) { path == @path and found == @as_left }
+    }
+  }
+
   claim if all_match(@pages) { succeeds or fails io.Error }
 
   if not @pages.matches_final_list() {
     fail Mismatch { number: @pages.differing().first() else panic("the final list is whole") }
   }
 
-  @file.sync()
+  @sync_and_check()
   Sealed { id: @id }
 }
 

@@ -18,6 +18,9 @@ pub type Checked {
 
   // The longest that the check waited for another machine's pause.
   pub readonly wait: Duration,
+
+  // The file as it was before any of it was read. The check says nothing of a file that differs.
+  pub readonly as_found: io.Stat,
 }
 
 // Whether the file has all of this page, with this digest.
@@ -54,10 +57,13 @@ pub fn check(path: Path, list: [Stamp]) -> Checked {
       and result.pages.listed == 0
   }
 
+  claim if succeeds { io.File.stat returned result.as_found }
+  claim before io.File.stat(_) { io.File.read_at never called }
   claim if succeeds { (result.wait > 0s) == priority.has_waited() }
 
   var wait = priority.wait_for_pauses()  // Making a large machine's tables holds up the core.
   file = io.open(path)
+  as_found = file.stat()
   var pages = Pages(PageCount(list.size)), is_written = List.filled(list.size, false)
   var buffer = List.filled(pages_in_read * page_size, u8(0))
   var first = 0
@@ -83,7 +89,7 @@ pub fn check(path: Path, list: [Stamp]) -> Checked {
     if not tasks.yield_now() { fail Reason.canceled }
   }
 
-  Checked { pages, is_written, wait }
+  Checked { pages, is_written, wait, as_found }
 }
 
 pub fn Checked.into_tables(take self) -> (Pages, List<Bool>) { (take @pages, take @is_written) }

@@ -81,6 +81,7 @@ pub fn run(edit connection: Connection, folder: Path, machine: Machine, verb: Ve
       _ if listener.is_stopping() and tasks.is_canceled() => Reason.shutdown
       Reason(given) => given
       Mismatch(mismatch) => Reason.mismatch(mismatch.number)
+      io.Error { reason: :changed, .. } => Reason.disk("another program changed it")
       io.Error(failure) => Reason.disk("{failure.reason}")
       EndReason(ending) => reason_for(ending)
     }
