@@ -1,5 +1,6 @@
 // These tests run the real main on a simulated network, disk and clock.
 import io
+import random
 import sim
 import tasks
 import server/scenarios {
@@ -2684,5 +2685,97 @@ test "however a kept file is cut short or replaced during its check, the move en
     damage_file(each(Damage.all), 4_096)
     source.listen()
     expect source.run_to_end().starts_with("ABANDONED 2 disk ")
+  })
+}
+
+// ## Distant machines
+
+// Begins a move of 16,384 pages, whose source begins every answer 100 ms late. A resumed one has
+// sent every page in a first attempt.
+fn distant_source(downtime: Duration, is_resumed: Bool = false) -> SteadySource {
+  var source = if is_resumed {
+    source_asked_for_list(16_384, downtime)
+  } else {
+    SteadySource("web", 16_384, downtime)
+  }
+
+  source.delay = 100ms
+  source.page_time = 10us
+  if is_resumed { source.answer() }
+  source
+}
+
+type Habit = two_then_one | twenty_a_second | hundred_busy_pages
+
+// Answers a SEND, and makes the writes of a machine with this habit. Its report is yet to be sent.
+fn send_and_write(edit source: SteadySource, habit: Habit) {
+  began = Clock.monotonic()
+  round = source.heard.words().get(1)?.to_int() else panic("{source.heard} isn't a SEND")
+  source.answer()
+  var rng = random.new(u64(round))
+  count = 20 * (Clock.monotonic() - began + source.delay).ms() / 1_000 + rng.below(3) - 1
+  source.machine.write(match habit {
+    :two_then_one => first_pages(1 + round % 2).map(i => 2 * round + i)
+    :twenty_a_second => List.filled_by(count, _ => rng.below(16_384))
+    :hundred_busy_pages => first_pages(100)
+  })
+}
+
+// Returns the server's reply to the last report.
+fn run_rounds_with(edit source: SteadySource, habit: Habit) -> Text {
+  while source.heard.starts_with("SEND ") {
+    send_and_write(edit source, habit)
+    source.answer()
+  }
+
+  source.heard
+}
+
+test "one late answer doesn't cost a distant machine its move" {
+  set_time_limit(240s)
+  sim.set_max_delay(0s)
+  with_server(() => {
+    (habit, downtime, stall, report_delay) = each(
+      (Habit.two_then_one, 350ms, 0s, 100ms),
+      (Habit.two_then_one, 350ms, 15s, 0s),
+      (Habit.twenty_a_second, 350ms, 0s, 100ms),
+      (Habit.hundred_busy_pages, 420ms, 0s, 100ms),
+    )
+    var source = distant_source(downtime)
+    _ = tasks.sleep(stall)
+    send_and_write(edit source, habit)
+    _ = tasks.sleep(report_delay)
+    source.answer()
+    expect run_rounds_with(edit source, habit).starts_with("PAUSE ")
+    expect source.run_to_end() == "TAKEN_OVER 1\n"
+    expect_only_image(source.machine, 1)
+  })
+}
+
+test "a distant machine that's resumed isn't lost, slowed or copied whole again" {
+  set_time_limit(240s)
+  sim.set_max_delay(0s)
+  with_server(() => {
+    (habit, downtime) = each((Habit.two_then_one, 350ms), (Habit.hundred_busy_pages, 420ms))
+    var source = distant_source(downtime, is_resumed: true), sent = 0
+    while source.heard.starts_with("SEND ") {
+      expect source.heard.words().get(2) == "0"
+      sent += requested_pages(source.heard).size
+      send_and_write(edit source, habit)
+      source.answer()
+    }
+
+    expect source.run_to_end() == "TAKEN_OVER 2\n" and sent < 1_638
+    expect_only_image(source.machine, 2)
+  })
+}
+
+test "a distant machine whose round trips don't fit is never paused, and hears nothing of zeros" {
+  set_time_limit(120s)
+  sim.set_max_delay(0s)
+  with_server(() => {
+    var source = distant_source(150ms)
+    ending = run_rounds_with(edit source, :two_then_one)
+    expect ending.starts_with("ABANDONED 1 downtime_too_short ") and not ending.contains("zeros")
   })
 }
