@@ -2779,3 +2779,79 @@ test "a distant machine whose round trips don't fit is never paused, and hears n
     expect ending.starts_with("ABANDONED 1 downtime_too_short ") and not ending.contains("zeros")
   })
 }
+
+type SomePages = Int where 64 <= it <= 512
+type PageMicros = Int where 0 <= it <= 2_000
+type BusyPages = Int where 0 <= it <= 24
+type SparePercent = Int where 15 <= it <= 60
+type StallScale = Int where 0 <= it <= 11
+
+// A machine that never stops writing, however far it's slowed.
+data Restless {
+  page_count: SomePages,
+  page_micros: PageMicros,
+  delay_ms: DelayMs,
+  busy_pages: BusyPages,
+  is_uneven: Bool,  // whether one more page changes in odd rounds
+}
+
+// Runs the rounds, with one stall before this answer. Returns the server's last reply.
+fn run_restless(edit source: SteadySource, load: Restless, stalled: Int, stall: Duration) -> Text {
+  source.delay = load.delay_ms * 1ms
+  source.page_time = load.page_micros * 1us
+  if source.heard == "LIST\n" { source.answer() }
+  var answers = 0
+  while source.heard.starts_with("SEND ") or source.heard == "REPORT\n" {
+    if answers == stalled { _ = tasks.sleep(stall) }
+    if source.heard == "REPORT\n" {
+      extra = if load.is_uneven and answers % 4 == 1 { 1 } else { 0 }
+      source.machine.write(first_pages(load.busy_pages + extra))
+    }
+
+    source.answer()
+    answers += 1
+  }
+
+  source.heard
+}
+
+// Moves a machine undisturbed, and then again with a little more downtime than that was predicted.
+fn expect_moved_with_room(
+  load: Restless,
+  spare: SparePercent,
+  is_resumed: Bool,
+  stalled: Int,
+  stall: Duration,
+) {
+  sim.set_max_delay(0s)
+  with_server(() => {
+    var steady = SteadySource("steady", load.page_count, 10m)
+    predicted = predicted_pause(run_restless(edit steady, load, 0, 0s)) else panic("no pause")
+    expect steady.run_to_end() == "TAKEN_OVER 1\n"
+    wait(predicted)
+
+    downtime = predicted * (100 + spare) / 100 + 10ms
+    var source = if is_resumed {
+      source_asked_for_list(load.page_count, downtime)
+    } else {
+      SteadySource("web", load.page_count, downtime)
+    }
+
+    expect run_restless(edit source, load, stalled, stall).starts_with("PAUSE ")
+    expect source.run_to_end().starts_with("TAKEN_OVER ")
+    expect_only_image(source.machine, if is_resumed { 2 } else { 1 })
+  })
+}
+
+test "neither a stall nor resuming costs a move that's made undisturbed with room to spare" (
+  load: Restless,
+  spare: SparePercent,
+  stalled: AnswerCount,
+  stall_scale: StallScale,
+) {
+  set_time_limit(240s)
+
+  // A MOVE that isn't disturbed in its first round has no second.
+  (is_resumed, answer) = each((false, stalled % 2), (true, stalled))
+  expect_moved_with_room(load, spare, is_resumed, answer, 10ms * (1 << stall_scale))
+}
