@@ -100,8 +100,13 @@ pub fn Backlog.padded_to(self, take wanted: List<Int>, count: Size) -> List<Int>
 
 // The same, for a source that sends ZERO. A page of zeros would add next to nothing to the round,
 // so this adds `count` others, or as many as there are. It does so however many are `wanted`, since
-// those may have been cleared.
-pub fn padded_with_data(take wanted: List<Int>, count: Size, held: [Stamp?]) -> List<Int> {
+// those may have been cleared. If there are over `max_shortfall` times too few, it adds every page.
+pub fn padded_with_data(
+  take wanted: List<Int>,
+  count: Size,
+  held: [Stamp?],
+  max_shortfall: Size = max_measuring_shortfall,
+) -> List<Int> {
   require count <= held.size
   claim if is_increasing(wanted) { is_increasing(result) }
 
@@ -109,7 +114,7 @@ pub fn padded_with_data(take wanted: List<Int>, count: Size, held: [Stamp?]) -> 
 
   // With so few, the ZEROs' own lines are the best measure that there is.
   available = held.count(has_data)
-  if count == held.size or max_measuring_shortfall * available < count {
+  if count == held.size or max_shortfall * available < count {
     return List.filled_by(held.size, number => number)
   }
 

@@ -11,6 +11,15 @@ const timing_noise = 100ms
 // made to measure the speed may be this many times smaller.
 pub const max_measuring_shortfall = 10
 
+// A round that's made to outweigh a delay is this many times as large as it seems to need.
+const room_for_delay = 2
+
+// How many times too few pages with data a machine may have, and still be measured on those alone,
+// when a round is to have `min_pages`.
+pub fn max_shortfall_for(min_pages: Size, page_count: PageCount) -> Size {
+  if min_pages > list_pages_of(page_count) { room_for_delay } else { max_measuring_shortfall }
+}
+
 // What was measured in one round.
 pub data Round {
   pages: Size,           // how many were asked for, all of which arrived
@@ -41,6 +50,9 @@ pub fn Round.changes_per_second(self) -> Int { @changed * 1_000_000 / max(@inter
 fn Round.is_mostly_zeros(self) -> Bool { 2 * @bytes / page_size < @pages }
 
 fn Round.has_waited(self) -> Bool { @start_waited or @copy_waited or @report_waited }
+
+// How long its pages took without its round trip and its sync, which a larger round would have too.
+fn Round.sending_time(self) -> Elapsed { max(@copy_time - @round_trip - @sync_time, 0s) }
 
 pub type Forecast {
   pub readonly page_count: PageCount,
@@ -165,9 +177,41 @@ pub fn Forecast.is_slow(self, downtime: Duration) -> Bool { @pause_micros(0) > d
 // Whether an empty pause would fit if the speed left out its round's round trip and sync, as a much
 // larger round's nearly does.
 pub fn Forecast.may_fit_after_larger_round(self, downtime: Duration) -> Bool {
-  sending = max(@pace.copy_time - @pace.round_trip - @pace.sync_time, 0s)
-  hoped = Forecast { ..self, pace: Round { ..@pace, copy_time: sending } }
+  hoped = Forecast { ..self, pace: Round { ..@pace, copy_time: @pace.sending_time() } }
   hoped.least_pause_micros() <= downtime.micros()
+}
+
+// The fewest pages that the next round should copy, in case it's only the measured speed that keeps
+// this pause from fitting. A small round can't have corrected that speed, and a distant source's
+// may be mostly delay even if it's as large as the final list.
+pub fn Forecast.pages_to_show_speed(self, pages: PageTally, downtime: Duration) -> PageTally {
+  claim result <= @page_count
+  claim if @latest.bytes < @page_count * 40 { result * 4_096 >= @page_count * 40 }
+
+  larger = room_for_delay * (@pages_to_outweigh_delay(pages, downtime) else 0)
+  if larger > @list_pages() { return min(larger, @page_count) }
+  if @latest.is_small(@page_count) { @list_pages() } else { 0 }
+}
+
+// How large a round has to be for this pause to fit at its speed, if it goes as the latest did.
+// Returns none if no round would do, or the latest was as large as any can be.
+fn Forecast.pages_to_outweigh_delay(self, pages: PageTally, downtime: Duration) -> PageTally? {
+  claim if result is some(needed) { needed <= @page_count }
+
+  if @latest.bytes == 0 or @latest.pages >= @page_count { return none }
+  bytes = i128(pages * page_size + @list_bytes())
+  sending = divide_up(bytes * @latest.sending_time().micros(), @latest.bytes)
+  spare = without_margin(downtime.micros()) - sending - 2 * @delay_micros()
+  if spare <= 0 { return none }
+
+  // A round's delay counts against the pause in proportion to their sizes.
+  needed = bytes * @delay_micros() / spare / page_size + 1
+  if needed <= @page_count { PageTally(needed) } else { none }
+}
+
+// What each exchange costs, however little it carries.
+fn Forecast.delay_micros(self) -> i128 {
+  i128(@latest.round_trip.micros()) + @quickest_sync.micros()
 }
 
 // How many pages a pause would have to copy: those that remain, and those that change before the
@@ -220,11 +264,13 @@ fn Forecast.copy_micros(self, pages: PageTally) -> i128 {
   sending = divide_up(i128(bytes) * @pace.copy_time.micros(), @pace.bytes)
 
   // One round trip fetches the list and one the pages. The image is synced, and then its record.
-  sending + 2 * (i128(@latest.round_trip.micros()) + @quickest_sync.micros())
+  sending + 2 * @delay_micros()
 }
 
 // A move gets only one pause, so add a quarter for safety.
 fn with_margin(micros: i128) -> i128 { micros + micros / 4 }
+
+fn without_margin(micros: i128) -> i128 { micros * 4 / 5 }
 
 // How many pages could be copied in half of the time that an empty pause leaves to spare.
 pub fn Forecast.pages_to_spare(self, downtime: Duration) -> PageTally {

@@ -715,21 +715,23 @@ test "a quick machine that waited in its first round is taken over" {
   })
 }
 
-test "a distant machine that waited copies everything again before it's given up on" {
+test "a distant machine that waited copies as much as it takes to show that its pause fits" {
   sim.set_max_delay(0s)
   with_server(() => {
-    // A small round is mostly delay, so only a whole copy shows that this pause fits.
-    (page_count, downtime, last_round) = each((1, 850ms, 3), (24, 650ms, 11))
+    // A small round is mostly delay, so it takes a larger one, or even a whole copy.
+    (page_count, downtime, last_round, copied) =
+      each((1, 850ms, 3, 1), (24, 650ms, 4, 4), (24, 530ms, 3, 24))
     var neighbors = Neighbors(800ms), source = SteadySource("far", page_count, downtime)
     source.delay = 200ms
     source.answer()
     neighbors.pause_one()
     source.answer()
-    while source.heard.starts_with("SEND ") and requested_pages(source.heard).size < page_count {
+    while source.heard.starts_with("SEND ") and requested_pages(source.heard).size < copied {
       _ = source.run_round([])
     }
 
-    expect source.heard == "SEND {last_round} 0 1\n0 {page_count}\n"
+    expect source.heard.starts_with("SEND {last_round} 0 ")
+    expect requested_pages(source.heard).size == copied
     expect source.run_to_end() == "TAKEN_OVER 1\n"
     expect image_of("far") == source.machine.memory()
   })
@@ -2658,7 +2660,8 @@ test "whenever and however its file is cut short or replaced, a move ends with d
     var source = with_zeros("web", 8, zeros[..].map(it => it))
     if is_resumed {
       send_and_hang_up(source, source.begin(10m, "RESUME"))
-      expect relist(source, 2, 10m).starts_with("SEND 1 ")
+      source.write([0])  // A first round of one ZERO would be followed by another.
+      expect relist(source, 2, 10m) == "SEND 1 0 1\n0 1\n"
     } else {
       _ = source.begin(10m)
     }

@@ -39,6 +39,7 @@ pub type Planner {
   pub readonly round_in_pass: Int = 1,
   pub readonly slowdown: Percent = 0,
   pub readonly remaining: PageTally,  // what was left to copy when that round began
+  has_shrunk: Bool = true,            // whether the round before this one did
   hopeless_rounds: Int = 0,
   slow_rounds: Int = 0,     // how many in a row were slow, and didn't shrink
   last_busy: Busy? = none,  // from the round before this one, unless that was slow
@@ -77,8 +78,9 @@ pub fn Planner.gives_way_after_report(self) -> Bool {
 }
 
 // The fewest pages that the next round should copy. A distant source's rounds are mostly delay if
-// they're only as large as the final list, so they can't make up for a large round that stalled.
-// Where that may be all that's wrong, the last try copies every page.
+// they're only as large as the final list, so they can't make up for a large round that stalled, or
+// that a resumed move never had. Where that may be all that's wrong, the next round is larger, and
+// the last try copies every page.
 pub fn Planner.pages_to_measure(self, forecast: Forecast) -> PageTally {
   claim result <= forecast.page_count
   claim if forecast.pause_micros(0) > @downtime.micros() {
@@ -89,7 +91,10 @@ pub fn Planner.pages_to_measure(self, forecast: Forecast) -> PageTally {
     return forecast.page_count
   }
 
-  forecast.pages_to_measure(@downtime)
+  // Rounds that are shrinking get there sooner if they're left small.
+  pages = forecast.pages_to_measure(@downtime)
+  if @has_shrunk and not forecast.has_one_round and not forecast.is_slow(@downtime) { return pages }
+  max(pages, forecast.pages_to_show_speed(forecast.pages_at_pause(@remaining), @downtime))
 }
 
 // `remaining` counts every page that's out of date, including those that were postponed.
@@ -209,6 +214,7 @@ pub fn Planner.decide(edit self, forecast: Forecast, remaining: PageTally) -> De
   }
 
   @slow_rounds = slow_rounds
+  @has_shrunk = has_shrunk
   @last_busy = if is_slow { none } else { busy }
   @round += 1
   @round_in_pass += 1

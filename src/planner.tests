@@ -134,9 +134,14 @@ test "when the fiftieth round is slow, the downtime is blamed only if the one be
   expect reason.explanation().starts_with(expected)
 }
 
-test "only the last try copies every page, and only if a delay may be all that's wrong" {
-  (round_trip, last_try) = each((100ms, 10_240), (0s, 100))
-  var planner = planner_for(300ms), forecast = stalled_forecast(), sizes = List<Int>()
+test "a round is larger than the final list only if a delay may be all that's wrong" {
+  // With 263 ms, not even a round of every page should do, so that's left for the last try.
+  (round_trip, downtime, expected) = each(
+    (100ms, 300ms, List.filled(1, 100) + [668]),
+    (100ms, 263ms, List.filled(9, 100) + [10_240]),
+    (0s, 300ms, List.filled(10, 100)),
+  )
+  var planner = planner_for(downtime), forecast = stalled_forecast(), sizes = List<Int>()
   while planner.decide(forecast, 0) is :another_round {
     pages = planner.pages_to_measure(forecast)
     sizes.push(pages)
@@ -145,5 +150,17 @@ test "only the last try copies every page, and only if a delay may be all that's
     forecast.observe(Round { ..forecast.latest, pages, bytes, copy_time, round_trip, changed: 0 })
   }
 
-  expect sizes == List.filled(9, 100) + [last_try]
+  expect sizes == expected
+}
+
+test "a stall that leaves room for an empty pause is measured again, once a small round is stuck" {
+  var planner = planner_for(50ms), forecast = steady_forecast()
+  whole = forecast.latest
+  forecast.observe(Round { ..whole, copy_time: 3s })
+  expect planner.decide(forecast, 50) is :another_round and planner.pages_to_measure(forecast) == 0
+
+  forecast.observe(Round { ..whole, pages: 50, bytes: 50 * 4_096, copy_time: 5ms })
+  (remaining, pages) = each((40, 0), (41, 100))
+  expect planner.decide(forecast, remaining) is :another_round
+  expect planner.pages_to_measure(forecast) == pages
 }

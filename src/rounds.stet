@@ -162,7 +162,8 @@ fn Transfer.run_round(
   due = @backlog.without_busiest(@stale, max_postponed)
   postponed = @stale.size - due.size
   wanted = if @has_seen_zero {
-    padded_with_data(due, min_pages, @image.pages.held)
+    max_shortfall = max_shortfall_for(min_pages, @machine.page_count)
+    padded_with_data(due, min_pages, @image.pages.held, max_shortfall)
   } else {
     @backlog.padded_to(due, min_pages)
   }

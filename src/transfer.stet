@@ -5,7 +5,7 @@ import io
 import tasks
 import server/listener { Connection, EndReason }
 import ./backlog { Backlog, is_increasing, padded_with_data }
-import ./forecast { Forecast, list_pages_of, PageTally, Round }
+import ./forecast { Forecast, list_pages_of, max_shortfall_for, PageTally, Round }
 import ./image { Image, ImageFile, Remains, Sealed }
 import ./kept
 import ./machine { Machine, page_size, PageCount, Verb }
