@@ -2858,3 +2858,48 @@ test "neither a stall nor resuming costs a move that's made undisturbed with roo
   (is_resumed, answer) = each((false, stalled % 2), (true, stalled))
   expect_moved_with_room(load, spare, is_resumed, answer, 10ms * (1 << stall_scale))
 }
+
+// ## Machines that are nearly empty
+
+// Begins a move from 100 ms away. One page in `gap` has data, or none does.
+fn nearly_empty_source(page_count: Size, gap: Int?) -> SteadySource {
+  var source = SteadySource("web", page_count, 500ms)
+  zeros = first_pages(page_count).filter(number => gap.map(it => number % it) != 0)
+  source.machine = with_zeros("web", page_count, zeros)
+  source.delay = 100ms
+  source
+}
+
+const advice = "Too few pages had data to measure the link, so send zeros as PAGE.\n"
+
+test "a distant machine with data in one page in 200 is taken over" {
+  set_time_limit(240s)
+  sim.set_max_delay(0s)
+  with_server(() => {
+    var source = nearly_empty_source(65_536, 200)
+    expect source.run_to_end() == "TAKEN_OVER 1\n"
+    expect_only_image(source.machine, 1)
+  })
+}
+
+test "a distant machine with no data is told to send its zeros as PAGE" {
+  set_time_limit(240s)
+  sim.set_max_delay(0s)
+  with_server(() => {
+    var source = nearly_empty_source(65_536, none)
+    ending = source.run_to_end()
+    expect ending.starts_with("ABANDONED 1 downtime_too_short ") and ending.ends_with(advice)
+    expect ask("STATUS web") == ending
+  })
+}
+
+test "a distant machine that sends its zeros as PAGE after the first round is taken over" {
+  sim.set_max_delay(0s)
+  with_server(() => {
+    var source = nearly_empty_source(4_096, each(some(200), some(500), none))
+    source.answer()
+    source.machine.sends_zero = false
+    expect source.run_to_end() == "TAKEN_OVER 1\n"
+    expect_only_image(source.machine, 1)
+  })
+}
