@@ -2818,7 +2818,15 @@ fn run_restless(edit source: SteadySource, load: Restless, stalled: Int, stall: 
   source.heard
 }
 
-// Moves a machine undisturbed, and then again with a little more downtime than that was predicted.
+// Moves a machine undisturbed, and returns a little more than the pause that it was predicted.
+fn downtime_with_room(load: Restless, spare: SparePercent) -> Duration {
+  var steady = SteadySource("steady", load.page_count, 10m)
+  predicted = predicted_pause(run_restless(edit steady, load, 0, 0s)) else panic("no pause")
+  expect steady.run_to_end() == "TAKEN_OVER 1\n"
+  wait(predicted)
+  predicted * (100 + spare) / 100 + 10ms
+}
+
 fn expect_moved_with_room(
   load: Restless,
   spare: SparePercent,
@@ -2828,12 +2836,7 @@ fn expect_moved_with_room(
 ) {
   sim.set_max_delay(0s)
   with_server(() => {
-    var steady = SteadySource("steady", load.page_count, 10m)
-    predicted = predicted_pause(run_restless(edit steady, load, 0, 0s)) else panic("no pause")
-    expect steady.run_to_end() == "TAKEN_OVER 1\n"
-    wait(predicted)
-
-    downtime = predicted * (100 + spare) / 100 + 10ms
+    downtime = downtime_with_room(load, spare)
     var source = if is_resumed {
       source_asked_for_list(load.page_count, downtime)
     } else {
@@ -2901,5 +2904,42 @@ test "a distant machine that sends its zeros as PAGE after the first round is ta
     source.machine.sends_zero = false
     expect source.run_to_end() == "TAKEN_OVER 1\n"
     expect_only_image(source.machine, 1)
+  })
+}
+
+type DataPages = Int where 0 <= it <= 40
+
+test "a machine that's moved as PAGEs is moved with ZEROs too, or is told to send PAGEs" (
+  data_pages: DataPages,
+  page_micros: PageMicros,
+  delay_ms: DelayMs,
+  spare: SparePercent,
+) {
+  set_time_limit(240s)
+  sim.set_max_delay(0s)
+  with_server(() => {
+    load = Restless { page_count: 512, page_micros, delay_ms, busy_pages: 0, is_uneven: false }
+    downtime = downtime_with_room(load, spare)
+    var source = SteadySource("web", 512, downtime)
+    source.machine = with_zeros("web", 512, first_pages(512)[data_pages..])
+    reply = run_restless(edit source, load, 0, 0s)
+    if reply.starts_with("PAUSE ") {
+      expect source.run_to_end() == "TAKEN_OVER 1\n"
+    } else {
+      expect reply.starts_with("ABANDONED 1 downtime_too_short ") and reply.ends_with(advice)
+    }
+  })
+}
+
+test "a machine that sends ZERO gets no advice that couldn't help it" {
+  sim.set_max_delay(0s)
+  with_server(() => {
+    // One's round trips don't fit. The other has the data to show that its link is too slow.
+    (data_pages, delay, page_time) = each((0, 100ms, 0s), (100, 0s, 40ms))
+    var source = resume(with_zeros("web", 1_024, first_pages(1_024)[data_pages..]), 1, 150ms)
+    source.delay = delay
+    source.page_time = page_time
+    ending = source.run_to_end()
+    expect ending.starts_with("ABANDONED 1 downtime_too_short ") and not ending.contains("zeros")
   })
 }
