@@ -1,7 +1,7 @@
 # Notes
 
 ## Open questions about the spec
-- **What speed does a `ZERO` show?** The ticket doesn't say. By rule 1 it only counts for the bytes of its line. So a machine with next to nothing but zeros shows little of its link, and may get `downtime_too_short` where `PAGE` would have moved it. Its source can then send its zeros as `PAGE`.
+None.
 
 ## Rules that must always hold
 1. My machine is paused only when the predicted remaining copy fits the downtime that I allowed, at the speed that my source really showed, whatever other machines are doing.
@@ -26,7 +26,7 @@
 - The final list has every page's version and SHA-256 digest. That's 1% of the machine's size, and it's sent during the pause, so it sets the shortest downtime that a large machine can have.
 - A move gets one pause. If the source hasn't finished when the allowed downtime is up, the move is abandoned, so that the machine can run again where it was. Until then it may be silent.
 - Anyone with a token may move, ask about or settle any machine.
-- The prediction uses the speed of the latest round that was at least as large as the final list, and adds a quarter for safety. A smaller round gives the speed if its pages took over twice as long as expected, after its round trip, its sync and 100 ms are taken off. If the latest round was small, all of its time is added too. While only the first round has given a speed, the remaining pages count double.
+- The prediction uses the speed of the latest round that was at least as large as the final list, and adds a quarter for safety. A smaller round gives the speed if its pages took over twice as long as expected, after its round trip, its sync and 100 ms are taken off. If the latest round was small, its time is added too, less the time of the round that gave the speed if that was small as well. While only the first round has given a speed, the remaining pages count double.
 - A round's speed and size are in bytes. The first copy of each page that it asked for counts: 4,096 for a `PAGE`, and the length of its line for a `ZERO`. Every remaining page is predicted to come as a `PAGE`. The final list is rounded up to whole pages, until the attempt has counted a `ZERO`.
 - If `ZERO`s leave a pass's first round smaller than the final list, every page counts as remaining in that round's prediction, unless the round had every page and left none to copy.
 - A page is busy if it was in both of the last two reports. The busiest are postponed first, and only as many as would take half of the downtime that an empty pause leaves. They still count as remaining.
@@ -34,6 +34,7 @@
 - A round is shrinking if it leaves at most four fifths of what remained before it. After each that's neither shrinking nor slow, the slowdown takes a step through 20, 40, 60, 80, 90, 95 and 99%. It never comes down during a move.
 - A pass is a series of rounds whose first copies every page, or in a resumed move's first pass the missing ones. It ends after ten slow rounds in a row that don't shrink, after three rounds in a row that don't shrink at 99% unless the latest was slow, or after 50 rounds. If the move waited for another's pause in that pass, it gets another, up to three in all, and its round numbers and slowdown carry on.
 - Otherwise the move is abandoned, with `downtime_too_short` if its last two rounds were both slow, and with `too_busy` if not. If only the fiftieth was slow, that's `too_busy`, and the explanation gives the figures of the round before.
+- `downtime_too_short` says to send zeros as `PAGE` only if the attempt counted a `ZERO`, an empty pause's round trips and syncs fit, and the speed is in doubt. It is if it comes from a round that was small or mostly `ZERO`s, or from one with less than a `PAGE` for every page whose delay may be all that's wrong.
 - An older copy of a page is ignored without a reply. A copy with the same version replaces the stored one, so that a damaged page can be repaired.
 - A `ZERO` is stored like a `PAGE`, but isn't written where the image is known to have zeros already. So an image may have holes, and their space stays promised until the move ends.
 - A round's pages may come in any order, and the move ends if any is left out. A repeat, or a page that wasn't asked for, is stored like any other. Its time counts, but it doesn't add to the speed. A round may have as many such extras as the machine has pages, and 100 more. The next ends the move with `protocol`.

@@ -181,6 +181,16 @@ pub fn Forecast.may_fit_after_larger_round(self, downtime: Duration) -> Bool {
   hoped.least_pause_micros() <= downtime.micros()
 }
 
+// Whether a pause that's predicted not to fit might, if the source sent its zeros as PAGEs. Its
+// round trips have to fit, and ZEROs have to have left the speed in doubt.
+pub fn Forecast.lacks_data(self, downtime: Duration) -> Bool {
+  @latest.has_seen_zero
+    and with_margin(2 * @delay_micros()) < downtime.micros()
+    and (@pace.is_small(@page_count)
+      or @pace.is_mostly_zeros()
+      or (@pace.bytes < @page_count * page_size and @may_fit_after_larger_round(downtime)))
+}
+
 // The fewest pages that the next round should copy, in case it's only the measured speed that keeps
 // this pause from fitting. A small round can't have corrected that speed, and a distant source's
 // may be mostly delay even if it's as large as the final list.
@@ -248,9 +258,15 @@ pub fn Forecast.pause_micros(self, pages: PageTally) -> i128 {
   claim (result - 2 * @latest.round_trip.micros()) * @pace.bytes
     >= (pages * 4_096 + @page_count * 40) * @pace.copy_time.micros()
 
-  // Even if a small round didn't give the speed, a delay in it may come again in the pause.
-  small_round = if @latest.is_small(@page_count) { @latest.copy_time.micros() } else { 0 }
-  with_margin(@copy_micros(pages) + small_round)
+  with_margin(@copy_micros(pages) + @small_round_time().micros())
+}
+
+// Even if a small round didn't give the speed, a delay in it may come again in the pause. But a
+// speed that comes from a small round already has the final list take all of that round's time.
+fn Forecast.small_round_time(self) -> Elapsed {
+  if not @latest.is_small(@page_count) { return 0s }
+  counted = if @pace.is_small(@page_count) { @pace.copy_time } else { 0s }
+  max(@latest.copy_time - counted, 0s)
 }
 
 // The shortest that a pause could be, even if the machine stopped changing pages.

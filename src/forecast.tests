@@ -126,3 +126,10 @@ test "a small round raises the speed only if it was to measure it, and is a tent
   forecast.observe(round_of(10, 1ms), was_to_measure: true)
   expect forecast.least_pause_micros() == 12_500
 }
+
+test "a small round's time isn't added to a speed that already has it" {
+  var forecast = Forecast(10_240, 0s, round_with_zeros(0, 10_240, 100ms))
+  expect forecast.pause_micros(0) == 312_500
+  forecast.observe(round_with_zeros(0, 10_240, 120ms))
+  expect forecast.pause_micros(0) == 337_500
+}

@@ -2876,22 +2876,23 @@ fn nearly_empty_source(page_count: Size, gap: Int?) -> SteadySource {
 const advice = "Too few pages had data to measure the link, so send zeros as PAGE.\n"
 
 test "a distant machine with data in one page in 200 is taken over" {
-  set_time_limit(240s)
   sim.set_max_delay(0s)
   with_server(() => {
-    var source = nearly_empty_source(65_536, 200)
+    var source = nearly_empty_source(4_096, 200)
     expect source.run_to_end() == "TAKEN_OVER 1\n"
     expect_only_image(source.machine, 1)
   })
 }
 
-test "a distant machine with no data is told to send its zeros as PAGE" {
+// The simulated network is too slow over this many ZEROs for either's rounds to show that it fits.
+test "a distant machine with too little data is told to send its zeros as PAGE" {
   set_time_limit(240s)
   sim.set_max_delay(0s)
   with_server(() => {
-    var source = nearly_empty_source(65_536, none)
+    var source = nearly_empty_source(65_536, each(some(200), none))
     ending = source.run_to_end()
     expect ending.starts_with("ABANDONED 1 downtime_too_short ") and ending.ends_with(advice)
+    wait(1s)
     expect ask("STATUS web") == ending
   })
 }

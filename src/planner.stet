@@ -137,9 +137,14 @@ pub fn Planner.decide(edit self, forecast: Forecast, remaining: PageTally) -> De
     }
   }
 
+  // Only a source that sent a ZERO is told to send PAGEs instead, and only if its round trips fit.
+  claim if result is :abandon(:downtime_too_short(_, true)) {
+    forecast.latest.has_seen_zero and 2 * forecast.latest.round_trip < @downtime
+  }
+
   // **One slow round** never gets the downtime blamed. Short of the fiftieth, it takes ten in a row
   // that don't shrink to end a pass.
-  claim if result is :abandon(:downtime_too_short(_)) {
+  claim if result is :abandon(:downtime_too_short(_, _)) {
     was_slow and old @last_busy is none and old @round_in_pass > 1
   }
 
@@ -207,8 +212,10 @@ pub fn Planner.decide(edit self, forecast: Forecast, remaining: PageTally) -> De
     }
 
     // If only this round was slow, the one before it shows why the rounds ran out.
-    shown = (if is_slow { @last_busy } else { some(busy) })
-      else return :abandon(:downtime_too_short(Shortfall(forecast.pause_micros(0), @downtime)))
+    shown = (if is_slow { @last_busy } else { some(busy) }) else {
+      shortfall = Shortfall(forecast.pause_micros(0), @downtime)
+      return :abandon(:downtime_too_short(shortfall, forecast.lacks_data(@downtime)))
+    }
 
     return :abandon(:too_busy(@round, @slowdown, shown.changes_per_second, shown.shortfall))
   }

@@ -106,7 +106,7 @@ test "a round that shrinks, or isn't slow, starts the count of slow rounds again
   }
 
   expect planner.slowdown == slowdown
-  expect planner.decide(stalled_forecast(), 10_240) is :abandon(:downtime_too_short(_))
+  expect planner.decide(stalled_forecast(), 10_240) is :abandon(:downtime_too_short(_, false))
 }
 
 test "a slow round at the greatest slowdown is measured again before the move is given up on" {

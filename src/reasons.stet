@@ -2,7 +2,7 @@
 
 pub type Reason =
   | too_busy(rounds: Int, slowdown: Int, changes_per_second: Int, shortfall: Shortfall)
-  | downtime_too_short(Shortfall)
+  | downtime_too_short(shortfall: Shortfall, lacks_data: Bool)
   | overran(allowed: Duration)
   | mismatch(page: Int)
   | protocol(problem: Text)
@@ -32,8 +32,11 @@ pub fn Reason.explanation(self) -> Text {
     :too_busy(rounds, slowdown, changes_per_second, shortfall) =>
       "too_busy After {rounds} rounds, and slowed by {slowdown}%, the machine changes "
         + "{changes_per_second} pages a second. A pause {shortfall.words()}."
-    :downtime_too_short(shortfall) =>
+    :downtime_too_short(shortfall, false) =>
       "downtime_too_short Even with no pages left to copy, a pause {shortfall.words()}."
+    :downtime_too_short(shortfall, true) =>
+      "downtime_too_short At the speed that the rounds showed, even an empty pause "
+        + "{shortfall.words()}. Too few pages had data to measure the link, so send zeros as PAGE."
     :overran(allowed) =>
       "overran The final copy wasn't done in the {allowed.ms()} ms that are allowed."
     :mismatch(page) => "mismatch Page {page} doesn't match the final list."
