@@ -753,6 +753,30 @@ test "minutes of waiting aren't taken for a source that has stalled" {
   })
 }
 
+test "a long report gives way to a pause, and the wait doesn't use up its source's time" {
+  with_server(() => {
+    source = FakeSource("web", 300)
+    _ = source.begin(10m)
+    send_every_page(source)
+
+    // It has 120 s for its lines. The last is only found to be wrong once it's read.
+    send_unanswered("CHANGED 300\n")
+    wait(45s)
+    var neighbors = Neighbors(10s)
+    neighbors.pause_one()
+    (is_wrong, lines) = (each(true, false), first_pages(299).map(number => "{number} 0\n"))
+    expect write_bytes("web", lines.join("") + if is_wrong { "x\n" } else { "" }, 9s).bytes() == ""
+    if is_wrong {
+      expect source.send("").starts_with("ABANDONED 1 protocol ")
+    } else {
+      wait(30s)
+      send_unanswered("299")
+      wait(30s)
+      expect source.send(" 0\n").starts_with("PAUSE ")
+    }
+  })
+}
+
 test "among endless pauses, a move still ends as it would alone" {
   with_server(() => {
     (page_time, ending) =
