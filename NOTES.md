@@ -20,6 +20,7 @@ None.
 14. A source that never sends `ZERO` is treated just as it was before there was such a message.
 15. My machine isn't taken over from a file that was cut short or replaced during its move.
 16. Neither one slow round nor resuming costs me a move that an undisturbed `MOVE` makes with room to spare.
+17. My pause doesn't overrun because another move is large, apart from the exceptions in README.md.
 
 ## Other rules
 - Taking over means that the machine's memory is safely on disk as an image, and that this is on record. Only memory is moved, and starting the machine is someone else's job.
@@ -39,8 +40,8 @@ None.
 - A `ZERO` is stored like a `PAGE`, but isn't written where the image is known to have zeros already. So an image may have holes, and their space stays promised until the move ends.
 - A round's pages may come in any order, and the move ends if any is left out. A repeat, or a page that wasn't asked for, is stored like any other. Its time counts, but it doesn't add to the speed. A round may have as many such extras as the machine has pages, and 100 more. The next ends the move with `protocol`.
 - In a round, a source has 60 s for the next page that it owes, however much else it sends, and then for `SENT` and for `CHANGED`. It has 60 s for its report's lines, and 60 s more for each 256 of them. Otherwise, or if it sends nothing for 60 s, the move ends with `silent`. Waits for the disk, or for another's pause, don't count. A page a minute is fast enough, so a large machine's round could take years.
-- While a machine is paused, other moves' rounds wait for the pause's predicted length, up to 10 s. A third pass doesn't wait, and a round that may be the last of its pass doesn't wait after its report. Setting a move up waits too, but freeing one doesn't.
-- A wait counts as part of its round's time. If the source sent something ahead, so does all the time since the last report was asked for, or since the move began. If a move waits after its report, every page counts as remaining in that round's prediction.
+- While a machine is paused, other moves' rounds wait for the pause's predicted length, up to 10 s. A third pass doesn't wait, and a round that may be the last of its pass doesn't wait after its report. A report waits after each 256 of its lines, and setting a move up after each 32,768 pages of a table. Freeing a move doesn't wait, but freeing a resumed one's list does. Searching a large machine's tables doesn't either, since that's done on another thread.
+- A wait counts as part of its round's time. If the source sent something ahead, so does all the time since the last report was asked for, or since the move began. If a move waits during or after its report, every page counts as remaining in that round's prediction.
 - After a slow round, and while the speed comes from a round that waited or was small, each round is made at least as large as the final list, with unchanged pages from all over the machine if need be.
 - After a pass's first round, and after one that's slow or doesn't shrink, the next is made as large as the final list if that one was smaller. It's made larger still if that round's delay, which is a round trip and a sync, may be all that keeps the pause from fitting: twice as large as it would take to outweigh that delay, up to every page. That isn't tried after a round of every page, or if not even one would do. The delay is never taken off the speed that a pause is predicted by.
 - Once a source has sent a `ZERO` that a round asked for, such a round adds only pages that aren't zeros, and there's also one while the speed comes from a round that was mostly `ZERO`s. If those pages come to less than a tenth of the final list, or half of a larger round, it copies every page. It gives the speed if it was faster, even if it was only a tenth as large as the list.

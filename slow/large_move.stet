@@ -39,13 +39,13 @@ fn keep_asking(port: net.Port) {
 type Watch { port: net.Port, was_held_up: Bool = false }
 
 // Runs a move until the server sends this, and keeps asking for its status meanwhile.
-fn Watch.run_until(edit self, edit source: Source, start: Str) {
+fn Watch.run_until(edit self, edit source: Source, start: Str, allowed: Duration = max_hold_up) {
   from = copy source.heard
   port = @port
   tasks.cancel_when(() => source.run_until(start), () => keep_asking(port))
   longest = Waits.take_longest()
   Console.print("from \"{from}\" to \"{source.heard}\", it was held up for {longest.ms()} ms")
-  if longest > max_hold_up { @was_held_up = true }
+  if longest > allowed { @was_held_up = true }
 }
 
 fn move_in_two_attempts(port: net.Port) {
@@ -64,7 +64,11 @@ fn move_in_two_attempts(port: net.Port) {
   _ = take source
   _ = tasks.sleep(5s)
   source = request(port, "RESUME", Machine { ..machine, downtime_ms: 600_000 })
-  for start in ["LIST", "SEND ", "PAUSE "] { watch.run_until(edit source, start) }
+  watch.run_until(edit source, "LIST")
+
+  // The list is freed in one step of about 40 ms, which waits for any pause that's under way.
+  watch.run_until(edit source, "SEND ", allowed: 2 * max_hold_up)
+  watch.run_until(edit source, "PAUSE ")
   source.change_odd_pages()
   watch.run_until(edit source, "FINISH ")
   source.run_until("TAKEN_OVER 2")

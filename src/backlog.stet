@@ -1,16 +1,17 @@
 // Follows the source's reports of changed pages, and chooses the pages for the next round.
 import ./forecast { max_measuring_shortfall }
-import ./machine { PageCount }
 import ./pages { Stamp }
 
-// `history` has a bit for each of the last eight reports, which is set if the page was in it. The
-// latest is the highest, so a busier page has a larger number.
-type Activity { newest_version: u64 = 0, history: u8 = 0 }
+// `history` is as it was after the last report that had the page, so that a report needn't touch
+// the other pages.
+pub type Activity { newest_version: u64 = 0, history: u8 = 0, last_report: u32 = 0 }
+
+pub const no_activity = Activity {}
 
 const in_latest_report: u8 = 0b1000_0000
 const in_last_two_reports: u8 = 0b1100_0000
 
-pub type Backlog { activity: List<Activity> }
+pub type Backlog { activity: List<Activity>, reports: u32 = 0 }
   // No report is forgotten.
   claim every method { @remembers(old self) }
 
@@ -41,22 +42,31 @@ pub spec fn is_increasing(numbers: [Int]) -> Bool {
   }
 }
 
-pub fn Backlog.new(count: PageCount) -> Backlog {
-  claim result.page_count() == count
+// Takes a table of `no_activity`, since making a large one has to give way to other moves.
+pub fn Backlog.of(take blank: List<Activity>) -> Backlog {
+  claim result.page_count() == (old blank).size
 
-  Backlog { activity: List.filled(count, Activity {}) }
+  Backlog { activity: blank }
 }
 
-pub fn Backlog.begin_report(edit self) {
-  for edit page in @activity { page.history >>= 1 }
+pub fn Backlog.begin_report(edit self) { @reports += 1 }
+
+// Has a bit for each of the last eight reports, which is set if the page was in it. The latest is
+// the highest, so a busier page has a larger number.
+fn Backlog.history_of(self, number: Int) -> u8 {
+  page = @activity[number]
+  age = @reports - page.last_report
+  if age < 8 { page.history >> age } else { 0 }
 }
 
 pub fn Backlog.note_change(edit self, number: Int, version: u64) {
   claim @reported(number) == max((old self).reported(number), version)
 
-  edit page = @activity[number]
-  page.newest_version = max(page.newest_version, version)
-  page.history |= in_latest_report
+  @activity[number] = Activity {
+    newest_version: max(@activity[number].newest_version, version),
+    history: @history_of(number) | in_latest_report,
+    last_report: @reports,
+  }
 }
 
 // The pages that are missing, or older than the source has reported, in order. A page that changed
@@ -79,8 +89,8 @@ pub fn Backlog.stale_pages(self, held: [Stamp?]) -> List<Int> {
 pub fn Backlog.without_busiest(self, stale: [Int], max_postponed: Size) -> List<Int> {
   claim if is_increasing(stale) { is_increasing(result) }
 
-  var busy = stale.filter(number => @activity[number].history >= in_last_two_reports)
-  busy.sort_by_int(number => -Int(@activity[number].history))
+  var busy = stale.filter(number => @history_of(number) >= in_last_two_reports)
+  busy.sort_by_int(number => -Int(@history_of(number)))
   postponed = Set.of(busy.first_items(max_postponed))
   stale.filter(number => not postponed.has(number))
 }

@@ -1,5 +1,7 @@
 import ./pages { zero_digest }
 
+fn Backlog.new(count: Size) -> Backlog { Backlog.of(List.filled(count, no_activity)) }
+
 fn held_at(versions: [u64]) -> List<Stamp?> {
   versions.map(version => some(Stamp { version, digest: [0; 32] }))
 }

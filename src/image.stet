@@ -3,6 +3,7 @@
 import io
 import sha256
 import tasks
+import ./bulk { list_aside }
 import ./kept { Checked }
 import ./machine { Name, page_size, PageCount, zero_page }
 import ./pages { all_match, Mismatch, Pages, Stamp, zero_digest }
@@ -56,13 +57,15 @@ pub fn parse_file_name(file_name: Str) -> ImageFile? {
   }
 }
 
-pub fn create(folder: Path, take share: Share) -> Image {
+// Raises `wait` to its longest wait for another machine's pause.
+pub fn create(folder: Path, take share: Share, edit wait: Duration) -> Image {
+  pages = Pages.of(bulk.filled(share.page_count, none, edit wait))
+  is_written = bulk.filled(share.page_count, false, edit wait)
   path = ImageFile { id: share.id }.path_in(folder)
   file = io.open_to_write(path)
   if file.size() > 0 { fail file.error(:changed) }
   as_left = grow(file, share.page_count)
-  is_written = List.filled(share.page_count, false)
-  Image { id: share.id, path, file, as_left, pages: Pages(share.page_count), is_written, share }
+  Image { id: share.id, path, file, as_left, pages, is_written, share }
 }
 
 // Makes an image of an earlier attempt's file, with the pages that passed the check.
@@ -196,6 +199,12 @@ fn Image.sync_and_check(self) {
 
 pub fn Image.add_final_entry(edit self, stamp: Stamp) { @pages.add_final_entry(stamp) }
 
+// The pages that differ from the final list, in order.
+pub fn Image.differing(self) -> List<Int> {
+  pages = @pages
+  list_aside(pages.differing_count(), () => pages.differing())
+}
+
 // Shows that a move's image matches its final list, and is safely on disk.
 pub check Sealed { pub id: MoveId }
 
@@ -216,7 +225,7 @@ pub fn Image.seal(self) -> Sealed {
   claim if all_match(@pages) { succeeds or fails io.Error }
 
   if not @pages.matches_final_list() {
-    fail Mismatch { number: @pages.differing().first() else panic("the final list is whole") }
+    fail Mismatch { number: @pages.first_differing() else panic("the final list is whole") }
   }
 
   @sync_and_check()

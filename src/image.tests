@@ -9,7 +9,12 @@ with Fs, Disk, FileInfo, FileControl = FakeDisk.new(),
 
 fn new_image(page_count: PageCount) -> Image {
   io.make_folders("images")
-  create("images", space.reserve("images", MoveId { name: "web", attempt: 1 }, page_count))
+  var wait = 0s
+  create(
+    "images",
+    space.reserve("images", MoveId { name: "web", attempt: 1 }, page_count),
+    edit wait,
+  )
 }
 
 fn page_of(byte: u8) -> List<u8> { List.filled(page_size, byte) }

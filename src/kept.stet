@@ -3,7 +3,8 @@
 import io
 import sha256
 import tasks
-import ./machine { page_size, PageCount, zero_page }
+import ./bulk
+import ./machine { page_size, zero_page }
 import ./pages { Pages, Stamp }
 import ./priority
 import ./reasons { Reason }
@@ -61,10 +62,11 @@ pub fn check(path: Path, list: [Stamp]) -> Checked {
   claim before io.File.stat(_) { io.File.read_at never called }
   claim if succeeds { (result.wait > 0s) == priority.has_waited() }
 
-  var wait = priority.wait_for_pauses()  // Making a large machine's tables holds up the core.
+  var wait = priority.wait_for_pauses()
   file = io.open(path)
   as_found = file.stat()
-  var pages = Pages(PageCount(list.size)), is_written = List.filled(list.size, false)
+  var pages = Pages.of(bulk.filled(list.size, none, edit wait))
+  var is_written = bulk.filled(list.size, false, edit wait)
   var buffer = List.filled(pages_in_read * page_size, u8(0))
   var first = 0
   while first < list.size {

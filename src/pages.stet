@@ -1,6 +1,6 @@
 // Which copy of each page the server holds, and how that compares with the source's final list.
 import sha256
-import ./machine { PageCount, zero_page }
+import ./machine { zero_page }
 
 // Identifies one copy of a page. A higher version is newer, and the digest is its SHA-256.
 pub data Stamp { version: u64, digest: [u8; 32] }
@@ -12,18 +12,30 @@ pub const zero_digest: ZeroDigest = sha256.sha256(zero_page)
 
 pub fn Stamp.is_zeros(self) -> Bool { @digest == zero_digest }
 
+// A Map that had every page would hold up the other moves each time that it grew.
+const pages_in_part = 32_768
+
 // The final list is compared as it arrives, and only the entries that differ are kept, so the last
 // check in a pause takes no time.
 pub type Pages {
   pub readonly held: List<Stamp?>,
   pub readonly final_list: ProofOnly<List<Stamp>> = proof_only([]),
-  pub readonly listed: Size = 0,     // how many of the final list's entries have arrived
-  awaited: Map<Int, Stamp> = Map(),  // the entries that differ from what's held
+  pub readonly listed: Size = 0,   // how many of the final list's entries have arrived
+  awaited: List<Map<Int, Stamp>>,  // the entries that differ from what's held, in each part
 }
   claim @listed == @final_list.size and @listed <= @held.size
-  claim every number in 0..@listed { @awaited.has(number) or @held[number] == @final_list[number] }
-  claim every number, stamp in @awaited {
-    0 <= number < @listed and stamp == @final_list[number] and @held[number] != stamp
+  claim @held.size <= @awaited.size * pages_in_part
+  claim every number in 0..@listed {
+    @awaited[number / pages_in_part].has(number) or @held[number] == @final_list[number]
+  }
+
+  claim every part in 0..@awaited.size {
+    every number, stamp in @awaited[part] {
+      0 <= number < @listed
+        and number / pages_in_part == part
+        and stamp == @final_list[number]
+        and @held[number] != stamp
+    }
   }
 
   // **Versions.** No page is ever dropped, or goes back to an older version.
@@ -38,7 +50,13 @@ pub type Pages {
 // A page arrived that isn't the one in the final list.
 pub data Mismatch { number: Int }
 
-pub fn Pages.new(count: PageCount) -> Pages { Pages { held: List.filled(count, none) } }
+// Takes a blank table, since making a large one has to give way to other moves.
+pub fn Pages.of(take blank: List<Stamp?>) -> Pages {
+  proved require blank.all(stamp => stamp is none)
+
+  awaited = List.filled(blank.size.ceil_div(pages_in_part), Map<Int, Stamp>())
+  Pages { held: blank, awaited }
+}
 
 // Returns true if this copy is now the one that's held, or false if it's older and was ignored. A
 // copy with the same version is accepted, since that's how a damaged page is repaired.
@@ -55,9 +73,10 @@ pub fn Pages.accept(edit self, number: Int, stamp: Stamp) -> Bool fails Mismatch
 
   if @held[number] is some(current) and stamp.version < current.version { return false }
   if number < @listed {
-    in_final_list = @awaited.get(number) else @held[number]
+    part = number / pages_in_part
+    in_final_list = @awaited[part].get(number) else @held[number]
     if in_final_list != stamp { fail Mismatch { number } }
-    _ = @awaited.swap_remove(number)
+    _ = @awaited[part].swap_remove(number)
   }
 
   @held[number] = stamp
@@ -69,13 +88,19 @@ pub fn Pages.add_final_entry(edit self, stamp: Stamp) {
   require @listed < @held.size
   claim @final_list == old @final_list + [stamp] and @held == old @held
 
-  if @held[@listed] != stamp { @awaited[@listed] = stamp }
+  if @held[@listed] != stamp { @awaited[@listed / pages_in_part][@listed] = stamp }
   @final_list = proof_only(@final_list + [stamp])
   @listed += 1
 }
 
 // The pages that differ from the final list, in order.
-pub fn Pages.differing(self) -> List<Int> { @awaited.keys().sorted() }
+pub fn Pages.differing(self) -> List<Int> { @awaited.flat_map(part => part.keys().sorted()) }
+
+pub fn Pages.differing_count(self) -> Size { @awaited.sum(part => part.size) }
+
+pub fn Pages.first_differing(self) -> Int? {
+  (try @awaited.first_where(part => not part.is_empty())).keys().min()
+}
 
 pub spec fn all_match(pages: Pages) -> Bool {
   pages.final_list.size == pages.held.size
@@ -85,5 +110,5 @@ pub spec fn all_match(pages: Pages) -> Bool {
 pub fn Pages.matches_final_list(self) -> Bool {
   claim result == all_match(self)
 
-  @listed == @held.size and @awaited.is_empty()
+  @listed == @held.size and @awaited.all(part => part.is_empty())
 }

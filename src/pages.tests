@@ -1,3 +1,5 @@
+fn Pages.new(count: Size) -> Pages { Pages.of(List.filled(count, none)) }
+
 fn stamp(version: u64, contents: u8) -> Stamp { Stamp { version, digest: [contents; 32] } }
 
 test "an older copy is ignored, and one with the same version repairs the page" {
@@ -45,4 +47,21 @@ test "a final list that's older than what's held never matches" {
   pages.add_final_entry(stamp(1, 'b'))
   expect not pages.accept(0, stamp(1, 'b'))
   expect not pages.matches_final_list()
+}
+
+test "pages differ in order, in whichever part of a large machine they are" {
+  var pages = Pages(70_000)
+  differing = [32_767, 32_768, 69_999]
+  for number in 0..70_000 {
+    expect pages.accept(number, stamp(1, 'a'))
+    pages.add_final_entry(stamp(if differing.has(number) { 2 } else { 1 }, 'a'))
+  }
+
+  for i, number in differing {
+    expect pages.differing() == differing[i..] and pages.differing_count() == 3 - i
+    expect pages.first_differing() == number and not pages.matches_final_list()
+    expect pages.accept(number, stamp(2, 'a'))
+  }
+
+  expect pages.matches_final_list()
 }

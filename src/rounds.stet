@@ -159,15 +159,7 @@ fn Transfer.run_round(
 
   claim if old @planner.pass == 3 { priority.wait_for_pauses never called }
 
-  due = @backlog.without_busiest(@stale, max_postponed)
-  postponed = @stale.size - due.size
-  wanted = if @has_seen_zero {
-    max_shortfall = max_shortfall_for(min_pages, @machine.page_count)
-    padded_with_data(due, min_pages, @image.pages.held, max_shortfall)
-  } else {
-    @backlog.padded_to(due, min_pages)
-  }
-
+  (wanted, postponed) = @choose_pages(max_postponed, min_pages)
   start_waited = @last_wait > 0s
 
   head_start = head_start_of(edit connection, @last_report)
@@ -193,6 +185,29 @@ fn Transfer.run_round(
     "{@id} round {@planner.round}: copied {round.pages} pages in {round.copy_time}, postponed {postponed}, slowdown {@planner.slowdown}%, {round.changes_per_second()} changes a second, {@stale.size} remain"
   )
   round
+}
+
+// Returns the next round's pages, and how many stale ones it leaves out.
+fn Transfer.choose_pages(self, max_postponed: Size, min_pages: Size) -> (List<Int>, Int) {
+  proved require is_increasing(@stale)
+  claim if succeeds { is_increasing(result.0) }
+
+  backlog = @backlog
+  stale = @stale
+  held = @image.pages.held
+  due = list_aside(stale.size, () => backlog.without_busiest(stale, max_postponed))
+  prove is_increasing(due)
+  postponed = stale.size - due.size
+  if min_pages == 0 { return (due, postponed) }
+
+  max_shortfall = max_shortfall_for(min_pages, @machine.page_count)
+  wanted = if @has_seen_zero {
+    list_aside(held.size, () => padded_with_data(due, min_pages, held, max_shortfall))
+  } else {
+    list_aside(held.size, () => backlog.padded_to(due, min_pages))
+  }
+
+  (wanted, postponed)
 }
 
 // A source that doesn't wait to be asked may have been sending ever since it last reported,
@@ -271,25 +286,33 @@ fn Transfer.take_report(edit self, edit connection: Connection) -> Report {
       and result.interval == asked - old @last_report
       and @last_report == asked
       and after source.ask_for_report(_, _) returned _ { has_timed(asked, result.round_trip) }
-      and after Backlog.stale_pages(_, _) returned _ { has_timed(asked, result.time) }
+      and after find_stale(_, _) returned _ { has_timed(asked, result.time) }
   }
 
   claim if succeeds {
     (@last_wait > 0s) == priority.has_waited()
-      and every priority.wait_for_pauses() returned wait { wait == @last_wait }
+      and every priority.wait_for_pauses() returned wait { wait <= @last_wait }
   }
 
   asked = Clock.monotonic()
   changed = source.ask_for_report(edit connection, @machine.page_count)
   round_trip = Clock.monotonic() - asked
-  source.receive_report(edit connection, edit @backlog, changed, @machine.page_count)
+  prove first_reading() == asked
+  gives_way = @planner.gives_way()
+  @last_wait =
+    source.receive_report(edit connection, edit @backlog, changed, @machine.page_count, gives_way)
+  prove first_reading() == asked
+  @stale = find_stale(@backlog, @image.pages)
 
-  // This scan holds up the core, if the machine is large.
-  @last_wait = if @planner.gives_way_after_report() { priority.wait_for_pauses() } else { 0s }
-  @stale = @backlog.stale_pages(@image.pages.held)
+  // This comes last, so that the machine isn't paused in a pause that began during the scan.
+  if @planner.gives_way_after_report() { @last_wait = max(@last_wait, priority.wait_for_pauses()) }
 
   interval = asked - replace(edit @last_report, asked)
-  Report { changed, round_trip, time: Clock.monotonic() - asked, interval }
+  time = Clock.monotonic() - asked
+  prove first_reading() == asked
+  prove after source.ask_for_report(_, _) returned _ { has_timed(asked, round_trip) }
+  prove after find_stale(_, _) returned _ { has_timed(asked, time) }
+  Report { changed, round_trip, time, interval }
 }
 
 // Returns how long it took.

@@ -2,6 +2,7 @@
 import tasks
 import server/listener { Connection }
 import ./backlog { Backlog, is_increasing }
+import ./bulk { aside, list_aside }
 import ./checklist { Checklist }
 import ./forecast { PageTally }
 import ./image { Image }
@@ -33,7 +34,7 @@ pub inline fn within_limit<R, E>(
 
 // Sends `heading` with the number of runs, and then each run's first page and length.
 pub fn ask_for_pages(edit connection: Connection, heading: Str, numbers: [Int]) {
-  runs = protocol.runs_of(numbers)
+  runs = list_aside(numbers.size, () => protocol.runs_of(numbers))
   var text = "{heading} {runs.size}\n"
   for run in runs {
     text.add("{run.first} {run.size}\n")
@@ -94,8 +95,10 @@ pub fn receive_pages(
   claim if succeeds and gives_way { priority.wait_for_pauses.calls.size == Image.put.calls.size }
 
   page_count = image.pages.held.size
-  var checklist = Checklist(page_count, wanted), has_waited = false, time_left = step_limit
-  var bytes = 0
+
+  // It has only a byte for each page, so it's quick to copy.
+  var checklist = aside(page_count, () => Checklist(page_count, wanted))
+  var has_waited = false, time_left = step_limit, bytes = 0
   loop {
     invariant has_waited == priority.has_waited()
     invariant bytes <= connection.consumed.size - old connection.consumed.size
@@ -205,12 +208,14 @@ pub fn ask_for_report(edit connection: Connection, page_count: PageCount) -> Pag
   count
 }
 
+// Returns its longest wait for another machine's pause.
 pub fn receive_report(
   edit connection: Connection,
   edit backlog: Backlog,
   count: PageTally,
   page_count: PageCount,
-) {
+  gives_way: Bool,
+) -> Duration {
   // Every line of the report is read, and noted.
   claim if succeeds {
     protocol.parse_change.calls.size == count and has_every_change(backlog)
@@ -218,9 +223,29 @@ pub fn receive_report(
 
   claim if succeeds { backlog.remembers(old backlog) }
 
+  claim if succeeds { (result > 0s) == priority.has_waited() }
+  claim if succeeds {
+    every priority.wait_for_pauses() returned wait { wait <= result }
+  }
+
+  claim if not gives_way { priority.wait_for_pauses never called }
+
   backlog.begin_report()
-  limit = report_limit(count)
-  within_limit(limit, :silent, () => read_changes(edit connection, edit backlog, count, page_count))
+  var longest_wait = 0s, time_left = report_limit(count)
+  for first in 0..count by report_lines_in_step {
+    // A long report could take the link and the core from a paused machine.
+    if gives_way and first > 0 { longest_wait = max(longest_wait, priority.wait_for_pauses()) }
+    lines = min(count - first, report_lines_in_step)
+    began = Clock.monotonic()
+    within_limit(
+      time_left,
+      :silent,
+      () => read_changes(edit connection, edit backlog, lines, page_count),
+    )
+    time_left -= Clock.monotonic() - began
+  }
+
+  longest_wait
 }
 
 fn report_limit(lines: PageTally) -> Duration { step_limit * (1 + lines / report_lines_in_step) }

@@ -10,7 +10,11 @@ import ./protocol { max_line_size, outcome_line, Request }
 import ./records { Conflict, database }
 import ./transfer
 
-pub const options: listener.Options = listener.Options { shutdown_timeout: 4s }
+// A large move keeps the core busy, and the new caller may be a paused machine's SETTLE.
+pub const options: listener.Options = listener.Options {
+  shutdown_timeout: 4s,
+  queues_new_callers: false,
+}
 
 // A connection carries a token, and then one request.
 pub fn handle_connection(

@@ -4,14 +4,15 @@ part rounds
 import io
 import tasks
 import server/listener { Connection, EndReason }
-import ./backlog { Backlog, is_increasing, padded_with_data }
+import ./backlog { Backlog, is_increasing, no_activity, padded_with_data }
+import ./bulk { aside, list_aside }
 import ./forecast { Forecast, list_pages_of, max_shortfall_for, PageTally, Round }
 import ./image { Image, ImageFile, Remains, Sealed }
 import ./kept
 import ./machine { Machine, page_size, PageCount, Verb }
 import ./memory
 import ./moves { Attempt }
-import ./pages { all_match, Mismatch }
+import ./pages { all_match, Mismatch, Pages }
 import ./planner { Planner }
 import ./priority
 import ./protocol { outcome_line }
@@ -28,7 +29,7 @@ type Transfer {
   backlog: Backlog,
   planner: Planner,
   last_report: MonotonicTime,  // when it was asked for, or at first when the move began
-  last_wait: Duration,         // how long it waited for others' pauses just before the next round
+  last_wait: Duration,         // its longest wait for another's pause just before the next round
   stale: List<Int>,
   has_seen_zero: Bool = false,  // for a page that a round asked for
 }
@@ -171,15 +172,16 @@ fn copy_memory(
   claim never uses priority.Priority except [priority.wait_for_pauses, priority.reserve]
 
   _room = memory.reserve(machine.page_count)
-  (first_image, last_wait) = match attempt.inherited {
+  (first_image, image_wait) = match attempt.inherited {
     none => new_image(attempt, machine.page_count)
     some(file) => resumed_image(edit connection, attempt, file, machine.page_count)
   }
 
-  backlog = Backlog(machine.page_count)
+  var last_wait = image_wait
+  backlog = Backlog.of(bulk.filled(machine.page_count, no_activity, edit last_wait))
   stale = match attempt.inherited {
-    none => every_page(machine)  // A scan would hold up the core for longer.
-    some(_) => backlog.stale_pages(first_image.pages.held)
+    none => every_page(machine)
+    some(_) => find_stale(backlog, first_image.pages)
   }
 
   var transfer = Transfer {
@@ -207,14 +209,15 @@ fn copy_memory(
   }
 }
 
-// Also returns how long it waited for others' pauses.
+// Also returns its longest wait for another's pause.
 fn new_image(attempt: Attempt, page_count: PageCount) -> (Image, Duration) {
   claim if succeeds { is_set_up(result.0, result.1, attempt.id, page_count) }
   claim if succeeds { result.0.pages.held.all(stamp => stamp is none) }
 
   share = space.reserve(attempt.folder, attempt.id, page_count)
-  wait = priority.wait_for_pauses()  // Making a large machine's tables holds up the core.
-  (image.create(attempt.folder, share), wait)
+  var wait = priority.wait_for_pauses()
+  created = image.create(attempt.folder, share, edit wait)
+  (created, wait)
 }
 
 // Also returns its longest wait for another's pause. The kept pages are only read until the move
@@ -244,10 +247,13 @@ fn resumed_image(
 
   listed = source.ask_for_list(edit connection, page_count)
   checked = kept.check(file.path_in(attempt.folder), listed.list)
-  written = checked.is_written.count(it => it)
+  written = aside(page_count, () => checked.is_written.count(it => it))
   share = space.reserve(attempt.folder, attempt.id, page_count, written)
   wait = max(listed.wait, checked.wait)
-  (image.inherit(attempt.folder, share, file, checked), wait)
+  inherited_image = image.inherit(attempt.folder, share, file, checked)
+
+  // The list is freed on return, in one step.
+  (inherited_image, max(wait, priority.wait_for_pauses()))
 }
 
 spec fn is_set_up(image: Image, wait: Duration, id: MoveId, page_count: Int) -> Bool {
@@ -258,7 +264,19 @@ spec fn is_set_up(image: Image, wait: Duration, id: MoveId, page_count: Int) -> 
 }
 
 fn every_page(machine: Machine) -> List<Int> {
-  List.filled_by(machine.page_count, number => number)
+  claim if succeeds {
+    result == range_list(0, machine.page_count) and is_increasing(result)
+  }
+
+  list_aside(machine.page_count, () => List.filled_by(machine.page_count, number => number))
+}
+
+fn find_stale(backlog: Backlog, pages: Pages) -> List<Int> {
+  claim if succeeds {
+    result == backlog.out_of_date(pages.held) and is_increasing(result)
+  }
+
+  list_aside(pages.held.size, () => backlog.stale_pages(pages.held))
 }
 
 fn copy_in_pause(edit connection: Connection, edit image: Image, predicted: Duration) -> Sealed {
@@ -274,7 +292,7 @@ fn copy_in_pause(edit connection: Connection, edit image: Image, predicted: Dura
   priority.reserve(predicted)
   connection.send("PAUSE {predicted.micros().ceil_div(1_000)}\n")
   source.receive_final_list(edit connection, edit image)
-  source.ask_for_pages(edit connection, "FINISH", image.pages.differing())
+  source.ask_for_pages(edit connection, "FINISH", image.differing())
   source.receive_last_pages(edit connection, edit image)
   image.seal()
 }
