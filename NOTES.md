@@ -17,7 +17,7 @@ None.
 11. Neither an abandoned attempt nor a `DISCARD` ever changes or deletes the pages of a move that's under way or taken over.
 12. A resumed machine is paused only on a speed that this attempt showed.
 13. The image that's taken over is exactly my paused machine, whichever way each page was sent.
-14. A source that never sends `ZERO` is treated just as it was before there was such a message.
+14. The rules for `ZERO` change nothing for a source that never sends one, and it's never told to send zeros as `PAGE`.
 15. My machine isn't taken over from a file that was cut short or replaced during its move.
 16. Neither one slow round nor resuming costs me a move that an undisturbed `MOVE` makes with room to spare.
 17. My pause doesn't overrun because another move is large, apart from the exceptions in README.md.
