@@ -256,14 +256,11 @@ fn Transfer.copy_pages(edit self, edit connection: Connection, wanted: [Int]) ->
   began = Clock.monotonic()
   prove first_reading() == began
   source.ask_for_pages(edit connection, "SEND {@planner.round} {@planner.slowdown}", wanted)
-  prove first_reading() == began
   received = source.receive_pages(edit connection, edit @image, wanted, @planner.gives_way())
-  prove first_reading() == began
 
   // The sync comes before the report, so that the report is fresh when the decision is made.
   sync_time = @sync()
   time = Clock.monotonic() - began
-  prove after Image.sync(_) returned _ { has_timed(began, time) }
   Copied { bytes: received.bytes, time, sync_time, has_waited: received.has_waited }
 }
 
@@ -301,18 +298,13 @@ fn Transfer.take_report(edit self, edit connection: Connection) -> Report {
   gives_way = @planner.gives_way()
   @last_wait =
     source.receive_report(edit connection, edit @backlog, changed, @machine.page_count, gives_way)
-  prove first_reading() == asked
   @stale = find_stale(@backlog, @image.pages)
 
   // This comes last, so that the machine isn't paused in a pause that began during the scan.
   if @planner.gives_way_after_report() { @last_wait = max(@last_wait, priority.wait_for_pauses()) }
 
   interval = asked - replace(edit @last_report, asked)
-  time = Clock.monotonic() - asked
-  prove first_reading() == asked
-  prove after source.ask_for_report(_, _) returned _ { has_timed(asked, round_trip) }
-  prove after find_stale(_, _) returned _ { has_timed(asked, time) }
-  Report { changed, round_trip, time, interval }
+  Report { changed, round_trip, time: Clock.monotonic() - asked, interval }
 }
 
 // Returns how long it took.

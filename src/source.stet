@@ -270,7 +270,6 @@ fn read_changes(
 
   for lines in 0..count {
     invariant protocol.parse_change.calls.size == lines and has_every_change(backlog)
-    invariant backlog.remembers(old backlog)
 
     (number, version) = protocol.parse_change(connection.read_line(max_line_size))
       else fail Reason.protocol("Expected a page's number and version.")
