@@ -289,6 +289,7 @@ fn Transfer.take_report(edit self, edit connection: Connection) -> Report {
   claim if succeeds {
     (@last_wait > 0s) == priority.has_waited()
       and every priority.wait_for_pauses() returned wait { wait <= @last_wait }
+      and (@last_wait == 0s or any priority.wait_for_pauses() returned wait { wait == @last_wait })
   }
 
   asked = Clock.monotonic()

@@ -225,7 +225,8 @@ pub fn receive_report(
 
   claim if succeeds { (result > 0s) == priority.has_waited() }
   claim if succeeds {
-    every priority.wait_for_pauses() returned wait { wait <= result }
+    (every priority.wait_for_pauses() returned wait { wait <= result })
+      and (result == 0s or any priority.wait_for_pauses() returned wait { wait == result })
   }
 
   claim if not gives_way { priority.wait_for_pauses never called }
