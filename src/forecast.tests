@@ -133,3 +133,10 @@ test "a small round's time isn't added to a speed that already has it" {
   forecast.observe(round_with_zeros(0, 10_240, 120ms))
   expect forecast.pause_micros(0) == 337_500
 }
+
+test "a round that was to measure the speed never leaves a longer pause than its own speed gives" {
+  // The machine's data is a little smaller than its final list, and it's 100 ms away.
+  var forecast = Forecast(10_240, 0s, round_with_zeros(80, 10_160, 110ms))
+  forecast.observe(round_with_zeros(80, 0, 100ms), was_to_measure: true)
+  expect forecast.pause_micros(0) == 156_250
+}

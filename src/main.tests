@@ -2822,6 +2822,11 @@ data Restless {
   is_uneven: Bool,  // whether one more page changes in odd rounds
 }
 
+// A machine whose first pages have data, if not all do.
+fn machine_for(name: Str, load: Restless, data_pages: Int?) -> FakeSource {
+  with_zeros(name, load.page_count, first_pages(load.page_count)[data_pages else load.page_count..])
+}
+
 // Runs the rounds, with one stall before this answer. Returns the server's last reply.
 fn run_restless(edit source: SteadySource, load: Restless, stalled: Int, stall: Duration) -> Text {
   source.delay = load.delay_ms * 1ms
@@ -2843,8 +2848,9 @@ fn run_restless(edit source: SteadySource, load: Restless, stalled: Int, stall: 
 }
 
 // Moves a machine undisturbed, and returns a little more than the pause that it was predicted.
-fn downtime_with_room(load: Restless, spare: SparePercent) -> Duration {
+fn downtime_with_room(load: Restless, spare: SparePercent, data_pages: Int? = none) -> Duration {
   var steady = SteadySource("steady", load.page_count, 10m)
+  steady.machine = machine_for("steady", load, data_pages)
   predicted = predicted_pause(run_restless(edit steady, load, 0, 0s)) else panic("no pause")
   expect steady.run_to_end() == "TAKEN_OVER 1\n"
   wait(predicted)
@@ -2857,16 +2863,20 @@ fn expect_moved_with_room(
   is_resumed: Bool,
   stalled: Int,
   stall: Duration,
+  data_pages: Int? = none,
 ) {
   sim.set_max_delay(0s)
   with_server(() => {
-    downtime = downtime_with_room(load, spare)
+    downtime = downtime_with_room(load, spare, data_pages)
+    machine = machine_for("web", load, data_pages)
     var source = if is_resumed {
-      source_asked_for_list(load.page_count, downtime)
+      send_and_hang_up(machine, machine.begin(1s, "RESUME"))
+      resume(machine, 2, downtime)
     } else {
       SteadySource("web", load.page_count, downtime)
     }
 
+    source.machine = machine
     expect run_restless(edit source, load, stalled, stall).starts_with("PAUSE ")
     expect source.run_to_end().starts_with("TAKEN_OVER ")
     expect_only_image(source.machine, if is_resumed { 2 } else { 1 })
@@ -2946,7 +2956,7 @@ test "a machine that's moved as PAGEs is moved with ZEROs too, or is told to sen
     load = Restless { page_count: 512, page_micros, delay_ms, busy_pages: 0, is_uneven: false }
     downtime = downtime_with_room(load, spare)
     var source = SteadySource("web", 512, downtime)
-    source.machine = with_zeros("web", 512, first_pages(512)[data_pages..])
+    source.machine = machine_for("web", load, data_pages)
     reply = run_restless(edit source, load, 0, 0s)
     if reply.starts_with("PAUSE ") {
       expect source.run_to_end() == "TAKEN_OVER 1\n"
@@ -2967,4 +2977,21 @@ test "a machine that sends ZERO gets no advice that couldn't help it" {
     ending = source.run_to_end()
     expect ending.starts_with("ABANDONED 1 downtime_too_short ") and not ending.contains("zeros")
   })
+}
+
+type FewBusyPages = Int where 0 <= it <= 3
+
+test "neither a stall nor resuming costs a nearly empty machine a move with room to spare" (
+  drawn: Restless,
+  busy_pages: FewBusyPages,
+  data_pages: DataPages,
+  spare: SparePercent,
+  stalled: AnswerCount,
+  stall_scale: StallScale,
+) {
+  set_time_limit(240s)
+  load = Restless { ..drawn, page_count: 512, busy_pages }
+  (is_resumed, answer) = each((false, stalled % 2), (true, stalled))
+  stall = 10ms * (1 << stall_scale)
+  expect_moved_with_room(load, spare, is_resumed, answer, stall, each(data_pages % 8, data_pages))
 }
