@@ -44,7 +44,7 @@ None.
 - A wait counts as part of its round's time. If the source sent something ahead, so does all the time since the last report was asked for, or since the move began. If a move waits during or after its report, every page counts as remaining in that round's prediction.
 - After a slow round, and while the speed comes from a round that waited or was small, each round is made at least as large as the final list, with unchanged pages from all over the machine if need be.
 - After a pass's first round, and after one that's slow or doesn't shrink, the next is made as large as the final list if that one was smaller. It's made larger still if that round's delay, which is a round trip and a sync, may be all that keeps the pause from fitting: twice as large as it would take to outweigh that delay, up to every page. That isn't tried after a round of every page, or if not even one would do. The delay is never taken off the speed that a pause is predicted by.
-- Once a source has sent a `ZERO` that a round asked for, such a round adds only pages that aren't zeros, and there's also one while the speed comes from a round that was mostly `ZERO`s. If those pages come to less than a tenth of the final list, or half of a larger round, it copies every page. It gives the speed if it was faster, even if it was only a tenth as large as the list.
+- Once a source has sent a `ZERO` that a round asked for, such a round adds only pages that aren't zeros, and there's also one while the speed comes from a round that was mostly `ZERO`s. If those pages come to less than a tenth of the final list, or half of a larger round, it copies every page. It gives the speed if that makes an empty pause shorter, even if it was only a tenth as large as the list.
 - After nine slow rounds in a row that don't shrink, the next copies every page, but only if an empty pause would fit at the latest speed with its round's round trip and sync left out, since a distant source's small rounds are mostly delay.
 - A move is abandoned at once if its image doesn't fit in the disk's free space beside the pages that the moves under way have yet to write for the first time, or its tables wouldn't fit in memory beside the other moves'. Each move sets aside 1 MiB and 192 bytes a page, out of 70% of the server's memory. A disk that doesn't report its free space lets every move in. No space is kept back for the records.
 - An attempt doesn't survive a broken connection or a restart. The server starts even on a full disk, and an unfinished move then shows as `MOVING` until its ending can be saved.

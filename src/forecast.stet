@@ -123,7 +123,7 @@ pub fn Forecast.observe(edit self, round: Round, was_to_measure: Bool = false) {
   if round.has_waited() { @has_waited = true }
   if not round.is_small(@page_count)
       or @is_clearly_slower(round)
-      or (was_to_measure and @shows_higher_speed(round)) {
+      or (was_to_measure and @is_better_measure(round)) {
     @pace = round
     @is_pace_from_first_round = false
   }
@@ -139,9 +139,11 @@ fn Forecast.is_clearly_slower(self, round: Round) -> Bool {
     and i128(sending.micros()) * @pace.bytes > 2 * i128(round.bytes) * @pace.copy_time.micros()
 }
 
-fn Forecast.shows_higher_speed(self, round: Round) -> Bool {
+// Whether a small round that was made to measure the speed should give it. One that was a little
+// slower should too, if that leaves an empty pause shorter than adding its time would.
+fn Forecast.is_better_measure(self, round: Round) -> Bool {
   max_measuring_shortfall * round.bytes >= @page_count * final_entry_size
-    and i128(round.bytes) * @pace.copy_time.micros() > i128(@pace.bytes) * round.copy_time.micros()
+    and Forecast { ..self, pace: round }.pause_micros(0) < @pause_micros(0)
 }
 
 fn Forecast.list_pages(self) -> Int { list_pages_of(@page_count) }
