@@ -1,7 +1,7 @@
 # Notes
 
 ## Open questions about the spec
-None.
+- **Should pauses always take turns?** Two machines can be paused at once, if both waited for the same pause, or one is in a round that doesn't wait after its report. Neither holds up the core, but they share the link, and a large one's final list takes much of it. Taking turns would close that gap in rule 17, and would make many small moves wait far longer. For now they don't.
 
 ## Rules that must always hold
 1. My machine is paused only when the predicted remaining copy fits the downtime that I allowed, at the speed that my source really showed, whatever other machines are doing.
