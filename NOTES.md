@@ -1,26 +1,18 @@
 # Notes
 
-## Open questions about the spec
-- **Should pauses always take turns?** Two machines can be paused at once, if both waited for the same pause, or one is in a round that doesn't wait after its report. Neither holds up the core, but they share the link, and a large one's final list takes much of it. Taking turns would close that gap in rule 17, and would make many small moves wait far longer. For now they don't.
-
 ## Rules that must always hold
-1. My machine is paused only when the predicted remaining copy fits the downtime that I allowed, at the speed that my source really showed, whatever other machines are doing.
+1. My machine is paused only when the predicted remaining copy fits the downtime that I allowed, at a speed that my source really showed in this attempt, whatever other machines are doing.
 2. An older version of a page never replaces a newer one, within one attempt.
-3. My machine is taken over only after every page matches my final list.
+3. The image that's taken over is exactly my paused machine. Every page matches my final list, whichever way it was sent, and a kept page is used only if its bytes on disk match my source's new list. A file that was cut short or replaced during its move isn't taken over.
 4. My machine is never lost, and never runs in two places. Once I'm told that a move was taken over or abandoned, that stays true, even after a crash or a power failure.
 5. A move doesn't go on forever. It ends in a takeover, or I'm told why it was abandoned.
 6. A machine that could be moved alone isn't given up on just because it waited for another's pause.
-7. The server never deletes or overwrites an image whose attempt it has no record of.
-8. My machine isn't given up on with `downtime_too_short` because of one slow round.
-9. Moves that were let in together never run each other out of disk space.
-10. A kept page is used only if its bytes on disk match my source's new list, so the image that's taken over is exactly my paused machine.
-11. Neither an abandoned attempt nor a `DISCARD` ever changes or deletes the pages of a move that's under way or taken over.
-12. A resumed machine is paused only on a speed that this attempt showed.
-13. The image that's taken over is exactly my paused machine, whichever way each page was sent.
-14. The rules for `ZERO` change nothing for a source that never sends one, and it's never told to send zeros as `PAGE`.
-15. My machine isn't taken over from a file that was cut short or replaced during its move.
-16. Neither one slow round nor resuming costs me a move that an undisturbed `MOVE` makes with room to spare.
-17. My pause doesn't overrun because another move is large, apart from the exceptions in README.md.
+7. One slow round never gets me `downtime_too_short`, and neither it nor resuming costs me a move that an undisturbed `MOVE` makes with room to spare.
+8. The server never deletes or overwrites an image whose attempt it has no record of.
+9. Neither an abandoned attempt nor a `DISCARD` ever changes or deletes the pages of a move that's under way or taken over.
+10. Moves that were let in together never run each other out of disk space.
+11. I'm never told to send zeros as `PAGE` unless I sent a `ZERO`.
+12. My pause doesn't overrun because another move is large, apart from the exceptions in README.md.
 
 ## Other rules
 - Taking over means that the machine's memory is safely on disk as an image, and that this is on record. Only memory is moved, and starting the machine is someone else's job.
