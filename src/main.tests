@@ -1,7 +1,10 @@
 // These tests run the real main on a simulated network, disk and clock.
+import file_details
 import io
 import random
+import sha256
 import sim
+import system
 import tasks
 import server/scenarios {
   checkpoint, close, kill, main_host, power_loss, read_file, read_file_bytes, remove_file,
@@ -286,6 +289,18 @@ test "a round's pages may come in any order, and extra copies don't make a sourc
     expect source.send(concat([source.pages(extras + [3, 1, 0, 2]), "SENT\n"])) == "REPORT\n"
     source.write([0, 1, 2])
     expect source.report() == "SEND 2 0 1\n0 3\n"
+  })
+}
+
+test "a line may end with a carriage return too, and a version may use all 64 bits" {
+  with_server(() => {
+    (version, page) = (u64.max_value(), List.filled(4_096, u8('x')))
+    expect open("web", "MOVE web 1 5000\r") == "ACCEPTED 1\nSEND 1 0 1\n0 1\n"
+    expect send("web", concat(["PAGE 0 {version}\r\n", page, "SENT\r\n"])) == "REPORT\n"
+    expect send("web", "CHANGED 1\r\n0 {version}\r\n").starts_with("PAUSE ")
+    expect send("web", concat(["FINAL\r\n", version.be_bytes(), sha256.sha256(page)]))
+      == "FINISH 0\n"
+    expect send("web", "COMMIT\r\n") == "TAKEN_OVER 1\n" and image_of("web") == page
   })
 }
 
@@ -734,6 +749,48 @@ test "a distant machine that waited copies as much as it takes to show that its 
     expect requested_pages(source.heard).size == copied
     expect source.run_to_end() == "TAKEN_OVER 1\n"
     expect image_of("far") == source.machine.memory()
+  })
+}
+
+test "a pause holds up another move for only 10 s, however long it's predicted to take" {
+  with_server(() => {
+    var a = SteadySource("a", 8, 10m, page_time: 3750ms)
+    expect predicted_pause(a.run_round(first_pages(8))) is some(predicted) and predicted > 1m
+
+    began = Clock.monotonic()
+    var b = SteadySource("b", 8, 5s)
+    expect b.heard == "SEND 1 0 1\n0 8\n" and 9900ms <= Clock.monotonic() - began <= 10100ms
+    expect b.run_to_end() == "TAKEN_OVER 1\n" and image_of("b") == b.machine.memory()
+    a.page_time = 0s
+    expect a.run_to_end() == "TAKEN_OVER 1\n" and image_of("a") == a.machine.memory()
+  })
+}
+
+test "two machines that waited for the same pause are both paused once it's due to end" {
+  with_server(() => {
+    var a = SteadySource("a", 8, 1m, page_time: 125ms)
+    a.answer()
+    var others: List<SteadySource> = [SteadySource("b", 8, 1m), SteadySource("c", 8, 1m)]
+    for edit source in others { source.answer() }
+    expect a.heard == "REPORT\n" and others.all(source => source.heard == "REPORT\n")
+
+    reported = Clock.monotonic()
+    a.answer()
+    predicted = predicted_pause(a.heard) else panic("it got {a.heard}")
+    for edit source in others { source.report_without_listening() }
+    expect a.run_to_end() == "TAKEN_OVER 1\n" and image_of("a") == a.machine.memory()
+    expect Clock.monotonic() - reported < predicted
+
+    for edit source in others {
+      source.listen()
+      expect source.heard.starts_with("PAUSE ")
+      expect predicted - 1ms <= Clock.monotonic() - reported <= predicted + 50ms
+    }
+
+    for edit source in others {
+      expect source.run_to_end() == "TAKEN_OVER 1\n"
+      expect image_of(source.machine.name) == source.machine.memory()
+    }
   })
 }
 
@@ -1312,6 +1369,22 @@ test "a server that refuses its records hasn't cleaned up after a move that look
   })
 }
 
+test "a backup that was made during a RESUME turns its takeover back into kept pages" {
+  with_server(() => {
+    var source = FakeSource("web", 8)
+    _ = source.begin(5s, "RESUME")
+    send_every_page(source)
+    backup = back_up_records()
+    expect source.report().starts_with("PAUSE ") and source.finish() == "TAKEN_OVER 1\n"
+    expect_only_image(source, 1)
+    restore(backup)
+    start([])
+    expect ask("STATUS web").starts_with("ABANDONED 1 restarted ")
+    expect main_host().run_function(() => io.list_names("data/images")) == ["web.1.kept"]
+    expect read_file_bytes("data/images/web.1.kept") == source.memory()
+  })
+}
+
 test "a name can't be moved while an image that the records don't know has it" {
   with_server(() => {
     backup = back_up_records()
@@ -1371,6 +1444,36 @@ test "whatever images turn up, those that the records don't know are never touch
       expect_refusal_to_start(unknown.map(it => it.file_name()))
       expect strays.all(it => it.is_intact())
     }
+  })
+}
+
+test "files that aren't named like images are left alone" {
+  with_server(() => {
+    paths = ["notes.txt", "web.img", "Web.1.img", "web.1.img.bak"].map(it => "data/images/{it}")
+    send_sigterm()
+    for path in paths { write_file(path, "not an image") }
+    start([])
+
+    var source = FakeSource("web", 8)
+    send_and_hang_up(source, source.begin(5s, "RESUME"))
+    expect ask("DISCARD web") == "DISCARDED\n"
+    expect source.run_round(source.begin(5s), []).starts_with("PAUSE ")
+    expect source.finish() == "TAKEN_OVER 2\n"
+    expect read_file_bytes("data/images/web.2.img") == source.memory()
+    expect paths.all(path => read_file(path) == "not an image")
+  })
+}
+
+test "a move ends with disk while the images' folder is gone" {
+  with_server(() => {
+    main_host().run_function(() => io.remove_tree("data/images"))
+    expect first_lines("web", "MOVE web 8 5000").starts_with("ACCEPTED 1\nABANDONED 1 disk ")
+    hang_up("web")
+
+    main_host().run_function(() => io.make_folders("data/images"))
+    var source = FakeSource("web", 8)
+    request = source.begin(5s)
+    expect_takeover(edit source, request, 2)
   })
 }
 
@@ -2618,6 +2721,27 @@ test "an image that's cut short isn't taken over, even if a page brings it back 
     var again = FakeSource("web", 8)
     request = again.begin(5s)
     expect_takeover(edit again, request, 2)
+  })
+}
+
+test "a touch ends a move, and the pages that it keeps can still be resumed from" {
+  with_server(() => {
+    var source = FakeSource("web", 8)
+    _ = source.begin(5s, "RESUME")
+    send_every_page(source)
+    main_host().run_function(() => {
+      now = system.FileTime.of(Clock.now())
+      file_details.set_times("data/images/web.1.img", now, now)
+    })
+
+    expect source.report().starts_with("PAUSE ")
+    expect source.finish() == "ABANDONED 1 {changed_file}\n"
+    hang_up("web")
+    expect image_files() == ["web.1.kept"]
+
+    request = relist(source, 2, 5s)
+    expect request == "SEND 1 0 1\n0 1\n"
+    expect_takeover(edit source, request, 2)
   })
 }
 
