@@ -1,5 +1,4 @@
-// Follows the source's reports of changed pages, and chooses the pages for the next round.
-import ./forecast { max_measuring_shortfall }
+// Follows the source's reports of changed pages, and finds those that the next round has to copy.
 import ./pages { Stamp }
 
 // `history` is as it was after the last report that had the page, so that a report needn't touch
@@ -94,53 +93,3 @@ pub fn Backlog.without_busiest(self, stale: [Int], max_postponed: Size) -> List<
   postponed = Set.of(busy.first_items(max_postponed))
   stale.filter(number => not postponed.has(number))
 }
-
-// Adds pages to a round that has fewer than `count`. They're spread over the machine, since a
-// pause's pages are scattered, and pages in order would be copied faster.
-pub fn Backlog.padded_to(self, take wanted: List<Int>, count: Size) -> List<Int> {
-  require count <= @activity.size
-  claim if is_increasing(wanted) { is_increasing(result) }
-
-  if wanted.size >= count { return wanted }
-  for i in 0..count { wanted.push(i * @activity.size / count) }
-  wanted.sort()
-  wanted.dedup()
-  wanted
-}
-
-// The same, for a source that sends ZERO. A page of zeros would add next to nothing to the round,
-// so this adds `count` others, or as many as there are. It does so however many are `wanted`, since
-// those may have been cleared. If there are over `max_shortfall` times too few, it adds every page.
-pub fn padded_with_data(
-  take wanted: List<Int>,
-  count: Size,
-  held: [Stamp?],
-  max_shortfall: Size = max_measuring_shortfall,
-) -> List<Int> {
-  require count <= held.size
-  claim if is_increasing(wanted) { is_increasing(result) }
-
-  if count == 0 { return wanted }
-
-  // With so few, the ZEROs' own lines are the best measure that there is.
-  available = held.count(has_data)
-  if count == held.size or max_shortfall * available < count {
-    return List.filled_by(held.size, number => number)
-  }
-
-  var passed = 0, added = 0
-  for number, stamp in held {
-    if not has_data(stamp) { continue }
-    passed += 1
-    if added * available < passed * count {
-      wanted.push(number)
-      added += 1
-    }
-  }
-
-  wanted.sort()
-  wanted.dedup()
-  wanted
-}
-
-fn has_data(held: Stamp?) -> Bool { held is some(stamp) and not stamp.is_zeros() }

@@ -7,18 +7,9 @@ pub type PageTally = Int where 0 <= it <= max_pages
 // A delay of this much in a small round says nothing about the link.
 const timing_noise = 100ms
 
-// A machine of zeros may not have enough for a round as large as the final list, so one that was
-// made to measure the speed may be this many times smaller.
-pub const max_measuring_shortfall = 10
-
-// A round that's made to outweigh a delay is this many times as large as it seems to need.
-const room_for_delay = 2
-
-// How many times too few pages with data a machine may have, and still be measured on those alone,
-// when a round is to have `min_pages`.
-pub fn max_shortfall_for(min_pages: Size, page_count: PageCount) -> Size {
-  if min_pages > list_pages_of(page_count) { room_for_delay } else { max_measuring_shortfall }
-}
+// A machine of zeros may not have the data for a probe as large as the final list, so the list may
+// be this many times as large as a probe that gives the speed.
+pub const max_list_to_probe_ratio = 10
 
 // What was measured in one round.
 pub data Round {
@@ -96,10 +87,10 @@ pub fn Forecast.new(page_count: PageCount, empty_sync: Elapsed, first: Round) ->
   }
 }
 
-// `was_to_measure` says that the round had the pages that `pages_to_measure` asked for.
-pub fn Forecast.observe(edit self, round: Round, was_to_measure: Bool = false) {
+// `was_probe` says that the round was made to measure the speed, as probe.stet describes.
+pub fn Forecast.observe(edit self, round: Round, was_probe: Bool = false) {
   spec is_large = round.bytes >= (old @page_count) * 40
-  spec may_raise_speed = is_large or (was_to_measure and 10 * round.bytes >= (old @page_count) * 40)
+  spec may_raise_speed = is_large or (was_probe and 10 * round.bytes >= (old @page_count) * 40)
 
   // **No stale speeds.** However small a round is, the speed is left at no more than twice what it
   // showed. Its round trip, its sync and 100 ms of noise aren't held against it.
@@ -123,7 +114,7 @@ pub fn Forecast.observe(edit self, round: Round, was_to_measure: Bool = false) {
   if round.has_waited() { @has_waited = true }
   if not round.is_small(@page_count)
       or @is_clearly_slower(round)
-      or (was_to_measure and @is_better_measure(round)) {
+      or (was_probe and @is_better_measure(round)) {
     @pace = round
     @is_pace_from_first_round = false
   }
@@ -139,38 +130,32 @@ fn Forecast.is_clearly_slower(self, round: Round) -> Bool {
     and i128(sending.micros()) * @pace.bytes > 2 * i128(round.bytes) * @pace.copy_time.micros()
 }
 
-// Whether a small round that was made to measure the speed should give it. One that was a little
-// slower should too, if that leaves an empty pause shorter than adding its time would.
+// Whether a small probe should give the speed. One that was a little slower should too, if that
+// leaves an empty pause shorter than adding its time would.
 fn Forecast.is_better_measure(self, round: Round) -> Bool {
-  max_measuring_shortfall * round.bytes >= @page_count * final_entry_size
+  max_list_to_probe_ratio * round.bytes >= @page_count * final_entry_size
     and Forecast { ..self, pace: round }.pause_micros(0) < @pause_micros(0)
 }
-
-fn Forecast.list_pages(self) -> Int { list_pages_of(@page_count) }
 
 // This is rounded up to whole pages, unless the source sends ZERO. A small machine's round may then
 // be a few dozen bytes, and a page would count for dozens of round trips.
 fn Forecast.list_bytes(self) -> Int {
-  if @latest.has_seen_zero { @page_count * final_entry_size } else { @list_pages() * page_size }
+  if @latest.has_seen_zero {
+    @page_count * final_entry_size
+  } else {
+    list_pages_of(@page_count) * page_size
+  }
 }
 
-// The fewest pages that the next round should copy. A round that waited, was small, was mostly
-// ZEROs or stalled may have made the source look slower than it is, and only one that's large
-// enough can correct that.
-pub fn Forecast.pages_to_measure(self, downtime: Duration) -> PageTally {
-  spec is_in_doubt = @pace.copy_waited
-    or @pace.bytes < @page_count * 40
-    or 2 * @pace.bytes < @pace.pages * 4_096
-    or @pause_micros(0) > downtime.micros()
+// A round that waited, was small or was mostly ZEROs may have made the source look slower than it
+// is.
+pub fn Forecast.is_speed_in_doubt(self) -> Bool {
+  claim result
+    == (@pace.copy_waited
+      or @pace.bytes < @page_count * 40
+      or 2 * @pace.bytes < @pace.pages * 4_096)
 
-  claim result <= @page_count
-  claim if is_in_doubt { result * 4_096 >= @page_count * 40 } else { result == 0 }
-
-  is_sure = not @pace.copy_waited
-    and not @pace.is_small(@page_count)
-    and not @pace.is_mostly_zeros()
-    and not @is_slow(downtime)
-  if is_sure { 0 } else { @list_pages() }
+  @pace.copy_waited or @pace.is_small(@page_count) or @pace.is_mostly_zeros()
 }
 
 // Whether even an empty pause is predicted not to fit.
@@ -193,21 +178,9 @@ pub fn Forecast.lacks_data(self, downtime: Duration) -> Bool {
       or (@pace.bytes < @page_count * page_size and @may_fit_after_larger_round(downtime)))
 }
 
-// The fewest pages that the next round should copy, in case it's only the measured speed that keeps
-// this pause from fitting. A small round can't have corrected that speed, and a distant source's
-// may be mostly delay even if it's as large as the final list.
-pub fn Forecast.pages_to_show_speed(self, pages: PageTally, downtime: Duration) -> PageTally {
-  claim result <= @page_count
-  claim if @latest.bytes < @page_count * 40 { result * 4_096 >= @page_count * 40 }
-
-  larger = room_for_delay * (@pages_to_outweigh_delay(pages, downtime) else 0)
-  if larger > @list_pages() { return min(larger, @page_count) }
-  if @latest.is_small(@page_count) { @list_pages() } else { 0 }
-}
-
 // How large a round has to be for this pause to fit at its speed, if it goes as the latest did.
 // Returns none if no round would do, or the latest was as large as any can be.
-fn Forecast.pages_to_outweigh_delay(self, pages: PageTally, downtime: Duration) -> PageTally? {
+pub fn Forecast.pages_to_outweigh_delay(self, pages: PageTally, downtime: Duration) -> PageTally? {
   claim if result is some(needed) { needed <= @page_count }
 
   if @latest.bytes == 0 or @latest.pages >= @page_count { return none }

@@ -1,5 +1,5 @@
 // A round on a link that has no delay, from a machine that's idle.
-fn round_of(pages: Size, copy_time: Elapsed) -> Round {
+pub fn round_of(pages: Size, copy_time: Elapsed) -> Round {
   Round {
     pages,
     bytes: pages * page_size,
@@ -13,7 +13,7 @@ fn round_of(pages: Size, copy_time: Elapsed) -> Round {
 }
 
 // The machine has 10,240 pages, so its final list is as large as 100. A page takes 100 us.
-fn after_first_round() -> Forecast { Forecast(10_240, 0s, round_of(10_240, 1024ms)) }
+pub fn after_first_round() -> Forecast { Forecast(10_240, 0s, round_of(10_240, 1024ms)) }
 
 test "a pause copies the pages and the final list, with a quarter added" {
   var forecast = after_first_round()
@@ -49,14 +49,14 @@ test "a small round doesn't set the speed, but its delay counts until the next r
 test "a small round that's clearly slower gives the speed, until that's measured again" {
   var forecast = after_first_round()
   forecast.observe(Round { ..round_of(50, 410ms), round_trip: 200ms, sync_time: 100ms })
-  expect forecast.pace.pages == 10_240 and forecast.pages_to_measure(10m) == 0
+  expect forecast.pace.pages == 10_240 and not forecast.is_speed_in_doubt()
 
   forecast.observe(round_of(50, 111ms))
   forecast.observe(round_of(0, 0s))
-  expect forecast.pause_micros(0) == 277_500 and forecast.pages_to_measure(10m) == 100
+  expect forecast.pause_micros(0) == 277_500 and forecast.is_speed_in_doubt()
 
   forecast.observe(round_of(100, 10ms))
-  expect forecast.pause_micros(0) == 12_500 and forecast.pages_to_measure(10m) == 0
+  expect forecast.pause_micros(0) == 12_500 and not forecast.is_speed_in_doubt()
 }
 
 test "pages go on changing until the source hears of the pause" {
@@ -70,19 +70,12 @@ test "pages go on changing until the source hears of the pause" {
 
 test "the speed is measured again until a large round hasn't waited" {
   var forecast = after_first_round()
-  expect forecast.pages_to_measure(10m) == 0
+  expect not forecast.is_speed_in_doubt()
   forecast.observe(Round { ..round_of(100, 1s), copy_waited: true })
   forecast.observe(round_of(99, 10ms))
-  expect forecast.pages_to_measure(10m) == 100 and forecast.least_pause_micros() == 1_250_000
+  expect forecast.is_speed_in_doubt() and forecast.least_pause_micros() == 1_250_000
   forecast.observe(round_of(100, 10ms))
-  expect forecast.pages_to_measure(10m) == 0 and forecast.least_pause_micros() == 12_500
-}
-
-test "the speed is measured again after any round that leaves an empty pause too long" {
-  var forecast = after_first_round()
-  expect forecast.pages_to_measure(12_500us) == 0 and forecast.pages_to_measure(12_499us) == 100
-  forecast.observe(round_of(0, 30ms))
-  expect forecast.pages_to_measure(50ms) == 0 and forecast.pages_to_measure(49ms) == 100
+  expect not forecast.is_speed_in_doubt() and forecast.least_pause_micros() == 12_500
 }
 
 test "half of the spare downtime can go to postponed pages" {
@@ -112,18 +105,18 @@ test "a round of many ZEROs is still a small one" {
 }
 
 test "the speed is measured again if it comes from a round that was mostly ZEROs" {
-  (zeros, pages) = each((5_120, 0), (5_200, 100))
-  expect Forecast(10_240, 0s, round_with_zeros(10_240 - zeros, zeros, 1s)).pages_to_measure(10m)
-    == pages
+  (zeros, is_in_doubt) = each((5_120, false), (5_200, true))
+  expect Forecast(10_240, 0s, round_with_zeros(10_240 - zeros, zeros, 1s)).is_speed_in_doubt()
+    == is_in_doubt
 }
 
 test "a small round raises the speed only if it was to measure it, and is a tenth of the list" {
   var forecast = Forecast(10_240, 0s, round_with_zeros(0, 10_240, 1s))
   forecast.observe(round_of(99, 1ms))
-  forecast.observe(round_of(9, 1ms), was_to_measure: true)
-  forecast.observe(round_of(10, 251ms), was_to_measure: true)
+  forecast.observe(round_of(9, 1ms), was_probe: true)
+  forecast.observe(round_of(10, 251ms), was_probe: true)
   expect forecast.least_pause_micros() == 3_125_000
-  forecast.observe(round_of(10, 1ms), was_to_measure: true)
+  forecast.observe(round_of(10, 1ms), was_probe: true)
   expect forecast.least_pause_micros() == 12_500
 }
 
@@ -137,6 +130,6 @@ test "a small round's time isn't added to a speed that already has it" {
 test "a round that was to measure the speed never leaves a longer pause than its own speed gives" {
   // The machine's data is a little smaller than its final list, and it's 100 ms away.
   var forecast = Forecast(10_240, 0s, round_with_zeros(80, 10_160, 110ms))
-  forecast.observe(round_with_zeros(80, 0, 100ms), was_to_measure: true)
+  forecast.observe(round_with_zeros(80, 0, 100ms), was_probe: true)
   expect forecast.pause_micros(0) == 156_250
 }

@@ -38,8 +38,8 @@ pub type Planner {
   pub readonly pass: Int = 1,
   pub readonly round_in_pass: Int = 1,
   pub readonly slowdown: Percent = 0,
-  pub readonly remaining: PageTally,  // what was left to copy when that round began
-  has_shrunk: Bool = true,            // whether the round before this one did
+  pub readonly remaining: PageTally,     // what was left to copy when that round began
+  pub readonly has_shrunk: Bool = true,  // whether the round before this one did
   hopeless_rounds: Int = 0,
   slow_rounds: Int = 0,     // how many in a row were slow, and didn't shrink
   last_busy: Busy? = none,  // from the round before this one, unless that was slow
@@ -77,25 +77,8 @@ pub fn Planner.gives_way_after_report(self) -> Bool {
     and @round_in_pass < max_rounds_in_pass
 }
 
-// The fewest pages that the next round should copy. A distant source's rounds are mostly delay if
-// they're only as large as the final list, so they can't make up for a large round that stalled, or
-// that a resumed move never had. Where that may be all that's wrong, the next round is larger, and
-// the last try copies every page.
-pub fn Planner.pages_to_measure(self, forecast: Forecast) -> PageTally {
-  claim result <= forecast.page_count
-  claim if forecast.pause_micros(0) > @downtime.micros() {
-    result * 4_096 >= forecast.page_count * 40
-  }
-
-  if @slow_rounds == max_slow_rounds - 1 and forecast.may_fit_after_larger_round(@downtime) {
-    return forecast.page_count
-  }
-
-  // Rounds that are shrinking get there sooner if they're left small.
-  pages = forecast.pages_to_measure(@downtime)
-  if @has_shrunk and not forecast.has_one_round and not forecast.is_slow(@downtime) { return pages }
-  max(pages, forecast.pages_to_show_speed(forecast.pages_at_pause(@remaining), @downtime))
-}
+// Whether the pass ends if this round is slow too, and doesn't shrink.
+pub fn Planner.is_on_last_try(self) -> Bool { @slow_rounds == max_slow_rounds - 1 }
 
 // `remaining` counts every page that's out of date, including those that were postponed.
 pub fn Planner.decide(edit self, forecast: Forecast, remaining: PageTally) -> Decision {

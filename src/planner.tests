@@ -1,4 +1,5 @@
 import ./forecast { Round }
+import ./probe
 
 // The machine has 10,240 pages, and a page takes 100 us. With the final list and the margin, a
 // pause takes 12.5 ms, and 125 us more for each page.
@@ -134,6 +135,10 @@ test "when the fiftieth round is slow, the downtime is blamed only if the one be
   expect reason.explanation().starts_with(expected)
 }
 
+fn probe_size(planner: Planner, forecast: Forecast) -> Size {
+  probe.for_next_round(planner, forecast)?.size(forecast.page_count) else 0
+}
+
 test "a round is larger than the final list only if a delay may be all that's wrong" {
   // With 263 ms, not even a round of every page should do, so that's left for the last try.
   (round_trip, downtime, expected) = each(
@@ -143,7 +148,7 @@ test "a round is larger than the final list only if a delay may be all that's wr
   )
   var planner = planner_for(downtime), forecast = stalled_forecast(), sizes = List<Int>()
   while planner.decide(forecast, 0) is :another_round {
-    pages = planner.pages_to_measure(forecast)
+    pages = probe_size(planner, forecast)
     sizes.push(pages)
     copy_time = if round_trip > 0s { round_trip + pages * 100us } else { pages * 10ms }
     bytes = pages * 4_096
@@ -157,10 +162,10 @@ test "a stall that leaves room for an empty pause is measured again, once a smal
   var planner = planner_for(50ms), forecast = steady_forecast()
   whole = forecast.latest
   forecast.observe(Round { ..whole, copy_time: 3s })
-  expect planner.decide(forecast, 50) is :another_round and planner.pages_to_measure(forecast) == 0
+  expect planner.decide(forecast, 50) is :another_round and probe_size(planner, forecast) == 0
 
   forecast.observe(Round { ..whole, pages: 50, bytes: 50 * 4_096, copy_time: 5ms })
   (remaining, pages) = each((40, 0), (41, 100))
   expect planner.decide(forecast, remaining) is :another_round
-  expect planner.pages_to_measure(forecast) == pages
+  expect probe_size(planner, forecast) == pages
 }

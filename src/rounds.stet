@@ -50,7 +50,7 @@ fn Transfer.copy_until_pause_fits(edit self, edit connection: Connection) -> Dur
 
   empty_sync = @sync()
   missing = @stale.size
-  first = @run_round(edit connection, min_pages: list_pages_of(@machine.page_count))
+  first = @run_round(edit connection, as_probe: :as_large_as_list)
   var forecast = Forecast(@machine.page_count, empty_sync, first)
   @planner.note_first_round(forecast, missing)
   loop {
@@ -82,9 +82,9 @@ fn Transfer.copy_until_pause_fits(edit self, edit connection: Connection) -> Dur
       }
       :another_round => {
         max_postponed = forecast.pages_to_spare(@machine.downtime)
-        min_pages = @planner.pages_to_measure(forecast)
-        round = @run_round(edit connection, max_postponed, min_pages)
-        forecast.observe(round, was_to_measure: min_pages > 0)
+        next_probe = probe.for_next_round(@planner, forecast)
+        round = @run_round(edit connection, max_postponed, next_probe)
+        forecast.observe(round, was_probe: next_probe is not none)
       }
     }
   }
@@ -102,7 +102,7 @@ fn Transfer.run_round(
   edit self,
   edit connection: Connection,
   max_postponed: Size = 0,
-  min_pages: Size = 0,
+  as_probe: Probe? = none,
 ) -> Round {
   proved require is_increasing(@stale)
   claim if succeeds { Image.put never failed and Image.sync never failed }
@@ -159,7 +159,7 @@ fn Transfer.run_round(
 
   claim if old @planner.pass == 3 { priority.wait_for_pauses never called }
 
-  (wanted, postponed) = @choose_pages(max_postponed, min_pages)
+  (wanted, postponed) = @choose_pages(max_postponed, as_probe)
   start_waited = @last_wait > 0s
 
   head_start = head_start_of(edit connection, @last_report)
@@ -188,26 +188,19 @@ fn Transfer.run_round(
 }
 
 // Returns the next round's pages, and how many stale ones it leaves out.
-fn Transfer.choose_pages(self, max_postponed: Size, min_pages: Size) -> (List<Int>, Int) {
+fn Transfer.choose_pages(self, max_postponed: Size, as_probe: Probe?) -> (List<Int>, Int) {
   proved require is_increasing(@stale)
   claim if succeeds { is_increasing(result.0) }
 
   backlog = @backlog
   stale = @stale
   held = @image.pages.held
+  has_seen_zero = @has_seen_zero
   due = list_aside(stale.size, () => backlog.without_busiest(stale, max_postponed))
   prove is_increasing(due)
   postponed = stale.size - due.size
-  if min_pages == 0 { return (due, postponed) }
-
-  max_shortfall = max_shortfall_for(min_pages, @machine.page_count)
-  wanted = if @has_seen_zero {
-    list_aside(held.size, () => padded_with_data(due, min_pages, held, max_shortfall))
-  } else {
-    list_aside(held.size, () => backlog.padded_to(due, min_pages))
-  }
-
-  (wanted, postponed)
+  chosen = as_probe else return (due, postponed)
+  (list_aside(held.size, () => chosen.pad(due, held, has_seen_zero)), postponed)
 }
 
 // A source that doesn't wait to be asked may have been sending ever since it last reported,

@@ -4,9 +4,9 @@ part rounds
 import io
 import tasks
 import server/listener { Connection, EndReason }
-import ./backlog { Backlog, is_increasing, no_activity, padded_with_data }
+import ./backlog { Backlog, is_increasing, no_activity }
 import ./bulk { aside, list_aside }
-import ./forecast { Forecast, list_pages_of, max_shortfall_for, PageTally, Round }
+import ./forecast { Forecast, PageTally, Round }
 import ./image { Image, ImageFile, Remains, Sealed }
 import ./kept
 import ./machine { Machine, page_size, PageCount, Verb }
@@ -15,6 +15,7 @@ import ./moves { Attempt }
 import ./pages { all_match, Mismatch, Pages }
 import ./planner { Planner }
 import ./priority
+import ./probe { Probe }
 import ./protocol { outcome_line }
 import ./reasons { Reason }
 import ./records { MoveId }
