@@ -32,27 +32,38 @@ pub type Decision = pause(predicted: Duration) | another_round | another_pass | 
 // What a round that wasn't slow showed of a machine whose pause still didn't fit.
 data Busy { changes_per_second: Int, shortfall: Shortfall }
 
+// What a round showed, if its pause didn't fit. The defaults stand in before a pass's first round.
+data Verdict {
+  has_shrunk: Bool = true,
+  busy: Busy? = none,  // none if the round was slow
+
+  // How many rounds in a row, up to this one, didn't shrink and were slow, and how many didn't
+  // shrink at the greatest slowdown.
+  slow_rounds: Int = 0,
+  hopeless_rounds: Int = 0,
+}
+
+fn Verdict.is_slow(self) -> Bool { @busy is none }
+
 pub type Planner {
   pub readonly downtime: Downtime,
   pub readonly round: Int = 1,  // the one that's under way
   pub readonly pass: Int = 1,
   pub readonly round_in_pass: Int = 1,
   pub readonly slowdown: Percent = 0,
-  pub readonly remaining: PageTally,     // what was left to copy when that round began
-  pub readonly has_shrunk: Bool = true,  // whether the round before this one did
-  hopeless_rounds: Int = 0,
-  slow_rounds: Int = 0,     // how many in a row were slow, and didn't shrink
-  last_busy: Busy? = none,  // from the round before this one, unless that was slow
+  pub readonly left_before: PageTally,  // how many pages were left to copy when that round began
+  previous: Verdict = Verdict {},       // on the round before it
 }
   // **No endless moves.**
   claim 1 <= @pass <= 3 and 1 <= @round_in_pass <= 50
   claim @round_in_pass <= @round <= 50 * (@pass - 1) + @round_in_pass
 
   // Slow rounds are counted within a pass, and since the last round that wasn't slow.
-  claim 0 <= @slow_rounds < @round_in_pass and (@last_busy is none or @slow_rounds == 0)
+  claim 0 <= @previous.slow_rounds < @round_in_pass
+    and (@previous.busy is none or @previous.slow_rounds == 0)
 
 pub fn Planner.new(machine: Machine) -> Planner {
-  Planner { downtime: machine.downtime, remaining: machine.page_count }
+  Planner { downtime: machine.downtime, left_before: machine.page_count }
 }
 
 // Has the first round judged by the pages that were missing before it, and not by the whole
@@ -61,7 +72,7 @@ pub fn Planner.new(machine: Machine) -> Planner {
 pub fn Planner.note_first_round(edit self, forecast: Forecast, missing: PageTally) {
   round = forecast.latest
   if round.copy_time * 2 >= round.interval and not round.is_small(forecast.page_count) {
-    @remaining = missing
+    @left_before = missing
   }
 }
 
@@ -72,18 +83,21 @@ pub fn Planner.gives_way(self) -> Bool { @pass < max_passes }
 // what changed in that wait.
 pub fn Planner.gives_way_after_report(self) -> Bool {
   @gives_way()
-    and @hopeless_rounds < max_hopeless_rounds - 1
-    and @slow_rounds < max_slow_rounds - 1
+    and @previous.hopeless_rounds < max_hopeless_rounds - 1
+    and @previous.slow_rounds < max_slow_rounds - 1
     and @round_in_pass < max_rounds_in_pass
 }
 
+// Whether the round before this one shrank.
+pub fn Planner.has_shrunk(self) -> Bool { @previous.has_shrunk }
+
 // Whether the pass ends if this round is slow too, and doesn't shrink.
-pub fn Planner.is_on_last_try(self) -> Bool { @slow_rounds == max_slow_rounds - 1 }
+pub fn Planner.is_on_last_try(self) -> Bool { @previous.slow_rounds == max_slow_rounds - 1 }
 
 // `remaining` counts every page that's out of date, including those that were postponed.
 pub fn Planner.decide(edit self, forecast: Forecast, remaining: PageTally) -> Decision {
   spec was_slow = forecast.pause_micros(0) > (old @downtime).micros()
-  spec is_stuck = remaining >= old @remaining or 5 * remaining > 4 * old @remaining
+  spec is_stuck = remaining >= old @left_before or 5 * remaining > 4 * old @left_before
 
   // **Pausing.** A pause is requested exactly when the predicted copy fits the allowed downtime.
   claim (result is :pause(_))
@@ -109,14 +123,14 @@ pub fn Planner.decide(edit self, forecast: Forecast, remaining: PageTally) -> De
 
   // **Explaining.** A machine is only called too busy for a round that left it pages to copy.
   claim if result is :abandon(:too_busy(_, _, _, _)) {
-    if was_slow { old @last_busy is not none } else { forecast.pages_at_pause(remaining) > 0 }
+    if was_slow { old @previous.busy is not none } else { forecast.pages_at_pause(remaining) > 0 }
   }
 
   claim if result is :another_round {
     if was_slow {
-      @last_busy is none
+      @previous.busy is none
     } else {
-      @last_busy is not none and forecast.pages_at_pause(remaining) > 0
+      @previous.busy is not none and forecast.pages_at_pause(remaining) > 0
     }
   }
 
@@ -128,20 +142,20 @@ pub fn Planner.decide(edit self, forecast: Forecast, remaining: PageTally) -> De
   // **One slow round** never gets the downtime blamed. Short of the fiftieth, it takes ten in a row
   // that don't shrink to end a pass.
   claim if result is :abandon(:downtime_too_short(_, _)) {
-    was_slow and old @last_busy is none and old @round_in_pass > 1
+    was_slow and old @previous.busy is none and old @round_in_pass > 1
   }
 
   claim if was_slow and old @round_in_pass < 50 {
-    (result is :another_round) == (not is_stuck or old @slow_rounds < 9)
+    (result is :another_round) == (not is_stuck or old @previous.slow_rounds < 9)
   }
 
   claim if result is :another_round {
-    @slow_rounds == if was_slow and is_stuck { old @slow_rounds + 1 } else { 0 }
+    @previous.slow_rounds == if was_slow and is_stuck { old @previous.slow_rounds + 1 } else { 0 }
   }
 
   // **Slowing.** If a round left as much as before, the source is slowed further, up to 99%.
   claim if result is :another_round | :another_pass
-      and remaining >= old @remaining
+      and remaining >= old @left_before
       and not was_slow {
     @slowdown > old @slowdown or @slowdown == 99
   }
@@ -149,67 +163,86 @@ pub fn Planner.decide(edit self, forecast: Forecast, remaining: PageTally) -> De
   // Holding a machine still can't help while even an empty pause wouldn't fit.
   claim if was_slow { @slowdown == old @slowdown }
 
-  claim if result is :another_round { @remaining == remaining }
+  claim if result is :another_round { @left_before == remaining }
 
   // A machine isn't slowed further, or given up on early, while its rounds are shrinking.
-  claim if 2 * remaining < old @remaining {
+  claim if 2 * remaining < old @left_before {
     @slowdown == old @slowdown
       and (result is :pause(_) | :another_round or old @round_in_pass == 50)
   }
 
-  pages = forecast.pages_at_pause(remaining)
-  predicted = forecast.pause_micros(pages)
+  predicted = forecast.pause_micros(forecast.pages_at_pause(remaining))
   if predicted <= @downtime.micros() { return :pause(Int(predicted) * 1us) }
 
-  is_slow = forecast.is_slow(@downtime)
-  has_shrunk = is_shrinking(@remaining, remaining)
-  slow_rounds = if is_slow and not has_shrunk { @slow_rounds + 1 } else { 0 }
-  if has_shrunk {
-    @hopeless_rounds = 0
-  } else if next_slowdown(@slowdown) is some(slower) {
-    if not is_slow { @slowdown = slower }
-    @hopeless_rounds = 0
+  verdict = @judge(forecast, remaining, Shortfall(predicted, @downtime))
+  @adjust_slowdown(verdict)
+  if not @ends_pass(verdict) {
+    @begin_round(verdict, remaining)
+    :another_round
+  } else if forecast.has_waited and @gives_way() {
+    @begin_pass(forecast.page_count)
+    :another_pass
   } else {
-    @hopeless_rounds += 1
+    :abandon(@reason_to_give_up(verdict, forecast))
   }
+}
 
-  busy = Busy {
-    changes_per_second: forecast.latest.changes_per_second(),
-    shortfall: Shortfall(predicted, @downtime),
+fn Planner.judge(self, forecast: Forecast, remaining: PageTally, shortfall: Shortfall) -> Verdict {
+  is_slow = forecast.is_slow(@downtime)
+  is_stuck = not is_shrinking(@left_before, remaining)
+  is_slowest = next_slowdown(@slowdown) is none
+  busy = Busy { changes_per_second: forecast.latest.changes_per_second(), shortfall }
+  Verdict {
+    has_shrunk: not is_stuck,
+    busy: if is_slow { none } else { busy },
+    slow_rounds: if is_stuck and is_slow { @previous.slow_rounds + 1 } else { 0 },
+    hopeless_rounds: if is_stuck and is_slowest { @previous.hopeless_rounds + 1 } else { 0 },
   }
+}
 
-  // A slow round is no evidence that the machine is too busy, so the next one has to show that.
-  is_hopeless =
-    slow_rounds >= max_slow_rounds or (not is_slow and @hopeless_rounds >= max_hopeless_rounds)
-  if is_hopeless or @round_in_pass == max_rounds_in_pass {
-    if forecast.has_waited and @gives_way() {
-      self = Planner {
-        downtime: @downtime,
-        round: @round + 1,
-        pass: @pass + 1,
-        slowdown: @slowdown,
-        remaining: forecast.page_count,
-      }
+fn Planner.adjust_slowdown(edit self, verdict: Verdict) {
+  if verdict.has_shrunk or verdict.is_slow() { return }
+  if next_slowdown(@slowdown) is some(slower) { @slowdown = slower }
+}
 
-      return :another_pass
-    }
+// A slow round is no evidence that the machine is too busy, so the next one has to show that.
+fn Planner.ends_pass(self, verdict: Verdict) -> Bool {
+  verdict.slow_rounds >= max_slow_rounds
+    or (verdict.hopeless_rounds >= max_hopeless_rounds and not verdict.is_slow())
+    or @round_in_pass == max_rounds_in_pass
+}
 
-    // If only this round was slow, the one before it shows why the rounds ran out.
-    shown = (if is_slow { @last_busy } else { some(busy) }) else {
-      shortfall = Shortfall(forecast.pause_micros(0), @downtime)
-      return :abandon(:downtime_too_short(shortfall, forecast.lacks_data(@downtime)))
-    }
+fn Planner.begin_round(edit self, verdict: Verdict, remaining: PageTally) {
+  proved require @round_in_pass < max_rounds_in_pass
+  proved require 0 <= verdict.slow_rounds <= @round_in_pass
+  proved require verdict.busy is none or verdict.slow_rounds == 0
 
-    return :abandon(:too_busy(@round, @slowdown, shown.changes_per_second, shown.shortfall))
-  }
-
-  @slow_rounds = slow_rounds
-  @has_shrunk = has_shrunk
-  @last_busy = if is_slow { none } else { busy }
   @round += 1
   @round_in_pass += 1
-  @remaining = remaining
-  :another_round
+  @left_before = remaining
+  @previous = verdict
+}
+
+// The round's number and the slowdown carry on.
+fn Planner.begin_pass(edit self, page_count: PageTally) {
+  proved require @pass < max_passes
+
+  @round += 1
+  @pass += 1
+  @round_in_pass = 1
+  @left_before = page_count
+  @previous = Verdict {}
+}
+
+// If only the latest round was slow, the one before it shows why the rounds ran out.
+fn Planner.reason_to_give_up(self, verdict: Verdict, forecast: Forecast) -> Reason {
+  match verdict.busy else @previous.busy {
+    some(busy) => :too_busy(@round, @slowdown, busy.changes_per_second, busy.shortfall)
+    none => :downtime_too_short(
+      Shortfall(forecast.pause_micros(0), @downtime),
+      forecast.lacks_data(@downtime),
+    )
+  }
 }
 
 // A round has to remove a fifth of what's left. At that rate, 50 leave 1 page in 70,000.

@@ -39,7 +39,7 @@ pub fn for_next_round(planner: Planner, forecast: Forecast) -> Probe? {
   claim if result is some(probe) { probe.size(forecast.page_count) * 4_096 >= list_bytes }
   claim if is_in_doubt { result is not none }
   claim if not is_in_doubt and not planner.is_on_last_try() {
-    if planner.has_shrunk and not forecast.has_one_round {
+    if planner.has_shrunk() and not forecast.has_one_round {
       result is none
     } else if forecast.latest.bytes < list_bytes {
       result is not none
@@ -53,8 +53,8 @@ pub fn for_next_round(planner: Planner, forecast: Forecast) -> Probe? {
 
   // Rounds that are shrinking get there sooner if they're left small.
   is_slow = forecast.is_slow(downtime)
-  if is_slow or forecast.has_one_round or not planner.has_shrunk {
-    pages_at_pause = forecast.pages_at_pause(planner.remaining)
+  if is_slow or forecast.has_one_round or not planner.has_shrunk() {
+    pages_at_pause = forecast.pages_at_pause(planner.left_before)
     if forecast.pages_to_outweigh_delay(pages_at_pause, downtime) is some(needed)
         and delay_margin * needed > list_pages_of(forecast.page_count) {
       return :outweighing_delay(needed)
