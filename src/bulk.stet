@@ -2,7 +2,7 @@
 // paused at any time, so such work is done on another thread or in small steps.
 import cores
 import tasks
-import ./priority
+import ./priority { Waiter }
 import ./reasons { Reason }
 
 // This many take about a millisecond.
@@ -41,13 +41,13 @@ fn copy_in_steps<T: Copy + Owned>(items: [T]) -> List<T> {
   list
 }
 
-// Makes a table with an entry for each page, and raises `wait` to its longest wait for a pause.
-pub fn filled<T: Copy + Owned>(count: Size, entry: T, edit wait: Duration) -> List<T> {
+// Makes a table with an entry for each page.
+pub fn filled<T: Copy + Owned>(count: Size, entry: T, edit waiter: Waiter) -> List<T> {
   claim if succeeds {
     result.size == count and every item in result { identical(item, entry) }
   }
 
-  claim (wait > 0s) == (old wait > 0s or priority.has_waited())
+  claim waiter.has_noted_waits(old waiter)
 
   var table = List<T>()
   table.reserve_exact(count)
@@ -55,6 +55,6 @@ pub fn filled<T: Copy + Owned>(count: Size, entry: T, edit wait: Duration) -> Li
     table.grow_by(min(count - table.size, pages_in_step), entry)
     if table.size == count { return table }
     if not tasks.yield_now() { fail Reason.canceled }
-    wait = max(wait, priority.wait_for_pauses())
+    waiter.give_way()
   }
 }

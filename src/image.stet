@@ -7,6 +7,7 @@ import ./bulk { list_aside }
 import ./kept { Checked }
 import ./machine { Name, page_size, PageCount, zero_page }
 import ./pages { all_match, Mismatch, Pages, Stamp, zero_digest }
+import ./priority { Waiter }
 import ./records { MoveId }
 import ./space { Share }
 
@@ -57,10 +58,9 @@ pub fn parse_file_name(file_name: Str) -> ImageFile? {
   }
 }
 
-// Raises `wait` to its longest wait for another machine's pause.
-pub fn create(folder: Path, take share: Share, edit wait: Duration) -> Image {
-  pages = Pages.of(bulk.filled(share.page_count, none, edit wait))
-  is_written = bulk.filled(share.page_count, false, edit wait)
+pub fn create(folder: Path, take share: Share, edit waiter: Waiter) -> Image {
+  pages = Pages.of(bulk.filled(share.page_count, none, edit waiter))
+  is_written = bulk.filled(share.page_count, false, edit waiter)
   path = ImageFile { id: share.id }.path_in(folder)
   file = io.open_to_write(path)
   if file.size() > 0 { fail file.error(:changed) }

@@ -1,7 +1,6 @@
 import system { FakeDisk }
 import ./kept
 import ./machine { PageCount }
-import ./priority
 
 with Fs, Disk, FileInfo, FileControl = FakeDisk.new(),
   space.Promises = space.new(),
@@ -9,11 +8,11 @@ with Fs, Disk, FileInfo, FileControl = FakeDisk.new(),
 
 fn new_image(page_count: PageCount) -> Image {
   io.make_folders("images")
-  var wait = 0s
+  var waiter = Waiter()
   create(
     "images",
     space.reserve("images", MoveId { name: "web", attempt: 1 }, page_count),
-    edit wait,
+    edit waiter,
   )
 }
 
@@ -67,7 +66,12 @@ test "an inherited image has the pages that matched, and its share has only thos
   io.make_folders("images")
   file = ImageFile { id: MoveId { name: "web", attempt: 1 }, extension: :kept }
   io.save(file.path_in("images"), concat([page_of('a'), page_of('b'), page_of(0)]))
-  checked = kept.check(file.path_in("images"), [stamp_of(5, 'a'), stamp_of(0, 'c'), stamp_of(0, 0)])
+  var waiter = Waiter()
+  checked = kept.check(
+    file.path_in("images"),
+    [stamp_of(5, 'a'), stamp_of(0, 'c'), stamp_of(0, 0)],
+    edit waiter,
+  )
   share = space.reserve("images", MoveId { name: "web", attempt: 2 }, 3, written: 2)
   var image = inherit("images", share, file, checked)
 
@@ -95,7 +99,8 @@ test "a ZERO clears whatever a kept file had, even in a page that a crash cut sh
   io.make_folders("images")
   file = ImageFile { id: MoveId { name: "web", attempt: 1 }, extension: :kept }
   io.save(file.path_in("images"), concat([page_of('a'), page_of('b'), page_of(0), "half a page"]))
-  checked = kept.check(file.path_in("images"), List.filled(5, stamp_of(1, 'a')))
+  var waiter = Waiter()
+  checked = kept.check(file.path_in("images"), List.filled(5, stamp_of(1, 'a')), edit waiter)
   share = space.reserve("images", MoveId { name: "web", attempt: 2 }, 5, written: 2)
   var image = inherit("images", share, file, checked)
   for number in 0..5 { image.put(number, 2, none) }

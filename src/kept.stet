@@ -6,7 +6,7 @@ import tasks
 import ./bulk
 import ./machine { page_size, zero_page }
 import ./pages { Pages, Stamp }
-import ./priority
+import ./priority { Waiter }
 import ./reasons { Reason }
 
 const pages_in_read = 64
@@ -16,9 +16,6 @@ pub type Checked {
 
   // Which pages already take up space, whether or not they match. One of zeros may be a hole.
   pub readonly is_written: List<Bool>,
-
-  // The longest that the check waited for another machine's pause.
-  pub readonly wait: Duration,
 
   // The file as it was before any of it was read. The check says nothing of a file that differs.
   pub readonly as_found: io.Stat,
@@ -42,7 +39,7 @@ spec fn is_judged(held: [Stamp?], on_disk: [u8], list: [Stamp], count: Int) -> B
   }
 }
 
-pub fn check(path: Path, list: [Stamp]) -> Checked {
+pub fn check(path: Path, list: [Stamp], edit waiter: Waiter) -> Checked {
   // **Kept pages.** One is used exactly when its bytes have the listed digest, and it then has the
   // listed version.
   claim never uses files except [files.read]
@@ -60,13 +57,13 @@ pub fn check(path: Path, list: [Stamp]) -> Checked {
 
   claim if succeeds { io.File.stat returned result.as_found }
   claim before io.File.stat(_) { io.File.read_at never called }
-  claim if succeeds { (result.wait > 0s) == priority.has_waited() }
+  claim if succeeds { waiter.has_noted_waits(old waiter) }
 
-  var wait = priority.wait_for_pauses()
+  waiter.give_way()
   file = io.open(path)
   as_found = file.stat()
-  var pages = Pages.of(bulk.filled(list.size, none, edit wait))
-  var is_written = bulk.filled(list.size, false, edit wait)
+  var pages = Pages.of(bulk.filled(list.size, none, edit waiter))
+  var is_written = bulk.filled(list.size, false, edit waiter)
   var buffer = List.filled(pages_in_read * page_size, u8(0))
   var first = 0
   while first < list.size {
@@ -87,11 +84,11 @@ pub fn check(path: Path, list: [Stamp]) -> Checked {
     }
 
     first += pages_in_read
-    wait = max(wait, priority.wait_for_pauses())
+    waiter.give_way()
     if not tasks.yield_now() { fail Reason.canceled }
   }
 
-  Checked { pages, is_written, wait, as_found }
+  Checked { pages, is_written, as_found }
 }
 
 pub fn Checked.into_tables(take self) -> (Pages, List<Bool>) { (take @pages, take @is_written) }

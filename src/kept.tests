@@ -21,7 +21,8 @@ test "a kept page is used exactly when it's whole and has the listed digest" (
     digest: sha256.sha256(page_of(page.listed)),
   })
 
-  checked = check("web.1.kept", list)
+  var waiter = Waiter()
+  checked = check("web.1.kept", list, edit waiter)
   for number, page in machine {
     is_whole = 4_096 * (number + 1) <= size
     is_used = is_whole and page.on_disk == page.listed

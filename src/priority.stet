@@ -1,7 +1,6 @@
 // Moves share the link, the core and the disk. So while one machine is paused, the others' rounds
 // wait, or they could take the speed that its prediction counted on.
 import tasks
-import ./timing { first_reading, has_timed }
 
 // Other sources might give up if they had to wait much longer.
 const max_reservation = 10s
@@ -21,22 +20,28 @@ pub fn reserve(predicted: Duration) {
   Priority.extend(Clock.monotonic() + min(predicted, max_reservation))
 }
 
-// Returns how long it waited.
-pub fn wait_for_pauses() -> Duration {
-  claim first_reading() is some(began)
-    and after sleep_for(_) returned _ { has_timed(began, result) }
+// Waits for other machines' pauses, and remembers whether it had to. A move makes one for each
+// stretch of its work that's timed by itself, and passes it to whatever may wait in that stretch.
+pub type Waiter { pub readonly has_waited: Bool = false }
 
-  claim sleep_for called or result == 0s
+pub fn Waiter.new() -> Waiter { Waiter {} }
 
-  began = Clock.monotonic()
-  if Priority.end() <= began { return 0s }
-  sleep_for(Priority.end() - began)
-  Clock.monotonic() - began
+pub fn Waiter.give_way(edit self) {
+  claim @has_noted_waits(old self)
+
+  now = Clock.monotonic()
+  if Priority.end() <= now { return }
+  sleep_for(Priority.end() - now)
+  @has_waited = true
 }
 
 // A claim can't name `tasks.sleep` itself. If this is canceled, the next read fails.
 fn sleep_for(time: Duration) { _ = tasks.sleep(time) }
 
-pub spec fn has_waited() -> Bool {
-  any wait_for_pauses() returned wait { wait > 0s }
+// Whether the function that makes the claim has waited for a pause.
+pub spec fn has_waited() -> Bool { sleep_for called }
+
+// Whether it has noted that function's waits, and nothing else, since it was `earlier`.
+pub spec fn Waiter.has_noted_waits(self, earlier: Waiter) -> Bool {
+  @has_waited == (earlier.has_waited or has_waited())
 }

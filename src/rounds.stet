@@ -34,14 +34,15 @@ fn Transfer.copy_until_pause_fits(edit self, edit connection: Connection) -> Dur
 
   claim before Transfer.run_round(transfer, _, _, _) {
     if last Transfer.run_round(earlier, _, _, _) returned _ {
-      transfer.last_wait == earlier.last_wait and transfer.last_report == earlier.last_report
+      transfer.has_just_waited == earlier.has_just_waited
+        and transfer.last_report == earlier.last_report
     } else {
-      transfer.last_wait == old @last_wait and transfer.last_report == old @last_report
+      transfer.has_just_waited == old @has_just_waited and transfer.last_report == old @last_report
     }
   }
 
   // The third pass waits for nobody.
-  claim before priority.wait_for_pauses() {
+  claim before Waiter.give_way(_) {
     every Planner.decide(planner, _, _) returned _ { planner.pass < 3 }
   }
 
@@ -65,7 +66,7 @@ fn Transfer.copy_until_pause_fits(edit self, edit connection: Connection) -> Dur
     invariant Transfer.run_round returned forecast.pace and is_increasing(@stale)
     invariant last Transfer.run_round(now, _, _, _) returned _
       and identical(now.backlog, @backlog)
-      and now.last_wait == @last_wait
+      and now.has_just_waited == @has_just_waited
       and now.last_report == @last_report
       and now.image.pages.held == @image.pages.held
     invariant @stale == @backlog.out_of_date(@image.pages.held)
@@ -116,9 +117,9 @@ fn Transfer.run_round(
 
   // **Measuring.** The speed comes from the pages that were asked for, each counted once, and from
   // all the time that the source had to send them in.
-  claim before Transfer.copy_pages(_, _, wanted) { is_increasing(wanted) }
+  claim before Transfer.copy_pages(_, _, wanted, _) { is_increasing(wanted) }
   claim if succeeds {
-    any Transfer.copy_pages(_, _, wanted) returned copied {
+    any Transfer.copy_pages(_, _, wanted, _) returned copied {
       result.pages == wanted.size
         and result.bytes == copied.bytes
         and result.sync_time == copied.sync_time
@@ -129,7 +130,7 @@ fn Transfer.run_round(
   }
 
   claim if succeeds {
-    any Transfer.take_report(_, _) returned report {
+    any Transfer.take_report(_, _, _) returned report {
       result.round_trip == report.round_trip
         and result.report_time == report.time
         and result.changed == report.changed
@@ -139,33 +140,33 @@ fn Transfer.run_round(
 
   // **Waiting.** Every wait in the round, or just before it, is marked as one.
   claim if succeeds {
-    result.start_waited == (old @last_wait > 0s)
-      and result.report_waited == (@last_wait > 0s)
+    result.start_waited == old @has_just_waited
+      and result.report_waited == @has_just_waited
       and (result.copy_waited or result.report_waited)
-        == (priority.has_waited() or had_head_start(old @last_wait))
+        == (priority.has_waited() or had_head_start(old @has_just_waited))
   }
 
   claim if succeeds {
-    every Transfer.copy_pages(_, _, _) returned copied {
-      result.copy_waited == (copied.has_waited or had_head_start(old @last_wait))
+    every Transfer.copy_pages(_, _, _, waiter) returned _ {
+      result.copy_waited == (waiter.has_waited or had_head_start(old @has_just_waited))
     }
   }
 
   claim if succeeds {
-    any Transfer.take_report(now, _) returned _ {
-      @last_wait == now.last_wait and @last_report == now.last_report
+    any Transfer.take_report(now, _, waiter) returned _ {
+      @has_just_waited == waiter.has_waited and @last_report == now.last_report
     }
   }
 
-  claim if old @planner.pass == 3 { priority.wait_for_pauses never called }
+  claim if old @planner.pass == 3 { Waiter.give_way never called }
 
   (wanted, postponed) = @choose_pages(max_postponed, as_probe)
-  start_waited = @last_wait > 0s
-
   head_start = head_start_of(edit connection, @last_report)
-  copied = @copy_pages(edit connection, wanted)
+  var in_copy = Waiter(), in_report = Waiter()
+  copied = @copy_pages(edit connection, wanted, edit in_copy)
   if copied.bytes < wanted.size * page_size { @has_seen_zero = true }
-  report = @take_report(edit connection)
+  report = @take_report(edit connection, edit in_report)
+  start_waited = replace(edit @has_just_waited, in_report.has_waited)
   round = Round {
     pages: wanted.size,
     bytes: copied.bytes,
@@ -175,8 +176,8 @@ fn Transfer.run_round(
     report_time: report.time,
     changed: report.changed,
     interval: report.interval,
-    copy_waited: (head_start is not none and start_waited) or copied.has_waited,
-    report_waited: @last_wait > 0s,
+    copy_waited: (head_start is not none and start_waited) or in_copy.has_waited,
+    report_waited: in_report.has_waited,
     start_waited,
     has_seen_zero: @has_seen_zero,
   }
@@ -216,48 +217,56 @@ fn head_start_of(edit connection: Connection, since: MonotonicTime) -> Duration?
   if source.has_sent_ahead(edit connection) { Clock.monotonic() - since } else { none }
 }
 
-// Whether the source may have used this wait to send pages in.
-spec fn had_head_start(wait: Duration) -> Bool { wait > 0s and head_start_of never returned none }
+// Whether the source may have used a wait before the round to send pages in.
+spec fn had_head_start(has_just_waited: Bool) -> Bool {
+  has_just_waited and head_start_of never returned none
+}
 
 // The measurements of a round's two halves, which `Round` describes.
-data Copied { bytes: Size, time: Duration, sync_time: Duration, has_waited: Bool }
+data Copied { bytes: Size, time: Duration, sync_time: Duration }
 data Report { changed: PageTally, round_trip: Duration, time: Duration, interval: Duration }
 
-fn Transfer.copy_pages(edit self, edit connection: Connection, wanted: [Int]) -> Copied {
+fn Transfer.copy_pages(
+  edit self,
+  edit connection: Connection,
+  wanted: [Int],
+  edit waiter: Waiter,
+) -> Copied {
   claim before source.ask_for_pages(_, _, asked) { asked == wanted and Clock.monotonic called }
   claim if succeeds {
     every number in wanted { source.has_arrived(number) }
   }
 
   claim if succeeds {
-    any source.receive_pages(_, _, owed, _) returned received {
-      owed == wanted and result.bytes == received.bytes
+    any source.receive_pages(_, _, owed, _, _) returned received {
+      owed == wanted and result.bytes == received
     }
   }
 
   // Its time runs from before the pages are asked for until they're on disk, with nothing taken
   // off.
   claim if succeeds {
-    first_reading() is some(began) and after source.receive_pages(_, _, _, _) returned _ {
+    first_reading() is some(began) and after source.receive_pages(_, _, _, _, _) returned _ {
       Image.sync returned _ and after Image.sync(_) returned _ { has_timed(began, result.time) }
     }
   }
 
-  claim if succeeds { result.has_waited == priority.has_waited() }
-  claim before source.receive_pages(_, _, _, gives_way) { gives_way == (old @planner.pass < 3) }
+  claim if succeeds { waiter.has_noted_waits(old waiter) }
+  claim before source.receive_pages(_, _, _, gives_way, _) { gives_way == (old @planner.pass < 3) }
 
   began = Clock.monotonic()
   prove first_reading() == began
   source.ask_for_pages(edit connection, "SEND {@planner.round} {@planner.slowdown}", wanted)
-  received = source.receive_pages(edit connection, edit @image, wanted, @planner.gives_way())
+  bytes =
+    source.receive_pages(edit connection, edit @image, wanted, @planner.gives_way(), edit waiter)
 
   // The sync comes before the report, so that the report is fresh when the decision is made.
   sync_time = @sync()
   time = Clock.monotonic() - began
-  Copied { bytes: received.bytes, time, sync_time, has_waited: received.has_waited }
+  Copied { bytes, time, sync_time }
 }
 
-fn Transfer.take_report(edit self, edit connection: Connection) -> Report {
+fn Transfer.take_report(edit self, edit connection: Connection, edit waiter: Waiter) -> Report {
   claim if succeeds { @stale == @backlog.out_of_date(@image.pages.held) }
   claim if succeeds {
     source.has_every_change(@backlog) and @backlog.remembers(old @backlog)
@@ -279,23 +288,24 @@ fn Transfer.take_report(edit self, edit connection: Connection) -> Report {
       and after find_stale(_, _) returned _ { has_timed(asked, result.time) }
   }
 
-  claim if succeeds {
-    (@last_wait > 0s) == priority.has_waited()
-      and every priority.wait_for_pauses() returned wait { wait <= @last_wait }
-      and (@last_wait == 0s or any priority.wait_for_pauses() returned wait { wait == @last_wait })
-  }
+  claim if succeeds { waiter.has_noted_waits(old waiter) }
 
   asked = Clock.monotonic()
   changed = source.ask_for_report(edit connection, @machine.page_count)
   round_trip = Clock.monotonic() - asked
   prove first_reading() == asked
-  gives_way = @planner.gives_way()
-  @last_wait =
-    source.receive_report(edit connection, edit @backlog, changed, @machine.page_count, gives_way)
+  source.receive_report(
+    edit connection,
+    edit @backlog,
+    changed,
+    @machine.page_count,
+    @planner.gives_way(),
+    edit waiter,
+  )
   @stale = find_stale(@backlog, @image.pages)
 
   // This comes last, so that the machine isn't paused in a pause that began during the scan.
-  if @planner.gives_way_after_report() { @last_wait = max(@last_wait, priority.wait_for_pauses()) }
+  if @planner.gives_way_after_report() { waiter.give_way() }
 
   interval = asked - replace(edit @last_report, asked)
   Report { changed, round_trip, time: Clock.monotonic() - asked, interval }

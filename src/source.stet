@@ -8,7 +8,7 @@ import ./forecast { PageTally }
 import ./image { Image }
 import ./machine { final_entry_size, page_size, PageCount }
 import ./pages { Stamp }
-import ./priority
+import ./priority { Waiter }
 import ./protocol { Body, max_line_size, Message }
 import ./reasons { Reason }
 
@@ -52,18 +52,15 @@ pub fn has_sent_ahead(edit connection: Connection) -> Bool {
   connection.wait_for_input_or(tasks.Notify.new(), 1ms, () => false) is :input
 }
 
-pub data Received {
-  bytes: Size,       // what the first copy of each wanted page took on the link
-  has_waited: Bool,  // for another machine's pause
-}
-
-// Stores the pages that arrive until SENT, which have to include all that are `wanted`.
+// Stores the pages that arrive until SENT, which have to include all that are `wanted`. Returns
+// how many bytes the first copy of each of those took on the link.
 pub fn receive_pages(
   edit connection: Connection,
   edit image: Image,
   wanted: [Int],
   gives_way: Bool,
-) -> Received {
+  edit waiter: Waiter,
+) -> Size {
   claim if succeeds { Image.put never failed and Image.sync never failed }
   claim before Image.put(_, number, version, contents) { was_announced(number, version, contents) }
 
@@ -75,13 +72,13 @@ pub fn receive_pages(
   // **Measuring.** It never counts more bytes than were really read, or than one PAGE for each page
   // that was asked for.
   claim if succeeds {
-    result.bytes <= connection.consumed.size - old connection.consumed.size
-      and result.bytes <= 4_096 * wanted.size
+    result <= connection.consumed.size - old connection.consumed.size
+      and result <= 4_096 * wanted.size
   }
 
   // A round with no ZERO counts for all of its pages.
   claim if succeeds and is_increasing(wanted) and has_had_no_zero() {
-    result.bytes == 4_096 * wanted.size
+    result == 4_096 * wanted.size
   }
 
   // **No endless rounds.**
@@ -90,24 +87,24 @@ pub fn receive_pages(
   }
 
   // **Waiting.** It gives way after every page or after none, and says whether it had to wait.
-  claim if succeeds { result.has_waited == priority.has_waited() }
-  claim if not gives_way { priority.wait_for_pauses never called }
-  claim if succeeds and gives_way { priority.wait_for_pauses.calls.size == Image.put.calls.size }
+  claim if succeeds { waiter.has_noted_waits(old waiter) }
+  claim if not gives_way { Waiter.give_way never called }
+  claim if succeeds and gives_way { Waiter.give_way.calls.size == Image.put.calls.size }
 
   page_count = image.pages.held.size
 
   // It has only a byte for each page, so it's quick to copy.
   var checklist = aside(page_count, () => Checklist(page_count, wanted))
-  var has_waited = false, time_left = step_limit, bytes = 0
+  var time_left = step_limit, bytes = 0
   loop {
-    invariant has_waited == priority.has_waited()
+    invariant waiter.has_noted_waits(old waiter)
     invariant bytes <= connection.consumed.size - old connection.consumed.size
     invariant bytes <= 4_096 * (wanted.size - checklist.owed)
     invariant if is_increasing(wanted) and has_had_no_zero() {
       bytes == 4_096 * (wanted.size - checklist.owed)
     }
 
-    invariant if gives_way { priority.wait_for_pauses.calls.size == Image.put.calls.size }
+    invariant if gives_way { Waiter.give_way.calls.size == Image.put.calls.size }
     invariant Image.put.calls.size <= wanted.size - checklist.owed + checklist.extras
     invariant every number in wanted {
       checklist.is_owed.get(number) == true or has_arrived(number)
@@ -133,14 +130,14 @@ pub fn receive_pages(
       else => fail Reason.protocol("Expected PAGE or SENT.")
     }
 
-    if gives_way and priority.wait_for_pauses() > 0s { has_waited = true }
+    if gives_way { waiter.give_way() }
   }
 
   if checklist.owed > 0 {
     fail Reason.protocol("Expected {wanted.size} pages, and got {wanted.size - checklist.owed}.")
   }
 
-  Received { bytes, has_waited }
+  bytes
 }
 
 spec fn has_had_no_zero() -> Bool {
@@ -208,14 +205,14 @@ pub fn ask_for_report(edit connection: Connection, page_count: PageCount) -> Pag
   count
 }
 
-// Returns its longest wait for another machine's pause.
 pub fn receive_report(
   edit connection: Connection,
   edit backlog: Backlog,
   count: PageTally,
   page_count: PageCount,
   gives_way: Bool,
-) -> Duration {
+  edit waiter: Waiter,
+) {
   // Every line of the report is read, and noted.
   claim if succeeds {
     protocol.parse_change.calls.size == count and has_every_change(backlog)
@@ -223,19 +220,14 @@ pub fn receive_report(
 
   claim if succeeds { backlog.remembers(old backlog) }
 
-  claim if succeeds { (result > 0s) == priority.has_waited() }
-  claim if succeeds {
-    (every priority.wait_for_pauses() returned wait { wait <= result })
-      and (result == 0s or any priority.wait_for_pauses() returned wait { wait == result })
-  }
-
-  claim if not gives_way { priority.wait_for_pauses never called }
+  claim if succeeds { waiter.has_noted_waits(old waiter) }
+  claim if not gives_way { Waiter.give_way never called }
 
   backlog.begin_report()
-  var longest_wait = 0s, time_left = report_limit(count)
+  var time_left = report_limit(count)
   for first in 0..count by report_lines_in_step {
     // A long report could take the link and the core from a paused machine.
-    if gives_way and first > 0 { longest_wait = max(longest_wait, priority.wait_for_pauses()) }
+    if gives_way and first > 0 { waiter.give_way() }
     lines = min(count - first, report_lines_in_step)
     began = Clock.monotonic()
     within_limit(
@@ -245,8 +237,6 @@ pub fn receive_report(
     )
     time_left -= Clock.monotonic() - began
   }
-
-  longest_wait
 }
 
 fn report_limit(lines: PageTally) -> Duration { step_limit * (1 + lines / report_lines_in_step) }
@@ -280,28 +270,29 @@ fn read_changes(
   }
 }
 
-// `wait` is the longest that reading it waited for another machine's pause.
-pub data Listed { list: List<Stamp>, wait: Duration }
-
 // Asks for every page's version and digest. The whole list is read before any page is checked, so
 // that the source isn't kept waiting with half of it sent.
-pub fn ask_for_list(edit connection: Connection, page_count: PageCount) -> Listed {
+pub fn ask_for_list(
+  edit connection: Connection,
+  page_count: PageCount,
+  edit waiter: Waiter,
+) -> List<Stamp> {
   // **Kept pages.** The list is exactly the bytes that followed LISTED, with an entry for every
   // page.
   claim if succeeds {
-    result.list.size == page_count and any read_message(then) returned some(:listed) {
-      protocol.is_final_list(connection.consumed, then.consumed.size, result.list)
+    result.size == page_count and any read_message(then) returned some(:listed) {
+      protocol.is_final_list(connection.consumed, then.consumed.size, result)
     }
   }
 
-  claim if succeeds { (result.wait > 0s) == priority.has_waited() }
+  claim if succeeds { waiter.has_noted_waits(old waiter) }
 
   connection.send("LIST\n")
   connection.mark_idle()
   some(:listed) = within_limit(step_limit, :silent, () => read_message(edit connection))
     else fail Reason.protocol("Expected LISTED.")
 
-  var list = List<Stamp>(), wait = 0s, time_left = report_limit(page_count)
+  var list = List<Stamp>(), time_left = report_limit(page_count)
   list.reserve(page_count)
   spec start = connection.consumed.size
   while list.size < page_count {
@@ -315,14 +306,14 @@ pub fn ask_for_list(edit connection: Connection, page_count: PageCount) -> Liste
     }
 
     // It's as large as a final list, so it could take the link from a paused machine.
-    wait = max(wait, priority.wait_for_pauses())
+    waiter.give_way()
     began = Clock.monotonic()
     within_limit(time_left, :silent, () => connection.fill_buffer())
     time_left -= Clock.monotonic() - began
   }
 
   connection.mark_idle()  // A shutdown doesn't wait for the check.
-  Listed { list, wait }
+  list
 }
 
 pub fn receive_final_list(edit connection: Connection, edit image: Image) {

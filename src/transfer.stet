@@ -14,7 +14,7 @@ import ./memory
 import ./moves { Attempt }
 import ./pages { all_match, Mismatch, Pages }
 import ./planner { Planner }
-import ./priority
+import ./priority { Waiter }
 import ./probe { Probe }
 import ./protocol { outcome_line }
 import ./reasons { Reason }
@@ -30,7 +30,7 @@ type Transfer {
   backlog: Backlog,
   planner: Planner,
   last_report: MonotonicTime,  // when it was asked for, or at first when the move began
-  last_wait: Duration,         // its longest wait for another's pause just before the next round
+  has_just_waited: Bool,       // for another's pause, during or since that report
   stale: List<Int>,
   has_seen_zero: Bool = false,  // for a page that a round asked for
 }
@@ -159,7 +159,7 @@ fn copy_memory(
 
   // The first round knows when the move began, and whether it has waited since.
   claim before Transfer.copy_until_pause_fits(transfer, _) {
-    (transfer.last_wait > 0s) == priority.has_waited() and transfer.last_report == began
+    transfer.has_just_waited == priority.has_waited() and transfer.last_report == began
   }
 
   // **A fresh start.** It begins with round 1, no slowdown, and the pages that its image lacks.
@@ -170,16 +170,16 @@ fn copy_memory(
         .filter(number => transfer.image.pages.held[number] is none)
   }
 
-  claim never uses priority.Priority except [priority.wait_for_pauses, priority.reserve]
+  claim never uses priority.Priority except [Waiter.give_way, priority.reserve]
 
   _room = memory.reserve(machine.page_count)
-  (first_image, image_wait) = match attempt.inherited {
-    none => new_image(attempt, machine.page_count)
-    some(file) => resumed_image(edit connection, attempt, file, machine.page_count)
+  var waiter = Waiter()
+  first_image = match attempt.inherited {
+    none => new_image(attempt, machine.page_count, edit waiter)
+    some(file) => resumed_image(edit connection, attempt, file, machine.page_count, edit waiter)
   }
 
-  var last_wait = image_wait
-  backlog = Backlog.of(bulk.filled(machine.page_count, no_activity, edit last_wait))
+  backlog = Backlog.of(bulk.filled(machine.page_count, no_activity, edit waiter))
   stale = match attempt.inherited {
     none => every_page(machine)
     some(_) => find_stale(backlog, first_image.pages)
@@ -192,7 +192,7 @@ fn copy_memory(
     backlog,
     planner: Planner(machine),
     last_report: began,
-    last_wait,
+    has_just_waited: waiter.has_waited,
     stale,
   }
 
@@ -210,33 +210,33 @@ fn copy_memory(
   }
 }
 
-// Also returns its longest wait for another's pause.
-fn new_image(attempt: Attempt, page_count: PageCount) -> (Image, Duration) {
-  claim if succeeds { is_set_up(result.0, result.1, attempt.id, page_count) }
-  claim if succeeds { result.0.pages.held.all(stamp => stamp is none) }
+fn new_image(attempt: Attempt, page_count: PageCount, edit waiter: Waiter) -> Image {
+  claim if succeeds { is_set_up(result, attempt.id, page_count) }
+  claim if succeeds { waiter.has_noted_waits(old waiter) }
+  claim if succeeds { result.pages.held.all(stamp => stamp is none) }
 
   share = space.reserve(attempt.folder, attempt.id, page_count)
-  var wait = priority.wait_for_pauses()
-  created = image.create(attempt.folder, share, edit wait)
-  (created, wait)
+  waiter.give_way()
+  image.create(attempt.folder, share, edit waiter)
 }
 
-// Also returns its longest wait for another's pause. The kept pages are only read until the move
-// has its share of the disk.
+// The kept pages are only read until the move has its share of the disk.
 fn resumed_image(
   edit connection: Connection,
   attempt: Attempt,
   file: ImageFile,
   page_count: PageCount,
-) -> (Image, Duration) {
-  claim if succeeds { is_set_up(result.0, result.1, attempt.id, page_count) }
+  edit waiter: Waiter,
+) -> Image {
+  claim if succeeds { is_set_up(result, attempt.id, page_count) }
+  claim if succeeds { waiter.has_noted_waits(old waiter) }
 
   // **Kept pages.** The image has just the pages that a check of this file found in the new list.
   claim if succeeds {
-    any kept.check(path, list) returned checked {
+    any kept.check(path, list, _) returned checked {
       path == file.path_in(attempt.folder)
-        and result.0.pages.held == checked.pages.held
-        and any source.ask_for_list(_, _) returned listed { listed.list == list }
+        and result.pages.held == checked.pages.held
+        and any source.ask_for_list(_, _, _) returned received { received == list }
     }
   }
 
@@ -246,22 +246,18 @@ fn resumed_image(
     folder == attempt.folder and inherited == file and space.reserve returned _
   }
 
-  listed = source.ask_for_list(edit connection, page_count)
-  checked = kept.check(file.path_in(attempt.folder), listed.list)
+  listed = source.ask_for_list(edit connection, page_count, edit waiter)
+  checked = kept.check(file.path_in(attempt.folder), listed, edit waiter)
   written = aside(page_count, () => checked.is_written.count(it => it))
   share = space.reserve(attempt.folder, attempt.id, page_count, written)
-  wait = max(listed.wait, checked.wait)
   inherited_image = image.inherit(attempt.folder, share, file, checked)
 
-  // The list is freed on return, in one step.
-  (inherited_image, max(wait, priority.wait_for_pauses()))
+  waiter.give_way()  // The list is freed on return, in one step.
+  inherited_image
 }
 
-spec fn is_set_up(image: Image, wait: Duration, id: MoveId, page_count: Int) -> Bool {
-  image.id == id
-    and image.pages.held.size == page_count
-    and image.pages.listed == 0
-    and (wait > 0s) == priority.has_waited()
+spec fn is_set_up(image: Image, id: MoveId, page_count: Int) -> Bool {
+  image.id == id and image.pages.held.size == page_count and image.pages.listed == 0
 }
 
 fn every_page(machine: Machine) -> List<Int> {
