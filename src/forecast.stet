@@ -1,5 +1,5 @@
 // Predicts how long a pause would take, from what the rounds have measured.
-import ./machine { final_entry_size, max_pages, page_size, PageCount }
+import ./machine { list_entry_size, max_pages, page_size, PageCount }
 
 pub type Elapsed = Duration where it >= 0s
 pub type PageTally = Int where 0 <= it <= max_pages
@@ -64,13 +64,11 @@ pub type Forecast {
 
 // The final list's size, in pages.
 pub fn list_pages_of(page_count: PageCount) -> PageTally {
-  (page_count * final_entry_size).ceil_div(page_size)
+  (page_count * list_entry_size).ceil_div(page_size)
 }
 
 // Whether a round carried less than the final list will.
-pub fn Round.is_small(self, page_count: PageCount) -> Bool {
-  @bytes < page_count * final_entry_size
-}
+pub fn Round.is_small(self, page_count: PageCount) -> Bool { @bytes < page_count * list_entry_size }
 
 // The first round gives the speed, so it has to ask for as much as the final list. `empty_sync` is
 // how long it took to sync the image before that.
@@ -133,7 +131,7 @@ fn Forecast.is_clearly_slower(self, round: Round) -> Bool {
 // Whether a small probe should give the speed. One that was a little slower should too, if that
 // leaves an empty pause shorter than adding its time would.
 fn Forecast.is_better_measure(self, round: Round) -> Bool {
-  max_list_to_probe_ratio * round.bytes >= @page_count * final_entry_size
+  max_list_to_probe_ratio * round.bytes >= @page_count * list_entry_size
     and Forecast { ..self, pace: round }.pause_micros(0) < @pause_micros(0)
 }
 
@@ -141,7 +139,7 @@ fn Forecast.is_better_measure(self, round: Round) -> Bool {
 // be a few dozen bytes, and a page would count for dozens of round trips.
 fn Forecast.list_bytes(self) -> Int {
   if @latest.has_seen_zero {
-    @page_count * final_entry_size
+    @page_count * list_entry_size
   } else {
     list_pages_of(@page_count) * page_size
   }

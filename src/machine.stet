@@ -1,8 +1,8 @@
 // What a source says about the machine that it wants to move. The limits are this server's choices.
 
 pub const page_size = 4_096
-pub const max_pages = 1 << 24    // 64 GiB
-pub const final_entry_size = 40  // a version and a digest
+pub const max_pages = 1 << 24   // 64 GiB
+pub const list_entry_size = 40  // a version and a digest
 
 pub const zero_page: [u8; page_size] = [0; page_size]
 

@@ -1,5 +1,5 @@
 // The protocol's messages, which README.md describes.
-import ./machine { Downtime, final_entry_size, Machine, Name, page_size, PageCount }
+import ./machine { Downtime, list_entry_size, Machine, Name, page_size, PageCount }
 import ./pages { Stamp }
 import ./records { MoveId, Outcome }
 
@@ -81,20 +81,21 @@ pub fn parse_change(line: [u8]) -> (Size, u64)? {
   (try parse_size(number), try (try version).to_u64())
 }
 
-// An entry of the final list has a version and then a digest.
+// Both the final list and the one that follows LISTED have an entry for each page, which is a
+// version and then a digest.
 pub spec fn is_entry_for(bytes: [u8], stamp: Stamp) -> Bool {
   bytes.size == 40 and big_endian(bytes[..8]) == stamp.version and bytes[8..] == stamp.digest
 }
 
 // Whether the bytes from `start` on are exactly these entries.
-pub spec fn is_final_list(bytes: [u8], start: Int, list: [Stamp]) -> Bool {
+pub spec fn is_list(bytes: [u8], start: Int, list: [Stamp]) -> Bool {
   start >= 0 and bytes.size == start + 40 * list.size and every n in 0..list.size {
     is_entry_for(bytes[start + 40 * n..start + 40 * n + 40], list[n])
   }
 }
 
-pub fn parse_final_entry(entry: [u8]) -> Stamp {
-  require entry.size == final_entry_size
+pub fn parse_list_entry(entry: [u8]) -> Stamp {
+  require entry.size == list_entry_size
   claim is_entry_for(entry, result)
 
   var digest: [u8; 32] = [0; 32]

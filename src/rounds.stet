@@ -164,7 +164,7 @@ fn Transfer.run_round(
   head_start = head_start_of(edit connection, @last_report)
   var in_copy = Waiter(), in_report = Waiter()
   copied = @copy_pages(edit connection, wanted, edit in_copy)
-  if copied.bytes < wanted.size * page_size { @has_seen_zero = true }
+  if copied.has_zero { @has_seen_zero = true }
   report = @take_report(edit connection, edit in_report)
   start_waited = replace(edit @has_just_waited, in_report.has_waited)
   round = Round {
@@ -223,7 +223,7 @@ spec fn had_head_start(has_just_waited: Bool) -> Bool {
 }
 
 // The measurements of a round's two halves, which `Round` describes.
-data Copied { bytes: Size, time: Duration, sync_time: Duration }
+data Copied { bytes: Size, has_zero: Bool, time: Duration, sync_time: Duration }
 data Report { changed: PageTally, round_trip: Duration, time: Duration, interval: Duration }
 
 fn Transfer.copy_pages(
@@ -239,7 +239,7 @@ fn Transfer.copy_pages(
 
   claim if succeeds {
     any source.receive_pages(_, _, owed, _, _) returned received {
-      owed == wanted and result.bytes == received
+      owed == wanted and result.bytes == received.bytes and result.has_zero == received.has_zero
     }
   }
 
@@ -257,13 +257,13 @@ fn Transfer.copy_pages(
   began = Clock.monotonic()
   prove first_reading() == began
   source.ask_for_pages(edit connection, "SEND {@planner.round} {@planner.slowdown}", wanted)
-  bytes =
+  received =
     source.receive_pages(edit connection, edit @image, wanted, @planner.gives_way(), edit waiter)
 
   // The sync comes before the report, so that the report is fresh when the decision is made.
   sync_time = @sync()
   time = Clock.monotonic() - began
-  Copied { bytes, time, sync_time }
+  Copied { bytes: received.bytes, has_zero: received.has_zero, time, sync_time }
 }
 
 fn Transfer.take_report(edit self, edit connection: Connection, edit waiter: Waiter) -> Report {

@@ -6,7 +6,7 @@ import ./bulk { aside, list_aside }
 import ./checklist { Checklist }
 import ./forecast { PageTally }
 import ./image { Image }
-import ./machine { final_entry_size, page_size, PageCount }
+import ./machine { list_entry_size, page_size, PageCount }
 import ./pages { Stamp }
 import ./priority { Waiter }
 import ./protocol { Body, max_line_size, Message }
@@ -32,6 +32,23 @@ pub inline fn within_limit<R, E>(
   }
 }
 
+// How long a source has left for what it owes. Only reading uses it up, so that a slow disk or a
+// wait isn't blamed on the source.
+type Allowance { time_left: Duration }
+
+fn Allowance.for_step() -> Allowance { Allowance { time_left: step_limit } }
+
+fn Allowance.for_lines(count: PageTally) -> Allowance {
+  Allowance { time_left: step_limit * (1 + count / report_lines_in_step) }
+}
+
+inline fn Allowance.spend_on<R: Owned, E>(edit self, reading: fn() -> R fails E | Reason) -> R {
+  began = Clock.monotonic()
+  answer = within_limit(@time_left, :silent, reading)
+  @time_left -= Clock.monotonic() - began
+  answer
+}
+
 // Sends `heading` with the number of runs, and then each run's first page and length.
 pub fn ask_for_pages(edit connection: Connection, heading: Str, numbers: [Int]) {
   runs = list_aside(numbers.size, () => protocol.runs_of(numbers))
@@ -52,15 +69,20 @@ pub fn has_sent_ahead(edit connection: Connection) -> Bool {
   connection.wait_for_input_or(tasks.Notify.new(), 1ms, () => false) is :input
 }
 
-// Stores the pages that arrive until SENT, which have to include all that are `wanted`. Returns
-// how many bytes the first copy of each of those took on the link.
+// How the first copy of each wanted page came.
+pub data Received {
+  bytes: Size,     // what they took on the link
+  has_zero: Bool,  // whether any was a ZERO
+}
+
+// Stores the pages that arrive until SENT, which have to include all that are `wanted`.
 pub fn receive_pages(
   edit connection: Connection,
   edit image: Image,
   wanted: [Int],
   gives_way: Bool,
   edit waiter: Waiter,
-) -> Size {
+) -> Received {
   claim if succeeds { Image.put never failed and Image.sync never failed }
   claim before Image.put(_, number, version, contents) { was_announced(number, version, contents) }
 
@@ -72,13 +94,17 @@ pub fn receive_pages(
   // **Measuring.** It never counts more bytes than were really read, or than one PAGE for each page
   // that was asked for.
   claim if succeeds {
-    result <= connection.consumed.size - old connection.consumed.size
-      and result <= 4_096 * wanted.size
+    result.bytes <= connection.consumed.size - old connection.consumed.size
+      and result.bytes <= 4_096 * wanted.size
   }
 
-  // A round with no ZERO counts for all of its pages.
+  // A round with no ZERO counts for all of its pages, and only one that counts for less has a ZERO.
   claim if succeeds and is_increasing(wanted) and has_had_no_zero() {
-    result == 4_096 * wanted.size
+    result.bytes == 4_096 * wanted.size
+  }
+
+  claim if succeeds and is_increasing(wanted) {
+    result.has_zero == (result.bytes < 4_096 * wanted.size)
   }
 
   // **No endless rounds.**
@@ -95,13 +121,17 @@ pub fn receive_pages(
 
   // It has only a byte for each page, so it's quick to copy.
   var checklist = aside(page_count, () => Checklist(page_count, wanted))
-  var time_left = step_limit, bytes = 0
+  var allowance = Allowance.for_step(), bytes = 0, has_zero = false
   loop {
     invariant waiter.has_noted_waits(old waiter)
     invariant bytes <= connection.consumed.size - old connection.consumed.size
     invariant bytes <= 4_096 * (wanted.size - checklist.owed)
     invariant if is_increasing(wanted) and has_had_no_zero() {
       bytes == 4_096 * (wanted.size - checklist.owed)
+    }
+
+    invariant if is_increasing(wanted) {
+      has_zero == (bytes < 4_096 * (wanted.size - checklist.owed))
     }
 
     invariant if gives_way { Waiter.give_way.calls.size == Image.put.calls.size }
@@ -111,17 +141,13 @@ pub fn receive_pages(
     }
 
     connection.mark_idle()  // A shutdown doesn't wait for a round.
-
-    // Only reading is timed, so that a slow disk or a wait isn't blamed on the source.
-    began = Clock.monotonic()
-    message =
-      within_limit(time_left, :silent, () => read_with_contents(edit connection, page_count))
-    time_left -= Clock.monotonic() - began
+    message = allowance.spend_on(() => read_with_contents(edit connection, page_count))
     match message {
       some(:page(number, version, body)) => {
         if checklist.tick(number) {
-          time_left = step_limit
+          allowance = Allowance.for_step()
           bytes += body.size_on_link()
+          if body is :zeros(_) { has_zero = true }
         }
 
         store_page(edit connection, edit image, number, version, body)
@@ -137,7 +163,7 @@ pub fn receive_pages(
     fail Reason.protocol("Expected {wanted.size} pages, and got {wanted.size - checklist.owed}.")
   }
 
-  bytes
+  Received { bytes, has_zero }
 }
 
 spec fn has_had_no_zero() -> Bool {
@@ -224,22 +250,14 @@ pub fn receive_report(
   claim if not gives_way { Waiter.give_way never called }
 
   backlog.begin_report()
-  var time_left = report_limit(count)
+  var allowance = Allowance.for_lines(count)
   for first in 0..count by report_lines_in_step {
     // A long report could take the link and the core from a paused machine.
     if gives_way and first > 0 { waiter.give_way() }
     lines = min(count - first, report_lines_in_step)
-    began = Clock.monotonic()
-    within_limit(
-      time_left,
-      :silent,
-      () => read_changes(edit connection, edit backlog, lines, page_count),
-    )
-    time_left -= Clock.monotonic() - began
+    allowance.spend_on(() => read_changes(edit connection, edit backlog, lines, page_count))
   }
 }
-
-fn report_limit(lines: PageTally) -> Duration { step_limit * (1 + lines / report_lines_in_step) }
 
 pub spec fn has_every_change(backlog: Backlog) -> Bool {
   every protocol.parse_change(_) returned change {
@@ -270,57 +288,66 @@ fn read_changes(
   }
 }
 
-// Asks for every page's version and digest. The whole list is read before any page is checked, so
-// that the source isn't kept waiting with half of it sent.
-pub fn ask_for_list(
-  edit connection: Connection,
-  page_count: PageCount,
-  edit waiter: Waiter,
-) -> List<Stamp> {
-  // **Kept pages.** The list is exactly the bytes that followed LISTED, with an entry for every
-  // page.
+// Asks for every page's version and digest, and returns when the source is about to list them.
+pub fn ask_for_list(edit connection: Connection) {
   claim if succeeds {
-    result.size == page_count and any read_message(then) returned some(:listed) {
-      protocol.is_final_list(connection.consumed, then.consumed.size, result)
-    }
+    any read_message(then) returned some(:listed) { then.consumed.size == connection.consumed.size }
   }
-
-  claim if succeeds { waiter.has_noted_waits(old waiter) }
 
   connection.send("LIST\n")
   connection.mark_idle()
   some(:listed) = within_limit(step_limit, :silent, () => read_message(edit connection))
     else fail Reason.protocol("Expected LISTED.")
+}
 
-  var list = List<Stamp>(), time_left = report_limit(page_count)
+// The whole list is read before any page is checked, so that the source isn't kept waiting with
+// half of it sent.
+pub fn receive_list(
+  edit connection: Connection,
+  page_count: PageCount,
+  edit waiter: Waiter,
+) -> List<Stamp> {
+  // It's exactly the bytes that come next, with an entry for every page.
+  claim if succeeds {
+    result.size == page_count
+      and protocol.is_list(connection.consumed, old connection.consumed.size, result)
+  }
+
+  claim if succeeds { waiter.has_noted_waits(old waiter) }
+
+  var list = List<Stamp>(), allowance = Allowance.for_lines(page_count)
   list.reserve(page_count)
-  spec start = connection.consumed.size
-  while list.size < page_count {
-    // What has been read since LISTED is exactly the entries so far.
-    invariant list.size <= page_count and protocol.is_final_list(connection.consumed, start, list)
+  for number in 0..page_count {
+    // What has been read is exactly the entries so far.
+    invariant list.size == number
+      and protocol.is_list(connection.consumed, old connection.consumed.size, list)
 
-    if connection.buffered_size() >= final_entry_size {
-      list.push(protocol.parse_final_entry(connection.buffered()[..final_entry_size]))
-      connection.skip(final_entry_size)
-      continue
+    while not has_entry(connection) {
+      waiter.give_way()  // The list could take the link from a paused machine.
+      allowance.spend_on(() => connection.fill_buffer())
     }
 
-    // It's as large as a final list, so it could take the link from a paused machine.
-    waiter.give_way()
-    began = Clock.monotonic()
-    within_limit(time_left, :silent, () => connection.fill_buffer())
-    time_left -= Clock.monotonic() - began
+    list.push(take_entry(edit connection))
   }
 
   connection.mark_idle()  // A shutdown doesn't wait for the check.
   list
 }
 
+// Whether `list` has an entry for every page, and is all that was read from a LISTED to its end.
+pub spec fn is_sent_list(list: [Stamp], page_count: Int) -> Bool {
+  list.size == page_count and any read_message(then) returned some(:listed) {
+    any receive_list(connection, _, _) returned received {
+      received == list and protocol.is_list(connection.consumed, then.consumed.size, list)
+    }
+  }
+}
+
 pub fn receive_final_list(edit connection: Connection, edit image: Image) {
   proved require image.pages.listed == 0
 
   // **The final list.** It's exactly the bytes that followed FINAL, with an entry for every page.
-  claim if succeeds { is_sent_list(connection, image.pages.final_list) }
+  claim if succeeds { is_sent_final_list(connection, image.pages.final_list) }
   claim if succeeds { image.pages.listed == image.pages.held.size }
 
   if read_message(edit connection) is not some(:final) { fail Reason.protocol("Expected FINAL.") }
@@ -329,18 +356,28 @@ pub fn receive_final_list(edit connection: Connection, edit image: Image) {
     invariant image.pages.listed == number
 
     // What has been read since FINAL is exactly the entries so far.
-    invariant protocol.is_final_list(connection.consumed, start, image.pages.final_list)
+    invariant protocol.is_list(connection.consumed, start, image.pages.final_list)
 
-    while connection.buffered_size() < final_entry_size { connection.fill_buffer() }
-    image.add_final_entry(protocol.parse_final_entry(connection.buffered()[..final_entry_size]))
-    connection.skip(final_entry_size)
+    while not has_entry(connection) { connection.fill_buffer() }
+    image.add_final_entry(take_entry(edit connection))
   }
 }
 
+// Whether a list's next entry is in the buffer.
+inline fn has_entry(connection: Connection) -> Bool {
+  connection.buffered_size() >= list_entry_size
+}
+
+inline fn take_entry(edit connection: Connection) -> Stamp {
+  stamp = protocol.parse_list_entry(connection.buffered()[..list_entry_size])
+  connection.skip(list_entry_size)
+  stamp
+}
+
 // Whether `list` is all that has been read from the connection since a FINAL.
-pub spec fn is_sent_list(connection: Connection, list: [Stamp]) -> Bool {
+pub spec fn is_sent_final_list(connection: Connection, list: [Stamp]) -> Bool {
   any read_message(then) returned some(:final) {
-    protocol.is_final_list(connection.consumed, then.consumed.size, list)
+    protocol.is_list(connection.consumed, then.consumed.size, list)
   }
 }
 

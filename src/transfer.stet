@@ -9,7 +9,7 @@ import ./bulk { aside, list_aside }
 import ./forecast { Forecast, PageTally, Round }
 import ./image { Image, ImageFile, Remains, Sealed }
 import ./kept
-import ./machine { Machine, page_size, PageCount, Verb }
+import ./machine { Machine, PageCount, Verb }
 import ./memory
 import ./moves { Attempt }
 import ./pages { all_match, Mismatch, Pages }
@@ -104,7 +104,7 @@ spec fn is_ready(sealed: Sealed, page_count: Int) -> Bool {
         and image.pages.held.size == page_count
         and all_match(image.pages)
         and any source.receive_final_list(connection, _) returned _ {
-          source.is_sent_list(connection, image.pages.final_list)
+          source.is_sent_final_list(connection, image.pages.final_list)
         }
     }
 }
@@ -231,12 +231,13 @@ fn resumed_image(
   claim if succeeds { is_set_up(result, attempt.id, page_count) }
   claim if succeeds { waiter.has_noted_waits(old waiter) }
 
-  // **Kept pages.** The image has just the pages that a check of this file found in the new list.
+  // **Kept pages.** The image has just the pages that a check of this file found in the new list,
+  // and that list is exactly the bytes that followed LISTED.
   claim if succeeds {
     any kept.check(path, list, _) returned checked {
       path == file.path_in(attempt.folder)
         and result.pages.held == checked.pages.held
-        and any source.ask_for_list(_, _, _) returned received { received == list }
+        and source.is_sent_list(list, page_count)
     }
   }
 
@@ -246,7 +247,8 @@ fn resumed_image(
     folder == attempt.folder and inherited == file and space.reserve returned _
   }
 
-  listed = source.ask_for_list(edit connection, page_count, edit waiter)
+  source.ask_for_list(edit connection)
+  listed = source.receive_list(edit connection, page_count, edit waiter)
   checked = kept.check(file.path_in(attempt.folder), listed, edit waiter)
   written = aside(page_count, () => checked.is_written.count(it => it))
   share = space.reserve(attempt.folder, attempt.id, page_count, written)
