@@ -61,8 +61,12 @@ pub fn FakeSource.restart(edit self) {
 
 fn FakeSource.version_of(self, number: Int) -> Int { @versions[number] - @counted_from[number] }
 
+pub fn FakeSource.request(self, downtime: Duration, verb: Str) -> Text {
+  "{verb} {@name} {@versions.size} {downtime.ms()}"
+}
+
 pub fn FakeSource.begin(self, downtime: Duration, verb: Str = "MOVE") -> Text {
-  open(@name, "{verb} {@name} {@versions.size} {downtime.ms()}")
+  open(@name, @request(downtime, verb))
 }
 
 // The running machine writes to these pages.

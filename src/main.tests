@@ -145,7 +145,7 @@ test "an idle machine isn't told that it's too busy" {
   with_server(() => {
     // A pause of 310 ms only fits after a round that's large enough to make up for the delay.
     (downtime, ending) = each((270ms, "ABANDONED 1 downtime_too_short "), (310ms, "TAKEN_OVER 1\n"))
-    var source = SteadySource("web", 2_048, downtime, page_time: 1ms)
+    var source = SteadySource(FakeSource("web", 2_048), downtime, page_time: 1ms)
     source.delay = 100ms
     _ = source.run_round(first_pages(19))
     expect source.run_to_end().starts_with(ending)
@@ -154,7 +154,7 @@ test "an idle machine isn't told that it's too busy" {
 
 // Its final list is as large as 20 pages, and its second round has 19.
 fn source_in_small_round() -> SteadySource {
-  var source = SteadySource("web", 2_048, 60ms, page_time: 1ms)
+  var source = SteadySource(FakeSource("web", 2_048), 60ms, page_time: 1ms)
   expect source.run_round(first_pages(19)) == "SEND 2 0 1\n0 19\n"
   source
 }
@@ -189,7 +189,7 @@ fn stalled_round(edit source: SteadySource, stall: Duration) -> Text {
 test "an idle machine that stalls in its first round is measured again, and taken over" {
   sim.set_max_delay(0s)
   with_server(() => {
-    var source = SteadySource("web", 4_096, 50ms)
+    var source = SteadySource(FakeSource("web", 4_096), 50ms)
     request = stalled_round(edit source, 5s)
     expect request.starts_with("SEND 2 0 ") and requested_pages(request).size >= 40
     expect predicted_pause(source.run_round([])) is some(predicted) and predicted <= 50ms
@@ -200,7 +200,7 @@ test "an idle machine that stalls in its first round is measured again, and take
 test "a machine that stalls in a later round is measured again, and taken over" {
   sim.set_max_delay(0s)
   with_server(() => {
-    var source = SteadySource("web", 1_024, 100ms, page_time: 1ms)
+    var source = SteadySource(FakeSource("web", 1_024), 100ms, page_time: 1ms)
     expect source.run_round(first_pages(200)) == "SEND 2 0 1\n0 200\n"
     request = stalled_round(edit source, 3s)
     expect request.starts_with("SEND 3 0 ") and requested_pages(request).size >= 10
@@ -211,7 +211,7 @@ test "a machine that stalls in a later round is measured again, and taken over" 
 test "a distant machine that stalls isn't judged only by rounds that are mostly delay" {
   sim.set_max_delay(0s)
   with_server(() => {
-    var source = SteadySource("web", 2_048, 310ms, page_time: 1ms)
+    var source = SteadySource(FakeSource("web", 2_048), 310ms, page_time: 1ms)
     source.delay = 100ms
     _ = stalled_round(edit source, each(0s, 5s))
     expect source.run_to_end() == "TAKEN_OVER 1\n"
@@ -221,7 +221,7 @@ test "a distant machine that stalls isn't judged only by rounds that are mostly 
 test "a stall in a machine's fiftieth round isn't blamed on its downtime" {
   sim.set_max_delay(0s)
   with_server(() => {
-    var source = SteadySource("web", 24, 100ms, page_time: 10ms)
+    var source = SteadySource(FakeSource("web", 24), 100ms, page_time: 10ms)
     for round in 1..50 {
       _ = source.run_round(first_pages(if round % 2 == 1 { 12 } else { 24 }))
     }
@@ -234,7 +234,7 @@ test "a stall in a machine's fiftieth round isn't blamed on its downtime" {
 test "a source that's always too slow is measured ten more times, and is never slowed" {
   sim.set_max_delay(0s)
   with_server(() => {
-    var source = SteadySource("web", 1_024, 10ms, page_time: 2ms)
+    var source = SteadySource(FakeSource("web", 1_024), 10ms, page_time: 2ms)
     for round in 2..=11 {
       request = source.run_round([])
       expect request.starts_with("SEND {round} 0 ") and requested_pages(request).size >= 10
@@ -639,7 +639,7 @@ test "another machine's round gives way to a pause, but only for its predicted l
 // ## Waiting for other machines' pauses
 
 // Its 24 pages take 960 ms to send, and it allows 300 ms.
-fn slow_source() -> SteadySource { SteadySource("slow", 24, 300ms, page_time: 40ms) }
+fn slow_source() -> SteadySource { SteadySource(FakeSource("slow", 24), 300ms, page_time: 40ms) }
 
 test "a slow machine that moves alone gets another round, and then a pause" {
   with_server(() => {
@@ -674,7 +674,7 @@ test "a source that sends ahead while its round waits to begin doesn't seem fast
     is_first_round = each(true, false)
     var neighbors = Neighbors(800ms)
     if is_first_round { neighbors.pause_one() }
-    var source = SteadySource("slow", 24, 300ms, page_time: 40ms, sends_ahead: true)
+    var source = SteadySource(FakeSource("slow", 24), 300ms, page_time: 40ms, sends_ahead: true)
     if not is_first_round {
       source.machine.write(first_pages(24))
       neighbors.pause_one()
@@ -700,7 +700,7 @@ fn with_disk_stall(after: Duration, length: Duration, work: concurrent fn()) {
 
 test "a source that sends ahead while the disk holds up its move doesn't seem faster" {
   with_server(() => with_disk_stall(0s, 1s, () => {
-    var source = SteadySource("slow", 24, 300ms, page_time: 40ms, sends_ahead: true)
+    var source = SteadySource(FakeSource("slow", 24), 300ms, page_time: 40ms, sends_ahead: true)
     source.machine.write(first_pages(24))
     source.answer()
     expect source.heard == "SEND 2 20 1\n0 24\n"
@@ -722,7 +722,7 @@ test "a machine isn't paused on a report that went out of date while it waited" 
 
 test "a quick machine that waited in its first round is taken over" {
   with_server(() => {
-    var neighbors = Neighbors(800ms), source = SteadySource("quick", 1, 300ms)
+    var neighbors = Neighbors(800ms), source = SteadySource(FakeSource("quick", 1), 300ms)
     neighbors.pause_one()
     expect source.run_round([]) == "SEND 2 0 1\n0 1\n"
     expect source.run_round([]).starts_with("PAUSE ")
@@ -736,7 +736,7 @@ test "a distant machine that waited copies as much as it takes to show that its 
     // A small round is mostly delay, so it takes a larger one, or even a whole copy.
     (page_count, downtime, last_round, copied) =
       each((1, 850ms, 3, 1), (24, 650ms, 4, 4), (24, 530ms, 3, 24))
-    var neighbors = Neighbors(800ms), source = SteadySource("far", page_count, downtime)
+    var neighbors = Neighbors(800ms), source = SteadySource(FakeSource("far", page_count), downtime)
     source.delay = 200ms
     source.answer()
     neighbors.pause_one()
@@ -754,11 +754,11 @@ test "a distant machine that waited copies as much as it takes to show that its 
 
 test "a pause holds up another move for only 10 s, however long it's predicted to take" {
   with_server(() => {
-    var a = SteadySource("a", 8, 10m, page_time: 3750ms)
+    var a = SteadySource(FakeSource("a", 8), 10m, page_time: 3750ms)
     expect predicted_pause(a.run_round(first_pages(8))) is some(predicted) and predicted > 1m
 
     began = Clock.monotonic()
-    var b = SteadySource("b", 8, 5s)
+    var b = SteadySource(FakeSource("b", 8), 5s)
     expect b.heard == "SEND 1 0 1\n0 8\n" and 9900ms <= Clock.monotonic() - began <= 10100ms
     expect b.run_to_end() == "TAKEN_OVER 1\n" and image_of("b") == b.machine.memory()
     a.page_time = 0s
@@ -768,9 +768,12 @@ test "a pause holds up another move for only 10 s, however long it's predicted t
 
 test "two machines that waited for the same pause are both paused once it's due to end" {
   with_server(() => {
-    var a = SteadySource("a", 8, 1m, page_time: 125ms)
+    var a = SteadySource(FakeSource("a", 8), 1m, page_time: 125ms)
     a.answer()
-    var others: List<SteadySource> = [SteadySource("b", 8, 1m), SteadySource("c", 8, 1m)]
+    var others: List<SteadySource> = [
+      SteadySource(FakeSource("b", 8), 1m),
+      SteadySource(FakeSource("c", 8), 1m),
+    ]
     for edit source in others { source.answer() }
     expect a.heard == "REPORT\n" and others.all(source => source.heard == "REPORT\n")
 
@@ -838,7 +841,7 @@ test "among endless pauses, a move still ends as it would alone" {
   with_server(() => {
     (page_time, ending) =
       each((0s, "TAKEN_OVER 1\n"), (40ms, "ABANDONED 1 too_busy After 30 rounds"))
-    var neighbors = Neighbors(800ms), source = SteadySource("web", 24, 300ms, page_time)
+    var neighbors = Neighbors(800ms), source = SteadySource(FakeSource("web", 24), 300ms, page_time)
     while source.heard.starts_with("SEND ") {
       neighbors.pause_one()
       _ = source.run_round(first_pages(24))
@@ -904,13 +907,14 @@ fn run_workload(edit source: SteadySource, load: Workload, before_answer: fn(Int
 
 // Begins the move of a machine whose last pages, this many quarters of it, are zeros.
 fn source_for(name: Str, load: Workload, downtime: Duration, zeros: Quarters) -> SteadySource {
-  var source = SteadySource(name, load.page_count, downtime, load.page_ms * 1ms)
-  if zeros > 0 {
-    numbers = first_pages(load.page_count).last_items(load.page_count * zeros / 4)
-    source.machine = with_zeros(name, load.page_count, numbers)
+  numbers = first_pages(load.page_count).last_items(load.page_count * zeros / 4)
+  machine = if zeros > 0 {
+    with_zeros(name, load.page_count, numbers)
+  } else {
+    FakeSource(name, load.page_count)
   }
 
-  source
+  SteadySource(machine, downtime, load.page_ms * 1ms)
 }
 
 // Moves a machine alone, and again with another's pause before each answer that `pauses` marks.
@@ -1010,7 +1014,8 @@ test "whenever the disk stalls, a pause allows for the source's speed" (
   after = each(0, after_ms) * 1ms
   with_server(() => with_disk_stall(after, length_ms * 1ms, () => {
     downtime = load.delay_ms * 2500us + load.spare_ms * 1ms
-    var source = SteadySource("web", load.page_count, downtime, load.page_ms * 1ms, sends_ahead)
+    var source =
+      SteadySource(FakeSource("web", load.page_count), downtime, load.page_ms * 1ms, sends_ahead)
     if sends_ahead {
       source.machine.write(first_pages(load.page_count))
       source.answer()
@@ -1042,7 +1047,7 @@ test "a move isn't lost for what it changed while it waited to begin" {
   with_server(() => {
     var neighbors = Neighbors(800ms)
     neighbors.pause_one()
-    var source = SteadySource("web", 2, 277ms)
+    var source = SteadySource(FakeSource("web", 2), 277ms)
     source.machine.write([0, 1])
     expect run_workload(edit source, barely_movable, _ => {}) == "TAKEN_OVER 1\n"
   })
@@ -1515,10 +1520,10 @@ test "the pages that a move has written aren't counted twice" {
   set_time_limit(120s)
   with_server(() => {
     leave_room_for(100_000)
-    var a = SteadySource("a", 60_000, 1m)
+    var a = SteadySource(FakeSource("a", 60_000), 1m)
     a.answer()
     expect a.heard == "REPORT\n"
-    var b = SteadySource("b", 30_000, 1m)
+    var b = SteadySource(FakeSource("b", 30_000), 1m)
     expect b.heard == "SEND 1 0 1\n0 30000\n"
     expect b.run_to_end() == "TAKEN_OVER 1\n" and a.run_to_end() == "TAKEN_OVER 1\n"
   })
@@ -1611,7 +1616,7 @@ test "a settled move whose source isn't reading has freed its disk before the ne
   set_time_limit(120s)
   with_server(() => {
     leave_room_for(50_000)
-    _stuck = stuck_source(SteadySource("web", 40_000, 10ms))
+    _stuck = stuck_source(SteadySource(FakeSource("web", 40_000), 10ms))
     began = Clock.monotonic()
     expect ask("SETTLE web 1").starts_with("ABANDONED 1 canceled ")
     expect first_lines("again", "MOVE web 40000 1000") == "ACCEPTED 2\nSEND 1 0 1"
@@ -2490,7 +2495,7 @@ test "ZEROs don't make a source seem faster" {
   sim.set_max_delay(0s)
   with_server(() => {
     // Its 124 other pages take 5 s, so the 100 that change would take 4 s.
-    var source = resume(with_zeros("web", 1_024, first_pages(900)), 1, 2s)
+    var source = SteadySource(with_zeros("web", 1_024, first_pages(900)), 2s)
     source.page_time = 40ms
     expect source.run_round(first_pages(100)).starts_with("SEND 2 0 ")
     expect source.run_to_end() == "TAKEN_OVER 1\n"
@@ -2544,7 +2549,7 @@ test "a machine of zeros isn't paused if its link is too slow for its final list
   sim.set_max_delay(0s)
   with_server(() => {
     // Its ZEROs take 120 ms, and its final list would take 400.
-    var source = resume(with_zeros("web", 1_024, first_pages(1_024)), 1, 350ms)
+    var source = SteadySource(with_zeros("web", 1_024, first_pages(1_024)), 350ms)
     source.page_time = 40ms
     while source.heard.starts_with("SEND ") { _ = source.run_round([]) }
     expect source.heard.starts_with("ABANDONED 1 downtime_too_short ")
@@ -2556,7 +2561,7 @@ test "a machine that's mostly zeros, and stalls, is measured again by its other 
   with_server(() => {
     // Its final list is as large as 40 pages.
     (data_pages, measured) = each((1_000, 40), (40, 40), (4, 4), (3, 4_096), (0, 4_096))
-    var source = resume(with_zeros("web", 4_096, first_pages(4_096)[data_pages..]), 1, 150ms)
+    var source = SteadySource(with_zeros("web", 4_096, first_pages(4_096)[data_pages..]), 150ms)
     source.page_time = 1ms
     request = stalled_round(edit source, 30s)
     expect request.starts_with("SEND 2 0 ") and requested_pages(request).size == measured
@@ -2569,7 +2574,7 @@ test "a machine that's mostly zeros, and stalls, is measured again by its other 
 test "a source that sends its zeros as PAGEs is measured on pages from all over its machine" {
   sim.set_max_delay(0s)
   with_server(() => {
-    var source = resume(with_zeros("web", 1_024, first_pages(1_000)), 1, 100ms)
+    var source = SteadySource(with_zeros("web", 1_024, first_pages(1_000)), 100ms)
     source.machine.sends_zero = false
     source.page_time = 1ms
     expect requested_pages(stalled_round(edit source, 30s))
@@ -2582,7 +2587,7 @@ test "a source that sends its zeros as PAGEs is measured on pages from all over 
 test "pages aren't left for the pause on the word of a burst of ZEROs" {
   sim.set_max_delay(0s)
   with_server(() => {
-    var source = resume(with_zeros("web", 1_024, first_pages(1_024)), 1, 1s)
+    var source = SteadySource(with_zeros("web", 1_024, first_pages(1_024)), 1s)
     source.answer()
     source.page_time = 40ms  // These pages would take 2 s.
     source.machine.write(first_pages(50))
@@ -2634,7 +2639,7 @@ test "whatever is cleared or filled, a pause allows for the link, and the machin
     // A small round of ZEROs is mostly delay, so that counts several times.
     downtime = (10 * delay_ms + 6 * page_ms + spare_ms) * 1ms
     zeros = first_pages(256)[each(0, 1, Int(data_pages))..]
-    var source = resume(with_zeros("web", 256, zeros), 1, downtime)
+    var source = SteadySource(with_zeros("web", 256, zeros), downtime)
     source.page_time = page_ms * 1ms
     source.delay = delay_ms * 1ms
     for activity in rounds {
@@ -2684,7 +2689,7 @@ test "a small machine isn't lost for having filled its zeros while it waited" {
 test "a machine of zeros can show its link's speed by sending them as PAGEs after all" {
   sim.set_max_delay(0s)
   with_server(() => {
-    var source = resume(with_zeros("web", 1_024, first_pages(1_024)), 1, 100ms)
+    var source = SteadySource(with_zeros("web", 1_024, first_pages(1_024)), 100ms)
     expect stalled_round(edit source, 50ms).starts_with("SEND 2 0 ")
     source.machine.sends_zero = false
     expect stalled_round(edit source, 50ms).starts_with("PAUSE ")
@@ -2710,7 +2715,7 @@ fn replace_file(name: Str, contents: [u8]) {
 test "an image that's cut short isn't taken over, even if a page brings it back to its size" {
   with_server(() => {
     (moment, writes) = each(("REPORT", List<Int>()), ("PAUSE", []), ("FINISH", []), ("REPORT", [7]))
-    var source = SteadySource("web", 8, 5s)
+    var source = SteadySource(FakeSource("web", 8), 5s)
     while not source.heard.starts_with(moment) { source.answer() }
     resize_file("web.1.img", 4_096)
     source.machine.write(writes)
@@ -2847,7 +2852,7 @@ fn distant_source(downtime: Duration, is_resumed: Bool = false) -> SteadySource 
   var source = if is_resumed {
     source_asked_for_list(16_384, downtime)
   } else {
-    SteadySource("web", 16_384, downtime)
+    SteadySource(FakeSource("web", 16_384), downtime)
   }
 
   source.delay = 100ms
@@ -2973,8 +2978,7 @@ fn run_restless(edit source: SteadySource, load: Restless, stalled: Int, stall: 
 
 // Moves a machine undisturbed, and returns a little more than the pause that it was predicted.
 fn downtime_with_room(load: Restless, spare: SparePercent, data_pages: Int? = none) -> Duration {
-  var steady = SteadySource("steady", load.page_count, 10m)
-  steady.machine = machine_for("steady", load, data_pages)
+  var steady = SteadySource(machine_for("steady", load, data_pages), 10m)
   predicted = predicted_pause(run_restless(edit steady, load, 0, 0s)) else panic("no pause")
   expect steady.run_to_end() == "TAKEN_OVER 1\n"
   wait(predicted)
@@ -2997,10 +3001,9 @@ fn expect_moved_with_room(
       send_and_hang_up(machine, machine.begin(1s, "RESUME"))
       resume(machine, 2, downtime)
     } else {
-      SteadySource("web", load.page_count, downtime)
+      SteadySource(machine, downtime)
     }
 
-    source.machine = machine
     expect run_restless(edit source, load, stalled, stall).starts_with("PAUSE ")
     expect source.run_to_end().starts_with("TAKEN_OVER ")
     expect_only_image(source.machine, if is_resumed { 2 } else { 1 })
@@ -3024,9 +3027,8 @@ test "neither a stall nor resuming costs a move that's made undisturbed with roo
 
 // Begins a move from 100 ms away. One page in `gap` has data, or none does.
 fn nearly_empty_source(page_count: Size, gap: Int?) -> SteadySource {
-  var source = SteadySource("web", page_count, 500ms)
   zeros = first_pages(page_count).filter(number => gap.map(it => number % it) != 0)
-  source.machine = with_zeros("web", page_count, zeros)
+  var source = SteadySource(with_zeros("web", page_count, zeros), 500ms)
   source.delay = 100ms
   source
 }
@@ -3079,8 +3081,7 @@ test "a machine that's moved as PAGEs is moved with ZEROs too, or is told to sen
   with_server(() => {
     load = Restless { page_count: 512, page_micros, delay_ms, busy_pages: 0, is_uneven: false }
     downtime = downtime_with_room(load, spare)
-    var source = SteadySource("web", 512, downtime)
-    source.machine = machine_for("web", load, data_pages)
+    var source = SteadySource(machine_for("web", load, data_pages), downtime)
     reply = run_restless(edit source, load, 0, 0s)
     if reply.starts_with("PAUSE ") {
       expect source.run_to_end() == "TAKEN_OVER 1\n"
@@ -3095,7 +3096,7 @@ test "a machine that sends ZERO gets no advice that couldn't help it" {
   with_server(() => {
     // One's round trips don't fit. The other has the data to show that its link is too slow.
     (data_pages, delay, page_time) = each((0, 100ms, 0s), (100, 0s, 40ms))
-    var source = resume(with_zeros("web", 1_024, first_pages(1_024)[data_pages..]), 1, 150ms)
+    var source = SteadySource(with_zeros("web", 1_024, first_pages(1_024)[data_pages..]), 150ms)
     source.delay = delay
     source.page_time = page_time
     ending = source.run_to_end()

@@ -14,36 +14,30 @@ pub type SteadySource {
   server: Connection,
 }
 
-// Begins a move, and waits for its first SEND, or with `sends_ahead` for its first REPORT.
+// Begins an attempt, and waits for what follows its ACCEPTED, or with `sends_ahead` for its first
+// REPORT.
 pub fn SteadySource.new(
-  name: Str,
-  page_count: Size,
+  take machine: FakeSource,
   downtime: Duration,
   page_time: Duration = 0s,
   sends_ahead: Bool = false,
+  verb: Str = "MOVE",
+  attempt: Int = 1,
 ) -> SteadySource {
   socket = net.connect("127.0.0.1", 8090)
   server = listener.wrap_outgoing(socket.id(), 2m)
-  var source = SteadySource { machine: FakeSource(name, page_count), socket, server, page_time }
-  source.send("AUTH {token}\nMOVE {name} {page_count} {downtime.ms()}\n")
+  request = machine.request(downtime, verb)
+  var source = SteadySource { machine, socket, server, page_time }
+  source.send("AUTH {token}\n{request}\n")
   if sends_ahead { source.send_every_page() }
   source.listen()
-  expect source.heard == "ACCEPTED 1\n"
+  expect source.heard == "ACCEPTED {attempt}\n"
   if sends_ahead { source.skip_request() } else { source.listen() }
   source
 }
 
-// Begins this attempt with RESUME, and waits for what follows its ACCEPTED.
 pub fn resume(take machine: FakeSource, attempt: Int, downtime: Duration) -> SteadySource {
-  socket = net.connect("127.0.0.1", 8090)
-  server = listener.wrap_outgoing(socket.id(), 2m)
-  request = "RESUME {machine.name} {machine.versions.size} {downtime.ms()}"
-  var source = SteadySource { machine, socket, server, page_time: 0s }
-  source.send("AUTH {token}\n{request}\n")
-  source.listen()
-  expect source.heard == "ACCEPTED {attempt}\n"
-  source.listen()
-  source
+  SteadySource(machine, downtime, verb: "RESUME", attempt: attempt)
 }
 
 pub fn SteadySource.send(edit self, bytes: [u8]) {
@@ -81,7 +75,7 @@ pub fn SteadySource.send_every_page(edit self) {
   @send_pages(List.filled_by(@machine.versions.size, number => number), "SENT\n")
 }
 
-// Reads past a SEND whose pages went before it came, as they do in README.md's example.
+// Reads past a SEND whose pages went before it came.
 pub fn SteadySource.skip_request(edit self) {
   @listen()
   expect @heard.starts_with("SEND ")
@@ -148,7 +142,7 @@ pub type Neighbors {
 }
 
 pub fn Neighbors.new(head_start: Duration, answer_pauses: Bool = true) -> Neighbors {
-  next = SteadySource("other", 1, 10m)
+  next = SteadySource(FakeSource("other", 1), 10m)
   _ = tasks.sleep(head_start)
   Neighbors { next, answer_pauses }
 }
@@ -157,7 +151,7 @@ pub fn Neighbors.new(head_start: Duration, answer_pauses: Bool = true) -> Neighb
 pub fn Neighbors.pause_one(edit self) {
   if Clock.monotonic() < @paused_until { return }
   @count += 1
-  var source = replace(edit @next, SteadySource("other-{@count}", 1, 10m))
+  var source = replace(edit @next, SteadySource(FakeSource("other-{@count}", 1), 10m))
   predicted = predicted_pause(source.run_round([])) else panic("a neighbor wasn't paused")
   @paused_until = Clock.monotonic() + min(predicted, 10s)
   if @answer_pauses {
