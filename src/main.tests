@@ -29,6 +29,31 @@ fn image_of(name: Str) -> List<u8>? { read_file_bytes("data/images/{name}.1.img"
 
 fn first_pages(count: Size) -> List<Int> { List.filled_by(count, number => number) }
 
+// The ways in which a test stops a move.
+type Stop =
+  | settle
+  | hang_up
+  | bad_line
+  | silence(Duration)
+  | full_disk
+  | shutdown
+  | crash
+  | power_loss
+
+// The move's connection has to have its machine's name. A server that this stops stays stopped.
+fn Stop.apply(self, name: Str = "web", attempt: Int = 1) {
+  match self {
+    :settle => _ = ask("SETTLE {name} {attempt}")
+    :hang_up => close(name)
+    :bad_line => _ = send(name, "HELLO\n")
+    :silence(time) => wait(time, jumps: 20)
+    :full_disk => set_disk_fault(:full)
+    :shutdown => send_sigterm()
+    :crash => kill()
+    :power_loss => power_loss()
+  }
+}
+
 // ## Requests
 
 test "of several sources that move the same machine at once, only one is accepted" {
@@ -308,28 +333,21 @@ test "a move that's cut off is abandoned, and leaves no image" {
   with_server(() => {
     var source = FakeSource("web", 2)
     request = source.begin(1s)
-    reason = each("interrupted", "silent", "canceled", "disk", "shutdown")
+    (stop, reason) = each(
+      (Stop.hang_up, "interrupted"),
+      (Stop.silence(61s), "silent"),
+      (Stop.settle, "canceled"),
+      (Stop.full_disk, "disk"),
+      (Stop.shutdown, "shutdown"),
+    )
     expected = "ABANDONED 1 {reason} "
-    match reason {
-      "interrupted" => close("web")
-      "silent" => {
-        wait(61s)
-        expect source.send("").starts_with(expected)
-      }
-      "canceled" => {
-        _ = ask("SETTLE web 1")
-        expect source.run_round(request, []).starts_with(expected)
-      }
-      "disk" => {
-        set_disk_fault(:full)
-        expect source.run_round(request, []).starts_with(expected)
-      }
-      else => {
-        since = checkpoint()
-        send_sigterm()
-        expect since.exit_codes() == [0] and source.send("").starts_with(expected)
-        start([])
-      }
+    since = checkpoint()
+    stop.apply()
+    if stop is :settle | :full_disk { expect source.run_round(request, []).starts_with(expected) }
+    if stop is :silence(_) | :shutdown { expect source.send("").starts_with(expected) }
+    if stop is :shutdown {
+      expect since.exit_codes() == [0]
+      start([])
     }
 
     set_disk_fault(:ok)
@@ -378,11 +396,12 @@ test "a round may have as many extra pages as the machine has pages, and 100 mor
   })
 }
 
-type Write = Int where 0 <= it < 8
+// One of the pages of a machine that has eight.
+type PageNumber = Int where 0 <= it < 8
 
 test "a round ends in a report exactly when every page that it asked for has come" (
-  stale: List<Write>,
-  sent: List<Write>,
+  stale: List<PageNumber>,
+  sent: List<PageNumber>,
 ) {
   with_server(() => {
     var source = FakeSource("web", 8)
@@ -536,19 +555,21 @@ test "a source that hangs up before its COMMIT is whole may run its machine" {
   })
 }
 
+type PauseStall = no_list | half_a_list | half_a_page | no_commit | slow_disk
+
 test "wherever a pause stalls, it's abandoned when the downtime is up" {
   with_server(() => {
     source = paused_source("web")
     began = Clock.monotonic()
-    stall = each("no list", "half a list", "half a page", "no commit", "slow disk")
-    if not stall.ends_with("list") { _ = source.send(source.final_list()) }
-    if stall == "slow disk" { set_disk_fault(:slow(6s)) }
+    stall = each(PauseStall.all)
+    if stall is not :no_list | :half_a_list { _ = source.send(source.final_list()) }
+    if stall is :slow_disk { set_disk_fault(:slow(6s)) }
     reply = source.send(match stall {
-      "no list" => []
-      "half a list" => copy source.final_list()[..70]
-      "half a page" => copy page_message(1, 1)[..2_000]
-      "no commit" => page_message(1, 1)
-      else => concat([page_message(1, 1), "COMMIT\n"])
+      :no_list => []
+      :half_a_list => copy source.final_list()[..70]
+      :half_a_page => copy page_message(1, 1)[..2_000]
+      :no_commit => page_message(1, 1)
+      :slow_disk => concat([page_message(1, 1), "COMMIT\n"])
     })
 
     expect reply
@@ -1268,11 +1289,11 @@ fn source_at(name: Str, progress: Progress) -> FakeSource {
   source
 }
 
-type Stop = kill | power_loss | sigterm
+type ServerStop = Stop where it is :shutdown | :crash | :power_loss
 
 test "however the server stops, and even on a full disk, it keeps just the machines it took over" (
   progress: [Progress; 3],
-  stop: Stop,
+  stop: ServerStop,
   is_disk_full: Bool,
 ) {
   with_server(() => {
@@ -1282,12 +1303,7 @@ test "however the server stops, and even on a full disk, it keeps just the machi
       if progress[i] is :committing { _ = write_bytes("web-{i}", "COMMIT\n", 100ms) }
     }
 
-    match stop {
-      :kill => kill()
-      :power_loss => power_loss()
-      :sigterm => send_sigterm()
-    }
-
+    stop.apply()
     start([])
     was_taken = progress.map(it => it is :taken_over or (it is :committing and not is_disk_full))
     for i, source in sources {
@@ -1306,8 +1322,8 @@ test "however the server stops, and even on a full disk, it keeps just the machi
 }
 
 test "whatever a machine writes, it's taken over whole once it calms down" (
-  rounds: [List<Write>; 5],
-  last: List<Write>,
+  rounds: [List<PageNumber>; 5],
+  last: List<PageNumber>,
 ) {
   with_server(() => {
     var source = FakeSource("web", 8), reply = source.begin(4s)
@@ -1550,8 +1566,10 @@ test "a move that doesn't fit isn't kept waiting for another's pause" {
 
 type Slot = Int where 0 <= it <= 2
 type ImagePages = Int where 1 <= it <= 8
-type Exit = settled | hung_up | bad_line | taken_over
-type DiskStep = begin(ImagePages) | send(Slot, Write) | end(Slot, Exit)
+type ClientStop = Stop where it is :settle | :hang_up | :bad_line
+
+// A move that ends with no stop is taken over.
+type DiskStep = begin(ImagePages) | send(Slot, PageNumber) | end(Slot, ClientStop?)
 
 fn send_every_page(source: FakeSource) {
   pages = source.pages(first_pages(source.versions.size))
@@ -1577,20 +1595,17 @@ test "a move is let in exactly when its whole image fits beside the others', and
           source = moving.get(slot) else continue
           _ = write_bytes(source.name, source.pages([number % source.versions.size]), 100ms)
         }
-        :end(slot, exit) => {
+        :end(slot, ending) => {
           if slot >= moving.size { continue }
           var source = moving.remove(slot)
-          match exit {
-            :settled => _ = ask("SETTLE {source.name} 1")
-            :hung_up => close(source.name)
-            :bad_line => _ = source.send("HELLO\n")
-            :taken_over => {
-              send_every_page(source)
-              expect source.report().starts_with("PAUSE ") and source.finish() == "TAKEN_OVER 1\n"
-            }
+          if ending is some(stop) {
+            stop.apply(source.name)
+            room += source.versions.size
+          } else {
+            send_every_page(source)
+            expect source.report().starts_with("PAUSE ") and source.finish() == "TAKEN_OVER 1\n"
           }
 
-          if exit is not :taken_over { room += source.versions.size }
           wait(11s)  // A pause holds up the others for at most 10 s.
         }
       }
@@ -1665,17 +1680,10 @@ test "with nothing kept, a RESUME goes as a MOVE does" {
 test "wherever and however a RESUME is abandoned, the page that it got is kept" {
   with_server(() => {
     stage = each(Stage.all[2..])
-    ending = each("settle", "hang up", "silence", "shutdown", "crash")
-    if stage is :sealing and ending is "hang up" | "silence" { return }  // It has sent its COMMIT.
+    stop = each(Stop.settle, :hang_up, :silence(11m), :shutdown, :crash)
+    if stage is :sealing and stop is :hang_up | :silence(_) { return }  // It has sent its COMMIT.
     bring_to(stage, "RESUME")
-    match ending {
-      "settle" => _ = ask("SETTLE web 1")
-      "hang up" => close("web")
-      "silence" => wait(11m, jumps: 20)
-      "shutdown" => send_sigterm()
-      else => kill()
-    }
-
+    stop.apply()
     wait(15s)
     if not scenarios.program_is_running() { start([]) }
     expect ask("STATUS web").starts_with("ABANDONED 1 ") and image_files() == ["web.1.kept"]
@@ -1986,9 +1994,9 @@ test "the check gives way to a pause, and what changes meanwhile doesn't slow th
 test "a SETTLE or a shutdown ends a check at once, and loses no page" {
   with_server(() => {
     var source = source_in_check()
-    reason = each("canceled", "shutdown")
+    (stop, reason) = each((Stop.settle, "canceled"), (Stop.shutdown, "shutdown"))
     began = Clock.monotonic()
-    if reason == "canceled" { _ = ask("SETTLE web 2") } else { send_sigterm() }
+    stop.apply(attempt: 2)
     source.listen()
     expect source.heard.starts_with("ABANDONED 2 {reason} ") and Clock.monotonic() - began < 5s
     expect read_file_bytes("data/images/web.1.kept") == source.machine.memory()
@@ -2022,17 +2030,18 @@ test "a resumed source that sends ahead while its check waits doesn't seem faste
   })
 }
 
-type Cut = hang_up | settle | bad_line | shutdown | crash
+// These come at once, and lose nothing that the server has written.
+type HarmlessStop = Stop where it is :hang_up | :settle | :bad_line | :shutdown | :crash
 
 // One attempt, and what happens before it.
 data Try {
-  changed: List<Write>,
-  damaged: Write?,
+  changed: List<PageNumber>,
+  damaged: PageNumber?,
   is_source_restarted: Bool,
   is_discarded: Bool,
   is_move: Bool,
-  sent: List<Write>,
-  cut: Cut,
+  sent: List<PageNumber>,
+  stop: HarmlessStop,
 }
 
 test "whatever came before, a RESUME asks for exactly the pages that aren't on disk as they are" (
@@ -2065,22 +2074,16 @@ test "whatever came before, a RESUME asks for exactly the pages that aren't on d
 
       sent = Set.of(step.sent.map(it => Int(it))).keys()
       send_unanswered(source.pages(sent))
-      if not step.is_move and (not sent.is_empty() or step.cut is :crash) {
+      if not step.is_move and (not sent.is_empty() or step.stop is :crash) {
         var pages = take kept else Map()
         for number in sent { pages[number] = source.versions[number] }
         kept = pages
       }
 
-      match step.cut {
-        :hang_up => {}
-        :settle => _ = ask("SETTLE web {i + 1}")
-        :bad_line => _ = source.send("HELLO\n")
-        :shutdown => send_sigterm()
-        :crash => kill()
-      }
-
-      hang_up("web")
-      if step.cut is :shutdown | :crash { start([]) }
+      step.stop.apply(attempt: i + 1)
+      if step.stop is not :hang_up { close("web") }
+      wait(1s)
+      if step.stop is :shutdown | :crash { start([]) }
       expect image_files().map(it => it.ends_with(".kept"))
         == if kept is none { [] } else { [true] }
     }
@@ -2804,10 +2807,10 @@ type MessageCount = Int where 0 <= it <= 13
 test "whenever and however its file is cut short or replaced, a move ends with disk" (
   size: ShortSize,
   after_messages: MessageCount,
-  first_page: Write,
-  changed: Write,
+  first_page: PageNumber,
+  changed: PageNumber,
   is_resumed: Bool,
-  zeros: [Write; 2],
+  zeros: [PageNumber; 2],
 ) {
   with_server(() => {
     var source = with_zeros("web", 8, zeros[..].map(it => it))
