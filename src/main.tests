@@ -881,77 +881,147 @@ test "a machine that's too busy is abandoned after one pass that didn't wait" {
   })
 }
 
-type FewPages = Int where 1 <= it <= 24
-type PageMs = Int where 0 <= it <= 50
-type DelayMs = Int where 0 <= it <= 200
-type SpareMs = Int where 100 <= it <= 600
-type Quarters = Int where 0 <= it <= 4
-
+// A machine and its link, which a test can move more than once and disturb as it likes.
 data Workload {
-  page_count: FewPages,
-  page_ms: PageMs,
-  delay_ms: DelayMs,
-  spare_ms: SpareMs,       // the downtime that's left after a pause's round trips
-  changes: [Quarters; 4],  // how much of the machine changes in each of the first rounds
-  is_restless: Bool,       // whether all of it changes whenever a report is kept waiting
+  page_count: Size,
+  data_pages: Size? = none,  // if only its first pages have data
+  page_time: Duration = 0s,  // These two are a SteadySource's.
+  delay: Duration = 0s,
+  writes: Writes = :idle,
 }
 
-// Moves a machine, and returns how that ended. `before_answer` is told how many answers it has
-// given.
-fn run_workload(edit source: SteadySource, load: Workload, before_answer: fn(Int)) -> Text {
-  source.delay = load.delay_ms * 1ms
-  var round = 0
-  while source.heard.starts_with("SEND ") {
-    before_answer(2 * round)
-    source.answer()
-    if load.changes.get(round) is some(quarters) {
-      source.machine.write(first_pages(load.page_count * quarters / 4))
-    }
+// What a machine writes in each round, however far it's slowed.
+type Writes =
+  | idle
+  // This much of it changes in each of the first rounds. If it's restless, all of it changes
+  // whenever a report is kept waiting.
+  | fading(quarters: [Quarters; 4], is_restless: Bool)
+  // The same pages change in every round, and if it's uneven, one more does in odd rounds.
+  | endless(pages: Size, is_uneven: Bool)
+  | two_then_one
+  | twenty_a_second
 
-    before_answer(2 * round + 1)
-    reported = Clock.monotonic() + source.delay
+type Quarters = Int where 0 <= it <= 4
+
+// Tests draw a workload's parts from these. The first three are for a small machine that calms
+// down.
+type FewPages = Int where 1 <= it <= 24
+type PageMs = Int where 0 <= it <= 50
+type Fading = Writes where it is :fading(_, _)
+type PageMicros = Int where 0 <= it <= 2_000
+type DataPages = Int where 0 <= it <= 40
+type DelayMs = Int where 0 <= it <= 200
+type SpareMs = Int where 100 <= it <= 600
+type SparePercent = Int where 15 <= it <= 60
+
+// Its pause fits only just after a whole copy whose report is empty, if it has 100 ms to spare.
+const barely_movable = Workload { page_count: 2, delay: 71ms, writes: :fading([0, 0, 0, 0], true) }
+
+// The same, but its last pages, this many quarters of it, are zeros.
+fn Workload.with_zeros(self, quarters: Quarters) -> Workload {
+  Workload { ..self, data_pages: @page_count - @page_count * quarters / 4 }
+}
+
+fn Workload.machine(self, name: Str) -> FakeSource {
+  data_pages = @data_pages else return FakeSource(name, @page_count)
+  with_zeros(name, @page_count, first_pages(@page_count)[data_pages..])
+}
+
+fn Workload.begin(self, name: Str, downtime: Duration, sends_ahead: Bool = false) -> SteadySource {
+  SteadySource(@machine(name), downtime, @page_time, sends_ahead)
+}
+
+// Begins a second attempt to move "web", after a first that sent every page.
+fn Workload.begin_resumed(self, downtime: Duration) -> SteadySource {
+  machine = @machine("web")
+  send_and_hang_up(machine, machine.begin(1s, "RESUME"))
+  resume(machine, 2, downtime)
+}
+
+fn Workload.pages_written(self, round: Int, round_time: Duration) -> List<Int> {
+  match @writes {
+    :idle => []
+    :fading(quarters, _) => first_pages(@page_count * (quarters.get(round - 1) else 0) / 4)
+    :endless(pages, is_uneven) => first_pages(pages + if is_uneven { round % 2 } else { 0 })
+    :two_then_one => first_pages(1 + round % 2).map(i => 2 * round + i)
+    :twenty_a_second => {
+      var rng = random.new(u64(round))
+      List.filled_by(20 * round_time.ms() / 1_000 + rng.below(3) - 1, _ => rng.below(@page_count))
+    }
+  }
+}
+
+fn undisturbed(_answers: Int) {}
+
+// Carries a move on to its end, and returns how it ended. A pause has to allow for its pages.
+// `before_answer` is told how many SENDs and REPORTs have been answered.
+fn Workload.run(self, edit source: SteadySource, before_answer: fn(Int) = undisturbed) -> Text {
+  source.delay = @delay
+  source.page_time = @page_time
+  if source.heard == "LIST\n" { source.answer() }
+  var round = 1
+  while source.heard.starts_with("SEND ") {
+    before_answer(2 * round - 2)
+    began = Clock.monotonic()
     source.answer()
-    if load.is_restless and Clock.monotonic() - reported > 100ms {
-      source.machine.write(first_pages(load.page_count))
+    source.machine.write(@pages_written(round, Clock.monotonic() - began + @delay))
+
+    before_answer(2 * round - 1)
+    reported = Clock.monotonic() + @delay
+    source.answer()
+    if @writes is :fading(_, true) and Clock.monotonic() - reported > 100ms {
+      source.machine.write(first_pages(@page_count))
     }
 
     round += 1
   }
 
-  if predicted_pause(source.heard) is some(predicted) {
+  if source.predicted is some(predicted) {
     source.answer()
-    expect requested_pages(source.heard).size * load.page_ms * 1ms <= predicted
+    expect @page_time * requested_pages(source.heard).size <= predicted
   }
 
   source.run_to_end()
 }
 
-// Begins the move of a machine whose last pages, this many quarters of it, are zeros.
-fn source_for(name: Str, load: Workload, downtime: Duration, zeros: Quarters) -> SteadySource {
-  numbers = first_pages(load.page_count).last_items(load.page_count * zeros / 4)
-  machine = if zeros > 0 {
-    with_zeros(name, load.page_count, numbers)
-  } else {
-    FakeSource(name, load.page_count)
-  }
+// The same, with one stall after this many answers.
+fn Workload.run_with_stall(
+  self,
+  edit source: SteadySource,
+  after_answers: Int,
+  stall: Duration,
+) -> Text {
+  @run(edit source, answers => {
+    if answers == after_answers { _ = tasks.sleep(stall) }
+  })
+}
 
-  SteadySource(machine, downtime, load.page_ms * 1ms)
+// A downtime that leaves this much after a pause's round trips.
+fn Workload.downtime_sparing(self, spare: Duration) -> Duration { @delay * 5 / 2 + spare }
+
+// Moves the machine undisturbed, and returns a little more than the pause that it was predicted.
+fn Workload.downtime_with_room(self, spare: SparePercent) -> Duration {
+  var steady = @begin("steady", 10m)
+  expect @run(edit steady) == "TAKEN_OVER 1\n"
+  predicted = steady.predicted else panic("it was taken over")
+  wait(predicted)
+  predicted * (100 + spare) / 100 + 10ms
 }
 
 // Moves a machine alone, and again with another's pause before each answer that `pauses` marks.
-fn expect_unharmed_by_pauses(load: Workload, pauses: [Bool; 8], zeros: Quarters = 0) {
+fn expect_unharmed_by_pauses(load: Workload, spare: Duration, pauses: [Bool; 8]) {
   sim.set_max_delay(0s)
   with_server(() => {
-    downtime = load.delay_ms * 2500us + load.spare_ms * 1ms
+    downtime = load.downtime_sparing(spare)
 
     // The network's jitter differs between the two moves, so this one has to fit with some room.
-    var alone = source_for("alone", load, downtime - 40ms, zeros)
-    ending_alone = run_workload(edit alone, load, _ => {})
+    var alone = load.begin("alone", downtime - 40ms)
+    ending_alone = load.run(edit alone)
     wait(downtime)
 
     var neighbors = Neighbors(800ms)
-    var source = source_for("web", load, downtime, zeros)
-    ending = run_workload(edit source, load, answers => {
+    var source = load.begin("web", downtime)
+    ending = load.run(edit source, answers => {
       if pauses[answers % pauses.size] { neighbors.pause_one() }
     })
 
@@ -963,32 +1033,29 @@ fn expect_unharmed_by_pauses(load: Workload, pauses: [Bool; 8], zeros: Quarters 
 }
 
 test "whenever others pause, a pause allows for the source's speed, and no move is lost" (
-  load: Workload,
+  page_count: FewPages,
+  page_ms: PageMs,
+  delay_ms: DelayMs,
+  writes: Fading,
+  spare_ms: SpareMs,
   pauses: [Bool; 8],
 ) {
-  expect_unharmed_by_pauses(load, pauses)
+  load = Workload { page_count, page_time: page_ms * 1ms, delay: delay_ms * 1ms, writes }
+  expect_unharmed_by_pauses(load, spare_ms * 1ms, pauses)
 }
 
 // Moves a machine, and again with one stall after this many answers.
-fn expect_unharmed_by_stall(
-  load: Workload,
-  after_answers: Int,
-  stall: Duration,
-  zeros: Quarters = 0,
-) {
+fn expect_unharmed_by_stall(load: Workload, spare: Duration, after_answers: Int, stall: Duration) {
   sim.set_max_delay(0s)
   with_server(() => {
-    downtime = load.delay_ms * 2500us + load.spare_ms * 1ms
-    var steady = source_for("steady", load, downtime - 40ms, zeros)
-    if run_workload(edit steady, load, _ => {}) != "TAKEN_OVER 1\n" { return }
+    downtime = load.downtime_sparing(spare)
+    var steady = load.begin("steady", downtime - 40ms)
+    if load.run(edit steady) != "TAKEN_OVER 1\n" { return }
     wait(downtime)
 
-    var source = source_for("web", load, downtime, zeros)
-    ending = run_workload(edit source, load, answers => {
-      if answers == after_answers { _ = tasks.sleep(stall) }
-    })
-
-    expect ending == "TAKEN_OVER 1\n" and image_of("web") == source.machine.memory()
+    var source = load.begin("web", downtime)
+    expect load.run_with_stall(edit source, after_answers, stall) == "TAKEN_OVER 1\n"
+    expect image_of("web") == source.machine.memory()
   })
 }
 
@@ -996,69 +1063,68 @@ type AnswerCount = Int where 0 <= it <= 9
 type StallSeconds = Int where 1 <= it <= 50
 
 test "wherever a source stalls once, a machine that could be moved still is" (
-  load: Workload,
+  page_count: FewPages,
+  page_ms: PageMs,
+  delay_ms: DelayMs,
+  writes: Fading,
+  spare_ms: SpareMs,
   after_answers: AnswerCount,
   stall: StallSeconds,
 ) {
+  load = Workload { page_count, page_time: page_ms * 1ms, delay: delay_ms * 1ms, writes }
+
   // The first round's two answers stall too, since most drawn moves have no others.
-  expect_unharmed_by_stall(load, each(after_answers % 2, after_answers), stall * 1s)
+  expect_unharmed_by_stall(load, spare_ms * 1ms, each(after_answers % 2, after_answers), stall * 1s)
 }
 
 test "a distant machine isn't lost for a stall, however small its later rounds are" {
   (load, after_answers) = each(
-    (Workload { ..barely_movable, page_count: 4, delay_ms: 75, changes: [0, 0, 2, 1] }, 0),
+    (Workload { page_count: 4, delay: 75ms, writes: :fading([0, 0, 2, 1], true) }, 0),
     (
       Workload {
-        ..barely_movable,
         page_count: 11,
-        page_ms: 30,
-        delay_ms: 91,
-        changes: [2, 1, 3, 1],
+        page_time: 30ms,
+        delay: 91ms,
+        writes: :fading([2, 1, 3, 1], true),
       },
       4,
     ),
   )
-  expect_unharmed_by_stall(load, after_answers, 1s)
+  expect_unharmed_by_stall(load, 100ms, after_answers, 1s)
 }
 
 type StallMs = Int where 0 <= it <= 1_500
 
 test "whenever the disk stalls, a pause allows for the source's speed" (
-  load: Workload,
+  page_count: FewPages,
+  page_ms: PageMs,
+  delay_ms: DelayMs,
+  writes: Fading,
+  spare_ms: SpareMs,
   sends_ahead: Bool,
   after_ms: StallMs,
   length_ms: StallMs,
 ) {
   sim.set_max_delay(0s)
+  load = Workload { page_count, page_time: page_ms * 1ms, delay: delay_ms * 1ms, writes }
 
   // The stall comes at the start too, since few drawn times would fall there.
   after = each(0, after_ms) * 1ms
   with_server(() => with_disk_stall(after, length_ms * 1ms, () => {
-    downtime = load.delay_ms * 2500us + load.spare_ms * 1ms
-    var source =
-      SteadySource(FakeSource("web", load.page_count), downtime, load.page_ms * 1ms, sends_ahead)
+    var source = load.begin("web", load.downtime_sparing(spare_ms * 1ms), sends_ahead)
     if sends_ahead {
       source.machine.write(first_pages(load.page_count))
       source.answer()
     }
 
-    _ = run_workload(edit source, load, _ => {})
+    _ = load.run(edit source)
   }))
-}
-
-// Its pause fits only just after a whole copy whose report is empty.
-const barely_movable = Workload {
-  page_count: 2,
-  page_ms: 0,
-  delay_ms: 71,
-  spare_ms: 100,
-  changes: [0, 0, 0, 0],
-  is_restless: true,
 }
 
 test "a move isn't lost for what it changed while it waited between passes" {
   expect_unharmed_by_pauses(
     barely_movable,
+    100ms,
     each([true, false, false, false, false, false, true, false], [true; 8]),
   )
 }
@@ -1068,9 +1134,9 @@ test "a move isn't lost for what it changed while it waited to begin" {
   with_server(() => {
     var neighbors = Neighbors(800ms)
     neighbors.pause_one()
-    var source = SteadySource(FakeSource("web", 2), 277ms)
+    var source = barely_movable.begin("web", 277ms)
     source.machine.write([0, 1])
-    expect run_workload(edit source, barely_movable, _ => {}) == "TAKEN_OVER 1\n"
+    expect barely_movable.run(edit source) == "TAKEN_OVER 1\n"
   })
 }
 
@@ -2665,28 +2731,35 @@ test "whatever is cleared or filled, a pause allows for the link, and the machin
 }
 
 test "whenever others pause, a machine that sends ZERO doesn't lose its move" (
-  load: Workload,
+  page_count: FewPages,
+  page_ms: PageMs,
+  delay_ms: DelayMs,
+  writes: Fading,
+  spare_ms: SpareMs,
   pauses: [Bool; 8],
 ) {
-  expect_unharmed_by_pauses(load, pauses, zeros: each(3, 4))
+  load = Workload { page_count, page_time: page_ms * 1ms, delay: delay_ms * 1ms, writes }
+  expect_unharmed_by_pauses(load.with_zeros(each(3, 4)), spare_ms * 1ms, pauses)
 }
 
 test "wherever a machine that sends ZERO stalls once, it doesn't lose its move" (
-  load: Workload,
+  page_count: FewPages,
+  page_ms: PageMs,
+  delay_ms: DelayMs,
+  writes: Fading,
+  spare_ms: SpareMs,
   after_answers: AnswerCount,
   stall: StallSeconds,
 ) {
-  expect_unharmed_by_stall(
-    load,
-    each(after_answers % 2, after_answers),
-    stall * 1s,
-    zeros: each(3, 4),
-  )
+  load = Workload { page_count, page_time: page_ms * 1ms, delay: delay_ms * 1ms, writes }
+  stalled = each(after_answers % 2, after_answers)
+  expect_unharmed_by_stall(load.with_zeros(each(3, 4)), spare_ms * 1ms, stalled, stall * 1s)
 }
 
 test "a small machine isn't lost for having filled its zeros while it waited" {
-  load = Workload { ..barely_movable, page_ms: 20, delay_ms: 109, changes: [0, 2, 0, 0] }
-  expect_unharmed_by_pauses(load, [false, false, false, false, true, true, false, false], zeros: 4)
+  writes = Writes.fading([0, 2, 0, 0], true)
+  load = Workload { page_count: 2, data_pages: 0, page_time: 20ms, delay: 109ms, writes }
+  expect_unharmed_by_pauses(load, 100ms, [false, false, false, false, true, true, false, false])
 }
 
 test "a machine of zeros can show its link's speed by sending them as PAGEs after all" {
@@ -2849,64 +2922,23 @@ test "however a kept file is cut short or replaced during its check, the move en
 
 // ## Distant machines
 
-// Begins a move of 16,384 pages, whose source begins every answer 100 ms late. A resumed one has
-// sent every page in a first attempt.
-fn distant_source(downtime: Duration, is_resumed: Bool = false) -> SteadySource {
-  var source = if is_resumed {
-    source_asked_for_list(16_384, downtime)
-  } else {
-    SteadySource(FakeSource("web", 16_384), downtime)
-  }
-
-  source.delay = 100ms
-  source.page_time = 10us
-  if is_resumed { source.answer() }
-  source
-}
-
-type Habit = two_then_one | twenty_a_second | hundred_busy_pages
-
-// Answers a SEND, and makes the writes of a machine with this habit. Its report is yet to be sent.
-fn send_and_write(edit source: SteadySource, habit: Habit) {
-  began = Clock.monotonic()
-  round = source.heard.words().get(1)?.to_int() else panic("{source.heard} isn't a SEND")
-  source.answer()
-  var rng = random.new(u64(round))
-  count = 20 * (Clock.monotonic() - began + source.delay).ms() / 1_000 + rng.below(3) - 1
-  source.machine.write(match habit {
-    :two_then_one => first_pages(1 + round % 2).map(i => 2 * round + i)
-    :twenty_a_second => List.filled_by(count, _ => rng.below(16_384))
-    :hundred_busy_pages => first_pages(100)
-  })
-}
-
-// Returns the server's reply to the last report.
-fn run_rounds_with(edit source: SteadySource, habit: Habit) -> Text {
-  while source.heard.starts_with("SEND ") {
-    send_and_write(edit source, habit)
-    source.answer()
-  }
-
-  source.heard
+// A machine of 64 MiB, whose source begins every answer 100 ms late.
+fn distant(writes: Writes) -> Workload {
+  Workload { page_count: 16_384, page_time: 10us, delay: 100ms, writes }
 }
 
 test "one late answer doesn't cost a distant machine its move" {
   set_time_limit(240s)
   sim.set_max_delay(0s)
   with_server(() => {
-    (habit, downtime, stall, report_delay) = each(
-      (Habit.two_then_one, 350ms, 0s, 100ms),
-      (Habit.two_then_one, 350ms, 15s, 0s),
-      (Habit.twenty_a_second, 350ms, 0s, 100ms),
-      (Habit.hundred_busy_pages, 420ms, 0s, 100ms),
+    (load, downtime, after_answers, stall) = each(
+      (distant(:two_then_one), 350ms, 1, 100ms),
+      (distant(:two_then_one), 350ms, 0, 15s),
+      (distant(:twenty_a_second), 350ms, 1, 100ms),
+      (distant(:endless(100, false)), 420ms, 1, 100ms),
     )
-    var source = distant_source(downtime)
-    _ = tasks.sleep(stall)
-    send_and_write(edit source, habit)
-    _ = tasks.sleep(report_delay)
-    source.answer()
-    expect run_rounds_with(edit source, habit).starts_with("PAUSE ")
-    expect source.run_to_end() == "TAKEN_OVER 1\n"
+    var source = load.begin("web", downtime)
+    expect load.run_with_stall(edit source, after_answers, stall) == "TAKEN_OVER 1\n"
     expect_only_image(source.machine, 1)
   })
 }
@@ -2915,16 +2947,12 @@ test "a distant machine that's resumed isn't lost, slowed or copied whole again"
   set_time_limit(240s)
   sim.set_max_delay(0s)
   with_server(() => {
-    (habit, downtime) = each((Habit.two_then_one, 350ms), (Habit.hundred_busy_pages, 420ms))
-    var source = distant_source(downtime, is_resumed: true), sent = 0
-    while source.heard.starts_with("SEND ") {
-      expect source.heard.words().get(2) == "0"
-      sent += requested_pages(source.heard).size
-      send_and_write(edit source, habit)
-      source.answer()
-    }
-
-    expect source.run_to_end() == "TAKEN_OVER 2\n" and sent < 1_638
+    (load, downtime) = each((distant(:two_then_one), 350ms), (distant(:endless(100, false)), 420ms))
+    var source = load.begin_resumed(downtime)
+    expect source.heard == "LIST\n"
+    expect load.run(edit source) == "TAKEN_OVER 2\n"
+    expect source.sends.all(request => request.words().get(2) == "0")
+    expect source.sends.sum(request => requested_pages(request).size) < 1_638
     expect_only_image(source.machine, 2)
   })
 }
@@ -2933,97 +2961,56 @@ test "a distant machine whose round trips don't fit is never paused, and hears n
   set_time_limit(120s)
   sim.set_max_delay(0s)
   with_server(() => {
-    var source = distant_source(150ms)
-    ending = run_rounds_with(edit source, :two_then_one)
+    load = distant(:two_then_one)
+    var source = load.begin("web", 150ms)
+    ending = load.run(edit source)
     expect ending.starts_with("ABANDONED 1 downtime_too_short ") and not ending.contains("zeros")
+    expect source.predicted is none
   })
 }
 
 type SomePages = Int where 64 <= it <= 512
-type PageMicros = Int where 0 <= it <= 2_000
 type BusyPages = Int where 0 <= it <= 24
-type SparePercent = Int where 15 <= it <= 60
 type StallScale = Int where 0 <= it <= 11
 
-// A machine that never stops writing, however far it's slowed.
-data Restless {
-  page_count: SomePages,
-  page_micros: PageMicros,
-  delay_ms: DelayMs,
-  busy_pages: BusyPages,
-  is_uneven: Bool,  // whether one more page changes in odd rounds
-}
-
-// A machine whose first pages have data, if not all do.
-fn machine_for(name: Str, load: Restless, data_pages: Int?) -> FakeSource {
-  with_zeros(name, load.page_count, first_pages(load.page_count)[data_pages else load.page_count..])
-}
-
-// Runs the rounds, with one stall before this answer. Returns the server's last reply.
-fn run_restless(edit source: SteadySource, load: Restless, stalled: Int, stall: Duration) -> Text {
-  source.delay = load.delay_ms * 1ms
-  source.page_time = load.page_micros * 1us
-  if source.heard == "LIST\n" { source.answer() }
-  var answers = 0
-  while source.heard.starts_with("SEND ") or source.heard == "REPORT\n" {
-    if answers == stalled { _ = tasks.sleep(stall) }
-    if source.heard == "REPORT\n" {
-      extra = if load.is_uneven and answers % 4 == 1 { 1 } else { 0 }
-      source.machine.write(first_pages(load.busy_pages + extra))
-    }
-
-    source.answer()
-    answers += 1
-  }
-
-  source.heard
-}
-
-// Moves a machine undisturbed, and returns a little more than the pause that it was predicted.
-fn downtime_with_room(load: Restless, spare: SparePercent, data_pages: Int? = none) -> Duration {
-  var steady = SteadySource(machine_for("steady", load, data_pages), 10m)
-  predicted = predicted_pause(run_restless(edit steady, load, 0, 0s)) else panic("no pause")
-  expect steady.run_to_end() == "TAKEN_OVER 1\n"
-  wait(predicted)
-  predicted * (100 + spare) / 100 + 10ms
-}
-
+// Tries a MOVE and a resumed move, each with one stall of 10 ms to 20 s.
 fn expect_moved_with_room(
-  load: Restless,
+  load: Workload,
   spare: SparePercent,
-  is_resumed: Bool,
-  stalled: Int,
-  stall: Duration,
-  data_pages: Int? = none,
+  after_answers: Int,
+  scale: StallScale,
 ) {
+  // A MOVE that isn't disturbed in its first round has no second.
+  (attempt, stalled) = each((1, after_answers % 2), (2, after_answers))
   sim.set_max_delay(0s)
   with_server(() => {
-    downtime = downtime_with_room(load, spare, data_pages)
-    machine = machine_for("web", load, data_pages)
-    var source = if is_resumed {
-      send_and_hang_up(machine, machine.begin(1s, "RESUME"))
-      resume(machine, 2, downtime)
+    downtime = load.downtime_with_room(spare)
+    var source = if attempt == 1 {
+      load.begin("web", downtime)
     } else {
-      SteadySource(machine, downtime)
+      load.begin_resumed(downtime)
     }
 
-    expect run_restless(edit source, load, stalled, stall).starts_with("PAUSE ")
-    expect source.run_to_end().starts_with("TAKEN_OVER ")
-    expect_only_image(source.machine, if is_resumed { 2 } else { 1 })
+    expect load.run_with_stall(edit source, stalled, 10ms * (1 << scale))
+      == "TAKEN_OVER {attempt}\n"
+    expect_only_image(source.machine, attempt)
   })
 }
 
 test "neither a stall nor resuming costs a move that's made undisturbed with room to spare" (
-  load: Restless,
+  page_count: SomePages,
+  page_micros: PageMicros,
+  delay_ms: DelayMs,
+  busy_pages: BusyPages,
+  is_uneven: Bool,
   spare: SparePercent,
-  stalled: AnswerCount,
+  after_answers: AnswerCount,
   stall_scale: StallScale,
 ) {
   set_time_limit(240s)
-
-  // A MOVE that isn't disturbed in its first round has no second.
-  (is_resumed, answer) = each((false, stalled % 2), (true, stalled))
-  expect_moved_with_room(load, spare, is_resumed, answer, 10ms * (1 << stall_scale))
+  writes = Writes.endless(busy_pages, is_uneven)
+  load = Workload { page_count, page_time: page_micros * 1us, delay: delay_ms * 1ms, writes }
+  expect_moved_with_room(load, spare, after_answers, stall_scale)
 }
 
 // ## Machines that are nearly empty
@@ -3071,8 +3058,6 @@ test "a distant machine that sends its zeros as PAGE after the first round is ta
   })
 }
 
-type DataPages = Int where 0 <= it <= 40
-
 test "a machine that's moved as PAGEs is moved with ZEROs too, or is told to send PAGEs" (
   data_pages: DataPages,
   page_micros: PageMicros,
@@ -3082,14 +3067,15 @@ test "a machine that's moved as PAGEs is moved with ZEROs too, or is told to sen
   set_time_limit(240s)
   sim.set_max_delay(0s)
   with_server(() => {
-    load = Restless { page_count: 512, page_micros, delay_ms, busy_pages: 0, is_uneven: false }
-    downtime = downtime_with_room(load, spare)
-    var source = SteadySource(machine_for("web", load, data_pages), downtime)
-    reply = run_restless(edit source, load, 0, 0s)
-    if reply.starts_with("PAUSE ") {
-      expect source.run_to_end() == "TAKEN_OVER 1\n"
+    load = Workload { page_count: 512, page_time: page_micros * 1us, delay: delay_ms * 1ms }
+    downtime = load.downtime_with_room(spare)
+    emptied = Workload { ..load, data_pages }
+    var source = emptied.begin("web", downtime)
+    ending = emptied.run(edit source)
+    if source.predicted is none {
+      expect ending.starts_with("ABANDONED 1 downtime_too_short ") and ending.ends_with(advice)
     } else {
-      expect reply.starts_with("ABANDONED 1 downtime_too_short ") and reply.ends_with(advice)
+      expect ending == "TAKEN_OVER 1\n"
     }
   })
 }
@@ -3110,16 +3096,23 @@ test "a machine that sends ZERO gets no advice that couldn't help it" {
 type FewBusyPages = Int where 0 <= it <= 3
 
 test "neither a stall nor resuming costs a nearly empty machine a move with room to spare" (
-  drawn: Restless,
-  busy_pages: FewBusyPages,
   data_pages: DataPages,
+  page_micros: PageMicros,
+  delay_ms: DelayMs,
+  busy_pages: FewBusyPages,
+  is_uneven: Bool,
   spare: SparePercent,
-  stalled: AnswerCount,
+  after_answers: AnswerCount,
   stall_scale: StallScale,
 ) {
   set_time_limit(240s)
-  load = Restless { ..drawn, page_count: 512, busy_pages }
-  (is_resumed, answer) = each((false, stalled % 2), (true, stalled))
-  stall = 10ms * (1 << stall_scale)
-  expect_moved_with_room(load, spare, is_resumed, answer, stall, each(data_pages % 8, data_pages))
+  load = Workload {
+    page_count: 512,
+    data_pages: each(data_pages % 8, data_pages),
+    page_time: page_micros * 1us,
+    delay: delay_ms * 1ms,
+    writes: :endless(busy_pages, is_uneven),
+  }
+
+  expect_moved_with_room(load, spare, after_answers, stall_scale)
 }

@@ -8,8 +8,10 @@ import ./fake_source { FakeSource, requested_pages, token }
 pub type SteadySource {
   pub machine: FakeSource,
   pub readonly heard: Text = "",  // the server's latest message
-  pub delay: Duration = 0s,       // how long it takes to begin each answer
-  pub page_time: Duration,        // how long it takes to send each PAGE, and a ZERO in proportion
+  pub readonly sends: List<Text> = [],  // each SEND so far
+  pub readonly predicted: Duration? = none,  // what its PAUSE said, if it has had one
+  pub delay: Duration = 0s,  // how long it takes to begin each answer
+  pub page_time: Duration,  // how long it takes to send each PAGE, and a ZERO in proportion
   socket: net.Conn,
   server: Connection,
 }
@@ -49,12 +51,15 @@ fn SteadySource.read_line(edit self) -> Text { "{@server.read_line(1_000).utf8_l
 
 pub fn SteadySource.listen(edit self) {
   @heard = @read_line()
+  if predicted_pause(@heard) is some(length) { @predicted = length }
   if not @heard.starts_with("SEND ") and not @heard.starts_with("FINISH ") { return }
   runs = @heard.words().last()?.to_int() else panic("the number of runs is missing")
   for _ in 0..runs {
     line = @read_line()
     @heard += line
   }
+
+  if @heard.starts_with("SEND ") { @sends.push(@heard) }
 }
 
 // Real sockets go on taking megabytes while the server isn't reading, and simulated ones only 64
