@@ -1,7 +1,6 @@
 // These tests run the real main on a simulated network, disk and clock.
 import file_details
 import io
-import random
 import sha256
 import sim
 import system
@@ -10,49 +9,24 @@ import server/scenarios {
   checkpoint, close, kill, main_host, power_loss, read_file, read_file_bytes, remove_file,
   send_sigterm, set_disk_fault, start, start_command, stored_rows, wait, write_bytes, write_file,
 }
-import ./fake_source {
+import ./scenes/fake_source {
   ask, FakeSource, open, page_message, requested_pages, send, token, with_zeros,
 }
-import ./steady_source { Neighbors, predicted_pause, resume, SteadySource }
+import ./scenes/server { expect_only_image, image_files, image_of, with_server }
+import ./scenes/steady_source { Neighbors, predicted_pause, resume, SteadySource }
+import ./scenes/steps {
+  bring_to, expect_nothing_to_finish, expect_takeover, first_lines, first_pages, hang_up,
+  interrupted, keep_sending, PageNumber, partly_sent, paused_source, Progress, relist,
+  run_until_pause, send_and_hang_up, send_and_stall, send_every_page, send_unanswered,
+  settle_latest, source_asked_for_list, source_at, source_in_check, source_with_kept_pages, Stage,
+  stalled_round, Stop, stuck_source,
+}
+import ./scenes/workload {
+  DataPages, DelayMs, distant, Fading, FewPages, PageMicros, PageMs, SpareMs, SparePercent,
+  Workload, Writes,
+}
 
 with scenarios
-
-fn with_server(scenario: fn()) {
-  scenarios.run(
-    main,
-    settings: ["TOKENS=old-center:{token}", "--listen", "127.0.0.1:8090"],
-    scenario,
-  )
-}
-
-fn image_of(name: Str) -> List<u8>? { read_file_bytes("data/images/{name}.1.img") }
-
-fn first_pages(count: Size) -> List<Int> { List.filled_by(count, number => number) }
-
-// The ways in which a test stops a move.
-type Stop =
-  | settle
-  | hang_up
-  | bad_line
-  | silence(Duration)
-  | full_disk
-  | shutdown
-  | crash
-  | power_loss
-
-// The move's connection has to have its machine's name. A server that this stops stays stopped.
-fn Stop.apply(self, name: Str = "web", attempt: Int = 1) {
-  match self {
-    :settle => _ = ask("SETTLE {name} {attempt}")
-    :hang_up => close(name)
-    :bad_line => _ = send(name, "HELLO\n")
-    :silence(time) => wait(time, jumps: 20)
-    :full_disk => set_disk_fault(:full)
-    :shutdown => send_sigterm()
-    :crash => kill()
-    :power_loss => power_loss()
-  }
-}
 
 // ## Requests
 
@@ -203,12 +177,6 @@ test "one slow round doesn't cost a machine its move" {
     source.page_time = 1ms
     expect source.run_to_end() == "TAKEN_OVER 1\n"
   })
-}
-
-// Stalls for this long before it sends a round's pages, and then reports no changes.
-fn stalled_round(edit source: SteadySource, stall: Duration) -> Text {
-  _ = tasks.sleep(stall)
-  source.run_round([])
 }
 
 test "an idle machine that stalls in its first round is measured again, and taken over" {
@@ -366,17 +334,6 @@ test "settling a move stops its copy, and frees its image" {
   })
 }
 
-// Sends `bytes` again and again until there's a reply. Returns that, and how long it took.
-fn keep_sending(bytes: [u8], gap: Duration) -> (Text, Duration) {
-  began = Clock.monotonic()
-  for _ in 0..200 {
-    reply = write_bytes("web", bytes, gap).bytes().utf8_lossy()
-    if not reply.is_empty() { return (reply, Clock.monotonic() - began) }
-  }
-
-  panic("the move is still going")
-}
-
 test "a round can't be kept going by sending the same page again and again" {
   with_server(() => {
     _ = FakeSource("web", 2).begin(1s)
@@ -395,9 +352,6 @@ test "a round may have as many extra pages as the machine has pages, and 100 mor
     expect source.send(concat([pages, "SENT\n"])).starts_with(reply)
   })
 }
-
-// One of the pages of a machine that has eight.
-type PageNumber = Int where 0 <= it < 8
 
 test "a round ends in a report exactly when every page that it asked for has come" (
   stale: List<PageNumber>,
@@ -464,13 +418,6 @@ test "a round may take many minutes, if what it asked for keeps arriving" {
 }
 
 // ## The pause
-
-// A source that has been asked to pause, and whose page 1 has yet to be copied.
-fn paused_source(name: Str) -> FakeSource {
-  var source = FakeSource(name, 3)
-  expect source.run_round(source.begin(5s), [1]).starts_with("PAUSE ")
-  source
-}
 
 test "a machine that was taken over stays here, even after a power failure" {
   with_server(() => {
@@ -881,132 +828,8 @@ test "a machine that's too busy is abandoned after one pass that didn't wait" {
   })
 }
 
-// A machine and its link, which a test can move more than once and disturb as it likes.
-data Workload {
-  page_count: Size,
-  data_pages: Size? = none,  // if only its first pages have data
-  page_time: Duration = 0s,  // These two are a SteadySource's.
-  delay: Duration = 0s,
-  writes: Writes = :idle,
-}
-
-// What a machine writes in each round, however far it's slowed.
-type Writes =
-  | idle
-  // This much of it changes in each of the first rounds. If it's restless, all of it changes
-  // whenever a report is kept waiting.
-  | fading(quarters: [Quarters; 4], is_restless: Bool)
-  // The same pages change in every round, and if it's uneven, one more does in odd rounds.
-  | endless(pages: Size, is_uneven: Bool)
-  | two_then_one
-  | twenty_a_second
-
-type Quarters = Int where 0 <= it <= 4
-
-// Tests draw a workload's parts from these. The first three are for a small machine that calms
-// down.
-type FewPages = Int where 1 <= it <= 24
-type PageMs = Int where 0 <= it <= 50
-type Fading = Writes where it is :fading(_, _)
-type PageMicros = Int where 0 <= it <= 2_000
-type DataPages = Int where 0 <= it <= 40
-type DelayMs = Int where 0 <= it <= 200
-type SpareMs = Int where 100 <= it <= 600
-type SparePercent = Int where 15 <= it <= 60
-
 // Its pause fits only just after a whole copy whose report is empty, if it has 100 ms to spare.
 const barely_movable = Workload { page_count: 2, delay: 71ms, writes: :fading([0, 0, 0, 0], true) }
-
-// The same, but its last pages, this many quarters of it, are zeros.
-fn Workload.with_zeros(self, quarters: Quarters) -> Workload {
-  Workload { ..self, data_pages: @page_count - @page_count * quarters / 4 }
-}
-
-fn Workload.machine(self, name: Str) -> FakeSource {
-  data_pages = @data_pages else return FakeSource(name, @page_count)
-  with_zeros(name, @page_count, first_pages(@page_count)[data_pages..])
-}
-
-fn Workload.begin(self, name: Str, downtime: Duration, sends_ahead: Bool = false) -> SteadySource {
-  SteadySource(@machine(name), downtime, @page_time, sends_ahead)
-}
-
-// Begins a second attempt to move "web", after a first that sent every page.
-fn Workload.begin_resumed(self, downtime: Duration) -> SteadySource {
-  machine = @machine("web")
-  send_and_hang_up(machine, machine.begin(1s, "RESUME"))
-  resume(machine, 2, downtime)
-}
-
-fn Workload.pages_written(self, round: Int, round_time: Duration) -> List<Int> {
-  match @writes {
-    :idle => []
-    :fading(quarters, _) => first_pages(@page_count * (quarters.get(round - 1) else 0) / 4)
-    :endless(pages, is_uneven) => first_pages(pages + if is_uneven { round % 2 } else { 0 })
-    :two_then_one => first_pages(1 + round % 2).map(i => 2 * round + i)
-    :twenty_a_second => {
-      var rng = random.new(u64(round))
-      List.filled_by(20 * round_time.ms() / 1_000 + rng.below(3) - 1, _ => rng.below(@page_count))
-    }
-  }
-}
-
-fn undisturbed(_answers: Int) {}
-
-// Carries a move on to its end, and returns how it ended. A pause has to allow for its pages.
-// `before_answer` is told how many SENDs and REPORTs have been answered.
-fn Workload.run(self, edit source: SteadySource, before_answer: fn(Int) = undisturbed) -> Text {
-  source.delay = @delay
-  source.page_time = @page_time
-  if source.heard == "LIST\n" { source.answer() }
-  var round = 1
-  while source.heard.starts_with("SEND ") {
-    before_answer(2 * round - 2)
-    began = Clock.monotonic()
-    source.answer()
-    source.machine.write(@pages_written(round, Clock.monotonic() - began + @delay))
-
-    before_answer(2 * round - 1)
-    reported = Clock.monotonic() + @delay
-    source.answer()
-    if @writes is :fading(_, true) and Clock.monotonic() - reported > 100ms {
-      source.machine.write(first_pages(@page_count))
-    }
-
-    round += 1
-  }
-
-  if source.predicted is some(predicted) {
-    source.answer()
-    expect @page_time * requested_pages(source.heard).size <= predicted
-  }
-
-  source.run_to_end()
-}
-
-// The same, with one stall after this many answers.
-fn Workload.run_with_stall(
-  self,
-  edit source: SteadySource,
-  after_answers: Int,
-  stall: Duration,
-) -> Text {
-  @run(edit source, answers => {
-    if answers == after_answers { _ = tasks.sleep(stall) }
-  })
-}
-
-// A downtime that leaves this much after a pause's round trips.
-fn Workload.downtime_sparing(self, spare: Duration) -> Duration { @delay * 5 / 2 + spare }
-
-// Moves the machine undisturbed, and returns a little more than the pause that it was predicted.
-fn Workload.downtime_with_room(self, spare: SparePercent) -> Duration {
-  var steady = @begin("steady", 10m)
-  expect @run(edit steady) == "TAKEN_OVER 1\n"
-  predicted = steady.predicted else panic("it was taken over")
-  wait(predicted)
-  predicted * (100 + spare) / 100 + 10ms
-}
 
 // Moves a machine alone, and again with another's pause before each answer that `pauses` marks.
 fn expect_unharmed_by_pauses(load: Workload, spare: Duration, pauses: [Bool; 8]) {
@@ -1141,61 +964,6 @@ test "a move isn't lost for what it changed while it waited to begin" {
 }
 
 // ## Races and failures
-
-// Each place where a move waits, for its source, the disk or another's pause.
-type Stage =
-  | asked_for_pages
-  | half_a_page
-  | giving_way
-  | syncing
-  | asked_for_report
-  | half_a_report
-  | giving_way_after_report
-  | asked_to_pause
-  | half_a_list
-  | asked_to_finish
-  | sealing
-
-fn send_unanswered(bytes: [u8]) { expect write_bytes("web", bytes, 100ms).bytes() == "" }
-
-// The sync that follows these bytes takes 10 s.
-fn send_and_stall(bytes: [u8]) {
-  set_disk_fault(:slow(10s))
-  send_unanswered(bytes)
-  set_disk_fault(:ok)
-}
-
-// Leaves a move of "web" waiting at this stage. It allows 10 minutes of downtime.
-fn bring_to(stage: Stage, verb: Str = "MOVE") {
-  var neighbors = Neighbors(10s)
-  source = FakeSource("web", 1)
-  _ = source.begin(10m, verb)
-  round = concat([source.pages([0]), "SENT\n"])
-  if stage is :giving_way { neighbors.pause_one() }
-  match stage {
-    :asked_for_pages => return
-    :half_a_page => return send_unanswered(round[..2_000])
-    :giving_way => return send_unanswered(round)
-    :syncing => return send_and_stall(round)
-    else => expect source.send(round) == "REPORT\n"
-  }
-
-  if stage is :giving_way_after_report { neighbors.pause_one() }
-  match stage {
-    :asked_for_report => return
-    :half_a_report => return send_unanswered("CHANGED 1\n")
-    :giving_way_after_report => return send_unanswered("CHANGED 0\n")
-    else => expect source.send("CHANGED 0\n").starts_with("PAUSE ")
-  }
-
-  match stage {
-    :asked_to_pause => return
-    :half_a_list => return send_unanswered(source.final_list()[..20])
-    else => expect source.send(source.final_list()) == "FINISH 0\n"
-  }
-
-  if stage is :sealing { send_and_stall("COMMIT\n") }
-}
 
 test "wherever a move is settled, its source is told at once, and its image is freed" {
   with_server(() => {
@@ -1336,25 +1104,6 @@ test "a server that restarts on a full disk frees what it can, and says how move
   })
 }
 
-type Progress = copying | paused | settled | committing | taken_over
-
-// One that's `committing` has sent everything but its COMMIT.
-fn source_at(name: Str, progress: Progress) -> FakeSource {
-  if progress is :copying | :settled {
-    source = FakeSource(name, 3)
-    _ = source.begin(5s)
-    if progress is :settled { _ = ask("SETTLE {name} 1") }
-    return source
-  }
-
-  var source = FakeSource(name, 3)
-  expect source.run_round(source.begin(1m), []).starts_with("PAUSE ")
-  if progress is :committing { expect source.send(source.final_list()) == "FINISH 0\n" }
-  if progress is :taken_over { expect source.finish() == "TAKEN_OVER 1\n" }
-  wait(1s)  // The next would have to wait for this pause.
-  source
-}
-
 type ServerStop = Stop where it is :shutdown | :crash | :power_loss
 
 test "however the server stops, and even on a full disk, it keeps just the machines it took over" (
@@ -1488,6 +1237,7 @@ test "a name can't be moved while an image that the records don't know has it" {
 
 // Two names, one of which begins with the other.
 type Twin = web | web_2
+
 type AttemptNumber = Int where 0 <= it <= 3
 
 data Stray { name: Twin, attempt: AttemptNumber }
@@ -1578,13 +1328,6 @@ fn leave_room_for(page_count: Int) {
   main_host().edit_disk(disk => { disk.free_bytes = page_count * 4_096 + 4_095 })
 }
 
-// Begins a move, and returns the server's first two lines.
-fn first_lines(connection: Str, request: Str) -> Text {
-  var heard = open(connection, request)
-  if heard.lines().size < 2 { heard += send(connection, "") }
-  heard.lines()[..2].join("\n")
-}
-
 const no_room = "disk The image can't be saved (the disk is full)."
 
 test "a move that doesn't fit beside another is abandoned at once, until that one has ended" {
@@ -1632,15 +1375,11 @@ test "a move that doesn't fit isn't kept waiting for another's pause" {
 
 type Slot = Int where 0 <= it <= 2
 type ImagePages = Int where 1 <= it <= 8
+
 type ClientStop = Stop where it is :settle | :hang_up | :bad_line
 
 // A move that ends with no stop is taken over.
 type DiskStep = begin(ImagePages) | send(Slot, PageNumber) | end(Slot, ClientStop?)
-
-fn send_every_page(source: FakeSource) {
-  pages = source.pages(first_pages(source.versions.size))
-  expect source.send(concat([pages, "SENT\n"])) == "REPORT\n"
-}
 
 test "a move is let in exactly when its whole image fits beside the others', and then it does" (
   steps: [DiskStep; 10],
@@ -1683,16 +1422,6 @@ test "a move is let in exactly when its whole image fits beside the others', and
 
 // ## Trying again at once
 
-// Leaves the server in the middle of a long list of runs, which its source isn't reading.
-fn stuck_source(take source: SteadySource) -> SteadySource {
-  source.page_time = 10us
-  source.answer()
-  source.machine.write(List.filled_by(20_000, i => 2 * i))
-  source.report_without_listening()
-  wait(1s)
-  source
-}
-
 test "a settled move whose source isn't reading has freed its disk before the next attempt begins" {
   set_time_limit(120s)
   with_server(() => {
@@ -1706,27 +1435,6 @@ test "a settled move whose source isn't reading has freed its disk before the ne
 }
 
 // ## Keeping pages
-
-// The files that have any of "web"'s pages.
-fn image_files() -> List<Text> {
-  paths = main_host().edit_disk(disk => disk.files.keys())
-  paths.filter_map(path => path.strip_prefix("data/images/web.").map(it => "web.{it}")).sorted()
-}
-
-// Returns the first attempt's source, which has sent this many of its pages.
-fn partly_sent(page_count: Size, sent: Size) -> FakeSource {
-  source = FakeSource("web", page_count)
-  expect source.begin(1s, "RESUME") == "ACCEPTED 1\nSEND 1 0 1\n0 {page_count}\n"
-  send_unanswered(source.pages(first_pages(sent)))
-  source
-}
-
-fn hang_up(connection: Str) {
-  close(connection)
-  wait(1s)
-}
-
-const interrupted = "ABANDONED 1 interrupted The connection ended before the takeover.\n"
 
 test "with nothing kept, a RESUME goes as a MOVE does" {
   with_server(() => {
@@ -1802,24 +1510,6 @@ test "kept pages whose attempt the records have lost are protected like an image
 }
 
 // ## Resuming
-
-// Begins this attempt, which has to get LIST. Returns the server's reply to the list.
-fn relist(source: FakeSource, attempt: Int, downtime: Duration = 1s) -> Text {
-  expect source.begin(downtime, "RESUME") == "ACCEPTED {attempt}\nLIST\n"
-  source.send(source.list())
-}
-
-// Answers a SEND and all that follows, with no more changes.
-fn expect_takeover(edit source: FakeSource, request: Str, attempt: Int) {
-  run_until_pause(edit source, request)
-  expect source.finish() == "TAKEN_OVER {attempt}\n"
-  expect_only_image(source, attempt)
-}
-
-fn expect_only_image(source: FakeSource, attempt: Int) {
-  expect image_files() == ["web.{attempt}.img"]
-  expect read_file_bytes("data/images/web.{attempt}.img") == source.memory()
-}
 
 test "a resumed move sends only the pages that are missing or have changed" {
   with_server(() => {
@@ -1967,15 +1657,6 @@ test "kept pages take no promise of disk, aren't counted twice, and outlast a re
   })
 }
 
-// A source whose first attempt sent every page, and whose second has been asked for its list.
-fn source_asked_for_list(page_count: Size, downtime: Duration) -> SteadySource {
-  machine = partly_sent(page_count, page_count)
-  hang_up("web")
-  source = resume(machine, 2, downtime)
-  expect source.heard == "LIST\n"
-  source
-}
-
 test "a source has as long for its list as for a report of that many lines" {
   with_server(() => {
     source = partly_sent(300, 299)
@@ -2028,16 +1709,6 @@ test "waits for others' pauses don't use up a source's time for its list" {
 
     expect source.send(list[16..]) == "SEND 1 0 1\n2 1\n"
   })
-}
-
-// Leaves a second attempt in its check, which has begun to wait for a pause of 10 s. Each read of
-// the simulated disk takes 2 ms.
-fn source_in_check() -> SteadySource {
-  var neighbors = Neighbors(10s), source = source_asked_for_list(4_096, 100ms)
-  source.send(source.machine.list())
-  _ = tasks.sleep(20ms)
-  neighbors.pause_one()
-  source
 }
 
 test "the check gives way to a pause, and what changes meanwhile doesn't slow the machine" {
@@ -2258,13 +1929,6 @@ test "a DISCARD that races two RESUMEs never takes pages from the one that's acc
 
 // ## Kept pages on a failing disk
 
-// Returns a source whose first attempt has left two of its three pages.
-fn source_with_kept_pages() -> FakeSource {
-  source = partly_sent(3, 2)
-  hang_up("web")
-  source
-}
-
 test "if writing or syncing its pages fails, an attempt keeps none, even of those it inherited" {
   with_server(() => {
     var source = source_with_kept_pages()
@@ -2375,14 +2039,6 @@ fn try_to_resume(edit source: FakeSource, max_rounds: Int = 1) -> Text {
   if reply.starts_with("PAUSE ") { source.finish() } else { reply }
 }
 
-// Ends whatever attempt a failure has left, and returns the latest's number and ending.
-fn settle_latest() -> (Int, Text) {
-  close("web")
-  wait(15s)
-  attempt = ask("STATUS web").words().get(1)?.to_int() else panic("web has no record")
-  (attempt, ask("SETTLE web {attempt}"))
-}
-
 fn expect_resumed_despite_failures(edit source: FakeSource, max_rounds: Int = 1) {
   reply = simulate(() => try_to_resume(edit source, max_rounds))
   var (attempt, ending) = settle_latest()
@@ -2420,13 +2076,6 @@ test "wherever the server crashes or loses power, the inherited pages are still 
 }
 
 // ## Pages of zeros
-
-// Answers a PAUSE, when the image already has every page.
-fn expect_nothing_to_finish(source: FakeSource, attempt: Int = 1) {
-  expect source.send(source.final_list()) == "FINISH 0\n"
-  expect source.send("COMMIT\n") == "TAKEN_OVER {attempt}\n"
-  expect_only_image(source, attempt)
-}
 
 // Sends all eight pages in the first round, and then `extras`. Returns the server's reply.
 fn first_round_with(source: FakeSource, extras: [u8]) -> Text {
@@ -2530,19 +2179,6 @@ test "a ZERO has the time limits of a PAGE" {
     (reply, took) = keep_sending("ZERO 2 1\n", 7s)
     expect reply.starts_with("ABANDONED 1 silent ") and 59s <= took <= 61s
   })
-}
-
-// Answers a SEND, and hangs up at its REPORT.
-fn send_and_hang_up(source: FakeSource, request: Str) {
-  expect source.send(concat([source.pages(requested_pages(request)), "SENT\n"])) == "REPORT\n"
-  hang_up("web")
-}
-
-// Answers SENDs with no more changes, until the server asks for a pause.
-fn run_until_pause(edit source: FakeSource, request: Str) {
-  var reply = copy request
-  while reply.contains("SEND ") { reply = source.run_round(reply, []) }
-  expect reply.starts_with("PAUSE ")
 }
 
 test "a ZERO replaces a kept page, and is kept in its turn" {
@@ -2851,6 +2487,7 @@ test "a kept file that's replaced by an older copy during its check isn't taken 
 }
 
 type Damage = cut | cut_and_regrown | copied_over | replaced | moved_away | deleted
+
 type ShortSize = Int where 0 <= it < 8 * 4_096
 
 // Does this to the one file that "web" has. One that's cut keeps `size` bytes.
@@ -2921,11 +2558,6 @@ test "however a kept file is cut short or replaced during its check, the move en
 }
 
 // ## Distant machines
-
-// A machine of 64 MiB, whose source begins every answer 100 ms late.
-fn distant(writes: Writes) -> Workload {
-  Workload { page_count: 16_384, page_time: 10us, delay: 100ms, writes }
-}
 
 test "one late answer doesn't cost a distant machine its move" {
   set_time_limit(240s)

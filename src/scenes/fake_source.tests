@@ -1,4 +1,4 @@
-// A source for the tests in main.tests, written from README.md's description of the protocol. Each
+// A source for the scenes, written from README.md's description of the protocol. Each
 // exchange takes 100 ms of simulated time.
 import sha256
 import server/scenarios { close, write_bytes }

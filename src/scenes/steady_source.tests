@@ -1,4 +1,4 @@
-// Sources for the tests in main.tests that depend on timing. Unlike a FakeSource's exchanges,
+// Sources for the scenes that depend on timing. Unlike a FakeSource's exchanges,
 // theirs take only the time that the test asks for.
 import net
 import tasks
