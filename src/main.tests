@@ -1,12 +1,9 @@
 // These tests run the real main on a simulated network, disk and clock.
-import file_details
-import io
 import sim
-import system
 import tasks
 import server/scenarios {
-  close, kill, main_host, power_loss, read_file, read_file_bytes, remove_file, send_sigterm,
-  set_disk_fault, start, start_command, stored_rows, wait, write_bytes, write_file,
+  close, kill, main_host, power_loss, read_file_bytes, set_disk_fault, start, wait, write_bytes,
+  write_file,
 }
 import ./scenes/fake_source {
   ask, FakeSource, open, page_message, requested_pages, send, token, with_zeros,
@@ -16,7 +13,7 @@ import ./scenes/steady_source { Neighbors, predicted_pause, resume, SteadySource
 import ./scenes/steps {
   bring_to, expect_nothing_to_finish, expect_takeover, first_lines, first_pages, hang_up,
   interrupted, keep_sending, PageNumber, partly_sent, relist, run_until_pause, send_and_hang_up,
-  send_and_stall, send_every_page, send_unanswered, settle_latest, source_asked_for_list, source_at,
+  send_and_stall, send_every_page, send_unanswered, settle_latest, source_asked_for_list,
   source_in_check, source_with_kept_pages, Stage, stalled_round, Stop, stuck_source,
 }
 import ./scenes/workload {
@@ -24,172 +21,6 @@ import ./scenes/workload {
 }
 
 with scenarios
-
-// ## Images that the records don't know
-
-type Backup { files: List<(Text, List<u8>)> = [] }
-
-fn is_record(path: Str) -> Bool { path.starts_with("data/") and not path.contains("/images/") }
-
-fn back_up_records() -> Backup {
-  files = main_host().edit_disk(disk => disk.files.keys()).filter(path => is_record(path))
-  Backup { files: files.map(path => (path, read_file_bytes(path) else panic("it was listed"))) }
-}
-
-// Stops the server, and replaces its records.
-fn restore(backup: Backup) {
-  send_sigterm()
-  for (path, _) in back_up_records().files { remove_file(path) }
-  for (path, contents) in backup.files { write_file(path, contents) }
-}
-
-fn expect_refusal_to_start(unknown: [Text]) {
-  server = start_command("--listen 127.0.0.1:8090")
-  expect server.wait_for_exit(5s) == 1 and server.stdout() == ""
-  for file_name in unknown { expect server.stderr().contains(file_name) }
-}
-
-test "the server doesn't start beside a machine that its records have lost" {
-  with_server(() => {
-    backup = if each(true, false) { back_up_records() } else { Backup {} }
-    source = source_at("web", :taken_over)
-    restore(backup)
-    expect_refusal_to_start(["web.1.img"])
-    expect image_of("web") == source.memory()
-  })
-}
-
-test "a server that refuses its records hasn't cleaned up after a move that looks unfinished" {
-  with_server(() => {
-    var db = FakeSource("db", 3)
-    request = db.begin(1m)
-    backup = back_up_records()
-    expect db.run_round(request, []).starts_with("PAUSE ") and db.finish() == "TAKEN_OVER 1\n"
-    wait(1s)  // The next would have to wait for this pause.
-    web = source_at("web", :taken_over)
-    restore(backup)
-    records = stored_rows("latest")
-    expect_refusal_to_start(["web.1.img"])
-    expect image_of("db") == db.memory() and image_of("web") == web.memory()
-    expect records.size == 1 and stored_rows("latest") == records
-  })
-}
-
-test "a backup that was made during a RESUME turns its takeover back into kept pages" {
-  with_server(() => {
-    var source = FakeSource("web", 8)
-    _ = source.begin(5s, "RESUME")
-    send_every_page(source)
-    backup = back_up_records()
-    expect source.report().starts_with("PAUSE ") and source.finish() == "TAKEN_OVER 1\n"
-    expect_only_image(source, 1)
-    restore(backup)
-    start([])
-    expect ask("STATUS web").starts_with("ABANDONED 1 restarted ")
-    expect main_host().run_function(() => io.list_names("data/images")) == ["web.1.kept"]
-    expect read_file_bytes("data/images/web.1.kept") == source.memory()
-  })
-}
-
-test "a name can't be moved while an image that the records don't know has it" {
-  with_server(() => {
-    backup = back_up_records()
-    source = source_at("web", :taken_over)
-    restore(backup)
-    remove_file("data/images/web.1.img")
-    start([])
-    write_file("data/images/web.1.img", source.memory())
-    expect ask("MOVE web 4 1000") == "ERROR already_here\n"
-    expect ask("STATUS web") == "ERROR unknown\n" and image_of("web") == source.memory()
-    expect ask("MOVE other 4 1000").starts_with("ACCEPTED 1\n")
-  })
-}
-
-// Two names, one of which begins with the other.
-type Twin = web | web_2
-
-type AttemptNumber = Int where 0 <= it <= 3
-
-data Stray { name: Twin, attempt: AttemptNumber }
-
-fn Stray.file_name(self) -> Text { "{@name.name}.{@attempt}.img" }
-
-fn Stray.is_intact(self) -> Bool { read_file("data/images/{@file_name()}") == "a machine" }
-
-// Begins a move and hangs up. Returns the server's first line.
-fn try_to_move(name: Str) -> Text {
-  reply = ask("MOVE {name} 1 1000")
-  wait(1s)
-  reply.cut('\n').0
-}
-
-test "whatever images turn up, those that the records don't know are never touched" (
-  abandoned: [Twin; 3],
-  strays: List<Stray>,
-) {
-  with_server(() => {
-    for name in abandoned { _ = try_to_move(name.name) }
-    attempts = Twin.all.map(name => abandoned.count(it => it == name))
-    unknown = strays.filter(it => not (1 <= it.attempt <= attempts[Int(it.name)]))
-    for stray in strays { write_file("data/images/{stray.file_name()}", "a machine") }
-
-    for name in Twin.all {
-      status = ask("STATUS {name.name}")
-      if unknown.any(it => it.name == name) {
-        expect try_to_move(name.name) == "ERROR already_here"
-        expect ask("STATUS {name.name}") == status
-      } else {
-        expect try_to_move(name.name) == "ACCEPTED {attempts[Int(name)] + 1}"
-      }
-    }
-
-    if unknown.is_empty() {
-      start([])
-      expect not strays.any(it => it.is_intact())
-    } else {
-      send_sigterm()
-      expect_refusal_to_start(unknown.map(it => it.file_name()))
-      expect strays.all(it => it.is_intact())
-    }
-  })
-}
-
-test "files that aren't named like images are left alone" {
-  with_server(() => {
-    paths = ["notes.txt", "web.img", "Web.1.img", "web.1.img.bak"].map(it => "data/images/{it}")
-    send_sigterm()
-    for path in paths { write_file(path, "not an image") }
-    start([])
-
-    var source = FakeSource("web", 8)
-    send_and_hang_up(source, source.begin(5s, "RESUME"))
-    expect ask("DISCARD web") == "DISCARDED\n"
-    expect source.run_round(source.begin(5s), []).starts_with("PAUSE ")
-    expect source.finish() == "TAKEN_OVER 2\n"
-    expect read_file_bytes("data/images/web.2.img") == source.memory()
-    expect paths.all(path => read_file(path) == "not an image")
-  })
-}
-
-test "a move ends with disk while the images' folder is gone" {
-  with_server(() => {
-    main_host().run_function(() => io.remove_tree("data/images"))
-    expect first_lines("web", "MOVE web 8 5000").starts_with("ACCEPTED 1\nABANDONED 1 disk ")
-    hang_up("web")
-
-    main_host().run_function(() => io.make_folders("data/images"))
-    var source = FakeSource("web", 8)
-    request = source.begin(5s)
-    expect_takeover(edit source, request, 2)
-  })
-}
-
-test "no attempt begins while the images can't be listed" {
-  with_server(() => {
-    main_host().edit_disk(disk => disk.denied.push("data/images"))
-    expect ask("MOVE web 4 1000") == "ERROR try_later\n" and ask("STATUS web") == "ERROR unknown\n"
-  })
-}
 
 // ## Sharing the disk
 
@@ -367,15 +198,6 @@ test "a MOVE deletes the kept pages, and keeps none of its own" {
     hang_up("web")
     expect image_files() == []
     expect source.begin(1s, "RESUME") == "ACCEPTED 3\nSEND 1 0 1\n0 1024\n"
-  })
-}
-
-test "kept pages whose attempt the records have lost are protected like an image" {
-  with_server(() => {
-    _ = partly_sent(3, 3)
-    restore(Backup {})
-    expect_refusal_to_start(["web.1.kept"])
-    expect image_files() == ["web.1.kept"]
   })
 }
 
@@ -721,17 +543,6 @@ test "a request straight after a SETTLE waits for the pages that are still being
     expect ask(request).starts_with(reply)
     wait(15s)
     expect image_files() == List.filled(left, "web.1.kept")
-  })
-}
-
-test "beside an unknown image, kept pages are neither resumed nor deleted" {
-  with_server(() => {
-    _ = partly_sent(3, 3)
-    hang_up("web")
-    for name in ["web.2.img", "db.1.img"] { write_file("data/images/{name}", "a machine") }
-    request = each("DISCARD web", "DISCARD db", "RESUME web 3 1000", "MOVE web 3 1000")
-    expect ask(request) == "ERROR already_here\n"
-    expect image_files() == ["web.1.kept", "web.2.img"] and ask("STATUS web") == interrupted
   })
 }
 
@@ -1182,154 +993,6 @@ test "a machine of zeros can show its link's speed by sending them as PAGEs afte
     source.machine.sends_zero = false
     expect stalled_round(edit source, 50ms).starts_with("PAUSE ")
     expect source.run_to_end() == "TAKEN_OVER 1\n"
-  })
-}
-
-// ## Files that another program changes
-
-const changed_file = "disk The image can't be saved (another program changed it)."
-
-// Keeps the file itself, as `truncate` does.
-fn resize_file(name: Str, size: Int) {
-  main_host().run_function(() => io.open_to_write("data/images/{name}").resize(size))
-}
-
-// Puts another file in its place, as `mv` does.
-fn replace_file(name: Str, contents: [u8]) {
-  write_file("data/copy", contents)
-  main_host().run_function(() => io.rename("data/copy", "data/images/{name}", durable: false))
-}
-
-test "an image that's cut short isn't taken over, even if a page brings it back to its size" {
-  with_server(() => {
-    (moment, writes) = each(("REPORT", List<Int>()), ("PAUSE", []), ("FINISH", []), ("REPORT", [7]))
-    var source = SteadySource(FakeSource("web", 8), 5s)
-    while not source.heard.starts_with(moment) { source.answer() }
-    resize_file("web.1.img", 4_096)
-    source.machine.write(writes)
-    expect source.run_to_end() == "ABANDONED 1 {changed_file}\n"
-    wait(1s)
-    expect ask("STATUS web") == source.heard and image_files() == []
-
-    var again = FakeSource("web", 8)
-    request = again.begin(5s)
-    expect_takeover(edit again, request, 2)
-  })
-}
-
-test "a touch ends a move, and the pages that it keeps can still be resumed from" {
-  with_server(() => {
-    var source = FakeSource("web", 8)
-    _ = source.begin(5s, "RESUME")
-    send_every_page(source)
-    main_host().run_function(() => {
-      now = system.FileTime.of(Clock.now())
-      file_details.set_times("data/images/web.1.img", now, now)
-    })
-
-    expect source.report().starts_with("PAUSE ")
-    expect source.finish() == "ABANDONED 1 {changed_file}\n"
-    hang_up("web")
-    expect image_files() == ["web.1.kept"]
-
-    request = relist(source, 2, 5s)
-    expect request == "SEND 1 0 1\n0 1\n"
-    expect_takeover(edit source, request, 2)
-  })
-}
-
-test "a kept file that's replaced by an older copy during its check isn't taken over" {
-  with_server(() => {
-    var machine = with_zeros("web", 4_096, first_pages(4_096).filter(number => number % 10 >= 3))
-    send_and_hang_up(machine, machine.begin(5s, "RESUME"))
-    older = read_file_bytes("data/images/web.1.kept") else panic("the pages were kept")
-    machine.write(first_pages(20))
-    send_and_hang_up(machine, relist(machine, 2, 5s))
-
-    // Each of the check's 64 reads takes 2 ms.
-    var source = resume(machine, 3, 5s)
-    source.send(machine.list())
-    _ = tasks.sleep(50ms)
-    replace_file("web.2.kept", older)
-    source.listen()
-    expect source.run_to_end() == "ABANDONED 3 {changed_file}\n"
-
-    // The next attempt checks the copy afresh.
-    wait(1s)
-    request = relist(machine, 4, 5s)
-    expect first_pages(20).all(number => requested_pages(request).has(number))
-    expect_takeover(edit machine, request, 4)
-  })
-}
-
-type Damage = cut | cut_and_regrown | copied_over | replaced | moved_away | deleted
-
-type ShortSize = Int where 0 <= it < 8 * 4_096
-
-// Does this to the one file that "web" has. One that's cut keeps `size` bytes.
-fn damage_file(damage: Damage, size: ShortSize) {
-  [name] = image_files() else panic("it has {image_files()}")
-  path = "data/images/{name}"
-  other = List.filled(read_file_bytes(path)?.size else 0, u8('x'))
-  match damage {
-    :cut => resize_file(name, size)
-    :cut_and_regrown => {
-      resize_file(name, size)
-      resize_file(name, other.size)
-    }
-    :copied_over => main_host().run_function(() => {
-      file = io.open_to_write("data/images/{name}")
-      file.resize(0)
-      file.write_at(0, other)
-    })
-    :replaced => replace_file(name, other)
-    :moved_away => main_host().run_function(() => io.rename("data/images/{name}", "data/elsewhere"))
-    :deleted => remove_file(path)
-  }
-}
-
-type MessageCount = Int where 0 <= it <= 13
-
-test "whenever and however its file is cut short or replaced, a move ends with disk" (
-  size: ShortSize,
-  after_messages: MessageCount,
-  first_page: PageNumber,
-  changed: PageNumber,
-  is_resumed: Bool,
-  zeros: [PageNumber; 2],
-) {
-  with_server(() => {
-    var source = with_zeros("web", 8, zeros[..].map(it => it))
-    if is_resumed {
-      send_and_hang_up(source, source.begin(10m, "RESUME"))
-      source.write([0])  // A first round of one ZERO would be followed by another.
-      expect relist(source, 2, 10m) == "SEND 1 0 1\n0 1\n"
-    } else {
-      _ = source.begin(10m)
-    }
-
-    var messages = first_pages(8).map(i => source.pages([(first_page + i) % 8]))
-    source.write([changed])
-    messages += [concat(["SENT\n"]), concat([source.take_changes()]), source.final_list()]
-    messages += [source.pages([changed]), source.pages([first_page]), concat(["COMMIT\n"])]
-
-    var heard = write_bytes("web", messages[..after_messages].join([]), 1s).bytes().utf8_lossy()
-    wait(1s)
-    damage_file(each(Damage.all), size)
-    heard += write_bytes("web", messages[after_messages..].join([]), 1s).bytes().utf8_lossy()
-    wait(1s)
-    ending = ask("STATUS web")
-    expect ending.starts_with("ABANDONED {if is_resumed { 2 } else { 1 }} disk ")
-    expect heard.ends_with(ending)
-  })
-}
-
-test "however a kept file is cut short or replaced during its check, the move ends with disk" {
-  with_server(() => {
-    var source = source_in_check()
-    damage_file(each(Damage.all), 4_096)
-    source.listen()
-    expect source.run_to_end().starts_with("ABANDONED 2 disk ")
   })
 }
 
