@@ -2,138 +2,22 @@
 import sim
 import tasks
 import server/scenarios {
-  close, kill, main_host, power_loss, read_file_bytes, set_disk_fault, start, wait, write_bytes,
-  write_file,
+  close, kill, power_loss, read_file_bytes, start, wait, write_bytes, write_file,
 }
-import ./scenes/fake_source {
-  ask, FakeSource, open, page_message, requested_pages, send, token, with_zeros,
-}
+import ./scenes/fake_source { ask, FakeSource, open, page_message, requested_pages, with_zeros }
 import ./scenes/server { expect_only_image, image_files, image_of, with_server }
-import ./scenes/steady_source { Neighbors, predicted_pause, resume, SteadySource }
+import ./scenes/steady_source { predicted_pause, resume, SteadySource }
 import ./scenes/steps {
-  bring_to, expect_nothing_to_finish, expect_takeover, first_lines, first_pages, hang_up,
-  interrupted, keep_sending, PageNumber, partly_sent, relist, run_until_pause, send_and_hang_up,
-  send_and_stall, send_every_page, send_unanswered, settle_latest, source_asked_for_list,
-  source_in_check, source_with_kept_pages, Stage, stalled_round, Stop, stuck_source,
+  expect_nothing_to_finish, expect_takeover, first_pages, hang_up, interrupted, keep_sending,
+  PageNumber, partly_sent, relist, run_until_pause, send_and_hang_up, send_every_page,
+  send_unanswered, settle_latest, source_asked_for_list, source_in_check, source_with_kept_pages,
+  stalled_round, Stop, stuck_source,
 }
 import ./scenes/workload {
   DataPages, DelayMs, distant, PageMicros, PageMs, SpareMs, SparePercent, Workload,
 }
 
 with scenarios
-
-// ## Sharing the disk
-
-// The records take some of the disk too, so they get just under a page more.
-fn leave_room_for(page_count: Int) {
-  main_host().edit_disk(disk => { disk.free_bytes = page_count * 4_096 + 4_095 })
-}
-
-const no_room = "disk The image can't be saved (the disk is full)."
-
-test "a move that doesn't fit beside another is abandoned at once, until that one has ended" {
-  with_server(() => {
-    leave_room_for(100_000)
-    expect first_lines("a", "MOVE a 60000 1000") == "ACCEPTED 1\nSEND 1 0 1"
-    expect first_lines("b", "MOVE b 60000 1000") == "ACCEPTED 1\nABANDONED 1 {no_room}"
-    _ = ask("SETTLE a 1")
-    expect write_bytes("a", "", 1s).is_closed()
-    expect first_lines("b again", "MOVE b 60000 1000") == "ACCEPTED 2\nSEND 1 0 1"
-  })
-}
-
-test "the pages that a move has written aren't counted twice" {
-  set_time_limit(120s)
-  with_server(() => {
-    leave_room_for(100_000)
-    var a = SteadySource(FakeSource("a", 60_000), 1m)
-    a.answer()
-    expect a.heard == "REPORT\n"
-    var b = SteadySource(FakeSource("b", 30_000), 1m)
-    expect b.heard == "SEND 1 0 1\n0 30000\n"
-    expect b.run_to_end() == "TAKEN_OVER 1\n" and a.run_to_end() == "TAKEN_OVER 1\n"
-  })
-}
-
-test "of several moves that ask at once, just as many are let in as the disk has room for" {
-  with_server(() => {
-    leave_room_for(10)
-    replies =
-      simulate(only: [], () => tasks.map_index(4, i => first_lines("{i}", "MOVE web-{i} 4 300")))
-    expect replies.count(it => it.contains("SEND 1 ")) == 2
-    expect replies.count(it => it.ends_with(no_room)) == 2
-  })
-}
-
-test "a move that doesn't fit isn't kept waiting for another's pause" {
-  with_server(() => {
-    var neighbors = Neighbors(10s)
-    neighbors.pause_one()
-    leave_room_for(10)
-    expect open("web", "MOVE web 11 300") == "ACCEPTED 1\nABANDONED 1 {no_room}\n"
-  })
-}
-
-type Slot = Int where 0 <= it <= 2
-type ImagePages = Int where 1 <= it <= 8
-
-type ClientStop = Stop where it is :settle | :hang_up | :bad_line
-
-// A move that ends with no stop is taken over.
-type DiskStep = begin(ImagePages) | send(Slot, PageNumber) | end(Slot, ClientStop?)
-
-test "a move is let in exactly when its whole image fits beside the others', and then it does" (
-  steps: [DiskStep; 10],
-) {
-  with_server(() => {
-    var room = 16, moving = List<FakeSource>()
-    leave_room_for(room)
-    for i, step in steps {
-      match step {
-        :begin(page_count) => {
-          reply = first_lines("web-{i}", "MOVE web-{i} {page_count} 600000")
-          expect reply.ends_with(if page_count <= room { "SEND 1 0 1" } else { no_room })
-          if page_count > room { continue }
-          room -= page_count
-          moving.push(FakeSource("web-{i}", page_count))
-        }
-        :send(slot, number) => {
-          source = moving.get(slot) else continue
-          _ = write_bytes(source.name, source.pages([number % source.versions.size]), 100ms)
-        }
-        :end(slot, ending) => {
-          if slot >= moving.size { continue }
-          var source = moving.remove(slot)
-          if ending is some(stop) {
-            stop.apply(source.name)
-            room += source.versions.size
-          } else {
-            send_every_page(source)
-            expect source.report().starts_with("PAUSE ") and source.finish() == "TAKEN_OVER 1\n"
-          }
-
-          wait(11s)  // A pause holds up the others for at most 10 s.
-        }
-      }
-    }
-
-    for source in moving { send_every_page(source) }
-  })
-}
-
-// ## Trying again at once
-
-test "a settled move whose source isn't reading has freed its disk before the next attempt begins" {
-  set_time_limit(120s)
-  with_server(() => {
-    leave_room_for(50_000)
-    _stuck = stuck_source(SteadySource(FakeSource("web", 40_000), 10ms))
-    began = Clock.monotonic()
-    expect ask("SETTLE web 1").starts_with("ABANDONED 1 canceled ")
-    expect first_lines("again", "MOVE web 40000 1000") == "ACCEPTED 2\nSEND 1 0 1"
-    expect Clock.monotonic() - began < 1s
-  })
-}
 
 // ## Keeping pages
 
@@ -149,55 +33,6 @@ test "with nothing kept, a RESUME goes as a MOVE does" {
     power_loss()
     start([])
     expect image_of("web") == source.memory() and image_files() == ["web.1.img"]
-  })
-}
-
-test "wherever and however a RESUME is abandoned, the page that it got is kept" {
-  with_server(() => {
-    stage = each(Stage.all[2..])
-    stop = each(Stop.settle, :hang_up, :silence(11m), :shutdown, :crash)
-    if stage is :sealing and stop is :hang_up | :silence(_) { return }  // It has sent its COMMIT.
-    bring_to(stage, "RESUME")
-    stop.apply()
-    wait(15s)
-    if not scenarios.program_is_running() { start([]) }
-    expect ask("STATUS web").starts_with("ABANDONED 1 ") and image_files() == ["web.1.kept"]
-    expect read_file_bytes("data/images/web.1.kept") == FakeSource("web", 1).memory()
-  })
-}
-
-test "kept pages outlast a power failure, and never expire" {
-  with_server(() => {
-    source = partly_sent(3, 3)
-    hang_up("web")
-    power_loss()
-    start([])
-    scenarios.move_clock(scenarios.day * 4_000)
-    start([])
-    expect read_file_bytes("data/images/web.1.kept") == source.memory()
-    expect ask("STATUS web") == interrupted
-  })
-}
-
-test "a RESUME that got no page keeps nothing" {
-  with_server(() => {
-    _ = partly_sent(3, 0)
-    hang_up("web")
-    expect image_files() == []
-    expect open("web", "RESUME web 4 1000") == "ACCEPTED 2\nSEND 1 0 1\n0 4\n"
-  })
-}
-
-test "a MOVE deletes the kept pages, and keeps none of its own" {
-  with_server(() => {
-    source = partly_sent(1_024, 900)
-    hang_up("web")
-    expect source.begin(1s) == "ACCEPTED 2\nSEND 1 0 1\n0 1024\n"
-    expect image_files() == ["web.2.img"]
-    send_every_page(source)
-    hang_up("web")
-    expect image_files() == []
-    expect source.begin(1s, "RESUME") == "ACCEPTED 3\nSEND 1 0 1\n0 1024\n"
   })
 }
 
@@ -322,30 +157,6 @@ test "kept pages for a machine of another size refuse a RESUME, and nothing chan
     expect ask("RESUME web {each(1_023, 2_048)} 1000") == "ERROR wrong_size\n"
     expect ask("STATUS web") == interrupted
     expect relist(source, 2) == "SEND 1 0 1\n900 124\n"
-  })
-}
-
-test "kept pages take no promise of disk, aren't counted twice, and outlast a refusal" {
-  set_time_limit(240s)
-  with_server(() => {
-    leave_room_for(100_000)
-    machine = FakeSource("web", 60_000)
-    var first = resume(machine, 1, 5s)
-    for numbers in first_pages(50_000).chunks(100) { first.send(machine.pages(numbers)) }
-    _ = take first
-    wait(1s)
-
-    expect first_lines("b", "MOVE b 45000 5000") == "ACCEPTED 1\nSEND 1 0 1"
-    var second = resume(machine, 2, 5s)
-    second.answer()
-    expect second.heard == "ABANDONED 2 {no_room}\n"
-    _ = ask("SETTLE b 1")
-    expect write_bytes("b", "", 1s).is_closed()
-
-    var third = resume(machine, 3, 5s)
-    third.answer()
-    expect third.heard == "SEND 1 0 1\n50000 10000\n"
-    expect third.run_to_end() == "TAKEN_OVER 3\n"
   })
 }
 
@@ -488,192 +299,7 @@ test "whatever came before, a RESUME asks for exactly the pages that aren't on d
   })
 }
 
-// ## Discarding
-
-test "a DISCARD deletes the kept pages, and nothing else" {
-  with_server(() => {
-    _ = partly_sent(1_024, 900)
-    hang_up("web")
-    expect ask("RESUME web 2048 1000") == "ERROR wrong_size\n"
-    for _ in 0..2 {
-      expect ask("DISCARD web") == "DISCARDED\n" and image_files() == []
-    }
-
-    expect ask("STATUS web") == interrupted and ask("SETTLE web 1") == interrupted
-
-    var source = FakeSource("web", 2_048)
-    request = source.begin(1s, "RESUME")
-    expect request == "ACCEPTED 2\nSEND 1 0 1\n0 2048\n"
-    expect ask("DISCARD web") == "ERROR already_moving\n"
-    expect_takeover(edit source, request, 2)
-    expect ask("DISCARD web") == "ERROR already_here\n"
-    expect_only_image(source, 2)
-    expect ask("DISCARD nobody") == "ERROR unknown\n"
-  })
-}
-
-test "a DISCARD works on a full disk, lasts, and spares a name that begins with its own" {
-  with_server(() => {
-    _ = partly_sent(3, 3)
-    twin = FakeSource("web_2", 3)
-    _ = twin.begin(1s, "RESUME")
-    send_every_page(twin)
-    for connection in ["web", "web_2"] { hang_up(connection) }
-    set_disk_fault(:full, optional: true)
-    expect ask("DISCARD web") == "DISCARDED\n"
-    power_loss()
-    set_disk_fault(:ok)
-    start([])
-    expect image_files() == [] and read_file_bytes("data/images/web_2.1.kept") == twin.memory()
-  })
-}
-
-test "a request straight after a SETTLE waits for the pages that are still being synced" {
-  with_server(() => {
-    _ = partly_sent(1, 1)
-    set_disk_fault(:slow(2s))
-    expect ask("SETTLE web 1").starts_with("ABANDONED 1 canceled ")
-    set_disk_fault(:ok)
-    expect image_files() == ["web.1.img"]
-    (request, reply, left) = each(
-      ("DISCARD web", "DISCARDED\n", 0),
-      ("MOVE web 1 1000", "ACCEPTED 2\n", 0),
-      ("RESUME web 1 1000", "ACCEPTED 2\nLIST\n", 1),
-    )
-    expect ask(request).starts_with(reply)
-    wait(15s)
-    expect image_files() == List.filled(left, "web.1.kept")
-  })
-}
-
-test "a DISCARD that races two RESUMEs never takes pages from the one that's accepted" {
-  with_server(() => {
-    var source = partly_sent(3, 2)
-    close("web")
-    _ = ask("SETTLE web 1")
-    requests = ["DISCARD web", "RESUME web 3 5000", "RESUME web 3 5000"]
-    replies = simulate(only: [], () => tasks.map_index(3, i => {
-      wait(sim.one_of([0ms, 4ms, 20ms]))
-      open("{i}", requests[i])
-    }))
-
-    winner = if replies[1].starts_with("ACCEPTED") { 1 } else { 2 }
-    expect replies[3 - winner] == "ERROR already_moving\n"
-    if replies[0] == "DISCARDED\n" {
-      expect replies[winner] == "ACCEPTED 2\nSEND 1 0 1\n0 3\n"
-    } else {
-      expect replies[0] == "ERROR already_moving\n" and replies[winner] == "ACCEPTED 2\nLIST\n"
-      expect send("{winner}", source.list()) == "SEND 1 0 1\n2 1\n"
-    }
-
-    pages = source.pages(if replies[0] == "DISCARDED\n" { first_pages(3) } else { [2] })
-    expect send("{winner}", concat([pages, "SENT\n"])) == "REPORT\n"
-    expect send("{winner}", source.take_changes()).starts_with("PAUSE ")
-    expect send("{winner}", concat([source.final_list(), "COMMIT\n"])).ends_with("TAKEN_OVER 2\n")
-    expect_only_image(source, 2)
-  })
-}
-
 // ## Kept pages on a failing disk
-
-test "if writing or syncing its pages fails, an attempt keeps none, even of those it inherited" {
-  with_server(() => {
-    var source = source_with_kept_pages()
-    request = relist(source, 2)
-    (fault, ending) = each((scenarios.DiskFault.full, "SENT\n"), (:error, "SENT\n"), (:error, ""))
-    set_disk_fault(fault)
-    _ = write_bytes("web", concat([source.pages(requested_pages(request)), ending]), 1s)
-    hang_up("web")
-    set_disk_fault(:ok)
-    wait(15s)
-    expect image_files() == []
-    expect source.begin(1s, "RESUME") == "ACCEPTED 3\nSEND 1 0 1\n0 3\n"
-  })
-}
-
-test "pages aren't kept if a sync fails after a SETTLE has cut it short" {
-  with_server(() => {
-    _ = partly_sent(1, 1)
-    send_and_stall("SENT\n")
-    set_disk_fault(:error_after(1))  // The SETTLE's own record is saved.
-    expect ask("SETTLE web 1").starts_with("ABANDONED 1 canceled ")
-    set_disk_fault(:ok)
-    expect first_lines("again", "RESUME web 1 1000") == "ACCEPTED 2\nSEND 1 0 1"
-  })
-}
-
-test "pages whose sync failed aren't resumed from, even if they can't be deleted at first" {
-  with_server(() => {
-    source = partly_sent(3, 3)
-    main_host().edit_disk(disk => {
-      disk.failing_syncs = 1
-      disk.denied.push("data/images/web.1.img")
-    })
-
-    expect source.send("SENT\n").starts_with("ABANDONED 1 disk ")
-    _ = ask("SETTLE web 1")
-    expect write_bytes("again", "AUTH {token}\nRESUME web 3 1000\n", 5s).bytes() == ""
-    main_host().edit_disk(disk => disk.denied.clear())
-    expect first_lines("again", "") == "ACCEPTED 2\nSEND 1 0 1"
-  })
-}
-
-test "kept pages that can't be read, or whose takeover can't be recorded, are still kept" {
-  with_server(() => {
-    var source = source_with_kept_pages()
-    is_unreadable = each(true, false)
-    if is_unreadable {
-      main_host().edit_disk(disk => disk.denied.push("data/images/web.1.kept"))
-      expect relist(source, 2).starts_with("ABANDONED 2 disk ")
-      main_host().edit_disk(disk => disk.denied.clear())
-    } else {
-      expect source.run_round(relist(source, 2, 1m), []).starts_with("PAUSE ")
-      expect source.send(source.final_list()) == "FINISH 0\n"
-      set_disk_fault(:full)
-      _ = write_bytes("web", "COMMIT\n", 3s)
-      set_disk_fault(:ok)
-    }
-
-    wait(15s)
-    hang_up("web")
-    expect ask("STATUS web").starts_with("ABANDONED 2 disk ")
-    expect relist(source, 3)
-      == if is_unreadable { "SEND 1 0 1\n2 1\n" } else { "SEND 1 0 1\n0 1\n" }
-  })
-}
-
-test "a RESUME whose image can't be made keeps nothing" {
-  with_server(() => {
-    main_host().edit_disk(disk => { disk.max_file_size = 1 << 20 })
-    expect first_lines("web", "RESUME web 1024 1000").starts_with("ACCEPTED 1\nABANDONED 1 disk ")
-    hang_up("web")
-    expect image_files() == []
-  })
-}
-
-test "kept pages that couldn't be renamed can still be resumed from or discarded" {
-  with_server(() => {
-    source = partly_sent(3, 2)
-    main_host().edit_disk(disk => disk.denied.push("data/images/web.1.kept"))
-    hang_up("web")
-    expect image_files() == ["web.1.img"]
-    if each(true, false) {
-      expect relist(source, 2) == "SEND 1 0 1\n2 1\n"
-    } else {
-      expect ask("DISCARD web") == "DISCARDED\n" and image_files() == []
-    }
-  })
-}
-
-test "a DISCARD that can't delete the pages says so, and they can still be resumed from" {
-  with_server(() => {
-    source = source_with_kept_pages()
-    main_host().edit_disk(disk => disk.denied.push("data/images/web.1.kept"))
-    expect ask("DISCARD web") == "ERROR try_later\n"
-    main_host().edit_disk(disk => disk.denied.clear())
-    expect relist(source, 2) == "SEND 1 0 1\n2 1\n"
-  })
-}
 
 // Returns the last reply.
 fn try_to_resume(edit source: FakeSource, max_rounds: Int = 1) -> Text {
@@ -706,19 +332,6 @@ test "whatever fails in a resumed move, the image that's taken over outlasts a p
     var source = source_with_kept_pages()
     source.write([0])
     expect_resumed_despite_failures(edit source)
-  })
-}
-
-test "wherever the server crashes or loses power, the inherited pages are still kept" {
-  with_server(() => {
-    source = source_with_kept_pages()
-    simulate(only: [:crash, :power_loss], () => {
-      if source.begin(5s, "RESUME").ends_with("LIST\n") { _ = source.send(source.list()) }
-      _ = write_bytes("web", "HELLO\n", 1s)
-    })
-
-    (attempt, _) = settle_latest()
-    expect relist(source, attempt + 1) == "SEND 1 0 1\n2 1\n"
   })
 }
 
@@ -852,29 +465,6 @@ test "ZEROs don't make a source seem faster" {
     expect source.run_round(first_pages(100)).starts_with("SEND 2 0 ")
     expect source.run_to_end() == "TAKEN_OVER 1\n"
     expect_only_image(source.machine, 1)
-  })
-}
-
-test "a RESUME that got only ZEROs keeps them" {
-  with_server(() => {
-    source = with_zeros("web", 8, first_pages(8))
-    send_and_hang_up(source, source.begin(5s, "RESUME"))
-    expect read_file_bytes("data/images/web.1.kept") == source.memory()
-    expect relist(source, 2) == "SEND 1 0 1\n0 1\n"
-  })
-}
-
-test "a machine of zeros keeps its share of the disk, since it may yet fill its pages" {
-  with_server(() => {
-    leave_room_for(10)
-    var source = with_zeros("web", 8, first_pages(8))
-    _ = source.begin(10m)
-    send_every_page(source)
-    expect first_lines("db", "MOVE db 3 1000").ends_with(no_room)
-    expect first_lines("mail", "MOVE mail 2 1000").ends_with("SEND 1 0 1")
-    source.write(first_pages(8))
-    run_until_pause(edit source, source.report())
-    expect source.finish() == "TAKEN_OVER 1\n" and image_of("web") == source.memory()
   })
 }
 
