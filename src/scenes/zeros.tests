@@ -1,21 +1,15 @@
-// These tests run the real main on a simulated network, disk and clock.
+// Pages that are sent as ZERO.
 import sim
 import server/scenarios { wait, write_bytes }
-import ./scenes/fake_source { ask, FakeSource, page_message, requested_pages, with_zeros }
-import ./scenes/server { expect_only_image, image_of, with_server }
-import ./scenes/steady_source { predicted_pause, SteadySource }
-import ./scenes/steps { expect_nothing_to_finish, first_pages, keep_sending, stalled_round }
-import ./scenes/workload { DataPages, DelayMs, PageMicros, PageMs, SpareMs, SparePercent, Workload }
+import ./fake_source { ask, FakeSource, page_message, requested_pages, with_zeros }
+import ./server { expect_only_image, image_of, with_server }
+import ./steady_source { predicted_pause, SteadySource }
+import ./steps { expect_nothing_to_finish, first_pages, keep_sending, stalled_round }
+import ./workload { DataPages, DelayMs, PageMicros, PageMs, SpareMs, SparePercent, Workload }
 
 with scenarios
 
-// ## Pages of zeros
-
-// Sends all eight pages in the first round, and then `extras`. Returns the server's reply.
-fn first_round_with(source: FakeSource, extras: [u8]) -> Text {
-  expect source.begin(5s) == "ACCEPTED 1\nSEND 1 0 1\n0 8\n"
-  source.send(concat([source.pages(first_pages(8)), extras, "SENT\n"]))
-}
+// ## What a ZERO stores
 
 test "a machine that's half zeros is taken over whole" {
   with_server(() => {
@@ -24,6 +18,12 @@ test "a machine that's half zeros is taken over whole" {
     expect_nothing_to_finish(source)
     expect image_of("web")?.size == 4_194_304
   })
+}
+
+// Sends all eight pages in the first round, and then `extras`. Returns the server's reply.
+fn first_round_with(source: FakeSource, extras: [u8]) -> Text {
+  expect source.begin(5s) == "ACCEPTED 1\nSEND 1 0 1\n0 8\n"
+  source.send(concat([source.pages(first_pages(8)), extras, "SENT\n"]))
 }
 
 test "a ZERO replaces the page that was stored" {
@@ -114,6 +114,8 @@ test "a ZERO has the time limits of a PAGE" {
     expect reply.starts_with("ABANDONED 1 silent ") and 59s <= took <= 61s
   })
 }
+
+// ## Measuring the speed
 
 test "ZEROs don't make a source seem faster" {
   sim.set_max_delay(0s)
@@ -225,8 +227,6 @@ fn nearly_empty_source(page_count: Size, gap: Int?) -> SteadySource {
   source
 }
 
-const advice = "Too few pages had data to measure the link, so send zeros as PAGE.\n"
-
 test "a distant machine with data in one page in 200 is taken over" {
   sim.set_max_delay(0s)
   with_server(() => {
@@ -235,6 +235,8 @@ test "a distant machine with data in one page in 200 is taken over" {
     expect_only_image(source.machine, 1)
   })
 }
+
+const advice = "Too few pages had data to measure the link, so send zeros as PAGE.\n"
 
 // The simulated network is too slow over this many ZEROs for either's rounds to show that it fits.
 test "a distant machine with too little data is told to send its zeros as PAGE" {
