@@ -6,8 +6,7 @@
 import io
 import net
 import tasks
-import server/listener
-import ../test/built_server { read_line, token, with_server }
+import ../test/built_server { ask, with_server }
 import ../test/large_neighbor { pause_during_report }
 import ../test/scripted_source { has_room_for_largest, largest, Machine, request, Source }
 
@@ -15,10 +14,7 @@ const max_hold_up = 40ms
 
 fn time_status(port: net.Port) -> Duration {
   began = Clock.monotonic()
-  socket = net.connect("127.0.0.1", port)
-  var server = listener.wrap_outgoing(socket.id(), 2m)
-  server.send("AUTH {token}\nSTATUS big\n")
-  _ = read_line(edit server)
+  _ = ask(port, "STATUS big")
   Clock.monotonic() - began
 }
 

@@ -10,8 +10,7 @@ import random
 import settings
 import sha256
 import tasks
-import server/listener { Connection }
-import ./built_server { read_line, token, with_server }
+import ./built_server { ask, Client, connect, with_server }
 
 const page_size = 4_096
 const zero_digest: [u8; 32] = sha256.sha256([u8(0); page_size])
@@ -71,13 +70,13 @@ fn Machine.refresh_list(edit self) {
   }
 }
 
-fn Machine.send_pages(edit self, edit server: Connection, run_count: Int, ending: Str) {
+fn Machine.send_pages(edit self, edit server: Client, run_count: Int, ending: Str) {
   var runs = List<List<Int>>()
-  for _ in 0..run_count { runs.push(read_line(edit server).words().map(number_in)) }
+  for _ in 0..run_count { runs.push(server.read_line().words().map(number_in)) }
   @send_runs(edit server, runs, ending)
 }
 
-fn Machine.send_runs(edit self, edit server: Connection, runs: [List<Int>], ending: Str) {
+fn Machine.send_runs(edit self, edit server: Client, runs: [List<Int>], ending: Str) {
   var batch = List<u8>()
   for run in runs {
     for number in run[0]..run[0] + run[1] {
@@ -103,12 +102,10 @@ fn number_in(word: Str) -> Int { word.to_int() else panic("{word} isn't a number
 
 // Sends 95% of a first attempt's pages, and settles it. Returns its connection, which is still
 // open.
-fn Machine.lose_link(edit self, port: net.Port, name: Str, load: Load) -> net.Conn {
-  socket = net.connect("127.0.0.1", port)
-  var server = listener.wrap_outgoing(socket.id(), 2m)
-  server.send("AUTH {token}\nRESUME {name} {load.pages} {load.downtime_ms}\n")
+fn Machine.lose_link(edit self, port: net.Port, name: Str, load: Load) -> Client {
+  var server = connect(port, "RESUME {name} {load.pages} {load.downtime_ms}")
   for expected in ["ACCEPTED 1", "SEND 1 0 1", "0 {load.pages}"] {
-    line = read_line(edit server)
+    line = server.read_line()
     if line != expected { fail Unexpected { name, line } }
   }
 
@@ -116,12 +113,9 @@ fn Machine.lose_link(edit self, port: net.Port, name: Str, load: Load) -> net.Co
   @send_runs(edit server, [[0, sent]], "")
   for number in sent..load.pages { _ = @read_page(number) }
 
-  asker = net.connect("127.0.0.1", port)
-  var settler = listener.wrap_outgoing(asker.id(), 2m)
-  settler.send("AUTH {token}\nSETTLE {name} 1\n")
-  line = read_line(edit settler)
+  line = ask(port, "SETTLE {name} 1")
   if not line.starts_with("ABANDONED 1 canceled ") { fail Unexpected { name, line } }
-  socket
+  server
 }
 
 // Returns the version of each page at the pause.
@@ -135,14 +129,13 @@ fn move(port: net.Port, name: Str, load: Load, attempt: Int) -> List<u64> {
   }
 
   _lost_link = if attempt == 2 { some(machine.lose_link(port, name, load)) } else { none }
-  socket = net.connect("127.0.0.1", port)
+  verb = if attempt == 2 { "RESUME" } else { "MOVE" }
 
   // The server is silent while it checks the kept pages.
-  var server = listener.wrap_outgoing(socket.id(), 20m), slowdown = 0, paused_at = Clock.monotonic()
-  verb = if attempt == 2 { "RESUME" } else { "MOVE" }
-  server.send("AUTH {token}\n{verb} {name} {load.pages} {load.downtime_ms}\n")
+  var server = connect(port, "{verb} {name} {load.pages} {load.downtime_ms}", patience: 20m)
+  var slowdown = 0, paused_at = Clock.monotonic()
   loop {
-    line = read_line(edit server)
+    line = server.read_line()
     match line.words().list() {
       ["ACCEPTED", number] if number_in(number) == attempt => {}
       ["LIST"] if attempt == 2 => {

@@ -3,28 +3,24 @@ import exec
 import net
 import sha256
 import tasks
-import server/listener { Connection }
-import ./built_server { read_line, token, with_server }
+import ./built_server { Client, connect, with_server }
 
-type Move { page_count: Int, socket: net.Conn, server: Connection }
+type Move { page_count: Int, server: Client }
 
 fn Move.expect_line(edit self, start: Str) {
-  line = read_line(edit @server)
+  line = @server.read_line()
   if not line.starts_with(start) { panic("expected {start}, and got {line}") }
 }
 
 fn request(port: net.Port, verb: Str, name: Str, page_count: Int) -> Move {
-  socket = net.connect("127.0.0.1", port)
-  var server = listener.wrap_outgoing(socket.id(), 2m)
-  server.send("AUTH {token}\n{verb} {name} {page_count} 600000\n")
-  Move { page_count, socket, server }
+  Move { page_count, server: connect(port, "{verb} {name} {page_count} 600000") }
 }
 
 // Returns none if the server says that it doesn't have the memory.
 fn begin(port: net.Port, name: Str, page_count: Int, verb: Str = "MOVE") -> Move? {
   var move = request(port, verb, name, page_count)
   move.expect_line("ACCEPTED 1")
-  if read_line(edit move.server).starts_with("ABANDONED 1 no_memory ") { return none }
+  if move.server.read_line().starts_with("ABANDONED 1 no_memory ") { return none }
   move.expect_line("0 {page_count}")
   move
 }
@@ -57,7 +53,7 @@ fn Move.end(edit self, attempt: Int = 1) {
 }
 
 fn Move.wait_for_close(edit self) {
-  line = read_line(edit @server) catch _ { return }
+  line = @server.read_line() catch _ { return }
   panic("expected the end, and got {line}")
 }
 

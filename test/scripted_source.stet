@@ -4,8 +4,7 @@ import io
 import net
 import sha256
 import tasks
-import server/listener { Connection }
-import ./built_server { read_line, token }
+import ./built_server { Client, connect }
 
 pub const largest = 1 << 24
 
@@ -26,25 +25,21 @@ pub type Source {
   has_changed: Bool = false,
   runs: List<u32> = [],  // each one's first page, and then its size
   batch: List<u8> = [],
-  socket: net.Conn,
-  server: Connection,
+  client: Client,
 }
 
 // Makes the request, without waiting for a reply.
 pub fn request(port: net.Port, verb: Str, machine: Machine) -> Source {
-  socket = net.connect("127.0.0.1", port)
-  var server = listener.wrap_outgoing(socket.id(), 20m)
-  server.send("AUTH {token}\n{verb} {machine.name} {machine.page_count} {machine.downtime_ms}\n")
-  server.flush()
-  Source { machine, socket, server }
+  line = "{verb} {machine.name} {machine.page_count} {machine.downtime_ms}"
+  Source { machine, client: connect(port, line, patience: 20m) }
 }
 
 pub fn Source.listen(edit self) {
-  @heard = read_line(edit @server)
+  @heard = @client.read_line()
   if not @heard.starts_with("SEND ") and not @heard.starts_with("FINISH ") { return }
   @runs.clear()
   for _ in 0..(@heard.words().last()?.to_int() else panic("{@heard} has no count")) {
-    line = read_line(edit @server)
+    line = @client.read_line()
     for word in line.words() {
       @runs.push(u32(word.to_int() else panic("{line} isn't a run")))
     }
@@ -66,8 +61,7 @@ fn Source.add(edit self, bytes: [u8]) {
 }
 
 fn Source.flush(edit self) {
-  @server.send(@batch)
-  @server.flush()
+  @client.send(@batch)
   @batch.clear()
   _ = tasks.yield_now()
 }
@@ -133,7 +127,7 @@ pub fn has_room_for_largest(port: net.Port) -> Bool {
   var source = request(port, "MOVE", Machine { name: "trial", page_count: largest, downtime_ms: 1 })
   for _ in 0..2 { source.listen() }
   if source.heard.starts_with("SEND ") {
-    source.server.send("HELLO\n")
+    source.client.send("HELLO\n")
     source.listen()
     return true
   }
