@@ -8,7 +8,8 @@ import net
 import tasks
 import ../test/built_server { ask, with_server }
 import ../test/large_neighbor { pause_during_report }
-import ../test/scripted_source { has_room_for_largest, largest, Machine, request, Source }
+import ../test/plain_memory { has_room_for_largest, largest, PlainMemory }
+import ../test/scripted_source { request, Source }
 
 const max_hold_up = 40ms
 
@@ -35,10 +36,15 @@ fn keep_asking(port: net.Port) {
 type Watch { port: net.Port, was_held_up: Bool = false }
 
 // Runs a move until the server sends this, and keeps asking for its status meanwhile.
-fn Watch.run_until(edit self, edit source: Source, start: Str, allowed: Duration = max_hold_up) {
+fn Watch.run_until(
+  edit self,
+  edit source: Source<PlainMemory>,
+  words: Str,
+  allowed: Duration = max_hold_up,
+) {
   from = copy source.heard
   port = @port
-  tasks.cancel_when(() => source.run_until(start), () => keep_asking(port))
+  tasks.cancel_when(() => source.run_until(words), () => keep_asking(port))
   longest = Waits.take_longest()
   Console.print("from \"{from}\" to \"{source.heard}\", it was held up for {longest.ms()} ms")
   if longest > allowed { @was_held_up = true }
@@ -46,27 +52,27 @@ fn Watch.run_until(edit self, edit source: Source, start: Str, allowed: Duration
 
 fn move_in_two_attempts(port: net.Port) {
   var watch = Watch { port }
-  machine = Machine { name: "big", page_count: largest, downtime_ms: 5_000, data_gap: 200 }
-  var source = request(port, "RESUME", machine)
-  watch.run_until(edit source, "SEND ")
+  memory = PlainMemory(largest, data_gap: 200)
+  var source = request(port, "RESUME", "big", memory, downtime_ms: 5_000)
+  watch.run_until(edit source, "SEND")
 
   // Half of its pages keep changing, so some are postponed, and the lists of runs are long.
   for _ in 0..3 {
     watch.run_until(edit source, "REPORT")
-    source.change_odd_pages()
-    watch.run_until(edit source, "SEND ")
+    source.memory.change_odd_pages()
+    watch.run_until(edit source, "SEND")
   }
 
   _ = take source
   _ = tasks.sleep(5s)
-  source = request(port, "RESUME", Machine { ..machine, downtime_ms: 600_000 })
+  source = request(port, "RESUME", "big", memory, downtime_ms: 600_000)
   watch.run_until(edit source, "LIST")
 
   // The list is freed in one step of about 40 ms, which waits for any pause that's under way.
-  watch.run_until(edit source, "SEND ", allowed: 2 * max_hold_up)
-  watch.run_until(edit source, "PAUSE ")
-  source.change_odd_pages()
-  watch.run_until(edit source, "FINISH ")
+  watch.run_until(edit source, "SEND", allowed: 2 * max_hold_up)
+  watch.run_until(edit source, "PAUSE")
+  source.memory.change_odd_pages()
+  watch.run_until(edit source, "FINISH")
   source.run_until("TAKEN_OVER 2")
   if watch.was_held_up { panic("a step held up the server") }
 }

@@ -3,25 +3,26 @@ import io
 import net
 import tasks
 import ./built_server { with_server }
-import ./scripted_source { has_room_for_largest, largest, Machine, request, Source }
+import ./plain_memory { has_room_for_largest, largest, PlainMemory }
+import ./scripted_source { request, Source }
 
 // Its pause takes 42 ms. It has been asked for its first report.
-fn small_source(port: net.Port, name: Str, downtime_ms: Int) -> Source {
-  var source = request(port, "MOVE", Machine { name, page_count: 8, downtime_ms })
+fn small_source(port: net.Port, name: Str, downtime_ms: Int) -> Source<PlainMemory> {
+  var source = request(port, "MOVE", name, PlainMemory(8), downtime_ms)
   source.delay = 20ms
   source.run_until("REPORT")
   source
 }
 
-fn large_machine(downtime_ms: Int) -> Machine {
-  Machine { name: "big", page_count: largest, downtime_ms, data_gap: none }
+fn large_source(port: net.Port, downtime_ms: Int) -> Source<PlainMemory> {
+  request(port, "MOVE", "big", PlainMemory(largest, data_gap: none), downtime_ms)
 }
 
 pub fn pause_during_report(port: net.Port, small_downtime_ms: Int, large_downtime_ms: Int) {
-  var big = request(port, "MOVE", large_machine(large_downtime_ms))
+  var big = large_source(port, large_downtime_ms)
   big.run_until("REPORT")
   var small = small_source(port, "b", small_downtime_ms)
-  small.run_until("PAUSE ")
+  small.run_until("PAUSE")
   big.answer()
   small.run_until("TAKEN_OVER 1")
   big.listen()
@@ -30,19 +31,19 @@ pub fn pause_during_report(port: net.Port, small_downtime_ms: Int, large_downtim
 
 // The large move and the second machine both wait for the first one's pause.
 fn pause_during_setup(port: net.Port) {
-  var first = request(port, "MOVE", Machine { name: "a", page_count: 8, downtime_ms: 5_000 })
-  first.run_until("SEND ")
+  var first = request(port, "MOVE", "a", PlainMemory(8), downtime_ms: 5_000)
+  first.run_until("SEND")
   _ = tasks.sleep(1s)
   first.run_until("REPORT")
   second = small_source(port, "b", 300)
-  first.run_until("PAUSE ")
-  var both: List<Source> = [first, second]
+  first.run_until("PAUSE")
+  var both: List<Source<PlainMemory>> = [first, second]
   _ = tasks.all(
     () => tasks.each(edit both, (_, source) => source.run_until("TAKEN_OVER 1")),
     () => {
       _ = tasks.sleep(100ms)
-      var big = request(port, "MOVE", large_machine(5_000))
-      big.run_until("SEND 1 ")
+      var big = large_source(port, 5_000)
+      big.run_until("SEND 1")
       _ = tasks.sleep(1s)  // Freeing it could hold up a pause.
     },
   )

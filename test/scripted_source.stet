@@ -1,44 +1,68 @@
-// A source for the scripts that need a 64 GiB machine. It makes each page as it's sent, and lets
-// the script's other tasks run meanwhile.
-import io
+// The scripts' source, which speaks the whole protocol for any Memory. It makes each page as it's
+// sent, and lets the script's other tasks run meanwhile.
 import net
 import sha256
 import tasks
 import ./built_server { Client, connect }
 
-pub const largest = 1 << 24
+pub const page_size = 4_096
 
-const zero_digest: [u8; 32] = sha256.sha256([u8(0); 4_096])
-const data_page: [u8; 4_096] = ['.'; 4_096]
-const data_digest: [u8; 32] = sha256.sha256(data_page)
+pub type Page = [u8; page_size]
+pub type Digest = [u8; 32]
 
-// One page in `data_gap` has data, and the rest are sent as ZERO.
-pub data Machine { name: Text, page_count: Int, downtime_ms: Int, data_gap: Int? = 1 }
+pub const zero_digest: Digest = sha256.sha256([u8(0); page_size])
 
-fn Machine.has_data(self, number: Int) -> Bool { @data_gap is some(gap) and number % gap == 0 }
+// What a source needs of the machine that it moves.
+pub trait Memory {
+  size(self) -> Int  // in pages
+  version_of(self, number: Int) -> u64
+  has_data(self, number: Int) -> Bool  // If not, the page is sent as ZERO.
+  read_page(edit self, number: Int) -> Page
+  digest_of(edit self, number: Int) -> Digest
 
-pub type Source {
-  machine: Machine,
-  pub readonly heard: Text = "",  // the server's latest line, apart from its runs
-  pub delay: Duration = 0s,       // how long it takes to begin each answer
-  odd_version: Int = 0,           // Only the odd pages ever change.
-  has_changed: Bool = false,
-  runs: List<u32> = [],  // each one's first page, and then its size
+  // Makes the writes of the time that has passed.
+  catch_up(edit self, slowdown: Int)
+
+  // How many pages have changed since the last report, and then each in turn.
+  count_changes(self) -> Int
+  take_change(edit self) -> Int
+}
+
+pub type Source<M> {
+  pub readonly name: Text,
+  pub memory: M,
+  pub readonly heard: Text = "",      // the server's latest line, apart from its runs
+  pub readonly runs: List<u32> = [],  // each one's first page, and then its size
+  pub delay: Duration = 0s,           // how long it takes to begin each answer
+  slowdown: Int = 0,
   batch: List<u8> = [],
   client: Client,
 }
 
 // Makes the request, without waiting for a reply.
-pub fn request(port: net.Port, verb: Str, machine: Machine) -> Source {
-  line = "{verb} {machine.name} {machine.page_count} {machine.downtime_ms}"
-  Source { machine, client: connect(port, line, patience: 20m) }
+pub fn request<M: Memory>(
+  port: net.Port,
+  verb: Str,
+  name: Str,
+  take memory: M,
+  downtime_ms: Int,
+) -> Source<M> {
+  // The server is silent while it checks the kept pages.
+  patience = if verb == "RESUME" { 20m } else { 2m }
+  client = connect(port, "{verb} {name} {memory.size()} {downtime_ms}", patience)
+  Source { name, memory, client }
 }
+
+// Returns its memory, and its connection, which is still open.
+pub fn Source.into_parts(take self) -> (M, Client) { (take @memory, take @client) }
+
+// ## Listening
 
 pub fn Source.listen(edit self) {
   @heard = @client.read_line()
-  if not @heard.starts_with("SEND ") and not @heard.starts_with("FINISH ") { return }
+  if not @has_heard("SEND") and not @has_heard("FINISH") { return }
   @runs.clear()
-  for _ in 0..(@heard.words().last()?.to_int() else panic("{@heard} has no count")) {
+  for _ in 0..@last_number() {
     line = @client.read_line()
     for word in line.words() {
       @runs.push(u32(word.to_int() else panic("{line} isn't a run")))
@@ -48,12 +72,37 @@ pub fn Source.listen(edit self) {
   }
 }
 
-pub fn Source.change_odd_pages(edit self) {
-  @odd_version += 1
-  @has_changed = true
+// Whether the server's latest line begins with these words.
+pub fn Source.has_heard(self, words: Str) -> Bool {
+  @heard.strip_prefix(words) is some(rest) and (rest.is_empty() or rest.starts_with(" "))
 }
 
-fn Source.version_of(self, number: Int) -> Int { @odd_version * (number % 2) }
+pub fn Source.last_number(self) -> Int {
+  @heard.words().last()?.to_int() else panic("{@heard} doesn't end with a number")
+}
+
+pub data Unexpected { name: Text, line: Text }
+
+pub fn Source.unexpected(self) -> Unexpected { Unexpected { name: @name, line: @heard } }
+
+// Waits for the server's next line, which has to begin with these words.
+pub fn Source.expect_line(edit self, words: Str) {
+  @listen()
+  if not @has_heard(words) { fail @unexpected() }
+}
+
+// The latest SEND or FINISH has to have asked for just these pages.
+pub fn Source.expect_run(self, first: Int, size: Int) {
+  if @runs != [u32(first), u32(size)] { panic("{@name} was asked for {@runs}") }
+}
+
+// ## Sending
+
+// Sends these bytes at once, whether or not they follow the protocol.
+pub fn Source.send(edit self, bytes: [u8]) {
+  @batch.extend(bytes)
+  @flush()
+}
 
 fn Source.add(edit self, bytes: [u8]) {
   @batch.extend(bytes)
@@ -66,74 +115,71 @@ fn Source.flush(edit self) {
   _ = tasks.yield_now()
 }
 
-fn Source.add_pages(edit self, ending: Str) {
+fn Source.add_page<M: Memory>(edit self, number: Int) {
+  has_data = @memory.has_data(number)
+  @add("{if has_data { "PAGE" } else { "ZERO" }} {number} {@memory.version_of(number)}\n")
+  if has_data { @add(@memory.read_page(number)) }
+}
+
+// Sends the machine's first pages, whatever was asked for, and no SENT.
+pub fn Source.send_first_pages<M: Memory>(edit self, count: Int) {
+  for number in 0..count { @add_page(number) }
+  @flush()
+}
+
+fn Source.send_runs<M: Memory>(edit self, ending: Str) {
   for run in replace(edit @runs, []).chunks(2) {
-    for number in Int(run[0])..Int(run[0]) + run[1] {
-      has_data = @machine.has_data(number)
-      @add("{if has_data { "PAGE" } else { "ZERO" }} {number} {@version_of(number)}\n")
-      if has_data { @add(data_page) }
-    }
+    for number in Int(run[0])..Int(run[0]) + run[1] { @add_page(number) }
   }
 
-  @add(ending)
+  @send(ending)
 }
 
-fn Source.add_list(edit self, heading: Str) {
+fn Source.send_list<M: Memory>(edit self, heading: Str) {
+  @memory.catch_up(@slowdown)
   @add(heading)
-  for number in 0..@machine.page_count {
-    @add(u64(@version_of(number)).be_bytes())
-    @add(if @machine.has_data(number) { data_digest } else { zero_digest })
-  }
-}
-
-fn Source.add_report(edit self) {
-  count = if replace(edit @has_changed, false) { @machine.page_count / 2 } else { 0 }
-  @add("CHANGED {count}\n")
-  for i in 0..count { @add("{2 * i + 1} {@odd_version}\n") }
-}
-
-pub data Unexpected { name: Text, line: Text }
-
-pub fn Source.unexpected(self) -> Unexpected { Unexpected { name: @machine.name, line: @heard } }
-
-// Answers the server's latest line, without waiting for its next.
-pub fn Source.answer(edit self) {
-  if @heard.is_empty() or @heard.starts_with("ACCEPTED ") { return }
-  _ = tasks.sleep(@delay)
-  match @heard.cut(' ').0 {
-    "LIST" => @add_list("LISTED\n")
-    "SEND" => @add_pages("SENT\n")
-    "REPORT" => @add_report()
-    "PAUSE" => @add_list("FINAL\n")
-    "FINISH" => @add_pages("COMMIT\n")
-    else => fail @unexpected()
+  for number in 0..@memory.size() {
+    @add(@memory.version_of(number).be_bytes())
+    @add(@memory.digest_of(number))
   }
 
   @flush()
 }
 
-// Answers the server's latest line, and all that follow until one begins like this.
-pub fn Source.run_until(edit self, start: Str) {
-  loop {
-    @answer()
-    @listen()
-    if @heard.starts_with(start) { return }
+fn Source.send_report<M: Memory>(edit self) {
+  @memory.catch_up(@slowdown)
+  count = @memory.count_changes()
+  @add("CHANGED {count}\n")
+  for _ in 0..count {
+    number = @memory.take_change()
+    @add("{number} {@memory.version_of(number)}\n")
+  }
+
+  @flush()
+}
+
+// Answers the server's latest line, without waiting for its next.
+pub fn Source.answer<M: Memory>(edit self) {
+  if @heard.is_empty() or @has_heard("ACCEPTED") { return }
+  _ = tasks.sleep(@delay)
+  match @heard.cut(' ').0 {
+    "LIST" => @send_list("LISTED\n")
+    "SEND" => {
+      @slowdown = @heard.words().get(2)?.to_int() else fail @unexpected()
+      @send_runs("SENT\n")
+    }
+    "REPORT" => @send_report()
+    "PAUSE" => @send_list("FINAL\n")
+    "FINISH" => @send_runs("COMMIT\n")
+    else => fail @unexpected()
   }
 }
 
-// A machine is only let in if the disk and the memory have room for all of it. If they don't, this
-// has the script skipped.
-pub fn has_room_for_largest(port: net.Port) -> Bool {
-  var source = request(port, "MOVE", Machine { name: "trial", page_count: largest, downtime_ms: 1 })
-  for _ in 0..2 { source.listen() }
-  if source.heard.starts_with("SEND ") {
-    source.client.send("HELLO\n")
-    source.listen()
-    return true
+// Answers the server's latest line, and all that follow until one begins with these words.
+pub fn Source.run_until<M: Memory>(edit self, words: Str) {
+  loop {
+    @answer()
+    @listen()
+    if @has_heard(words) { return }
   }
-
-  skip_file = Env.get("SKIP_FILE") else fail source.unexpected()
-  if source.heard.words().get(2) is not some("disk" | "no_memory") { fail source.unexpected() }
-  io.save("{skip_file}", "a 64 GiB machine gets {source.heard}")
-  false
 }
