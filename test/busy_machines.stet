@@ -10,21 +10,31 @@ import random
 import settings
 import sha256
 import tasks
-import ./built_server { ask, Client, connect, with_server }
+import ./built_server { ask, Client, with_server }
+import ./scripted_source { Digest, Memory, Page, page_size, request, Source, zero_digest }
 
-const page_size = 4_096
-const zero_digest: [u8; 32] = sha256.sha256([u8(0); page_size])
-
-data Unexpected { name: Text, line: Text }
 data Load { pages: Int, writes_per_second: Int, downtime_ms: Int, zero_percent: Int }
 
-type Machine {
+type BusyMemory {
+  load: Load,
   versions: List<u64>,
-  final_list: List<u8>,  // Each entry is brought up to date when its page is read.
+
+  // Each is worked out when its page is read, so a pause only hashes those that changed since.
+  digests: List<Digest?>,
+
   unreported: Set<Int> = Set(),
   ran_until: MonotonicTime,
   rng: random.Rng,
-  zero_percent: Int,
+}
+
+fn BusyMemory.new(load: Load) -> BusyMemory {
+  BusyMemory {
+    load,
+    versions: List.filled(load.pages, 0),
+    digests: List.filled(load.pages, none),
+    ran_until: Clock.monotonic(),
+    rng: random.new(1),
+  }
 }
 
 // A write may clear a page, or fill one that was zeros.
@@ -32,7 +42,7 @@ fn is_zeros(number: Int, version: u64, zero_percent: Int) -> Bool {
   (number + 37 * Int(version)) % 100 < zero_percent
 }
 
-fn contents(number: Int, version: u64, zero_percent: Int) -> [u8; page_size] {
+fn contents(number: Int, version: u64, zero_percent: Int) -> Page {
   if is_zeros(number, version, zero_percent) { return [0; page_size] }
   var page = [u8.wrap(number); page_size]
   page.store_be64(0, u64(number))
@@ -40,137 +50,86 @@ fn contents(number: Int, version: u64, zero_percent: Int) -> [u8; page_size] {
   page
 }
 
-// Makes the writes of the time that has passed. Nine in ten go to the busiest 2% of the pages.
-fn Machine.catch_up(edit self, writes_per_second: Int, slowdown: Int) {
-  now = Clock.monotonic()
-  elapsed = now - replace(edit @ran_until, now)
-  for _ in 0..writes_per_second * elapsed.micros() / 1_000_000 * (100 - slowdown) / 100 {
-    number = @rng.below(if @rng.chance(0.9) { @versions.size.ceil_div(50) } else { @versions.size })
-    @versions[number] += 1
-    _ = @unreported.add(number)
+BusyMemory is Memory {
+  fn size(self) -> Int { @load.pages }
+
+  fn version_of(self, number: Int) -> u64 { @versions[number] }
+
+  fn has_data(self, number: Int) -> Bool {
+    not is_zeros(number, @versions[number], @load.zero_percent)
   }
-}
 
-fn Machine.has_zeros_at(self, number: Int) -> Bool {
-  is_zeros(number, @versions[number], @zero_percent)
-}
-
-fn Machine.read_page(edit self, number: Int) -> [u8; page_size] {
-  page = contents(number, @versions[number], @zero_percent)
-  digest = if @has_zeros_at(number) { zero_digest } else { sha256.sha256(page) }
-  @final_list.store_be64(40 * number, @versions[number])
-  @final_list[40 * number + 8..40 * number + 40].copy_from(digest)
-  page
-}
-
-// Only the pages that changed since they were last read have to be hashed again.
-fn Machine.refresh_list(edit self) {
-  for number in 0..@versions.size {
-    if @final_list.load_be64(40 * number) != @versions[number] { _ = @read_page(number) }
+  fn read_page(edit self, number: Int) -> Page {
+    page = contents(number, @versions[number], @load.zero_percent)
+    @digests[number] = sha256.sha256(page)
+    page
   }
-}
 
-fn Machine.send_pages(edit self, edit server: Client, run_count: Int, ending: Str) {
-  var runs = List<List<Int>>()
-  for _ in 0..run_count { runs.push(server.read_line().words().map(number_in)) }
-  @send_runs(edit server, runs, ending)
-}
+  fn digest_of(edit self, number: Int) -> Digest {
+    if not @has_data(number) { return zero_digest }
+    if @digests[number] is none { _ = @read_page(number) }
+    @digests[number] else panic("the page has been read")
+  }
 
-fn Machine.send_runs(edit self, edit server: Client, runs: [List<Int>], ending: Str) {
-  var batch = List<u8>()
-  for run in runs {
-    for number in run[0]..run[0] + run[1] {
-      page = @read_page(number)
-      if @has_zeros_at(number) {
-        batch.extend("ZERO {number} {@versions[number]}\n")
-      } else {
-        batch.extend("PAGE {number} {@versions[number]}\n")
-        batch.extend(page)
-      }
-
-      if batch.size >= 1 << 20 {
-        server.send(batch)
-        batch.clear()
-      }
+  // Nine writes in ten go to the busiest 2% of the pages.
+  fn catch_up(edit self, slowdown: Int) {
+    now = Clock.monotonic()
+    elapsed = now - replace(edit @ran_until, now)
+    for _ in 0..@load.writes_per_second * elapsed.micros() / 1_000_000 * (100 - slowdown) / 100 {
+      number = @rng.below(if @rng.chance(0.9) { @load.pages.ceil_div(50) } else { @load.pages })
+      @versions[number] += 1
+      @digests[number] = none
+      _ = @unreported.add(number)
     }
   }
 
-  server.send(concat([batch, ending]))
+  fn count_changes(self) -> Int { @unreported.size }
+
+  fn take_change(edit self) -> Int {
+    number = copy @unreported.key_at(@unreported.size - 1)
+    _ = @unreported.swap_remove(number)
+    number
+  }
 }
 
-fn number_in(word: Str) -> Int { word.to_int() else panic("{word} isn't a number") }
+// Sends 95% of a first attempt's pages, and settles it. Returns the machine, and that attempt's
+// connection, which is still open.
+fn lose_link(port: net.Port, name: Str, load: Load) -> (BusyMemory, Client) {
+  var source = request(port, "RESUME", name, BusyMemory(load), load.downtime_ms)
+  for line in ["ACCEPTED 1", "SEND 1 0 1"] { source.expect_line(line) }
+  source.expect_run(0, load.pages)
+  source.send_first_pages(load.pages * 95 / 100)
 
-// Sends 95% of a first attempt's pages, and settles it. Returns its connection, which is still
-// open.
-fn Machine.lose_link(edit self, port: net.Port, name: Str, load: Load) -> Client {
-  var server = connect(port, "RESUME {name} {load.pages} {load.downtime_ms}")
-  for expected in ["ACCEPTED 1", "SEND 1 0 1", "0 {load.pages}"] {
-    line = server.read_line()
-    if line != expected { fail Unexpected { name, line } }
-  }
-
-  sent = load.pages * 95 / 100
-  @send_runs(edit server, [[0, sent]], "")
-  for number in sent..load.pages { _ = @read_page(number) }
-
-  line = ask(port, "SETTLE {name} 1")
-  if not line.starts_with("ABANDONED 1 canceled ") { fail Unexpected { name, line } }
-  server
+  ending = ask(port, "SETTLE {name} 1")
+  if not ending.starts_with("ABANDONED 1 canceled ") { panic("{name}: SETTLE got {ending}") }
+  source.into_parts()
 }
 
 // Returns the version of each page at the pause.
 fn move(port: net.Port, name: Str, load: Load, attempt: Int) -> List<u64> {
-  var machine = Machine {
-    versions: List.filled(load.pages, 0),
-    final_list: List.filled(40 * load.pages, 0),
-    ran_until: Clock.monotonic(),
-    rng: random.new(1),
-    zero_percent: load.zero_percent,
+  if attempt == 1 {
+    var source = request(port, "MOVE", name, BusyMemory(load), load.downtime_ms)
+    for line in ["ACCEPTED 1", "SEND 1"] { source.expect_line(line) }
+    return run_to_takeover(edit source, 1)
   }
 
-  _lost_link = if attempt == 2 { some(machine.lose_link(port, name, load)) } else { none }
-  verb = if attempt == 2 { "RESUME" } else { "MOVE" }
+  (memory, _lost_link) = lose_link(port, name, load)
+  var source = request(port, "RESUME", name, memory, load.downtime_ms)
+  source.expect_line("ACCEPTED 2")
+  run_to_takeover(edit source, 2)
+}
 
-  // The server is silent while it checks the kept pages.
-  var server = connect(port, "{verb} {name} {load.pages} {load.downtime_ms}", patience: 20m)
-  var slowdown = 0, paused_at = Clock.monotonic()
-  loop {
-    line = server.read_line()
-    match line.words().list() {
-      ["ACCEPTED", number] if number_in(number) == attempt => {}
-      ["LIST"] if attempt == 2 => {
-        machine.catch_up(load.writes_per_second, 0)
-        machine.refresh_list()
-        server.send("LISTED\n")
-        server.send(machine.final_list)
-      }
-      ["SEND", _, percent, runs] => {
-        slowdown = number_in(percent)
-        machine.send_pages(edit server, number_in(runs), "SENT\n")
-      }
-      ["REPORT"] => {
-        machine.catch_up(load.writes_per_second, slowdown)
-        lines = machine.unreported.map(number => "{number} {machine.versions[number]}\n")
-        server.send("CHANGED {lines.size}\n{lines.join("")}")
-        machine.unreported.clear()
-      }
-      ["PAUSE", predicted_ms] => {
-        if number_in(predicted_ms) > load.downtime_ms { panic("{name}: {line} doesn't fit") }
-        machine.catch_up(load.writes_per_second, slowdown)
-        paused_at = Clock.monotonic()
-        Console.print("{name}: the predicted pause is {predicted_ms} ms")
-        machine.refresh_list()
-        server.send("FINAL\n")
-        server.send(machine.final_list)
-      }
-      ["FINISH", runs] => machine.send_pages(edit server, number_in(runs), "COMMIT\n")
-      ["TAKEN_OVER", number] if number_in(number) == attempt => break
-      else => fail Unexpected { name, line }
-    }
+fn run_to_takeover(edit source: Source<BusyMemory>, attempt: Int) -> List<u64> {
+  source.run_until("PAUSE")
+  paused_at = Clock.monotonic()
+  if source.last_number() > source.memory.load.downtime_ms {
+    panic("{source.name}: {source.heard} doesn't fit")
   }
 
-  Console.print("{name}: the pause took {(Clock.monotonic() - paused_at).ms()} ms")
-  machine.versions
+  Console.print("{source.name}: the predicted pause is {source.last_number()} ms")
+  source.run_until("TAKEN_OVER {attempt}")
+  Console.print("{source.name}: the pause took {(Clock.monotonic() - paused_at).ms()} ms")
+  source.memory.versions
 }
 
 fn check_image(name: Str, attempt: Int, versions: [u64], zero_percent: Int) {

@@ -11,7 +11,7 @@ const data_page: Page = ['.'; page_size]
 const data_digest: Digest = sha256.sha256(data_page)
 
 pub type PlainMemory {
-  page_count: Int,
+  pub readonly page_count: Int,
   data_gap: Int?,        // One page in this many has data, or none does.
   odd_version: u64 = 0,  // Only the odd pages ever change.
   unreported: Int = 0,   // how many of those, counting back from the last
